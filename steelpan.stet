@@ -1,0 +1,1 @@
+// Fits decaying sine waves to a struck steelpan note.
