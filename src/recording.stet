@@ -1,0 +1,94 @@
+// What can be told from a recording's samples alone: whether it's clipped, and when it was struck.
+
+// One channel of sound that holds one strike. Samples are signed and keep their own scale, so at
+// 16 bits they run from -32,768 to 32,767.
+pub data Recording {
+  samples: [i32],
+  // Samples per second.
+  sample_rate: Int,
+  // From 8 to 24.
+  bits: Int,
+}
+
+pub type Bits = Int where 8 <= it <= 24
+
+// Returns the first sample at which the recording is clipped.
+pub fn find_clipping(samples: [i32], bits: Bits) -> Int? {
+  highest = (1 << (bits - 1)) - 1
+
+  // Some recorders stop at -highest, one step short of the lowest value.
+  samples.find_where(sample => sample >= highest or sample <= -highest) else find_flat_top(samples)
+}
+
+const flat_top_length = 4
+const flat_top_edge_steps = 16
+
+// Finds clipping that was turned down afterward, and so is no longer at full scale. A quiet, low
+// note also rests on its peak for several samples, but it gets there gently.
+fn find_flat_top(samples: [i32]) -> Int? {
+  highest = try samples.max()
+  lowest = try samples.min()
+  edge = flat_top_edge_steps * (try smallest_step(samples))
+
+  var start = 0
+  for end in 1..samples.size {
+    level = samples[start]
+    if samples[end] == level { continue }
+
+    // A run at the very start is silence before the strike.
+    is_flat_peak =
+      start > 0 and end - start >= flat_top_length and (level == highest or level == lowest)
+    if is_flat_peak and step(samples[start - 1], level) + step(level, samples[end]) > edge {
+      return start
+    }
+
+    start = end
+  }
+
+  none
+}
+
+// This is more than 1 if the samples were widened, as from 16 bits to 24.
+fn smallest_step(samples: [i32]) -> Int? {
+  var smallest: Int? = none
+  for at in 1..samples.size {
+    size = step(samples[at - 1], samples[at])
+    if size > 0 { smallest = min(size, smallest else size) }
+  }
+
+  smallest
+}
+
+fn step(from: i32, to: i32) -> Int { (Int(to) - Int(from)).abs() }
+
+// A strike has at least this many times the power of what came before it.
+const onset_power_ratio = 2.0
+
+// Returns the sample at which the strike begins, or 0 if nothing quieter comes before it.
+pub fn find_onset(samples: [i32], sample_rate: Int) -> Size {
+  require sample_rate > 0
+
+  // Only the 50 ms after the peak are looked at, or the fade would be the largest change.
+  mean = F64(samples.sum(sample => Int(sample))) / F64(samples.size)
+  peak = samples.find_max_by(sample => (F64(sample) - mean).abs()) else return 0
+  opening = samples.first_items(peak + sample_rate / 20)
+  var energies: List<F64> = [0.0]
+  for at, sample in opening { energies.push(energies[at] + (F64(sample) - mean).powi(2)) }
+
+  // Choose the split that best explains the opening as two stretches of steady power.
+  var onset: Size = 0, least_cost = F64.infinity()
+  for split in 1..min(peak + 1, opening.size) {
+    rest = opening.size - split
+    before = energies[split] / F64(split) + rounding_power
+    after = (energies[opening.size] - energies[split]) / F64(rest) + rounding_power
+    cost = F64(split) * before.ln() + F64(rest) * after.ln()
+    if cost < least_cost and after > onset_power_ratio * before {
+      (onset, least_cost) = (split, cost)
+    }
+  }
+
+  onset
+}
+
+// The power of the noise that rounding to integers adds.
+pub const rounding_power = 1.0 / 12.0
