@@ -1,0 +1,120 @@
+// Decaying sine waves, and the loops that play them and measure them against a signal. Time is
+// counted in samples.
+import math
+import ./complex { Complex }
+
+// A wave's frequency, in radians per sample, and its decay, in nepers per sample.
+pub data Pole { frequency: F64, decay: F64 }
+
+// At time n, its value is the real part of `amplitude * exp(pole.exponent() * n)`.
+pub data Wave { pole: Pole, amplitude: Complex }
+
+pub fn Pole.exponent(self) -> Complex { Complex { re: -@decay, im: @frequency } }
+
+fn Pole.at(self, time: Int) -> Complex { @exponent().scaled(F64(time)).exp() }
+
+// A wave that has faded by this many nepers is below a billionth of a step, even at 24 bits.
+const faded = 37.0
+
+// Returns how many of the first `length` samples the wave still matters in.
+fn Pole.span(self, length: Size) -> Int {
+  if @decay * F64(length) > faded { (faded / @decay).to_int_clamped(0, length) } else { length }
+}
+
+// Every block of a wave is its first block times a complex number. So the loops below only need a
+// table of that block, which makes them vector code and keeps rounding errors from building up.
+const block_size = 256
+
+type Block { re: [F64; block_size], im: [F64; block_size] }
+
+fn Pole.first_block(self) -> Block {
+  var block = Block { re: [0.0; block_size], im: [0.0; block_size] }, value = Complex { re: 1.0 }
+  step = @at(1)
+  for time in 0..block_size {
+    (block.re[time], block.im[time]) = (value.re, value.im)
+    value = value.times(step)
+  }
+
+  block
+}
+
+pub simd fn Wave.add_to(self, edit signal: [F64]) {
+  block = @pole.first_block()
+  span = @pole.span(signal.size)
+  for start in 0..span by block_size {
+    amplitude = @amplitude.times(@pole.at(start))
+    edit piece = signal[start..min(start + block_size, span)]
+    for time in 0..piece.size {
+      piece[time] += amplitude.re * block.re[time] - amplitude.im * block.im[time]
+    }
+  }
+}
+
+pub fn Wave.subtract_from(self, edit signal: [F64]) {
+  Wave { ..self, amplitude: @amplitude.scaled(-1.0) }.add_to(edit signal)
+}
+
+pub fn Wave.energy(self, length: Size) -> F64 {
+  steady = power_sums(Complex { re: -2.0 * @pole.decay }, length)[0].re * @amplitude.power()
+  ripple = power_sums(@pole.exponent().scaled(2.0), length)[0].times(@amplitude.times(@amplitude))
+  (steady + ripple.re) / 2.0
+}
+
+// Returns the sums of `signal[n] * exp(exponent * n)`, and of the same terms times n.
+pub simd fn Pole.moments(self, signal: [F64]) -> [Complex; 2] {
+  block = @first_block()
+  var ramped = copy block
+  for time in 0..block_size {
+    ramped.re[time] *= F64(time)
+    ramped.im[time] *= F64(time)
+  }
+
+  var sums = [Complex {}; 2]
+  span = @span(signal.size)
+  for start in 0..span by block_size {
+    piece = signal[start..min(start + block_size, span)]
+    (plain, turn) = (block.dot(piece), @at(start))
+    sums[0] = sums[0].plus(plain.times(turn))
+    sums[1] = sums[1].plus(ramped.dot(piece).plus(plain.scaled(F64(start))).times(turn))
+  }
+
+  sums
+}
+
+inline fn Block.dot(self, piece: [F64]) -> Complex {
+  Complex { re: math.dot(@re[..piece.size], piece), im: math.dot(@im[..piece.size], piece) }
+}
+
+// Returns the sums of `exp(exponent * n)` times 1, n and n squared, for n in `0..length`. They're
+// built by doubling, since their closed forms lose every digit for two poles that nearly meet.
+pub fn power_sums(exponent: Complex, length: Size) -> [Complex; 3] {
+  var sums = [Complex {}; 3], done = 0
+  for bit in reverse 0..u64(length).bit_width() {
+    sums = joined(sums, sums, exponent, done)
+    done *= 2
+    if ((length >> bit) & 1) == 1 {
+      sums = joined(sums, [Complex { re: 1.0 }, Complex {}, Complex {}], exponent, done)
+      done += 1
+    }
+  }
+
+  sums
+}
+
+// Returns the power sums of a stretch of `offset` samples and another that follows it.
+fn joined(
+  first: [Complex; 3],
+  second: [Complex; 3],
+  exponent: Complex,
+  offset: Int,
+) -> [Complex; 3] {
+  shift = F64(offset)
+  turn = exponent.scaled(shift).exp()
+  linear = second[1].plus(second[0].scaled(shift))
+  square = second[2].plus(second[1].plus(linear).scaled(shift))
+  [
+    first[0].plus(second[0].times(turn)),
+    first[1].plus(linear.times(turn)),
+    first[2].plus(square.times(turn)),
+  ]
+}
