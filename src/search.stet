@@ -1,0 +1,194 @@
+// Finds all the waves in a signal that stand above its noise.
+//
+// Each round surveys what's still unexplained, tries a new wave at each peak, and drops the waves
+// that have turned out not to be needed. Waves are always fitted together with their neighbors.
+import math { pi }
+import ./fourier { Fourier }
+import ./group { Group }
+import ./survey { Peak, Survey, cell_width, fourier_for }
+import ./wave { Pole, Wave }
+
+// `snr_db` compares the energy that only this wave explains with what noise would give it.
+pub data Found { wave: Wave, snr_db: F64 }
+
+// Noise alone comes this high less than once in a thousand recordings.
+pub const min_snr_db = 15.0
+
+// Tones that haven't been found yet raise the measured noise, so a peak with just this many times
+// its energy is worth a try.
+const trial_ratio = 12.0
+
+// The noise counts as no more than this far below the whole signal, since the fit has errors too.
+const dynamic_range = 1e10
+
+// Each round finds one more wave in a cluster, so this only ends the search for a sound that isn't
+// made of decaying sine waves, and would take any number of them.
+const max_rounds = 10
+
+type Search {
+  // The signal without the waves.
+  residual: List<F64>,
+  waves: List<Wave> = [],
+  max_decay: F64,
+  least_noise: F64,
+  fourier: Fourier,
+}
+
+// Returns the waves that decay no faster than `max_decay`, in no particular order.
+pub fn find_waves(take signal: List<F64>, max_decay: F64) -> List<Found> {
+  require signal.size > 0
+  claim every found in result { found.snr_db >= min_snr_db }
+
+  center(edit signal)
+  least_noise = math.dot(signal, signal) / dynamic_range
+  fourier = fourier_for(signal.size)
+  var search = Search { residual: signal, max_decay, least_noise, fourier }
+  var survey = search.survey()
+  for _ in 0..max_rounds {
+    before = search.waves.size
+    for peak in survey.peaks(trial_ratio) { search.try_peak(peak) }
+    search.refit_all(survey)
+    survey = search.survey()
+    if search.prune(survey) { survey = search.survey() }
+    if search.waves.size <= before { break }
+  }
+
+  search.refit_all(survey)
+  _ = search.prune(survey)
+
+  // Dropping one wave can take another below the mark.
+  found = List.filled_by(search.waves.size, index => Found {
+    wave: search.waves[index],
+    snr_db: search.snr_db(index, survey),
+  })
+
+  found.filter(each => each.snr_db >= min_snr_db)
+}
+
+// Takes out the recorder's offset.
+fn center(edit signal: [F64]) {
+  mean = math.sum(signal) / F64(signal.size)
+  for edit value in signal { value -= mean }
+}
+
+fn Search.survey(edit self) -> Survey {
+  center(edit @residual)
+  Survey.of(@residual, @max_decay, @fourier)
+}
+
+fn Search.noise_at(self, pole: Pole, survey: Survey) -> F64 {
+  max(survey.noise_at(pole), @least_noise)
+}
+
+// Adds a wave near the peak, if that explains more than moving the waves that are there.
+fn Search.try_peak(edit self, peak: Peak) {
+  noise = max(peak.noise, @least_noise)
+  if peak.energy < trial_ratio * noise or not @is_ringing(peak.pole) { return }
+
+  // A stronger peak of the same tone may have explained this one since the survey.
+  if (Group.at([peak.pole], @residual)?.explained else 0.0) < peak.energy / 2.0 { return }
+
+  poles = @lift(@near(peak.pole))
+  without = @fit(poles, noise)
+  added = @fit(poles + [peak.pole], noise)
+  is_better = (added?.explained else 0.0) > (without?.explained else 0.0) + trial_ratio * noise
+  @put_back(if is_better { added } else { without })
+}
+
+// Fits each wave again, now that the others have changed.
+fn Search.refit_all(edit self, survey: Survey) {
+  // A group that's put back goes at the end of the list, so those that are waiting stay in front.
+  var waiting = @waves.size
+  while waiting > 0 {
+    pole = @waves[0].pole
+    members = @near(pole)
+    waiting -= members.count(index => index < waiting)
+    @put_back(@fit(@lift(members), @noise_at(pole, survey)))
+  }
+}
+
+// Drops the waves that aren't tones, one at a time, since a wave can be hidden by its own double.
+// Returns whether there were any.
+fn Search.prune(edit self, survey: Survey) -> Bool {
+  before = @waves.size
+  var index = 0
+  while index < @waves.size {
+    if @is_tone(index, survey) {
+      index += 1
+      continue
+    }
+
+    pole = @lift([index])[0]
+    members = @near(pole)
+    index -= members.count(member => member < index)
+    @put_back(@fit(@lift(members), @noise_at(pole, survey)))
+  }
+
+  @waves.size < before
+}
+
+fn Search.is_tone(self, index: Int, survey: Survey) -> Bool {
+  // Rounding a fading tone makes overtones, but none that's as large as a whole step.
+  wave = @waves[index]
+  @is_ringing(wave.pole) and wave.amplitude.power() >= 1.0 and @snr_db(index, survey) >= min_snr_db
+}
+
+// A wave needs this many cells below it, to measure the noise in. That also rules out a thump,
+// which dies within a few cycles.
+pub const min_cells = 8.0
+
+fn Search.is_ringing(self, pole: Pole) -> Bool {
+  cell = cell_width(pole.decay, @residual.size)
+  pole.decay <= @max_decay and min_cells * cell <= pole.frequency <= pi - cell
+}
+
+fn Search.snr_db(self, index: Int, survey: Survey) -> F64 {
+  pole = @waves[index].pole
+  members = @near(pole)
+  var signal = copy @residual
+  for member in members { @waves[member].add_to(edit signal) }
+
+  // The nearest wave to its pole is itself. One that can't be told from the rest has no energy of
+  // its own.
+  group = Group.at(members.map(member => @waves[member].pole), signal)
+  10.0 * ((group?.own_energy(0) else 0.0) / @noise_at(pole, survey)).log10()
+}
+
+// Waves that are further apart than this many cells hardly affect each other's fit.
+const max_distance = 6.0
+const max_group_size = 6
+
+// Returns the indexes of the waves to fit together with this pole, nearest first.
+fn Search.near(self, pole: Pole) -> List<Int> {
+  distances = @waves.map(wave => distance(wave.pole, pole, @residual.size))
+  var indexes =
+    List.filled_by(@waves.size, index => index).filter(index => distances[index] < max_distance)
+  indexes.sort_by(index => distances[index])
+  indexes.truncate(max_group_size)
+  indexes
+}
+
+fn distance(a: Pole, b: Pole, length: Size) -> F64 {
+  (a.frequency - b.frequency).hypot(a.decay - b.decay)
+    / cell_width((a.decay + b.decay) / 2.0, length)
+}
+
+// Moves these waves back into the residual, and returns their poles.
+fn Search.lift(edit self, indexes: [Int]) -> List<Pole> {
+  poles = indexes.map(index => @waves[index].pole)
+  for index in reverse indexes.sorted() { @waves.remove(index).add_to(edit @residual) }
+  poles
+}
+
+// A wave may pass the fastest decay as it's fitted, so that it can be recognized and dropped.
+fn Search.fit(self, poles: [Pole], noise: F64) -> Group? {
+  Group.fit(poles, @residual, 2.0 * @max_decay, tolerance: noise / 100.0)
+}
+
+// Waves that couldn't be fitted stay in the residual, where the next survey finds them afresh.
+fn Search.put_back(edit self, group: Group?) {
+  for wave in (group else return).waves {
+    wave.subtract_from(edit @residual)
+    @waves.push(wave)
+  }
+}

@@ -1,0 +1,94 @@
+import math { tau }
+import ./studio { Played, rate, rounded, sound }
+
+fn tones_in(signal: [F64]) -> List<Played> {
+  found = find_waves(rounded(signal).map(sample => F64(sample)), 100.0 / F64(rate))
+  found
+    .map(each => Played {
+      hz: each.wave.pole.frequency * F64(rate) / tau,
+      amplitude: each.wave.amplitude.power().sqrt(),
+      decay: each.wave.pole.decay * F64(rate),
+    })
+    .sorted_by(tone => tone.hz)
+}
+
+// Expects just these tones, with amplitudes and decays that are within `share` of the truth.
+fn expect_tones(signal: [F64], played: [Played], hz: F64, share: F64) {
+  found = tones_in(signal)
+  expect found.size == played.size
+  for index, tone in played {
+    expect (found[index].hz - tone.hz).abs() < hz
+    expect (found[index].amplitude / tone.amplitude - 1.0).abs() < share
+    expect (found[index].decay / tone.decay - 1.0).abs() < share
+  }
+}
+
+const note = [
+  Played { hz: 293.7, amplitude: 9000.0, decay: 2.5 },
+  Played { hz: 587.9, amplitude: 5000.0, decay: 4.0, phase: 1.0 },
+  Played { hz: 880.2, amplitude: 300.0, decay: 9.0, phase: 2.0 },
+  Played { hz: 1533.0, amplitude: 2000.0, decay: 45.0, phase: 3.0 },
+]
+
+test "a note's tones are found, and no others, with or without noise" {
+  expect_tones(sound(note, noise: each(0.0, 5.0)), note, hz: 0.05, share: 0.01)
+}
+
+test "a close pair is separated, whatever its phases" {
+  pair = [
+    Played { hz: 440.0, amplitude: 4000.0, decay: 2.0 },
+    Played {
+      hz: 440.0 + each(0.5, 1.0, 4.0),
+      amplitude: each(400.0, 4000.0),
+      decay: 3.0,
+      phase: each(0.0, 1.5, 3.1),
+    },
+  ]
+
+  expect_tones(sound(pair, seconds: 1.5, noise: 2.0), pair, hz: 0.02, share: 0.03)
+}
+
+test "a cluster of three is separated" {
+  cluster = [
+    Played { hz: 522.0, amplitude: 1000.0, decay: 3.0 },
+    Played { hz: 523.5, amplitude: 4000.0, decay: 2.0, phase: 2.0 },
+    Played { hz: 525.5, amplitude: 2000.0, decay: 4.0, phase: 4.0 },
+  ]
+
+  expect_tones(sound(cluster, noise: 2.0), cluster, hz: 0.02, share: 0.03)
+}
+
+test "a tone is found 60 dB below its neighbor" {
+  pair = [
+    Played { hz: 440.0, amplitude: 20_000.0, decay: 3.0 },
+    Played { hz: 446.0, amplitude: 20.0, decay: 2.0 },
+  ]
+  expect_tones(sound(pair, noise: 1.0), pair, hz: 0.02, share: 0.05)
+}
+
+test "a tone is kept if it's well above the noise, and dropped if it isn't" {
+  // These are 21 and 9 dB above it.
+  tones = [
+    Played { hz: 500.0, amplitude: 50.0, decay: 2.0 },
+    Played { hz: 900.0, amplitude: 12.5, decay: 2.0 },
+  ]
+  expect_tones(sound(tones, noise: 100.0, seed: each(1, 2, 3)), tones[..1], hz: 0.2, share: 0.5)
+}
+
+test "silence, hiss, rumble and a knock have no tones" {
+  hiss = sound([], noise: 300.0, seed: each(1, 2, 3))
+  var rumble = copy hiss
+  for at in 1..rumble.size { rumble[at] += 0.99 * rumble[at - 1] }
+  knock = List.filled_by(hiss.size, at => hiss[at] * (0.01 + 20.0 * (-F64(at) / 100.0).exp()))
+  for signal in [sound([]), hiss, rumble, knock] { expect tones_in(signal).is_empty() }
+}
+
+test "rounding a pure tone, or an offset, makes no other tones" {
+  tone = Played { hz: each(400.0, 440.0, 1000.0), amplitude: each(30.0, 20_000.0), decay: 8.0 }
+  expect_tones(
+    sound([tone], seconds: 1.5).map(value => value + 700.0),
+    [tone],
+    hz: 0.02,
+    share: 0.01,
+  )
+}
