@@ -1,6 +1,7 @@
 // Makes recordings whose tones are known. It shares no code with the library.
 import math { tau }
 import random
+import ./tone { Tone }
 
 pub data Played { hz: F64, amplitude: F64, decay: F64, phase: F64 = 0.0 }
 
@@ -34,4 +35,12 @@ pub fn sound(
 
 pub fn rounded(values: [F64]) -> List<i32> {
   values.map(value => i32(value.round().to_int_clamped()))
+}
+
+// Returns what a perfect fit would, if the tones are listed strongest first.
+pub fn tones_of(played: [Played]) -> List<Tone> {
+  List.filled_by(played.size, rank => {
+    Played { hz, amplitude, decay, phase } = played[rank]
+    Tone { rank, frequency_hz: hz, amplitude, decay, phase, snr_db: 40.0 }
+  })
 }

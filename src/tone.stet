@@ -1,0 +1,84 @@
+// Tones in a tuner's units: fitting them to a strike, and playing them back as integers.
+import math { tau }
+import ./complex { Complex }
+import ./search { find_waves, min_snr_db }
+import ./wave { Pole, Wave }
+
+// At t seconds after the onset, a tone's value is
+// `amplitude * exp(-decay * t) * cos(2 * pi * frequency_hz * t + phase)`.
+pub data Tone {
+  // Its place among the strike's tones, where 0 has the most energy. No two tones share one.
+  rank: Int,
+  frequency_hz: F64,
+  // On the scale of the samples.
+  amplitude: F64,
+  // Per second. The tone takes `6.91 / decay` seconds to fade by 60 dB.
+  decay: F64,
+  // In radians.
+  phase: F64,
+  // How far it stands above the noise near it.
+  snr_db: F64,
+}
+  where frequency_hz > 0.0
+    and amplitude > 0.0
+    and decay >= 0.0
+    and (frequency_hz + amplitude + decay + phase).is_finite()
+
+// Per second. Anything that dies faster is heard as part of the knock.
+const max_decay = 100.0
+
+// The mallet is on the steel for the first few milliseconds, and the note isn't yet ringing freely.
+const attacks_per_second = 100
+
+// Returns the tones of a strike that begins with the first sample, in order of rank.
+pub fn fit_tones(strike: [i32], sample_rate: Int) -> List<Tone> {
+  require sample_rate > 0, strike.size > sample_rate / attacks_per_second
+  claim every rank, tone in result { tone.rank == rank and tone.snr_db >= min_snr_db }
+
+  (rate, attack) = (F64(sample_rate), sample_rate / attacks_per_second)
+  ringing = strike[attack..]
+  found = find_waves(ringing.map(sample => F64(sample)), max_decay / rate)
+  var tones = List<Tone>()
+  for rank, each in found.sorted_by(each => -each.wave.energy(ringing.size)) {
+    pole = each.wave.pole
+    at_onset = each.wave.amplitude.times(pole.exponent().scaled(-F64(attack)).exp())
+    tones.push(Tone {
+      rank,
+      frequency_hz: pole.frequency * rate / tau,
+      amplitude: at_onset.power().sqrt(),
+      decay: pole.decay * rate,
+      phase: at_onset.im.atan2(at_onset.re),
+      snr_db: each.snr_db,
+    })
+  }
+
+  tones
+}
+
+// Playback stops at this level, which is 128 times that of the loudest recording. That leaves room
+// in 32 bits for the difference between the two.
+pub const max_level = 1 << 30
+
+// Returns `length` samples: silence up to the onset, and then the sum of the tones, rounded once.
+pub fn play(tones: [Tone], sample_rate: Int, onset: Size, length: Size) -> List<i32> {
+  require sample_rate > 0
+  claim result.size == length
+  claim every sample in result { -max_level <= sample <= max_level }
+
+  var sound = List.filled(length, 0.0)
+  for tone in tones {
+    tone.wave(F64(sample_rate)).add_to(edit sound[min(onset, length)..])
+  }
+
+  sound.map(value => i32(value.round().to_int_clamped(-max_level, max_level)))
+}
+
+fn Tone.wave(self, rate: F64) -> Wave {
+  Wave {
+    pole: Pole { frequency: tau * @frequency_hz / rate, decay: @decay / rate },
+    amplitude: Complex { im: @phase }.exp().scaled(@amplitude),
+  }
+}
+
+// Returns how far `hz` is above `reference_hz`, in hundredths of a semitone.
+pub fn cents_from(reference_hz: F64, hz: F64) -> F64 { 1200.0 * (hz / reference_hz).log2() }
