@@ -64,6 +64,9 @@ fn step(from: i32, to: i32) -> Int { (Int(to) - Int(from)).abs() }
 // A strike has at least this many times the power of what came before it.
 const onset_power_ratio = 2.0
 
+// The loudest sample of steady noise can lower the cost of a split by about half of this.
+const onset_evidence = 50.0
+
 // Returns the sample at which the strike begins, or 0 if nothing quieter comes before it.
 pub fn find_onset(samples: [i32], sample_rate: Int) -> Size {
   require sample_rate > 0
@@ -76,7 +79,8 @@ pub fn find_onset(samples: [i32], sample_rate: Int) -> Size {
   for at, sample in opening { energies.push(energies[at] + (F64(sample) - mean).powi(2)) }
 
   // Choose the split that best explains the opening as two stretches of steady power.
-  var onset: Size = 0, least_cost = F64.infinity()
+  steady = energies[opening.size] / F64(opening.size) + rounding_power
+  var onset: Size = 0, least_cost = F64(opening.size) * steady.ln() - onset_evidence
   for split in 1..min(peak + 1, opening.size) {
     rest = opening.size - split
     before = energies[split] / F64(split) + rounding_power

@@ -41,3 +41,7 @@ test "a recorder's offset doesn't hide the onset" {
   strike = sound([Played { hz: 440.0, amplitude: 200.0, decay: 3.0 }], noise: 2.0, lead: 1000)
   expect find_onset(rounded(strike.map(value => value + 5000.0)), rate) == 1000
 }
+
+test "noise that happens to peak at its very end has no onset" {
+  expect find_onset(rounded(sound([], noise: 100.0) + [450.0]), rate) == 0
+}
