@@ -1,0 +1,64 @@
+// What the tuning program says about a strike, and the reasons for refusing to analyze it.
+import ./assignment { Window }
+import ./recording { Bits, Recording, find_clipping, find_onset }
+
+// A partial that the tuner wants.
+pub data Target {
+  // Its frequency over the note's pitch: 1 for the fundamental, 2 for the octave and so on.
+  ratio: F64,
+  // How far off a tone may be, and still be this partial.
+  tolerance_cents: F64,
+}
+
+// The note that was struck, as it's meant to sound.
+pub data Note { pitch_hz: F64, targets: [Target] }
+
+pub type Refusal =
+  // The sample rate isn't positive, or the depth isn't from 8 to 24 bits.
+  | bad_format
+  // The pitch isn't a positive number.
+  | bad_pitch
+  // The ratio or the tolerance of the target at this index isn't a positive number, or the target
+  // is above 45% of the sample rate, where a recorder filters it out.
+  | bad_target(Int)
+  // The table has fewer rows than there are targets.
+  | table_too_small
+  // The leftover buffer isn't the size of the recording.
+  | wrong_leftover_size
+  // The recording is clipped at this sample.
+  | clipped(Int)
+  // From its onset, the strike lasts less than 0.1 s, 256 samples or 20 cycles of some target.
+  | too_short
+
+pub fn Note.windows(self) -> List<Window> {
+  @targets.map(target => Window {
+    center_hz: @pitch_hz * target.ratio,
+    tolerance_cents: target.tolerance_cents,
+  })
+}
+
+// Returns the strike's onset. A target that couldn't have been heard in this recording is refused,
+// since calling it missing would blame the pan.
+pub fn accept(recording: Recording, note: Note) -> Size fails Refusal {
+  Recording { samples, sample_rate, bits } = recording
+  depth = Bits.of(bits) else fail :bad_format
+  if sample_rate <= 0 { fail :bad_format }
+  if not is_positive(note.pitch_hz) { fail :bad_pitch }
+  for index, target in note.targets {
+    is_recorded = note.pitch_hz * target.ratio <= 0.45 * F64(sample_rate)
+    if not (is_positive(target.ratio) and is_positive(target.tolerance_cents) and is_recorded) {
+      fail :bad_target(index)
+    }
+  }
+
+  if find_clipping(samples, depth) is some(at) { fail :clipped(at) }
+
+  onset = find_onset(samples, sample_rate)
+  length = samples.size - onset
+  seconds = F64(length) / F64(sample_rate)
+  if length < max(256, sample_rate.ceil_div(10)) { fail :too_short }
+  if note.windows().any(window => window.center_hz * seconds < 20.0) { fail :too_short }
+  onset
+}
+
+fn is_positive(value: F64) -> Bool { value > 0.0 and value.is_finite() }
