@@ -1,1 +1,66 @@
-// Fits decaying sine waves to a struck steelpan note.
+// Fits decaying sine waves to a struck steelpan note. The library keeps no state, and C owns every
+// buffer.
+import ./src/recording { Recording }
+import ./src/request { Note, Refusal, accept }
+import ./src/rows { Row, tabulate, tones_in }
+import ./src/tone { fit_tones, play }
+
+pub data Summary {
+  // How many rows of the table were filled.
+  rows: Size,
+  // How many tones had no room in the table, and so are still in the leftover.
+  omitted: Size,
+  // The sample at which the strike begins.
+  onset: Size,
+  // The share of the strike's energy that the table accounts for. Well below 1 means a noisy
+  // recording, or a sound that isn't one freely ringing strike.
+  explained: F64,
+}
+
+// Fills the table with a row for each target, in their order, and then with as many of the other
+// tones as there's room for, strongest first. Fills `leftover` with the sound that the table
+// doesn't account for. A new table has to be zeroed.
+export fn analyze(
+  recording: Recording,
+  note: Note,
+  edit table: [Row],
+  edit leftover: [i32],
+) -> Summary fails Refusal {
+  samples = recording.samples
+  if table.size < note.targets.size { fail :table_too_small }
+  if leftover.size != samples.size { fail :wrong_leftover_size }
+  onset = accept(recording, note)
+
+  rows = tabulate(fit_tones(samples[onset..], recording.sample_rate), note)
+  filled = min(rows.size, table.size)
+  table[..filled].copy_from(rows[..filled])
+
+  resynthesize(table[..filled], recording.sample_rate, onset, edit leftover)
+  for at, sample in samples { leftover[at] = sample - leftover[at] }
+
+  Summary {
+    rows: filled,
+    omitted: rows.size - filled,
+    onset,
+    explained: explained_share(samples[onset..], leftover[onset..]),
+  }
+}
+
+// Fills `out` with the sound of these rows. With the rows and the onset from `analyze`, adding its
+// leftover gives back the recording. Pass a single row to hear one tone.
+export fn resynthesize(rows: [Row], sample_rate: Int, onset: Size, edit out: [i32]) {
+  require sample_rate > 0, "the sample rate isn't positive"
+
+  out.copy_from(play(tones_in(rows), sample_rate, onset, out.size))
+}
+
+fn explained_share(strike: [i32], leftover: [i32]) -> F64 {
+  whole = energy(strike)
+  if whole > 0.0 { 1.0 - energy(leftover) / whole } else { 0.0 }
+}
+
+// A recorder's offset doesn't count.
+fn energy(samples: [i32]) -> F64 {
+  mean = samples.sum(sample => F64(sample)) / F64(samples.size)
+  samples.sum(sample => (F64(sample) - mean).powi(2))
+}

@@ -1,0 +1,94 @@
+import ./src/request { Target }
+import ./src/studio { Played, rate, rounded, sound }
+
+const targets = [
+  Target { ratio: 1.0, tolerance_cents: 50.0 },
+  Target { ratio: 2.0, tolerance_cents: 50.0 },
+  Target { ratio: 3.0, tolerance_cents: 50.0 },
+]
+
+// An A whose octave is 10 cents sharp. It has no twelfth, and two tones that nobody asked for.
+const played = [
+  Played { hz: 440.0, amplitude: 5000.0, decay: 2.0 },
+  Played { hz: 885.098, amplitude: 9000.0, decay: 4.0, phase: 1.0 },
+  Played { hz: 1570.0, amplitude: 300.0, decay: 12.0 },
+  Played { hz: 2100.0, amplitude: 900.0, decay: 20.0 },
+]
+
+data Analysis { summary: Summary, rows: List<Row>, leftover: List<i32> }
+
+// Every analysis is also checked to add back up to its recording.
+fn analysis_of(
+  samples: [i32],
+  room: Size = 16,
+  bits: Int = 16,
+  note: Note = Note { pitch_hz: 440.0, targets },
+) -> Analysis {
+  var rows = List.filled(room, Row { kind: :missing }), leftover = List.filled(samples.size, i32(7))
+  summary = analyze(Recording { samples, sample_rate: rate, bits }, note, edit rows, edit leftover)
+  rows.truncate(summary.rows)
+
+  var rebuilt = List.filled(samples.size, i32(7))
+  resynthesize(rows, rate, summary.onset, edit rebuilt)
+  expect List.filled_by(samples.size, at => rebuilt[at] + leftover[at]) == samples
+  Analysis { summary, rows, leftover }
+}
+
+fn Row.hz(self) -> F64 { (@tone?.frequency_hz else 0.0).round() }
+
+test "the targets come first, with their tuning, and then the other tones" {
+  Analysis { summary, rows, leftover } = analysis_of(rounded(sound(played, noise: 3.0, lead: 800)))
+  expect rows.map(row => row.kind) == [:partial, :partial, :missing, :extra, :extra]
+  expect rows.map(row => row.hz()) == [440.0, 885.0, 0.0, 2100.0, 1570.0]
+  expect rows.map(row => row.cents.map(cents => cents.round_to(1))) == [0.0, 10.0, none, none, none]
+  expect summary.onset == 800 and summary.omitted == 0 and summary.explained > 0.9999
+  expect leftover.all(sample => -15 < sample < 15)
+}
+
+test "a small table has the same first rows, and leaves the other tones in the leftover" {
+  samples = rounded(sound(played, noise: 3.0))
+  room = each(3, 4)
+  small = analysis_of(samples, room)
+  expect small.rows == analysis_of(samples).rows[..room]
+  expect small.summary.omitted == 5 - room
+  expect small.leftover.any(sample => sample > 250)
+}
+
+test "every target is missing from silence or noise, which is all left over" {
+  samples = rounded(sound([], noise: each(0.0, 500.0)))
+  Analysis { summary, rows, leftover } = analysis_of(samples)
+  expect rows == List.filled(3, Row { kind: :missing })
+  expect leftover == samples and summary.explained == 0.0
+}
+
+test "a refusal leaves the buffers as they were" {
+  var samples = rounded(sound(played, seconds: 0.2))
+  samples[90] = 32_767
+  (room, size, refusal) = each(
+    (2, samples.size, Refusal.table_too_small),
+    (3, samples.size - 1, Refusal.wrong_leftover_size),
+    (3, samples.size + 1, Refusal.wrong_leftover_size),
+    (3, samples.size, Refusal.clipped(90)),
+  )
+
+  var rows = List.filled(room, Row { kind: :extra }), leftover = List.filled(size, i32(7))
+  recording = Recording { samples, sample_rate: rate, bits: 16 }
+  expect analyze(
+    recording,
+    Note { pitch_hz: 440.0, targets },
+    edit rows,
+    edit leftover,
+  ) fails reason and reason == refusal
+  expect rows.all(row => row.kind is :extra) and leftover.all(sample => sample == 7)
+}
+
+test "any repeating sound adds back up to its recording" (cycle: List<i16>, fade: u8) {
+  if cycle.is_empty() { return }
+
+  // The ripple keeps a run of equal samples from being a flat top.
+  samples = List.filled_by(
+    900,
+    at => F64(cycle[at % cycle.size]) * (-F64(at * fade) / 9000.0).exp() + F64(at % 2 * 3),
+  )
+  _ = analysis_of(rounded(samples), bits: 24)
+}
