@@ -1,0 +1,47 @@
+// Stands in for a microphone, in the demo and the tests.
+#ifndef SIMULATED_PAN_H
+#define SIMULATED_PAN_H
+#include <math.h>
+#include <stdint.h>
+#include <stdlib.h>
+
+#define COUNT(array) (sizeof(array) / sizeof((array)[0]))
+
+static const double TAU = 6.283185307179586;
+
+typedef struct { double hz, amplitude, decay, phase; } Mode;
+
+// Returns a number between 0 and 1. The sequence is the same on every run.
+static inline double uniform(void) {
+  static uint64_t state = 1;
+  state = state * 6364136223846793005u + 1442695040888963407u;
+  return ((double)(state >> 11) + 0.5) / 9007199254740992.0;
+}
+
+static inline double gaussian(void) {
+  double radius = sqrt(-2 * log(uniform()));
+  return radius * cos(TAU * uniform());
+}
+
+static inline void *zeroed(size_t count, size_t size) {
+  void *memory = calloc(count, size);
+  if (!memory) abort();
+  return memory;
+}
+
+// Returns `size` samples with a strike at `onset`, and hiss whose RMS level is `noise`. The caller
+// frees them.
+static inline int32_t *record_strike(const Mode *modes, size_t count, int rate, size_t size, size_t onset,
+                                     double noise) {
+  int32_t *samples = zeroed(size, sizeof *samples);
+  for (size_t at = 0; at < size; at++) {
+    double value = noise * gaussian(), time = ((double)at - (double)onset) / rate;
+    for (size_t i = 0; at >= onset && i < count; i++) {
+      value += modes[i].amplitude * exp(-modes[i].decay * time) * cos(TAU * modes[i].hz * time + modes[i].phase);
+    }
+    samples[at] = (int32_t)lround(value);
+  }
+  return samples;
+}
+
+#endif
