@@ -88,11 +88,15 @@ fn Search.try_peak(edit self, peak: Peak) {
   // A stronger peak of the same tone may have explained this one since the survey.
   if (Group.at([peak.pole], @residual)?.explained else 0.0) < peak.energy / 2.0 { return }
 
-  poles = @lift(@near(peak.pole))
+  before = @lift(@near(peak.pole))
+  poles = before.map(wave => wave.pole)
   without = @fit(poles, noise)
-  added = @fit(poles + [peak.pole], noise)
-  is_better = (added?.explained else 0.0) > (without?.explained else 0.0) + trial_ratio * noise
-  @put_back(if is_better { added } else { without })
+  needed = (without?.explained else F64.infinity()) + trial_ratio * noise
+  if @fit(poles + [peak.pole], noise) is some(added) and added.explained > needed {
+    @put_back(added.waves)
+  } else {
+    @put_back(without?.waves else before)
+  }
 }
 
 // Fits each wave again, now that the others have changed.
@@ -103,7 +107,7 @@ fn Search.refit_all(edit self, survey: Survey) {
     pole = @waves[0].pole
     members = @near(pole)
     waiting -= members.count(index => index < waiting)
-    @put_back(@fit(@lift(members), @noise_at(pole, survey)))
+    @refit(members, @noise_at(pole, survey))
   }
 }
 
@@ -118,10 +122,10 @@ fn Search.prune(edit self, survey: Survey) -> Bool {
       continue
     }
 
-    pole = @lift([index])[0]
+    pole = @lift([index])[0].pole
     members = @near(pole)
     index -= members.count(member => member < index)
-    @put_back(@fit(@lift(members), @noise_at(pole, survey)))
+    @refit(members, @noise_at(pole, survey))
   }
 
   @waves.size < before
@@ -173,11 +177,18 @@ fn distance(a: Pole, b: Pole, length: Size) -> F64 {
     / cell_width((a.decay + b.decay) / 2.0, length)
 }
 
-// Moves these waves back into the residual, and returns their poles.
-fn Search.lift(edit self, indexes: [Int]) -> List<Pole> {
-  poles = indexes.map(index => @waves[index].pole)
+// Waves that were at the limit of what can be told apart may not fit again. They stay as they were.
+fn Search.refit(edit self, indexes: [Int], noise: F64) {
+  before = @lift(indexes)
+  after = @fit(before.map(wave => wave.pole), noise)
+  @put_back(after?.waves else before)
+}
+
+// Moves these waves back into the residual, and returns them.
+fn Search.lift(edit self, indexes: [Int]) -> List<Wave> {
+  lifted = indexes.map(index => @waves[index])
   for index in reverse indexes.sorted() { @waves.remove(index).add_to(edit @residual) }
-  poles
+  lifted
 }
 
 // A wave may pass the fastest decay as it's fitted, so that it can be recognized and dropped.
@@ -185,10 +196,7 @@ fn Search.fit(self, poles: [Pole], noise: F64) -> Group? {
   Group.fit(poles, @residual, 2.0 * @max_decay, tolerance: noise / 100.0)
 }
 
-// Waves that couldn't be fitted stay in the residual, where the next survey finds them afresh.
-fn Search.put_back(edit self, group: Group?) {
-  for wave in (group else return).waves {
-    wave.subtract_from(edit @residual)
-    @waves.push(wave)
-  }
+fn Search.put_back(edit self, waves: [Wave]) {
+  for wave in waves { wave.subtract_from(edit @residual) }
+  @waves.extend(waves)
 }

@@ -92,3 +92,13 @@ test "rounding a pure tone, or an offset, makes no other tones" {
     share: 0.01,
   )
 }
+
+test "a tone that swells before it fades isn't lost" {
+  var signal = sound(note[..2], noise: each(1.0, 3.0, 30.0), seed: each(1, 2, 3))
+  for at in 0..signal.size {
+    time = F64(at) / F64(rate)
+    signal[at] += 20_000.0 * time * (-6.0 * time).exp() * (tau * 881.5 * time).sin()
+  }
+
+  expect tones_in(signal).any(tone => tone.hz.is_near(881.5, 0.2))
+}
