@@ -18,6 +18,10 @@ pub const min_snr_db = 15.0
 // its energy is worth a try.
 const trial_ratio = 12.0
 
+// A crowd of tones looks like noise to each of them. So a peak is also tried if it holds this share
+// of all that's unexplained.
+const trial_share = 0.01
+
 // The noise counts as no more than this far below the whole signal, since the fit has errors too.
 const dynamic_range = 1e10
 
@@ -46,7 +50,8 @@ pub fn find_waves(take signal: List<F64>, max_decay: F64) -> List<Found> {
   var survey = search.survey()
   for _ in 0..max_rounds {
     before = search.waves.size
-    for peak in survey.peaks(trial_ratio) { search.try_peak(peak) }
+    max_noise = trial_share * math.dot(search.residual, search.residual) / trial_ratio
+    for peak in survey.peaks(trial_ratio, max_noise) { search.try_peak(peak) }
     search.refit_all(survey)
     survey = search.survey()
     if search.prune(survey) { survey = search.survey() }

@@ -102,3 +102,14 @@ test "a tone that swells before it fades isn't lost" {
 
   expect tones_in(signal).any(tone => tone.hz.is_near(881.5, 0.2))
 }
+
+test "a bass pan's many brief tones don't hide each other" {
+  crowd = List.filled_by(20, at => Played {
+    hz: 100.3 * F64(at + 1),
+    amplitude: 1000.0,
+    decay: min(5.0 + 2.0 * F64(at), 30.0),
+    phase: F64(at * at),
+  })
+
+  expect_tones(sound(crowd, noise: 3.0), crowd, hz: 0.05, share: 0.01)
+}

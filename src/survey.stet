@@ -96,13 +96,15 @@ fn Spectrum.noise_near(self, frequency: F64) -> F64 {
 }
 
 // Returns the peaks that have `min_ratio` times the energy of the noise, strongest first. A tone
-// usually has one in each spectrum.
-pub fn Survey.peaks(self, min_ratio: F64) -> List<Peak> {
-  @spectra.flat_map(spectrum => spectrum.peaks(min_ratio)).sorted_by(peak => -peak.energy)
+// usually has one in each spectrum. The noise counts as `max_noise` at most.
+pub fn Survey.peaks(self, min_ratio: F64, max_noise: F64 = F64.infinity()) -> List<Peak> {
+  @spectra
+    .flat_map(spectrum => spectrum.peaks(min_ratio, max_noise))
+    .sorted_by(peak => -peak.energy)
 }
 
 // A peak is the highest bin for many cells around, which leaves out the ripples on a tone's skirts.
-fn Spectrum.peaks(self, min_ratio: F64) -> List<Peak> {
+fn Spectrum.peaks(self, min_ratio: F64, max_noise: F64) -> List<Peak> {
   reach = (F64(side_cells) * @bins_per_cell / 2.0).to_int_clamped(1, @energies.size)
   var peaks = List<Peak>()
   for start in 0..@energies.size by reach {
@@ -113,7 +115,7 @@ fn Spectrum.peaks(self, min_ratio: F64) -> List<Peak> {
       continue
     }
 
-    noise = @noise_at(bin)
+    noise = min(@noise_at(bin), max_noise)
     pole = Pole { frequency: pi * F64(bin) / F64(@energies.size), decay: @decay }
     if energy > min_ratio * noise { peaks.push(Peak { pole, energy, noise }) }
   }
