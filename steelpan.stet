@@ -31,7 +31,9 @@ export fn analyze(
   if leftover.size != samples.size { fail :wrong_leftover_size }
   onset = accept(recording, note)
 
-  rows = tabulate(fit_tones(samples[onset..], recording.sample_rate), note)
+  strike = samples[onset..]
+  seconds = F64(strike.size) / F64(recording.sample_rate)
+  rows = tabulate(fit_tones(strike, recording.sample_rate), note, seconds)
   filled = min(rows.size, table.size)
   table[..filled].copy_from(rows[..filled])
 
@@ -42,7 +44,7 @@ export fn analyze(
     rows: filled,
     omitted: rows.size - filled,
     onset,
-    explained: explained_share(samples[onset..], leftover[onset..]),
+    explained: explained_share(strike, leftover[onset..]),
   }
 }
 

@@ -1,4 +1,5 @@
 // The table that describes a strike.
+import math { tau }
 import ./assignment { Window, assign }
 import ./request { Note }
 import ./tone { Tone, cents_from }
@@ -10,6 +11,11 @@ pub type Kind =
   | partial
   // A tone that isn't any target's.
   | extra
+  // A term that shapes a clearer tone at nearly its frequency, as when that one swells or glides.
+  // It isn't heard by itself, so it's never assigned.
+  | envelope
+  // A tone that doesn't fade, such as that of the mains. It's never assigned.
+  | hum
 
 pub data Row {
   kind: Kind,
@@ -20,11 +26,11 @@ pub data Row {
 }
 
 // Returns a row for each target, in their order, and then one for each other tone, in order of
-// rank.
-pub fn tabulate(tones: [Tone], note: Note) -> List<Row> {
+// rank. `seconds` is the length of the strike.
+pub fn tabulate(tones: [Tone], note: Note, seconds: F64) -> List<Row> {
   windows = note.windows()
-  heard = tones.map(tone => Row { kind: :extra, tone })
-  chosen = assign(tones.map(tone => some(tone.frequency_hz)), windows)
+  heard = tones.map(tone => Row { kind: classify(tone, tones, seconds), tone })
+  chosen = assign(heard.map(row => row.ringing_tone()?.frequency_hz), windows)
   var rows = List<Row>()
   for target, window in windows {
     rows.push(
@@ -41,6 +47,36 @@ pub fn tabulate(tones: [Tone], note: Note) -> List<Row> {
   }
 
   rows
+}
+
+fn classify(tone: Tone, tones: [Tone], seconds: F64) -> Kind {
+  if is_hum(tone, seconds) { return :hum }
+  if tones.any(other => shapes(tone, other) and not is_hum(other, seconds)) {
+    :envelope
+  } else {
+    :extra
+  }
+}
+
+// A tone shapes a clearer one if it dies before the two have drifted a radian apart. Energy would
+// be a poor judge of which is which, since terms that cancel each other have plenty.
+fn shapes(tone: Tone, other: Tone) -> Bool {
+  other.snr_db > tone.snr_db and tau * (tone.frequency_hz - other.frequency_hz).abs() < tone.decay
+}
+
+// This is 60 dB in 30 s, which is far longer than any pan rings.
+const max_hum_decay = 0.23
+
+// In under a second, a swelling tone can look steady. A faint tone's decay is uncertain, so it gets
+// the benefit of three standard errors.
+fn is_hum(tone: Tone, seconds: F64) -> Bool {
+  error = (6.0 / 10.0.pow(tone.snr_db / 10.0)).sqrt() / seconds
+  seconds >= 1.0 and tone.decay + 3.0 * error < max_hum_decay
+}
+
+// Returns the row's tone, if that's heard as a tone of the pan.
+pub fn Row.ringing_tone(self) -> Tone? {
+  if @kind is :partial | :extra { @tone } else { none }
 }
 
 fn Row.assigned_to(self, window: Window) -> Row {

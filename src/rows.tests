@@ -1,0 +1,44 @@
+import ./request { Target }
+
+fn tone(rank: Int, frequency_hz: F64, decay: F64, snr_db: F64 = 40.0) -> Tone {
+  Tone { rank, frequency_hz, amplitude: 1000.0, decay, phase: 0.0, snr_db }
+}
+
+// Two targets on an A, for a pair that may be there.
+const pair = [
+  Target { ratio: 1.0, tolerance_cents: 50.0 },
+  Target { ratio: 1.01, tolerance_cents: 50.0 },
+]
+
+fn kinds(tones: [Tone], seconds: F64 = 2.0) -> List<Kind> {
+  tabulate(tones, Note { pitch_hz: 440.0, targets: pair }, seconds).map(row => row.kind)
+}
+
+test "a term that only shapes a tone isn't taken for a second partial" {
+  expect kinds([tone(0, 440.0, 2.0, 50.0), tone(1, 441.0, 6.4)]) == [:partial, :missing, :envelope]
+  expect kinds([tone(0, 440.0, 2.0, 50.0), tone(1, 441.0, 6.2)]) == [:partial, :partial]
+}
+
+test "the clearer of two terms is the partial, even if it has less energy" {
+  rows = tabulate(
+    [tone(0, 440.3, 9.0, 20.0), tone(1, 440.0, 3.0)],
+    Note { pitch_hz: 440.0, targets: pair },
+    2.0,
+  )
+  expect rows[0].tone?.rank == 1 and rows[2].kind is :envelope
+}
+
+test "a faint tone that lingers beside a brief one is a tone of its own" {
+  expect kinds([tone(0, 440.0, 9.0, 60.0), tone(1, 441.0, 1.0)]) == [:partial, :partial]
+}
+
+test "hum isn't taken for a partial, and doesn't hide one" {
+  expect kinds([tone(0, 440.0, 0.0)]) == [:missing, :missing, :hum]
+  expect kinds([tone(0, 440.0, 0.0, 60.0), tone(1, 440.1, 3.0)]) == [:partial, :missing, :hum]
+}
+
+test "a tone isn't called hum if it fades slowly, or is too faint or too short to tell" {
+  expect kinds([tone(0, 440.0, 0.3)]) == [:partial, :missing]
+  expect kinds([tone(0, 440.0, 0.0, 16.0)]) == [:partial, :missing]
+  expect kinds([tone(0, 440.0, 0.0, 90.0)], seconds: 0.5) == [:partial, :missing]
+}
