@@ -1,5 +1,6 @@
 // What the tuning program says about a strike, and the reasons for refusing to analyze it.
 import ./assignment { Window }
+import ./neighbors { Neighbor }
 import ./recording { Bits, Recording, find_clipping, find_onset }
 
 // A partial that the tuner wants.
@@ -11,7 +12,7 @@ pub data Target {
 }
 
 // The note that was struck, as it's meant to sound.
-pub data Note { pitch_hz: F64, targets: [Target] }
+pub data Note { pitch_hz: F64, targets: [Target], neighbors: [Neighbor] = [] }
 
 pub type Refusal =
   // The sample rate isn't positive, or the depth isn't from 8 to 24 bits.
@@ -21,6 +22,8 @@ pub type Refusal =
   // The ratio or the tolerance of the target at this index isn't a positive number, or the target
   // is above 45% of the sample rate, where a recorder filters it out.
   | bad_target(Int)
+  // The pitch or the tolerance of the neighbor at this index isn't a positive number.
+  | bad_neighbor(Int)
   // The table has fewer rows than there are targets.
   | table_too_small
   // The leftover buffer isn't the size of the recording.
@@ -48,6 +51,12 @@ pub fn accept(recording: Recording, note: Note) -> Size fails Refusal {
     is_recorded = note.pitch_hz * target.ratio <= 0.45 * F64(sample_rate)
     if not (is_positive(target.ratio) and is_positive(target.tolerance_cents) and is_recorded) {
       fail :bad_target(index)
+    }
+  }
+
+  for index, neighbor in note.neighbors {
+    if not (is_positive(neighbor.pitch_hz) and is_positive(neighbor.tolerance_cents)) {
+      fail :bad_neighbor(index)
     }
   }
 

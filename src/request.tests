@@ -57,3 +57,18 @@ test "a strike that's too short is refused, however much silence comes before it
   expect onset_of(strike(0.099)) fails :too_short
   expect onset_of([]) fails :too_short
 }
+
+test "an impossible neighbor is refused" {
+  bad = not_positive()
+  (pitch_hz, tolerance_cents) = each((bad, 20.0), (330.0, bad))
+  neighbors = [
+    Neighbor { pitch_hz: 660.0, tolerance_cents: 20.0 },
+    Neighbor { pitch_hz, tolerance_cents },
+  ]
+  recording = Recording { samples: strike(), sample_rate: rate, bits: 16 }
+  expect accept(recording, Note {
+    pitch_hz: 440.0,
+    targets: octave,
+    neighbors,
+  }) fails :bad_neighbor(1)
+}

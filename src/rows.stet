@@ -1,6 +1,7 @@
 // The table that describes a strike.
 import math { tau }
 import ./assignment { Window, assign }
+import ./neighbors { Sympathy, find_sympathy }
 import ./request { Note }
 import ./tone { Tone, cents_from }
 
@@ -23,13 +24,16 @@ pub data Row {
   tone: Tone? = none,
   // How sharp a `partial` is of its target. It's negative if the partial is flat.
   cents: F64? = none,
+  // The neighbor that an `extra` is likely to come from. A `partial` has one only if it's clearly
+  // nearer to that than to its target.
+  neighbor: Sympathy? = none,
 }
 
 // Returns a row for each target, in their order, and then one for each other tone, in order of
 // rank. `seconds` is the length of the strike.
 pub fn tabulate(tones: [Tone], note: Note, seconds: F64) -> List<Row> {
   windows = note.windows()
-  heard = tones.map(tone => Row { kind: classify(tone, tones, seconds), tone })
+  heard = tones.map(tone => unassigned_row(tone, classify(tone, tones, seconds), note))
   chosen = assign(heard.map(row => row.ringing_tone()?.frequency_hz), windows)
   var rows = List<Row>()
   for target, window in windows {
@@ -79,12 +83,16 @@ pub fn Row.ringing_tone(self) -> Tone? {
   if @kind is :partial | :extra { @tone } else { none }
 }
 
+fn unassigned_row(tone: Tone, kind: Kind, note: Note) -> Row {
+  if kind is not :extra { return Row { kind, tone } }
+  Row { kind, tone, neighbor: find_sympathy(tone.frequency_hz, note.neighbors) }
+}
+
 fn Row.assigned_to(self, window: Window) -> Row {
-  Row {
-    ..self,
-    kind: :partial,
-    cents: @tone.map(tone => cents_from(window.center_hz, tone.frequency_hz)),
-  }
+  tone = @tone else panic("only a tone is assigned")
+  cents = cents_from(window.center_hz, tone.frequency_hz)
+  is_suspect = @neighbor is some(neighbor) and neighbor.is_clearly_nearer_than(cents)
+  Row { ..self, kind: :partial, cents, neighbor: if is_suspect { @neighbor } else { none } }
 }
 
 pub fn tones_in(rows: [Row]) -> List<Tone> { rows.filter_map(row => row.tone) }

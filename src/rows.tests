@@ -1,3 +1,4 @@
+import ./neighbors { Neighbor }
 import ./request { Target }
 
 fn tone(rank: Int, frequency_hz: F64, decay: F64, snr_db: F64 = 40.0) -> Tone {
@@ -42,3 +43,21 @@ test "a tone isn't called hum if it fades slowly, or is too faint or too short t
   expect kinds([tone(0, 440.0, 0.0, 16.0)]) == [:partial, :missing]
   expect kinds([tone(0, 440.0, 0.0, 90.0)], seconds: 0.5) == [:partial, :missing]
 }
+
+// Returns the neighbor of each row, for an A with one wide target, beside a low A and a B flat.
+fn neighbors_of(tones: [Tone]) -> List<Int?> {
+  targets = [Target { ratio: 1.0, tolerance_cents: 150.0 }]
+  neighbors = [220.0, 466.16].map(pitch_hz => Neighbor { pitch_hz, tolerance_cents: 20.0 })
+  tabulate(tones, Note { pitch_hz: 440.0, targets, neighbors }, 2.0).map(row => row.neighbor?.index)
+}
+
+test "an extra tone is flagged with its neighbor, but a partial that they share isn't" {
+  expect neighbors_of([tone(0, 440.5, 2.0), tone(1, 442.0, 2.0), tone(2, 466.0, 2.0)])
+    == [none, 0, 1]
+}
+
+test "a partial is flagged if it's more likely to be a neighbor's" {
+  expect neighbors_of([tone(0, 466.0, 2.0)]) == [1]
+}
+
+test "hum isn't blamed on a neighbor" { expect neighbors_of([tone(0, 220.0, 0.0)]) == [none, none] }

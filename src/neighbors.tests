@@ -1,0 +1,22 @@
+fn source(hz: F64, pitches: [F64], tolerance_cents: F64 = 20.0) -> (Int, Int)? {
+  find_sympathy(hz, pitches.map(pitch_hz => Neighbor { pitch_hz, tolerance_cents }))
+    .map(found => (found.index, found.harmonic))
+}
+
+test "a tone is traced to a neighbor's fundamental, octave or twelfth, and no higher" {
+  harmonic = each(1, 2, 3)
+  expect source(392.5 * F64(harmonic), [293.66, 392.0]) == (1, harmonic)
+  expect source(392.0 * 4.0, [293.66, 392.0]) is none
+}
+
+test "a tone outside the tolerance isn't traced" {
+  expect find_sympathy(445.0, [Neighbor { pitch_hz: 440.0, tolerance_cents: 20.0 }]) is some(found)
+    and found.cents.is_near(19.56, 0.01)
+  expect source(each(445.2, 434.9), [440.0]) is none
+  expect source(440.0, []) is none
+}
+
+test "the nearer neighbor is chosen, and of two that share a partial, the lower harmonic" {
+  expect source(460.0, [440.0, 466.16], tolerance_cents: 100.0) == (1, 1)
+  expect source(881.0, [293.66, 880.0]) == (1, 1)
+}
