@@ -1,6 +1,7 @@
 // The table that describes a strike.
 import math { tau }
 import ./assignment { Window, assign }
+import ./beating { Beat, deepest_beat }
 import ./neighbors { Sympathy, find_sympathy }
 import ./request { Note }
 import ./tone { Tone, cents_from }
@@ -27,13 +28,15 @@ pub data Row {
   // The neighbor that an `extra` is likely to come from. A `partial` has one only if it's clearly
   // nearer to that than to its target.
   neighbor: Sympathy? = none,
+  // The deepest beat that a `partial` or an `extra` makes with another.
+  beat: Beat? = none,
 }
 
 // Returns a row for each target, in their order, and then one for each other tone, in order of
 // rank. `seconds` is the length of the strike.
 pub fn tabulate(tones: [Tone], note: Note, seconds: F64) -> List<Row> {
   windows = note.windows()
-  heard = tones.map(tone => unassigned_row(tone, classify(tone, tones, seconds), note))
+  heard = unassigned_rows(tones, note, seconds)
   chosen = assign(heard.map(row => row.ringing_tone()?.frequency_hz), windows)
   var rows = List<Row>()
   for target, window in windows {
@@ -51,6 +54,20 @@ pub fn tabulate(tones: [Tone], note: Note, seconds: F64) -> List<Row> {
   }
 
   rows
+}
+
+// Returns a row for each tone, as if there were no targets.
+fn unassigned_rows(tones: [Tone], note: Note, seconds: F64) -> List<Row> {
+  ringing = tones.filter(tone => classify(tone, tones, seconds) is :extra)
+  tones.map(tone => match classify(tone, tones, seconds) {
+    :extra => Row {
+      kind: :extra,
+      tone,
+      neighbor: find_sympathy(tone.frequency_hz, note.neighbors),
+      beat: deepest_beat(tone, ringing),
+    }
+    kind => Row { kind, tone }
+  })
 }
 
 fn classify(tone: Tone, tones: [Tone], seconds: F64) -> Kind {
@@ -81,11 +98,6 @@ fn is_hum(tone: Tone, seconds: F64) -> Bool {
 // Returns the row's tone, if that's heard as a tone of the pan.
 pub fn Row.ringing_tone(self) -> Tone? {
   if @kind is :partial | :extra { @tone } else { none }
-}
-
-fn unassigned_row(tone: Tone, kind: Kind, note: Note) -> Row {
-  if kind is not :extra { return Row { kind, tone } }
-  Row { kind, tone, neighbor: find_sympathy(tone.frequency_hz, note.neighbors) }
 }
 
 fn Row.assigned_to(self, window: Window) -> Row {

@@ -61,3 +61,15 @@ test "a partial is flagged if it's more likely to be a neighbor's" {
 }
 
 test "hum isn't blamed on a neighbor" { expect neighbors_of([tone(0, 220.0, 0.0)]) == [none, none] }
+
+test "a pair's tones beat with each other, and not with an envelope term or hum" {
+  tones = [
+    tone(0, 440.0, 2.0, 60.0),
+    tone(1, 440.9, 6.0),
+    tone(2, 880.0, 2.0),
+    tone(3, 883.0, 2.0),
+    tone(4, 437.0, 0.0),
+  ]
+  rows = tabulate(tones, Note { pitch_hz: 440.0, targets: pair[..1] }, 2.0)
+  expect rows.map(row => row.beat?.with_hz) == [none, none, 883.0, 880.0, none]
+}
