@@ -1,5 +1,6 @@
 // Fits decaying sine waves to a struck steelpan note. The library keeps no state, and C owns every
 // buffer.
+import ./src/clashes { Clash, find_clashes }
 import ./src/recording { Recording }
 import ./src/request { Note, Refusal, accept }
 import ./src/rows { Row, tabulate, tones_in }
@@ -54,6 +55,22 @@ export fn resynthesize(rows: [Row], sample_rate: Int, onset: Size, edit out: [i3
   require sample_rate > 0, "the sample rate isn't positive"
 
   out.copy_from(play(tones_in(rows), sample_rate, onset, out.size))
+}
+
+pub data Comparison {
+  // How many clashes were filled in.
+  clashes: Size,
+  // How many milder ones there was no room for.
+  omitted: Size,
+}
+
+// Fills `clashes` with the pairs of tones that beat if two analyzed notes are struck together and
+// equally loudly, roughest first. Pass just the rows that `analyze` filled.
+export fn compare(first: [Row], second: [Row], edit clashes: [Clash]) -> Comparison {
+  found = find_clashes(first, second)
+  filled = min(found.size, clashes.size)
+  clashes[..filled].copy_from(found[..filled])
+  Comparison { clashes: filled, omitted: found.size - filled }
 }
 
 fn explained_share(strike: [i32], leftover: [i32]) -> F64 {

@@ -1,3 +1,4 @@
+import ./src/beating { Beat }
 import ./src/request { Target }
 import ./src/studio { Played, rate, rounded, sound }
 
@@ -104,4 +105,22 @@ test "a swelling octave is one partial, and hum at the twelfth is none" {
   rows = analysis_of(rounded(sound(tones, seconds: 1.5, noise: 3.0))).rows
   expect rows.map(row => row.kind) == [:partial, :partial, :missing, :envelope, :hum]
   expect rows[1].tone is some(octave) and octave.decay.is_near(3.0, 0.01)
+}
+
+test "two pans with one pitch clash at their octaves, which are tuned apart" {
+  other = [Played { ..played[0], hz: 440.6 }, Played { ..played[1], hz: 879.0 }]
+  first = analysis_of(rounded(sound(played, noise: 3.0))).rows
+  second = analysis_of(rounded(sound(other, noise: 3.0))).rows
+  blank = Clash {
+    first_row: 0,
+    second_row: 0,
+    beat: Beat { with_hz: 0.0, rate_hz: 0.0, depth: 0.0 },
+    roughness: 0.0,
+  }
+
+  (room, filled) = each((1, 1), (5, 2))
+  var clashes = List.filled(room, blank)
+  expect compare(first, second, edit clashes) == Comparison { clashes: filled, omitted: 2 - filled }
+  expect clashes[0].first_row == 1 and clashes[0].second_row == 1
+  expect clashes[0].beat.rate_hz.is_near(6.098, 0.01)
 }
