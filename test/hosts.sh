@@ -10,3 +10,5 @@ run() {
 }
 
 run tests
+run demo >dist/demo.txt
+diff hosts/c/demo.txt dist/demo.txt
