@@ -10,5 +10,6 @@ run() {
 }
 
 run tests
+run trials
 run demo >dist/demo.txt
 diff hosts/c/demo.txt dist/demo.txt

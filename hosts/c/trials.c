@@ -1,0 +1,84 @@
+// Tries the fit on many random strikes and noises. The argument is how many of each to try.
+#include <stdio.h>
+#include "simulated_pan.h"
+#include "steelpan.h"
+
+enum { RATE = 22050, MAX_SIZE = 3 * RATE, MAX_ROWS = 64, MAX_MODES = 16 };
+
+static double between(double low, double high) { return low * pow(high / low, uniform()); }
+
+// Returns how many tones were found, or -1 for a refusal. With no targets, each has a row.
+static int64_t find_tones(const int32_t *samples, size_t size, steelpan_Row *table) {
+  static int32_t leftover[MAX_SIZE];
+  steelpan_SummaryOrRefusal result =
+      steelpan_analyze(&(steelpan_Recording){{samples, size}, RATE, 24}, &(steelpan_Note){.pitch_hz = 440},
+                       (steelpan_MutableRowSlice){table, MAX_ROWS}, (steelpan_MutableI32Slice){leftover, size});
+  return result.kind == steelpan_SummaryOrRefusal_ok ? result.ok.rows : -1;
+}
+
+// Makes up a note from bass to tenor. Higher modes fade faster, and some are split in two.
+static size_t random_modes(Mode *modes) {
+  size_t count = 0;
+  double pitch = between(65, 1100);
+  for (int order = 1; order <= MAX_MODES / 2; order++) {
+    double hz = pitch * (order + (order <= 3 ? 0.02 : 0.6) * (uniform() - 0.5));
+    Mode mode = {hz, between(200, 3000), fmin(between(1, 5) * pow(order, 0.8), hz / 50), TAU * uniform()};
+    modes[count++] = mode;
+    if (uniform() > 0.4) continue;
+
+    // The twin is far enough off to be heard as a second tone.
+    double decay = mode.decay * between(0.5, 1.5);
+    double gap = (fmax(decay, mode.decay) / TAU + 0.3) * between(1, 6);
+    modes[count++] = (Mode){uniform() < 0.5 ? hz + gap : hz - gap, mode.amplitude * between(0.2, 1), decay, TAU * uniform()};
+  }
+  return count;
+}
+
+// The frequency has to be right to a tenth of the width of the tone's spectral line.
+static bool has_mode(const steelpan_Row *table, int64_t rows, Mode mode) {
+  for (int64_t i = 0; i < rows; i++) {
+    steelpan_Tone tone = table[i].tone.value;
+    if (fabs(tone.frequency_hz - mode.hz) < 0.2 * mode.decay / TAU && fabs(tone.amplitude / mode.amplitude - 1) < 0.2 &&
+        fabs(tone.decay / mode.decay - 1) < 0.2)
+      return true;
+  }
+  return false;
+}
+
+static bool finds_just_what_was_played(void) {
+  Mode modes[MAX_MODES];
+  size_t count = random_modes(modes), size = (size_t)(between(1, 3) * RATE), onset = (size_t)(3000 * uniform());
+  int32_t *samples = record_strike(modes, count, RATE, size, onset, between(0.3, 3));
+  steelpan_Row table[MAX_ROWS] = {0};
+  int64_t rows = find_tones(samples, size, table);
+  free(samples);
+
+  bool is_right = rows == (int64_t)count;
+  for (size_t i = 0; i < count; i++) is_right = is_right && has_mode(table, rows, modes[i]);
+  return is_right;
+}
+
+// The noise is anything from hiss to rumble, and from a knock to nearly steady.
+static bool finds_nothing_in_noise(void) {
+  static int32_t samples[MAX_SIZE];
+  size_t size = (size_t)(between(0.2, 3) * RATE);
+  double memory = 1 - between(0.005, 1), fade = between(0.1, 300), noise = 0;
+  for (size_t at = 0; at < size; at++) {
+    noise = memory * noise + gaussian();
+    samples[at] = (int32_t)lround(3 * gaussian() + (at < 500 ? 0 : 1000 * noise * exp(-fade * (at - 500) / RATE)));
+  }
+
+  steelpan_Row table[MAX_ROWS] = {0};
+  return find_tones(samples, size, table) == 0;
+}
+
+int main(int argc, char **argv) {
+  int trials = argc > 1 ? atoi(argv[1]) : 150, failures = 0;
+  for (int trial = 0; trial < trials; trial++) {
+    if (!finds_just_what_was_played()) failures++, printf("FAILED: strike %d\n", trial);
+    if (!finds_nothing_in_noise()) failures++, printf("FAILED: noise %d\n", trial);
+  }
+
+  printf("%d of %d trials failed.\n", failures, 2 * trials);
+  return failures > 0;
+}
