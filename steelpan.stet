@@ -1,9 +1,9 @@
 // Fits decaying sine waves to a struck steelpan note. The library keeps no state, and C owns every
 // buffer.
 import ./src/clashes { Clash, find_clashes }
-import ./src/recording { Recording }
+import ./src/recording { Recording, reaches_full_scale }
 import ./src/request { Note, Refusal, accept }
-import ./src/rows { Row, tabulate, tones_in }
+import ./src/rows { Row, answers_targets, has_no_tone_twice, tabulate }
 import ./src/tone { fit_tones, play }
 
 pub data Summary {
@@ -27,6 +27,20 @@ export fn analyze(
   edit table: [Row],
   edit leftover: [i32],
 ) -> Summary fails Refusal {
+  claim if reaches_full_scale(recording) { fails }
+  claim if fails { identical(table, old table) and leftover == old leftover }
+  claim if succeeds {
+    result.rows <= table.size
+      and has_no_tone_twice(table[..result.rows])
+      and answers_targets(table[..result.rows], note)
+  }
+
+  claim if succeeds {
+    sound = sound_of(table[..result.rows], recording.sample_rate, result.onset, leftover.size)
+    leftover.size == recording.samples.size
+      and every at, sample in recording.samples { sound[at] + leftover[at] == sample }
+  }
+
   samples = recording.samples
   if table.size < note.targets.size { fail :table_too_small }
   if leftover.size != samples.size { fail :wrong_leftover_size }
@@ -53,8 +67,13 @@ export fn analyze(
 // leftover gives back the recording. Pass a single row to hear one tone.
 export fn resynthesize(rows: [Row], sample_rate: Int, onset: Size, edit out: [i32]) {
   require sample_rate > 0, "the sample rate isn't positive"
+  claim out == sound_of(rows, sample_rate, onset, out.size)
 
-  out.copy_from(play(tones_in(rows), sample_rate, onset, out.size))
+  out.copy_from(sound_of(rows, sample_rate, onset, out.size))
+}
+
+fn sound_of(rows: [Row], sample_rate: Int, onset: Size, length: Size) -> List<i32> {
+  play(rows.filter_map(row => row.tone), sample_rate, onset, length)
 }
 
 pub data Comparison {

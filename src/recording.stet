@@ -12,6 +12,11 @@ pub data Recording {
 
 pub type Bits = Int where 8 <= it <= 24
 
+pub spec fn reaches_full_scale(recording: Recording) -> Bool {
+  8 <= recording.bits <= 24
+    and any sample in recording.samples { Int(sample).abs() + 1 >= 1 << (recording.bits - 1) }
+}
+
 // Returns the first sample at which the recording is clipped.
 pub fn find_clipping(samples: [i32], bits: Bits) -> Int? {
   highest = (1 << (bits - 1)) - 1

@@ -1,7 +1,7 @@
 // What the tuning program says about a strike, and the reasons for refusing to analyze it.
 import ./assignment { Window }
 import ./neighbors { Neighbor }
-import ./recording { Bits, Recording, find_clipping, find_onset }
+import ./recording { Bits, Recording, find_clipping, find_onset, reaches_full_scale }
 
 // A partial that the tuner wants.
 pub data Target {
@@ -33,16 +33,17 @@ pub type Refusal =
   // From its onset, the strike lasts less than 0.1 s, 256 samples or 20 cycles of some target.
   | too_short
 
-pub fn Note.windows(self) -> List<Window> {
-  @targets.map(target => Window {
-    center_hz: @pitch_hz * target.ratio,
-    tolerance_cents: target.tolerance_cents,
-  })
+pub fn Note.window(self, target: Target) -> Window {
+  Window { center_hz: @pitch_hz * target.ratio, tolerance_cents: target.tolerance_cents }
 }
+
+pub fn Note.windows(self) -> List<Window> { @targets.map(target => @window(target)) }
 
 // Returns the strike's onset. A target that couldn't have been heard in this recording is refused,
 // since calling it missing would blame the pan.
 pub fn accept(recording: Recording, note: Note) -> Size fails Refusal {
+  claim if reaches_full_scale(recording) { fails }
+
   Recording { samples, sample_rate, bits } = recording
   depth = Bits.of(bits) else fail :bad_format
   if sample_rate <= 0 { fail :bad_format }

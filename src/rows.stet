@@ -32,25 +32,121 @@ pub data Row {
   beat: Beat? = none,
 }
 
+// No tone is in two rows, so none is counted for two targets.
+pub spec fn has_no_tone_twice(rows: [Row]) -> Bool {
+  every a in 0..rows.size {
+    every b in 0..a {
+      if rows[a].tone is some(one) and rows[b].tone is some(other) { one.rank != other.rank }
+    }
+  }
+}
+
+// Each target has a tone that's above the noise and within its tolerance. Or else it's missing, and
+// no tone that could have been its own was left over.
+pub spec fn answers_targets(rows: [Row], note: Note) -> Bool {
+  rows.size >= note.targets.size and every index, target in note.targets {
+    if rows[index].tone is some(tone) {
+      rows[index].kind is :partial
+        and tone.snr_db >= 15.0
+        and note.window(target).holds(tone.frequency_hz)
+    } else {
+      rows[index].kind is :missing and every row in rows[note.targets.size..] {
+        if row.kind is not :envelope | :hum and row.tone is some(tone) {
+          not note.window(target).holds(tone.frequency_hz)
+        }
+      }
+    }
+  }
+}
+
 // Returns a row for each target, in their order, and then one for each other tone, in order of
 // rank. `seconds` is the length of the strike.
 pub fn tabulate(tones: [Tone], note: Note, seconds: F64) -> List<Row> {
-  windows = note.windows()
+  proved require every rank, tone in tones { tone.rank == rank and tone.snr_db >= 15.0 }
+  claim has_no_tone_twice(result) and answers_targets(result, note)
+  claim every tone in tones {
+    any row in result { identical(row.tone, some(tone)) }
+  }
+
   heard = unassigned_rows(tones, note, seconds)
-  chosen = assign(heard.map(row => row.ringing_tone()?.frequency_hz), windows)
+  chosen = choose(heard, note)
+  var rows = target_rows(heard, chosen, note)
+  spec first = rows
+  for rank, row in heard {
+    invariant rows.size >= first.size
+      and every index in 0..first.size { identical(rows[index], first[index]) }
+    invariant every index in first.size..rows.size { is_spare(rows[index], heard[..rank], chosen) }
+    invariant has_no_tone_twice(rows)
+    invariant every earlier in 0..rank {
+      chosen.has(earlier) or any each in rows { identical(each.tone, heard[earlier].tone) }
+    }
+
+    if not chosen.has(rank) { rows.push(row) }
+  }
+
+  prove every index, target in note.targets {
+    every later in note.targets.size..rows.size {
+      if chosen[index] is none { not could_be(rows[later], note.window(target)) }
+    }
+  }
+
+  prove every later in note.targets.size..rows.size {
+    rows[later].kind is :extra | :envelope | :hum
+  }
+
+  rows
+}
+
+// Whether the row is one of those that were heard, and no target took it.
+spec fn is_spare(row: Row, heard: [Row], chosen: [Int?]) -> Bool {
+  row.tone is some(tone)
+    and 0 <= tone.rank < heard.size
+    and identical(row, heard[tone.rank])
+    and not chosen.has(tone.rank)
+}
+
+spec fn could_be(row: Row, window: Window) -> Bool {
+  row.kind is :partial | :extra and row.tone is some(tone) and window.holds(tone.frequency_hz)
+}
+
+// Returns the index of each target's row.
+fn choose(heard: [Row], note: Note) -> List<Int?> {
+  claim result.size == note.targets.size
+  claim every a in 0..result.size {
+    every b in 0..a { result[a] is none or result[a] != result[b] }
+  }
+
+  claim every index, target in note.targets {
+    if result[index] is some(rank) {
+      0 <= rank < heard.size and could_be(heard[rank], note.window(target))
+    } else {
+      every rank, row in heard {
+        if could_be(row, note.window(target)) { result.has(rank) }
+      }
+    }
+  }
+
+  assign(heard.map(row => row.ringing_tone()?.frequency_hz), note.windows())
+}
+
+fn target_rows(heard: [Row], chosen: [Int?], note: Note) -> List<Row> {
+  claim result.size == chosen.size and every index, row in result {
+    if chosen[index] is some(rank) {
+      row.kind is :partial and 0 <= rank < heard.size and identical(row.tone, heard[rank].tone)
+    } else {
+      row.kind is :missing and row.tone is none
+    }
+  }
+
   var rows = List<Row>()
-  for target, window in windows {
+  for index, choice in chosen {
     rows.push(
-      if chosen[target] is some(rank) {
-        heard[rank].assigned_to(window)
+      if choice is some(rank) {
+        heard[rank].assigned_to(note.window(note.targets[index]))
       } else {
         Row { kind: :missing }
       }
     )
-  }
-
-  for rank, row in heard {
-    if not chosen.has(rank) { rows.push(row) }
   }
 
   rows
@@ -58,6 +154,10 @@ pub fn tabulate(tones: [Tone], note: Note, seconds: F64) -> List<Row> {
 
 // Returns a row for each tone, as if there were no targets.
 fn unassigned_rows(tones: [Tone], note: Note, seconds: F64) -> List<Row> {
+  claim result.size == tones.size and every rank, row in result {
+    identical(row.tone, some(tones[rank])) and row.kind is :extra | :envelope | :hum
+  }
+
   ringing = tones.filter(tone => classify(tone, tones, seconds) is :extra)
   tones.map(tone => match classify(tone, tones, seconds) {
     :extra => Row {
@@ -106,5 +206,3 @@ fn Row.assigned_to(self, window: Window) -> Row {
   is_suspect = @neighbor is some(neighbor) and neighbor.is_clearly_nearer_than(cents)
   Row { ..self, kind: :partial, cents, neighbor: if is_suspect { @neighbor } else { none } }
 }
-
-pub fn tones_in(rows: [Row]) -> List<Tone> { rows.filter_map(row => row.tone) }
