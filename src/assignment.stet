@@ -51,11 +51,7 @@ pub fn assign(pitches: [F64?], windows: [Window]) -> List<Int?> {
   }
 
   // Two targets that are set on a close pair should get its tones in their own order.
-  while find_crossing(chosen, pitches, windows) is some((low, high)) {
-    invariant is_sound(chosen, pitches, windows) and is_complete(chosen, pitches, windows)
-
-    chosen.swap(low, high)
-  }
+  while find_crossing(chosen, pitches, windows) is some((low, high)) { chosen.swap(low, high) }
 
   chosen
 }

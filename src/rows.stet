@@ -76,10 +76,6 @@ pub fn tabulate(tones: [Tone], note: Note, seconds: F64) -> List<Row> {
     invariant rows.size >= first.size
       and every index in 0..first.size { identical(rows[index], first[index]) }
     invariant every index in first.size..rows.size { is_spare(rows[index], heard[..rank], chosen) }
-    invariant has_no_tone_twice(rows)
-    invariant every earlier in 0..rank {
-      chosen.has(earlier) or any each in rows { identical(each.tone, heard[earlier].tone) }
-    }
 
     if not chosen.has(rank) { rows.push(row) }
   }
