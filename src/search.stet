@@ -25,9 +25,9 @@ const trial_share = 0.01
 // The noise counts as no more than this far below the whole signal, since the fit has errors too.
 const dynamic_range = 1e10
 
-// Each round finds one more wave in a cluster, so this only ends the search for a sound that isn't
+// Each round finds two more waves in a cluster, so this only ends the search for a sound that isn't
 // made of decaying sine waves, and would take any number of them.
-const max_rounds = 10
+const max_rounds = 5
 
 type Search {
   // The signal without the waves.
@@ -50,10 +50,11 @@ pub fn find_waves(take signal: List<F64>, max_decay: F64) -> List<Found> {
   var survey = search.survey()
   for _ in 0..max_rounds {
     before = search.waves.size
-    max_noise = trial_share * math.dot(search.residual, search.residual) / trial_ratio
-    for peak in survey.peaks(trial_ratio, max_noise) { search.try_peak(peak) }
-    search.refit_all(survey)
-    survey = search.survey()
+
+    // Until a tone's twin is found, that counts as noise, and could get the tone dropped. So new
+    // waves get a second pass before they're judged.
+    survey = search.grow(survey)
+    if search.waves.size > before { survey = search.grow(survey) }
     if search.prune(survey) { survey = search.survey() }
     if search.waves.size <= before { break }
   }
@@ -83,6 +84,14 @@ fn Search.survey(edit self) -> Survey {
 
 fn Search.noise_at(self, pole: Pole, survey: Survey) -> F64 {
   max(survey.noise_at(pole), @least_noise)
+}
+
+// Tries each of the survey's peaks, and returns a survey of what's left.
+fn Search.grow(edit self, survey: Survey) -> Survey {
+  max_noise = trial_share * math.dot(@residual, @residual) / trial_ratio
+  for peak in survey.peaks(trial_ratio, max_noise) { @try_peak(peak) }
+  @refit_all(survey)
+  @survey()
 }
 
 // Adds a wave near the peak, if that explains more than moving the waves that are there.

@@ -45,10 +45,8 @@ static bool has_mode(const steelpan_Row *table, int64_t rows, Mode mode) {
   return false;
 }
 
-static bool finds_just_what_was_played(void) {
-  Mode modes[MAX_MODES];
-  size_t count = random_modes(modes), size = (size_t)(between(1, 3) * RATE), onset = (size_t)(3000 * uniform());
-  int32_t *samples = record_strike(modes, count, RATE, size, onset, between(0.3, 3));
+static bool finds_just(const Mode *modes, size_t count, size_t size, size_t onset, double noise) {
+  int32_t *samples = record_strike(modes, count, RATE, size, onset, noise);
   steelpan_Row table[MAX_ROWS] = {0};
   int64_t rows = find_tones(samples, size, table);
   free(samples);
@@ -57,6 +55,22 @@ static bool finds_just_what_was_played(void) {
   for (size_t i = 0; i < count; i++) is_right = is_right && has_mode(table, rows, modes[i]);
   return is_right;
 }
+
+static bool finds_just_what_was_played(void) {
+  Mode modes[MAX_MODES];
+  size_t count = random_modes(modes), size = (size_t)(between(1, 3) * RATE), onset = (size_t)(3000 * uniform());
+  return finds_just(modes, count, size, onset, between(0.3, 3));
+}
+
+// A long run found this note. Each tone of its pair near 2,177 Hz is loud noise to the other, and
+// both were lost.
+static const Mode EVEN_PAIR[] = {
+    {437.215, 868.3, 3.00, 0.693}, {438.953, 323.4, 2.29, 2.356}, {873.572, 553.4, 3.20, 2.637},
+    {874.870, 219.7, 1.73, 3.720}, {1310.991, 168.0, 7.61, 0.357}, {1313.406, 564.9, 9.54, 2.418},
+    {1677.152, 318.4, 14.87, 3.715}, {2174.547, 560.0, 17.02, 5.316}, {2180.457, 501.1, 11.64, 0.776},
+    {2484.272, 224.5, 9.53, 0.440}, {2490.625, 462.0, 10.29, 1.432}, {3180.949, 1070.2, 6.53, 2.375},
+    {3374.243, 1536.5, 9.05, 3.361},
+};
 
 // The noise is anything from hiss to rumble, and from a knock to nearly steady.
 static bool finds_nothing_in_noise(void) {
@@ -79,6 +93,7 @@ int main(int argc, char **argv) {
     if (!finds_nothing_in_noise()) failures++, printf("FAILED: noise %d\n", trial);
   }
 
-  printf("%d of %d trials failed.\n", failures, 2 * trials);
+  if (!finds_just(EVEN_PAIR, COUNT(EVEN_PAIR), 60415, 1671, 1)) failures++, puts("FAILED: the even pair");
+  printf("%d of %d trials failed.\n", failures, 2 * trials + 1);
   return failures > 0;
 }
