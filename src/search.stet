@@ -50,25 +50,29 @@ pub fn find_waves(take signal: List<F64>, max_decay: F64) -> List<Found> {
   var survey = search.survey()
   for _ in 0..max_rounds {
     before = search.waves.size
+    max_noise = trial_share * math.dot(search.residual, search.residual) / trial_ratio
+    survey = search.grow(survey, max_noise)
 
     // Until a tone's twin is found, that counts as noise, and could get the tone dropped. So new
-    // waves get a second pass before they're judged.
-    survey = search.grow(survey)
-    if search.waves.size > before { survey = search.grow(survey) }
+    // waves get a second pass before they're judged. It only tries peaks that stand out, or it
+    // could fit away a narrow band of noise.
+    if search.waves.size > before { survey = search.grow(survey, F64.infinity()) }
     if search.prune(survey) { survey = search.survey() }
     if search.waves.size <= before { break }
   }
 
+  // What a dropped wave explained is noise again, which can take another wave below the mark.
   search.refit_all(survey)
-  _ = search.prune(survey)
+  while search.prune(survey) { survey = search.survey() }
+  List.filled_by(search.waves.size, index => search.found(index, survey))
+}
 
-  // Dropping one wave can take another below the mark.
-  found = List.filled_by(search.waves.size, index => Found {
-    wave: search.waves[index],
-    snr_db: search.snr_db(index, survey),
-  })
+fn Search.found(self, index: Int, survey: Survey) -> Found {
+  claim result.snr_db >= min_snr_db
 
-  found.filter(each => each.snr_db >= min_snr_db)
+  snr_db = @snr_db(index, survey)
+  if not (snr_db >= min_snr_db) { panic("pruning left a wave that's in the noise") }
+  Found { wave: @waves[index], snr_db }
 }
 
 // Takes out the recorder's offset.
@@ -87,8 +91,7 @@ fn Search.noise_at(self, pole: Pole, survey: Survey) -> F64 {
 }
 
 // Tries each of the survey's peaks, and returns a survey of what's left.
-fn Search.grow(edit self, survey: Survey) -> Survey {
-  max_noise = trial_share * math.dot(@residual, @residual) / trial_ratio
+fn Search.grow(edit self, survey: Survey, max_noise: F64) -> Survey {
   for peak in survey.peaks(trial_ratio, max_noise) { @try_peak(peak) }
   @refit_all(survey)
   @survey()

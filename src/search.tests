@@ -113,3 +113,11 @@ test "a bass pan's many brief tones don't hide each other" {
 
   expect_tones(sound(crowd, noise: 3.0), crowd, hz: 0.05, share: 0.01)
 }
+
+test "a fading band of noise isn't fitted away and taken for tones" {
+  var band = sound([], seconds: 1.5, noise: 1000.0, seed: u64(each(0..60)))
+  for at in 1..band.size { band[at] += 0.88 * band[at - 1] }
+  hiss = sound([], seconds: 1.5, noise: 3.0, seed: 99)
+  expect tones_in(List.filled_by(band.size, at => hiss[at] + band[at] * (-F64(at) / 500.0).exp()))
+    .is_empty()
+}
