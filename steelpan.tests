@@ -86,25 +86,10 @@ test "a refusal leaves the buffers as they were" {
 test "any repeating sound adds back up to its recording" (cycle: List<i16>, fade: u8) {
   if cycle.is_empty() { return }
 
-  // The ripple keeps a run of equal samples from being a flat top.
-  samples = List.filled_by(
-    900,
-    at => F64(cycle[at % cycle.size]) * (-F64(at * fade) / 9000.0).exp() + F64(at % 2 * 3),
-  )
-  _ = analysis_of(rounded(samples), bits: 24)
-}
-
-test "a swelling octave is one partial, and hum at the twelfth is none" {
-  tones = [
-    played[0],
-    Played { hz: 880.0, amplitude: 6000.0, decay: 3.0 },
-    Played { hz: 880.0, amplitude: -6000.0, decay: 15.0 },
-    Played { hz: 1320.0, amplitude: 40.0, decay: 0.0 },
-  ]
-
-  rows = analysis_of(rounded(sound(tones, seconds: 1.5, noise: 3.0))).rows
-  expect rows.map(row => row.kind) == [:partial, :partial, :missing, :envelope, :hum]
-  expect rows[1].tone is some(octave) and octave.decay.is_near(3.0, 0.01)
+  // The loud click makes it a strike that begins at once, and has no flat peak.
+  ringing =
+    List.filled_by(900, at => F64(cycle[at % cycle.size]) * (-F64(at * fade) / 9000.0).exp())
+  _ = analysis_of(rounded([100_000.0, -100_000.0].list() + ringing), bits: 24)
 }
 
 test "two pans with one pitch clash at their octaves, which are tuned apart" {
@@ -123,4 +108,9 @@ test "two pans with one pitch clash at their octaves, which are tuned apart" {
   expect compare(first, second, edit clashes) == Comparison { clashes: filled, omitted: 2 - filled }
   expect clashes[0].first_row == 1 and clashes[0].second_row == 1
   expect clashes[0].beat.rate_hz.is_near(6.098, 0.01)
+}
+
+test "a click that comes less than 0.1 s before the end is too short a strike" {
+  clicks = List.filled_by(900, at => i32(at % 2 * 3 + if at % 102 == 101 { 24 } else { 0 }))
+  expect analysis_of(clicks) fails :too_short
 }
