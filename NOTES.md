@@ -6,11 +6,35 @@
 - The spec doesn't say what "above the noise" is. We take 15 dB over the noise near the tone.
 - The spec asks why pans sound rough *together*, but only describes one strike. We also compare
   the tables of two strikes.
+- The thresholds below were chosen on simulated strikes. Do they suit real pans?
 
 ## Rules that must always hold
 1. No tone is counted for two targets.
-2. A target with nothing above the noise is reported as missing, and one whose tone was heard isn't.
+2. A target with nothing above the noise is reported as missing, and one whose tone was heard isn't,
+   unless that tone is another target's.
 3. A clipped strike is refused.
 4. The table's resynthesis plus the leftover is my recording, sample for sample.
 5. A call that's refused leaves my buffers as they were.
 6. The frequencies, strengths and decays are those that were played, even for a close pair.
+
+## Other rules
+- A strike is clipped if a sample is at full scale, or one step short of the lowest value. So is one
+  whose peak is flat for 4 samples with steep edges.
+- The onset is where the power at least doubles. With no such place, it's the first sample. Rumble
+  that surges at the very end looks like a late strike, and is refused as too short.
+- The fit skips the first 10 ms, but tones are described and played from the onset.
+- A tone has an amplitude of at least one step, decays by at most 100 per second, and rings for more
+  than a few cycles. Anything else stays in the leftover, as does the recorder's offset.
+- The noise counts as no more than 100 dB below the whole strike.
+- Tones, strongest first, each go to the nearest free target whose tolerance they're in, or in a tie
+  to the first. Two targets then trade tones if that puts them in order of frequency.
+- A tone that dies before it has drifted a radian from a clearer one is an `envelope` term. A tone
+  that surely takes over 30 s to fade by 60 dB, in a strike of a second or more, is `hum`. Neither
+  is assigned, beats or is flagged as a neighbor's. Faint hum can pass for a tone.
+- A neighbor may ring at its fundamental, octave or twelfth. Of matches within 10 cents of the
+  nearest, the lowest harmonic wins. A partial is flagged only if it's over 10 cents nearer to a
+  neighbor than to its target.
+- Two tones beat if they come within 20 dB of each other, after half a beat and before they've
+  faded by 30 dB, and are at most 38 Hz plus 4.2% apart.
+- The size of the table never changes the fit. Rows past those that are filled are left alone.
+- Resynthesis rounds the sum of the tones once, and stops at plus or minus 2^30.

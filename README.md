@@ -1,4 +1,93 @@
 # steelpan
 
-A library for C programs that fits decaying sine waves to a struck steelpan note. SPEC.md says what
-it's for, and NOTES.md has its rules.
+A library for C tuning programs. It fits decaying sine waves to a struck steelpan note, separates
+close pairs, and shows each partial's tuning, its beating, and the neighboring notes that are likely
+to be ringing too. It also finds why two notes sound rough together.
+
+## Build it and run the demo
+
+    stet build --lib c steelpan.stet -o dist/c
+    cc -O2 -iquote dist/c hosts/c/demo.c dist/c/steelpan_rt.c dist/c/libsteelpan.a -pthread -lm -o dist/demo
+    dist/demo
+
+The demo strikes the same D on two simulated pans:
+
+    First pan (100.00% explained)
+      partial   293.70 Hz  strength  9000  decay  2.1/s   +0.2 cents
+      partial   587.40 Hz  strength  5000  decay  3.0/s   +0.2 cents
+      partial   881.20 Hz  strength  1500  decay  5.0/s   +0.4 cents
+      envelope  587.40 Hz  strength  5001  decay 18.0/s
+    Second pan (100.00% explained)
+      partial   293.55 Hz  strength  8000  decay  2.4/s   -0.6 cents
+      partial   593.10 Hz  strength  6000  decay  3.2/s  +17.0 cents  beats 1.3/s
+      missing
+      extra     594.40 Hz  strength  3500  decay  3.8/s  beats 1.3/s
+      extra     440.30 Hz  strength   350  decay  1.2/s  likely A4
+    Together
+      587.40 Hz against 593.10 Hz beats 5.7/s, with roughness 0.09
+      587.40 Hz against 594.40 Hz beats 7.0/s, with roughness 0.06
+
+## Call it
+
+| Function | What it does |
+|-|-|
+| `steelpan_analyze` | Fills your table and your leftover buffer from one strike, or says why it refuses |
+| `steelpan_resynthesize` | Fills your buffer with the sound of a table, or of some of its rows |
+| `steelpan_compare` | Lists the tones of two tables that beat against each other, roughest first |
+
+```c
+#include <stdio.h>
+#include "steelpan.h"
+
+// `samples` holds one strike of an A, at 48 kHz and 16 bits. `leftover` has the same size.
+void show_tuning(const int32_t *samples, int32_t *leftover, size_t size) {
+  steelpan_Recording recording = {.samples = {samples, size}, .sample_rate = 48000, .bits = 16};
+  steelpan_Target targets[] = {{.ratio = 1, .tolerance_cents = 50}, {.ratio = 2, .tolerance_cents = 50}};
+  steelpan_Note note = {.pitch_hz = 440, .targets = {targets, 2}};
+  steelpan_Row table[32] = {0};  // A new table has to be zeroed.
+
+  steelpan_SummaryOrRefusal result = steelpan_analyze(
+      &recording, &note, (steelpan_MutableRowSlice){table, 32}, (steelpan_MutableI32Slice){leftover, size});
+  if (result.kind == steelpan_SummaryOrRefusal_failed) {
+    puts(result.failed.kind == steelpan_Refusal_clipped ? "Clipped: strike more softly" : "Refused");
+    return;
+  }
+
+  for (int i = 0; i < 2; i++) {  // The first rows are the targets'.
+    if (table[i].kind == steelpan_Kind_missing) puts("missing");
+    else printf("%+.1f cents\n", table[i].cents.value);
+  }
+}
+```
+
+dist/c/steelpan.h describes each field and each refusal. The library keeps no state, and returns
+nothing that has to be freed. A damaged row, overlapping buffers, a negative onset or a sample rate
+below 1 for `resynthesize`, or a lack of memory aborts the process, unless the call is inside
+`steelpan_TRY`. Three seconds at 48 kHz take about 0.1 s. Thirty seconds at 192 kHz take about 5 s
+and 800 MB.
+
+Record one strike at a time, and let it ring for a second or more. A second strike, a hand on the
+note or a wandering pitch shows up as extra tones around a partial, which may seem to beat. A
+neighbor is recognized by its frequency alone, so one that's exactly on a partial isn't flagged.
+
+## What's proved
+
+For every call of `analyze` that returns:
+
+- No tone is in two rows, so none is counted for two targets.
+- Each target has a tone within its tolerance, or else it's missing. It's missing only if each
+  fitted tone within its tolerance went to another target, or was classed as hum or as an envelope
+  term. That each tone measures at least 15 dB above the noise is checked on every call. Finding the
+  tones, measuring the noise, classing tones and the formula for cents are only tested.
+- A recording with a sample at full scale is refused. Finding clipping that was turned down
+  afterward is only tested, and so is accepting a clean strike.
+- What `resynthesize` makes of the filled rows, plus the leftover, is the recording, sample for
+  sample. That it's the sound of the tones' formula is only tested.
+- A refusal leaves the table and the leftover as they were.
+
+## What's only tested
+
+The fit's accuracy, the onset, which tone a target prefers, beats, neighbors and `compare`. The tests
+use simulated strikes, with close pairs, hiss, rumble, knocks and hum. No recording of a real pan has
+been tried. Indexes and overflow are checked at run time. test/hosts.sh runs the C programs in
+hosts/c/.

@@ -14,7 +14,7 @@ pub data Summary {
   // The sample at which the strike begins.
   onset: Size,
   // The share of the strike's energy that the table accounts for. Well below 1 means a noisy
-  // recording, or a sound that isn't one freely ringing strike.
+  // recording, or a sound that isn't one freely ringing strike. For that, it can even be negative.
   explained: F64,
 }
 
