@@ -92,6 +92,19 @@ test "any repeating sound adds back up to its recording" (cycle: List<i16>, fade
   _ = analysis_of(rounded([100_000.0, -100_000.0].list() + ringing), bits: 24)
 }
 
+test "a swelling octave is one partial, and hum at the twelfth is none" {
+  tones = [
+    played[0],
+    Played { hz: 880.0, amplitude: 6000.0, decay: 3.0 },
+    Played { hz: 880.0, amplitude: -6000.0, decay: 15.0 },
+    Played { hz: 1320.0, amplitude: 40.0, decay: 0.0 },
+  ]
+
+  rows = analysis_of(rounded(sound(tones, seconds: 1.5, noise: 3.0))).rows
+  expect rows.map(row => row.kind) == [:partial, :partial, :missing, :envelope, :hum]
+  expect rows[1].tone is some(octave) and octave.decay.is_near(3.0, 0.01)
+}
+
 test "two pans with one pitch clash at their octaves, which are tuned apart" {
   other = [Played { ..played[0], hz: 440.6 }, Played { ..played[1], hz: 879.0 }]
   first = analysis_of(rounded(sound(played, noise: 3.0))).rows
