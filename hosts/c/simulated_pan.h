@@ -29,19 +29,29 @@ static inline void *zeroed(size_t count, size_t size) {
   return memory;
 }
 
-// Returns `size` samples with a strike at `onset`, and hiss whose RMS level is `noise`. The caller
-// frees them.
-static inline int32_t *record_strike(const Mode *modes, size_t count, int rate, size_t size, size_t onset,
-                                     double noise) {
+static inline double sound_at(const Mode *modes, size_t count, double time) {
+  double value = 0;
+  for (size_t i = 0; time >= 0 && i < count; i++) {
+    value += modes[i].amplitude * exp(-modes[i].decay * time) * cos(TAU * modes[i].hz * time + modes[i].phase);
+  }
+  return value;
+}
+
+// Returns `size` samples with a strike at `onset`, which the microphone cuts flat at `low` and
+// `high`. The recorder then adds hiss whose RMS level is `noise`. The caller frees them.
+static inline int32_t *record_cut_strike(const Mode *modes, size_t count, int rate, size_t size, size_t onset,
+                                         double noise, double low, double high) {
   int32_t *samples = zeroed(size, sizeof *samples);
   for (size_t at = 0; at < size; at++) {
-    double value = noise * gaussian(), time = ((double)at - (double)onset) / rate;
-    for (size_t i = 0; at >= onset && i < count; i++) {
-      value += modes[i].amplitude * exp(-modes[i].decay * time) * cos(TAU * modes[i].hz * time + modes[i].phase);
-    }
-    samples[at] = (int32_t)lround(value);
+    double value = sound_at(modes, count, ((double)at - (double)onset) / rate);
+    samples[at] = (int32_t)lround(fmin(fmax(value, low), high) + noise * gaussian());
   }
   return samples;
+}
+
+static inline int32_t *record_strike(const Mode *modes, size_t count, int rate, size_t size, size_t onset,
+                                     double noise) {
+  return record_cut_strike(modes, count, rate, size, onset, noise, -INFINITY, INFINITY);
 }
 
 #endif

@@ -21,10 +21,10 @@ static const steelpan_Note D4 = {.pitch_hz = 293.66, .targets = {TARGETS, COUNT(
 static const Mode MODES[] = {{293.9, 9000, 2, 0}, {587.0, 7000, 3, 1}, {588.1, 2500, 4, 2}, {1530, 900, 25, 3}};
 
 // Analyzes a recording, and checks that the results add back up to it.
-static steelpan_Summary analyze(const steelpan_Recording *recording, steelpan_Row *table) {
+static steelpan_Summary analyze(const steelpan_Recording *recording, const steelpan_Note *note, steelpan_Row *table) {
   size_t size = recording->samples.size;
   int32_t *leftover = zeroed(size, sizeof *leftover), *rebuilt = zeroed(size, sizeof *rebuilt);
-  steelpan_SummaryOrRefusal result = steelpan_analyze(recording, &D4, (steelpan_MutableRowSlice){table, ROWS},
+  steelpan_SummaryOrRefusal result = steelpan_analyze(recording, note, (steelpan_MutableRowSlice){table, ROWS},
                                                       (steelpan_MutableI32Slice){leftover, size});
   EXPECT(result.kind == steelpan_SummaryOrRefusal_ok);
 
@@ -52,7 +52,7 @@ static void test_a_strike(int rate, int bits, size_t seconds) {
   size_t size = seconds * (size_t)rate;
   int32_t *samples = record_strike(modes, COUNT(modes), rate, size, 5000, 4 * gain);
   steelpan_Row table[ROWS] = {0};
-  steelpan_Summary summary = analyze(&(steelpan_Recording){{samples, size}, rate, bits}, table);
+  steelpan_Summary summary = analyze(&(steelpan_Recording){{samples, size}, rate, bits}, &D4, table);
   EXPECT(summary.rows == 5 && summary.omitted == 0 && summary.onset == 5000 && summary.explained > 0.999);
   expect_mode(&table[0], steelpan_Kind_partial, modes[0]);
   expect_mode(&table[1], steelpan_Kind_partial, modes[1]);
@@ -79,6 +79,74 @@ static void test_a_clipped_strike(void) {
   free(samples);
 }
 
+// A note of up to two tones. An unused one has no amplitude.
+typedef struct { Mode modes[2]; } Strike;
+
+static Strike the_d(double gain) { return (Strike){{{293.66, 36000 * gain, 2.5, 0}, {587.9, 12000 * gain, 3.5, 1}}}; }
+
+static steelpan_Note note_of(Strike strike) {
+  return (steelpan_Note){.pitch_hz = strike.modes[0].hz, .targets = {TARGETS, COUNT(TARGETS)}};
+}
+
+// The refusal has to name a sample that was cut, and leave both buffers alone.
+static void expect_cut_refused(Strike strike, int rate, int bits, double noise, double low, double high) {
+  size_t onset = (size_t)rate / 10, size = onset + 2 * (size_t)rate;
+  int32_t *samples = record_cut_strike(strike.modes, COUNT(strike.modes), rate, size, onset, noise, low, high);
+  int32_t *leftover = zeroed(size, sizeof *leftover);
+  for (size_t at = 0; at < size; at++) leftover[at] = 7;
+  steelpan_Row table[ROWS] = {{.kind = steelpan_Kind_hum}}, before[ROWS];
+  memcpy(before, table, sizeof table);
+
+  steelpan_Note note = note_of(strike);
+  steelpan_SummaryOrRefusal result =
+      steelpan_analyze(&(steelpan_Recording){{samples, size}, rate, bits}, &note,
+                       (steelpan_MutableRowSlice){table, ROWS}, (steelpan_MutableI32Slice){leftover, size});
+  EXPECT(result.kind == steelpan_SummaryOrRefusal_failed && result.failed.kind == steelpan_Refusal_clipped);
+  double uncut = sound_at(strike.modes, COUNT(strike.modes), ((double)result.failed.clipped - (double)onset) / rate);
+  EXPECT(uncut < low || uncut > high);
+  EXPECT(memcmp(table, before, sizeof table) == 0);
+  for (size_t at = 0; at < size; at++) EXPECT(leftover[at] == 7);
+  free(samples);
+  free(leftover);
+}
+
+static void test_cuts_under_hiss(void) {
+  expect_cut_refused(the_d(1), 44100, 16, 3, -26000, 26000);
+  expect_cut_refused(the_d(1), 44100, 16, 0.5, -26000, 26000);
+  expect_cut_refused(the_d(1), 44100, 16, 20, -26000, 26000);
+  expect_cut_refused(the_d(0.5), 44100, 16, 3, -INFINITY, 13000);
+  expect_cut_refused(the_d(0.5), 44100, 16, 3, -13000, INFINITY);
+  expect_cut_refused(the_d(200), 96000, 24, 600, -5200000, 5200000);
+  expect_cut_refused((Strike){{{65.41, 30000, 3, 0}}}, 44100, 16, 3, -20000, 20000);
+  expect_cut_refused((Strike){{{1396.9, 30000, 10, 0}}}, 44100, 16, 3, -20000, 20000);
+}
+
+// Each tone that's played has to be its target's partial, and the other targets missing.
+static void expect_uncut_accepted(Strike strike, int rate) {
+  size_t onset = (size_t)rate / 10, size = onset + 2 * (size_t)rate;
+  int32_t *samples = record_strike(strike.modes, COUNT(strike.modes), rate, size, onset, 3);
+  steelpan_Row table[ROWS] = {0};
+  steelpan_Note note = note_of(strike);
+  EXPECT(analyze(&(steelpan_Recording){{samples, size}, rate, 16}, &note, table).rows == 3);
+  for (size_t i = 0; i < 3; i++) {
+    if (i < COUNT(strike.modes) && strike.modes[i].amplitude > 0) {
+      EXPECT(table[i].kind == steelpan_Kind_partial);
+      EXPECT(fabs(table[i].tone.value.frequency_hz - strike.modes[i].hz) < 0.005);
+    } else {
+      EXPECT(table[i].kind == steelpan_Kind_missing);
+    }
+  }
+  free(samples);
+}
+
+static void test_uncut_strikes(void) {
+  expect_uncut_accepted(the_d(0.5), 44100);
+  expect_uncut_accepted((Strike){{{55, 300, 1, 0}}}, 192000);
+  expect_uncut_accepted((Strike){{{55, 30000, 1, 0}}}, 192000);
+  expect_uncut_accepted((Strike){{{220, 20000, 2, 0}, {440, 5000, 2, TAU / 2}}}, 44100);  // Its tops are broad.
+  expect_uncut_accepted(the_d(0), 44100);                                                 // This is just hiss.
+}
+
 static void test_a_damaged_row(void) {
   steelpan_Row row = {.kind = steelpan_Kind_extra, .tone = {true, {.frequency_hz = 440, .amplitude = NAN}}};
   int32_t out[4] = {0};
@@ -93,6 +161,8 @@ int main(void) {
   test_a_strike(96000, 24, 4);
   test_a_strike(192000, 24, 30);
   test_a_clipped_strike();
+  test_uncut_strikes();
+  test_cuts_under_hiss();
   test_a_damaged_row();
   puts("The C tests passed.");
 }
