@@ -1,3 +1,5 @@
+import math { pi, tau }
+import random { Rng }
 import ./studio { Played, rate, rounded, sound }
 
 test "a sample at full scale is clipping, at any depth" {
@@ -22,6 +24,96 @@ test "a quiet, low note that rests on its peak isn't clipped, even if it was wid
   ]))
   expect find_clipping(quiet, 16) is none
   expect find_clipping(quiet.map(sample => sample * 256), 24) is none
+}
+
+// Small numbers are drawn as often as large ones.
+fn draw(edit rng: Rng, low: F64, high: F64) -> F64 { low * (high / low).pow(rng.float()) }
+
+// Returns a strike from bass to tenor, at any sample rate, whose loudest sample is about 1.
+fn draw_strike(edit rng: Rng) -> List<F64> {
+  sample_rate = draw(edit rng, 8000.0, 192_000.0)
+  hz = draw(edit rng, 55.0, min(1500.0, sample_rate / 20.0))
+  decay = draw(edit rng, 0.5, hz / 20.0)
+  phase = tau * rng.float()
+  var tones: List<Played> = [Played { hz, amplitude: 1.0, decay, phase }]
+  if rng.chance(0.3) {
+    // This octave makes the tops broad, or dents them.
+    amplitude = draw(edit rng, 0.2, 0.35)
+    tones.push(Played { hz: 2.0 * hz, amplitude, decay, phase: 2.0 * phase + pi })
+  } else {
+    // These are a twin, which beats, an octave and a twelfth.
+    for ratio in [1.0, 2.0, 3.0] {
+      if rng.chance(0.5) { continue }
+      tones.push(Played {
+        hz: hz * ratio * draw(edit rng, 0.99, 1.01),
+        amplitude: draw(edit rng, 0.05, 0.8),
+        decay: decay * draw(edit rng, 1.0, 2.0),
+        phase: tau * rng.float(),
+      })
+    }
+  }
+
+  seconds = draw(edit rng, 20.0, 100.0) / hz
+  strike =
+    sound(tones, seconds, lead: 500 * rng.below(2), sample_rate: sample_rate.to_int_clamped())
+  loudest = strike.map(value => value.abs()).max() else panic("a strike has samples")
+  strike.map(value => value / loudest)
+}
+
+// Adds hiss and an offset. Some recordings are then widened, as from 16 bits to 24.
+fn record(edit rng: Rng, values: [F64], hiss: F64) -> List<i32> {
+  offset = draw(edit rng, 0.1, 1000.0)
+  samples = rounded(values.map(value => value + offset + hiss * rng.normal()))
+  can_widen = samples.all(sample => sample.abs() < 32_767)
+  if can_widen and rng.chance(0.3) { samples.map(sample => sample * 256) } else { samples }
+}
+
+// Counts the peaks that stay above `level` for 3 samples or more, and that were recorded whole.
+fn count_peaks_above(values: [F64], level: F64) -> Int {
+  var peaks = 0, length = 0
+  for at, value in values {
+    if value <= level and 3 <= length < at { peaks += 1 }
+    length = if value > level { length + 1 } else { 0 }
+  }
+
+  peaks
+}
+
+// The cuts are those that README.md says are found.
+test "any strike that's cut flat is clipped, at a peak that was cut" (seed: u64) {
+  var rng = random.new(seed)
+  level = draw(edit rng, 300.0, 8e6)
+  hiss = if rng.chance(0.2) { 0.0 } else { level * draw(edit rng, 1e-5, 5e-4) }
+  shape = draw_strike(edit rng)
+  top = shape.max() else panic("a strike has samples")
+  gain = level / top * draw(edit rng, 1.413, 30.0)  // From 3 dB over the cut to 30.
+  uncut = shape.map(value => value * gain)
+  if count_peaks_above(uncut, level) < 3 { return }
+
+  // The other side is cut at the same level or at another, or else it's left whole.
+  floor = -[level, level * draw(edit rng, 1.0, 2.0), 1e9][rng.below(3)]
+  cut = uncut.map(value => value.clamp(floor, level))
+  if cut.any(value => value < -8e6) { return }
+
+  side = if rng.chance(0.5) { 1.0 } else { -1.0 }
+  samples = record(edit rng, cut.map(value => side * value), hiss)
+
+  // With just a few levels left, it looks like a faint note that was widened.
+  if Set.of(samples).size < 10 { return }
+
+  found = find_clipping(samples, 24)
+  slack = 1.0 + 4.0 * hiss
+  expect found is some(at) and (uncut[at] > level - slack or uncut[at] < floor + slack)
+}
+
+test "no clean strike is clipped, loud or faint, high or low" (seed: u64) {
+  var rng = random.new(seed)
+  loudness = draw(edit rng, 3.0, 8e6)
+  hiss = if rng.chance(0.2) { 0.0 } else { draw(edit rng, 0.1, 1000.0) }
+  samples = record(edit rng, draw_strike(edit rng).map(value => value * loudness), hiss)
+
+  // The exception is the rare one whose top is exactly flat, with a steep edge (see NOTES.md).
+  expect find_clipping(samples, 24) == find_flat_top(samples)
 }
 
 test "silence isn't clipped, and has no onset" {

@@ -14,10 +14,11 @@ pub fn sound(
   noise: F64 = 0.0,
   lead: Size = 0,
   seed: u64 = 1,
+  sample_rate: Int = rate,
 ) -> List<F64> {
   var rng = random.new(seed), out = List<F64>()
-  for at in -lead..(seconds * F64(rate)).to_int_clamped() {
-    time = F64(at) / F64(rate)
+  for at in -lead..(seconds * F64(sample_rate)).to_int_clamped() {
+    time = F64(at) / F64(sample_rate)
     struck = if at < 0 {
       0.0
     } else {
