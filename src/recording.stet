@@ -17,12 +17,14 @@ pub spec fn reaches_full_scale(recording: Recording) -> Bool {
     and any sample in recording.samples { Int(sample).abs() + 1 >= 1 << (recording.bits - 1) }
 }
 
-// Returns the first sample at which the recording is clipped.
+// Returns a sample at which the recording is clipped.
 pub fn find_clipping(samples: [i32], bits: Bits) -> Int? {
   highest = (1 << (bits - 1)) - 1
 
   // Some recorders stop at -highest, one step short of the lowest value.
-  samples.find_where(sample => sample >= highest or sample <= -highest) else find_flat_top(samples)
+  samples.find_where(sample => sample >= highest or sample <= -highest)
+    else find_flat_top(samples)
+    else find_pile_up(samples)
 }
 
 const flat_top_length = 4
@@ -51,6 +53,83 @@ fn find_flat_top(samples: [i32]) -> Int? {
   }
 
   none
+}
+
+// A zone is the levels near an extreme, and its rim is the outermost fifth of them.
+const rims_per_zone = 5
+
+// Of a zone's samples, a sine's peak has 45% in the rim, and a peak with no curve at its tip 67%.
+const piled_up_percent = 80
+
+// The two samples on either side of a clean peak can be equal, so two don't show that it's flat.
+const min_flat_length = 3
+
+// Finds clipping that has hiss on it, by the samples that a cut piles up in the rim of some zone.
+// Zones of all heights are tried, so the hiss needn't be measured.
+fn find_pile_up(samples: [i32]) -> Int? {
+  spacing = try level_spacing(samples)
+  mean = samples.sum(sample => Int(sample)) / samples.size
+  find_pile_up_at(try samples.max(), samples, mean, spacing)
+    else find_pile_up_at(try samples.min(), samples, mean, spacing)
+}
+
+fn find_pile_up_at(extreme: i32, samples: [i32], mean: Int, spacing: Int) -> Int? {
+  // A zone stays well away from the mean, where any silence piles up.
+  tallest_zone = (extreme - mean).abs() / 4
+  var rim_levels = tallest_zone / rims_per_zone / spacing
+  var peaks: List<Run> = [Run { start: 0, end: samples.size }]
+  while rim_levels > 0 {
+    rim = rim_levels * spacing
+    peaks = runs_near(samples, peaks, extreme, rims_per_zone * rim)
+
+    // The silence before and after a thump that only goes one way isn't a peak.
+    peaks.retain(peak => peak.start > 0 and peak.end < samples.size)
+    tops = runs_near(samples, peaks, extreme, rim)
+    flats = tops.filter(top => top.length() >= min_flat_length)
+
+    // A clean strike's partials can add up to a flat peak, but it fades before the next one.
+    first = try flats.first()
+    last = try flats.last()
+    has_two_flat_peaks = peaks.any(peak => first.start < peak.start <= last.start)
+    if has_two_flat_peaks and 100 * total_length(tops) >= piled_up_percent * total_length(peaks) {
+      // A shorter one may be a peak that only came close to the cut.
+      Run { start, end } = try flats.max_by(flat => flat.length())
+      return start + try samples[start..end].find_min_by(sample => step(sample, extreme))
+    }
+
+    rim_levels = rim_levels * 4 / 5
+  }
+
+  none
+}
+
+// The samples from `start` up to `end`.
+data Run { start: Int, end: Int }
+
+fn Run.length(self) -> Int { @end - @start }
+
+fn total_length(runs: [Run]) -> Int { runs.sum(run => run.length()) }
+
+// Returns the parts of `runs` whose samples are less than `distance` from `level`.
+fn runs_near(samples: [i32], runs: [Run], level: i32, distance: Int) -> List<Run> {
+  var near = List<Run>()
+  for run in runs {
+    var start = run.start
+    for end in run.start..=run.end {
+      if end < run.end and step(samples[end], level) < distance { continue }
+      if end > start { near.push(Run { start, end }) }
+      start = end + 1
+    }
+  }
+
+  near
+}
+
+// Returns the least distance between two of the levels that the samples take. A deep cut may have
+// only large steps from one sample to the next, so those can't be relied on unless one of them
+// is 1.
+fn level_spacing(samples: [i32]) -> Int? {
+  if smallest_step(samples) == 1 { 1 } else { smallest_step(samples.sorted()) }
 }
 
 // This is more than 1 if the samples were widened, as from 16 bits to 24.

@@ -26,6 +26,72 @@ test "a quiet, low note that rests on its peak isn't clipped, even if it was wid
   expect find_clipping(quiet.map(sample => sample * 256), 24) is none
 }
 
+fn cut_at(level: F64, values: [F64], hiss: F64) -> List<i32> {
+  var rng = random.new(1)
+  rounded(values.map(value => value.clamp(-level, level) + hiss * rng.normal()))
+}
+
+test "a cut is found at 8 bits, where it's too gentle to have steep edges" {
+  strike = sound([Played { hz: 55.0, amplitude: 170.0, decay: 2.0, phase: -1.5 }], lead: 100)
+  samples = cut_at(100.0, strike, hiss: each(0.0, 0.2))
+  expect find_flat_top(samples) is none
+  expect find_clipping(samples, 8) is some(at) and strike[at].abs() > 100.0
+}
+
+test "a cut that lasts to the end is found, even if every step is a large one" {
+  strike = sound([Played { hz: 400.0, amplitude: 20_000.0, decay: 0.3, phase: -1.52 }], lead: 100)
+  samples = cut_at(3000.0, strike, hiss: each(0.0, 3.0))
+  expect find_flat_top(samples) is none
+  expect find_clipping(samples, 16) is some(at) and strike[at].abs() > 3000.0
+}
+
+test "under hiss, it takes two flat peaks, each of 3 samples" {
+  (first, second, is_clipped) = each((3, 3, true), (9, 2, false), (2, 9, false), (9, 0, false))
+  flat: List<i32> = [9000, 9002, 8999, 9001, 8998, 9000, 9003, 8999, 9001]
+  var samples: List<i32> = [0]
+  for length in [first, second] {
+    samples.extend(flat[..length])
+    samples.extend([0, -9000, 0])
+  }
+
+  expect (find_clipping(samples, 16) is not none) == is_clipped
+}
+
+test "a clean strike whose partials add up to flat tops isn't clipped" {
+  hz = each(55.0, 110.0, 293.66)
+  square = [1.0, 3.0, 5.0, 7.0].map(ratio => Played {
+    hz: hz * ratio,
+    amplitude: 20_000.0 / ratio,
+    decay: 2.0,
+    phase: -pi / 2.0,
+  })
+
+  flattest = [(1.0, 15_000.0), (2.0, -6000.0), (3.0, 1000.0)].map(((ratio, amplitude)) => Played {
+    hz: hz * ratio,
+    amplitude,
+    decay: 2.0,
+  })
+
+  strike = sound(each(square, flattest), noise: each(3.0, 20.0), lead: 100)
+  expect find_clipping(rounded(strike), 16) is none
+}
+
+test "a steady test tone isn't clipped, even if each cycle has the same samples" {
+  tone = Played {
+    hz: each(100.0, 320.0, 1000.0, 2000.0),
+    amplitude: 20_000.0,
+    decay: 0.0,
+    phase: each(0.0, 0.1, pi / 8.0, pi / 4.0),
+  }
+
+  expect find_clipping(rounded(sound([tone], 0.2, noise: each(0.0, 3.0))), 16) is none
+}
+
+test "the silence around a thump isn't a cut" {
+  thump = Played { hz: 0.0, amplitude: each(20_000.0, -20_000.0), decay: 100.0 }
+  expect find_clipping(rounded(sound([thump], noise: 1.0, lead: 800)), 16) is none
+}
+
 // Small numbers are drawn as often as large ones.
 fn draw(edit rng: Rng, low: F64, high: F64) -> F64 { low * (high / low).pow(rng.float()) }
 
