@@ -1,25 +1,29 @@
 # Notes
 
 ## Open questions
-- The spec doesn't say what a sample is. We take one channel of integers, 8 to 24 bits deep, with
-  one strike in each recording.
-- The spec doesn't say what "above the noise" is. We take 15 dB over the noise near the tone.
-- The spec asks why pans sound rough *together*, but only describes one strike. We also compare
-  the tables of two strikes.
-- The thresholds below were chosen on simulated strikes. Do they suit real pans?
+- Should the rule for an exactly flat peak (below) spare clean strikes? It refuses a few, mostly
+  simulated ones that start on a peak with next to no hiss, such as 55 Hz at an amplitude of 300.
+  It can name such a peak in a cut strike, too. That breaks rule 7, but the owner also asked that
+  whatever it refuses stay refused, so we kept it.
 
 ## Rules that must always hold
 1. No tone is counted for two targets.
 2. A target with nothing above the noise is reported as missing, and one whose tone was heard isn't,
    unless that tone is another target's.
-3. A clipped strike is refused.
+3. A clipped strike is refused, even if it was clipped below full scale and has hiss on it. README.md
+   gives the limit.
 4. The table's resynthesis plus the leftover is my recording, sample for sample.
 5. A call that's refused leaves my buffers as they were.
 6. The frequencies, strengths and decays are those that were played, even for a close pair.
+7. A clean strike isn't refused as clipped.
 
 ## Other rules
+- A recording is one channel of integers, 8 to 24 bits deep, with one strike in it.
+- "Above the noise" is 15 dB over the noise near the tone.
 - A strike is clipped if a sample is at full scale, or one step short of the lowest value. So is one
-  whose peak is flat for 4 samples with steep edges.
+  whose peak is exactly flat for 4 samples with steep edges. The refusal names the first such
+  sample. For a cut under hiss, it names one on the longest flat peak, trying the high side first.
+  A peak that the recording's start or end interrupts doesn't count toward that rule.
 - The onset is where the power at least doubles. With no such place, it's the first sample. Rumble
   that surges at the very end looks like a late strike, and is refused as too short.
 - The fit skips the first 10 ms, but tones are described and played from the onset.

@@ -70,6 +70,34 @@ Record one strike at a time, and let it ring for a second or more. A second stri
 note or a wandering pitch shows up as extra tones around a partial, which may seem to beat. A
 neighbor is recognized by its frequency alone, so one that's exactly on a partial isn't flagged.
 
+## Clipping
+
+A strike is refused as clipped if a sample is at full scale, or if its highest or lowest peak is
+exactly flat with steep edges. A microphone can also cut the peaks below full scale, with the
+recorder's hiss on top. One rule finds that, on either side:
+
+> Take the samples within some distance of the highest (or lowest) one, up to a quarter of the way
+> to the mean. The strike is clipped if four fifths of them are in the outermost fifth of that
+> distance, and at least two peaks stay there for 3 samples.
+
+Its limit is how far the hiss must lie below the cut. These are for simulated notes of two tones:
+
+| The strike goes over the cut by | It's found if the hiss's RMS is at most |
+|-|-|
+| 1 dB | 1/2,000 of the cut's level |
+| 3 dB | 1/700 |
+| 6 dB | 1/300 |
+| 20 dB | 1/200 |
+
+A cut that's slighter, rounder or noisier may be accepted, and can give false partials. So may one
+that flattens fewer than two peaks for 3 samples, which is common at 1 dB if a note has many strong
+partials. A click that's louder than the cut hides it on that side. Rounding counts as hiss, so
+little can be found at 8 bits if there's hiss too.
+
+The other way, a sound that hardly fades can be refused if its partials add up to flat tops, as a
+square wave's do. So can a strike with next to no hiss whose top is exactly flat, as when a
+simulated note starts on its peak.
+
 ## What's proved
 
 For every call of `analyze` that returns:
@@ -79,8 +107,8 @@ For every call of `analyze` that returns:
   fitted tone within its tolerance went to another target, or was classed as hum or as an envelope
   term. That each tone measures at least 15 dB above the noise is checked on every call. Finding the
   tones, measuring the noise, classing tones and the formula for cents are only tested.
-- A recording with a sample at full scale is refused. Finding clipping that was turned down
-  afterward is only tested, and so is accepting a clean strike.
+- A recording with a sample at full scale is refused. Finding clipping below full scale, with or
+  without hiss, is only tested. So are the sample that's named, and accepting a clean strike.
 - What `resynthesize` makes of the filled rows, plus the leftover, is the recording, sample for
   sample. That it's the sound of the tones' formula is only tested.
 - A refusal leaves the table and the leftover as they were.
