@@ -80,7 +80,8 @@ recorder's hiss on top. One rule finds that, on either side:
 > to the mean. The strike is clipped if four fifths of them are in the outermost fifth of that
 > distance, and at least two peaks stay there for 3 samples.
 
-Its limit is how far the hiss must lie below the cut. These are for simulated notes of two tones:
+Its limit is how far the hiss must lie below the cut. Of 200 simulated notes of two tones for
+each row, 96% were found in the first row and all in the others:
 
 | The strike goes over the cut by | It's found if the hiss's RMS is at most |
 |-|-|
@@ -92,7 +93,7 @@ Its limit is how far the hiss must lie below the cut. These are for simulated no
 A cut that's slighter, rounder or noisier may be accepted, and can give false partials. So may one
 that flattens fewer than two peaks for 3 samples, which is common at 1 dB if a note has many strong
 partials. A click that's louder than the cut hides it on that side. Rounding counts as hiss, so
-little can be found at 8 bits if there's hiss too.
+little can be found at 8 bits if there's hiss too, or in a recording that has only a few levels.
 
 The other way, a sound that hardly fades can be refused if its partials add up to flat tops, as a
 square wave's do. So can a strike with next to no hiss whose top is exactly flat, as when a
