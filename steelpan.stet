@@ -1,10 +1,12 @@
 // Fits decaying sine waves to a struck steelpan note. The library keeps no state, and C owns every
 // buffer.
 import ./src/clashes { Clash, find_clashes }
-import ./src/recording { Recording, reaches_full_scale }
+import ./src/recording { Recording, find_onset, reaches_full_scale }
 import ./src/request { Note, Refusal, accept }
-import ./src/rows { Row, answers_targets, has_no_tone_twice, tabulate }
-import ./src/tone { fit_tones, play }
+import ./src/rows {
+  Row, answers_targets, first_rows_answer_targets, has_no_tone_twice, lists_tones, tabulate,
+}
+import ./src/tone { Tone, fit_tones, play }
 
 pub data Summary {
   // How many rows of the table were filled.
@@ -30,6 +32,22 @@ export fn analyze(
   claim if reaches_full_scale(recording) { fails }
   claim if fails { identical(table, old table) and leftover == old leftover }
   claim if succeeds {
+    result.onset == find_onset(recording.samples, recording.sample_rate)
+  }
+
+  // The rules are about the whole table, so they cover the tones that there's no room for.
+  claim if succeeds {
+    Fit { tones, rows, .. } = fit(recording, note, result.onset)
+    result.rows == min(rows.size, table.size)
+      and result.omitted == rows.size - result.rows
+      and identical(table[..result.rows], rows[..result.rows])
+      and identical(table[result.rows..], (old table)[result.rows..])
+      and lists_tones(rows, tones, note)
+      and has_no_tone_twice(rows)
+      and answers_targets(rows, note)
+  }
+
+  claim if succeeds {
     result.rows <= table.size
       and has_no_tone_twice(table[..result.rows])
       and answers_targets(table[..result.rows], note)
@@ -46,11 +64,10 @@ export fn analyze(
   if leftover.size != samples.size { fail :wrong_leftover_size }
   onset = accept(recording, note)
 
-  strike = samples[onset..]
-  seconds = F64(strike.size) / F64(recording.sample_rate)
-  rows = tabulate(fit_tones(strike, recording.sample_rate), note, seconds)
+  rows = fit(recording, note, onset).rows
   filled = min(rows.size, table.size)
   table[..filled].copy_from(rows[..filled])
+  proof first_rows_answer_targets(table[..filled], rows, note)
 
   resynthesize(table[..filled], recording.sample_rate, onset, edit leftover)
   for at, sample in samples { leftover[at] = sample - leftover[at] }
@@ -59,8 +76,19 @@ export fn analyze(
     rows: filled,
     omitted: rows.size - filled,
     onset,
-    explained: explained_share(strike, leftover[onset..]),
+    explained: explained_share(samples[onset..], leftover[onset..]),
   }
+}
+
+// A strike's length, its tones and their whole table. None of them depends on the caller's buffers.
+data Fit { seconds: F64, tones: List<Tone>, rows: List<Row> }
+
+fn fit(recording: Recording, note: Note, onset: Size) -> Fit {
+  strike = recording.samples[onset..]
+  seconds = F64(strike.size) / F64(recording.sample_rate)
+  tones = fit_tones(strike, recording.sample_rate)
+  rows = tabulate(tones, note, seconds)
+  Fit { seconds, tones, rows }
 }
 
 // Fills `out` with the sound of these rows. With the rows and the onset from `analyze`, adding its

@@ -18,15 +18,16 @@ const played = [
 
 data Analysis { summary: Summary, rows: List<Row>, leftover: List<i32> }
 
-// Every analysis is also checked to add back up to its recording.
+// Every analysis is also checked to add back up to its recording, and to leave spare rows alone.
 fn analysis_of(
   samples: [i32],
   room: Size = 16,
   bits: Int = 16,
   note: Note = Note { pitch_hz: 440.0, targets },
 ) -> Analysis {
-  var rows = List.filled(room, Row { kind: :missing }), leftover = List.filled(samples.size, i32(7))
+  var rows = List.filled(room, Row { kind: :hum }), leftover = List.filled(samples.size, i32(7))
   summary = analyze(Recording { samples, sample_rate: rate, bits }, note, edit rows, edit leftover)
+  expect rows[summary.rows..].all(row => row == Row { kind: :hum })
   rows.truncate(summary.rows)
 
   var rebuilt = List.filled(samples.size, i32(7))

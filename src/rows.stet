@@ -41,6 +41,28 @@ pub spec fn has_no_tone_twice(rows: [Row]) -> Bool {
   }
 }
 
+// Each tone has a row, and no row has any other tone. After the targets' rows, they're in order of
+// rank, so a small table omits the weakest.
+pub spec fn lists_tones(rows: [Row], tones: [Tone], note: Note) -> Bool {
+  (every tone in tones {
+    any row in rows { identical(row.tone, some(tone)) }
+  })
+    and (every row in rows {
+      if row.tone is some(tone) {
+        0 <= tone.rank < tones.size and identical(tone, tones[tone.rank])
+      }
+    })
+    and is_in_rank_order(rows, note.targets.size)
+}
+
+spec fn is_in_rank_order(rows: [Row], from: Size) -> Bool {
+  every later in from..rows.size {
+    rows[later].tone is some(weaker) and every earlier in from..later {
+      rows[earlier].tone is some(stronger) and stronger.rank < weaker.rank
+    }
+  }
+}
+
 // Each target has a tone that's above the noise and within its tolerance. Or else it's missing, and
 // no tone that could have been its own was left over.
 pub spec fn answers_targets(rows: [Row], note: Note) -> Bool {
@@ -59,14 +81,18 @@ pub spec fn answers_targets(rows: [Row], note: Note) -> Bool {
   }
 }
 
+pub proof fn first_rows_answer_targets(first: [Row], rows: [Row], note: Note) {
+  require note.targets.size <= first.size <= rows.size, identical(first, rows[..first.size])
+  require answers_targets(rows, note)
+  claim answers_targets(first, note)
+}
+
 // Returns a row for each target, in their order, and then one for each other tone, in order of
 // rank. `seconds` is the length of the strike.
 pub fn tabulate(tones: [Tone], note: Note, seconds: F64) -> List<Row> {
   proved require every rank, tone in tones { tone.rank == rank and tone.snr_db >= 15.0 }
   claim has_no_tone_twice(result) and answers_targets(result, note)
-  claim every tone in tones {
-    any row in result { identical(row.tone, some(tone)) }
-  }
+  claim lists_tones(result, tones, note)
 
   heard = unassigned_rows(tones, note, seconds)
   chosen = choose(heard, note)
@@ -76,6 +102,7 @@ pub fn tabulate(tones: [Tone], note: Note, seconds: F64) -> List<Row> {
     invariant rows.size >= first.size
       and every index in 0..first.size { identical(rows[index], first[index]) }
     invariant every index in first.size..rows.size { is_spare(rows[index], heard[..rank], chosen) }
+    invariant is_in_rank_order(rows, first.size)
 
     if not chosen.has(rank) { rows.push(row) }
   }
