@@ -4,7 +4,8 @@ import ./src/clashes { Clash, find_clashes }
 import ./src/recording { Recording, find_onset, reaches_full_scale }
 import ./src/request { Note, Refusal, accept }
 import ./src/rows {
-  Row, answers_targets, first_rows_answer_targets, has_no_tone_twice, lists_tones, tabulate,
+  Row, answers_targets, classes_tones, gives_cents, first_rows_answer_targets, has_no_tone_twice,
+  lists_tones, tabulate,
 }
 import ./src/tone { Tone, fit_tones, play }
 
@@ -37,7 +38,7 @@ export fn analyze(
 
   // The rules are about the whole table, so they cover the tones that there's no room for.
   claim if succeeds {
-    Fit { tones, rows, .. } = fit(recording, note, result.onset)
+    Fit { seconds, tones, rows } = fit(recording, note, result.onset)
     result.rows == min(rows.size, table.size)
       and result.omitted == rows.size - result.rows
       and identical(table[..result.rows], rows[..result.rows])
@@ -45,6 +46,8 @@ export fn analyze(
       and lists_tones(rows, tones, note)
       and has_no_tone_twice(rows)
       and answers_targets(rows, note)
+      and classes_tones(rows, tones, seconds)
+      and gives_cents(rows, note)
   }
 
   claim if succeeds {

@@ -87,12 +87,66 @@ pub proof fn first_rows_answer_targets(first: [Row], rows: [Row], note: Note) {
   claim answers_targets(first, note)
 }
 
+// A partial's cents are those of its own tone, from its own target. No other row has any.
+pub spec fn gives_cents(rows: [Row], note: Note) -> Bool {
+  every index, row in rows {
+    if note.targets.get(index) is some(target) and row.tone is some(tone) {
+      octaves = (tone.frequency_hz / (note.pitch_hz * target.ratio)).log2()
+      identical(row.cents, some(1200.0 * octaves))
+    } else {
+      row.kind is not :partial and row.cents is none
+    }
+  }
+}
+
+// A tone is set aside, as hum or as an envelope term, just when the rules in NOTES.md say so.
+pub spec fn classes_tones(rows: [Row], tones: [Tone], seconds: F64) -> Bool {
+  every row in rows { has_right_kind(row, tones, seconds) }
+}
+
+spec fn has_right_kind(row: Row, tones: [Tone], seconds: F64) -> Bool {
+  tone = row.tone else return row.kind is :missing
+  if is_surely_steady(tone, seconds) { return row.kind is :hum }
+
+  has_clearer_double = any other in tones {
+    other.snr_db > tone.snr_db
+      and tau * (tone.frequency_hz - other.frequency_hz).abs() < tone.decay
+      and not is_surely_steady(other, seconds)
+  }
+
+  if has_clearer_double { row.kind is :envelope } else { row.kind is :partial | :extra }
+}
+
+spec fn is_surely_steady(tone: Tone, seconds: F64) -> Bool {
+  decay_error = (6.0 / 10.0.pow(tone.snr_db / 10.0)).sqrt() / seconds
+  seconds >= 1.0 and tone.decay + 3.0 * decay_error < 0.23
+}
+
+// Those rules mustn't hide a pan's ordinary tone. One that fades by 60 dB within 30 s isn't hum. An
+// envelope term has a clearer tone within 16 Hz, if it rings for longer than a knock.
+pub proof fn ordinary_tone_is_kept(row: Row, tone: Tone, tones: [Tone], seconds: F64) {
+  require identical(row.tone, some(tone)), has_right_kind(row, tones, seconds)
+  claim if row.kind is :hum { tone.decay < 0.2302 }
+  claim if row.kind is :envelope and tone.decay <= 100.0 {
+    any other in tones {
+      other.snr_db > tone.snr_db and (tone.frequency_hz - other.frequency_hz).abs() < 16.0
+    }
+  }
+
+  prove every other in tones {
+    gap = (tone.frequency_hz - other.frequency_hz).abs()
+    if tau * gap < tone.decay <= 100.0 { gap < 16.0 }
+  }
+}
+
 // Returns a row for each target, in their order, and then one for each other tone, in order of
 // rank. `seconds` is the length of the strike.
 pub fn tabulate(tones: [Tone], note: Note, seconds: F64) -> List<Row> {
   proved require every rank, tone in tones { tone.rank == rank and tone.snr_db >= 15.0 }
   claim has_no_tone_twice(result) and answers_targets(result, note)
   claim lists_tones(result, tones, note)
+  claim classes_tones(result, tones, seconds)
+  claim gives_cents(result, note)
 
   heard = unassigned_rows(tones, note, seconds)
   chosen = choose(heard, note)
@@ -161,6 +215,8 @@ fn target_rows(heard: [Row], chosen: [Int?], note: Note) -> List<Row> {
     }
   }
 
+  claim gives_cents(result, note)
+
   var rows = List<Row>()
   for index, choice in chosen {
     rows.push(
@@ -180,6 +236,8 @@ fn unassigned_rows(tones: [Tone], note: Note, seconds: F64) -> List<Row> {
   claim result.size == tones.size and every rank, row in result {
     identical(row.tone, some(tones[rank])) and row.kind is :extra | :envelope | :hum
   }
+
+  claim classes_tones(result, tones, seconds)
 
   ringing = tones.filter(tone => classify(tone, tones, seconds) is :extra)
   tones.map(tone => match classify(tone, tones, seconds) {
