@@ -3,8 +3,7 @@
 ## Open questions
 - Should the rule for an exactly flat peak (below) spare clean strikes? It refuses a few, mostly
   simulated ones that start on a peak with next to no hiss, such as 55 Hz at an amplitude of 300.
-  It can name such a peak in a cut strike, too. That breaks rule 7, but the owner also asked that
-  whatever it refuses stay refused, so we kept it.
+  That breaks rule 7, but the owner also asked that whatever it refuses stay refused, so we kept it.
 
 ## Rules that must always hold
 1. No tone is counted for two targets.
@@ -23,7 +22,8 @@
 - A strike is clipped if a sample is at full scale, or one step short of the lowest value. So is one
   whose peak is exactly flat for 4 samples with steep edges. The refusal names the first such
   sample. For a cut under hiss, it names one on the longest flat peak, trying the high side first.
-  A peak that the recording's start or end interrupts doesn't count toward that rule.
+  A peak that the recording's start or end interrupts doesn't count toward that rule. If that
+  rule finds a cut on just one side, it's named before an exactly flat peak on the other.
 - The onset is where the power at least doubles. With no such place, it's the first sample. Rumble
   that surges at the very end looks like a late strike, and is refused as too short.
 - The fit skips the first 10 ms, but tones are described and played from the onset.

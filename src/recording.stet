@@ -22,9 +22,20 @@ pub fn find_clipping(samples: [i32], bits: Bits) -> Int? {
   highest = (1 << (bits - 1)) - 1
 
   // Some recorders stop at -highest, one step short of the lowest value.
-  samples.find_where(sample => sample >= highest or sample <= -highest)
-    else find_flat_top(samples)
-    else find_pile_up(samples)
+  samples.find_where(sample => sample >= highest or sample <= -highest) else find_cut(samples)
+}
+
+// Finds clipping below full scale.
+fn find_cut(samples: [i32]) -> Int? {
+  spacing = try level_spacing(samples)
+  mean = samples.sum(sample => Int(sample)) / samples.size
+  high = find_pile_up(try samples.max(), samples, mean, spacing)
+  low = find_pile_up(try samples.min(), samples, mean, spacing)
+  flat = find_flat_top(samples) else return high else low
+
+  // A strike that starts on a peak can be exactly flat there, though only its other side was cut.
+  (same_side, other_side) = if samples[flat] > mean { (high, low) } else { (low, high) }
+  if same_side is none { other_side else flat } else { flat }
 }
 
 const flat_top_length = 4
@@ -66,14 +77,7 @@ const min_flat_length = 3
 
 // Finds clipping that has hiss on it, by the samples that a cut piles up in the rim of some zone.
 // Zones of all heights are tried, so the hiss needn't be measured.
-fn find_pile_up(samples: [i32]) -> Int? {
-  spacing = try level_spacing(samples)
-  mean = samples.sum(sample => Int(sample)) / samples.size
-  find_pile_up_at(try samples.max(), samples, mean, spacing)
-    else find_pile_up_at(try samples.min(), samples, mean, spacing)
-}
-
-fn find_pile_up_at(extreme: i32, samples: [i32], mean: Int, spacing: Int) -> Int? {
+fn find_pile_up(extreme: i32, samples: [i32], mean: Int, spacing: Int) -> Int? {
   // A zone stays well away from the mean, where any silence piles up.
   tallest_zone = (extreme - mean).abs() / 4
   var rim_levels = tallest_zone / rims_per_zone / spacing

@@ -146,7 +146,7 @@ fn count_peaks_above(values: [F64], level: F64) -> Int {
 }
 
 // The cuts are those that README.md says are found.
-test "any strike that's cut flat is clipped, at a peak that was cut" (seed: u64) {
+fn expect_cut_is_named(seed: u64) {
   var rng = random.new(seed)
   level = draw(edit rng, 300.0, 8e6)
   hiss = if rng.chance(0.2) { 0.0 } else { level * draw(edit rng, 1e-5, 5e-4) }
@@ -170,6 +170,23 @@ test "any strike that's cut flat is clipped, at a peak that was cut" (seed: u64)
   found = find_clipping(samples, 24)
   slack = 1.0 + 4.0 * hiss
   expect found is some(at) and (uncut[at] > level - slack or uncut[at] < floor + slack)
+}
+
+test "any strike that's cut flat is clipped, at a peak that was cut" (seed: u64) {
+  expect_cut_is_named(seed)
+}
+
+// A run of 500,000 found these.
+test "a strike that starts on a flat peak, and is cut on its other side, is refused at the cut" {
+  expect_cut_is_named(each(103_738, 150_971, 397_844, 406_674, 407_015, 436_417, 464_348))
+}
+
+test "a cut that's exactly flat is refused at its first sample, on whichever side that is" {
+  side = each(1.0, -1.0)
+  strike = sound([Played { hz: 220.0, amplitude: side * 20_000.0, decay: 2.0, phase: -1.5 }])
+  floor = each(9000.0, 1e9)
+  samples = rounded(strike.map(value => side * (side * value).clamp(-floor, 9000.0)))
+  expect find_clipping(samples, 16) == 3
 }
 
 test "no clean strike is clipped, loud or faint, high or low" (seed: u64) {
