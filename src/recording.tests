@@ -189,14 +189,50 @@ test "a cut that's exactly flat is refused at its first sample, on whichever sid
   expect find_clipping(samples, 16) == 3
 }
 
-test "no clean strike is clipped, loud or faint, high or low" (seed: u64) {
+fn draw_clean_recording(seed: u64) -> List<i32> {
   var rng = random.new(seed)
   loudness = draw(edit rng, 3.0, 8e6)
   hiss = if rng.chance(0.2) { 0.0 } else { draw(edit rng, 0.1, 1000.0) }
-  samples = record(edit rng, draw_strike(edit rng).map(value => value * loudness), hiss)
+  record(edit rng, draw_strike(edit rng).map(value => value * loudness), hiss)
+}
 
-  // The exception is the rare one whose top is exactly flat, with a steep edge (see NOTES.md).
-  expect find_clipping(samples, 24) == find_flat_top(samples)
+// Returns the first sample of an exactly flat peak with steep edges. It shares no code with the
+// library.
+fn plain_flat_top(samples: [i32]) -> Int? {
+  if samples.is_empty() { return none }
+
+  steps = List.filled_by(samples.size - 1, at => (Int(samples[at + 1]) - samples[at]).abs())
+  unit = try steps.filter(size => size > 0).min()
+  extremes = [try samples.min(), try samples.max()]
+  for at in 1..samples.size {
+    if not extremes.has(samples[at]) or steps[at - 1] == 0 { continue }
+    repeats = try steps[at..].find_where(size => size > 0)
+    if repeats >= 3 and steps[at - 1] + steps[at + repeats] > 16 * unit { return at }
+  }
+
+  none
+}
+
+// The exception is the open question in NOTES.md. The next test says how rare it is.
+test "no clean strike is clipped, unless its top is exactly flat with steep edges" (seed: u64) {
+  samples = draw_clean_recording(seed)
+  expect find_clipping(samples, 24) == plain_flat_top(samples)
+}
+
+test "of 2,000 clean strikes, the only one refused starts on its peak and has no hiss" {
+  set_time_limit(120s)
+  seeds = List.filled_by(2000, seed => u64(seed))
+  expect seeds.filter(seed => find_clipping(draw_clean_recording(seed), 24) is not none) == [1594]
+}
+
+test "a lone flat top takes 4 samples, and edges of over 16 steps in all" {
+  (length, before, after, is_clipped) =
+    each((4, 8, 9, true), (4, 16, 1, true), (4, 1, 16, true), (9, 8, 8, false), (3, 50, 50, false))
+
+  scale = each(1, -1, 256)
+  levels = [0, 1, 100 - before].list() + List.filled(length, 100) + [100 - after, 0]
+  found = find_clipping(levels.map(level => i32(level * scale)), 24)
+  expect found == if is_clipped { some(3) } else { none }
 }
 
 test "silence isn't clipped, and has no onset" {
