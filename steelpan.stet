@@ -1,7 +1,7 @@
 // Fits decaying sine waves to a struck steelpan note. The library keeps no state, and C owns every
 // buffer.
 import ./src/clashes { Clash, find_clashes }
-import ./src/recording { Recording, find_onset, reaches_full_scale }
+import ./src/recording { Recording, find_onset, has_flat_top, reaches_full_scale }
 import ./src/request { Note, Refusal, accept }
 import ./src/rows {
   Row, answers_targets, classes_tones, gives_cents, first_rows_answer_targets, has_no_tone_twice,
@@ -30,7 +30,7 @@ export fn analyze(
   edit table: [Row],
   edit leftover: [i32],
 ) -> Summary fails Refusal {
-  claim if reaches_full_scale(recording) { fails }
+  claim if reaches_full_scale(recording) or has_flat_top(recording.samples) { fails }
   claim if fails { identical(table, old table) and leftover == old leftover }
   claim if succeeds {
     result.onset == find_onset(recording.samples, recording.sample_rate)

@@ -12,13 +12,49 @@ pub data Recording {
 
 pub type Bits = Int where 8 <= it <= 24
 
+pub spec fn is_full_scale(sample: i32, bits: Int) -> Bool {
+  8 <= bits <= 24 and Int(sample).abs() + 1 >= 1 << (bits - 1)
+}
+
 pub spec fn reaches_full_scale(recording: Recording) -> Bool {
-  8 <= recording.bits <= 24
-    and any sample in recording.samples { Int(sample).abs() + 1 >= 1 << (recording.bits - 1) }
+  any sample in recording.samples { is_full_scale(sample, recording.bits) }
+}
+
+// Whether the highest or lowest peak is exactly flat for 4 samples or more, with steep edges.
+pub spec fn has_flat_top(samples: [i32]) -> Bool {
+  any end in 0..samples.size {
+    any start in 0..end { is_flat_top(samples, start, end) }
+  }
+}
+
+spec fn is_flat_top(samples: [i32], start: Int, end: Int) -> Bool {
+  if not (0 < start and start + 4 <= end < samples.size) { return false }
+
+  level = samples[start]
+  (rise, fall) = (step(samples[start - 1], level), step(level, samples[end]))
+  (every at in start..end { samples[at] == level })
+    and (samples.max() == level or samples.min() == level)
+    and rise > 0
+    and fall > 0
+    and smallest_step(samples) is some(unit)
+    and rise + fall > 16 * unit
+}
+
+// Whether the sample is in the highest or the lowest twentieth of the recording's range.
+pub spec fn is_near_extreme(samples: [i32], at: Int) -> Bool {
+  0 <= at < samples.size
+    and samples.max() is some(highest)
+    and samples.min() is some(lowest)
+    and 20 * min(step(samples[at], highest), step(samples[at], lowest)) <= highest - lowest
 }
 
 // Returns a sample at which the recording is clipped.
 pub fn find_clipping(samples: [i32], bits: Bits) -> Int? {
+  claim if has_flat_top(samples) { result is not none }
+  claim if result is some(at) {
+    0 <= at < samples.size and (is_full_scale(samples[at], bits) or is_near_extreme(samples, at))
+  }
+
   highest = (1 << (bits - 1)) - 1
 
   // Some recorders stop at -highest, one step short of the lowest value.
@@ -27,6 +63,9 @@ pub fn find_clipping(samples: [i32], bits: Bits) -> Int? {
 
 // Finds clipping below full scale.
 fn find_cut(samples: [i32]) -> Int? {
+  claim if has_flat_top(samples) { result is not none }
+  claim if result is some(at) { is_near_extreme(samples, at) }
+
   spacing = try level_spacing(samples)
   mean = samples.sum(sample => Int(sample)) / samples.size
   high = find_pile_up(try samples.max(), samples, mean, spacing)
@@ -44,12 +83,24 @@ const flat_top_edge_steps = 16
 // Finds clipping that was turned down afterward, and so is no longer at full scale. A quiet, low
 // note also rests on its peak for several samples, but it gets there gently.
 fn find_flat_top(samples: [i32]) -> Int? {
+  claim if result is some(start) {
+    any end in 0..samples.size { is_flat_top(samples, start, end) }
+  } else {
+    not has_flat_top(samples)
+  }
+
   highest = try samples.max()
   lowest = try samples.min()
   edge = flat_top_edge_steps * (try smallest_step(samples))
 
   var start = 0
   for end in 1..samples.size {
+    invariant 0 <= start < end and every at in start..end { samples[at] == samples[start] }
+    invariant start == 0 or samples[start - 1] != samples[start]
+    invariant every to in 0..end {
+      every from in 0..to { not is_flat_top(samples, from, to) }
+    }
+
     level = samples[start]
     if samples[end] == level { continue }
 
@@ -57,6 +108,7 @@ fn find_flat_top(samples: [i32]) -> Int? {
     is_flat_peak =
       start > 0 and end - start >= flat_top_length and (level == highest or level == lowest)
     if is_flat_peak and step(samples[start - 1], level) + step(level, samples[end]) > edge {
+      prove is_flat_top(samples, start, end)
       return start
     }
 
@@ -78,11 +130,18 @@ const min_flat_length = 3
 // Finds clipping that has hiss on it, by the samples that a cut piles up in the rim of some zone.
 // Zones of all heights are tried, so the hiss needn't be measured.
 fn find_pile_up(extreme: i32, samples: [i32], mean: Int, spacing: Int) -> Int? {
+  require spacing > 0
+  claim if result is some(at) {
+    0 <= at < samples.size and 20 * step(samples[at], extreme) <= (extreme - mean).abs()
+  }
+
   // A zone stays well away from the mean, where any silence piles up.
   tallest_zone = (extreme - mean).abs() / 4
   var rim_levels = tallest_zone / rims_per_zone / spacing
   var peaks: List<Run> = [Run { start: 0, end: samples.size }]
   while rim_levels > 0 {
+    invariant rims_per_zone * rim_levels * spacing <= tallest_zone
+
     rim = rim_levels * spacing
     peaks = runs_near(samples, peaks, extreme, rims_per_zone * rim)
 
@@ -114,8 +173,16 @@ fn Run.length(self) -> Int { @end - @start }
 
 fn total_length(runs: [Run]) -> Int { runs.sum(run => run.length()) }
 
+spec fn is_near(samples: [i32], run: Run, level: i32, distance: Int) -> Bool {
+  every at in run.start..run.end {
+    0 <= at < samples.size and step(samples[at], level) < distance
+  }
+}
+
 // Returns the parts of `runs` whose samples are less than `distance` from `level`.
 fn runs_near(samples: [i32], runs: [Run], level: i32, distance: Int) -> List<Run> {
+  claim every run in result { is_near(samples, run, level, distance) }
+
   var near = List<Run>()
   for run in runs {
     var start = run.start
@@ -138,6 +205,15 @@ fn level_spacing(samples: [i32]) -> Int? {
 
 // This is more than 1 if the samples were widened, as from 16 bits to 24.
 fn smallest_step(samples: [i32]) -> Int? {
+  claim if result is some(unit) {
+    unit > 0 and any at in 1..samples.size { step(samples[at - 1], samples[at]) == unit }
+  }
+
+  claim every at in 1..samples.size {
+    samples[at - 1] == samples[at]
+      or (result is some(unit) and unit <= step(samples[at - 1], samples[at]))
+  }
+
   var smallest: Int? = none
   for at in 1..samples.size {
     size = step(samples[at - 1], samples[at])
@@ -147,7 +223,11 @@ fn smallest_step(samples: [i32]) -> Int? {
   smallest
 }
 
-fn step(from: i32, to: i32) -> Int { (Int(to) - Int(from)).abs() }
+fn step(from: i32, to: i32) -> Int {
+  claim result == max(from, to) - min(from, to)
+
+  (Int(to) - Int(from)).abs()
+}
 
 // A strike has at least this many times the power of what came before it.
 const onset_power_ratio = 2.0

@@ -1,7 +1,7 @@
 // What the tuning program says about a strike, and the reasons for refusing to analyze it.
 import ./assignment { Window }
 import ./neighbors { Neighbor }
-import ./recording { Bits, Recording, find_clipping, find_onset, reaches_full_scale }
+import ./recording { Bits, Recording, find_clipping, find_onset, has_flat_top, reaches_full_scale }
 
 // A partial that the tuner wants.
 pub data Target {
@@ -42,7 +42,7 @@ pub fn Note.windows(self) -> List<Window> { @targets.map(target => @window(targe
 // Returns the strike's onset. A target that couldn't have been heard in this recording is refused,
 // since calling it missing would blame the pan.
 pub fn accept(recording: Recording, note: Note) -> Size fails Refusal {
-  claim if reaches_full_scale(recording) { fails }
+  claim if reaches_full_scale(recording) or has_flat_top(recording.samples) { fails }
 
   Recording { samples, sample_rate, bits } = recording
   depth = Bits.of(bits) else fail :bad_format
