@@ -2,7 +2,7 @@
 // buffer.
 import ./src/clashes { Clash, find_clashes }
 import ./src/recording { Recording, find_onset, has_flat_top, reaches_full_scale }
-import ./src/request { Note, Refusal, accept }
+import ./src/request { Note, Refusal, accept, has_fault }
 import ./src/rows {
   Row, answers_targets, classes_tones, gives_cents, first_rows_answer_targets, has_no_tone_twice,
   lists_tones, tabulate,
@@ -31,6 +31,20 @@ export fn analyze(
   edit leftover: [i32],
 ) -> Summary fails Refusal {
   claim if reaches_full_scale(recording) or has_flat_top(recording.samples) { fails }
+
+  // A call is refused just when something is wrong with it, and the reason that's given is true.
+  claim if succeeds {
+    every fault: Refusal { not has_fault(recording, note, fault) }
+  }
+
+  claim if fails reason {
+    match reason {
+      :table_too_small => table.size < note.targets.size
+      :wrong_leftover_size => leftover.size != recording.samples.size
+      else => has_fault(recording, note, reason)
+    }
+  }
+
   claim if fails { identical(table, old table) and leftover == old leftover }
   claim if succeeds {
     result.onset == find_onset(recording.samples, recording.sample_rate)

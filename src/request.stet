@@ -39,10 +39,44 @@ pub fn Note.window(self, target: Target) -> Window {
 
 pub fn Note.windows(self) -> List<Window> { @targets.map(target => @window(target)) }
 
+// Whether the request has the fault that a refusal names.
+pub spec fn has_fault(recording: Recording, note: Note, fault: Refusal) -> Bool {
+  Recording { samples, sample_rate, bits } = recording
+  match fault {
+    :bad_format => sample_rate <= 0 or bits < 8 or bits > 24
+    :bad_pitch => not is_positive(note.pitch_hz)
+    :bad_target(index) => note.targets.get(index) is some(target)
+      and not (is_positive(target.ratio)
+        and is_positive(target.tolerance_cents)
+        and note.pitch_hz * target.ratio <= 0.45 * F64(sample_rate))
+    :bad_neighbor(index) => note.neighbors.get(index) is some(neighbor)
+      and not (is_positive(neighbor.pitch_hz) and is_positive(neighbor.tolerance_cents))
+    :clipped(at) => 8 <= bits <= 24 and find_clipping(samples, bits) == at
+    :too_short => sample_rate > 0
+      and is_too_short(samples.size - find_onset(samples, sample_rate), sample_rate, note)
+    // These are faults of the buffers.
+    :table_too_small | :wrong_leftover_size => false
+  }
+}
+
+spec fn is_too_short(length: Int, sample_rate: Int, note: Note) -> Bool {
+  length < 256 or 10 * length < sample_rate or any target in note.targets {
+    note.pitch_hz * target.ratio * (F64(length) / F64(sample_rate)) < 20.0
+  }
+}
+
 // Returns the strike's onset. A target that couldn't have been heard in this recording is refused,
 // since calling it missing would blame the pan.
 pub fn accept(recording: Recording, note: Note) -> Size fails Refusal {
   claim if reaches_full_scale(recording) or has_flat_top(recording.samples) { fails }
+  claim if fails reason { has_fault(recording, note, reason) }
+  claim if succeeds {
+    every fault: Refusal { not has_fault(recording, note, fault) }
+  }
+
+  claim if succeeds {
+    result == find_onset(recording.samples, recording.sample_rate)
+  }
 
   Recording { samples, sample_rate, bits } = recording
   depth = Bits.of(bits) else fail :bad_format
@@ -68,7 +102,18 @@ pub fn accept(recording: Recording, note: Note) -> Size fails Refusal {
   seconds = F64(length) / F64(sample_rate)
   if length < max(256, sample_rate.ceil_div(10)) { fail :too_short }
   if note.windows().any(window => window.center_hz * seconds < 20.0) { fail :too_short }
+
+  prove every index: Int { not has_fault(recording, note, :bad_target(index)) }
+  prove every index: Int { not has_fault(recording, note, :bad_neighbor(index)) }
+  prove every at: Int { not has_fault(recording, note, :clipped(at)) }
+  prove 10 * length >= sample_rate
+  prove not is_too_short(length, sample_rate, note)
+  prove not has_fault(recording, note, :too_short)
   onset
 }
 
-fn is_positive(value: F64) -> Bool { value > 0.0 and value.is_finite() }
+fn is_positive(value: F64) -> Bool {
+  claim result == (0.0 < value < F64.infinity())
+
+  value > 0.0 and value.is_finite()
+}
