@@ -1,6 +1,8 @@
 // Fits decaying sine waves to a struck steelpan note. The library keeps no state, and C owns every
 // buffer.
-import ./src/clashes { Clash, find_clashes }
+import ./src/clashes {
+  Clash, find_clashes, has_no_pair_twice, is_clash_of, is_roughest_first, lists_clashes,
+}
 import ./src/recording { Recording, find_onset, has_flat_top, reaches_full_scale }
 import ./src/request { Note, Refusal, accept, has_fault }
 import ./src/rows {
@@ -131,6 +133,18 @@ pub data Comparison {
 // Fills `clashes` with the pairs of tones that beat if two analyzed notes are struck together and
 // equally loudly, roughest first. Pass just the rows that `analyze` filled.
 export fn compare(first: [Row], second: [Row], edit clashes: [Clash]) -> Comparison {
+  // The caller gets as many of these as there's room for.
+  spec all = find_clashes(first, second)
+
+  claim result.clashes == min(all.size, clashes.size)
+    and result.omitted == all.size - result.clashes
+    and identical(clashes[..result.clashes], all[..result.clashes])
+    and identical(clashes[result.clashes..], (old clashes)[result.clashes..])
+    and lists_clashes(all, first, second)
+    and has_no_pair_twice(all)
+    and is_roughest_first(all)
+    and every clash in all { is_clash_of(clash, first, second) }
+
   found = find_clashes(first, second)
   filled = min(found.size, clashes.size)
   clashes[..filled].copy_from(found[..filled])

@@ -21,8 +21,19 @@ const audible_fade = 3.454
 // begin to be heard apart.
 pub fn roughest_rate(a: Tone, b: Tone) -> F64 { 19.0 + 0.021 * min(a.frequency_hz, b.frequency_hz) }
 
+// The beat is that of these two tones, and is neither too fast nor too shallow to hear.
+pub spec fn is_beat_of(beat: Beat, own: Tone, other: Tone) -> Bool {
+  identical(beat.with_hz, other.frequency_hz)
+    and identical(beat.rate_hz, (own.frequency_hz - other.frequency_hz).abs())
+    and beat.rate_hz != 0.0
+    and not (beat.rate_hz > 2.0 * (19.0 + 0.021 * min(own.frequency_hz, other.frequency_hz)))
+    and beat.depth >= 0.1
+}
+
 // Returns the beat, if it can be heard. The other tone's amplitude is multiplied by `gain`.
 pub fn find_beat(own: Tone, other: Tone, gain: F64 = 1.0) -> Beat? {
+  claim if result is some(beat) { is_beat_of(beat, own, other) }
+
   rate_hz = (own.frequency_hz - other.frequency_hz).abs()
   if rate_hz == 0.0 or rate_hz > 2.0 * roughest_rate(own, other) { return none }
 

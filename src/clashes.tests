@@ -1,3 +1,5 @@
+import random
+
 fn row(frequency_hz: F64, amplitude: F64 = 1000.0, decay: F64 = 2.0) -> Row {
   Row {
     kind: :partial,
@@ -27,4 +29,27 @@ test "two lone, like tones at the roughest rate have a roughness of 1" {
 test "hum, envelope terms and empty tables don't clash" {
   expect find_clashes([row(440.0)], [Row { ..row(445.0), kind: each(:hum, :envelope) }]).is_empty()
   expect find_clashes([], [row(440.0)]).is_empty()
+}
+
+// The tones are near enough for many pairs to beat.
+fn draw_table(seed: u64, gain: F64 = 1.0) -> List<Row> {
+  var rng = random.new(seed)
+  List.filled_by(
+    rng.below(6),
+    _ => row(400.0 + F64(rng.below(100)), gain * 30.0.pow(rng.float()), F64(rng.below(10))),
+  )
+}
+
+test "any two notes clash alike, whichever comes first or was recorded louder" (a: u64, b: u64) {
+  clashes = find_clashes(draw_table(a), draw_table(b))
+  swapped = find_clashes(draw_table(b, gain: 256.0), draw_table(a))
+  expect clashes.size == swapped.size
+  for clash in clashes {
+    expect 0.0 < clash.roughness <= 1.0
+    expect swapped.any(
+      other => (other.first_row, other.second_row) == (clash.second_row, clash.first_row)
+        and other.roughness.is_near(clash.roughness, 1e-9)
+        and other.beat.depth.is_near(clash.beat.depth, 1e-9)
+    )
+  }
 }
