@@ -5,11 +5,15 @@ set -eu
 stet build --lib c steelpan.stet -o dist/c
 
 run() {
-  cc -O2 -Wall -Wextra -iquote dist/c "hosts/c/$1.c" dist/c/steelpan_rt.c dist/c/libsteelpan.a -pthread -lm -o "dist/$1"
-  "dist/$1"
+  name=$1
+  shift
+  cc -O2 -Wall -Wextra -iquote dist/c "hosts/c/$name.c" dist/c/steelpan_rt.c dist/c/libsteelpan.a -pthread -lm -o "dist/$name"
+  "dist/$name" "$@"
 }
 
 run tests
 run trials
+run trials 150 0
+run recorders
 run demo >dist/demo.txt
 diff hosts/c/demo.txt dist/demo.txt

@@ -11,16 +11,34 @@ static const double TAU = 6.283185307179586;
 
 typedef struct { double hz, amplitude, decay, phase; } Mode;
 
+static uint64_t random_state = 1;
+
+// Starts another sequence. The seed is scrambled, or nearby seeds would draw related numbers.
+static inline void reseed(uint64_t seed) {
+  seed = (seed + 1) * 0x9e3779b97f4a7c15u;
+  seed = (seed ^ (seed >> 30)) * 0xbf58476d1ce4e5b9u;
+  random_state = seed ^ (seed >> 27);
+}
+
 // Returns a number between 0 and 1. The sequence is the same on every run.
 static inline double uniform(void) {
-  static uint64_t state = 1;
-  state = state * 6364136223846793005u + 1442695040888963407u;
-  return ((double)(state >> 11) + 0.5) / 9007199254740992.0;
+  random_state = random_state * 6364136223846793005u + 1442695040888963407u;
+  return ((double)(random_state >> 11) + 0.5) / 9007199254740992.0;
 }
+
+// Small numbers are drawn as often as large ones.
+static inline double between(double low, double high) { return low * pow(high / low, uniform()); }
 
 static inline double gaussian(void) {
   double radius = sqrt(-2 * log(uniform()));
   return radius * cos(TAU * uniform());
+}
+
+// Returns a mode beside this one, which is far enough off to be heard as a second tone.
+static inline Mode random_twin(Mode mode) {
+  double decay = mode.decay * between(0.5, 1.5);
+  double gap = (fmax(decay, mode.decay) / TAU + 0.3) * between(1, 6);
+  return (Mode){mode.hz + (uniform() < 0.5 ? gap : -gap), mode.amplitude * between(0.2, 1), decay, TAU * uniform()};
 }
 
 static inline void *zeroed(size_t count, size_t size) {

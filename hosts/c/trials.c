@@ -1,11 +1,10 @@
-// Tries the fit on many random strikes and noises. The argument is how many of each to try.
+// Tries the fit on many random strikes and noises. The arguments are how many of each to try, and
+// the first seed. With no seed, it draws the sequence that the fit was tuned on.
 #include <stdio.h>
 #include "simulated_pan.h"
 #include "steelpan.h"
 
 enum { RATE = 22050, MAX_SIZE = 3 * RATE, MAX_ROWS = 64, MAX_MODES = 16 };
-
-static double between(double low, double high) { return low * pow(high / low, uniform()); }
 
 // Returns how many tones were found, or -1 for a refusal. With no targets, each has a row.
 static int64_t find_tones(const int32_t *samples, size_t size, steelpan_Row *table) {
@@ -24,12 +23,7 @@ static size_t random_modes(Mode *modes) {
     double hz = pitch * (order + (order <= 3 ? 0.02 : 0.6) * (uniform() - 0.5));
     Mode mode = {hz, between(200, 3000), fmin(between(1, 5) * pow(order, 0.8), hz / 50), TAU * uniform()};
     modes[count++] = mode;
-    if (uniform() > 0.4) continue;
-
-    // The twin is far enough off to be heard as a second tone.
-    double decay = mode.decay * between(0.5, 1.5);
-    double gap = (fmax(decay, mode.decay) / TAU + 0.3) * between(1, 6);
-    modes[count++] = (Mode){uniform() < 0.5 ? hz + gap : hz - gap, mode.amplitude * between(0.2, 1), decay, TAU * uniform()};
+    if (uniform() <= 0.4) modes[count++] = random_twin(mode);
   }
   return count;
 }
@@ -87,8 +81,9 @@ static bool finds_nothing_in_noise(void) {
 }
 
 int main(int argc, char **argv) {
-  int trials = argc > 1 ? atoi(argv[1]) : 150, failures = 0;
-  for (int trial = 0; trial < trials; trial++) {
+  int trials = argc > 1 ? atoi(argv[1]) : 150, first = argc > 2 ? atoi(argv[2]) : 0, failures = 0;
+  for (int trial = first; trial < first + trials; trial++) {
+    if (argc > 2) reseed((uint64_t)trial);
     if (!finds_just_what_was_played()) failures++, printf("FAILED: strike %d\n", trial);
     if (!finds_nothing_in_noise()) failures++, printf("FAILED: noise %d\n", trial);
   }
