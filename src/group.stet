@@ -38,6 +38,11 @@ pub fn Group.at(poles: [Pole], signal: [F64]) -> Group? {
   Group { waves, explained: solution.explained, reachable: with_slopes.explained, equations }
 }
 
+// Whether the waves are so near that limit that it may have stopped their fit.
+pub fn Group.nearly_cancels(self, length: Size) -> Bool {
+  @waves.sum(wave => wave.energy(length)) > max_cancellation / 2.0 * @explained
+}
+
 fn pair_at(weights: [F64], index: Int) -> Complex {
   Complex { re: weights[2 * index], im: weights[2 * index + 1] }
 }

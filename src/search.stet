@@ -109,11 +109,27 @@ fn Search.try_peak(edit self, peak: Peak) {
   poles = before.map(wave => wave.pole)
   without = @fit(poles, noise)
   needed = (without?.explained else F64.infinity()) + trial_ratio * noise
-  if @fit(poles + [peak.pole], noise) is some(added) and added.explained > needed {
+  if @fit_one_more(poles, peak.pole, noise) is some(added) and added.explained > needed {
     @put_back(added.waves)
   } else {
     @put_back(without?.waves else before)
   }
+}
+
+// A pair of like tones has one peak between them. Two waves that both start there can get stuck
+// canceling each other, so then they're started again on either side of the nearest pole.
+fn Search.fit_one_more(self, poles: [Pole], new: Pole, noise: F64) -> Group? {
+  added = try @fit(poles + [new], noise)
+  if poles.is_empty() or not added.nearly_cancels(@residual.size) { return added }
+
+  reach = cell_width(poles[0].decay, @residual.size) / 2.0
+  sides = [-reach, reach].map(shift => Pole {
+    ..poles[0],
+    frequency: (poles[0].frequency + shift).clamp(0.0, pi),
+  })
+
+  split = @fit(sides + poles[1..], noise) else return added
+  if split.explained > added.explained + noise { split } else { added }
 }
 
 // Fits each wave again, now that the others have changed.

@@ -48,6 +48,15 @@ test "a close pair is separated, whatever its phases" {
   expect_tones(sound(pair, seconds: 1.5, noise: 2.0), pair, hz: 0.02, share: 0.03)
 }
 
+test "a pair of like tones is separated, even if they begin by canceling" {
+  pair = [
+    Played { hz: 440.0, amplitude: 3300.0, decay: 1.95 },
+    Played { hz: 440.67, amplitude: 3370.0, decay: 2.06, phase: 2.5 + 0.05 * F64(each(0..25)) },
+  ]
+
+  expect_tones(sound(pair, seconds: each(1.0, 1.7), noise: 3.0), pair, hz: 0.02, share: 0.03)
+}
+
 test "a cluster of three is separated" {
   cluster = [
     Played { hz: 522.0, amplitude: 1000.0, decay: 3.0 },
