@@ -1,6 +1,9 @@
 # Notes
 
 ## Open questions
+- Should a cut be found after it has been tilted? Rule 3 fails for most cuts that then pass through
+  a recorder's high-pass filter, which may be the usual case with real equipment. The owner asked
+  for a true limit and not a sharper rule, so README.md gives the counts.
 - Should the rule for an exactly flat peak (below) spare clean strikes? It refuses a few, mostly
   simulated ones that start on a peak with next to no hiss, such as 55 Hz at an amplitude of 300.
   That breaks rule 7, but the owner also asked that whatever it refuses stay refused, so we kept it.

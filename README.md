@@ -74,26 +74,40 @@ neighbor is recognized by its frequency alone, so one that's exactly on a partia
 
 A strike is refused as clipped if a sample is at full scale, or if its highest or lowest peak is
 exactly flat with steep edges. A microphone can also cut the peaks below full scale, with the
-recorder's hiss on top. One rule finds that, on either side:
+recorder's hiss on top. One rule looks for that, on either side:
 
 > Take the samples within some distance of the highest (or lowest) one, up to a quarter of the way
 > to the mean. The strike is clipped if four fifths of them are in the outermost fifth of that
 > distance, and at least two peaks stay there for 3 samples.
 
-Its limit is how far the hiss must lie below the cut. Of 200 simulated notes of two tones for
-each row, 96% were found in the first row and all in the others:
+**That only works while the cut is still flat.** A recorder's input usually has a high-pass filter,
+which tilts any cut that was made before it. Most tilted cuts are accepted, however deep they are and
+however little hiss there is. The table then has false partials, such as a twelfth that was never
+played, and often dozens of extra rows. So an accepted strike may still have been clipped: leave the
+microphone and the preamp some headroom.
 
-| The strike goes over the cut by | It's found if the hiss's RMS is at most |
-|-|-|
-| 1 dB | 1/2,000 of the cut's level |
-| 3 dB | 1/700 |
-| 6 dB | 1/300 |
-| 20 dB | 1/200 |
+This is how many of 1,000 simulated notes are refused:
 
-A cut that's slighter, rounder or noisier may be accepted, and can give false partials. So may one
+| Over the cut by | Hiss (RMS), as a share of the cut | Left flat | High-passed at 2 Hz | At 20 Hz |
+|-|-|-:|-:|-:|
+| 1 dB | 1/10000 | 990 | 505 | 0 |
+| 1 dB | 1/2000 | 986 | 436 | 0 |
+| 3 dB | 1/10000 | 1000 | 313 | 0 |
+| 3 dB | 1/700 | 998 | 191 | 0 |
+| 6 dB | 1/10000 | 1000 | 125 | 0 |
+| 6 dB | 1/300 | 973 | 29 | 0 |
+| 20 dB | 1/10000 | 1000 | 150 | 0 |
+| 20 dB | 1/200 | 1000 | 87 | 0 |
+
+Each note is a fundamental from 65 to 1,400 Hz and its octave, at 44.1 kHz and 16 bits. It's cut on
+both sides, and the filter has one pole and comes between the cut and the hiss. These are counts for
+such notes, and not a promise about any one strike. test/clipping_limit.sh measures them again.
+
+Even with no tilt, a cut that's slighter, rounder or noisier is accepted more often. So is one
 that flattens fewer than two peaks for 3 samples, which is common at 1 dB if a note has many strong
-partials. A click that's louder than the cut hides it on that side. Rounding counts as hiss, so
-little can be found at 8 bits if there's hiss too, or in a recording that has only a few levels.
+partials, and still happens at 3 dB. A click that's louder than the cut hides it on that side.
+Rounding counts as hiss, so little can be found at 8 bits if there's hiss too, or in a recording
+that has only a few levels.
 
 The other way, a sound that hardly fades can be refused if its partials add up to flat tops, as a
 square wave's do. So can a strike with next to no hiss whose top is exactly flat, as when a
