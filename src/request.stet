@@ -37,6 +37,12 @@ pub fn Note.window(self, target: Target) -> Window {
   Window { center_hz: @pitch_hz * target.ratio, tolerance_cents: target.tolerance_cents }
 }
 
+// The table's claims judge a tone by its target's window, so this says what a window holds.
+pub proof fn window_is_the_tolerance(note: Note, target: Target, hz: F64) {
+  claim note.window(target).holds(hz)
+    == ((1200.0 * (hz / (note.pitch_hz * target.ratio)).log2()).abs() <= target.tolerance_cents)
+}
+
 pub fn Note.windows(self) -> List<Window> { @targets.map(target => @window(target)) }
 
 // Whether the request has the fault that a refusal names.
