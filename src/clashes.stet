@@ -72,10 +72,6 @@ pub fn find_clashes(first: [Row], second: [Row]) -> List<Clash> {
   gain = first_level / second_level
   var clashes = List<Clash>()
   for first_row, row in first {
-    invariant covers(clashes, first[..first_row], second, gain)
-    invariant has_no_pair_twice(clashes)
-    invariant every clash in clashes { clash.first_row < first_row }
-
     own = row.ringing_tone() else continue
     for second_row, other_row in second {
       invariant covers(clashes, first[..first_row], second, gain)

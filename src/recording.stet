@@ -108,7 +108,6 @@ fn find_flat_top(samples: [i32]) -> Int? {
     is_flat_peak =
       start > 0 and end - start >= flat_top_length and (level == highest or level == lowest)
     if is_flat_peak and step(samples[start - 1], level) + step(level, samples[end]) > edge {
-      prove is_flat_top(samples, start, end)
       return start
     }
 

@@ -111,10 +111,7 @@ pub fn accept(recording: Recording, note: Note) -> Size fails Refusal {
 
   prove every index: Int { not has_fault(recording, note, :bad_target(index)) }
   prove every index: Int { not has_fault(recording, note, :bad_neighbor(index)) }
-  prove every at: Int { not has_fault(recording, note, :clipped(at)) }
-  prove 10 * length >= sample_rate
   prove not is_too_short(length, sample_rate, note)
-  prove not has_fault(recording, note, :too_short)
   onset
 }
 

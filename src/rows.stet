@@ -153,6 +153,7 @@ pub fn tabulate(tones: [Tone], note: Note, seconds: F64) -> List<Row> {
   var rows = target_rows(heard, chosen, note)
   spec first = rows
   for rank, row in heard {
+    // The targets' rows stay as they are.
     invariant rows.size >= first.size
       and every index in 0..first.size { identical(rows[index], first[index]) }
     invariant every index in first.size..rows.size { is_spare(rows[index], heard[..rank], chosen) }
