@@ -106,6 +106,18 @@ test "a swelling octave is one partial, and hum at the twelfth is none" {
   expect rows[1].tone is some(octave) and octave.decay.is_near(3.0, 0.01)
 }
 
+test "hum takes a second to tell, and the time before the strike doesn't count" {
+  (seconds, kind) = each((0.9, rows.Kind.extra), (1.1, rows.Kind.hum))
+  tones = [played[0], Played { hz: 1000.0, amplitude: 40.0, decay: 0.0 }]
+  expect analysis_of(rounded(sound(tones, seconds, noise: 3.0, lead: 4000))).rows[3].kind == kind
+}
+
+test "a recorder's offset stays in the leftover, and doesn't count as unexplained" {
+  analysis = analysis_of(rounded(sound(played, noise: 3.0).map(value => value + 2000.0)))
+  expect analysis.summary.explained > 0.9999
+  expect analysis.leftover.all(sample => 1985 < sample < 2015)
+}
+
 test "two pans with one pitch clash at their octaves, which are tuned apart" {
   other = [Played { ..played[0], hz: 440.6 }, Played { ..played[1], hz: 879.0 }]
   first = analysis_of(rounded(sound(played, noise: 3.0))).rows

@@ -23,6 +23,12 @@ test "there's no beat that's too shallow, too slow or too fast to hear" {
   expect find_beat(tone(440.0, 1000.0, 2.0), other) is none
 }
 
+test "tones beat until they're 38 Hz plus 4.2% apart" {
+  (hz, limit) = each((100.0, 42.2), (1000.0, 80.0))
+  expect find_beat(tone(hz, 1000.0, 2.0), tone(hz + limit - 0.1, 1000.0, 2.0)) is not none
+  expect find_beat(tone(hz, 1000.0, 2.0), tone(hz + limit + 0.1, 1000.0, 2.0)) is none
+}
+
 test "a gain makes up for a quiet recording" {
   expect find_beat(tone(440.0, 1000.0, 2.0), tone(443.0, 5.0, 2.0), 100.0) is some(beat)
     and beat.depth.is_near(0.5, 1e-9)

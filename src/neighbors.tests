@@ -20,3 +20,9 @@ test "the nearer neighbor is chosen, and of two that share a partial, the lower 
   expect source(460.0, [440.0, 466.16], tolerance_cents: 100.0) == (1, 1)
   expect source(881.0, [293.66, 880.0]) == (1, 1)
 }
+
+test "a higher harmonic has to be over 10 cents nearer to be chosen" {
+  // The second neighbor is 9 cents from the tone, and then 11.
+  expect source(880.0, [440.0, 884.59]) == (1, 1)
+  expect source(880.0, [440.0, 885.61]) == (0, 2)
+}

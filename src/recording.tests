@@ -256,3 +256,14 @@ test "a recorder's offset doesn't hide the onset" {
 test "noise that happens to peak at its very end has no onset" {
   expect find_onset(rounded(sound([], noise: 100.0) + [450.0]), rate) == 0
 }
+
+test "an onset takes twice the power" {
+  (power, is_strike) = each((2.3, true), (1.7, false))
+  tone = Played { hz: 2400.0, amplitude: 1000.0, decay: 0.0 }
+  louder = Played { ..tone, amplitude: 1000.0 * power.sqrt() }
+  samples =
+    rounded(sound([tone], 0.1, sample_rate: 48_000) + sound([louder], 0.1, sample_rate: 48_000))
+
+  // The quiet part's last sample is near its peak, and so is as loud as what follows.
+  expect find_onset(samples, 48_000) == if is_strike { 4799 } else { 0 }
+}

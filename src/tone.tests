@@ -24,6 +24,35 @@ test "a slow attack makes no extra tones" {
   expect fit_tones(rounded(gradual), rate).size == 3
 }
 
+test "a tone's height above the noise is measured to within 2 dB, on average" {
+  // Its energy is 1e9, and this noise would give it 2e4. That's 47 dB.
+  tone = Played { hz: 500.0, amplitude: 1000.0, decay: 2.0 }
+  heights = List.filled_by(20, seed => {
+    fit_tones(rounded(sound([tone], seconds: 2.0, noise: 100.0, seed: u64(seed))), rate)[0].snr_db
+  })
+
+  expect 45.0 < heights.sum() / 20.0 < 49.0
+}
+
+test "a tone has an amplitude of at least one step" {
+  (amplitude, count) = each((1.2, 1), (0.8, 0))
+  faint = sound([Played { hz: 500.0, amplitude, decay: 1.0 }], noise: 0.5)
+  expect fit_tones(rounded(faint), rate).size == count
+}
+
+test "a tone decays by at most 100 per second" {
+  (decay, count) = each((95.0, 1), (105.0, 0))
+  brief = sound([Played { hz: 1500.0, amplitude: 9000.0, decay }], noise: 2.0)
+  expect fit_tones(rounded(brief), rate).size == count
+}
+
+test "however low the noise, a tone has to be within 85 dB of the whole strike" {
+  (below_db, count) = each((83.0, 2), (87.0, 1))
+  loud = Played { hz: 440.0, amplitude: 4e6, decay: 2.0 }
+  faint = Played { hz: 1500.0, amplitude: 4e6 / 10.0.pow(below_db / 20.0), decay: 2.0 }
+  expect fit_tones(rounded(sound([loud, faint], noise: 1.0)), rate).size == count
+}
+
 test "playback is the tones' formula, rounded, after the onset" {
   expect play(tones_of(note), rate, 100, 100 + rate) == rounded(sound(note, lead: 100))
 }
