@@ -25,8 +25,8 @@
 - A strike is clipped if a sample is at full scale, or one step short of the lowest value. So is one
   whose peak is exactly flat for 4 samples with steep edges. The refusal names the first such
   sample. For a cut under hiss, it names one on the longest flat peak, trying the high side first.
-  A peak that the recording's start or end interrupts doesn't count toward that rule. If that
-  rule finds a cut on just one side, it's named before an exactly flat peak on the other.
+  A peak that the recording's start or end interrupts doesn't count toward that rule. If that rule
+  finds a cut on just one side, it's named before an exactly flat peak on the other.
 - The onset is where the power at least doubles. With no such place, it's the first sample. Rumble
   that surges at the very end looks like a late strike, and is refused as too short.
 - The fit skips the first 10 ms, but tones are described and played from the onset.

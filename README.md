@@ -115,22 +115,55 @@ simulated note starts on its peak.
 
 ## What's proved
 
-For every call of `analyze` that returns:
+These hold for every call that returns. That a call does return isn't proved: indexes and overflow
+are checked at run time.
 
-- No tone is in two rows, so none is counted for two targets.
-- Each target has a tone within its tolerance, or else it's missing. It's missing only if each
-  fitted tone within its tolerance went to another target, or was classed as hum or as an envelope
-  term. That each tone measures at least 15 dB above the noise is checked on every call. Finding the
-  tones, measuring the noise, classing tones and the formula for cents are only tested.
-- A recording with a sample at full scale is refused. Finding clipping below full scale, with or
-  without hiss, is only tested. So are the sample that's named, and accepting a clean strike.
-- What `resynthesize` makes of the filled rows, plus the leftover, is the recording, sample for
-  sample. That it's the sound of the tones' formula is only tested.
+**Refusals**
+
+- `analyze` refuses a call just when it has one of the faults that steelpan.h lists, and names a
+  fault that it has. Where the strike begins, which decides if it's too short, is only tested.
+- A recording is refused if it has a sample at full scale, or an exactly flat top with steep edges.
+  A sample that's named as clipped is at full scale, or in the highest or lowest twentieth of the
+  recording's range. That it was really cut is only tested. So are finding a cut under hiss, and
+  not taking a clean strike for a clipped one.
 - A refusal leaves the table and the leftover as they were.
+
+**The table.** You get as many of a whole table's first rows as you have room for, and `omitted`
+counts the rest. Your table's size changes nothing in those rows, and any past them are left alone.
+In the whole table, omitted rows included:
+
+- Each fitted tone is in exactly one row, so none is counted for two targets. After the targets'
+  rows, the tones are in order of rank. Finding the tones, and ranking them by energy, are only tested.
+- Each target has a tone within its tolerance, or else it's missing. It's missing only if each
+  fitted tone within its tolerance went to another target, or is hum or an envelope term. That each
+  tone measures at least 15 dB above the noise is checked on every call. Measuring it is only tested.
+- A tone is hum or an envelope term just when the rules in NOTES.md say so. One that fades by 60 dB
+  within 30 s is never hum. One that decays by at most 100 per second is an envelope term only if
+  there's a clearer tone within 16 Hz.
+- A partial's cents are those of its own tone from its own target, and no other row has any.
+
+**The leftover.** What `resynthesize` makes of the filled rows, plus the leftover, is the recording,
+sample for sample. That it's the sound of the tones' formula is only tested.
+
+**Comparing.** `compare` finds each pair of tones that beats, once, and no other pair. You get as many
+as you have room for, roughest first. It counts the rest, and leaves spare entries alone. Each clash
+names a partial or an extra in each table, and its rate is the difference of their frequencies.
+Judging whether two tones beat, how deeply and how roughly, is only tested.
 
 ## What's only tested
 
-The fit's accuracy, the onset, which tone a target prefers, beats, neighbors and `compare`. The tests
-use simulated strikes, with close pairs, hiss, rumble, knocks and hum. No recording of a real pan has
-been tried. Indexes and overflow are checked at run time. test/hosts.sh runs the C programs in
-hosts/c/.
+Beyond what's named above: the fit's accuracy, which tone a target prefers, a row's beat and
+neighbor, and `explained`. The tests use simulated strikes, with close pairs, hiss, rumble, knocks and
+hum. No recording of a real pan has been tried.
+
+test/hosts.sh runs the library from C. Two of its programs draw their strikes, and take a count and
+a first seed for a longer run, as in `dist/recorders 3000 0`:
+
+- hosts/c/trials.c draws notes of up to 16 tones, and noises that have none.
+- hosts/c/recorders.c draws faint partials and close pairs, from 8 to 192 kHz and 8 to 24 bits, with
+  hiss of up to 3% of full scale (0.5% for pairs). A lone tone has to be right to within 6 standard
+  errors of the best possible fit, and a pair's tones to within 60 of a lone tone's.
+
+Noise does now and then pass the mark of 15 dB, and is reported as a faint tone. So a long run can
+fail. On their first 3,000 seeds, which make 12,000 recordings, the two programs report a tone that
+wasn't played in one recording each (trials at 1352, recorders at 687), and nothing else.
