@@ -121,7 +121,8 @@ are checked at run time.
 **Refusals**
 
 - `analyze` refuses a call just when it has one of the faults that steelpan.h lists, and names a
-  fault that it has. Where the strike begins, which decides if it's too short, is only tested.
+  fault that it has. Two of those rest on judgments that are only tested: where the strike begins,
+  and whether it's clipped, beyond what follows.
 - A recording is refused if it has a sample at full scale, or an exactly flat top with steep edges.
   A sample that's named as clipped is at full scale, or in the highest or lowest twentieth of the
   recording's range. That it was really cut is only tested. So are finding a cut under hiss, and

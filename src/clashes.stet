@@ -23,6 +23,7 @@ pub spec fn is_clash_of(clash: Clash, first: [Row], second: [Row]) -> Bool {
     and row.tone is some(own)
     and other_row.tone is some(other)
     and is_beat_of(clash.beat, own, other)
+    and beats(row, other_row, level(first) / level(second))
 }
 
 // Each pair of rows that beats has a clash.
