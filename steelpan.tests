@@ -106,6 +106,19 @@ test "a swelling octave is one partial, and hum at the twelfth is none" {
   expect rows[1].tone is some(octave) and octave.decay.is_near(3.0, 0.01)
 }
 
+test "an octave that swells slowly isn't taken for hum" {
+  tones = [
+    Played { hz: 216.0, amplitude: 9000.0, decay: 3.0 },
+    Played { hz: 432.0, amplitude: 50_000.0, decay: 1.49 },
+    Played { hz: 432.0, amplitude: -50_000.0, decay: 1.91 },
+  ]
+
+  samples = rounded(sound(tones, seconds: 1.1, noise: 3.0, lead: 800))
+  analysis = analysis_of(samples, note: Note { pitch_hz: 216.0, targets })
+  expect analysis.rows[1].kind is :partial and analysis.rows[1].hz() == 432.0
+  expect analysis.summary.explained > 0.9999
+}
+
 test "hum takes a second to tell, and the time before the strike doesn't count" {
   (seconds, kind) = each((0.9, rows.Kind.extra), (1.1, rows.Kind.hum))
   tones = [played[0], Played { hz: 1000.0, amplitude: 40.0, decay: 0.0 }]
