@@ -15,5 +15,6 @@ run tests
 run trials
 run trials 150 0
 run recorders
+run hazards
 run demo >dist/demo.txt
 diff hosts/c/demo.txt dist/demo.txt
