@@ -18,9 +18,6 @@ pub type Group {
   equations: Equations,
 }
 
-// Without a limit, two waves that nearly cancel would grow without end to imitate a swelling tone.
-const max_cancellation = 30.0
-
 // Returns the best waves that have these poles, or none if they can't be told apart.
 pub fn Group.at(poles: [Pole], signal: [F64]) -> Group? {
   equations = equations_for(poles, signal)
@@ -30,17 +27,47 @@ pub fn Group.at(poles: [Pole], signal: [F64]) -> Group? {
     amplitude: pair_at(solution.weights, index),
   })
 
-  if waves.sum(wave => wave.energy(signal.size)) > max_cancellation * solution.explained {
-    return none
-  }
-
   with_slopes = try equations.damped(2 * poles.size, least_damping).solve()
   Group { waves, explained: solution.explained, reachable: with_slopes.explained, equations }
 }
 
+// Without a limit on a fit, two waves that nearly cancel would grow without end to imitate a
+// swelling tone.
+const max_cancellation = 30.0
+
 // Whether the waves are so near that limit that it may have stopped their fit.
-pub fn Group.nearly_cancels(self, length: Size) -> Bool {
-  @waves.sum(wave => wave.energy(length)) > max_cancellation / 2.0 * @explained
+pub fn Group.nearly_cancels(self, length: Size) -> Bool { @cancels(max_cancellation / 2.0, length) }
+
+fn Group.cancels(self, ratio: F64, length: Size) -> Bool {
+  @waves.sum(wave => wave.energy(length)) > ratio * @explained
+}
+
+const max_spreads = 8
+
+// Returns a group to start a fit from. A swelling tone's waves are at the limit, and can be over it
+// once the signal or their neighbors change. Then the two largest are moved apart.
+fn Group.start(poles: [Pole], signal: [F64]) -> Group? {
+  var group = try Group.at(poles, signal)
+  for _ in 0..max_spreads {
+    if not group.cancels(max_cancellation, signal.size) { return group }
+
+    var spread = group.waves.map(wave => wave.pole)
+    [a, b, ..] = List
+        .filled_by(spread.size, index => index)
+        .sorted_by(index => -group.waves[index].energy(signal.size))
+      else return none
+    (spread[a], spread[b]) = (away_from(spread[a], spread[b]), away_from(spread[b], spread[a]))
+    group = try Group.at(spread, signal)
+  }
+
+  none
+}
+
+fn away_from(pole: Pole, other: Pole) -> Pole {
+  Pole {
+    frequency: (pole.frequency + (pole.frequency - other.frequency) / 4.0).clamp(0.0, pi),
+    decay: max(pole.decay + (pole.decay - other.decay) / 4.0, 0.0),
+  }
 }
 
 fn pair_at(weights: [F64], index: Int) -> Complex {
@@ -80,7 +107,7 @@ const most_damping = 1e3
 
 // Returns the best waves near these poles. It stops when a step gains less energy than `tolerance`.
 pub fn Group.fit(poles: [Pole], signal: [F64], max_decay: F64, tolerance: F64) -> Group? {
-  var best = try Group.at(poles, signal), damping = 1e-4
+  var best = try Group.start(poles, signal), damping = 1e-4
   for _ in 0..max_steps {
     if damping > most_damping or best.reachable - best.explained < tolerance { break }
 
@@ -110,7 +137,8 @@ fn Group.stepped(self, signal: [F64], damping: F64, max_decay: F64) -> Group? {
     })
   }
 
-  Group.at(poles, signal)
+  next = try Group.at(poles, signal)
+  if next.cancels(max_cancellation, signal.size) { none } else { next }
 }
 
 // Returns the energy that only this wave explains, even if the others move to make up for it.

@@ -54,3 +54,15 @@ test "silence, and a group of no waves, explain nothing" {
   expect fitted([pole_of(440.0, 2.0)], sound([])).explained == 0.0
   expect fitted([], sound([], noise: 1.0)).explained == 0.0
 }
+
+test "a fit can start from waves that cancel too much, and ends with ones that don't" {
+  swell = [
+    Played { hz: 440.0, amplitude: 90_000.0, decay: 2.0 },
+    Played { hz: 440.0, amplitude: -90_000.0, decay: 2.1 },
+  ]
+
+  signal = sound(swell)
+  group = fitted([pole_of(440.0, 2.0), pole_of(440.0, 2.1)], signal)
+  expect group.explained > 0.999 * signal.sum(value => value * value)
+  expect group.waves.sum(wave => wave.energy(signal.size)) <= 30.0 * group.explained
+}
