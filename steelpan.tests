@@ -119,6 +119,18 @@ test "an octave that swells slowly isn't taken for hum" {
   expect analysis.summary.explained > 0.9999
 }
 
+test "a thump stays in the leftover, and doesn't hide a faint twelfth" {
+  tones = [
+    Played { hz: 440.0, amplitude: 9000.0, decay: 4.0 },
+    Played { hz: 1320.0, amplitude: 100.0, decay: 15.0, phase: 2.0 },
+    Played { hz: 60.0, amplitude: 8000.0, decay: 30.0, phase: -1.5 },
+  ]
+
+  analysis = analysis_of(rounded(sound(tones, noise: 3.0, lead: 800)))
+  expect analysis.rows.map(row => row.hz()) == [440.0, 0.0, 1320.0]
+  expect analysis.leftover.any(sample => sample > 6000)
+}
+
 test "hum takes a second to tell, and the time before the strike doesn't count" {
   (seconds, kind) = each((0.9, rows.Kind.extra), (1.1, rows.Kind.hum))
   tones = [played[0], Played { hz: 1000.0, amplitude: 40.0, decay: 0.0 }]
