@@ -68,6 +68,16 @@ static bool has_tuning(const Analysis *analysis, const Take *take) {
   return true;
 }
 
+// There's no other tone, and each partial's strength and decay are right to 10%.
+static bool has_just_the_partials(const Analysis *analysis, const Take *take) {
+  bool is_right = analysis->summary.rows == PARTIALS && has_tuning(analysis, take);
+  for (int i = 0; is_right && i < PARTIALS; i++) {
+    steelpan_Tone tone = analysis->table[i].tone.value;
+    is_right = fabs(tone.amplitude / take->modes[i].amplitude - 1) < 0.1 && fabs(tone.decay / take->modes[i].decay - 1) < 0.1;
+  }
+  return is_right;
+}
+
 static bool keeps_a_swelling_partial(void) {
   Take take = random_take();
   take.modes[1].decay = between(0.7, 8);
@@ -76,8 +86,21 @@ static bool keeps_a_swelling_partial(void) {
   return has_tuning(&analysis, &take) && analysis.summary.explained > 0.999;
 }
 
+// The pan or its stand gives a thump, which is too low or too brief to be a tone.
+static bool hears_past_a_thump(void) {
+  Take take = random_take();
+  Mode thump = {.hz = between(5, take.pitch_hz * 0.7)};
+  thump.amplitude = between(1000, 15000);
+  thump.decay = fmin(fmax(thump.hz * between(0.5, 2), 10), between(110, 300));
+  thump.phase = TAU * uniform();
+  take.modes[take.count++] = thump;
+  Analysis analysis = analyze(&take, record(&take));
+  return has_just_the_partials(&analysis, &take);
+}
+
 static const struct { const char *name; bool (*passes)(void); } HAZARDS[] = {
     {"a swelling partial", keeps_a_swelling_partial},
+    {"a thump", hears_past_a_thump},
 };
 
 int main(int argc, char **argv) {
