@@ -30,8 +30,11 @@
 - The onset is where the power at least doubles. With no such place, it's the first sample. Rumble
   that surges at the very end looks like a late strike, and is refused as too short.
 - The fit skips the first 10 ms, but tones are described and played from the onset.
-- A tone has an amplitude of at least one step, decays by at most 100 per second, and rings for more
-  than a few cycles. Anything else stays in the leftover, as does the recorder's offset.
+- A tone has an amplitude of at least one step, decays by at most 100 per second, and rings for
+  about 18 cycles or more before it has faded by 60 dB. Anything else stays in the leftover, as does
+  the recorder's offset.
+- A thump that's a clear decaying sine doesn't count as noise. Any other knock does, and can hide a
+  faint partial.
 - The noise counts as no more than 100 dB below the whole strike.
 - Tones, strongest first, each go to the nearest free target whose tolerance they're in, or in a tie
   to the first. Two targets then trade tones if that puts them in order of frequency.

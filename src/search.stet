@@ -38,7 +38,7 @@ type Search {
   fourier: Fourier,
 }
 
-// Returns the waves that decay no faster than `max_decay`, in no particular order.
+// Returns the waves that ring, and decay no faster than `max_decay`, in no particular order.
 pub fn find_waves(take signal: List<F64>, max_decay: F64) -> List<Found> {
   require signal.size > 0
   claim every found in result { found.snr_db >= min_snr_db }
@@ -64,7 +64,9 @@ pub fn find_waves(take signal: List<F64>, max_decay: F64) -> List<Found> {
   // What a dropped wave explained is noise again, which can take another wave below the mark.
   search.refit_all(survey)
   while search.prune(survey) { survey = search.survey() }
-  List.filled_by(search.waves.size, index => search.found(index, survey))
+  List
+    .filled_by(search.waves.size, index => search.found(index, survey))
+    .filter(found => search.is_ringing(found.wave.pole))
 }
 
 fn Search.found(self, index: Int, survey: Survey) -> Found {
@@ -100,7 +102,7 @@ fn Search.grow(edit self, survey: Survey, max_noise: F64) -> Survey {
 // Adds a wave near the peak, if that explains more than moving the waves that are there.
 fn Search.try_peak(edit self, peak: Peak) {
   noise = max(peak.noise, @least_noise)
-  if peak.energy < trial_ratio * noise or not @is_ringing(peak.pole) { return }
+  if peak.energy < trial_ratio * noise { return }
 
   // A stronger peak of the same tone may have explained this one since the survey.
   if (Group.at([peak.pole], @residual)?.explained else 0.0) < peak.energy / 2.0 { return }
@@ -144,13 +146,13 @@ fn Search.refit_all(edit self, survey: Survey) {
   }
 }
 
-// Drops the waves that aren't tones, one at a time, since a wave can be hidden by its own double.
+// Drops the waves that aren't needed, one at a time, since a wave can be hidden by its own double.
 // Returns whether there were any.
 fn Search.prune(edit self, survey: Survey) -> Bool {
   before = @waves.size
   var index = 0
   while index < @waves.size {
-    if @is_tone(index, survey) {
+    if @is_needed(index, survey) {
       index += 1
       continue
     }
@@ -164,10 +166,15 @@ fn Search.prune(edit self, survey: Survey) -> Bool {
   @waves.size < before
 }
 
-fn Search.is_tone(self, index: Int, survey: Survey) -> Bool {
+// A thump is too low or too brief to be a tone, but left in the residual, it would look like noise
+// far above itself. It has to be a clear wave, or a noisy knock would be fitted away.
+const min_thump_snr_db = 40.0
+
+fn Search.is_needed(self, index: Int, survey: Survey) -> Bool {
   // Rounding a fading tone makes overtones, but none that's as large as a whole step.
   wave = @waves[index]
-  @is_ringing(wave.pole) and wave.amplitude.power() >= 1.0 and @snr_db(index, survey) >= min_snr_db
+  mark = if @is_ringing(wave.pole) { min_snr_db } else { min_thump_snr_db }
+  wave.amplitude.power() >= 1.0 and @snr_db(index, survey) >= mark
 }
 
 // A wave needs this many cells below it, to measure the noise in. That also rules out a thump,
