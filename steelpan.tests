@@ -131,6 +131,17 @@ test "a thump stays in the leftover, and doesn't hide a faint twelfth" {
   expect analysis.leftover.any(sample => sample > 6000)
 }
 
+test "a faint tick before the strike isn't taken for its onset" {
+  var samples = rounded(sound(played, noise: 3.0, lead: 8000))
+  for at in 0..80 {
+    samples[7200 + at] += if at % 2 == 0 { 100 } else { -100 }
+  }
+
+  analysis = analysis_of(samples)
+  expect analysis.summary.onset == 8000
+  expect analysis.rows.map(row => row.hz()) == [440.0, 885.0, 0.0, 2100.0, 1570.0]
+}
+
 test "hum takes a second to tell, and the time before the strike doesn't count" {
   (seconds, kind) = each((0.9, rows.Kind.extra), (1.1, rows.Kind.hum))
   tones = [played[0], Played { hz: 1000.0, amplitude: 40.0, decay: 0.0 }]
