@@ -98,9 +98,37 @@ static bool hears_past_a_thump(void) {
   return has_just_the_partials(&analysis, &take);
 }
 
+static bool has_onset(const Analysis *analysis, const Take *take) {
+  return labs(analysis->summary.onset - (long)onset_of(take)) <= RATE / 500;
+}
+
+// Something is heard before the strike: a click, a tick or a rustle, or just the hiss, as it follows
+// the zeros that a recorder starts with.
+static bool waits_for_the_strike(void) {
+  Take take = random_take();
+  take.lead = between(0.6, 3);
+  int32_t *samples = record(&take);
+  double gap = between(0.03, 0.5), kind = uniform();
+  size_t start = onset_of(&take) - (size_t)(gap * RATE);
+  if (kind < 0.25) {
+    for (size_t at = 0; at < start; at++) samples[at] = 0;
+  } else if (kind < 0.5) {
+    samples[start] += (int32_t)between(300, 30000);
+  } else {
+    double level = take.modes[0].amplitude * between(0.003, 0.3), fade = between(4 / gap, 500);
+    for (size_t at = start; at < size_of(&take); at++) {
+      samples[at] += (int32_t)lround(level * gaussian() * exp(-fade * (double)(at - start) / RATE));
+    }
+  }
+
+  Analysis analysis = analyze(&take, samples);
+  return has_onset(&analysis, &take) && has_just_the_partials(&analysis, &take);
+}
+
 static const struct { const char *name; bool (*passes)(void); } HAZARDS[] = {
     {"a swelling partial", keeps_a_swelling_partial},
     {"a thump", hears_past_a_thump},
+    {"a sound before the strike", waits_for_the_strike},
 };
 
 int main(int argc, char **argv) {
