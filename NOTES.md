@@ -29,6 +29,8 @@
   finds a cut on just one side, it's named before an exactly flat peak on the other.
 - The onset is where the power at least doubles. With no such place, it's the first sample. Rumble
   that surges at the very end looks like a late strike, and is refused as too short.
+- A sound before the strike is passed over if it has at most a tenth of the strike's energy, and the
+  strike is 15 dB louder than the 20 ms before it.
 - The fit skips the first 10 ms, but tones are described and played from the onset.
 - A tone has an amplitude of at least one step, decays by at most 100 per second, and rings for
   about 18 cycles or more before it has faded by 60 dB. Anything else stays in the leftover, as does

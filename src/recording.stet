@@ -238,27 +238,66 @@ const onset_evidence = 50.0
 pub fn find_onset(samples: [i32], sample_rate: Int) -> Size {
   require sample_rate > 0
 
-  // Only the 50 ms after the peak are looked at, or the fade would be the largest change.
   mean = F64(samples.sum(sample => Int(sample))) / F64(samples.size)
   peak = samples.find_max_by(sample => (F64(sample) - mean).abs()) else return 0
-  opening = samples.first_items(peak + sample_rate / 20)
   var energies: List<F64> = [0.0]
-  for at, sample in opening { energies.push(energies[at] + (F64(sample) - mean).powi(2)) }
+  for at, sample in samples { energies.push(energies[at] + (F64(sample) - mean).powi(2)) }
 
-  // Choose the split that best explains the opening as two stretches of steady power.
-  steady = energies[opening.size] / F64(opening.size) + rounding_power
-  var onset: Size = 0, least_cost = F64(opening.size) * steady.ln() - onset_evidence
-  for split in 1..min(peak + 1, opening.size) {
-    rest = opening.size - split
-    before = energies[split] / F64(split) + rounding_power
-    after = (energies[opening.size] - energies[split]) / F64(rest) + rounding_power
-    cost = F64(split) * before.ln() + F64(rest) * after.ln()
+  // Only the 50 ms after the peak are looked at, or the fade would be the largest change.
+  opening = Run { start: 0, end: min(peak + sample_rate / 20, samples.size) }
+  first = find_rise(energies, opening, latest: peak) else 0
+
+  // That may only be a tick, or the start of the recorder's hiss.
+  leap = find_last_leap(energies, first, sample_rate) else return first
+  find_rise(energies, leap, latest: leap.end) else first
+}
+
+// `energies[n]` is the energy of the first n samples.
+fn Run.energy(self, energies: [F64]) -> F64 { energies[@end] - energies[@start] }
+
+fn Run.power(self, energies: [F64]) -> F64 { @energy(energies) / F64(@length()) + rounding_power }
+
+// Returns the split that best explains the run as a stretch of steady power and a louder one.
+fn find_rise(energies: [F64], run: Run, latest: Int) -> Size? {
+  var rise: Size? = none, least_cost = F64(run.length()) * run.power(energies).ln() - onset_evidence
+  for split in run.start + 1..min(latest + 1, run.end) {
+    before = Run { ..run, end: split }.power(energies)
+    after = Run { ..run, start: split }.power(energies)
+    cost = F64(split - run.start) * before.ln() + F64(run.end - split) * after.ln()
     if cost < least_cost and after > onset_power_ratio * before {
-      (onset, least_cost) = (split, cost)
+      (rise, least_cost) = (split, cost)
     }
   }
 
-  onset
+  rise
+}
+
+// A leap is measured from one 20 ms to the next, which is a cycle of the lowest note. The power of
+// a tone that swells, or comes out of a beat's silence, grows by at most 14 times in that time.
+const leap_windows_per_second = 50
+const leap_power_ratio = 30.0
+
+// A sound that comes before the strike has at most this share of the strike's energy.
+const max_prelude_share = 0.1
+
+// Returns the two windows around the last leap in power that only a faint sound leads up to. That
+// sound begins at `first`, and a leap just after that is its own.
+fn find_last_leap(energies: [F64], first: Size, sample_rate: Int) -> Run? {
+  window = sample_rate.ceil_div(leap_windows_per_second)
+  sound = Run { start: first, end: energies.size - 1 }
+  var leap: Run? = none
+  for at in first + window.ceil_div(2)..sound.end - window {
+    prelude = Run { ..sound, end: at }.energy(energies)
+    if prelude > max_prelude_share * Run { ..sound, start: at }.energy(energies) { break }
+
+    before = Run { start: max(at - window, 0), end: at }
+    after = Run { start: at, end: at + window }
+    if after.power(energies) > leap_power_ratio * before.power(energies) {
+      leap = Run { start: before.start, end: after.end }
+    }
+  }
+
+  leap
 }
 
 // The power of the noise that rounding to integers adds.

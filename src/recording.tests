@@ -267,3 +267,15 @@ test "an onset takes twice the power" {
   // The quiet part's last sample is near its peak, and so is as loud as what follows.
   expect find_onset(samples, 48_000) == if is_strike { 4799 } else { 0 }
 }
+
+test "a sound before the strike is passed over, unless it's long or the strike is hardly louder" {
+  // The first two have 1/12 and 1/8 of the strike's energy. The others are 1/36 and 1/25 as loud.
+  (level, length, gap, is_passed) =
+    each((500, 666, 400, true), (500, 1000, 400, false), (167, 800, 0, true), (200, 800, 0, false))
+
+  square = [(0, 80_000), (level, length), (0, gap), (1000, 2000)].flat_map(
+    ((height, size)) => List.filled_by(size, at => i32(height * (at % 2 * 2 - 1)))
+  )
+
+  expect find_onset(square, rate) == 80_000 + if is_passed { length + gap } else { 0 }
+}
