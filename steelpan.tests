@@ -142,6 +142,18 @@ test "a faint tick before the strike isn't taken for its onset" {
   expect analysis.rows.map(row => row.hz()) == [440.0, 885.0, 0.0, 2100.0, 1570.0]
 }
 
+test "a recording that's trimmed to its strike begins at once, even if the note then swells" {
+  tones = [
+    Played { hz: 439.5, amplitude: 9000.0, decay: 2.0 },
+    Played { hz: 440.5, amplitude: 8000.0, decay: 2.0, phase: 3.1 },
+    Played { hz: 1320.0, amplitude: 800.0, decay: 40.0, phase: 2.0 },
+  ]
+
+  analysis = analysis_of(rounded(sound(tones, noise: 3.0)))
+  expect analysis.summary.onset == 0
+  expect analysis.rows[2].tone is some(twelfth) and twelfth.amplitude.is_near(800.0, 8.0)
+}
+
 test "hum takes a second to tell, and the time before the strike doesn't count" {
   (seconds, kind) = each((0.9, rows.Kind.extra), (1.1, rows.Kind.hum))
   tones = [played[0], Played { hz: 1000.0, amplitude: 40.0, decay: 0.0 }]
