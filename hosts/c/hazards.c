@@ -125,10 +125,29 @@ static bool waits_for_the_strike(void) {
   return has_onset(&analysis, &take) && has_just_the_partials(&analysis, &take);
 }
 
+// The recording has little or nothing before the strike, whose sound then grows, as its octave
+// swells or its fundamental beats.
+static bool begins_with_a_trimmed_strike(void) {
+  Take take = random_take();
+  take.lead = uniform() < 0.5 ? 0 : between(0.0005, 0.02);
+  if (uniform() < 0.5) {
+    take.modes[1].amplitude = take.modes[0].amplitude * between(1, 4);
+    swell(&take, 1);
+  } else {
+    Mode first = take.modes[0];
+    double gap = (first.decay / TAU + 0.3) * between(1.5, 6), phase = first.phase + TAU * (0.35 + 0.3 * uniform());
+    take.modes[take.count++] = (Mode){first.hz + gap, first.amplitude * between(0.6, 0.95), first.decay, phase};
+  }
+
+  Analysis analysis = analyze(&take, record(&take));
+  return has_onset(&analysis, &take) && has_tuning(&analysis, &take);
+}
+
 static const struct { const char *name; bool (*passes)(void); } HAZARDS[] = {
     {"a swelling partial", keeps_a_swelling_partial},
     {"a thump", hears_past_a_thump},
     {"a sound before the strike", waits_for_the_strike},
+    {"a trimmed recording", begins_with_a_trimmed_strike},
 };
 
 int main(int argc, char **argv) {
