@@ -31,6 +31,8 @@
   that surges at the very end looks like a late strike, and is refused as too short.
 - A sound before the strike is passed over if it has at most a tenth of the strike's energy, and the
   strike is 15 dB louder than the 20 ms before it.
+- If the strike's tones were already ringing before the onset, as when a recording is trimmed and the
+  note swells, the onset moves back to where they begin. `too_short` is judged before that.
 - The fit skips the first 10 ms, but tones are described and played from the onset.
 - A tone has an amplitude of at least one step, decays by at most 100 per second, and rings for
   about 18 cycles or more before it has faded by 60 dB. Anything else stays in the leftover, as does

@@ -7,9 +7,9 @@ import ./src/recording { Recording, find_onset, has_flat_top, reaches_full_scale
 import ./src/request { Note, Refusal, accept, has_fault }
 import ./src/rows {
   Row, answers_targets, classes_tones, gives_cents, first_rows_answer_targets, has_no_tone_twice,
-  lists_tones, tabulate,
+  lists_tones, max_hum_decay, tabulate,
 }
-import ./src/tone { Tone, fit_tones, play }
+import ./src/tone { Tone, fit_tones, play, ringing_before }
 
 pub data Summary {
   // How many rows of the table were filled.
@@ -48,14 +48,14 @@ export fn analyze(
   }
 
   claim if fails { identical(table, old table) and leftover == old leftover }
-  claim if succeeds {
-    result.onset == find_onset(recording.samples, recording.sample_rate)
-  }
 
   // The rules are about the whole table, so they cover the tones that there's no room for.
   claim if succeeds {
-    Fit { seconds, tones, rows } = fit(recording, note, result.onset)
-    result.rows == min(rows.size, table.size)
+    rise = find_onset(recording.samples, recording.sample_rate)
+    Fit { onset, seconds, tones, rows } = fit(recording, note, rise)
+    result.onset == onset
+      and onset <= rise
+      and result.rows == min(rows.size, table.size)
       and result.omitted == rows.size - result.rows
       and identical(table[..result.rows], rows[..result.rows])
       and identical(table[result.rows..], (old table)[result.rows..])
@@ -81,9 +81,9 @@ export fn analyze(
   samples = recording.samples
   if table.size < note.targets.size { fail :table_too_small }
   if leftover.size != samples.size { fail :wrong_leftover_size }
-  onset = accept(recording, note)
+  rise = accept(recording, note)
 
-  rows = fit(recording, note, onset).rows
+  Fit { onset, rows, .. } = fit(recording, note, rise)
   filled = min(rows.size, table.size)
   table[..filled].copy_from(rows[..filled])
   proof first_rows_answer_targets(table[..filled], rows, note)
@@ -99,15 +99,30 @@ export fn analyze(
   }
 }
 
-// A strike's length, its tones and their whole table. None of them depends on the caller's buffers.
-data Fit { seconds: F64, tones: List<Tone>, rows: List<Row> }
+// A strike's onset and length, its tones and their whole table. None of them depends on the
+// caller's buffers.
+data Fit { onset: Size, seconds: F64, tones: List<Tone>, rows: List<Row> }
 
-fn fit(recording: Recording, note: Note, onset: Size) -> Fit {
-  strike = recording.samples[onset..]
-  seconds = F64(strike.size) / F64(recording.sample_rate)
-  tones = fit_tones(strike, recording.sample_rate)
+// A sound that grows without end would move its onset back each time.
+const max_refits = 3
+
+// `rise` is where the recording's power rises. With little before the strike, that may be where the
+// note swells or beats. So if its tones were ringing a millisecond earlier, it's fitted from there.
+fn fit(recording: Recording, note: Note, rise: Size) -> Fit {
+  Recording { samples, sample_rate, .. } = recording
+  var onset = rise, tones = fit_tones(samples[rise..], sample_rate)
+  for _ in 0..max_refits {
+    // Hum was there all along.
+    fading = tones.filter(tone => tone.decay >= max_hum_decay)
+    earlier = ringing_before(fading, samples[..onset], mean(samples), sample_rate)
+    if earlier <= sample_rate / 1000 { break }
+    onset -= earlier
+    tones = fit_tones(samples[onset..], sample_rate)
+  }
+
+  seconds = F64(samples.size - onset) / F64(sample_rate)
   rows = tabulate(tones, note, seconds)
-  Fit { seconds, tones, rows }
+  Fit { onset, seconds, tones, rows }
 }
 
 // Fills `out` with the sound of these rows. With the rows and the onset from `analyze`, adding its
@@ -158,6 +173,8 @@ fn explained_share(strike: [i32], leftover: [i32]) -> F64 {
 
 // A recorder's offset doesn't count.
 fn energy(samples: [i32]) -> F64 {
-  mean = samples.sum(sample => F64(sample)) / F64(samples.size)
-  samples.sum(sample => (F64(sample) - mean).powi(2))
+  offset = mean(samples)
+  samples.sum(sample => (F64(sample) - offset).powi(2))
 }
+
+fn mean(samples: [i32]) -> F64 { samples.sum(sample => F64(sample)) / F64(samples.size) }

@@ -268,7 +268,7 @@ fn shapes(tone: Tone, other: Tone) -> Bool {
 }
 
 // This is 60 dB in 30 s, which is far longer than any pan rings.
-const max_hum_decay = 0.23
+pub const max_hum_decay = 0.23
 
 // In under a second, a swelling tone can look steady. A faint tone's decay is uncertain, so it gets
 // the benefit of three standard errors.

@@ -55,6 +55,29 @@ pub fn fit_tones(strike: [i32], sample_rate: Int) -> List<Tone> {
   tones
 }
 
+// Returns how many of the last samples of `lead` the tones were already ringing in. Their time
+// starts where it ends. `offset` is the recorder's.
+pub fn ringing_before(tones: [Tone], lead: [i32], offset: F64, sample_rate: Int) -> Size {
+  claim result <= lead.size
+
+  var longest: Size = 0, explained = 0.0, most_explained = 0.0
+  for back in 1..=lead.size {
+    time = -F64(back) / F64(sample_rate)
+    heard = F64(lead[lead.size - back]) - offset
+    explained += heard.powi(2) - (heard - tones.sum(tone => tone.value_at(time))).powi(2)
+    if explained > most_explained { (longest, most_explained) = (back, explained) }
+
+    // A beat's silence doesn't last for 50 ms.
+    if back - longest > sample_rate / 20 { break }
+  }
+
+  longest
+}
+
+fn Tone.value_at(self, time: F64) -> F64 {
+  @amplitude * (-@decay * time).exp() * (tau * @frequency_hz * time + @phase).cos()
+}
+
 // Playback stops at this level, which is 128 times that of the loudest recording. That leaves room
 // in 32 bits for the difference between the two.
 pub const max_level = 1 << 30

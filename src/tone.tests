@@ -70,3 +70,13 @@ test "an octave is 1,200 cents, and a pure fifth is 702" {
   expect cents_from(440.0, 220.0) == -1200.0
   expect cents_from(440.0, 660.0).round() == 702.0
 }
+
+test "tones were ringing back to where they began, and not in the hiss before that" {
+  struck = Played { hz: 440.0, amplitude: 1000.0, decay: 2.0 }
+  lead = rounded(sound([struck], seconds: 0.1, noise: 3.0, lead: each(0, 5, 3000)))
+
+  // That's a whole number of cycles.
+  later = Tone { ..tones_of([struck])[0], amplitude: 1000.0 * (-0.2).exp() }
+  expect ringing_before([later], lead, 0.0, rate) == 800
+  expect ringing_before([], lead, 0.0, rate) == 0
+}
