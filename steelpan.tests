@@ -166,22 +166,43 @@ test "a recorder's offset stays in the leftover, and doesn't count as unexplaine
   expect analysis.leftover.all(sample => 1985 < sample < 2015)
 }
 
+const blank = Clash {
+  first_row: 0,
+  second_row: 0,
+  beat: Beat { with_hz: 0.0, rate_hz: 0.0, depth: 0.0 },
+  roughness: 0.0,
+}
+
 test "two pans with one pitch clash at their octaves, which are tuned apart" {
   other = [Played { ..played[0], hz: 440.6 }, Played { ..played[1], hz: 879.0 }]
   first = analysis_of(rounded(sound(played, noise: 3.0))).rows
   second = analysis_of(rounded(sound(other, noise: 3.0))).rows
-  blank = Clash {
-    first_row: 0,
-    second_row: 0,
-    beat: Beat { with_hz: 0.0, rate_hz: 0.0, depth: 0.0 },
-    roughness: 0.0,
-  }
-
   (room, filled) = each((1, 1), (5, 2))
   var clashes = List.filled(room, blank)
   expect compare(first, second, edit clashes) == Comparison { clashes: filled, omitted: 2 - filled }
   expect clashes[0].first_row == 1 and clashes[0].second_row == 1
   expect clashes[0].beat.rate_hz.is_near(6.098, 0.01)
+}
+
+// Returns a tone that swells to a peak of 1,000 and then fades.
+fn swelling(hz: F64) -> List<Played> {
+  [Played { hz, amplitude: 6750.0, decay: 2.0 }, Played { hz, amplitude: -6750.0, decay: 3.0 }]
+}
+
+test "faint octaves that swell don't outrank loud fundamentals as the roughest clash" {
+  tables = [440.0, 442.0].map(hz => {
+    tones = [Played { hz, amplitude: 5000.0, decay: 2.0 }].list() + swelling(2.0 * hz)
+    analysis_of(rounded(sound(tones, seconds: 2.0, noise: 3.0))).rows
+  })
+
+  var clashes = List.filled(2, blank)
+  expect compare(tables[0], tables[1], edit clashes).clashes == 2
+  expect clashes.map(clash => clash.first_row) == [0, 1]
+}
+
+test "a faint tone that swells doesn't take a target from a louder one" {
+  tones = [Played { hz: 440.0, amplitude: 3000.0, decay: 2.0 }].list() + swelling(449.0)
+  expect analysis_of(rounded(sound(tones, seconds: 2.0, noise: 3.0))).rows[0].hz() == 440.0
 }
 
 test "a click that comes less than 0.1 s before the end is too short a strike" {
