@@ -143,11 +143,66 @@ static bool begins_with_a_trimmed_strike(void) {
   return has_onset(&analysis, &take) && has_tuning(&analysis, &take);
 }
 
+// Returns the energy of the modes that have this frequency, up to some time.
+static double energy_at(const Take *take, double hz, double seconds) {
+  double energy = 0;
+  for (double time = 0; time < seconds; time += 0.001) {
+    double level = 0;
+    for (size_t i = 0; i < take->count; i++) {
+      if (take->modes[i].hz == hz) level += take->modes[i].amplitude * exp(-take->modes[i].decay * time);
+    }
+    energy += level * level;
+  }
+  return energy;
+}
+
+// A neighbor swells near the octave. The target gets whichever of the two has 3 times the energy.
+static bool gives_a_target_the_louder_tone(void) {
+  Take take = random_take();
+  Mode octave = take.modes[1];
+  take.modes[take.count++] = (Mode){octave.hz * 1.02, octave.amplitude * between(0.1, 1), between(0.7, 2), 0};
+  swell(&take, PARTIALS);
+  double ratio = energy_at(&take, octave.hz, take.seconds) / energy_at(&take, octave.hz * 1.02, take.seconds);
+  if (ratio > 1.0 / 3 && ratio < 3) return true;
+
+  Analysis analysis = analyze(&take, record(&take));
+  if (ratio < 1) take.modes[1].hz *= 1.02;
+  return has_tuning(&analysis, &take);
+}
+
+// Two like notes are 2 Hz apart, and their octaves swell. Each pair of partials is as rough as its
+// share of the sound and its rate make it, to within 10%.
+static bool weighs_a_clash_by_its_sound(void) {
+  Take low = random_take();
+  swell(&low, 1);
+  Take high = low;
+  for (size_t i = 0; i < high.count; i++) high.modes[i].hz *= 1 + 2 / low.modes[0].hz;
+  high.pitch_hz += 2;
+
+  Analysis first = analyze(&low, record(&low)), second = analyze(&high, record(&high));
+  steelpan_Clash clashes[PARTIALS];
+  steelpan_Comparison comparison = steelpan_compare((steelpan_RowSlice){first.table, (size_t)first.summary.rows},
+                                                    (steelpan_RowSlice){second.table, (size_t)second.summary.rows},
+                                                    (steelpan_MutableClashSlice){clashes, PARTIALS});
+  double whole = 0;
+  for (int i = 0; i < PARTIALS; i++) whole += energy_at(&low, low.modes[i].hz, 1);
+  bool is_right = comparison.clashes == PARTIALS && comparison.omitted == 0;
+  for (int i = 0; is_right && i < PARTIALS; i++) {
+    int64_t row = clashes[i].first_row;
+    if (row >= PARTIALS || clashes[i].second_row != row) return false;
+    double hz = low.modes[row].hz, speed = (high.modes[row].hz - hz) / (19 + 0.021 * hz);
+    is_right = fabs(clashes[i].roughness / (energy_at(&low, hz, 1) / whole * speed * exp(1 - speed)) - 1) < 0.1;
+  }
+  return is_right;
+}
+
 static const struct { const char *name; bool (*passes)(void); } HAZARDS[] = {
     {"a swelling partial", keeps_a_swelling_partial},
     {"a thump", hears_past_a_thump},
     {"a sound before the strike", waits_for_the_strike},
     {"a trimmed recording", begins_with_a_trimmed_strike},
+    {"a swelling neighbor", gives_a_target_the_louder_tone},
+    {"a swelling clash", weighs_a_clash_by_its_sound},
 };
 
 int main(int argc, char **argv) {
