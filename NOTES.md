@@ -45,6 +45,8 @@
 - A tone that dies before it has drifted a radian from a clearer one is an `envelope` term. A tone
   that surely takes over 30 s to fade by 60 dB, in a strike of a second or more, is `hum`. Neither
   is assigned, beats or is flagged as a neighbor's. Faint hum can pass for a tone.
+- An envelope term belongs to the nearest tone that's clearer than it. Targets, beats and clashes go by
+  the energy that a tone and its terms have together. A row's `amplitude` and `rank` are its own.
 - A neighbor may ring at its fundamental, octave or twelfth. Of matches within 10 cents of the
   nearest, the lowest harmonic wins. A partial is flagged only if it's over 10 cents nearer to a
   neighbor than to its target.

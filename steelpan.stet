@@ -3,6 +3,7 @@
 import ./src/clashes {
   Clash, find_clashes, has_no_pair_twice, is_clash_of, is_roughest_first, lists_clashes,
 }
+import ./src/envelope { as_heard, differ_only_in_strength }
 import ./src/recording { Recording, find_onset, has_flat_top, reaches_full_scale }
 import ./src/request { Note, Refusal, accept, has_fault }
 import ./src/rows {
@@ -149,18 +150,21 @@ pub data Comparison {
 // equally loudly, roughest first. Pass just the rows that `analyze` filled.
 export fn compare(first: [Row], second: [Row], edit clashes: [Clash]) -> Comparison {
   // The caller gets as many of these as there's room for.
-  spec all = find_clashes(first, second)
+  spec one = as_heard(first)
+  spec other = as_heard(second)
+  spec all = find_clashes(one, other)
 
+  claim differ_only_in_strength(one, first) and differ_only_in_strength(other, second)
   claim result.clashes == min(all.size, clashes.size)
     and result.omitted == all.size - result.clashes
     and identical(clashes[..result.clashes], all[..result.clashes])
     and identical(clashes[result.clashes..], (old clashes)[result.clashes..])
-    and lists_clashes(all, first, second)
+    and lists_clashes(all, one, other)
     and has_no_pair_twice(all)
     and is_roughest_first(all)
-    and every clash in all { is_clash_of(clash, first, second) }
+    and every clash in all { is_clash_of(clash, one, other) }
 
-  found = find_clashes(first, second)
+  found = find_clashes(as_heard(first), as_heard(second))
   filled = min(found.size, clashes.size)
   clashes[..filled].copy_from(found[..filled])
   Comparison { clashes: filled, omitted: found.size - filled }

@@ -2,6 +2,7 @@
 import math { tau }
 import ./assignment { Window, assign }
 import ./beating { Beat, deepest_beat }
+import ./envelope { as_heard, loudest_first }
 import ./neighbors { Sympathy, find_sympathy }
 import ./request { Note }
 import ./tone { Tone, cents_from }
@@ -149,7 +150,7 @@ pub fn tabulate(tones: [Tone], note: Note, seconds: F64) -> List<Row> {
   claim gives_cents(result, note)
 
   heard = unassigned_rows(tones, note, seconds)
-  chosen = choose(heard, note)
+  chosen = choose(heard, note, seconds)
   var rows = target_rows(heard, chosen, note)
   spec first = rows
   for rank, row in heard {
@@ -188,7 +189,7 @@ spec fn could_be(row: Row, window: Window) -> Bool {
 }
 
 // Returns the index of each target's row.
-fn choose(heard: [Row], note: Note) -> List<Int?> {
+fn choose(heard: [Row], note: Note, seconds: F64) -> List<Int?> {
   claim result.size == note.targets.size
   claim every a in 0..result.size {
     every b in 0..a { result[a] is none or result[a] != result[b] }
@@ -204,7 +205,20 @@ fn choose(heard: [Row], note: Note) -> List<Int?> {
     }
   }
 
-  assign(heard.map(row => row.ringing_tone()?.frequency_hz), note.windows())
+  order = loudest_first(heard, seconds)
+  places = assign(order.map(rank => heard[rank].ringing_tone()?.frequency_hz), note.windows())
+  chosen = places.map(place => place.map(at => order[at]))
+  prove every at, rank in order {
+    if places.has(at) { chosen.has(rank) }
+  }
+
+  prove every index, target in note.targets {
+    every at, rank in order {
+      if places[index] is none and could_be(heard[rank], note.window(target)) { places.has(at) }
+    }
+  }
+
+  chosen
 }
 
 fn target_rows(heard: [Row], chosen: [Int?], note: Note) -> List<Row> {
@@ -240,15 +254,16 @@ fn unassigned_rows(tones: [Tone], note: Note, seconds: F64) -> List<Row> {
 
   claim classes_tones(result, tones, seconds)
 
-  ringing = tones.filter(tone => classify(tone, tones, seconds) is :extra)
-  tones.map(tone => match classify(tone, tones, seconds) {
-    :extra => Row {
-      kind: :extra,
-      tone,
+  rows = tones.map(tone => Row { kind: classify(tone, tones, seconds), tone })
+  heard = as_heard(rows)
+  ringing = heard.filter_map(row => row.ringing_tone())
+  List.filled_by(rows.size, rank => {
+    tone = heard[rank].ringing_tone() else return rows[rank]
+    Row {
+      ..rows[rank],
       neighbor: find_sympathy(tone.frequency_hz, note.neighbors),
       beat: deepest_beat(tone, ringing),
     }
-    kind => Row { kind, tone }
   })
 }
 

@@ -28,7 +28,7 @@ pub data Tone {
 const max_decay = 100.0
 
 // The mallet is on the steel for the first few milliseconds, and the note isn't yet ringing freely.
-const attacks_per_second = 100
+pub const attacks_per_second = 100
 
 // Returns the tones of a strike that begins with the first sample, in order of rank.
 pub fn fit_tones(strike: [i32], sample_rate: Int) -> List<Tone> {
