@@ -26,3 +26,7 @@ test "a higher harmonic has to be over 10 cents nearer to be chosen" {
   expect source(880.0, [440.0, 884.59]) == (1, 1)
   expect source(880.0, [440.0, 885.61]) == (0, 2)
 }
+
+test "of two neighbors that are almost as near, the nearer is chosen, though it's listed last" {
+  expect source(451.8, [466.16, 440.0], tolerance_cents: 60.0) == (1, 1)
+}
