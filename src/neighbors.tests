@@ -1,3 +1,5 @@
+import random
+
 fn source(hz: F64, pitches: [F64], tolerance_cents: F64 = 20.0) -> (Int, Int)? {
   find_sympathy(hz, pitches.map(pitch_hz => Neighbor { pitch_hz, tolerance_cents }))
     .map(found => (found.index, found.harmonic))
@@ -29,4 +31,13 @@ test "a higher harmonic has to be over 10 cents nearer to be chosen" {
 
 test "of two neighbors that are almost as near, the nearer is chosen, though it's listed last" {
   expect source(451.8, [466.16, 440.0], tolerance_cents: 60.0) == (1, 1)
+}
+
+test "the order of the neighbors doesn't change which is chosen" (seed: u64) {
+  var rng = random.new(seed)
+  pitches = List.filled_by(4, _ => (900.0 + 30.0 * rng.float()) / F64(1 + rng.below(3)))
+  var shuffled = copy pitches
+  rng.shuffle(edit shuffled)
+  expect source(915.0, shuffled).map(((index, _)) => shuffled[index])
+    == source(915.0, pitches).map(((index, _)) => pitches[index])
 }
