@@ -48,8 +48,8 @@
 - An envelope term belongs to the nearest tone that's clearer than it. Targets, beats and clashes go by
   the energy that a tone and its terms have together. A row's `amplitude` and `rank` are its own.
 - A neighbor may ring at its fundamental, octave or twelfth. Of matches within 10 cents of the
-  nearest, the lowest harmonic wins. A partial is flagged only if it's over 10 cents nearer to a
-  neighbor than to its target.
+  nearest, the lowest harmonic wins, and then the nearer. A partial is flagged only if it's over 10
+  cents nearer to a neighbor than to its target.
 - Two tones beat if they come within 20 dB of each other, after half a beat and before they've
   faded by 30 dB, and are at most 38 Hz plus 4.2% apart.
 - The size of the table never changes the fit. Rows past those that are filled are left alone.

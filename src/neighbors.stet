@@ -35,7 +35,9 @@ pub fn find_sympathy(hz: F64, neighbors: [Neighbor]) -> Sympathy? {
 
   // Of two that are about as near, the lower harmonic rings more readily.
   nearest = try matches.min_by(each => each.cents.abs())
-  matches.first_where(each => not nearest.is_clearly_nearer_than(each.cents))
+  matches
+    .filter(each => not nearest.is_clearly_nearer_than(each.cents))
+    .min_by(each => (each.harmonic, each.cents.abs()))
 }
 
 // Notes in octaves and fifths share partials, which differ by a few cents in any temperament.
