@@ -24,8 +24,8 @@ The demo strikes the same D on two simulated pans:
       extra     594.40 Hz  strength  3500  decay  3.8/s  beats 1.3/s
       extra     440.30 Hz  strength   350  decay  1.2/s  likely A4
     Together
-      587.40 Hz against 593.10 Hz beats 5.7/s, with roughness 0.09
-      587.40 Hz against 594.40 Hz beats 7.0/s, with roughness 0.06
+      587.40 Hz against 593.10 Hz beats 5.7/s, with roughness 0.07
+      587.40 Hz against 594.40 Hz beats 7.0/s, with roughness 0.05
 
 ## Call it
 
