@@ -281,12 +281,12 @@ const leap_power_ratio = 30.0
 const max_prelude_share = 0.1
 
 // Returns the two windows around the last leap in power that only a faint sound leads up to. That
-// sound begins at `first`, and a leap just after that is its own.
+// sound begins at `first`.
 fn find_last_leap(energies: [F64], first: Size, sample_rate: Int) -> Run? {
   window = sample_rate.ceil_div(leap_windows_per_second)
   sound = Run { start: first, end: energies.size - 1 }
   var leap: Run? = none
-  for at in first + window.ceil_div(2)..sound.end - window {
+  for at in first + 1..sound.end - window {
     prelude = Run { ..sound, end: at }.energy(energies)
     if prelude > max_prelude_share * Run { ..sound, start: at }.energy(energies) { break }
 

@@ -16,5 +16,6 @@ run trials
 run trials 150 0
 run recorders
 run hazards
+run hazards 1 433
 run demo >dist/demo.txt
 diff hosts/c/demo.txt dist/demo.txt
