@@ -157,14 +157,15 @@ Beyond what's named above: the fit's accuracy, which tone a target prefers, a ro
 neighbor, and `explained`. The tests use simulated strikes, with close pairs, hiss, rumble, knocks and
 hum. No recording of a real pan has been tried.
 
-test/hosts.sh runs the library from C. Two of its programs draw their strikes, and take a count and
-a first seed for a longer run, as in `dist/recorders 3000 0`:
+The scripts in test/ run the library from C. Three of their programs draw their strikes, and take a
+count and a first seed for a longer run, as in `sh hosts/c/run.sh recorders 3000 0`:
 
 - hosts/c/trials.c draws notes of up to 16 tones, and noises that have none.
 - hosts/c/recorders.c draws faint partials and close pairs, from 8 to 192 kHz and 8 to 24 bits, with
   hiss of up to 3% of full scale (0.5% for pairs). A lone tone has to be right to within 6 standard
   errors of the best possible fit, and a pair's tones to within 60 of a lone tone's.
+- hosts/c/hazards.c draws notes with a swell, a thump, a sound before the strike, or a trimmed start.
 
 Noise does now and then pass the mark of 15 dB, and is reported as a faint tone. So a long run can
-fail. On their first 3,000 seeds, which make 12,000 recordings, the two programs report a tone that
+fail. On their first 3,000 seeds, which make 12,000 recordings, the first two report a tone that
 wasn't played in one recording each (trials at 1352, recorders at 687), and nothing else.
