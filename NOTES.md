@@ -7,6 +7,17 @@
 - Should the rule for an exactly flat peak (below) spare clean strikes? It refuses a few, mostly
   simulated ones that start on a peak with next to no hiss, such as 55 Hz at an amplitude of 300.
   That breaks rule 7, but the owner also asked that whatever it refuses stay refused, so we kept it.
+- Should the sound before the strike be used to recognize hum? Today it's judged by its decay alone.
+  So 120 Hz hum is given as the octave of a 61 Hz note, 28 cents flat, if it's faint, if the mains
+  drift, or if the strike is under a second. That breaks rule 2. Setting aside what was there before
+  the strike would cure it, and might cut the minutes that a drifting buzz can take, but it would
+  also set aside a neighbor that was still ringing.
+- Should zeros at the end of a recording be dropped? Today they count as a hand on the note: a clean
+  note that's cut off after 1 s gets a dozen false tones, which beat.
+- Should a bass note that dies very quickly count as a tone? Today 55 Hz is `missing`, however loud,
+  if it fades by 60 dB in under about 0.37 s, since it can't be told from a thump.
+- Which pitch should a gliding partial have? Today it's that of its strongest term, which is usually
+  the pitch that it settles at, but can be a brief one from its start.
 
 ## Rules that must always hold
 1. No tone is counted for two targets.

@@ -64,11 +64,24 @@ dist/c/steelpan.h describes each field and each refusal. The library keeps no st
 nothing that has to be freed. A damaged row, overlapping buffers, a negative onset or a sample rate
 below 1 for `resynthesize`, or a lack of memory aborts the process, unless the call is inside
 `steelpan_TRY`. Three seconds at 48 kHz take about 0.1 s. Thirty seconds at 192 kHz take about 5 s
-and 800 MB.
+and 800 MB. A buzz from the mains, whose many harmonics drift, takes far longer: seconds for a
+3-second recording, and up to minutes for a 10-second one.
 
-Record one strike at a time, and let it ring for a second or more. A second strike, a hand on the
-note or a wandering pitch shows up as extra tones around a partial, which may seem to beat. A
-neighbor is recognized by its frequency alone, so one that's exactly on a partial isn't flagged.
+A tone that swells is its row plus the `envelope` rows beside it. They mostly cancel, so its own
+`amplitude` can be several times what's heard. Leave room for those rows, and pass them to `compare`.
+
+Record one strike at a time, and let it ring for a second or more. These give a wrong table, with no
+refusal and little change in `explained`:
+
+- A second strike, a hand on the note, a wandering pitch, or zeros that cut the ringing short, as a
+  noise gate's or a half-filled buffer's do. Each shows up as extra tones around a partial, which may
+  seem to beat, and can skew the partial itself. A pitch that starts 30 cents sharp put a twelfth
+  11 cents off.
+- Hum that's faint, that drifts, or that's in a strike of under a second. It can pass for a tone, and
+  so for a partial that isn't there.
+- A noisy knock, which can hide a faint partial near it.
+
+A neighbor is recognized by its frequency alone, so one that's exactly on a partial isn't flagged.
 
 ## Clipping
 
@@ -138,9 +151,9 @@ In the whole table, omitted rows included:
 - Each target has a tone within its tolerance, or else it's missing. It's missing only if each
   fitted tone within its tolerance went to another target, or is hum or an envelope term. That each
   tone measures at least 15 dB above the noise is checked on every call. Measuring it is only tested.
-- A tone is hum or an envelope term just when the rules in NOTES.md say so. One that fades by 60 dB
-  within 30 s is never hum. One that decays by at most 100 per second is an envelope term only if
-  there's a clearer tone within 16 Hz.
+- A tone is hum or an envelope term just when the rules in NOTES.md say so, going by what the fit
+  measured. One that's measured to fade by 60 dB within 30 s is never hum. One that decays by at most
+  100 per second is an envelope term only if there's a clearer tone within 16 Hz.
 - A partial's cents are those of its own tone from its own target, and no other row has any.
 
 **The leftover.** What `resynthesize` makes of the filled rows, plus the leftover, is the recording,
@@ -149,7 +162,7 @@ sample for sample. That it's the sound of the tones' formula is only tested.
 **Comparing.** `compare` finds each pair of tones that beats, once, and no other pair. You get as many
 as you have room for, roughest first. It counts the rest, and leaves spare entries alone. Each clash
 names a partial or an extra in each table, and its rate is the difference of their frequencies.
-Judging whether two tones beat, how deeply and how roughly, is only tested.
+Judging how loud a tone is, and whether two beat, how deeply and how roughly, is only tested.
 
 ## What's only tested
 
