@@ -147,6 +147,36 @@ static void test_uncut_strikes(void) {
   expect_uncut_accepted(the_d(0), 44100);                                                 // This is just hiss.
 }
 
+// The takes below have 16 bits at this rate, and half a second before the strike.
+enum { RATE = 44100, LEAD = RATE / 2 };
+
+static size_t size_with(double seconds) { return LEAD + (size_t)lround(seconds * RATE); }
+
+typedef struct { steelpan_Row table[ROWS]; steelpan_Summary summary; } Analysis;
+
+// Frees the samples.
+static Analysis analyze_take(int32_t *samples, size_t size, steelpan_Note note) {
+  Analysis analysis = {0};
+  analysis.summary = analyze(&(steelpan_Recording){{samples, size}, RATE, 16}, &note, analysis.table);
+  free(samples);
+  return analysis;
+}
+
+static void expect_just_a_fundamental(const Analysis *analysis, double hz) {
+  const steelpan_Row *table = analysis->table;
+  EXPECT(table[0].kind == steelpan_Kind_partial && fabs(table[0].tone.value.frequency_hz - hz) < 0.005);
+  EXPECT(table[1].kind == steelpan_Kind_missing && table[2].kind == steelpan_Kind_missing);
+}
+
+static void test_a_note_that_starts_on_its_peak(double hiss) {
+  Strike strike = {{{55, 300, 1, 0}}};
+  size_t size = size_with(2);
+  Analysis analysis = analyze_take(record_strike(strike.modes, 1, RATE, size, LEAD, hiss), size, note_of(strike));
+  expect_just_a_fundamental(&analysis, 55);
+  EXPECT(analysis.summary.rows == 3);
+  expect_cut_refused(strike, RATE, 16, 0, -200, 200);
+}
+
 static void test_a_damaged_row(void) {
   steelpan_Row row = {.kind = steelpan_Kind_extra, .tone = {true, {.frequency_hz = 440, .amplitude = NAN}}};
   int32_t out[4] = {0};
@@ -163,6 +193,8 @@ int main(void) {
   test_a_clipped_strike();
   test_uncut_strikes();
   test_cuts_under_hiss();
+  test_a_note_that_starts_on_its_peak(0);
+  test_a_note_that_starts_on_its_peak(0.2);
   test_a_damaged_row();
   puts("The C tests passed.");
 }
