@@ -196,33 +196,37 @@ fn draw_clean_recording(seed: u64) -> List<i32> {
   record(edit rng, draw_strike(edit rng).map(value => value * loudness), hiss)
 }
 
-// Returns the first sample of an exactly flat peak with steep edges. It shares no code with the
-// library.
-fn plain_flat_top(samples: [i32]) -> Int? {
-  if samples.is_empty() { return none }
-
-  steps = List.filled_by(samples.size - 1, at => (Int(samples[at + 1]) - samples[at]).abs())
-  unit = try steps.filter(size => size > 0).min()
-  extremes = [try samples.min(), try samples.max()]
-  for at in 1..samples.size {
-    if not extremes.has(samples[at]) or steps[at - 1] == 0 { continue }
-    repeats = try steps[at..].find_where(size => size > 0)
-    if repeats >= 3 and steps[at - 1] + steps[at + repeats] > 16 * unit { return at }
-  }
-
-  none
+test "no clean strike is clipped" (seed: u64) {
+  expect find_clipping(draw_clean_recording(seed), 24) is none
 }
 
-// The exception is the open question in NOTES.md. The next test says how rare it is.
-test "no clean strike is clipped, unless its top is exactly flat with steep edges" (seed: u64) {
-  samples = draw_clean_recording(seed)
-  expect find_clipping(samples, 24) == plain_flat_top(samples)
-}
-
-test "of 2,000 clean strikes, the only one refused starts on its peak and has no hiss" {
+test "none of 2,000 clean strikes is clipped" {
   set_time_limit(120s)
   seeds = List.filled_by(2000, seed => u64(seed))
-  expect seeds.filter(seed => find_clipping(draw_clean_recording(seed), 24) is not none) == [1594]
+  expect seeds.filter(seed => find_clipping(draw_clean_recording(seed), 24) is not none) == []
+}
+
+// Returns a low note that jumps from silence to its highest or lowest peak, or to just beside that.
+fn draw_start_on_peak(edit rng: Rng, amplitude: F64) -> List<F64> {
+  hz = draw(edit rng, 55.0, 220.0)
+  beside = if rng.chance(0.5) { 0.0 } else { 0.2 * (rng.float() - 0.5) }
+  phase = pi * F64(rng.below(2)) + beside
+  tone = Played { hz, amplitude, decay: draw(edit rng, 0.5, hz / 4.0), phase }
+  sound([tone], 10.0 / hz, lead: 500, sample_rate: [44_100, 96_000][rng.below(2)])
+}
+
+test "no clean note that starts on its peak is clipped" (seed: u64) {
+  var rng = random.new(seed)
+  strike = draw_start_on_peak(edit rng, draw(edit rng, 20.0, 30_000.0))
+  expect find_clipping(record(edit rng, strike, hiss: 0.2 * F64(rng.below(2))), 24) is none
+}
+
+test "a note that starts on its peak is clipped, even if only that peak was cut" (seed: u64) {
+  var rng = random.new(seed)
+  strike = draw_start_on_peak(edit rng, draw(edit rng, 200.0, 30_000.0))
+  level = strike[500].abs() * draw(edit rng, 0.7, 0.96)
+  expect find_clipping(cut_at(level, strike, hiss: 0.0), 16) is some(at)
+    and strike[at].abs() > level - 1.0
 }
 
 test "a lone flat top takes 4 samples, and edges of over 16 steps in all" {
