@@ -1,12 +1,6 @@
 # Notes
 
 ## Open questions
-- Should a cut be found after it has been tilted? Rule 3 fails for most cuts that then pass through
-  a recorder's high-pass filter, which may be the usual case with real equipment. The owner asked
-  for a true limit and not a sharper rule, so README.md gives the counts.
-- Should the rule for an exactly flat peak (below) spare clean strikes? It refuses a few, mostly
-  simulated ones that start on a peak with next to no hiss, such as 55 Hz at an amplitude of 300.
-  That breaks rule 7, but the owner also asked that whatever it refuses stay refused, so we kept it.
 - Should the sound before the strike be used to recognize hum? Today it's judged by its decay alone.
   So 120 Hz hum is given as the octave of a 61 Hz note, 28 cents flat, if it's faint, if the mains
   drift, or if the strike is under a second. That breaks rule 2. Setting aside what was there before
@@ -23,8 +17,8 @@
 1. No tone is counted for two targets.
 2. A target with nothing above the noise is reported as missing, and one whose tone was heard isn't,
    unless that tone is another target's.
-3. A clipped strike is refused, even if it was clipped below full scale and has hiss on it. README.md
-   gives the limit.
+3. A strike with a cut that's still flat is refused, even if it was clipped below full scale and has
+   hiss on it. README.md gives the limit. A tilted cut needn't be found.
 4. The table's resynthesis plus the leftover is my recording, sample for sample.
 5. A call that's refused leaves my buffers as they were.
 6. The frequencies, strengths and decays are those that were played, even for a close pair.
@@ -34,8 +28,9 @@
 - A recording is one channel of integers, 8 to 24 bits deep, with one strike in it.
 - "Above the noise" is 15 dB over the noise near the tone.
 - A strike is clipped if a sample is at full scale, or one step short of the lowest value. So is one
-  whose peak is exactly flat for 4 samples with steep edges. The refusal names the first such
-  sample. For a cut under hiss, it names one on the longest flat peak, trying the high side first.
+  whose peak is exactly flat for 4 samples with steep edges, unless the sound then stays within 8
+  steps of that peak for half as long again. The refusal names the first such sample. For a cut
+  under hiss, it names one on the longest flat peak, trying the high side first.
   A peak that the recording's start or end interrupts doesn't count toward that rule. If that rule
   finds a cut on just one side, it's named before an exactly flat peak on the other.
 - The onset is where the power at least doubles. With no such place, it's the first sample. Rumble

@@ -123,8 +123,12 @@ Rounding counts as hiss, so little can be found at 8 bits if there's hiss too, o
 that has only a few levels.
 
 The other way, a sound that hardly fades can be refused if its partials add up to flat tops, as a
-square wave's do. So can a strike with next to no hiss whose top is exactly flat, as when a
-simulated note starts on its peak.
+square wave's do.
+
+A clean note with next to no hiss can start on its peak and rest there. So an exactly flat top isn't
+a cut if the sound then stays within 8 steps of it for half as long again. That can let through a
+lone peak that was cut by 10 steps or less. Of 100,000 drawn clean strikes, 3 were still refused, for
+a top that was flat by chance or that an octave had made very broad.
 
 ## What's proved
 
@@ -136,10 +140,10 @@ are checked at run time.
 - `analyze` refuses a call just when it has one of the faults that steelpan.h lists, and names a
   fault that it has. Two of those rest on judgments that are only tested: where the strike begins,
   and whether it's clipped, beyond what follows.
-- A recording is refused if it has a sample at full scale, or an exactly flat top with steep edges.
-  A sample that's named as clipped is at full scale, or in the highest or lowest twentieth of the
-  recording's range. That it was really cut is only tested. So are finding a cut under hiss, and
-  not taking a clean strike for a clipped one.
+- A recording is refused if it has a sample at full scale, or an exactly flat top with steep edges
+  that it doesn't linger near. A sample that's named as clipped is at full scale, or in the highest
+  or lowest twentieth of the recording's range. That it was really cut is only tested. So are finding
+  a cut under hiss, and not taking a clean strike for a clipped one.
 - A refusal leaves the table and the leftover as they were.
 
 **The table.** You get as many of a whole table's first rows as you have room for, and `omitted`

@@ -20,7 +20,8 @@ pub spec fn reaches_full_scale(recording: Recording) -> Bool {
   any sample in recording.samples { is_full_scale(sample, recording.bits) }
 }
 
-// Whether the highest or lowest peak is exactly flat for 4 samples or more, with steep edges.
+// Whether the highest or lowest peak is exactly flat for 4 samples or more, has steep edges, and
+// doesn't then stay within 8 steps of that level for half as long again.
 pub spec fn has_flat_top(samples: [i32]) -> Bool {
   any end in 0..samples.size {
     any start in 0..end { is_flat_top(samples, start, end) }
@@ -31,6 +32,7 @@ spec fn is_flat_top(samples: [i32], start: Int, end: Int) -> Bool {
   if not (0 < start and start + 4 <= end < samples.size) { return false }
 
   level = samples[start]
+  after = end + (end - start) / 2
   (rise, fall) = (step(samples[start - 1], level), step(level, samples[end]))
   (every at in start..end { samples[at] == level })
     and (samples.max() == level or samples.min() == level)
@@ -38,6 +40,8 @@ spec fn is_flat_top(samples: [i32], start: Int, end: Int) -> Bool {
     and fall > 0
     and smallest_step(samples) is some(unit)
     and rise + fall > 16 * unit
+    and not (after <= samples.size
+      and every at in end..after { step(samples[at], level) <= 8 * unit })
 }
 
 // Whether the sample is in the highest or the lowest twentieth of the recording's range.
@@ -81,7 +85,8 @@ const flat_top_length = 4
 const flat_top_edge_steps = 16
 
 // Finds clipping that was turned down afterward, and so is no longer at full scale. A quiet, low
-// note also rests on its peak for several samples, but it gets there gently.
+// note also rests on its peak for several samples. It may jump there from silence, but it leaves
+// gently.
 fn find_flat_top(samples: [i32]) -> Int? {
   claim if result is some(start) {
     any end in 0..samples.size { is_flat_top(samples, start, end) }
@@ -91,7 +96,7 @@ fn find_flat_top(samples: [i32]) -> Int? {
 
   highest = try samples.max()
   lowest = try samples.min()
-  edge = flat_top_edge_steps * (try smallest_step(samples))
+  unit = try smallest_step(samples)
 
   var start = 0
   for end in 1..samples.size {
@@ -107,14 +112,23 @@ fn find_flat_top(samples: [i32]) -> Int? {
     // A run at the very start is silence before the strike.
     is_flat_peak =
       start > 0 and end - start >= flat_top_length and (level == highest or level == lowest)
-    if is_flat_peak and step(samples[start - 1], level) + step(level, samples[end]) > edge {
-      return start
-    }
-
+    is_steep = is_flat_peak
+      and step(samples[start - 1], level) + step(level, samples[end]) > flat_top_edge_steps * unit
+    if is_steep and not lingers(samples, Run { start, end }, unit) { return start }
     start = end
   }
 
   none
+}
+
+// A top that only rounding has flattened falls by less than this in half its own length, even if an
+// octave has made it broad.
+const lingering_steps = 8
+
+fn lingers(samples: [i32], top: Run, unit: Int) -> Bool {
+  (level, end) = (samples[top.start], top.end + top.length() / 2)
+  end <= samples.size
+    and samples[top.end..end].all(sample => step(sample, level) <= lingering_steps * unit)
 }
 
 // A zone is the levels near an extreme, and its rim is the outermost fifth of them.

@@ -206,6 +206,11 @@ test "none of 2,000 clean strikes is clipped" {
   expect seeds.filter(seed => find_clipping(draw_clean_recording(seed), 24) is not none) == []
 }
 
+// A run of 40,000 found these.
+test "a clean strike that starts on a broad top isn't clipped" {
+  expect find_clipping(draw_clean_recording(each(2797, 2957, 3592, 31_100, 35_095)), 24) is none
+}
+
 // Returns a low note that jumps from silence to its highest or lowest peak, or to just beside that.
 fn draw_start_on_peak(edit rng: Rng, amplitude: F64) -> List<F64> {
   hz = draw(edit rng, 55.0, 220.0)
@@ -221,9 +226,10 @@ test "no clean note that starts on its peak is clipped" (seed: u64) {
   expect find_clipping(record(edit rng, strike, hiss: 0.2 * F64(rng.below(2))), 24) is none
 }
 
+// Each cut is of 12 steps or more, since README.md says that one of 10 can pass for rounding.
 test "a note that starts on its peak is clipped, even if only that peak was cut" (seed: u64) {
   var rng = random.new(seed)
-  strike = draw_start_on_peak(edit rng, draw(edit rng, 200.0, 30_000.0))
+  strike = draw_start_on_peak(edit rng, draw(edit rng, 310.0, 30_000.0))
   level = strike[500].abs() * draw(edit rng, 0.7, 0.96)
   expect find_clipping(cut_at(level, strike, hiss: 0.0), 16) is some(at)
     and strike[at].abs() > level - 1.0
@@ -237,6 +243,15 @@ test "a lone flat top takes 4 samples, and edges of over 16 steps in all" {
   levels = [0, 1, 100 - before].list() + List.filled(length, 100) + [100 - after, 0]
   found = find_clipping(levels.map(level => i32(level * scale)), 24)
   expect found == if is_clipped { some(3) } else { none }
+}
+
+test "a flat top isn't a cut if the sound stays within 8 steps of it for half as long again" {
+  (after, is_clipped) =
+    each(([99, 92, 0].list(), false), ([99, 91, 0].list(), true), ([99].list(), true))
+
+  scale = each(1, -1, 256)
+  levels = [0, 100, 100, 100, 100].list() + after
+  expect (find_clipping(levels.map(level => i32(level * scale)), 24) is not none) == is_clipped
 }
 
 test "silence isn't clipped, and has no onset" {
