@@ -177,6 +177,45 @@ static void test_a_note_that_starts_on_its_peak(double hiss) {
   expect_cut_refused(strike, RATE, 16, 0, -200, 200);
 }
 
+static const Mode PLAIN_D[] = {{293.7, 9000, 2.5, 0}, {587.5, 5000, 3.5, 1}, {881, 1500, 6, 2}};
+
+// The D rings for `seconds`, and then the recording has a second of zeros.
+static int32_t *record_gated_d(double seconds) {
+  int32_t *samples = record_strike(PLAIN_D, COUNT(PLAIN_D), RATE, size_with(seconds + 1), LEAD, 3);
+  memset(samples + size_with(seconds), 0, RATE * sizeof *samples);
+  return samples;
+}
+
+static void test_zeros_that_cut_the_ringing(void) {
+  Analysis analysis = analyze_take(record_gated_d(0.5), size_with(1.5), D4);
+  EXPECT(analysis.summary.rows == 3 && analysis.summary.explained > 0.9999);
+  for (size_t i = 0; i < 3; i++) {
+    expect_mode(&analysis.table[i], steelpan_Kind_partial, PLAIN_D[i]);
+    EXPECT(!analysis.table[i].beat.is_some);
+  }
+
+  size_t size = size_with(1.05);
+  int32_t *samples = record_gated_d(0.05), *leftover = zeroed(size, sizeof *leftover);
+  steelpan_SummaryOrRefusal result =
+      steelpan_analyze(&(steelpan_Recording){{samples, size}, RATE, 16}, &D4,
+                       (steelpan_MutableRowSlice){analysis.table, ROWS}, (steelpan_MutableI32Slice){leftover, size});
+  EXPECT(result.kind == steelpan_SummaryOrRefusal_failed && result.failed.kind == steelpan_Refusal_too_short);
+  free(samples);
+  free(leftover);
+}
+
+static void test_zeros_that_cut_nothing(void) {
+  Strike brief = {{{1396.9, 300, 80, 0}}};
+  size_t size = size_with(2);
+  Analysis faded = analyze_take(record_strike(brief.modes, 1, RATE, size, LEAD, 0), size, note_of(brief));
+  EXPECT(faded.summary.rows == 3 && faded.table[1].kind == steelpan_Kind_missing && faded.table[2].kind == steelpan_Kind_missing);
+  EXPECT(faded.table[0].kind == steelpan_Kind_partial && fabs(faded.table[0].tone.value.frequency_hz - 1396.9) < 0.05);
+
+  Analysis silent = analyze_take(zeroed(2 * RATE, sizeof(int32_t)), 2 * RATE, D4);
+  EXPECT(silent.summary.rows == 3);
+  for (size_t i = 0; i < 3; i++) EXPECT(silent.table[i].kind == steelpan_Kind_missing);
+}
+
 static void test_a_damaged_row(void) {
   steelpan_Row row = {.kind = steelpan_Kind_extra, .tone = {true, {.frequency_hz = 440, .amplitude = NAN}}};
   int32_t out[4] = {0};
@@ -195,6 +234,8 @@ int main(void) {
   test_cuts_under_hiss();
   test_a_note_that_starts_on_its_peak(0);
   test_a_note_that_starts_on_its_peak(0.2);
+  test_zeros_that_cut_nothing();
+  test_zeros_that_cut_the_ringing();
   test_a_damaged_row();
   puts("The C tests passed.");
 }
