@@ -1,3 +1,5 @@
+import math { tau }
+import random
 import ./src/beating { Beat }
 import ./src/request { Target }
 import ./src/studio { Played, rate, rounded, sound }
@@ -164,6 +166,52 @@ test "a recorder's offset stays in the leftover, and doesn't count as unexplaine
   analysis = analysis_of(rounded(sound(played, noise: 3.0).map(value => value + 2000.0)))
   expect analysis.summary.explained > 0.9999
   expect analysis.leftover.all(sample => 1985 < sample < 2015)
+}
+
+// Returns all that a caller is told, apart from the leftover.
+fn answer_to(samples: [i32]) -> Text {
+  analysis = analysis_of(samples, bits: 24) catch refusal { return "{refusal}" }
+  "{analysis.summary} {analysis.rows}"
+}
+
+test "zeros that cut the ringing short change no answer" (seed: u64) {
+  set_time_limit(120s)
+  var rng = random.new(seed)
+  tone = Played {
+    hz: 55.0 * 30.0.pow(rng.float()),
+    amplitude: 20.0 * 1000.0.pow(rng.float()),
+    decay: 5.0 * rng.float(),
+    phase: tau * rng.float(),
+  }
+
+  // Some are too short or clipped, and some are widened, as from 16 bits to 24.
+  (cut, scale) = (tone.amplitude * [0.7, 9.0, 9.0][rng.below(3)], [1, 256][rng.below(2)])
+  strike = sound([tone], 0.05 + 0.15 * rng.float(), F64(rng.below(3)), lead: 100, seed)
+  var samples =
+    rounded(strike.map(value => value.clamp(-cut, cut))).map(level => i32(level * scale))
+
+  // A gate may wait for the sound to cross zero.
+  if rng.chance(0.5) {
+    samples.truncate(samples.find_last_where(sample => sample.abs() <= scale) else samples.size)
+    if samples.size < 200 { return }
+  }
+
+  expect answer_to(samples + List.filled(1 + rng.below(2000), i32(0))) == answer_to(samples)
+}
+
+test "a note that fades to zeros by itself isn't too short, however soon it does" (seed: u64) {
+  set_time_limit(120s)
+  var rng = random.new(seed)
+  tone = Played {
+    hz: 440.0 + 1000.0 * rng.float(),
+    amplitude: 20.0 * 20.0.pow(rng.float()),
+    decay: 70.0 + 330.0 * rng.float(),
+    phase: tau * rng.float(),
+  }
+
+  scale = [1, 256][rng.below(2)]
+  samples = rounded(sound([tone], 0.15, lead: 100)).map(level => i32(level * scale))
+  expect analysis_of(samples, bits: 24) succeeds
 }
 
 const blank = Clash {
