@@ -6,10 +6,6 @@
   drift, or if the strike is under a second. That breaks rule 2. Setting aside what was there before
   the strike would cure it, and might cut the minutes that a drifting buzz can take, but it would
   also set aside a neighbor that was still ringing.
-- Should zeros at the end of a recording be dropped? Today they count as a hand on the note: a clean
-  note that's cut off after 1 s gets a dozen false tones, which beat.
-- Should a bass note that dies very quickly count as a tone? Today 55 Hz is `missing`, however loud,
-  if it fades by 60 dB in under about 0.37 s, since it can't be told from a thump.
 - Which pitch should a gliding partial have? Today it's that of its strongest term, which is usually
   the pitch that it settles at, but can be a brief one from its start.
 
@@ -19,13 +15,17 @@
    unless that tone is another target's.
 3. A strike with a cut that's still flat is refused, even if it was clipped below full scale and has
    hiss on it. README.md gives the limit. A tilted cut needn't be found.
-4. The table's resynthesis plus the leftover is my recording, sample for sample.
+4. The table's resynthesis plus the leftover is my recording, sample for sample, trailing zeros
+   included.
 5. A call that's refused leaves my buffers as they were.
 6. The frequencies, strengths and decays are those that were played, even for a close pair.
 7. A clean strike isn't refused as clipped.
 
 ## Other rules
 - A recording is one channel of integers, 8 to 24 bits deep, with one strike in it.
+- Zeros at a recording's end cut the ringing short unless the 2 ms before them stay within one step
+  of zero. That goes even for a single zero. The table's tones play on through those zeros, so the
+  leftover has their opposite there.
 - "Above the noise" is 15 dB over the noise near the tone.
 - A strike is clipped if a sample is at full scale, or one step short of the lowest value. So is one
   whose peak is exactly flat for 4 samples with steep edges, unless the sound then stays within 8

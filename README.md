@@ -70,13 +70,19 @@ and 800 MB. A buzz from the mains, whose many harmonics drift, takes far longer:
 A tone that swells is its row plus the `envelope` rows beside it. They mostly cancel, so its own
 `amplitude` can be several times what's heard. Leave room for those rows, and pass them to `compare`.
 
+Zeros that cut the ringing short at a recording's end, as a noise gate's or a half-filled buffer's
+do, aren't part of the strike. You get the answer that you would without them, and a leftover for the
+whole recording.
+
+A tone has to ring for about 18 cycles before it has faded by 60 dB. A briefer one is a thump, and its
+target is `missing` however loud it was. At 55 Hz, that's a tone that dies within about 0.37 s.
+
 Record one strike at a time, and let it ring for a second or more. These give a wrong table, with no
 refusal and little change in `explained`:
 
-- A second strike, a hand on the note, a wandering pitch, or zeros that cut the ringing short, as a
-  noise gate's or a half-filled buffer's do. Each shows up as extra tones around a partial, which may
-  seem to beat, and can skew the partial itself. A pitch that starts 30 cents sharp put a twelfth
-  11 cents off.
+- A second strike, a hand on the note, a gate that fades the sound out, or a wandering pitch. Each
+  shows up as extra tones around a partial, which may seem to beat, and can skew the partial itself.
+  A pitch that starts 30 cents sharp put a twelfth 11 cents off.
 - Hum that's faint, that drifts, or that's in a strike of under a second. It can pass for a tone, and
   so for a partial that isn't there.
 - A noisy knock, which can hide a faint partial near it.
@@ -135,6 +141,9 @@ a top that was flat by chance or that an octave had made very broad.
 These hold for every call that returns. That a call does return isn't proved: indexes and overflow
 are checked at run time.
 
+**Trailing zeros.** The refusals and the table below are those of the recording up to any cutoff. Only
+zeros at its end are dropped, and then all of them. Telling a cutoff from a fade is only tested.
+
 **Refusals**
 
 - `analyze` refuses a call just when it has one of the faults that steelpan.h lists, and names a
@@ -161,7 +170,7 @@ In the whole table, omitted rows included:
 - A partial's cents are those of its own tone from its own target, and no other row has any.
 
 **The leftover.** What `resynthesize` makes of the filled rows, plus the leftover, is the recording,
-sample for sample. That it's the sound of the tones' formula is only tested.
+sample for sample, trailing zeros included. That it's the sound of the tones' formula is only tested.
 
 **Comparing.** `compare` finds each pair of tones that beats, once, and no other pair. You get as many
 as you have room for, roughest first. It counts the rest, and leaves spare entries alone. Each clash

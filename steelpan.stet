@@ -26,25 +26,28 @@ pub data Summary {
 
 // Fills the table with a row for each target, in their order, and then with as many of the other
 // tones as there's room for, strongest first. Fills `leftover` with the sound that the table
-// doesn't account for. A new table has to be zeroed.
+// doesn't account for. A new table has to be zeroed. Zeros that cut the ringing short at the
+// recording's end count only for the leftover.
 export fn analyze(
   recording: Recording,
   note: Note,
   edit table: [Row],
   edit leftover: [i32],
 ) -> Summary fails Refusal {
-  claim if reaches_full_scale(recording) or has_flat_top(recording.samples) { fails }
+  spec kept = recording.before_cutoff()
+
+  claim if reaches_full_scale(recording) or has_flat_top(kept.samples) { fails }
 
   // A call is refused just when something is wrong with it, and the reason that's given is true.
   claim if succeeds {
-    every fault: Refusal { not has_fault(recording, note, fault) }
+    every fault: Refusal { not has_fault(kept, note, fault) }
   }
 
   claim if fails reason {
     match reason {
       :table_too_small => table.size < note.targets.size
       :wrong_leftover_size => leftover.size != recording.samples.size
-      else => has_fault(recording, note, reason)
+      else => has_fault(kept, note, reason)
     }
   }
 
@@ -52,8 +55,8 @@ export fn analyze(
 
   // The rules are about the whole table, so they cover the tones that there's no room for.
   claim if succeeds {
-    rise = find_onset(recording.samples, recording.sample_rate)
-    Fit { onset, seconds, tones, rows } = fit(recording, note, rise)
+    rise = find_onset(kept.samples, kept.sample_rate)
+    Fit { onset, seconds, tones, rows } = fit(kept, note, rise)
     result.onset == onset
       and onset <= rise
       and result.rows == min(rows.size, table.size)
@@ -82,9 +85,10 @@ export fn analyze(
   samples = recording.samples
   if table.size < note.targets.size { fail :table_too_small }
   if leftover.size != samples.size { fail :wrong_leftover_size }
-  rise = accept(recording, note)
+  heard = recording.before_cutoff()
+  rise = accept(heard, note)
 
-  Fit { onset, rows, .. } = fit(recording, note, rise)
+  Fit { onset, rows, .. } = fit(heard, note, rise)
   filled = min(rows.size, table.size)
   table[..filled].copy_from(rows[..filled])
   proof first_rows_answer_targets(table[..filled], rows, note)
@@ -96,7 +100,7 @@ export fn analyze(
     rows: filled,
     omitted: rows.size - filled,
     onset,
-    explained: explained_share(samples[onset..], leftover[onset..]),
+    explained: explained_share(heard.samples[onset..], leftover[onset..heard.samples.size]),
   }
 }
 

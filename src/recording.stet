@@ -1,4 +1,5 @@
-// What can be told from a recording's samples alone: whether it's clipped, and when it was struck.
+// What can be told from a recording's samples alone: where its sound ends, whether it's clipped,
+// and when it was struck.
 
 // One channel of sound that holds one strike. Samples are signed and keep their own scale, so at
 // 16 bits they run from -32,768 to 32,767.
@@ -11,6 +12,30 @@ pub data Recording {
 }
 
 pub type Bits = Int where 8 <= it <= 24
+
+// Returns the recording without any zeros that cut its ringing short, as a noise gate's do.
+pub fn Recording.before_cutoff(self) -> Recording {
+  // Only zeros at the end are dropped, and then all of them.
+  claim result.sample_rate == @sample_rate and result.bits == @bits
+  claim result.samples.size <= @samples.size and result.samples == @samples[..result.samples.size]
+  claim every at in result.samples.size..@samples.size { @samples[at] == 0 }
+  claim result.samples.size == @samples.size or (result.samples.last() is some(last) and last != 0)
+
+  last = @samples.find_last_where(sample => sample != 0) else return self
+  sound = @samples[..last + 1]
+  if sound.size == @samples.size or has_faded(sound, @sample_rate) { return self }
+  Recording { ..self, samples: sound }
+}
+
+// A sound that fades to zeros by itself spends its last 2 ms within one step of them. One that's
+// only crossing zero doesn't, even at 55 Hz, if its amplitude is 5 steps or more.
+const fades_per_second = 500
+
+fn has_faded(sound: [i32], sample_rate: Int) -> Bool {
+  spacing = level_spacing(sound) else return false
+  ending = sound.last_items(max(sample_rate / fades_per_second, 1))
+  ending.all(sample => step(sample, 0) <= spacing)
+}
 
 pub spec fn is_full_scale(sample: i32, bits: Int) -> Bool {
   8 <= bits <= 24 and Int(sample).abs() + 1 >= 1 << (bits - 1)
