@@ -72,4 +72,25 @@ static inline int32_t *record_strike(const Mode *modes, size_t count, int rate, 
   return record_cut_strike(modes, count, rate, size, onset, noise, -INFINITY, INFINITY);
 }
 
+// A glide starts `cents` sharp, and settles at `speed` times its mode's decay. At 2, it follows the
+// mode's energy.
+typedef struct { double cents, speed; } Glide;
+
+static inline int32_t *record_glide(const Mode *modes, size_t count, Glide glide, int rate, size_t size, size_t onset,
+                                    double noise) {
+  int32_t *samples = zeroed(size, sizeof *samples);
+  double sharpness = exp2(glide.cents / 1200) - 1;
+  for (size_t at = 0; at < size; at++) {
+    double time = ((double)at - (double)onset) / rate, value = noise * gaussian();
+    for (size_t i = 0; time >= 0 && i < count; i++) {
+      Mode mode = modes[i];
+      double settling = glide.speed * mode.decay;
+      mode.phase -= TAU * mode.hz * sharpness * expm1(-settling * time) / settling;
+      value += sound_at(&mode, 1, time);
+    }
+    samples[at] = (int32_t)lround(value);
+  }
+  return samples;
+}
+
 #endif

@@ -216,6 +216,41 @@ static void test_zeros_that_cut_nothing(void) {
   for (size_t i = 0; i < 3; i++) EXPECT(silent.table[i].kind == steelpan_Kind_missing);
 }
 
+static void expect_no_extra(const Analysis *analysis) {
+  EXPECT(analysis->summary.omitted == 0);
+  for (int64_t i = 0; i < analysis->summary.rows; i++) EXPECT(analysis->table[i].kind != steelpan_Kind_extra);
+}
+
+// The partials are those of the plain D, to within `cents`, and nothing beats.
+static void expect_plain_d(const Analysis *analysis, double cents) {
+  for (size_t i = 0; i < 3; i++) {
+    EXPECT(analysis->table[i].kind == steelpan_Kind_partial);
+    EXPECT(fabs(analysis->table[i].cents.value - 1200 * log2(PLAIN_D[i].hz / D4.pitch_hz / TARGETS[i].ratio)) < cents);
+  }
+  for (int64_t i = 0; i < analysis->summary.rows; i++) EXPECT(!analysis->table[i].beat.is_some);
+  expect_no_extra(analysis);
+}
+
+static void test_a_glide(double cents) {
+  size_t size = size_with(2);
+  Analysis analysis = analyze_take(record_glide(PLAIN_D, 3, (Glide){cents, 2}, RATE, size, LEAD, 3), size, D4);
+  expect_plain_d(&analysis, 2);
+  EXPECT(analysis.summary.explained > 0.9999);
+}
+
+static Analysis analyze_d_with(Mode other, steelpan_Note note) {
+  Mode modes[] = {PLAIN_D[0], PLAIN_D[1], PLAIN_D[2], other};
+  return analyze_take(record_strike(modes, COUNT(modes), RATE, size_with(2), LEAD, 3), size_with(2), note);
+}
+
+static void test_a_pair_that_is_no_glide(size_t row, Mode twin) {
+  Analysis analysis = analyze_d_with(twin, D4);
+  EXPECT(analysis.summary.rows == 4);
+  expect_mode(&analysis.table[row], steelpan_Kind_partial, PLAIN_D[row]);
+  expect_mode(&analysis.table[3], steelpan_Kind_extra, twin);
+  EXPECT(fabs(analysis.table[row].beat.value.rate_hz - (twin.hz - PLAIN_D[row].hz)) < 0.05);
+}
+
 static void test_a_damaged_row(void) {
   steelpan_Row row = {.kind = steelpan_Kind_extra, .tone = {true, {.frequency_hz = 440, .amplitude = NAN}}};
   int32_t out[4] = {0};
@@ -236,6 +271,11 @@ int main(void) {
   test_a_note_that_starts_on_its_peak(0.2);
   test_zeros_that_cut_nothing();
   test_zeros_that_cut_the_ringing();
+  test_a_pair_that_is_no_glide(1, (Mode){590.5, 4000, 5, 0});
+  test_a_pair_that_is_no_glide(2, (Mode){888, 1500, 12, 0});
+  test_a_glide(40);
+  test_a_glide(30);
+  test_a_glide(-30);
   test_a_damaged_row();
   puts("The C tests passed.");
 }
