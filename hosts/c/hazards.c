@@ -196,6 +196,49 @@ static bool weighs_a_clash_by_its_sound(void) {
   return is_right;
 }
 
+static Glide random_glide(void) {
+  double cents = between(5, 50);
+  return (Glide){uniform() < 0.7 ? cents : -cents, between(1, 4)};
+}
+
+static Analysis analyze_glide(const Take *take, Glide glide) {
+  return analyze(take, record_glide(take->modes, take->count, glide, RATE, size_of(take), onset_of(take), take->hiss));
+}
+
+// Counts the rows that can take a target, beat, clash or be a neighbor's.
+static int count_tones(const Analysis *analysis) {
+  int tones = 0;
+  for (int64_t i = 0; i < analysis->summary.rows; i++) {
+    tones += analysis->table[i].kind == steelpan_Kind_partial || analysis->table[i].kind == steelpan_Kind_extra;
+  }
+  return tones;
+}
+
+static bool gives_the_pitch_that_a_glide_settles_at(void) {
+  Take take = random_take();
+  Analysis analysis = analyze_glide(&take, random_glide());
+  return has_tuning(&analysis, &take) && count_tones(&analysis) == PARTIALS && analysis.summary.explained > 0.999;
+}
+
+// The octave has a twin, and the two beat. They're steady or else they both glide.
+static bool keeps_a_pair(Glide glide) {
+  Take take = random_take();
+  Mode octave = take.modes[1], twin = random_twin(octave);
+  take.modes[take.count++] = twin;
+  Analysis analysis = analyze_glide(&take, glide);
+  steelpan_Row extra = {0};
+  for (int64_t i = 0; i < analysis.summary.rows; i++) {
+    if (analysis.table[i].kind == steelpan_Kind_extra) extra = analysis.table[i];
+  }
+
+  double one = analysis.table[1].tone.value.frequency_hz, other = extra.tone.value.frequency_hz;
+  double slack = fabs(twin.hz - octave.hz) / 10;
+  return count_tones(&analysis) == PARTIALS + 1 && fabs(fmin(one, other) - fmin(octave.hz, twin.hz)) < slack &&
+         fabs(fmax(one, other) - fmax(octave.hz, twin.hz)) < slack;
+}
+
+static bool keeps_a_steady_pair(void) { return keeps_a_pair((Glide){0, 2}); }
+
 static const struct { const char *name; bool (*passes)(void); } HAZARDS[] = {
     {"a swelling partial", keeps_a_swelling_partial},
     {"a thump", hears_past_a_thump},
@@ -203,6 +246,8 @@ static const struct { const char *name; bool (*passes)(void); } HAZARDS[] = {
     {"a trimmed recording", begins_with_a_trimmed_strike},
     {"a swelling neighbor", gives_a_target_the_louder_tone},
     {"a swelling clash", weighs_a_clash_by_its_sound},
+    {"a glide", gives_the_pitch_that_a_glide_settles_at},
+    {"a steady pair", keeps_a_steady_pair},
 };
 
 int main(int argc, char **argv) {
