@@ -1,9 +1,17 @@
 // Makes recordings whose tones are known. It shares no code with the library.
 import math { tau }
 import random
-import ./tone { Tone }
+import ./tone { Glide, Tone }
 
-pub data Played { hz: F64, amplitude: F64, decay: F64, phase: F64 = 0.0 }
+// It starts `glide_cents` sharp, and settles as its energy fades.
+pub data Played { hz: F64, amplitude: F64, decay: F64, phase: F64 = 0.0, glide_cents: F64 = 0.0 }
+
+fn Played.glide_hz(self) -> F64 { @hz * (2.0.pow(@glide_cents / 1200.0) - 1.0) }
+
+fn Played.cycles(self, time: F64) -> F64 {
+  if @glide_cents == 0.0 { return @hz * time }
+  @hz * time + @glide_hz() * (1.0 - (-2.0 * @decay * time).exp()) / (2.0 * @decay)
+}
 
 pub const rate = 8000
 
@@ -24,7 +32,7 @@ pub fn sound(
     } else {
       tones.sum(
         tone => tone.amplitude * (-tone.decay * time).exp()
-          * (tau * tone.hz * time + tone.phase).cos()
+          * (tau * tone.cycles(time) + tone.phase).cos()
       )
     }
 
@@ -41,7 +49,13 @@ pub fn rounded(values: [F64]) -> List<i32> {
 // Returns what a perfect fit would, if the tones are listed strongest first.
 pub fn tones_of(played: [Played]) -> List<Tone> {
   List.filled_by(played.size, rank => {
-    Played { hz, amplitude, decay, phase } = played[rank]
-    Tone { rank, frequency_hz: hz, amplitude, decay, phase, snr_db: 40.0 }
+    Played { hz, amplitude, decay, phase, glide_cents } = played[rank]
+    glide = if glide_cents == 0.0 {
+      none
+    } else {
+      some(Glide { hz: played[rank].glide_hz(), decay: 2.0 * decay })
+    }
+
+    Tone { rank, frequency_hz: hz, amplitude, decay, phase, snr_db: 40.0, glide }
   })
 }

@@ -2,13 +2,15 @@
 import math { tau }
 import ./complex { Complex }
 import ./search { find_waves, min_snr_db }
-import ./wave { Pole, Wave }
+import ./wave { Bend, Pole, Wave }
 
 // At t seconds after the onset, a tone's value is
-// `amplitude * exp(-decay * t) * cos(2 * pi * frequency_hz * t + phase)`.
+// `amplitude * exp(-decay * t) * cos(2 * pi * frequency_hz * t + phase)`. A glide adds
+// `2 * pi * glide.hz * (1 - exp(-glide.decay * t)) / glide.decay` to that angle.
 pub data Tone {
   // Its place among the strike's tones, where 0 has the most energy. No two tones share one.
   rank: Int,
+  // If the tone glides, this is where it settles.
   frequency_hz: F64,
   // On the scale of the samples.
   amplitude: F64,
@@ -18,11 +20,21 @@ pub data Tone {
   phase: F64,
   // How far it stands above the noise near it.
   snr_db: F64,
+  // None if its pitch is steady.
+  glide: Glide? = none,
 }
   where frequency_hz > 0.0
     and amplitude > 0.0
     and decay >= 0.0
     and (frequency_hz + amplitude + decay + phase).is_finite()
+
+// At t seconds after the onset, a gliding tone is `hz * exp(-decay * t)` above its frequency.
+pub data Glide {
+  // It's negative if the tone starts flat.
+  hz: F64,
+  // Per second.
+  decay: F64,
+} where decay > 0.0 and (hz + decay).is_finite()
 
 // Per second. Anything that dies faster is heard as part of the knock.
 const max_decay = 100.0
@@ -40,15 +52,18 @@ pub fn fit_tones(strike: [i32], sample_rate: Int) -> List<Tone> {
   found = find_waves(ringing.map(sample => F64(sample)), max_decay / rate)
   var tones = List<Tone>()
   for rank, each in found.sorted_by(each => -each.wave.energy(ringing.size)) {
-    pole = each.wave.pole
-    at_onset = each.wave.amplitude.times(pole.exponent().scaled(-F64(attack)).exp())
+    Wave { pole, amplitude, bend } = each.wave.from(-F64(attack))
     tones.push(Tone {
       rank,
       frequency_hz: pole.frequency * rate / tau,
-      amplitude: at_onset.power().sqrt(),
+      amplitude: amplitude.power().sqrt(),
       decay: pole.decay * rate,
-      phase: at_onset.im.atan2(at_onset.re),
+      phase: amplitude.im.atan2(amplitude.re),
       snr_db: each.snr_db,
+      glide: bend.map(glide => Glide {
+        hz: glide.frequency * rate / tau,
+        decay: glide.decay * rate,
+      }),
     })
   }
 
@@ -60,11 +75,11 @@ pub fn fit_tones(strike: [i32], sample_rate: Int) -> List<Tone> {
 pub fn ringing_before(tones: [Tone], lead: [i32], offset: F64, sample_rate: Int) -> Size {
   claim result <= lead.size
 
+  waves = tones.map(tone => tone.wave(F64(sample_rate)))
   var longest: Size = 0, explained = 0.0, most_explained = 0.0
   for back in 1..=lead.size {
-    time = -F64(back) / F64(sample_rate)
     heard = F64(lead[lead.size - back]) - offset
-    explained += heard.powi(2) - (heard - tones.sum(tone => tone.value_at(time))).powi(2)
+    explained += heard.powi(2) - (heard - waves.sum(wave => wave.at(-F64(back)).re)).powi(2)
     if explained > most_explained { (longest, most_explained) = (back, explained) }
 
     // A beat's silence doesn't last for 50 ms.
@@ -72,10 +87,6 @@ pub fn ringing_before(tones: [Tone], lead: [i32], offset: F64, sample_rate: Int)
   }
 
   longest
-}
-
-fn Tone.value_at(self, time: F64) -> F64 {
-  @amplitude * (-@decay * time).exp() * (tau * @frequency_hz * time + @phase).cos()
 }
 
 // Playback stops at this level, which is 128 times that of the loudest recording. That leaves room
@@ -100,6 +111,7 @@ fn Tone.wave(self, rate: F64) -> Wave {
   Wave {
     pole: Pole { frequency: tau * @frequency_hz / rate, decay: @decay / rate },
     amplitude: Complex { im: @phase }.exp().scaled(@amplitude),
+    bend: @glide.map(glide => Bend { frequency: tau * glide.hz / rate, decay: glide.decay / rate }),
   }
 }
 

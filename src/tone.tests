@@ -57,6 +57,11 @@ test "playback is the tones' formula, rounded, after the onset" {
   expect play(tones_of(note), rate, 100, 100 + rate) == rounded(sound(note, lead: 100))
 }
 
+test "a gliding tone is played by its formula too" {
+  gliding = note.map(tone => Played { ..tone, glide_cents: each(40.0, -30.0) })
+  expect play(tones_of(gliding), rate, 100, 100 + rate) == rounded(sound(gliding, lead: 100))
+}
+
 test "playback that ends before the onset is silent" {
   expect play(tones_of(note), rate, 100, 3) == [0, 0, 0]
 }

@@ -6,8 +6,26 @@ import ./complex { Complex }
 // A wave's frequency, in radians per sample, and its decay, in nepers per sample.
 pub data Pole { frequency: F64, decay: F64 }
 
-// At time n, its value is the real part of `amplitude * exp(pole.exponent() * n)`.
-pub data Wave { pole: Pole, amplitude: Complex }
+// At time n, its value is the real part of `amplitude * exp(pole.exponent() * n)`, turned by the
+// phase that any bend has added. The pole has the frequency that it settles at.
+pub data Wave { pole: Pole, amplitude: Complex, bend: Bend? = none }
+
+// A glide in these units. At time n, it adds `frequency * exp(-decay * n)` to a wave's frequency.
+pub data Bend { frequency: F64, decay: F64 }
+
+pub fn Bend.phase_at(self, time: F64) -> F64 { -@frequency * (-@decay * time).expm1() / @decay }
+
+// Returns the complex number whose real part is the wave's value.
+pub fn Wave.at(self, time: F64) -> Complex {
+  turn = Complex { im: @bend?.phase_at(time) else 0.0 }
+  @amplitude.times(@pole.exponent().scaled(time).plus(turn).exp())
+}
+
+// Returns the same sound, with its time counted from `time`.
+pub fn Wave.from(self, time: F64) -> Wave {
+  bend = @bend.map(bend => Bend { ..bend, frequency: bend.frequency * (-bend.decay * time).exp() })
+  Wave { pole: @pole, amplitude: @at(time), bend }
+}
 
 pub fn Pole.exponent(self) -> Complex { Complex { re: -@decay, im: @frequency } }
 
@@ -39,8 +57,13 @@ fn Pole.first_block(self) -> Block {
 }
 
 pub simd fn Wave.add_to(self, edit signal: [F64]) {
-  block = @pole.first_block()
   span = @pole.span(signal.size)
+  if @bend is not none {
+    for time in 0..span { signal[time] += @at(F64(time)).re }
+    return
+  }
+
+  block = @pole.first_block()
   for start in 0..span by block_size {
     amplitude = @amplitude.times(@pole.at(start))
     edit piece = signal[start..min(start + block_size, span)]
@@ -54,6 +77,7 @@ pub fn Wave.subtract_from(self, edit signal: [F64]) {
   Wave { ..self, amplitude: @amplitude.scaled(-1.0) }.add_to(edit signal)
 }
 
+// A bend changes this too little to count.
 pub fn Wave.energy(self, length: Size) -> F64 {
   steady = power_sums(Complex { re: -2.0 * @pole.decay }, length)[0].re * @amplitude.power()
   ripple = power_sums(@pole.exponent().scaled(2.0), length)[0].times(@amplitude.times(@amplitude))

@@ -38,6 +38,13 @@ test "a wave is played as its formula says, and has the energy of those samples"
   expect signal.all(value => value == 0.0)
 }
 
+test "a wave is the same sound from any other time" {
+  bend = each(none, some(Bend { frequency: -0.01, decay: 0.004 }))
+  wave = Wave { pole: any_pole(), amplitude: Complex { re: 3.0, im: -4.0 }, bend }
+  start = each(-80.0, 300.0)
+  expect agree(wave.from(start).at(50.0), wave.at(start + 50.0))
+}
+
 test "the moments are the plain sums" {
   var rng = random.new(5)
   (pole, signal) = (any_pole(), List.filled_by(any_length(), _ => rng.normal()))
