@@ -6,8 +6,6 @@
   drift, or if the strike is under a second. That breaks rule 2. Setting aside what was there before
   the strike would cure it, and might cut the minutes that a drifting buzz can take, but it would
   also set aside a neighbor that was still ringing.
-- Which pitch should a gliding partial have? Today it's that of its strongest term, which is usually
-  the pitch that it settles at, but can be a brief one from its start.
 
 ## Rules that must always hold
 1. No tone is counted for two targets.
@@ -20,6 +18,7 @@
 5. A call that's refused leaves my buffers as they were.
 6. The frequencies, strengths and decays are those that were played, even for a close pair.
 7. A clean strike isn't refused as clipped.
+8. A partial's pitch is the one that it settles at, and a real close pair is still two tones.
 
 ## Other rules
 - A recording is one channel of integers, 8 to 24 bits deep, with one strike in it.
@@ -46,6 +45,9 @@
 - A thump that's a clear decaying sine doesn't count as noise. Any other knock does, and can hide a
   faint partial.
 - The noise counts as no more than 100 dB below the whole strike.
+- A pitch is a glide only if it settles at least an eighth as fast as its tone fades, by a quarter
+  within the strike, and at no more than 200 per second. Up to three tones are told apart where a
+  glide is. Targets, neighbors, beats and clashes all go by where a tone settles.
 - Tones, strongest first, each go to the nearest free target whose tolerance they're in, or in a tie
   to the first. Two targets then trade tones if that puts them in order of frequency.
 - A tone that dies before it has drifted a radian from a clearer one is an `envelope` term. A tone

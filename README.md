@@ -80,14 +80,22 @@ target is `missing` however loud it was. At 55 Hz, that's a tone that dies withi
 Record one strike at a time, and let it ring for a second or more. These give a wrong table, with no
 refusal and little change in `explained`:
 
-- A second strike, a hand on the note, a gate that fades the sound out, or a wandering pitch. Each
-  shows up as extra tones around a partial, which may seem to beat, and can skew the partial itself.
-  A pitch that starts 30 cents sharp put a twelfth 11 cents off.
+- A second strike, a hand on the note, a gate that fades the sound out, or a pitch that wanders and
+  doesn't settle. Each shows up as extra tones around a partial, which may seem to beat, and can skew
+  the partial itself.
 - Hum that's faint, that drifts, or that's in a strike of under a second. It can pass for a tone, and
   so for a partial that isn't there.
 - A noisy knock, which can hide a faint partial near it.
 
 A neighbor is recognized by its frequency alone, so one that's exactly on a partial isn't flagged.
+
+## Glides
+
+A hard strike starts sharp, or flat, and settles. Such a partial is one row. Its `frequency_hz` and
+`cents` are those that it settles at, and its tone's `glide` says how far off it starts and how fast
+that fades. One rule tells a glide from a brief second tone:
+
+> Close tones are one gliding tone if that fits them as well as two steady tones do.
 
 ## Clipping
 

@@ -1,6 +1,7 @@
 import math { tau }
 import random
 import ./src/beating { Beat }
+import ./src/neighbors { Neighbor }
 import ./src/request { Target }
 import ./src/studio { Played, rate, rounded, sound }
 
@@ -251,6 +252,58 @@ test "faint octaves that swell don't outrank loud fundamentals as the roughest c
 test "a faint tone that swells doesn't take a target from a louder one" {
   tones = [Played { hz: 440.0, amplitude: 3000.0, decay: 2.0 }].list() + swelling(449.0)
   expect analysis_of(rounded(sound(tones, seconds: 2.0, noise: 3.0))).rows[0].hz() == 440.0
+}
+
+const gliding = Played { hz: 880.0, amplitude: 6000.0, decay: 3.0, phase: 1.0, glide_cents: 40.0 }
+
+test "a glide is one tone, whose start takes no target, is no neighbor's and doesn't clash" {
+  note = Note {
+    pitch_hz: 880.0,
+    targets: [targets[0], Target { ratio: 1.02, tolerance_cents: 25.0 }],
+    neighbors: [Neighbor { pitch_hz: 895.0, tolerance_cents: 25.0 }],
+  }
+
+  rows = analysis_of(rounded(sound([gliding], noise: 3.0, lead: 800)), note: note).rows
+  expect rows.map(row => row.kind) == [:partial, :missing]
+  expect rows[0].beat is none and rows[0].neighbor is none
+  tone = rows[0].tone else panic("a partial has a tone")
+  expect tone.frequency_hz.is_near(880.0, 0.01) and tone.amplitude.is_near(6000.0, 6.0)
+  expect tone.glide is some(glide)
+    and glide.hz.is_near(20.57, 0.02)
+    and glide.decay.is_near(6.0, 0.01)
+
+  steady = Played { ..gliding, glide_cents: 0.0 }
+  other = analysis_of(rounded(sound([steady], noise: 3.0))).rows
+  var clashes = List.filled(2, blank)
+  expect compare(rows, other, edit clashes).clashes == 0
+}
+
+test "a gliding partial keeps its twin and their beat, whether or not the twin glides" {
+  twin = Played { hz: 883.0, amplitude: 3000.0, decay: 4.0, glide_cents: each(0.0, 40.0) }
+  rows = analysis_of(rounded(sound([gliding, twin], noise: 3.0))).rows
+  expect rows.map(row => row.hz()) == [0.0, 880.0, 0.0, 883.0]
+  expect rows[1].beat is some(beat) and beat.rate_hz.is_near(3.0, 0.01)
+}
+
+test "a partial that swells as it glides is one partial" {
+  swell = Played { ..gliding, amplitude: -6000.0, decay: 15.0, glide_cents: 0.0 }
+  tones = [Played { ..gliding, glide_cents: 10.0 }, swell]
+  rows = analysis_of(rounded(sound(tones, noise: 3.0))).rows
+  expect rows.map(row => row.kind) == [:missing, :partial, :missing, :envelope]
+  expect rows[1].tone is some(tone) and tone.frequency_hz.is_near(880.0, 0.01)
+}
+
+test "a glide of another shape has no false tones" {
+  // Its pitch has a fast part and a slow one.
+  signal = List.filled_by(2 * rate, at => {
+    time = F64(at) / F64(rate)
+    cycles = 880.0 * time - 0.5 * (-12.0 * time).expm1() - (-4.0 * time).expm1()
+    6000.0 * (-3.0 * time).exp() * (tau * cycles).cos()
+  })
+
+  rows = analysis_of(rounded(signal)).rows
+  expect rows.map(row => row.kind) == [:missing, :partial, :missing]
+  expect rows[1].cents is some(cents) and cents.abs() < 2.0
 }
 
 test "a click that comes less than 0.1 s before the end is too short a strike" {

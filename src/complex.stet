@@ -23,4 +23,8 @@ pub fn Complex.conjugate(self) -> Complex { Complex { re: @re, im: -@im } }
 // Returns the square of the magnitude.
 pub fn Complex.power(self) -> F64 { @re * @re + @im * @im }
 
+pub fn Complex.size(self) -> F64 { @power().sqrt() }
+
+pub fn Complex.angle(self) -> F64 { @im.atan2(@re) }
+
 pub fn Complex.exp(self) -> Complex { Complex { re: @im.cos(), im: @im.sin() }.scaled(@re.exp()) }

@@ -33,7 +33,7 @@ pub fn Group.at(poles: [Pole], signal: [F64]) -> Group? {
 
 // Without a limit on a fit, two waves that nearly cancel would grow without end to imitate a
 // swelling tone.
-const max_cancellation = 30.0
+pub const max_cancellation = 30.0
 
 // Whether the waves are so near that limit that it may have stopped their fit.
 pub fn Group.nearly_cancels(self, length: Size) -> Bool { @cancels(max_cancellation / 2.0, length) }
@@ -102,8 +102,8 @@ fn equations_for(poles: [Pole], signal: [F64]) -> Equations {
 }
 
 const max_steps = 60
-const least_damping = 1e-9
-const most_damping = 1e3
+pub const least_damping = 1e-9
+pub const most_damping = 1e3
 
 // Returns the best waves near these poles. It stops when a step gains less energy than `tolerance`.
 pub fn Group.fit(poles: [Pole], signal: [F64], max_decay: F64, tolerance: F64) -> Group? {

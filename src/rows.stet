@@ -14,7 +14,7 @@ pub type Kind =
   | partial
   // A tone that isn't any target's.
   | extra
-  // A term that shapes a clearer tone at nearly its frequency, as when that one swells or glides.
+  // A term that shapes a clearer tone at nearly its frequency, as when that one swells.
   // It isn't heard by itself, so it's never assigned.
   | envelope
   // A tone that doesn't fade, such as that of the mains. It's never assigned.

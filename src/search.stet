@@ -1,9 +1,12 @@
 // Finds all the waves in a signal that stand above its noise.
 //
-// Each round surveys what's still unexplained, tries a new wave at each peak, and drops the waves
-// that have turned out not to be needed. Waves are always fitted together with their neighbors.
+// Each round surveys what's still unexplained, tries a new wave at each peak, looks for glides
+// among the waves, and drops those that have turned out not to be needed. Waves are always fitted
+// together with their neighbors.
 import math { pi }
+import ./band { Band }
 import ./fourier { Fourier }
+import ./glide { clusters_of, has_glide, resolve }
 import ./group { Group }
 import ./survey { Peak, Survey, cell_width, fourier_for }
 import ./wave { Pole, Wave }
@@ -32,7 +35,9 @@ const max_rounds = 5
 type Search {
   // The signal without the waves.
   residual: List<F64>,
+  // A Group only fits steady waves, so those that glide are kept apart.
   waves: List<Wave> = [],
+  glides: List<Wave> = [],
   max_decay: F64,
   least_noise: F64,
   fourier: Fourier,
@@ -49,7 +54,7 @@ pub fn find_waves(take signal: List<F64>, max_decay: F64) -> List<Found> {
   var search = Search { residual: signal, max_decay, least_noise, fourier }
   var survey = search.survey()
   for _ in 0..max_rounds {
-    before = search.waves.size
+    (before, glides_before) = (search.waves.size, search.glides.size)
     max_noise = trial_share * math.dot(search.residual, search.residual) / trial_ratio
     survey = search.grow(survey, max_noise)
 
@@ -57,16 +62,19 @@ pub fn find_waves(take signal: List<F64>, max_decay: F64) -> List<Found> {
     // waves get a second pass before they're judged. It only tries peaks that stand out, or it
     // could fit away a narrow band of noise.
     if search.waves.size > before { survey = search.grow(survey, F64.infinity()) }
+
+    // This comes before the pruning, since the part of a wide glide that's left looks like noise.
+    if search.resolve_glides(survey) { survey = search.survey() }
     if search.prune(survey) { survey = search.survey() }
-    if search.waves.size <= before { break }
+    if search.waves.size <= before and search.glides.size <= glides_before { break }
   }
 
   // What a dropped wave explained is noise again, which can take another wave below the mark.
   search.refit_all(survey)
   while search.prune(survey) { survey = search.survey() }
-  List
-    .filled_by(search.waves.size, index => search.found(index, survey))
-    .filter(found => search.is_ringing(found.wave.pole))
+  steady = List.filled_by(search.waves.size, index => search.found(index, survey))
+  gliding = search.glides.filter_map(wave => search.found_glide(wave, survey))
+  (steady + gliding).filter(found => search.is_ringing(found.wave.pole))
 }
 
 fn Search.found(self, index: Int, survey: Survey) -> Found {
@@ -75,6 +83,14 @@ fn Search.found(self, index: Int, survey: Survey) -> Found {
   snr_db = @snr_db(index, survey)
   if not (snr_db >= min_snr_db) { panic("pruning left a wave that's in the noise") }
   Found { wave: @waves[index], snr_db }
+}
+
+// A gliding wave is judged by all of its energy.
+fn Search.found_glide(self, wave: Wave, survey: Survey) -> Found? {
+  claim if result is some(found) { found.snr_db >= min_snr_db }
+
+  snr_db = 10.0 * (wave.energy(@residual.size) / @noise_at(wave.pole, survey)).log10()
+  if snr_db >= min_snr_db and wave.amplitude.power() >= 1.0 { Found { wave, snr_db } } else { none }
 }
 
 // Takes out the recorder's offset.
@@ -144,6 +160,26 @@ fn Search.refit_all(edit self, survey: Survey) {
     waiting -= members.count(index => index < waiting)
     @refit(members, @noise_at(pole, survey))
   }
+}
+
+// Replaces each cluster that's imitating a glide, and fits each one that has a glide again. Returns
+// whether there were any.
+fn Search.resolve_glides(edit self, survey: Survey) -> Bool {
+  var has_changed = false
+  for cluster in clusters_of(@glides + @waves, @residual.size) {
+    if cluster.size == 1 and not has_glide(cluster) { continue }
+
+    noise =
+      cluster.map(wave => @noise_at(wave.pole, survey)).min() else panic("a cluster has a wave")
+    tones = resolve(cluster, Band.around(cluster, @residual, noise), @max_decay) else continue
+    @waves.retain(wave => not cluster.has(wave))
+    @glides.retain(wave => not cluster.has(wave))
+    for wave in cluster { wave.add_to(edit @residual) }
+    @put_back(tones)
+    has_changed = true
+  }
+
+  has_changed
 }
 
 // Drops the waves that aren't needed, one at a time, since a wave can be hidden by its own double.
@@ -237,6 +273,8 @@ fn Search.fit(self, poles: [Pole], noise: F64) -> Group? {
 }
 
 fn Search.put_back(edit self, waves: [Wave]) {
-  for wave in waves { wave.subtract_from(edit @residual) }
-  @waves.extend(waves)
+  for wave in waves {
+    wave.subtract_from(edit @residual)
+    if wave.bend is none { @waves.push(wave) } else { @glides.push(wave) }
+  }
 }

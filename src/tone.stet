@@ -2,7 +2,7 @@
 import math { tau }
 import ./complex { Complex }
 import ./search { find_waves, min_snr_db }
-import ./wave { Bend, Pole, Wave }
+import ./wave { Bend, Pole, Wave, sum_at }
 
 // At t seconds after the onset, a tone's value is
 // `amplitude * exp(-decay * t) * cos(2 * pi * frequency_hz * t + phase)`. A glide adds
@@ -56,9 +56,9 @@ pub fn fit_tones(strike: [i32], sample_rate: Int) -> List<Tone> {
     tones.push(Tone {
       rank,
       frequency_hz: pole.frequency * rate / tau,
-      amplitude: amplitude.power().sqrt(),
+      amplitude: amplitude.size(),
       decay: pole.decay * rate,
-      phase: amplitude.im.atan2(amplitude.re),
+      phase: amplitude.angle(),
       snr_db: each.snr_db,
       glide: bend.map(glide => Glide {
         hz: glide.frequency * rate / tau,
@@ -79,7 +79,7 @@ pub fn ringing_before(tones: [Tone], lead: [i32], offset: F64, sample_rate: Int)
   var longest: Size = 0, explained = 0.0, most_explained = 0.0
   for back in 1..=lead.size {
     heard = F64(lead[lead.size - back]) - offset
-    explained += heard.powi(2) - (heard - waves.sum(wave => wave.at(-F64(back)).re)).powi(2)
+    explained += heard.powi(2) - (heard - sum_at(waves, -F64(back)).re).powi(2)
     if explained > most_explained { (longest, most_explained) = (back, explained) }
 
     // A beat's silence doesn't last for 50 ms.

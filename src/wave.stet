@@ -21,6 +21,16 @@ pub fn Wave.at(self, time: F64) -> Complex {
   @amplitude.times(@pole.exponent().scaled(time).plus(turn).exp())
 }
 
+pub fn sum_at(waves: [Wave], time: F64) -> Complex {
+  var sum = Complex {}
+  for wave in waves { sum = sum.plus(wave.at(time)) }
+  sum
+}
+
+// These are the ends of the range of frequencies that it passes through.
+pub fn Wave.lowest(self) -> F64 { @pole.frequency + min(@bend?.frequency else 0.0, 0.0) }
+pub fn Wave.highest(self) -> F64 { @pole.frequency + max(@bend?.frequency else 0.0, 0.0) }
+
 // Returns the same sound, with its time counted from `time`.
 pub fn Wave.from(self, time: F64) -> Wave {
   bend = @bend.map(bend => Bend { ..bend, frequency: bend.frequency * (-bend.decay * time).exp() })

@@ -201,10 +201,6 @@ static Glide random_glide(void) {
   return (Glide){uniform() < 0.7 ? cents : -cents, between(1, 4)};
 }
 
-static Analysis analyze_glide(const Take *take, Glide glide) {
-  return analyze(take, record_glide(take->modes, take->count, glide, RATE, size_of(take), onset_of(take), take->hiss));
-}
-
 // Counts the rows that can take a target, beat, clash or be a neighbor's.
 static int count_tones(const Analysis *analysis) {
   int tones = 0;
@@ -216,16 +212,17 @@ static int count_tones(const Analysis *analysis) {
 
 static bool gives_the_pitch_that_a_glide_settles_at(void) {
   Take take = random_take();
-  Analysis analysis = analyze_glide(&take, random_glide());
+  Analysis analysis = analyze(
+      &take, record_glide(take.modes, take.count, random_glide(), RATE, size_of(&take), onset_of(&take), take.hiss));
   return has_tuning(&analysis, &take) && count_tones(&analysis) == PARTIALS && analysis.summary.explained > 0.999;
 }
 
-// The octave has a twin, and the two beat. They're steady or else they both glide.
-static bool keeps_a_pair(Glide glide) {
+// The octave has a twin, and neither glides.
+static bool keeps_a_steady_pair(void) {
   Take take = random_take();
   Mode octave = take.modes[1], twin = random_twin(octave);
   take.modes[take.count++] = twin;
-  Analysis analysis = analyze_glide(&take, glide);
+  Analysis analysis = analyze(&take, record(&take));
   steelpan_Row extra = {0};
   for (int64_t i = 0; i < analysis.summary.rows; i++) {
     if (analysis.table[i].kind == steelpan_Kind_extra) extra = analysis.table[i];
@@ -236,8 +233,6 @@ static bool keeps_a_pair(Glide glide) {
   return count_tones(&analysis) == PARTIALS + 1 && fabs(fmin(one, other) - fmin(octave.hz, twin.hz)) < slack &&
          fabs(fmax(one, other) - fmax(octave.hz, twin.hz)) < slack;
 }
-
-static bool keeps_a_steady_pair(void) { return keeps_a_pair((Glide){0, 2}); }
 
 static const struct { const char *name; bool (*passes)(void); } HAZARDS[] = {
     {"a swelling partial", keeps_a_swelling_partial},

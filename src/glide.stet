@@ -1,0 +1,120 @@
+// Recognizes a glide, which steady waves can only imitate, as a cluster of brief ones.
+import ./band { Band, Fit }
+import ./search { min_snr_db }
+import ./survey { cell_width }
+import ./wave { Pole, Wave }
+
+// Returns the waves in groups whose spectral lines overlap, with the most energy first.
+pub fn clusters_of(waves: [Wave], length: Size) -> List<List<Wave>> {
+  var clusters = List<List<Wave>>()
+  for wave in waves {
+    var joined: List<Wave> = [wave]
+    for index in reverse 0..clusters.size {
+      if clusters[index].any(other => overlap(wave, other, length)) {
+        joined.append(clusters.remove(index))
+      }
+    }
+
+    clusters.push(joined)
+  }
+
+  clusters.sorted_by(cluster => -cluster.sum(wave => wave.energy(length)))
+}
+
+fn overlap(a: Wave, b: Wave, length: Size) -> Bool {
+  gap = max(a.lowest() - b.highest(), b.lowest() - a.highest())
+  gap < 2.0 * cell_width((a.pole.decay + b.pole.decay) / 2.0, length)
+}
+
+pub fn has_glide(waves: [Wave]) -> Bool { waves.any(wave => wave.bend is not none) }
+
+// Each tone that's tried makes the fit much slower.
+const max_tones = 3
+
+// A second steady wave has two more numbers than a bend, so it can fit this much more of the noise.
+const chance = 6.0
+
+// Several gliding tones can imitate much, such as a pair that swells, so they have to do far
+// better.
+const clear_lead = 10.0
+
+// As a ratio of energies.
+const min_snr = 10.0.pow(min_snr_db / 10.0)
+
+// Returns the tones that a cluster stands for, if it has a glide or is imitating one. It's
+// imitating one if those tones fit as well as twice as many steady ones do.
+pub fn resolve(cluster: [Wave], band: Band, max_decay: F64) -> List<Wave>? {
+  most = if has_glide(cluster) { cluster.size } else { cluster.size / 2 }
+  fit = try fewest_tones(cluster, band, min(most, max_tones))
+  if not has_glide(cluster) {
+    rivals = cluster.sorted_by(wave => -wave.energy(band.span()))[..2 * fit.waves.size]
+    steady = band.fit(rivals).misfit
+    allowed = if fit.waves.size == 1 { steady + chance * band.noise } else { steady / clear_lead }
+    if fit.misfit > allowed { return none }
+  }
+
+  tones = without_needless_bends(fit, band)
+  if not tones.all(tone => settles(tone, band.span(), max_decay)) { return none }
+  if has_glide(cluster) or has_glide(tones) { tones } else { none }
+}
+
+// Tones may leave this share of the band's loudness unexplained, beyond what the cluster does.
+const max_unexplained = 0.01
+
+// Another tone has to cut that error by this ratio.
+const min_gain = 3.0
+
+// Tones are counted by the band's loudness. A second one makes that beat or swell, but a glide
+// doesn't, even if it has another shape than a Bend's and so leaves a large misfit.
+fn fewest_tones(cluster: [Wave], band: Band, most: Int) -> Fit? {
+  // Half of what the cluster leaves is in the loudness, and half is in the phase.
+  floor = band.left_by(cluster) / 2.0
+  var waves = List<Wave>(), best: Fit? = none, least_error = band.left_by([])
+  for _ in 0..most {
+    fit = with_one_more(waves, cluster, band) else break
+    waves = fit.waves
+    error = band.loudness_error(waves)
+    if min_gain * error < least_error { (best, least_error) = (fit, error) }
+    if least_error < floor + min_snr * band.noise { break }
+  }
+
+  if least_error <= floor + max_unexplained * band.left_by([]) { best } else { none }
+}
+
+// The next tone may be a guess from the sound, one of the cluster's, or the first tone's twin.
+fn with_one_more(waves: [Wave], cluster: [Wave], band: Band) -> Fit? {
+  known = cluster.filter(wave => not waves.is_empty() or wave.bend is not none)
+  [band.guesses(waves), known, waves.first_items(1).flat_map(twins_of)]
+    .filter_map(guesses => band.likeliest(guesses, waves))
+    .map(guess => band.fit(waves + [guess]))
+    .min_by(fit => fit.misfit)
+}
+
+const twins_per_side = 12
+
+// Returns copies of the wave on either side of it, half a cell apart.
+fn twins_of(wave: Wave) -> List<Wave> {
+  List.filled_by(2 * twins_per_side, at => {
+    shift = (F64(at - twins_per_side) + 0.5) * wave.pole.decay
+    Wave { ..wave, pole: Pole { ..wave.pole, frequency: wave.pole.frequency + shift } }
+  })
+}
+
+// Like a wave, a bend has to explain something that's above the noise.
+fn without_needless_bends(take fit: Fit, band: Band) -> List<Wave> {
+  for index in reverse 0..fit.waves.size {
+    var waves = copy fit.waves
+    waves[index] = band.steadied(waves[index])
+    steady = band.fit(waves)
+    if steady.misfit < fit.misfit + min_snr * band.noise { fit = steady }
+  }
+
+  fit.waves
+}
+
+// A pitch that hardly slows down while it's heard is wandering, and where it would end is a guess.
+// One that settles faster than any tone's energy fades is part of the attack.
+fn settles(wave: Wave, length: Size, max_decay: F64) -> Bool {
+  bend = wave.bend else return true
+  max(wave.pole.decay / 8.0, 0.3 / F64(length)) < bend.decay <= 2.0 * max_decay
+}
