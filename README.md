@@ -97,6 +97,26 @@ that fades. One rule tells a glide from a brief second tone:
 
 > Close tones are one gliding tone if that fits them as well as two steady tones do.
 
+That needs a glide that stands above the noise. A faint, slight one is given as a steady tone at its
+average pitch, or as a pair. The other way, a second tone that's as brief and as close as a glide's
+start can pass for one under loud hiss. Of 100 simulated notes, this is how many have a partial that's
+over 2 cents off, and how many have too many tones or too few:
+
+| Glide | Hiss of 1 to 10 | Hiss of 30 to 300 | Hiss of 1 to 10, and a twin that glides too |
+|-|-:|-:|-:|
+| 0 cents | 0 and 0 | 0 and 0 | 0 and 0 |
+| 10 cents | 0 and 0 | 13 and 5 | 0 and 2 |
+| 20 cents | 0 and 0 | 6 and 3 | 2 and 9 |
+| 40 cents | 0 and 0 | 7 and 5 | 0 and 3 |
+
+Each note has three partials, of strength 300 to 9,000, over a pitch from 65 to 1,100 Hz. It lasts 1
+to 3 s at 8 kHz, and each tone's glide fades as its energy does. The twin is the octave's.
+test/glide_limit.sh measures these again.
+
+A glide is taken to fade exponentially, at any speed. One that ends abruptly, as a straight ramp does,
+put a partial over 2 cents off in about half of the notes that were tried. A tone right beside a glide,
+and 20 dB or more below it, may stay in the leftover.
+
 ## Clipping
 
 A strike is refused as clipped if a sample is at full scale, or if its highest or lowest peak is
