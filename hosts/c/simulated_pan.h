@@ -93,4 +93,29 @@ static inline int32_t *record_glide(const Mode *modes, size_t count, Glide glide
   return samples;
 }
 
+// The mains are at `hz` as the recording starts, and rise by `drift` in each second. They also swing
+// by `wobble` Hz to either side, every three seconds.
+typedef struct { double hz, drift, wobble; } Mains;
+
+static inline double hum_at(Mains mains, int harmonic, double time) {
+  double cycles = mains.hz * time + mains.drift * time * time / 2 + mains.wobble * 3 / TAU * sin(TAU * time / 3);
+  return cos(TAU * harmonic * cycles);
+}
+
+// Adds harmonics `first` to `last`. The first has this amplitude, and the others less in proportion.
+static inline void add_hum(int32_t *samples, size_t size, int rate, Mains mains, int first, int last, double amplitude) {
+  for (size_t at = 0; at < size; at++) {
+    double value = 0;
+    for (int harmonic = first; harmonic <= last; harmonic++) {
+      value += amplitude * first / harmonic * hum_at(mains, harmonic, (double)at / rate);
+    }
+    samples[at] += (int32_t)lround(value);
+  }
+}
+
+// Adds tones that were struck at the recording's start.
+static inline void add_ringing(int32_t *samples, size_t size, int rate, const Mode *modes, size_t count) {
+  for (size_t at = 0; at < size; at++) samples[at] += (int32_t)lround(sound_at(modes, count, (double)at / rate));
+}
+
 #endif

@@ -1,6 +1,7 @@
 // Tests the built library from C, at the sample rates and lengths of real recordings.
 #include <stdio.h>
 #include <string.h>
+#include <time.h>
 #include "simulated_pan.h"
 #include "steelpan.h"
 
@@ -12,7 +13,7 @@
     } \
   } while (0)
 
-enum { ROWS = 32 };
+enum { ROWS = 128 };
 
 static const steelpan_Target TARGETS[] = {{1, 50}, {2, 50}, {3, 50}};
 static const steelpan_Note D4 = {.pitch_hz = 293.66, .targets = {TARGETS, COUNT(TARGETS)}};
@@ -251,6 +252,53 @@ static void test_a_pair_that_is_no_glide(size_t row, Mode twin) {
   EXPECT(fabs(analysis.table[row].beat.value.rate_hz - (twin.hz - PLAIN_D[row].hz)) < 0.05);
 }
 
+static void test_hum_near_an_octave(double seconds, double strength, double drift, double hiss) {
+  Strike strike = {{{61, 9000, 3, 0}}};
+  size_t size = size_with(seconds);
+  int32_t *samples = record_strike(strike.modes, 1, RATE, size, LEAD, hiss);
+  add_hum(samples, size, RATE, (Mains){60, drift, 0}, 2, 2, strength);
+  Analysis analysis = analyze_take(samples, size, note_of(strike));
+  expect_just_a_fundamental(&analysis, 61);
+  expect_no_extra(&analysis);
+}
+
+static void test_a_drifting_buzz(double seconds) {
+  size_t size = size_with(seconds);
+  int32_t *samples = record_strike(PLAIN_D, 3, RATE, size, LEAD, 3);
+  add_hum(samples, size, RATE, (Mains){60, 0.02, 0}, 1, 40, 100);
+  clock_t start = clock();
+  Analysis analysis = analyze_take(samples, size, D4);
+  EXPECT(clock() - start < 10 * CLOCKS_PER_SEC);
+  expect_plain_d(&analysis, 0.1);
+}
+
+static Analysis analyze_d_over(const Mode *ringing, size_t count, steelpan_Note note) {
+  int32_t *samples = record_strike(PLAIN_D, 3, RATE, size_with(2), LEAD, 3);
+  add_ringing(samples, size_with(2), RATE, ringing, count);
+  return analyze_take(samples, size_with(2), note);
+}
+
+static void test_a_note_struck_again(void) {
+  Mode softer[] = {PLAIN_D[0], PLAIN_D[1], PLAIN_D[2]};
+  for (size_t i = 0; i < 3; i++) softer[i].amplitude /= 10;
+  Analysis analysis = analyze_d_over(softer, 3, D4);
+  expect_plain_d(&analysis, 0.1);
+  EXPECT(analysis.summary.rows == 3);
+}
+
+static void test_a_neighbor(void) {
+  Mode a = {440, 600, 1.2, 0};
+  steelpan_Neighbor neighbor = {440, 30};
+  steelpan_Note note = {.pitch_hz = D4.pitch_hz, .targets = D4.targets, .neighbors = {&neighbor, 1}};
+  Analysis started = analyze_d_with(a, note);
+  expect_mode(&started.table[3], steelpan_Kind_extra, a);
+  EXPECT(started.table[3].neighbor.is_some);
+
+  Analysis ringing = analyze_d_over(&a, 1, note);
+  expect_plain_d(&ringing, 0.1);
+  for (int64_t i = 0; i < ringing.summary.rows; i++) EXPECT(!ringing.table[i].neighbor.is_some);
+}
+
 static void test_a_damaged_row(void) {
   steelpan_Row row = {.kind = steelpan_Kind_extra, .tone = {true, {.frequency_hz = 440, .amplitude = NAN}}};
   int32_t out[4] = {0};
@@ -276,6 +324,13 @@ int main(void) {
   test_a_glide(40);
   test_a_glide(30);
   test_a_glide(-30);
+  test_a_note_struck_again();
+  test_hum_near_an_octave(0.8, 200, 0, 3);
+  test_hum_near_an_octave(4, 200, 0.02, 3);
+  test_hum_near_an_octave(1.2, 4, 0, 20);
+  test_a_drifting_buzz(3);
+  test_a_drifting_buzz(10);
+  test_a_neighbor();
   test_a_damaged_row();
   puts("The C tests passed.");
 }
