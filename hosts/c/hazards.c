@@ -1,30 +1,6 @@
 // Draws notes that each have one hazard of a real take, which mustn't change what the tuner is told.
 // The arguments are how many seeds to try, and the first of them.
-#include <stdio.h>
-#include "simulated_pan.h"
-#include "steelpan.h"
-
-enum { RATE = 16000, PARTIALS = 3, MAX_MODES = 8, MAX_ROWS = 64 };
-
-static const steelpan_Target TARGETS[PARTIALS] = {{1, 50}, {2, 50}, {3, 50}};
-
-// The first modes are the targets' partials. Times are in seconds, and `lead` comes before the strike.
-typedef struct { double pitch_hz, lead, seconds, hiss; Mode modes[MAX_MODES]; size_t count; } Take;
-
-static Take random_take(void) {
-  Take take = {.lead = 0.1, .count = PARTIALS};
-  take.pitch_hz = between(65, 1100);
-  take.seconds = between(1, 4);
-  take.hiss = between(1, 10);
-  for (int i = 0; i < PARTIALS; i++) {
-    Mode *mode = &take.modes[i];
-    mode->hz = take.pitch_hz * (i + 1) * between(0.997, 1.003);
-    mode->amplitude = between(i == 0 ? 3000 : 300, 9000);
-    mode->decay = between(1, 4) * (i + 1);
-    mode->phase = TAU * uniform();
-  }
-  return take;
-}
+#include "takes.h"
 
 // Makes a mode rise from nothing to its amplitude before it fades, as one does that another drives.
 static void swell(Take *take, size_t index) {
@@ -32,40 +8,6 @@ static void swell(Take *take, size_t index) {
   double fast = mode->decay * between(1.02, 5), peak = log(fast / mode->decay) / (fast - mode->decay);
   mode->amplitude /= exp(-mode->decay * peak) - exp(-fast * peak);
   take->modes[take->count++] = (Mode){mode->hz, -mode->amplitude, fast, mode->phase};
-}
-
-static size_t onset_of(const Take *take) { return (size_t)(take->lead * RATE); }
-static size_t size_of(const Take *take) { return onset_of(take) + (size_t)(take->seconds * RATE); }
-
-static int32_t *record(const Take *take) {
-  return record_strike(take->modes, take->count, RATE, size_of(take), onset_of(take), take->hiss);
-}
-
-typedef struct { steelpan_Row table[MAX_ROWS]; steelpan_Summary summary; } Analysis;
-
-// Frees the samples. A refusal has no rows.
-static Analysis analyze(const Take *take, int32_t *samples) {
-  size_t size = size_of(take);
-  int32_t *leftover = zeroed(size, sizeof *leftover);
-  steelpan_Note note = {.pitch_hz = take->pitch_hz, .targets = {TARGETS, PARTIALS}};
-  Analysis analysis = {0};
-  steelpan_SummaryOrRefusal result =
-      steelpan_analyze(&(steelpan_Recording){{samples, size}, RATE, 24}, &note,
-                       (steelpan_MutableRowSlice){analysis.table, MAX_ROWS}, (steelpan_MutableI32Slice){leftover, size});
-  if (result.kind == steelpan_SummaryOrRefusal_ok) analysis.summary = result.ok;
-  free(samples);
-  free(leftover);
-  return analysis;
-}
-
-// Each target has its partial, to within 2 cents.
-static bool has_tuning(const Analysis *analysis, const Take *take) {
-  for (int i = 0; i < PARTIALS; i++) {
-    const steelpan_Row *row = &analysis->table[i];
-    if (row->kind != steelpan_Kind_partial) return false;
-    if (fabs(1200 * log2(row->tone.value.frequency_hz / take->modes[i].hz)) > 2) return false;
-  }
-  return true;
 }
 
 // There's no other tone, and each partial's strength and decay are right to 10%.
@@ -201,15 +143,6 @@ static Glide random_glide(void) {
   return (Glide){uniform() < 0.7 ? cents : -cents, between(1, 4)};
 }
 
-// Counts the rows that can take a target, beat, clash or be a neighbor's.
-static int count_tones(const Analysis *analysis) {
-  int tones = 0;
-  for (int64_t i = 0; i < analysis->summary.rows; i++) {
-    tones += analysis->table[i].kind == steelpan_Kind_partial || analysis->table[i].kind == steelpan_Kind_extra;
-  }
-  return tones;
-}
-
 static bool gives_the_pitch_that_a_glide_settles_at(void) {
   Take take = random_take();
   Analysis analysis = analyze(
@@ -234,7 +167,7 @@ static bool keeps_a_steady_pair(void) {
          fabs(fmax(one, other) - fmax(octave.hz, twin.hz)) < slack;
 }
 
-static const struct { const char *name; bool (*passes)(void); } HAZARDS[] = {
+static const Hazard HAZARDS[] = {
     {"a swelling partial", keeps_a_swelling_partial},
     {"a thump", hears_past_a_thump},
     {"a sound before the strike", waits_for_the_strike},
@@ -245,15 +178,4 @@ static const struct { const char *name; bool (*passes)(void); } HAZARDS[] = {
     {"a steady pair", keeps_a_steady_pair},
 };
 
-int main(int argc, char **argv) {
-  int seeds = argc > 1 ? atoi(argv[1]) : 100, first = argc > 2 ? atoi(argv[2]) : 0, failures = 0;
-  for (size_t i = 0; i < COUNT(HAZARDS); i++) {
-    for (int seed = first; seed < first + seeds; seed++) {
-      reseed((uint64_t)seed);
-      if (!HAZARDS[i].passes()) failures++, printf("FAILED: %s, at seed %d\n", HAZARDS[i].name, seed);
-    }
-  }
-
-  printf("%d of %d takes failed.\n", failures, (int)COUNT(HAZARDS) * seeds);
-  return failures > 0;
-}
+int main(int argc, char **argv) { return try_hazards(HAZARDS, COUNT(HAZARDS), argc, argv); }

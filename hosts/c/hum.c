@@ -1,0 +1,92 @@
+// Draws notes that are struck over something that's already sounding. The arguments are how many
+// seeds to try, and the first of them.
+#include "takes.h"
+
+static Take take_with_a_lead(void) {
+  Take take = random_take();
+  take.lead = between(0.3, 2);
+  take.seconds = between(0.5, 3);
+  return take;
+}
+
+// Returns mains that have this harmonic at `hz`. They're steady, or they drift or wobble.
+static Mains random_mains(double hz, int harmonic) {
+  Mains mains = {.hz = hz / harmonic};
+  double kind = uniform(), share = between(3e-5, 5e-4) * (uniform() < 0.5 ? 1 : -1);
+  if (kind < 0.4) mains.drift = mains.hz * share;
+  if (kind > 0.7) mains.wobble = mains.hz * share;
+  return mains;
+}
+
+// Takes the octave out of the note, and returns it.
+static Mode drop_octave(Take *take) {
+  Mode octave = take->modes[1];
+  take->modes[1].amplitude = 0;
+  return octave;
+}
+
+static bool has_no_octave(const Analysis *analysis, const Take *take) {
+  return has_partial(analysis, take, 0) && has_partial(analysis, take, 2) && count_tones(analysis) == 2;
+}
+
+static bool takes_no_hum_for_a_partial(void) {
+  Take take = take_with_a_lead();
+  Mode octave = drop_octave(&take);
+  Mains mains = random_mains(octave.hz * between(0.985, 1.015), 2);
+  int32_t *samples = record(&take);
+  add_hum(samples, size_of(&take), RATE, mains, 2, 2, take.hiss * between(0.5, 50));
+  Analysis analysis = analyze(&take, samples);
+  return has_no_octave(&analysis, &take);
+}
+
+static bool takes_no_ringing_neighbor_for_a_partial(void) {
+  Take take = take_with_a_lead();
+  Mode neighbor = drop_octave(&take);
+  neighbor.amplitude = between(100, 600);
+  neighbor.decay = between(0.3, 1.5);
+  int32_t *samples = record(&take);
+  add_ringing(samples, size_of(&take), RATE, &neighbor, 1);
+  Analysis analysis = analyze(&take, samples);
+  return has_no_octave(&analysis, &take);
+}
+
+static bool hears_through_a_buzz(void) {
+  Take take = take_with_a_lead();
+  Mains mains = random_mains(uniform() < 0.5 ? 50 : 60, 1);
+  int32_t *samples = record(&take);
+  add_hum(samples, size_of(&take), RATE, mains, 1, 12, between(20, 200));
+  Analysis analysis = analyze(&take, samples);
+  return has_tuning(&analysis, &take) && count_tones(&analysis) == PARTIALS;
+}
+
+// The hum is steady, so it's still listed. It may be louder than the octave.
+static bool keeps_a_partial_beside_hum(void) {
+  Take take = take_with_a_lead();
+  take.seconds = between(1.2, 3);
+  double hum = between(50, 500), hz = take.modes[1].hz + between(0.3, 6) * (uniform() < 0.5 ? 1 : -1);
+  take.modes[1].amplitude = hum * between(0.3, 10);
+  int32_t *samples = record(&take);
+  add_hum(samples, size_of(&take), RATE, (Mains){.hz = hz}, 1, 1, hum);
+  Analysis analysis = analyze(&take, samples);
+  return has_tuning(&analysis, &take) && analysis.summary.rows == 4 && analysis.table[3].kind == steelpan_Kind_hum;
+}
+
+static bool keeps_a_note_that_is_struck_again(void) {
+  Take take = take_with_a_lead(), earlier = take;
+  double share = between(0.02, 0.25);
+  for (int i = 0; i < PARTIALS; i++) earlier.modes[i].amplitude *= share;
+  int32_t *samples = record(&take);
+  add_ringing(samples, size_of(&take), RATE, earlier.modes, PARTIALS);
+  Analysis analysis = analyze(&take, samples);
+  return has_tuning(&analysis, &take) && count_tones(&analysis) == PARTIALS;
+}
+
+static const Hazard HAZARDS[] = {
+    {"hum for a partial", takes_no_hum_for_a_partial},
+    {"a ringing neighbor", takes_no_ringing_neighbor_for_a_partial},
+    {"a buzz", hears_through_a_buzz},
+    {"a partial beside hum", keeps_a_partial_beside_hum},
+    {"a second strike", keeps_a_note_that_is_struck_again},
+};
+
+int main(int argc, char **argv) { return try_hazards(HAZARDS, COUNT(HAZARDS), argc, argv); }

@@ -1,0 +1,90 @@
+// Draws and analyzes notes of three partials, for the programs that try hazards on them.
+#ifndef TAKES_H
+#define TAKES_H
+#include <stdio.h>
+#include "simulated_pan.h"
+#include "steelpan.h"
+
+enum { RATE = 16000, PARTIALS = 3, MAX_MODES = 8, MAX_ROWS = 64 };
+
+static const steelpan_Target TARGETS[PARTIALS] = {{1, 50}, {2, 50}, {3, 50}};
+
+// The first modes are the targets' partials. Times are in seconds, and `lead` comes before the strike.
+typedef struct { double pitch_hz, lead, seconds, hiss; Mode modes[MAX_MODES]; size_t count; } Take;
+
+static inline Take random_take(void) {
+  Take take = {.lead = 0.1, .count = PARTIALS};
+  take.pitch_hz = between(65, 1100);
+  take.seconds = between(1, 4);
+  take.hiss = between(1, 10);
+  for (int i = 0; i < PARTIALS; i++) {
+    Mode *mode = &take.modes[i];
+    mode->hz = take.pitch_hz * (i + 1) * between(0.997, 1.003);
+    mode->amplitude = between(i == 0 ? 3000 : 300, 9000);
+    mode->decay = between(1, 4) * (i + 1);
+    mode->phase = TAU * uniform();
+  }
+  return take;
+}
+
+static inline size_t onset_of(const Take *take) { return (size_t)(take->lead * RATE); }
+static inline size_t size_of(const Take *take) { return onset_of(take) + (size_t)(take->seconds * RATE); }
+
+static inline int32_t *record(const Take *take) {
+  return record_strike(take->modes, take->count, RATE, size_of(take), onset_of(take), take->hiss);
+}
+
+typedef struct { steelpan_Row table[MAX_ROWS]; steelpan_Summary summary; } Analysis;
+
+// Frees the samples. A refusal has no rows.
+static inline Analysis analyze(const Take *take, int32_t *samples) {
+  size_t size = size_of(take);
+  int32_t *leftover = zeroed(size, sizeof *leftover);
+  steelpan_Note note = {.pitch_hz = take->pitch_hz, .targets = {TARGETS, PARTIALS}};
+  Analysis analysis = {0};
+  steelpan_SummaryOrRefusal result =
+      steelpan_analyze(&(steelpan_Recording){{samples, size}, RATE, 24}, &note,
+                       (steelpan_MutableRowSlice){analysis.table, MAX_ROWS}, (steelpan_MutableI32Slice){leftover, size});
+  if (result.kind == steelpan_SummaryOrRefusal_ok) analysis.summary = result.ok;
+  free(samples);
+  free(leftover);
+  return analysis;
+}
+
+// The target has its partial, to within 2 cents.
+static inline bool has_partial(const Analysis *analysis, const Take *take, int target) {
+  const steelpan_Row *row = &analysis->table[target];
+  return row->kind == steelpan_Kind_partial &&
+         fabs(1200 * log2(row->tone.value.frequency_hz / take->modes[target].hz)) <= 2;
+}
+
+static inline bool has_tuning(const Analysis *analysis, const Take *take) {
+  return has_partial(analysis, take, 0) && has_partial(analysis, take, 1) && has_partial(analysis, take, 2);
+}
+
+// Counts the rows that can take a target, beat, clash or be a neighbor's.
+static inline int count_tones(const Analysis *analysis) {
+  int tones = 0;
+  for (int64_t i = 0; i < analysis->summary.rows; i++) {
+    tones += analysis->table[i].kind == steelpan_Kind_partial || analysis->table[i].kind == steelpan_Kind_extra;
+  }
+  return tones;
+}
+
+typedef struct { const char *name; bool (*passes)(void); } Hazard;
+
+// The arguments are how many seeds to try, and the first of them. Returns the exit code.
+static inline int try_hazards(const Hazard *hazards, size_t count, int argc, char **argv) {
+  int seeds = argc > 1 ? atoi(argv[1]) : 100, first = argc > 2 ? atoi(argv[2]) : 0, failures = 0;
+  for (size_t i = 0; i < count; i++) {
+    for (int seed = first; seed < first + seeds; seed++) {
+      reseed((uint64_t)seed);
+      if (!hazards[i].passes()) failures++, printf("FAILED: %s, at seed %d\n", hazards[i].name, seed);
+    }
+  }
+
+  printf("%d of %d takes failed.\n", failures, (int)count * seeds);
+  return failures > 0;
+}
+
+#endif
