@@ -1,11 +1,7 @@
 # Notes
 
 ## Open questions
-- Should the sound before the strike be used to recognize hum? Today it's judged by its decay alone.
-  So 120 Hz hum is given as the octave of a 61 Hz note, 28 cents flat, if it's faint, if the mains
-  drift, or if the strike is under a second. That breaks rule 2. Setting aside what was there before
-  the strike would cure it, and might cut the minutes that a drifting buzz can take, but it would
-  also set aside a neighbor that was still ringing.
+- None.
 
 ## Rules that must always hold
 1. No tone is counted for two targets.
@@ -19,6 +15,7 @@
 6. The frequencies, strengths and decays are those that were played, even for a close pair.
 7. A clean strike isn't refused as clipped.
 8. A partial's pitch is the one that it settles at, and a real close pair is still two tones.
+9. A tone that the strike didn't start or make louder is never a partial, within README.md's limit.
 
 ## Other rules
 - A recording is one channel of integers, 8 to 24 bits deep, with one strike in it.
@@ -51,8 +48,11 @@
 - Tones, strongest first, each go to the nearest free target whose tolerance they're in, or in a tie
   to the first. Two targets then trade tones if that puts them in order of frequency.
 - A tone that dies before it has drifted a radian from a clearer one is an `envelope` term. A tone
-  that surely takes over 30 s to fade by 60 dB, in a strike of a second or more, is `hum`. Neither
-  is assigned, beats or is flagged as a neighbor's. Faint hum can pass for a tone.
+  that predates the strike is `hum`. So is one that surely takes over 30 s to fade by 60 dB, in a
+  strike of a second or more. Neither kind is assigned, beats or is flagged as a neighbor's.
+- Only the last second before the strike is searched for what was already sounding, or the part of it
+  since another sound began. A note that's struck again, but comes out no louder, is hum.
+- Hum that drifts is listed as about two rows for each harmonic, and the rest stays in the leftover.
 - An envelope term belongs to the nearest tone that's clearer than it. Targets, beats and clashes go by
   the energy that a tone and its terms have together. A row's `amplitude` and `rank` are its own.
 - A neighbor may ring at its fundamental, octave or twelfth. Of matches within 10 cents of the

@@ -64,8 +64,8 @@ dist/c/steelpan.h describes each field and each refusal. The library keeps no st
 nothing that has to be freed. A damaged row, overlapping buffers, a negative onset or a sample rate
 below 1 for `resynthesize`, or a lack of memory aborts the process, unless the call is inside
 `steelpan_TRY`. Three seconds at 48 kHz take about 0.1 s. Thirty seconds at 192 kHz take about 5 s
-and 800 MB. A buzz from the mains, whose many harmonics drift, takes far longer: seconds for a
-3-second recording, and up to minutes for a 10-second one.
+and 800 MB. A glide takes two or three times as long. A buzz from the mains, with 40 harmonics that
+drift, takes about 3 s for a 10-second strike at 44.1 kHz, and ten times that if it isn't heard first.
 
 A tone that swells is its row plus the `envelope` rows beside it. They mostly cancel, so its own
 `amplitude` can be several times what's heard. Leave room for those rows, and pass them to `compare`.
@@ -77,14 +77,14 @@ whole recording.
 A tone has to ring for about 18 cycles before it has faded by 60 dB. A briefer one is a thump, and its
 target is `missing` however loud it was. At 55 Hz, that's a tone that dies within about 0.37 s.
 
-Record one strike at a time, and let it ring for a second or more. These give a wrong table, with no
+Record one strike at a time, with half a second before it, and let it ring for a second or more.
+These give a wrong table, with no
 refusal and little change in `explained`:
 
 - A second strike, a hand on the note, a gate that fades the sound out, or a pitch that wanders and
   doesn't settle. Each shows up as extra tones around a partial, which may seem to beat, and can skew
   the partial itself.
-- Hum that's faint, that drifts, or that's in a strike of under a second. It can pass for a tone, and
-  so for a partial that isn't there.
+- Hum that can't be found before the strike (see below).
 - A noisy knock, which can hide a faint partial near it.
 
 A neighbor is recognized by its frequency alone, so one that's exactly on a partial isn't flagged.
@@ -116,6 +116,26 @@ test/glide_limit.sh measures these again.
 A glide is taken to fade exponentially, at any speed. One that ends abruptly, as a straight ramp does,
 put a partial over 2 cents off in about half of the notes that were tried. A tone right beside a glide,
 and 20 dB or more below it, may stay in the leftover.
+
+## Hum
+
+A tone that was already sounding, and that the strike made no louder, is `hum`, and has
+`predates_strike` set. That covers mains that drift by up to 0.2% in a second, and a neighbor that was
+still ringing. One rule says what was already sounding:
+
+> It's a tone that's found in the last second before the strike, as any tone is: 15 dB above the noise.
+
+With half a second at 44.1 kHz, that takes an amplitude of about an eighth of the hiss's RMS level, and
+of one step. Under hiss of 20, hum at 120 Hz was given as the octave of 61 Hz in 34 of 100 strikes at a
+strength of 1.7, in 9 at 2, and in none at 2.5. It also takes 0.1 s before the strike, 0.15 s for
+60 Hz, and about 0.3 s for a buzz. The strike has to double the recording's power, or nothing counts as
+before it. Any other tone is hum only if it surely doesn't fade, in a strike of a second or more.
+
+"Louder" takes from 1 to 2 dB for a tone that fades, and up to 4 dB for high hum. A tone that the strike
+starts right beside steady hum is kept, even if it's the fainter. Within a few Hz of hum that drifts,
+they're harder to tell apart. There, about one in eight drawn partials that were no more than twice as
+strong as the hum was lost or off, and one in three at higher pitches and faster drifts. A louder
+partial is kept, but up to one in ten gets a false extra. Whatever is left of a drift counts as noise.
 
 ## Clipping
 
@@ -193,8 +213,11 @@ In the whole table, omitted rows included:
   fitted tone within its tolerance went to another target, or is hum or an envelope term. That each
   tone measures at least 15 dB above the noise is checked on every call. Measuring it is only tested.
 - A tone is hum or an envelope term just when the rules in NOTES.md say so, going by what the fit
-  measured. One that's measured to fade by 60 dB within 30 s is never hum. One that decays by at most
-  100 per second is an envelope term only if there's a clearer tone within 16 Hz.
+  measured. One that's measured to fade by 60 dB within 30 s is hum only if it's marked as predating
+  the strike. One that decays by at most 100 per second is an envelope term only if there's a clearer
+  tone within 16 Hz.
+- A tone that's marked as predating the strike is hum, with no beat and no neighbor. The fit marks none
+  if it's given less than a twelfth of a second before the strike. Which tones it marks is only tested.
 - A partial's cents are those of its own tone from its own target, and no other row has any.
 
 **The leftover.** What `resynthesize` makes of the filled rows, plus the leftover, is the recording,
@@ -207,18 +230,20 @@ Judging how loud a tone is, and whether two beat, how deeply and how roughly, is
 
 ## What's only tested
 
-Beyond what's named above: the fit's accuracy, which tone a target prefers, a row's beat and
+Beyond what's named above: the fit's accuracy, finding a glide and where it settles, which tone a target prefers, a row's beat and
 neighbor, and `explained`. The tests use simulated strikes, with close pairs, hiss, rumble, knocks and
 hum. No recording of a real pan has been tried.
 
-The scripts in test/ run the library from C. Three of their programs draw their strikes, and take a
+The scripts in test/ run the library from C. Four of their programs draw their strikes, and take a
 count and a first seed for a longer run, as in `sh hosts/c/run.sh recorders 3000 0`:
 
 - hosts/c/trials.c draws notes of up to 16 tones, and noises that have none.
 - hosts/c/recorders.c draws faint partials and close pairs, from 8 to 192 kHz and 8 to 24 bits, with
   hiss of up to 3% of full scale (0.5% for pairs). A lone tone has to be right to within 6 standard
   errors of the best possible fit, and a pair's tones to within 60 of a lone tone's.
-- hosts/c/hazards.c draws notes with a swell, a thump, a sound before the strike, or a trimmed start.
+- hosts/c/hazards.c draws notes with a swell, a glide, a close pair, a thump, a sound before the strike,
+  or a trimmed start.
+- hosts/c/hum.c draws notes that are struck over hum, a buzz, or a note that's still ringing.
 
 Noise does now and then pass the mark of 15 dB, and is reported as a faint tone. So a long run can
 fail. On their first 3,000 seeds, which make 12,000 recordings, the first two report a tone that

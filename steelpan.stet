@@ -76,6 +76,15 @@ export fn analyze(
       and answers_targets(table[..result.rows], note)
   }
 
+  // What was already sounding never takes a target, beats or is blamed on a neighbor.
+  claim if succeeds {
+    every row in table[..result.rows] {
+      if row.tone is some(tone) and tone.predates_strike {
+        row.kind is :hum and row.beat is none and row.neighbor is none
+      }
+    }
+  }
+
   claim if succeeds {
     sound = sound_of(table[..result.rows], recording.sample_rate, result.onset, leftover.size)
     leftover.size == recording.samples.size
@@ -115,14 +124,15 @@ const max_refits = 3
 // note swells or beats. So if its tones were ringing a millisecond earlier, it's fitted from there.
 fn fit(recording: Recording, note: Note, rise: Size) -> Fit {
   Recording { samples, sample_rate, .. } = recording
-  var onset = rise, tones = fit_tones(samples[rise..], sample_rate)
+  var onset = rise, tones = fit_tones(samples[rise..], sample_rate, samples[..rise])
   for _ in 0..max_refits {
-    // Hum was there all along.
+    // Steady hum was there all along. A fading tone that seems to predate the strike may just show
+    // that this onset is late.
     fading = tones.filter(tone => tone.decay >= max_hum_decay)
     earlier = ringing_before(fading, samples[..onset], mean(samples), sample_rate)
     if earlier <= sample_rate / 1000 { break }
     onset -= earlier
-    tones = fit_tones(samples[onset..], sample_rate)
+    tones = fit_tones(samples[onset..], sample_rate, samples[..onset])
   }
 
   seconds = F64(samples.size - onset) / F64(sample_rate)

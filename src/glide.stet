@@ -2,7 +2,7 @@
 import ./band { Band, Fit }
 import ./search { min_snr_db }
 import ./survey { cell_width }
-import ./wave { Pole, Wave }
+import ./wave { Pole, Wave, gap_between }
 
 // Returns the waves in groups whose spectral lines overlap, with the most energy first.
 pub fn clusters_of(waves: [Wave], length: Size) -> List<List<Wave>> {
@@ -22,8 +22,7 @@ pub fn clusters_of(waves: [Wave], length: Size) -> List<List<Wave>> {
 }
 
 fn overlap(a: Wave, b: Wave, length: Size) -> Bool {
-  gap = max(a.lowest() - b.highest(), b.lowest() - a.highest())
-  gap < 2.0 * cell_width((a.pole.decay + b.pole.decay) / 2.0, length)
+  gap_between(a, b) < 2.0 * cell_width((a.pole.decay + b.pole.decay) / 2.0, length)
 }
 
 pub fn has_glide(waves: [Wave]) -> Bool { waves.any(wave => wave.bend is not none) }

@@ -17,7 +17,8 @@ pub type Kind =
   // A term that shapes a clearer tone at nearly its frequency, as when that one swells.
   // It isn't heard by itself, so it's never assigned.
   | envelope
-  // A tone that doesn't fade, such as that of the mains. It's never assigned.
+  // A tone that isn't the strike's, such as that of the mains. It was already sounding and got no
+  // louder, or else it doesn't fade. It's never assigned.
   | hum
 
 pub data Row {
@@ -107,12 +108,14 @@ pub spec fn classes_tones(rows: [Row], tones: [Tone], seconds: F64) -> Bool {
 
 spec fn has_right_kind(row: Row, tones: [Tone], seconds: F64) -> Bool {
   tone = row.tone else return row.kind is :missing
-  if is_surely_steady(tone, seconds) { return row.kind is :hum }
+  if tone.predates_strike or is_surely_steady(tone, seconds) {
+    return row.kind is :hum and row.beat is none and row.neighbor is none
+  }
 
   has_clearer_double = any other in tones {
     other.snr_db > tone.snr_db
       and tau * (tone.frequency_hz - other.frequency_hz).abs() < tone.decay
-      and not is_surely_steady(other, seconds)
+      and not (other.predates_strike or is_surely_steady(other, seconds))
   }
 
   if has_clearer_double { row.kind is :envelope } else { row.kind is :partial | :extra }
@@ -123,11 +126,12 @@ spec fn is_surely_steady(tone: Tone, seconds: F64) -> Bool {
   seconds >= 1.0 and tone.decay + 3.0 * decay_error < 0.23
 }
 
-// Those rules mustn't hide a pan's ordinary tone. One that fades by 60 dB within 30 s isn't hum. An
-// envelope term has a clearer tone within 16 Hz, if it rings for longer than a knock.
+// Those rules mustn't hide a pan's ordinary tone. One that came with the strike, and fades by 60 dB
+// within 30 s, isn't hum. An envelope term has a clearer tone within 16 Hz, if it rings for longer
+// than a knock.
 pub proof fn ordinary_tone_is_kept(row: Row, tone: Tone, tones: [Tone], seconds: F64) {
   require identical(row.tone, some(tone)), has_right_kind(row, tones, seconds)
-  claim if row.kind is :hum { tone.decay < 0.2302 }
+  claim if row.kind is :hum { tone.predates_strike or tone.decay < 0.2302 }
   claim if row.kind is :envelope and tone.decay <= 100.0 {
     any other in tones {
       other.snr_db > tone.snr_db and (tone.frequency_hz - other.frequency_hz).abs() < 16.0
@@ -285,11 +289,11 @@ fn shapes(tone: Tone, other: Tone) -> Bool {
 // This is 60 dB in 30 s, which is far longer than any pan rings.
 pub const max_hum_decay = 0.23
 
-// In under a second, a swelling tone can look steady. A faint tone's decay is uncertain, so it gets
-// the benefit of three standard errors.
+// Going by the decay alone: in under a second, a swelling tone can look steady. A faint tone's
+// decay is uncertain, so it gets the benefit of three standard errors.
 fn is_hum(tone: Tone, seconds: F64) -> Bool {
   error = (6.0 / 10.0.pow(tone.snr_db / 10.0)).sqrt() / seconds
-  seconds >= 1.0 and tone.decay + 3.0 * error < max_hum_decay
+  tone.predates_strike or (seconds >= 1.0 and tone.decay + 3.0 * error < max_hum_decay)
 }
 
 // Returns the row's tone, if that's heard as a tone of the pan.

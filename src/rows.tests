@@ -38,6 +38,11 @@ test "hum isn't taken for a partial, and doesn't hide one" {
   expect kinds([tone(0, 440.0, 0.0, 60.0), tone(1, 440.1, 3.0)]) == [:partial, :missing, :hum]
 }
 
+test "a tone that predates the strike is hum, however it fades and however short the strike" {
+  earlier = Tone { ..tone(0, 440.0, 3.0, 60.0), predates_strike: true }
+  expect kinds([earlier, tone(1, 440.1, 3.0)], seconds: 0.5) == [:partial, :missing, :hum]
+}
+
 test "a tone isn't called hum if it fades slowly, or is too faint or too short to tell" {
   expect kinds([tone(0, 440.0, 0.3)]) == [:partial, :missing]
   expect kinds([tone(0, 440.0, 0.0, 16.0)]) == [:partial, :missing]

@@ -5,14 +5,16 @@
 // together with their neighbors.
 import math { pi }
 import ./band { Band }
+import ./complex { Complex }
 import ./fourier { Fourier }
 import ./glide { clusters_of, has_glide, resolve }
 import ./group { Group }
+import ./hum { Standing, find_hum, is_just_hum }
 import ./survey { Peak, Survey, cell_width, fourier_for }
 import ./wave { Pole, Wave }
 
 // `snr_db` compares the energy that only this wave explains with what noise would give it.
-pub data Found { wave: Wave, snr_db: F64 }
+pub data Found { wave: Wave, snr_db: F64, predates_strike: Bool = false }
 
 // Noise alone comes this high less than once in a thousand recordings.
 pub const min_snr_db = 15.0
@@ -38,20 +40,27 @@ type Search {
   // A Group only fits steady waves, so those that glide are kept apart.
   waves: List<Wave> = [],
   glides: List<Wave> = [],
+  standing: [Standing],
   max_decay: F64,
   least_noise: F64,
   fourier: Fourier,
 }
 
 // Returns the waves that ring, and decay no faster than `max_decay`, in no particular order.
-pub fn find_waves(take signal: List<F64>, max_decay: F64) -> List<Found> {
+// `standing` has the tones that were sounding before the signal began.
+pub fn find_waves(
+  take signal: List<F64>,
+  max_decay: F64,
+  standing: [Standing] = [],
+) -> List<Found> {
   require signal.size > 0
   claim every found in result { found.snr_db >= min_snr_db }
+  claim every found in result { not (standing.is_empty() and found.predates_strike) }
 
   center(edit signal)
   least_noise = math.dot(signal, signal) / dynamic_range
   fourier = fourier_for(signal.size)
-  var search = Search { residual: signal, max_decay, least_noise, fourier }
+  var search = Search { residual: signal, standing, max_decay, least_noise, fourier }
   var survey = search.survey()
   for _ in 0..max_rounds {
     (before, glides_before) = (search.waves.size, search.glides.size)
@@ -74,7 +83,10 @@ pub fn find_waves(take signal: List<F64>, max_decay: F64) -> List<Found> {
   while search.prune(survey) { survey = search.survey() }
   steady = List.filled_by(search.waves.size, index => search.found(index, survey))
   gliding = search.glides.filter_map(wave => search.found_glide(wave, survey))
-  (steady + gliding).filter(found => search.is_ringing(found.wave.pole))
+  hum = find_hum(search.waves + search.glides, standing, search.residual)
+  (steady + gliding)
+    .filter(found => search.is_ringing(found.wave.pole))
+    .map(found => Found { ..found, predates_strike: hum.has(found.wave) })
 }
 
 fn Search.found(self, index: Int, survey: Survey) -> Found {
@@ -123,7 +135,10 @@ fn Search.try_peak(edit self, peak: Peak) {
   // A stronger peak of the same tone may have explained this one since the survey.
   if (Group.at([peak.pole], @residual)?.explained else 0.0) < peak.energy / 2.0 { return }
 
-  before = @lift(@near(peak.pole))
+  members = @near(peak.pole)
+  if @is_more_drift(peak.pole, members) { return }
+
+  before = @lift(members)
   poles = before.map(wave => wave.pole)
   without = @fit(poles, noise)
   needed = (without?.explained else F64.infinity()) + trial_ratio * noise
@@ -132,6 +147,17 @@ fn Search.try_peak(edit self, peak: Peak) {
   } else {
     @put_back(without?.waves else before)
   }
+}
+
+// Hum that drifts would take any number of waves, and most of the time. Unless another tone is
+// being fitted with it, it gets this many, and the rest of it stays in the residual.
+const max_hum_waves = 2
+
+fn Search.is_more_drift(self, pole: Pole, members: [Int]) -> Bool {
+  // The new wave has no amplitude yet, so only its pole counts.
+  waves = members.map(member => @waves[member])
+  waves.size >= max_hum_waves
+    and is_just_hum(waves + [Wave { pole, amplitude: Complex {} }], @standing, @residual)
 }
 
 // A pair of like tones has one peak between them. Two waves that both start there can get stuck
@@ -168,6 +194,7 @@ fn Search.resolve_glides(edit self, survey: Survey) -> Bool {
   var has_changed = false
   for cluster in clusters_of(@glides + @waves, @residual.size) {
     if cluster.size == 1 and not has_glide(cluster) { continue }
+    if not has_glide(cluster) and is_just_hum(cluster, @standing, @residual) { continue }
 
     noise =
       cluster.map(wave => @noise_at(wave.pole, survey)).min() else panic("a cluster has a wave")

@@ -1,6 +1,8 @@
 // Tones in a tuner's units: fitting them to a strike, and playing them back as integers.
 import math { tau }
 import ./complex { Complex }
+import ./hum { Standing, standing_tones }
+import ./recording { find_onset }
 import ./search { find_waves, min_snr_db }
 import ./wave { Bend, Pole, Wave, sum_at }
 
@@ -22,6 +24,8 @@ pub data Tone {
   snr_db: F64,
   // None if its pitch is steady.
   glide: Glide? = none,
+  // Whether it was already sounding before the strike, which made it no louder.
+  predates_strike: Bool = false,
 }
   where frequency_hz > 0.0
     and amplitude > 0.0
@@ -42,14 +46,17 @@ const max_decay = 100.0
 // The mallet is on the steel for the first few milliseconds, and the note isn't yet ringing freely.
 pub const attacks_per_second = 100
 
-// Returns the tones of a strike that begins with the first sample, in order of rank.
-pub fn fit_tones(strike: [i32], sample_rate: Int) -> List<Tone> {
+// Returns the tones of a strike that begins with the first sample, in order of rank. `lead` is the
+// sound before it.
+pub fn fit_tones(strike: [i32], sample_rate: Int, lead: [i32] = []) -> List<Tone> {
   require sample_rate > 0, strike.size > sample_rate / attacks_per_second
   claim every rank, tone in result { tone.rank == rank and tone.snr_db >= min_snr_db }
+  claim every tone in result { not (12 * lead.size < sample_rate and tone.predates_strike) }
 
   (rate, attack) = (F64(sample_rate), sample_rate / attacks_per_second)
   ringing = strike[attack..]
-  found = find_waves(ringing.map(sample => F64(sample)), max_decay / rate)
+  standing = standing_in(lead, sample_rate)
+  found = find_waves(ringing.map(sample => F64(sample)), max_decay / rate, standing)
   var tones = List<Tone>()
   for rank, each in found.sorted_by(each => -each.wave.energy(ringing.size)) {
     Wave { pole, amplitude, bend } = each.wave.from(-F64(attack))
@@ -64,10 +71,37 @@ pub fn fit_tones(strike: [i32], sample_rate: Int) -> List<Tone> {
         hz: glide.frequency * rate / tau,
         decay: glide.decay * rate,
       }),
+      predates_strike: each.predates_strike,
     })
   }
 
   tones
+}
+
+// A shorter lead tells too little.
+const max_leads_per_second = 12
+
+// Returns the tones that were sounding at the end of the lead, going by its last second.
+fn standing_in(lead: [i32], sample_rate: Int) -> List<Standing> {
+  require sample_rate > 0
+  claim if 12 * lead.size < sample_rate { result.is_empty() }
+
+  // The onset may have been placed a little late.
+  (rate, attack) = (F64(sample_rate), sample_rate / attacks_per_second)
+  recent = lead[..max(lead.size - attack, 0)].last_items(sample_rate)
+  shortest = max(256, sample_rate.ceil_div(max_leads_per_second))
+  if recent.size < shortest { return [] }
+
+  // Another note may have been struck in that time.
+  start = find_onset(recent, sample_rate)
+  since = if start > 0 and recent.size - start - attack >= shortest {
+    recent[start + attack..]
+  } else {
+    recent
+  }
+
+  found = find_waves(since.map(sample => F64(sample)), max_decay / rate)
+  standing_tones(found, since.size, 2 * attack, rate)
 }
 
 // Returns how many of the last samples of `lead` the tones were already ringing in. Their time

@@ -31,6 +31,11 @@ pub fn sum_at(waves: [Wave], time: F64) -> Complex {
 pub fn Wave.lowest(self) -> F64 { @pole.frequency + min(@bend?.frequency else 0.0, 0.0) }
 pub fn Wave.highest(self) -> F64 { @pole.frequency + max(@bend?.frequency else 0.0, 0.0) }
 
+// Returns how far apart their ranges are. It's negative if they overlap.
+pub fn gap_between(a: Wave, b: Wave) -> F64 {
+  max(a.lowest() - b.highest(), b.lowest() - a.highest())
+}
+
 // Returns the same sound, with its time counted from `time`.
 pub fn Wave.from(self, time: F64) -> Wave {
   bend = @bend.map(bend => Bend { ..bend, frequency: bend.frequency * (-bend.decay * time).exp() })

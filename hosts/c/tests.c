@@ -331,6 +331,10 @@ int main(void) {
   test_a_drifting_buzz(3);
   test_a_drifting_buzz(10);
   test_a_neighbor();
+
+  // With this hiss, the drift of a high harmonic passed for a new tone.
+  reseed(11), test_a_drifting_buzz(3);
+  reseed(42), test_a_drifting_buzz(3);
   test_a_damaged_row();
   puts("The C tests passed.");
 }
