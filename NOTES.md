@@ -1,7 +1,9 @@
 # Notes
 
 ## Open questions
-- None.
+- Which strike counts, if a recording holds two that are about as loud? Today the onset is the first,
+  and the second gives false tones that beat. A note that's struck again only gets a right table if
+  the earlier strike is much softer, or came before the recording began.
 
 ## Rules that must always hold
 1. No tone is counted for two targets.

@@ -65,7 +65,7 @@ nothing that has to be freed. A damaged row, overlapping buffers, a negative ons
 below 1 for `resynthesize`, or a lack of memory aborts the process, unless the call is inside
 `steelpan_TRY`. Three seconds at 48 kHz take about 0.1 s. Thirty seconds at 192 kHz take about 5 s
 and 800 MB. A glide takes two or three times as long. A buzz from the mains, with 40 harmonics that
-drift, takes about 3 s for a 10-second strike at 44.1 kHz, and ten times that if it isn't heard first.
+drift, takes about 3 s for a 10-second strike at 44.1 kHz, or 40 s if it can't be found before it.
 
 A tone that swells is its row plus the `envelope` rows beside it. They mostly cancel, so its own
 `amplitude` can be several times what's heard. Leave room for those rows, and pass them to `compare`.
@@ -77,9 +77,8 @@ whole recording.
 A tone has to ring for about 18 cycles before it has faded by 60 dB. A briefer one is a thump, and its
 target is `missing` however loud it was. At 55 Hz, that's a tone that dies within about 0.37 s.
 
-Record one strike at a time, with half a second before it, and let it ring for a second or more.
-These give a wrong table, with no
-refusal and little change in `explained`:
+Record one strike at a time, with half a second before it, and let it ring for a second or more. These
+give a wrong table, with no refusal and little change in `explained`:
 
 - A second strike, a hand on the note, a gate that fades the sound out, or a pitch that wanders and
   doesn't settle. Each shows up as extra tones around a partial, which may seem to beat, and can skew
@@ -98,9 +97,9 @@ that fades. One rule tells a glide from a brief second tone:
 > Close tones are one gliding tone if that fits them as well as two steady tones do.
 
 That needs a glide that stands above the noise. A faint, slight one is given as a steady tone at its
-average pitch, or as a pair. The other way, a second tone that's as brief and as close as a glide's
-start can pass for one under loud hiss. Of 100 simulated notes, this is how many have a partial that's
-over 2 cents off, and how many have too many tones or too few:
+average pitch, or as a pair. The other way, none of 6,000 drawn notes with a brief second tone was
+taken for a glide, and 2 of 2,000 with three close tones under loud hiss were. Of 100 simulated notes,
+this is how many have a partial that's over 2 cents off, and how many have too many tones or too few:
 
 | Glide | Hiss of 1 to 10 | Hiss of 30 to 300 | Hiss of 1 to 10, and a twin that glides too |
 |-|-:|-:|-:|
@@ -113,7 +112,7 @@ Each note has three partials, of strength 300 to 9,000, over a pitch from 65 to 
 to 3 s at 8 kHz, and each tone's glide fades as its energy does. The twin is the octave's.
 test/glide_limit.sh measures these again.
 
-A glide is taken to fade exponentially, at any speed. One that ends abruptly, as a straight ramp does,
+A glide is taken to fade exponentially, and its speed is fitted too. One that ends abruptly, as a straight ramp does,
 put a partial over 2 cents off in about half of the notes that were tried. A tone right beside a glide,
 and 20 dB or more below it, may stay in the leftover.
 
@@ -131,11 +130,12 @@ strength of 1.7, in 9 at 2, and in none at 2.5. It also takes 0.1 s before the s
 60 Hz, and about 0.3 s for a buzz. The strike has to double the recording's power, or nothing counts as
 before it. Any other tone is hum only if it surely doesn't fade, in a strike of a second or more.
 
-"Louder" takes from 1 to 2 dB for a tone that fades, and up to 4 dB for high hum. A tone that the strike
-starts right beside steady hum is kept, even if it's the fainter. Within a few Hz of hum that drifts,
-they're harder to tell apart. There, about one in eight drawn partials that were no more than twice as
-strong as the hum was lost or off, and one in three at higher pitches and faster drifts. A louder
-partial is kept, but up to one in ten gets a false extra. Whatever is left of a drift counts as noise.
+"Louder" takes from 1 to 2 dB for a tone that fades, up to 4 dB for high hum, and 6 dB if the tone only
+swells slowly. A tone that the strike starts right beside steady hum is kept, even if it's the fainter.
+Within a few Hz of hum that drifts, they're harder to tell apart. There, about one in eight drawn
+partials that were at most twice as strong as the hum was lost or off, and one in three at higher
+pitches and faster drifts. A louder partial is nearly always kept, but about one in ten gets a false
+extra. Whatever is left of a drift counts as noise.
 
 ## Clipping
 
@@ -247,4 +247,6 @@ count and a first seed for a longer run, as in `sh hosts/c/run.sh recorders 3000
 
 Noise does now and then pass the mark of 15 dB, and is reported as a faint tone. So a long run can
 fail. On their first 3,000 seeds, which make 12,000 recordings, the first two report a tone that
-wasn't played in one recording each (trials at 1352, recorders at 687), and nothing else.
+wasn't played in one recording each (trials at 1352, recorders at 687), and nothing else. On
+1,300 seeds, hazards.c fails one close pair (212). On 1,600, hum.c takes hum for a partial twice: one
+that wobbles widely (1407), and one that's under a step (1580).
