@@ -1,9 +1,10 @@
 # Notes
 
 ## Open questions
-- Which strike counts, if a recording holds two that are about as loud? Today the onset is the first,
-  and the second gives false tones that beat. A note that's struck again only gets a right table if
-  the earlier strike is much softer, or came before the recording began.
+- Should a small room for rows change a strike's `explained`? Room "works as today" but "never changes
+  a strike". It's the share that the filled rows explain, as it is for one strike, so it does change.
+- A knock isn't a strike, and a lone strike gets the onset that `analyze` gives. Which wins if
+  `analyze` takes a loud knock for the onset? In a take, the onset is the strike's.
 
 ## Rules that must always hold
 1. No tone is counted for two targets.
@@ -18,12 +19,17 @@
 7. A clean strike isn't refused as clipped.
 8. A partial's pitch is the one that it settles at, and a real close pair is still two tones.
 9. A tone that the strike didn't start or make louder is never a partial, within README.md's limit.
+10. A take's strikes never overlap, and their resynthesis plus the leftover is my take, sample for
+    sample.
+11. The verdict counts each accepted strike once, and no refused one.
+12. A note that rings freely is one strike, even if it beats, swells or glides.
 
 ## Other rules
-- A recording is one channel of integers, 8 to 24 bits deep, with one strike in it.
+- A recording is one channel of integers, 8 to 24 bits deep. It holds one strike for `analyze`, and
+  any number of strikes of one note for `analyze_take`.
 - Zeros at a recording's end cut the ringing short unless the 2 ms before them stay within one step
-  of zero. That goes even for a single zero. The table's tones play on through those zeros, so the
-  leftover has their opposite there.
+  of zero. That goes even for a single zero. `analyze` plays the table's tones on through those zeros,
+  so the leftover has their opposite there. A take ends where they begin.
 - "Above the noise" is 15 dB over the noise near the tone.
 - A strike is clipped if a sample is at full scale, or one step short of the lowest value. So is one
   whose peak is exactly flat for 4 samples with steep edges, unless the sound then stays within 8
@@ -64,3 +70,9 @@
   faded by 30 dB, and are at most 38 Hz plus 4.2% apart.
 - The size of the table never changes the fit. Rows past those that are filled are left alone.
 - Resynthesis rounds the sum of the tones once, and stops at plus or minus 2^30.
+- In a take, a strike ends when it's struck again, when it's damped or with the take. Its rows sound
+  from its onset to that end. A knock neither starts nor ends one.
+- A strike that's clipped or too short is listed with no rows. Only a bad format, note or buffer
+  refuses a whole take.
+- The best strike is the accepted one with the fewest missing targets, then the longest, then the
+  earliest. The verdict and the best cover the strikes that there's no room for.
