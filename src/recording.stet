@@ -291,6 +291,13 @@ pub fn find_onset(samples: [i32], sample_rate: Int) -> Size {
   find_rise(energies, leap, latest: leap.end) else first
 }
 
+// Returns where a sound that has no offset gets louder, if it does.
+pub fn find_onset_in(sound: [F64]) -> Size? {
+  var energies: List<F64> = [0.0]
+  for at, value in sound { energies.push(energies[at] + value.powi(2)) }
+  find_rise(energies, Run { start: 0, end: sound.size }, latest: sound.size)
+}
+
 // `energies[n]` is the energy of the first n samples.
 fn Run.energy(self, energies: [F64]) -> F64 { energies[@end] - energies[@start] }
 

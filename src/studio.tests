@@ -59,3 +59,64 @@ pub fn tones_of(played: [Played]) -> List<Tone> {
     Tone { rank, frequency_hz: hz, amplitude, decay, phase, snr_db: 40.0, glide }
   })
 }
+
+// A take is built up from its hiss, one event at a time. Times are in seconds.
+pub type Session { struck: List<F64>, other: List<F64> }
+
+pub fn Session.new(seconds: F64, noise: F64 = 3.0) -> Session {
+  Session { struck: sound([], seconds), other: sound([], seconds, noise) }
+}
+
+pub fn sample_at(time: F64) -> Size { (time * F64(rate)).round().to_int_clamped(0, 1 << 40) }
+
+pub fn Session.strike(take self, time: F64, tones: [Played], force: F64 = 1.0) -> Session {
+  for at, value in sound(tones, F64(@struck.size) / F64(rate) - time) {
+    @struck[sample_at(time) + at] += force * value
+  }
+
+  self
+}
+
+// From then on, all that was struck so far fades faster by `decay`.
+pub fn Session.damp(take self, time: F64, decay: F64 = 40.0) -> Session {
+  for at in sample_at(time)..@struck.size {
+    @struck[at] *= (-decay * (F64(at) / F64(rate) - time)).exp()
+  }
+
+  self
+}
+
+pub fn Session.knock(take self, time: F64, level: F64 = 3000.0, decay: F64 = 150.0) -> Session {
+  for at, value in sound([], F64(@other.size) / F64(rate) - time, level, seed: 2) {
+    @other[sample_at(time) + at] += value * (-decay * F64(at) / F64(rate)).exp()
+  }
+
+  self
+}
+
+pub fn Session.hum(take self, hz: F64, amplitude: F64) -> Session {
+  for at in 0..@other.size {
+    @other[at] += amplitude * (tau * hz * F64(at) / F64(rate)).cos()
+  }
+
+  self
+}
+
+pub fn Session.samples(self) -> List<i32> {
+  rounded(List.filled_by(@struck.size, at => @struck[at] + @other[at]))
+}
+
+pub const the_d: List<Played> = [
+  Played { hz: 293.7, amplitude: 9000.0, decay: 2.5 },
+  Played { hz: 587.5, amplitude: 5000.0, decay: 3.5, phase: 1.0 },
+  Played { hz: 881.0, amplitude: 1500.0, decay: 6.0, phase: 2.0 },
+]
+
+// The D as it beats almost to silence, as its octave swells, and as it glides.
+pub fn lively_ds() -> List<List<Played>> {
+  [
+    the_d + [Played { hz: 295.7, amplitude: 8500.0, decay: 2.5 }],
+    the_d + [Played { hz: 587.5, amplitude: -5000.0, decay: 12.0, phase: 1.0 }],
+    the_d.map(tone => Played { ..tone, glide_cents: 40.0 }),
+  ]
+}
