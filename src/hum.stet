@@ -133,7 +133,7 @@ fn Standing.runs_into(self, waves: [Wave], residual: [F64]) -> Bool {
   @jump_to(waves, residual) < @drift_jump() * @opening_of(@terms).size() + 3.0 * @jump_error()
 }
 
-fn level_of(waves: [Wave], time: F64) -> F64 {
+pub fn level_of(waves: [Wave], time: F64) -> F64 {
   (moments_in(time).sum(moment => sum_at(waves, moment).power()) / F64(moments)).sqrt()
 }
 

@@ -57,6 +57,21 @@ pub fn find_waves(
   claim every found in result { found.snr_db >= min_snr_db }
   claim every found in result { not (standing.is_empty() and found.predates_strike) }
 
+  length = signal.size
+  find_all_waves(signal, max_decay, standing)
+    .filter(found => is_ringing(found.wave.pole, length, max_decay))
+}
+
+// Returns the clear thumps too, and any other clear wave that has too few cycles in the signal.
+pub fn find_all_waves(
+  take signal: List<F64>,
+  max_decay: F64,
+  standing: [Standing] = [],
+) -> List<Found> {
+  require signal.size > 0
+  claim every found in result { found.snr_db >= min_snr_db }
+  claim every found in result { not (standing.is_empty() and found.predates_strike) }
+
   center(edit signal)
   least_noise = math.dot(signal, signal) / dynamic_range
   fourier = fourier_for(signal.size)
@@ -84,9 +99,7 @@ pub fn find_waves(
   steady = List.filled_by(search.waves.size, index => search.found(index, survey))
   gliding = search.glides.filter_map(wave => search.found_glide(wave, survey))
   hum = find_hum(search.waves + search.glides, standing, search.residual)
-  (steady + gliding)
-    .filter(found => search.is_ringing(found.wave.pole))
-    .map(found => Found { ..found, predates_strike: hum.has(found.wave) })
+  (steady + gliding).map(found => Found { ..found, predates_strike: hum.has(found.wave) })
 }
 
 fn Search.found(self, index: Int, survey: Survey) -> Found {
@@ -236,7 +249,12 @@ const min_thump_snr_db = 40.0
 fn Search.is_needed(self, index: Int, survey: Survey) -> Bool {
   // Rounding a fading tone makes overtones, but none that's as large as a whole step.
   wave = @waves[index]
-  mark = if @is_ringing(wave.pole) { min_snr_db } else { min_thump_snr_db }
+  mark = if is_ringing(wave.pole, @residual.size, @max_decay) {
+    min_snr_db
+  } else {
+    min_thump_snr_db
+  }
+
   wave.amplitude.power() >= 1.0 and @snr_db(index, survey) >= mark
 }
 
@@ -244,9 +262,9 @@ fn Search.is_needed(self, index: Int, survey: Survey) -> Bool {
 // which dies within a few cycles.
 pub const min_cells = 8.0
 
-fn Search.is_ringing(self, pole: Pole) -> Bool {
-  cell = cell_width(pole.decay, @residual.size)
-  pole.decay <= @max_decay and min_cells * cell <= pole.frequency <= pi - cell
+fn is_ringing(pole: Pole, length: Size, max_decay: F64) -> Bool {
+  cell = cell_width(pole.decay, length)
+  pole.decay <= max_decay and min_cells * cell <= pole.frequency <= pi - cell
 }
 
 fn Search.snr_db(self, index: Int, survey: Survey) -> F64 {

@@ -41,7 +41,7 @@ pub data Glide {
 } where decay > 0.0 and (hz + decay).is_finite()
 
 // Per second. Anything that dies faster is heard as part of the knock.
-const max_decay = 100.0
+pub const max_decay = 100.0
 
 // The mallet is on the steel for the first few milliseconds, and the note isn't yet ringing freely.
 pub const attacks_per_second = 100

@@ -1,0 +1,53 @@
+import ./studio { Played, Session, lively_ds, rate, the_d }
+
+const octave = [Window { center_hz: 587.32, tolerance_cents: 50.0 }]
+
+// Times are rounded to a hundredth of a second.
+fn events_in(session: Session) -> List<Text> {
+  find_events(session.samples(), rate, octave)
+    .map(event => "{event.cause} {(F64(event.at) / F64(rate)).round_to(2)}")
+}
+
+test "silence, hiss and hum have no strikes, however short they are" {
+  session = Session(each(0.0, 0.001, 0.05, 0.3, 3.0), each(0.0, 3.0))
+  expect events_in(session.hum(each(60.0, 587.0), each(0.0, 2.0, 200.0))).is_empty()
+}
+
+test "hum that follows a recorder's first zeros isn't a strike" {
+  samples = List.filled(3000, i32(0)) + Session(2.0).hum(120.0, each(3.0, 200.0)).samples()
+  expect find_events(samples, rate, octave).is_empty()
+}
+
+test "a note that beats, swells or glides is one strike, even at the very start" {
+  time = each(0.0, 0.01, 0.5)
+  expect events_in(Session(2.5).strike(time, lively_ds()[each(0..3)])) == ["strike {time}"]
+}
+
+test "a second strike is found, even if it's soft, quick or last" {
+  (time, force) = each((1.5, 1.0), (0.9, 0.15), (0.56, 1.0), (1.95, 1.0))
+  session = Session(2.0).hum(120.0, 200.0).strike(0.5, the_d).strike(time, the_d, force)
+  expect events_in(session) == ["strike 0.5", "strike {time}"]
+}
+
+test "a knock isn't a strike, before a note or as it rings" {
+  time = each(0.0, 0.2, 0.7, 1.5)
+  ringing = Session(2.0).strike(0.5, the_d)
+  session = each(
+    ringing.knock(time, 8000.0),
+    ringing.knock(time, decay: 20.0),
+    ringing.strike(time, [Played { hz: 60.0, amplitude: 8000.0, decay: 30.0 }]),
+    ringing.strike(time, [Played { hz: 1000.0, amplitude: 8000.0, decay: 60.0 }]),
+  )
+
+  expect events_in(session) == ["strike 0.5"]
+}
+
+test "a brief tone is a strike if it's a target's" {
+  brief = [Played { hz: 587.0, amplitude: 8000.0, decay: 60.0 }]
+  expect events_in(Session(1.0).strike(0.5, brief)) == ["strike 0.5"]
+}
+
+test "a take's first sound isn't a strike if it's faint beside the next" {
+  (force, strikes) = each((0.1, 1), (0.3, 2))
+  expect events_in(Session(2.0).strike(0.0, the_d, force).strike(1.0, the_d)).size == strikes
+}
