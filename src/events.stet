@@ -11,7 +11,7 @@ import ./search { Found, find_all_waves, min_cells }
 import ./tone { max_decay }
 import ./wave { Pole, Wave }
 
-pub type Cause = strike
+pub type Cause = strike | hand
 
 pub data Event { at: Size, cause: Cause }
 
@@ -28,7 +28,7 @@ const slack = 0.005
 // Less than this tells nothing about a sound.
 const glimpse = 0.02
 
-// Returns the strikes, in order. A knock isn't one.
+// Returns the strikes and the hands, in order. A knock is neither.
 pub fn find_events(samples: [i32], sample_rate: Int, windows: [Window]) -> List<Event> {
   require sample_rate > 0
 
@@ -47,7 +47,7 @@ pub fn find_events(samples: [i32], sample_rate: Int, windows: [Window]) -> List<
 
   // What's faint beside the first strike is the tail of some sound from before the take.
   if opening is some(first)
-      and events[1..].first_where(event => event.cause == :strike) is some(next)
+      and events[1..].first_where(event => event.cause is :strike) is some(next)
       and listener.level_after(first.at) < min_strike_share * listener.level_after(next.at) {
     _ = events.remove(0)
   }
@@ -93,7 +93,43 @@ fn Listener.judge(self, since: Int, at: Int, until: Int) -> Event? {
   for wave in waves { wave.subtract_from(edit rest) }
   offset = rest[..now - from].sum() / F64(now - from)
   new = rest[now - from..].map(value => value - offset)
+  expected = waves.map(wave => wave.from(F64(at - from)))
+  if @is_hand(expected, new[at - now..]) { return Event { at, cause: :hand } }
   @strike_in(new, now, at)
+}
+
+// Per second. A hand makes the tones fade at least this much faster than they were.
+const min_damping = 5.0
+
+// Tones that fall to this share of what they'd have been are stopped, however suddenly they fall.
+const stopped_share = 0.1
+
+// `new` is how the sound differs from the `expected` waves.
+fn Listener.is_hand(self, expected: [Wave], new: [F64]) -> Bool {
+  if new.size < @length(glimpse) { return false }
+
+  var predicted = List.filled(new.size, 0.0)
+  for wave in expected { wave.add_to(edit predicted) }
+  heard = List.filled_by(new.size, at => predicted[at] + new[at])
+
+  // A hand doesn't stop hum.
+  fading = expected.filter(wave => wave.pole.decay * F64(@sample_rate) >= max_hum_decay)
+  (first, half) = (min(@length(glimpse), new.size / 2), new.size / 2)
+  left = share_of(heard[half..], predicted[half..], fading)
+  seconds = 0.75 * F64(new.size) / F64(@sample_rate)
+  if not (left < (-min_damping * seconds).exp()) { return false }
+
+  // A strike against the ringing makes it softer too, but all at once.
+  first_change = share_of(new[..first], predicted[..first], fading)
+  left < stopped_share or first_change < 0.6 * share_of(new[half..], predicted[half..], fading)
+}
+
+// Returns the level of one sound over that of another, at the pitches of these waves.
+fn share_of(sound: [F64], whole: [F64], waves: [Wave]) -> F64 {
+  (
+    waves.sum(wave => strength_at(wave.pole.frequency, sound).powi(2))
+      / waves.sum(wave => strength_at(wave.pole.frequency, whole).powi(2))
+  ).sqrt()
 }
 
 // A strike's tones start with at least this share of the level of the sound before them.

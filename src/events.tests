@@ -51,3 +51,33 @@ test "a take's first sound isn't a strike if it's faint beside the next" {
   (force, strikes) = each((0.1, 1), (0.3, 2))
   expect events_in(Session(2.0).strike(0.0, the_d, force).strike(1.0, the_d)).size == strikes
 }
+
+test "a hand is found, whether it's light or heavy, and whatever the note is doing" {
+  session = Session(2.0).hum(120.0, 200.0).strike(0.5, ([the_d].list() + lively_ds())[each(0..4)])
+  time = each(0.6, 1.1)
+  expect events_in(session.damp(time, each(15.0, 40.0, 1000.0))) == ["strike 0.5", "hand {time}"]
+}
+
+test "a hand that slaps is still a hand" {
+  session = Session(2.0).strike(0.5, the_d).damp(1.1).knock(1.1)
+  expect events_in(session) == ["strike 0.5", "hand 1.1"]
+}
+
+test "a hand that's lifted doesn't strike the note" {
+  session = Session(2.0).strike(0.5, the_d).damp(1.0).damp(each(1.05, 1.1), -40.0)
+  expect events_in(session) == ["strike 0.5", "hand 1"]
+}
+
+test "a strike against the ringing isn't a hand" {
+  tone = [Played { hz: 200.0, amplitude: 9000.0, decay: 1.0 }]
+  session = Session(2.0).strike(0.5, tone).strike(1.0, tone, -0.4)
+  expect events_in(session) == ["strike 0.5", "strike 1"]
+}
+
+test "a note that fades by itself isn't damped, even if it fades fast or into zeros" {
+  tone = Played { hz: 587.0, amplitude: 9000.0, decay: each(6.0, 20.0, 45.0) }
+  scale = each(1, 256)
+  samples =
+    Session(2.5, each(0.0, 3.0)).strike(0.5, [tone]).samples().map(level => i32(level * scale))
+  expect find_events(samples, rate, octave).map(event => event.cause) == [:strike]
+}
