@@ -4,13 +4,13 @@ import ./src/clashes {
   Clash, find_clashes, has_no_pair_twice, is_clash_of, is_roughest_first, lists_clashes,
 }
 import ./src/envelope { as_heard, differ_only_in_strength }
+import ./src/fit { Fit, explained_share, fit, sound_of }
 import ./src/recording { Recording, find_onset, has_flat_top, reaches_full_scale }
 import ./src/request { Note, Refusal, accept, has_fault }
 import ./src/rows {
   Row, answers_targets, classes_tones, gives_cents, first_rows_answer_targets, has_no_tone_twice,
-  lists_tones, max_hum_decay, tabulate,
+  lists_tones,
 }
-import ./src/tone { Tone, fit_tones, play, ringing_before }
 
 pub data Summary {
   // How many rows of the table were filled.
@@ -113,33 +113,6 @@ export fn analyze(
   }
 }
 
-// A strike's onset and length, its tones and their whole table. None of them depends on the
-// caller's buffers.
-data Fit { onset: Size, seconds: F64, tones: List<Tone>, rows: List<Row> }
-
-// A sound that grows without end would move its onset back each time.
-const max_refits = 3
-
-// `rise` is where the recording's power rises. With little before the strike, that may be where the
-// note swells or beats. So if its tones were ringing a millisecond earlier, it's fitted from there.
-fn fit(recording: Recording, note: Note, rise: Size) -> Fit {
-  Recording { samples, sample_rate, .. } = recording
-  var onset = rise, tones = fit_tones(samples[rise..], sample_rate, samples[..rise])
-  for _ in 0..max_refits {
-    // Steady hum was there all along. A fading tone that seems to predate the strike may just show
-    // that this onset is late.
-    fading = tones.filter(tone => tone.decay >= max_hum_decay)
-    earlier = ringing_before(fading, samples[..onset], mean(samples), sample_rate)
-    if earlier <= sample_rate / 1000 { break }
-    onset -= earlier
-    tones = fit_tones(samples[onset..], sample_rate, samples[..onset])
-  }
-
-  seconds = F64(samples.size - onset) / F64(sample_rate)
-  rows = tabulate(tones, note, seconds)
-  Fit { onset, seconds, tones, rows }
-}
-
 // Fills `out` with the sound of these rows. With the rows and the onset from `analyze`, adding its
 // leftover gives back the recording. Pass a single row to hear one tone.
 export fn resynthesize(rows: [Row], sample_rate: Int, onset: Size, edit out: [i32]) {
@@ -147,10 +120,6 @@ export fn resynthesize(rows: [Row], sample_rate: Int, onset: Size, edit out: [i3
   claim out == sound_of(rows, sample_rate, onset, out.size)
 
   out.copy_from(sound_of(rows, sample_rate, onset, out.size))
-}
-
-fn sound_of(rows: [Row], sample_rate: Int, onset: Size, length: Size) -> List<i32> {
-  play(rows.filter_map(row => row.tone), sample_rate, onset, length)
 }
 
 pub data Comparison {
@@ -183,16 +152,3 @@ export fn compare(first: [Row], second: [Row], edit clashes: [Clash]) -> Compari
   clashes[..filled].copy_from(found[..filled])
   Comparison { clashes: filled, omitted: found.size - filled }
 }
-
-fn explained_share(strike: [i32], leftover: [i32]) -> F64 {
-  whole = energy(strike)
-  if whole > 0.0 { 1.0 - energy(leftover) / whole } else { 0.0 }
-}
-
-// A recorder's offset doesn't count.
-fn energy(samples: [i32]) -> F64 {
-  offset = mean(samples)
-  samples.sum(sample => (F64(sample) - offset).powi(2))
-}
-
-fn mean(samples: [i32]) -> F64 { samples.sum(sample => F64(sample)) / F64(samples.size) }

@@ -65,7 +65,7 @@ pub spec fn has_fault(recording: Recording, note: Note, fault: Refusal) -> Bool 
   }
 }
 
-spec fn is_too_short(length: Int, sample_rate: Int, note: Note) -> Bool {
+pub spec fn is_too_short(length: Int, sample_rate: Int, note: Note) -> Bool {
   length < 256 or 10 * length < sample_rate or any target in note.targets {
     note.pitch_hz * target.ratio * (F64(length) / F64(sample_rate)) < 20.0
   }
@@ -84,7 +84,33 @@ pub fn accept(recording: Recording, note: Note) -> Size fails Refusal {
     result == find_onset(recording.samples, recording.sample_rate)
   }
 
-  Recording { samples, sample_rate, bits } = recording
+  Recording { samples, sample_rate, .. } = recording
+  depth = accept_note(recording, note)
+  if find_clipping(samples, depth) is some(at) { fail :clipped(at) }
+
+  onset = find_onset(samples, sample_rate)
+  if not is_long_enough(samples.size - onset, sample_rate, note) { fail :too_short }
+  onset
+}
+
+// Whether the fault is in the format or the note, and not in the sound.
+pub spec fn is_bad_request(fault: Refusal) -> Bool {
+  fault is :bad_format | :bad_pitch | :bad_target(_) | :bad_neighbor(_)
+}
+
+// Checks the format and the note, and returns the recording's depth.
+pub fn accept_note(recording: Recording, note: Note) -> Bits fails Refusal {
+  claim if fails reason {
+    is_bad_request(reason) and has_fault(recording, note, reason)
+  }
+
+  claim if succeeds {
+    result == recording.bits and recording.sample_rate > 0 and every fault: Refusal {
+      not (is_bad_request(fault) and has_fault(recording, note, fault))
+    }
+  }
+
+  Recording { sample_rate, bits, .. } = recording
   depth = Bits.of(bits) else fail :bad_format
   if sample_rate <= 0 { fail :bad_format }
   if not is_positive(note.pitch_hz) { fail :bad_pitch }
@@ -101,18 +127,18 @@ pub fn accept(recording: Recording, note: Note) -> Size fails Refusal {
     }
   }
 
-  if find_clipping(samples, depth) is some(at) { fail :clipped(at) }
-
-  onset = find_onset(samples, sample_rate)
-  length = samples.size - onset
-  seconds = F64(length) / F64(sample_rate)
-  if length < max(256, sample_rate.ceil_div(10)) { fail :too_short }
-  if note.windows().any(window => window.center_hz * seconds < 20.0) { fail :too_short }
-
   prove every index: Int { not has_fault(recording, note, :bad_target(index)) }
   prove every index: Int { not has_fault(recording, note, :bad_neighbor(index)) }
-  prove not is_too_short(length, sample_rate, note)
-  onset
+  depth
+}
+
+pub fn is_long_enough(length: Int, sample_rate: Int, note: Note) -> Bool {
+  require sample_rate > 0
+  claim result == not is_too_short(length, sample_rate, note)
+
+  seconds = F64(length) / F64(sample_rate)
+  length >= max(256, sample_rate.ceil_div(10))
+    and not note.windows().any(window => window.center_hz * seconds < 20.0)
 }
 
 fn is_positive(value: F64) -> Bool {
