@@ -1,0 +1,84 @@
+// Cuts a take into its strikes, and gives each its whole table. None of this depends on the
+// caller's buffers.
+import ./breaks { samples_in }
+import ./events { Event, find_events }
+import ./fit { fit }
+import ./recording { Bits, Recording, find_clipping }
+import ./request { Note, Refusal, accept, is_long_enough }
+import ./rows { Row, tabulate }
+import ./tone { fit_tones }
+
+// Why a strike stopped ringing freely.
+pub type Ending = struck_again | damped | take_ended
+
+// A strike rings freely from `onset` up to `end`. The sound before it has no other strike or hand
+// from `lead` on.
+pub data Span { lead: Size, onset: Size, end: Size, ending: Ending }
+
+// A strike that's refused has no rows.
+pub data Heard { span: Span, refusal: Refusal? = none, rows: List<Row> = [] }
+
+// Returns the strikes in order.
+pub fn hear_take(recording: Recording, note: Note, depth: Bits) -> List<Heard> {
+  Recording { samples, sample_rate, .. } = recording
+  var spans = spans_of(find_events(samples, sample_rate, note.windows()), samples.size, sample_rate)
+  if spans.size > 0 { spans[0].onset = first_onset(recording, note, spans[0]) }
+  spans.map(span => hear(recording, note, depth, span))
+}
+
+// In seconds. A strike ends this long before what stops it, since that's noticed a little late, and
+// even a few samples of it would spoil the fit. A hand is the slower to show.
+const strike_margin = 0.01
+const hand_margin = 0.03
+
+fn spans_of(events: [Event], length: Size, sample_rate: Int) -> List<Span> {
+  var spans = List<Span>(), lead: Size = 0
+  for index, event in events {
+    if event.cause is :strike {
+      (end, ending) = match events.get(index + 1) {
+        some(Event { at, cause: :strike }) =>
+          (at - samples_in(strike_margin, sample_rate), Ending.struck_again)
+        some(Event { at, cause: :hand }) =>
+          (at - samples_in(hand_margin, sample_rate), Ending.damped)
+        none => (length, Ending.take_ended)
+      }
+
+      spans.push(Span { lead, onset: event.at, end: max(end, event.at + 1), ending })
+    }
+
+    // What comes before the first strike is all its lead, as it is for a lone one.
+    if not spans.is_empty() { lead = event.at + samples_in(strike_margin, sample_rate) }
+  }
+
+  spans
+}
+
+// In seconds. An onset that's further than this from where the strike was found is a knock's.
+const max_disagreement = 0.05
+
+// The first strike begins where it would in a recording that ended with it.
+fn first_onset(recording: Recording, note: Note, span: Span) -> Size {
+  alone = Recording { ..recording, samples: recording.samples[..span.end] }
+  rise = accept(alone, note) catch _ { return span.onset }
+  onset = fit(alone, note, rise).onset
+  is_near = (onset - span.onset).abs() <= samples_in(max_disagreement, recording.sample_rate)
+  if is_near { onset } else { span.onset }
+}
+
+fn hear(recording: Recording, note: Note, depth: Bits, span: Span) -> Heard {
+  Recording { samples, sample_rate, .. } = recording
+  Span { lead, onset, end, .. } = span
+
+  // The sample before the strike shows how steeply it rose, if it's cut from its very first.
+  from = max(onset - 1, 0)
+  if find_clipping(samples[from..end], depth) is some(at) {
+    return Heard { span, refusal: :clipped(from + at) }
+  }
+
+  if not is_long_enough(end - onset, sample_rate, note) {
+    return Heard { span, refusal: :too_short }
+  }
+
+  tones = fit_tones(samples[onset..end], sample_rate, samples[min(lead, onset)..onset])
+  Heard { span, rows: tabulate(tones, note, F64(end - onset) / F64(sample_rate)) }
+}
