@@ -18,6 +18,8 @@ pub data Span { lead: Size, onset: Size, end: Size, ending: Ending }
 // A strike that's refused has no rows.
 pub data Heard { span: Span, refusal: Refusal? = none, rows: List<Row> = [] }
 
+pub fn Heard.is_accepted(self) -> Bool { @refusal is none }
+
 // Returns the strikes in order.
 pub fn hear_take(recording: Recording, note: Note, depth: Bits) -> List<Heard> {
   Recording { samples, sample_rate, .. } = recording
