@@ -6,11 +6,14 @@ import ./src/clashes {
 import ./src/envelope { as_heard, differ_only_in_strength }
 import ./src/fit { Fit, explained_share, fit, sound_of }
 import ./src/recording { Recording, find_onset, has_flat_top, reaches_full_scale }
-import ./src/request { Note, Refusal, accept, has_fault }
+import ./src/request { Note, Refusal, accept, accept_note, has_fault }
 import ./src/rows {
   Row, answers_targets, classes_tones, gives_cents, first_rows_answer_targets, has_no_tone_twice,
   lists_tones,
 }
+import ./src/strikes { Strike, list_strikes, sound_of_take }
+import ./src/take { hear_take }
+import ./src/verdict { Verdict, find_best, verdict_on }
 
 pub data Summary {
   // How many rows of the table were filled.
@@ -120,6 +123,66 @@ export fn resynthesize(rows: [Row], sample_rate: Int, onset: Size, edit out: [i3
   claim out == sound_of(rows, sample_rate, onset, out.size)
 
   out.copy_from(sound_of(rows, sample_rate, onset, out.size))
+}
+
+pub data TakeSummary {
+  // How many strikes were filled in.
+  strikes: Size,
+  // How many later ones there was no room for. They're still in the leftover.
+  omitted: Size,
+  // How many strikes were accepted, omitted ones included.
+  accepted: Size,
+  // The index of the accepted strike with the fewest missing targets, then the longest, then the
+  // earliest. It may be an omitted one. None if no strike was accepted.
+  best: Size? = none,
+}
+
+// Analyzes a recording of one note that has any number of strikes, which a hand may stop. Fills
+// `strikes` with the first of them, and `verdicts` with what all the accepted ones say about each
+// target. `table` is shared out evenly: each strike has room for `table.size / strikes.size` rows,
+// which are filled as `analyze` fills its table. Fills `leftover` with the sound that those rows
+// don't account for. New strikes, rows and verdicts have to be zeroed.
+export fn analyze_take(
+  recording: Recording,
+  note: Note,
+  edit strikes: [Strike],
+  edit table: [Row],
+  edit verdicts: [Verdict],
+  edit leftover: [i32],
+) -> TakeSummary fails Refusal {
+  samples = recording.samples
+  room = if strikes.is_empty() { note.targets.size } else { table.size / strikes.size }
+  if room < note.targets.size { fail :table_too_small }
+  if verdicts.size < note.targets.size { fail :too_few_verdicts }
+  if leftover.size != samples.size { fail :wrong_leftover_size }
+  depth = accept_note(recording, note)
+
+  heard = hear_take(recording.before_cutoff(), note, depth)
+  for target in 0..note.targets.size { verdicts[target] = verdict_on(target, heard) }
+  listed = min(heard.size, strikes.size)
+  list_strikes(heard[..listed], room, edit strikes[..listed], edit table)
+
+  resynthesize_take(strikes[..listed], table, recording.sample_rate, edit leftover)
+  for at, sample in samples { leftover[at] = sample - leftover[at] }
+  for edit strike in strikes[..listed] {
+    Strike { onset, end, .. } = strike
+    strike.explained = explained_share(samples[onset..end], leftover[onset..end])
+  }
+
+  TakeSummary {
+    strikes: listed,
+    omitted: heard.size - listed,
+    accepted: heard.count(strike => strike.is_accepted()),
+    best: find_best(heard),
+  }
+}
+
+// Fills `out` with the sound of these strikes. With the filled strikes and the whole table from
+// `analyze_take`, adding its leftover gives back the take. Pass a single strike to hear just that.
+export fn resynthesize_take(strikes: [Strike], table: [Row], sample_rate: Int, edit out: [i32]) {
+  claim out == sound_of_take(strikes, table, sample_rate, out.size)
+
+  out.copy_from(sound_of_take(strikes, table, sample_rate, out.size))
 }
 
 pub data Comparison {

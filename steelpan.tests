@@ -3,7 +3,7 @@ import random
 import ./src/beating { Beat }
 import ./src/neighbors { Neighbor }
 import ./src/request { Target }
-import ./src/studio { Played, rate, rounded, sound }
+import ./src/studio { Played, Session, lively_ds, rate, rounded, sound, the_d }
 
 const targets = [
   Target { ratio: 1.0, tolerance_cents: 50.0 },
@@ -309,4 +309,109 @@ test "a glide of another shape has no false tones" {
 test "a click that comes less than 0.1 s before the end is too short a strike" {
   clicks = List.filled_by(900, at => i32(at % 2 * 3 + if at % 102 == 101 { 24 } else { 0 }))
   expect analysis_of(clicks) fails :too_short
+}
+
+const d_note = Note { pitch_hz: 293.66, targets }
+const spare_strike = Strike { onset: 7, end: 7, ending: :damped }
+const spare_verdict = Verdict { heard: 7, beating: 7 }
+
+data Take {
+  summary: TakeSummary,
+  strikes: List<Strike>,
+  table: List<Row>,
+  verdicts: List<Verdict>,
+  leftover: List<i32>,
+}
+
+fn Take.new(samples: Size, strikes: Size, rows: Size, verdicts: Size) -> Take {
+  Take {
+    summary: TakeSummary { strikes: 0, omitted: 0, accepted: 0 },
+    strikes: List.filled(strikes, spare_strike),
+    table: List.filled(rows, Row { kind: :hum }),
+    verdicts: List.filled(verdicts, spare_verdict),
+    leftover: List.filled(samples, i32(7)),
+  }
+}
+
+fn Take.analyze(edit self, samples: [i32], note: Note = d_note, sample_rate: Int = rate) {
+  recording = Recording { samples, sample_rate, bits: 16 }
+  @summary =
+    analyze_take(recording, note, edit @strikes, edit @table, edit @verdicts, edit @leftover)
+}
+
+fn Take.rows_of(self, index: Int) -> [Row] {
+  @table[@strikes[index].first_row..][..@strikes[index].rows]
+}
+
+// Every take is also checked to add back up, and to leave spare entries alone.
+fn take_of(samples: [i32], strikes: Size = 8, rows: Size = 16, sample_rate: Int = rate) -> Take {
+  var found = Take(samples.size, strikes, strikes * rows, 4)
+  found.analyze(
+    samples,
+    Note { ..d_note, pitch_hz: 293.66 * F64(sample_rate) / F64(rate) },
+    sample_rate,
+  )
+  expect found.strikes.split_off(found.summary.strikes).all(strike => strike == spare_strike)
+  expect found.verdicts.pop() == spare_verdict
+  filled = found.table.count(row => row != Row { kind: :hum })
+  expect filled == found.strikes.sum(strike => strike.rows)
+
+  var rebuilt = List.filled(samples.size, i32(7))
+  resynthesize_take(found.strikes, found.table, sample_rate, edit rebuilt)
+  expect List.filled_by(samples.size, at => rebuilt[at] + found.leftover[at]) == samples
+  for at, value in rebuilt {
+    expect value == 0 or found.strikes.any(strike => strike.onset <= at < strike.end)
+  }
+
+  found
+}
+
+test "a take of one free strike has the onset, table and leftover that it has alone" {
+  samples = Session(1.5).strike(each(0.0, 0.01, 0.5), lively_ds()[each(0..3)]).samples()
+  (found, alone) = (take_of(samples), analysis_of(samples, note: d_note))
+  expect found.strikes is [strike]
+    and strike.onset == alone.summary.onset
+    and strike.explained == alone.summary.explained
+    and strike.ending is :take_ended
+  expect found.rows_of(0) == alone.rows and found.leftover == alone.leftover
+}
+
+test "room changes neither the strikes that fit nor the verdict" {
+  twin = Played { hz: 590.5, amplitude: 4000.0, decay: 5.0 }
+  samples = Session(2.5).strike(0.3, the_d + [twin]).damp(0.9).strike(1.3, the_d).samples()
+  room = each(0, 1, 2)
+  (small, whole) = (take_of(samples, room, 3), take_of(samples))
+  expect small.verdicts == whole.verdicts and whole.verdicts[1].beating == 1
+  expect small.summary == TakeSummary { strikes: room, omitted: 2 - room, accepted: 2, best: 1 }
+  for index, strike in small.strikes {
+    Strike { first_row, rows, omitted, explained, .. } = whole.strikes[index]
+    expect Strike { ..strike, first_row, rows, omitted, explained } == whole.strikes[index]
+    expect small.rows_of(index) == whole.rows_of(index)[..3] and strike.omitted == rows - 3
+  }
+}
+
+test "a take that's refused leaves every buffer as it was" {
+  samples = Session(0.5).strike(0.1, the_d).samples()
+  (before, note, sample_rate, refusal) = each(
+    (Take(4000, 2, 5, 3), d_note, rate, Refusal.table_too_small),
+    (Take(4000, 2, 6, 2), d_note, rate, Refusal.too_few_verdicts),
+    (Take(3999, 2, 6, 3), d_note, rate, Refusal.wrong_leftover_size),
+    (Take(4000, 2, 6, 3), d_note, 0, Refusal.bad_format),
+    (Take(4000, 2, 6, 3), d_note, 1000, Refusal.bad_target(1)),
+  )
+
+  var after = copy before
+  expect after.analyze(samples, note, sample_rate) fails reason and reason == refusal
+  expect after == before
+}
+
+test "any take adds back up, at any rate" (pieces: List<([i16; 3], u8)>, sample_rate: u16) {
+  set_time_limit(120s)
+
+  // Each piece is a cycle that repeats as it fades.
+  values = pieces.first_items(3).flat_map(((cycle, fade)) => {
+    List.filled_by(350, at => F64(cycle[at % 3]) * (-F64(at * fade) / 9000.0).exp())
+  })
+
+  _ = take_of(rounded(values), sample_rate: Int(sample_rate) + 1)
 }

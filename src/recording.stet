@@ -1,8 +1,8 @@
 // What can be told from a recording's samples alone: where its sound ends, whether it's clipped,
 // and when it was struck.
 
-// One channel of sound that holds one strike. Samples are signed and keep their own scale, so at
-// 16 bits they run from -32,768 to 32,767.
+// One channel of sound: a strike, or a take of them. Samples are signed and keep their own scale,
+// so at 16 bits they run from -32,768 to 32,767.
 pub data Recording {
   samples: [i32],
   // Samples per second.

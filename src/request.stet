@@ -24,7 +24,7 @@ pub type Refusal =
   | bad_target(Int)
   // The pitch or the tolerance of the neighbor at this index isn't a positive number.
   | bad_neighbor(Int)
-  // The table has fewer rows than there are targets.
+  // The table, or a strike's share of it, has fewer rows than there are targets.
   | table_too_small
   // The leftover buffer isn't the size of the recording.
   | wrong_leftover_size
@@ -32,6 +32,8 @@ pub type Refusal =
   | clipped(Int)
   // From its onset, the strike lasts less than 0.1 s, 256 samples or 20 cycles of some target.
   | too_short
+  // A take was given fewer verdicts than there are targets.
+  | too_few_verdicts
 
 pub fn Note.window(self, target: Target) -> Window {
   Window { center_hz: @pitch_hz * target.ratio, tolerance_cents: target.tolerance_cents }
@@ -61,7 +63,7 @@ pub spec fn has_fault(recording: Recording, note: Note, fault: Refusal) -> Bool 
     :too_short => sample_rate > 0
       and is_too_short(samples.size - find_onset(samples, sample_rate), sample_rate, note)
     // These are faults of the buffers.
-    :table_too_small | :wrong_leftover_size => false
+    :table_too_small | :wrong_leftover_size | :too_few_verdicts => false
   }
 }
 
