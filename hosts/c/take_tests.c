@@ -1,0 +1,251 @@
+// Tests takes of several strikes from C, at 44.1 kHz and 16 bits.
+#include <string.h>
+#include <time.h>
+#include "session.h"
+
+#define EXPECT(condition) \
+  do { \
+    if (!(condition)) { \
+      printf("FAILED at line %d: %s\n", __LINE__, #condition); \
+      exit(1); \
+    } \
+  } while (0)
+
+enum { RATE = 44100, MAX_SIZE = 31 * RATE, HISS = 3, HAND = 40 };
+
+static const Mode D[] = {{293.7, 9000, 2.5, 0}, {587.5, 5000, 3.5, 1}, {881, 1500, 6, 2}};
+static const steelpan_Note D4 = {.pitch_hz = 293.66, .targets = {HARMONICS, 3}};
+
+// These are of the latest take.
+static int32_t samples[MAX_SIZE], leftover[MAX_SIZE];
+static steelpan_Recording recording = {{samples, 0}, RATE, 16};
+
+static void record(Session session, double hiss) {
+  int32_t *recorded = record_session(session, hiss);
+  memset(samples, 0, sizeof samples);
+  memcpy(samples, recorded, session.size * sizeof *samples);
+  recording.samples.size = session.size;
+  free(recorded);
+}
+
+static Judgment judge_session(Session session, const steelpan_Note *note) {
+  record(session, HISS);
+  return judge(&recording, note, MAX_STRIKES, leftover);
+}
+
+static bool is_left_over(int64_t from, int64_t to) {
+  return memcmp(samples + from, leftover + from, (size_t)(to - from) * sizeof *samples) == 0;
+}
+
+static double cents_of_d(int target) { return 1200 * log2(D[target].hz / (D4.pitch_hz * (target + 1))); }
+
+static void expect_span(steelpan_Strike strike, double onset, double stop, steelpan_Ending ending) {
+  EXPECT(fabs((double)strike.onset / RATE - onset) <= 0.002 && strike.ending == ending);
+  double end = (double)strike.end / RATE;
+  EXPECT(ending == steelpan_Ending_take_ended ? fabs(end - stop) < 0.0001 : stop - 0.1 <= end && end <= stop + 0.01);
+}
+
+static void expect_strength(steelpan_Row row, double amplitude) {
+  EXPECT(fabs(row.tone.value.amplitude / amplitude - 1) <= 0.02);
+}
+
+static void expect_just_the_d(const Judgment *take, int index) {
+  EXPECT(!take->strikes[index].refusal.is_some && take->strikes[index].rows == 3);
+  EXPECT(take->strikes[index].explained > 0.999);
+  for (int i = 0; i < 3; i++) {
+    steelpan_Row row = take->tables[index][i];
+    EXPECT(row.kind == steelpan_Kind_partial && !row.beat.is_some && fabs(row.cents.value - cents_of_d(i)) <= 0.1);
+    EXPECT(fabs(row.tone.value.decay / D[i].decay - 1) <= 0.02);
+  }
+}
+
+static void expect_verdict(steelpan_Verdict verdict, int heard, double median, double lowest, double highest) {
+  steelpan_Spread cents = verdict.cents.value;
+  EXPECT(verdict.heard == heard && verdict.beating == 0 && verdict.cents.is_some);
+  EXPECT(fabs(cents.median - median) <= 0.1 && fabs(cents.lowest - lowest) <= 0.1 && fabs(cents.highest - highest) <= 0.1);
+}
+
+static void expect_verdict_on_d(const Judgment *take, int heard) {
+  EXPECT(take->summary.accepted == heard);
+  for (int i = 0; i < 3; i++) expect_verdict(take->verdicts[i], heard, cents_of_d(i), cents_of_d(i), cents_of_d(i));
+}
+
+static void expect_missing(steelpan_Verdict verdict) {
+  EXPECT(verdict.heard == 0 && verdict.beating == 0 && !verdict.cents.is_some);
+}
+
+static bool is_best(const Judgment *take, int index) {
+  return take->summary.best.is_some && take->summary.best.value == index;
+}
+
+static Judgment judge_three_strikes(void) {
+  const double forces[] = {1, 0.8, 1.3};
+  Session session = new_session(RATE, 4.5);
+  for (int i = 0; i < 3; i++) strike(session, 0.5 + i, D, 3, forces[i]);
+  return judge_session(session, &D4);
+}
+
+static void test_three_strikes(void) {
+  const double strengths[] = {9000, 7007, 11480};
+  Judgment take = judge_three_strikes();
+  EXPECT(take.summary.strikes == 3 && take.summary.omitted == 0 && is_best(&take, 2));
+  expect_span(take.strikes[0], 0.5, 1.5, steelpan_Ending_struck_again);
+  expect_span(take.strikes[1], 1.5, 2.5, steelpan_Ending_struck_again);
+  expect_span(take.strikes[2], 2.5, 4.5, steelpan_Ending_take_ended);
+  for (int i = 0; i < 3; i++) expect_just_the_d(&take, i), expect_strength(take.tables[i][0], strengths[i]);
+  expect_verdict_on_d(&take, 3);
+}
+
+static void test_a_hand(bool has_twin) {
+  Session session = new_session(RATE, 2.5);
+  strike(session, 0.5, D, 3, 1);
+  strike(session, 0.5, &(Mode){590.5, 4000, 5, 0}, has_twin, 1);
+  damp(session, 1.1, HAND);
+  Judgment take = judge_session(session, &D4);
+  EXPECT(take.summary.strikes == 1 && take.strikes[0].rows == 3 + has_twin);
+  expect_span(take.strikes[0], 0.5, 1.1, steelpan_Ending_damped);
+  for (int i = 0; i < 3; i++) expect_strength(take.tables[0][i], D[i].amplitude);
+  EXPECT(take.verdicts[1].heard == 1 && take.verdicts[1].beating == has_twin);
+  if (!has_twin) {
+    expect_just_the_d(&take, 0);
+    return;
+  }
+
+  steelpan_Row twin = take.tables[0][3];
+  EXPECT(twin.kind == steelpan_Kind_extra && fabs(twin.tone.value.frequency_hz - 590.5) < 0.005);
+  EXPECT(twin.beat.is_some && fabs(twin.beat.value.rate_hz - 3) < 0.05 && fabs(twin.beat.value.with_hz - 587.5) < 0.05);
+}
+
+static void test_a_free_note(double onset, Mode other, double glide_cents) {
+  Session session = new_session(RATE, 2.5);
+  strike_gliding(session, onset, D, 3, 1, glide_cents);
+  strike(session, onset, &other, other.amplitude != 0, 1);
+  Judgment take = judge_session(session, &D4);
+  EXPECT(take.summary.strikes == 1);
+  expect_span(take.strikes[0], onset, 2.5, steelpan_Ending_take_ended);
+
+  steelpan_Row table[ROWS_PER_STRIKE] = {0};
+  steelpan_SummaryOrRefusal alone = steelpan_analyze(&recording, &D4, (steelpan_MutableRowSlice){table, COUNT(table)},
+                                                     (steelpan_MutableI32Slice){leftover, session.size});
+  EXPECT(alone.kind == steelpan_SummaryOrRefusal_ok && alone.ok.onset == take.strikes[0].onset);
+  EXPECT(alone.ok.rows == take.strikes[0].rows && alone.ok.explained == take.strikes[0].explained);
+  for (int64_t i = 0; i < alone.ok.rows; i++) {
+    steelpan_Tone one = table[i].tone.value, same = take.tables[0][i].tone.value;
+    EXPECT(table[i].kind == take.tables[0][i].kind && one.frequency_hz == same.frequency_hz);
+    EXPECT(one.amplitude == same.amplitude && one.decay == same.decay);
+  }
+}
+
+static void test_strikes_that_differ(void) {
+  const double cents[] = {12, 4, 8, 30}, hands[] = {1.5, 2.7, 4.4, 6};
+  Session session = new_session(RATE, 6.5);
+  for (int i = 0; i < 4; i++) {
+    Mode modes[] = {D[0], D[1], D[2]};
+    modes[1].hz = 587.32 * exp2(cents[i] / 1200);
+    strike(session, 0.5 + 1.5 * i, modes, i == 0 || i == 3 ? 2 : 3, 1);
+    damp(session, hands[i], HAND);
+  }
+
+  Judgment take = judge_session(session, &(steelpan_Note){.pitch_hz = D4.pitch_hz, .targets = {HARMONICS, 4}});
+  EXPECT(take.summary.strikes == 4 && take.summary.accepted == 4 && is_best(&take, 2));
+  for (int i = 0; i < 4; i++) expect_span(take.strikes[i], 0.5 + 1.5 * i, hands[i], steelpan_Ending_damped);
+  expect_verdict(take.verdicts[1], 4, 10, 4, 30);
+  expect_verdict(take.verdicts[2], 2, 0, 0, 0);
+  expect_missing(take.verdicts[3]);
+}
+
+static void test_bad_strikes(void) {
+  Session session = new_session(RATE, 5.05);
+  for (int i = 0; i < 4; i++) strike(session, 0.5 + 1.5 * i, D, 3, i == 1 ? 3 : 1);
+  cut(session, 26000);
+  Judgment take = judge_session(session, &D4);
+  EXPECT(take.summary.strikes == 4);
+  for (int i = 0; i < 3; i++) expect_span(take.strikes[i], 0.5 + 1.5 * i, 2 + 1.5 * i, steelpan_Ending_struck_again);
+  expect_span(take.strikes[3], 5, 5.05, steelpan_Ending_take_ended);
+
+  steelpan_RefusalOrNone second = take.strikes[1].refusal, fourth = take.strikes[3].refusal;
+  EXPECT(second.is_some && second.value.kind == steelpan_Refusal_clipped && take.strikes[1].rows == 0);
+  EXPECT(2 * RATE <= second.value.clipped && second.value.clipped <= 2.2 * RATE);
+  EXPECT(fourth.is_some && fourth.value.kind == steelpan_Refusal_too_short && take.strikes[3].rows == 0);
+  expect_just_the_d(&take, 0), expect_just_the_d(&take, 2);
+  expect_verdict_on_d(&take, 2);
+  EXPECT(is_left_over(take.strikes[1].onset, take.strikes[2].onset));
+}
+
+static void test_little_room(void) {
+  Judgment whole = judge_three_strikes(), part = judge(&recording, &D4, 2, leftover);
+  EXPECT(part.summary.strikes == 2 && part.summary.omitted == 1 && part.summary.accepted == 3 && is_best(&part, 2));
+  for (int i = 0; i < 2; i++) {
+    steelpan_Strike one = part.strikes[i], same = whole.strikes[i];
+    EXPECT(one.onset == same.onset && one.end == same.end && one.ending == same.ending && one.explained == same.explained);
+    expect_just_the_d(&part, i);
+  }
+
+  for (int i = 0; i < 3; i++) {
+    steelpan_Verdict one = part.verdicts[i], same = whole.verdicts[i];
+    EXPECT(one.heard == same.heard && one.beating == same.beating);
+    EXPECT(memcmp(&one.cents.value, &same.cents.value, sizeof(steelpan_Spread)) == 0);
+  }
+
+  EXPECT(is_left_over(whole.strikes[2].onset, (int64_t)recording.samples.size));
+
+  static Judgment before;
+  static int32_t leftover_before[MAX_SIZE];
+  memcpy(&before, &part, sizeof part), memcpy(leftover_before, leftover, sizeof leftover);
+  steelpan_TakeSummaryOrRefusal result =
+      call_for_take(&recording, &(steelpan_Note){.pitch_hz = 0, .targets = D4.targets}, 2, &part, leftover);
+  EXPECT(result.kind == steelpan_TakeSummaryOrRefusal_failed && result.failed.kind == steelpan_Refusal_bad_pitch);
+  EXPECT(memcmp(&before, &part, sizeof part) == 0 && memcmp(leftover_before, leftover, sizeof leftover) == 0);
+}
+
+static void test_a_low_note(int strikes, double hum, double hiss) {
+  Session session = new_session(RATE, 2.9);
+  for (int i = 0; i < strikes; i++) strike(session, 0.5 + 0.8 * i, &(Mode){61, 9000, 3, 0}, 1, 1);
+  for (size_t at = 0; at < session.size; at++) session.sound[at] += hum * cos(TAU * 120 * (double)at / RATE);
+  record(session, hiss);
+  Judgment take = judge(&recording, &(steelpan_Note){.pitch_hz = 61, .targets = D4.targets}, MAX_STRIKES, leftover);
+  EXPECT(take.summary.strikes == strikes && take.summary.accepted == strikes && take.verdicts[0].heard == strikes);
+  expect_missing(take.verdicts[1]), expect_missing(take.verdicts[2]);
+  for (int i = 0; i < strikes; i++) {
+    EXPECT(fabs((double)take.strikes[i].onset / RATE - (0.5 + 0.8 * i)) <= 0.002);
+    EXPECT(take.tables[i][1].kind == steelpan_Kind_missing && take.tables[i][2].kind == steelpan_Kind_missing);
+  }
+
+  if (strikes > 0) return;
+  expect_missing(take.verdicts[0]);
+  EXPECT(!take.summary.best.is_some && is_left_over(0, (int64_t)session.size));
+}
+
+static void test_a_long_take(void) {
+  Session session = new_session(RATE, 30);
+  for (int i = 0; i < 20; i++) strike(session, 0.5 + 1.5 * i, D, 3, 1);
+  record(session, HISS);
+  recording.samples.size += RATE;
+
+  clock_t start = clock();
+  Judgment take = judge(&recording, &D4, MAX_STRIKES, leftover);
+  double seconds = (double)(clock() - start) / CLOCKS_PER_SEC;
+  printf("20 strikes took %.1f s.\n", seconds);
+  EXPECT(seconds < 10 && take.summary.strikes == 20);
+  expect_span(take.strikes[19], 29, 30, steelpan_Ending_take_ended);
+  expect_verdict_on_d(&take, 20);
+}
+
+int main(void) {
+  test_three_strikes();
+  test_a_hand(false);
+  test_a_hand(true);
+  test_a_free_note(0.5, (Mode){295.7, 8500, 2.5, 0}, 0);
+  test_a_free_note(0.5, (Mode){587.5, -5000, 12, 1}, 0);
+  test_a_free_note(0.5, (Mode){0}, 40);
+  test_a_free_note(0, (Mode){0}, 0);
+  test_strikes_that_differ();
+  test_bad_strikes();
+  test_little_room();
+  test_a_low_note(3, 200, HISS);
+  test_a_low_note(0, 200, HISS);
+  test_a_low_note(0, 0, HISS);
+  test_a_low_note(0, 0, 0);
+  test_a_long_take();
+  puts("The C tests of takes passed.");
+}
