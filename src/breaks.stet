@@ -3,12 +3,17 @@
 // Each sample of a freely ringing note is a fixed mixture of earlier ones, however its tones beat
 // or swell. So the mixture is learned from the recent past and tried on the next few milliseconds.
 // A strike, a hand and a knock each make it miss.
-import math
+import arrays
+import math { tau }
 import ./equations { Equations }
-import ./recording { find_onset_in, rounding_power }
+import ./recording { find_onset_in, level_spacing, rounding_power }
 
-// `surprise` is the power of the sound that wasn't predicted.
-pub data Break { at: Size, surprise: F64 }
+// `surprise` is the power of the sound that wasn't predicted, and `before` that of all the sound
+// just before it.
+pub data Break { at: Size, surprise: F64, before: F64 }
+
+// Whether the whole sound got far louder.
+pub fn Break.is_leap(self) -> Bool { @surprise > leap_ratio * @before }
 
 // Predictions reach this far ahead, in seconds. Just after a break, there's less to learn from.
 const shortest_reach = 0.004
@@ -18,51 +23,87 @@ const longest_reach = 0.025
 // on.
 const reaches_of_past = 6
 
-// A miss has this many times the power of the one before it.
-const min_leap = 2.0
+// A miss has this many times the power of the steady noise, which varies little.
+const noise_ratio = 2.0
 
-// It also has this share of the sound's power, which is more than a glide leaves.
-const min_share = 0.001
+// It has this many times that of any other error before it, such as a glide's, which varies more.
+const error_ratio = 6.0
 
-// Returns the breaks in order. The first sample isn't one.
-pub fn find_breaks(samples: [i32], sample_rate: Int) -> List<Break> {
+// A miss also has this share of the sound's power. A prediction with a shorter reach has learned
+// less, and needs a much larger share.
+const min_share = 0.003
+
+// A sound that's fainter than this many steps comes and goes by rounding alone.
+const min_steps = 2.0
+
+const leap_ratio = 8.0
+
+// Returns the breaks in a note of this pitch, in order. The first sample isn't one.
+pub fn find_breaks(samples: [i32], sample_rate: Int, pitch_hz: F64) -> List<Break> {
   require sample_rate > 0
 
   (shortest, longest) =
     (samples_in(shortest_reach, sample_rate), samples_in(longest_reach, sample_rate))
-  var breaks = List<Break>(), since = 0, now = reaches_of_past * shortest, usual = 0.0
+
+  step = F64(level_spacing(samples) else return [])
+  band = without_noise(samples, sample_rate, pitch_hz)
+  var breaks = List<Break>(), since = 0, now = reaches_of_past * shortest
+  var last_miss = 0.0, noise = F64.infinity()
   while now < samples.size {
     reach = min((now - since) / reaches_of_past, longest)
-    start = now - reaches_of_past * reach
-    sound = centered(samples[start..min(now + reach, samples.size)], now - start)
+    (past, learned) = (reaches_of_past * reach, reaches_of_past / 2 * reach)
+    sound = band[now - past..].first_items(past + 2 * reach)
     misses = misses_in(sound, reach)
-    learned = reaches_of_past / 2 * reach
-    surprise = power(misses[learned..])
-    expected = max(max(usual, power(misses[..learned])), rounding_power)
-    if surprise > min_leap * expected and surprise > min_share * power(sound[..now - start]) {
+    miss = power(misses[learned..].first_items(reach))
+    usual = max(max(last_miss, power(misses[..learned])), rounding_power * step * step)
+    if reach == longest { noise = min(noise, usual) }
+    (before, level) = (power(sound[past - learned..past]), power(sound[past..].first_items(reach)))
+    share = min_share * min((F64(longest) / F64(reach)).powi(3), 100.0)
+    is_surprising = miss > max(noise_ratio * usual, error_ratio * (usual - noise_ratio * noise))
+      and miss > share * max(before, level)
+      and max(before, level).sqrt() > min_steps * step
+
+    // The shortest reaches are too short to follow a low note, so only a leap counts there.
+    if is_surprising and (reach >= 2 * shortest or level > leap_ratio * before) {
       // It may have begun too late in the last reach to be noticed there.
-      since = now - reach + (find_onset_in(misses[learned - reach..]) else reach)
-      breaks.push(Break { at: since, surprise })
-      (now, usual) = (since + reaches_of_past * shortest, 0.0)
+      rise = find_onset_in(misses[learned - reach..].first_items(2 * reach)) else reach
+      surprise = power(misses[learned - reach + rise..].first_items(reach))
+      since = now - reach + rise
+      breaks.push(Break { at: since, surprise, before })
+      (now, last_miss) = (since + reaches_of_past * shortest, 0.0)
     } else {
-      (now, usual) = (now + reach, surprise)
+      (now, last_miss) = (now + reach, miss)
     }
   }
 
   breaks
 }
 
-// Returns the samples without the offset that the first `known` of them have.
-fn centered(samples: [i32], known: Size) -> List<F64> {
-  offset = samples[..known].sum(sample => F64(sample)) / F64(known)
-  samples.map(sample => F64(sample) - offset)
+// Turns down the rumble below the note and the hiss above it, which would hide a hand.
+fn without_noise(samples: [i32], sample_rate: Int, pitch_hz: F64) -> List<F64> {
+  [low, high] = arrays.map(
+    [min(pitch_hz / 2.0, 200.0), max(4.0 * pitch_hz, 2000.0)],
+    hz => (-tau * hz / F64(sample_rate)).exp(),
+  )
+
+  var sound = samples.map(sample => F64(sample - Int(samples[0])))
+  for _ in 0..2 {
+    var slow = 0.0, fast = 0.0
+    for edit value in sound {
+      slow = value + low * (slow - value)
+      fast = value + high * (fast - value)
+      value = fast - slow
+    }
+  }
+
+  sound
 }
 
 // Each tone takes two lags. The rest average out the hiss.
 const lag_count = 32
 const max_examples = 600
 
-// Returns what's left of the second half of the past, and of the reach after it, once each sample
+// Returns what's left of the second half of the past, and of what comes after it, once each sample
 // is predicted from those that are 1 to 3 reaches before it.
 fn misses_in(sound: [F64], reach: Size) -> List<F64> {
   first = reaches_of_past / 2 * reach

@@ -1,11 +1,11 @@
 import ./studio { Played, Session, lively_ds, rate, sample_at, the_d }
 
 fn breaks_in(session: Session) -> List<Int> {
-  find_breaks(session.samples(), rate).map(found => found.at)
+  find_breaks(session.samples(), rate, 293.66).map(found => found.at)
 }
 
 test "silence, hiss and hum have no breaks" {
-  expect find_breaks([], rate).is_empty()
+  expect find_breaks([], rate, 293.66).is_empty()
   expect breaks_in(Session(1.0, each(0.0, 3.0)).hum(120.0, each(0.0, 200.0))).is_empty()
 }
 

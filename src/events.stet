@@ -5,9 +5,10 @@ import ./assignment { Window }
 import ./breaks { Break, find_breaks, power, samples_in }
 import ./glide { clusters_of }
 import ./hum { level_of }
-import ./recording { find_onset_in }
+import ./recording { find_cut, find_onset_in }
+import ./request { Note }
 import ./rows { max_hum_decay }
-import ./search { Found, find_all_waves, min_cells }
+import ./search { find_main_waves, is_ringing, min_cells }
 import ./tone { max_decay }
 import ./wave { Pole, Wave }
 
@@ -20,7 +21,7 @@ data Listener { samples: [i32], sample_rate: Int, windows: [Window] }
 
 // These times are in seconds. A break is judged by this much of the sound on either side of it.
 const hindsight = 0.25
-const foresight = 0.12
+const foresight = 0.2
 
 // A break can be placed this far from where it began.
 const slack = 0.005
@@ -29,20 +30,17 @@ const slack = 0.005
 const glimpse = 0.02
 
 // Returns the strikes and the hands, in order. A knock is neither.
-pub fn find_events(samples: [i32], sample_rate: Int, windows: [Window]) -> List<Event> {
+pub fn find_events(samples: [i32], sample_rate: Int, note: Note) -> List<Event> {
   require sample_rate > 0
 
+  windows = note.windows()
   listener = Listener { samples, sample_rate, windows }
-  breaks = find_breaks(samples, sample_rate)
+  breaks = find_breaks(samples, sample_rate, note.pitch_hz)
   opening = listener.opening_strike(breaks)
   var events = [opening].filter_map(event => event)
   for index, this in breaks {
-    // A greater surprise would be taken for this one's doing.
-    until = breaks[index + 1..].first_where(later => later.surprise > this.surprise)?.at
-    since = events.last().map(event => event.at + 2 * listener.length(slack))
-    if listener.judge(since else 0, this.at, until else samples.size) is some(event) {
-      events.push(event)
-    }
+    until = listener.horizon(this.at, this.surprise, breaks[index + 1..])
+    if listener.judge(events.last(), this, until) is some(event) { events.push(event) }
   }
 
   // What's faint beside the first strike is the tail of some sound from before the take.
@@ -69,125 +67,245 @@ fn Listener.level_after(self, at: Int) -> F64 {
   @level(at, min(at + @length(foresight), @samples.size))
 }
 
-fn Listener.waves_in(self, take sound: List<F64>) -> List<Found> {
-  find_all_waves(sound, max_decay / F64(@sample_rate))
+fn Listener.waves_in(self, take sound: List<F64>) -> List<Wave> {
+  find_main_waves(sound, max_decay / F64(@sample_rate))
+}
+
+// Returns how far to listen after a break. Much more sound than it made would be taken for its own.
+fn Listener.horizon(self, at: Int, surprise: F64, breaks: [Break]) -> Int {
+  next = breaks.first_where(
+    later => later.at > at + @length(glimpse + 2.0 * slack)
+      and (later.is_leap() or later.surprise > 4.0 * surprise)
+  )
+
+  min(next?.at else @samples.size, at + @length(foresight))
 }
 
 // Returns the strike that the take begins with, if it does.
 fn Listener.opening_strike(self, breaks: [Break]) -> Event? {
   if @samples.size < @length(glimpse) { return none }
 
-  level = @level_after(0)
-  until = breaks.first_where(later => later.surprise > level * level)?.at else @samples.size
-  @strike_in(@sound(0, min(until, @length(hindsight))), 0, 0)
+  onset = find_onset_in(@sound(0, min(2 * @length(glimpse), @samples.size))) else 0
+  until = @horizon(onset, @level_after(onset).powi(2), breaks)
+  _ = try @new_tones(onset, @sound(onset, until))
+  Event { at: onset, cause: :strike }
 }
 
-// Judges the break at `at`, going by no more than the sound from `since` to `until`.
-fn Listener.judge(self, since: Int, at: Int, until: Int) -> Event? {
+// A strike has to ring for this long before its tones are known well enough to tell what changes.
+const settling = 0.05
+
+// Judges a break, going by no more than the sound from the `last` event to `until`.
+fn Listener.judge(self, last: Event?, this: Break, until: Int) -> Event? {
+  at = this.at
+  if last is some(event) and event.cause is :strike and at < event.at + @length(settling) {
+    return none
+  }
+
   now = at - @length(slack)
-  (from, to) = (max(since, now - @length(hindsight)), min(until, at + @length(foresight)))
+  from = max(last.map(event => event.at + @length(slack)) else 0, now - @length(hindsight))
   if now - from < @length(slack) { return none }
 
-  waves = @waves_in(@sound(from, now)).map(found => found.wave)
-  var rest = @sound(from, to)
-  for wave in waves { wave.subtract_from(edit rest) }
-  offset = rest[..now - from].sum() / F64(now - from)
-  new = rest[now - from..].map(value => value - offset)
-  expected = waves.map(wave => wave.from(F64(at - from)))
-  if @is_hand(expected, new[at - now..]) { return Event { at, cause: :hand } }
-  @strike_in(new, now, at)
+  // A leap at the very end can't be told from a strike, which would spoil the last one's table.
+  if this.is_leap() and last is not none and @samples.size - at < 2 * @length(glimpse) {
+    return Event { at, cause: :strike }
+  }
+
+  if until - at < @length(glimpse) { return none }
+
+  waves = @waves_in(@sound(from, now))
+  (sound, predicted) = (@sound(from, until), sound_of(waves, until - from))
+  offset = (sound[..now - from].sum() - predicted[..now - from].sum()) / F64(now - from)
+  new = List.filled_by(sound.size, index => sound[index] - offset - predicted[index])
+
+  // A hand doesn't stop hum, which can hide what it does. But a swell's wave can look like hum.
+  fading = waves.filter(wave => wave.pole.decay * F64(@sample_rate) >= max_hum_decay)
+  if @is_hand(fading, predicted, new, at - from)
+      or @is_hand(fading, sound_of(fading, new.size), new, at - from) {
+    return Event { at, cause: :hand }
+  }
+
+  onset = @place(new, at - from)
+  is_quick = last is some(event) and event.cause is :strike and from > now - @length(hindsight)
+  share = if is_quick { min_quick_share } else { min_strike_share }
+
+  // A glide can fool either way of predicting the sound, but seldom both.
+  if from + onset <= at + @length(slack) and this.surprise < share * share * this.before {
+    return none
+  }
+
+  if @is_strike(from + onset, new[..onset], new[onset..], share) {
+    Event { at: from + onset, cause: :strike }
+  } else {
+    none
+  }
 }
 
-// Per second. A hand makes the tones fade at least this much faster than they were.
+fn sound_of(waves: [Wave], length: Size) -> List<F64> {
+  var sound = List.filled(length, 0.0)
+  for wave in waves { wave.add_to(edit sound) }
+  sound
+}
+
+// Returns where the `new` sound begins. Few breaks are found just after another, so that may be a
+// little after the one at `at`. But then it has to be sudden, as the fit's own errors aren't.
+fn Listener.place(self, new: [F64], at: Size) -> Size {
+  (now, moment) = (at - @length(slack), @length(glimpse) / 2)
+  rise = now + (find_onset_in(new[now..].first_items(@length(settling))) else return at)
+  is_sudden = power(new[rise..].first_items(moment)) > 16.0 * power(new[..rise].last_items(moment))
+  if rise <= at + @length(slack) or is_sudden { rise } else { at }
+}
+
+// Per second. A hand makes a tone fade at least this much faster than it was.
 const min_damping = 5.0
 
-// Tones that fall to this share of what they'd have been are stopped, however suddenly they fall.
-const stopped_share = 0.1
+// In seconds. A hand is judged by how much it has done within this time.
+const damping_time = 0.12
 
-// `new` is how the sound differs from the `expected` waves.
-fn Listener.is_hand(self, expected: [Wave], new: [F64]) -> Bool {
-  if new.size < @length(glimpse) { return false }
+// A hand stops tones that have at least this share of the power of all that fade.
+const min_stopped_share = 0.25
 
-  var predicted = List.filled(new.size, 0.0)
-  for wave in expected { wave.add_to(edit predicted) }
-  heard = List.filled_by(new.size, at => predicted[at] + new[at])
+// A hand makes nothing louder. A strike that cancels one tone adds more than this to the others.
+const max_gained_share = 0.02
 
-  // A hand doesn't stop hum.
-  fading = expected.filter(wave => wave.pole.decay * F64(@sample_rate) >= max_hum_decay)
-  (first, half) = (min(@length(glimpse), new.size / 2), new.size / 2)
-  left = share_of(heard[half..], predicted[half..], fading)
-  seconds = 0.75 * F64(new.size) / F64(@sample_rate)
-  if not (left < (-min_damping * seconds).exp()) { return false }
+// The `waves` were fitted to the sound before `at`, and `new` is how it differs from `predicted`.
+fn Listener.is_hand(self, waves: [Wave], predicted: [F64], new: [F64], at: Size) -> Bool {
+  heard = List.filled_by(new.size, index => predicted[index] + new[index])
+  half = min(@length(damping_time), heard.size - at) / 2
+  (middle, end) = (at + half, at + 2 * half)
+  damping = min_damping / F64(@sample_rate)
+  kept = min((-damping * 1.5 * F64(half)).exp(), 0.75)
+  kept_to_end = (-damping * F64(heard.size - at + half)).exp()
+  var fading = 0.0, stopped = 0.0, gained = 0.0
+  for wave in waves {
+    if not has_cycles(wave.pole) { continue }
 
-  // A strike against the ringing makes it softer too, but all at once.
-  first_change = share_of(new[..first], predicted[..first], fading)
-  left < stopped_share or first_change < 0.6 * share_of(new[half..], predicted[half..], fading)
-}
+    frequency = wave.pole.frequency
+    (late, expected) =
+      (strength_at(frequency, heard[middle..end]), strength_at(frequency, predicted[middle..end]))
+    early_share =
+      strength_at(frequency, heard[at..middle]) / strength_at(frequency, predicted[at..middle])
 
-// Returns the level of one sound over that of another, at the pitches of these waves.
-fn share_of(sound: [F64], whole: [F64], waves: [Wave]) -> F64 {
-  (
-    waves.sum(wave => strength_at(wave.pole.frequency, sound).powi(2))
-      / waves.sum(wave => strength_at(wave.pole.frequency, whole).powi(2))
-  ).sqrt()
+    // A strike against the ringing can make a tone softer too, but then it falls no further.
+    is_falling = late < min(max(0.2, 0.8 * early_share), kept) * expected
+
+    // A poor fit can expect too much, and a tone that beats comes back.
+    before = strength_at(frequency, heard[..at].last_items(2 * half))
+    is_gone = strength_at(frequency, heard.last_items(half)) < kept_to_end * before
+    if is_falling and is_gone { stopped += expected.powi(2) }
+    fading += expected.powi(2)
+    gained += max(late - expected, 0.0).powi(2)
+  }
+
+  stopped > min_stopped_share * fading and gained < max_gained_share * fading
 }
 
 // A strike's tones start with at least this share of the level of the sound before them.
 const min_strike_share = 0.2
 
-// `new` is the sound from `now` on that wasn't there before, with a break at `at`.
-fn Listener.strike_in(self, new: [F64], now: Int, at: Int) -> Event? {
-  // No break is found just after another, so the strike may come a little later.
-  rise = find_onset_in(new.first_items(2 * @length(glimpse))) else at - now
-  if new.size - rise < @length(glimpse) { return none }
+// They need more just after another strike, whose glide may still be too fast to predict well.
+const min_quick_share = 0.6
 
-  start = rise + @length(slack)
-  tones = @waves_in(new[start..]).filter(found => @rings(found.wave.pole))
-  clearest = try tones.max_by(found => found.snr_db)
-  level = level_of(tones.map(found => found.wave), F64(@length(0.01))) / 2.0.sqrt()
-  before = if now > 0 { @level(max(now - @length(0.1), 0), now) } else { 0.0 }
-  if level < min_strike_share * before { return none }
-  if @is_hum(now + start, clearest, new.size - start) { return none }
-  Event { at: now + rise, cause: :strike }
+// The loudest of them is this many times as strong as what was unexplained at its pitch.
+const min_tone_leap = 4.0
+
+// It starts with this share of its average strength, or else it's that of a later strike.
+const min_opening_share = 0.1
+
+// `unexplained` is what the fit left of the sound before the onset, and `new` of that after it.
+fn Listener.is_strike(self, onset: Int, unexplained: [F64], new: [F64], share: F64) -> Bool {
+  tones = @new_tones(onset, new) else return false
+  ringing = new[@length(slack)..]
+
+  // The fit's own errors start small, though they may grow into tones.
+  opening = @length(glimpse) / 2
+  fitted = level_of(tones, F64(opening)) / 2.0.sqrt()
+  level = min(fitted, power(ringing[..opening]).sqrt())
+  if level < share * @level(max(onset - @length(0.1), 0), onset) { return false }
+
+  // A beat's silence can't fill both of these moments.
+  (frequency, span) = (tones[0].pole.frequency, @length(settling))
+  strength = max(
+    strength_at(frequency, ringing.first_items(span / 2)),
+    strength_at(frequency, ringing.first_items(span).last_items(span / 2)),
+  )
+
+  strength >= min_tone_leap * strength_at(frequency, unexplained.last_items(span))
+    and strength >= min_opening_share * strength_at(frequency, ringing)
 }
+
+// Returns the tones that ring in a `new` sound, loudest first. Returns none if it has none, or is
+// hum.
+fn Listener.new_tones(self, onset: Int, new: [F64]) -> List<Wave>? {
+  if new.size < @length(glimpse) { return none }
+
+  (start, span) = (onset + @length(slack), new.size - @length(slack))
+  waves = @waves_in(new.last_items(span))
+
+  // A swell or a glide takes several waves, and only their sum means much.
+  tones = clusters_of(waves.filter(wave => has_cycles(wave.pole)), span)
+    .filter(cluster => cluster.any(wave => @rings(wave.pole, span)))
+    .flat_map(cluster => cluster.sorted_by(wave => -wave.energy(span)))
+  loudest = (try tones.first()).pole
+  var rest = copy new.last_items(span)
+  for wave in waves { wave.subtract_from(edit rest) }
+
+  // A strike that's badly clipped keeps its level too.
+  is_hum = @is_hum(start, loudest, power(rest))
+  if is_hum and find_cut(@samples[start..start + span]) is none { none } else { tones }
+}
+
+// A thump dies within a few cycles.
+fn has_cycles(pole: Pole) -> Bool { pole.frequency > 2.0 * min_cells * pole.decay }
 
 // Per second. A knock can have a pitch too, but it dies quickly, and isn't that of a target.
 const max_stray_decay = 20.0
 
-fn Listener.rings(self, pole: Pole) -> Bool {
-  (hz, decay) = (pole.frequency * F64(@sample_rate) / tau, pole.decay * F64(@sample_rate))
-  is_aimed_at = decay <= max_decay and @windows.any(window => window.holds(hz))
-  pole.frequency > 2.0 * min_cells * pole.decay and (decay <= max_stray_decay or is_aimed_at)
+// The wave was found in `span` samples. At a target's pitch, that needn't hold many of its cycles.
+fn Listener.rings(self, pole: Pole, span: Size) -> Bool {
+  rate = F64(@sample_rate)
+  if @windows.any(window => window.holds(pole.frequency * rate / tau)) {
+    pole.decay <= max_decay / rate
+  } else {
+    is_ringing(pole, span, max_stray_decay / rate)
+  }
 }
 
 // A tone is listened to for this many seconds, in this many pieces, to tell if it's hum.
 const hum_time = 2.0
 const hum_piece = 0.1
 
-// Hum keeps the level that it starts with, most of the time. The tone was found in `span` samples.
-fn Listener.is_hum(self, onset: Int, tone: Found, span: Size) -> Bool {
+// Hum keeps the level that it starts with, most of the time. `noise` is the power of the rest.
+fn Listener.is_hum(self, onset: Int, tone: Pole, noise: F64) -> Bool {
   (time, piece) = (min(@length(hum_time), @samples.size - onset), @length(hum_piece))
-  snr = 10.0.pow(tone.snr_db / 10.0)
+  error = 3.0 * (6.0 * noise / F64(min(time, piece))).sqrt()
   if time < 2 * piece {
     // The take ends too soon for that, so a strike's tone has to be sure to fade.
-    least_decay = tone.wave.pole.decay - 3.0 * (6.0 / snr).sqrt() / F64(span)
-    return least_decay * F64(@sample_rate) < max_hum_decay
+    doubt = error / strength_at(tone.frequency, @sound(onset, onset + time)) / F64(time)
+    return (tone.decay - doubt) * F64(@sample_rate) < max_hum_decay
   }
 
   levels = List.filled_by(time / piece, index => {
     start = onset + index * piece
-    strength_at(tone.wave.pole.frequency, @sound(start, start + piece))
+    strength_at(tone.frequency, @sound(start, start + piece))
   })
 
-  error = (F64(span) / F64(piece) / snr).sqrt()
-  kept = levels[1..].count(level => (level / levels[0] - 1.0).abs() < 0.03 + 4.0 * error)
+  kept = levels[1..].count(level => (level - levels[0]).abs() < 0.03 * levels[0] + error)
   2 * kept > levels.size - 1
 }
 
-// Returns the amplitude that the sound has at this frequency, through a Hann window.
+// A pitch is listened to for this many cycles at a time, so that a glide doesn't leave it.
+const cycles_per_window = 12.0
+
+// Returns the amplitude that the sound has near this frequency.
 fn strength_at(frequency: F64, sound: [F64]) -> F64 {
-  size = F64(sound.size)
-  windowed =
-    List.filled_by(sound.size, at => sound[at] * (1.0 - (tau * (F64(at) + 0.5) / size).cos()))
-  2.0 * Pole { frequency, decay: 0.0 }.moments(windowed)[0].size() / size
+  cycles = frequency * F64(sound.size) / tau
+  count = (cycles / cycles_per_window).to_int_clamped(1, sound.size)
+  size = sound.size / count
+  hann = List.filled_by(size, at => 1.0 - (tau * (F64(at) + 0.5) / F64(size)).cos())
+  powers = List.filled_by(count, index => {
+    windowed = List.filled_by(size, at => sound[index * size + at] * hann[at])
+    Pole { frequency, decay: 0.0 }.moments(windowed)[0].power()
+  })
+
+  2.0 * (powers.sum() / F64(count)).sqrt() / F64(size)
 }

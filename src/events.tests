@@ -1,10 +1,12 @@
-import ./studio { Played, Session, lively_ds, rate, the_d }
+import ./request { Target }
+import ./studio { Played, Session, lively_ds, rate, sample_at, the_d }
 
-const octave = [Window { center_hz: 587.32, tolerance_cents: 50.0 }]
+const targets = [Target { ratio: 2.0, tolerance_cents: 50.0 }]
+const note = Note { pitch_hz: 293.66, targets }
 
 // Times are rounded to a hundredth of a second.
 fn events_in(session: Session) -> List<Text> {
-  find_events(session.samples(), rate, octave)
+  find_events(session.samples(), rate, note)
     .map(event => "{event.cause} {(F64(event.at) / F64(rate)).round_to(2)}")
 }
 
@@ -15,7 +17,7 @@ test "silence, hiss and hum have no strikes, however short they are" {
 
 test "hum that follows a recorder's first zeros isn't a strike" {
   samples = List.filled(3000, i32(0)) + Session(2.0).hum(120.0, each(3.0, 200.0)).samples()
-  expect find_events(samples, rate, octave).is_empty()
+  expect find_events(samples, rate, note).is_empty()
 }
 
 test "a note that beats, swells or glides is one strike, even at the very start" {
@@ -24,7 +26,7 @@ test "a note that beats, swells or glides is one strike, even at the very start"
 }
 
 test "a second strike is found, even if it's soft, quick or last" {
-  (time, force) = each((1.5, 1.0), (0.9, 0.15), (0.56, 1.0), (1.95, 1.0))
+  (time, force) = each((1.5, 1.0), (0.9, 0.15), (0.56, 1.0), (1.95, 1.0), (1.99, 1.0))
   session = Session(2.0).hum(120.0, 200.0).strike(0.5, the_d).strike(time, the_d, force)
   expect events_in(session) == ["strike 0.5", "strike {time}"]
 }
@@ -55,7 +57,10 @@ test "a take's first sound isn't a strike if it's faint beside the next" {
 test "a hand is found, whether it's light or heavy, and whatever the note is doing" {
   session = Session(2.0).hum(120.0, 200.0).strike(0.5, ([the_d].list() + lively_ds())[each(0..4)])
   time = each(0.6, 1.1)
-  expect events_in(session.damp(time, each(15.0, 40.0, 1000.0))) == ["strike 0.5", "hand {time}"]
+  events = find_events(session.damp(time, each(15.0, 40.0, 1000.0)).samples(), rate, note)
+
+  // A strike ends 50 ms before its hand is noticed.
+  expect events is [_, Event { at, cause: :hand }] and 0 <= at - sample_at(time) < sample_at(0.04)
 }
 
 test "a hand that slaps is still a hand" {
@@ -79,5 +84,14 @@ test "a note that fades by itself isn't damped, even if it fades fast or into ze
   scale = each(1, 256)
   samples =
     Session(2.5, each(0.0, 3.0)).strike(0.5, [tone]).samples().map(level => i32(level * scale))
-  expect find_events(samples, rate, octave).map(event => event.cause) == [:strike]
+  expect find_events(samples, rate, note).map(event => event.cause) == [:strike]
+}
+
+test "a note that beats into silence just after its onset is a strike" {
+  pair = [
+    Played { hz: 290.0, amplitude: 6000.0, decay: 3.0 },
+    Played { hz: 298.0, amplitude: 6000.0, decay: 3.0, phase: each(1.5, 1.63, 1.75, 2.25) },
+  ]
+
+  expect events_in(Session(1.5).strike(0.5, pair)) == ["strike 0.5"]
 }

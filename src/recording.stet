@@ -91,7 +91,7 @@ pub fn find_clipping(samples: [i32], bits: Bits) -> Int? {
 }
 
 // Finds clipping below full scale.
-fn find_cut(samples: [i32]) -> Int? {
+pub fn find_cut(samples: [i32]) -> Int? {
   claim if has_flat_top(samples) { result is not none }
   claim if result is some(at) { is_near_extreme(samples, at) }
 
@@ -237,7 +237,7 @@ fn runs_near(samples: [i32], runs: [Run], level: i32, distance: Int) -> List<Run
 // Returns the least distance between two of the levels that the samples take. A deep cut may have
 // only large steps from one sample to the next, so those can't be relied on unless one of them
 // is 1.
-fn level_spacing(samples: [i32]) -> Int? {
+pub fn level_spacing(samples: [i32]) -> Int? {
   if smallest_step(samples) == 1 { 1 } else { smallest_step(samples.sorted()) }
 }
 

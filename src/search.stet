@@ -43,6 +43,7 @@ type Search {
   standing: [Standing],
   max_decay: F64,
   least_noise: F64,
+  least_peak: F64,
   fourier: Fourier,
 }
 
@@ -58,24 +59,32 @@ pub fn find_waves(
   claim every found in result { not (standing.is_empty() and found.predates_strike) }
 
   length = signal.size
-  find_all_waves(signal, max_decay, standing)
+  search_in(signal, max_decay, standing, 0.0)
     .filter(found => is_ringing(found.wave.pole, length, max_decay))
 }
 
-// Returns the clear thumps too, and any other clear wave that has too few cycles in the signal.
-pub fn find_all_waves(
+// Returns just the waves that make up most of the signal, including clear ones that have too few
+// cycles to ring. That's much quicker for a sound with no end of faint waves, as a clipped one is.
+pub fn find_main_waves(take signal: List<F64>, max_decay: F64) -> List<Wave> {
+  search_in(signal, max_decay, [], 1e-4).map(found => found.wave)
+}
+
+// A peak is only tried if it has `peak_share` of the signal's energy.
+fn search_in(
   take signal: List<F64>,
   max_decay: F64,
-  standing: [Standing] = [],
+  standing: [Standing],
+  peak_share: F64,
 ) -> List<Found> {
   require signal.size > 0
   claim every found in result { found.snr_db >= min_snr_db }
   claim every found in result { not (standing.is_empty() and found.predates_strike) }
 
   center(edit signal)
-  least_noise = math.dot(signal, signal) / dynamic_range
+  energy = math.dot(signal, signal)
+  (least_noise, least_peak) = (energy / dynamic_range, peak_share * energy)
   fourier = fourier_for(signal.size)
-  var search = Search { residual: signal, standing, max_decay, least_noise, fourier }
+  var search = Search { residual: signal, standing, max_decay, least_noise, least_peak, fourier }
   var survey = search.survey()
   for _ in 0..max_rounds {
     (before, glides_before) = (search.waves.size, search.glides.size)
@@ -143,7 +152,7 @@ fn Search.grow(edit self, survey: Survey, max_noise: F64) -> Survey {
 // Adds a wave near the peak, if that explains more than moving the waves that are there.
 fn Search.try_peak(edit self, peak: Peak) {
   noise = max(peak.noise, @least_noise)
-  if peak.energy < trial_ratio * noise { return }
+  if peak.energy < trial_ratio * noise or peak.energy < @least_peak { return }
 
   // A stronger peak of the same tone may have explained this one since the survey.
   if (Group.at([peak.pole], @residual)?.explained else 0.0) < peak.energy / 2.0 { return }
@@ -262,7 +271,7 @@ fn Search.is_needed(self, index: Int, survey: Survey) -> Bool {
 // which dies within a few cycles.
 pub const min_cells = 8.0
 
-fn is_ringing(pole: Pole, length: Size, max_decay: F64) -> Bool {
+pub fn is_ringing(pole: Pole, length: Size, max_decay: F64) -> Bool {
   cell = cell_width(pole.decay, length)
   pole.decay <= max_decay and min_cells * cell <= pole.frequency <= pi - cell
 }

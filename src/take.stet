@@ -23,15 +23,41 @@ pub fn Heard.is_accepted(self) -> Bool { @refusal is none }
 // Returns the strikes in order.
 pub fn hear_take(recording: Recording, note: Note, depth: Bits) -> List<Heard> {
   Recording { samples, sample_rate, .. } = recording
-  var spans = spans_of(find_events(samples, sample_rate, note.windows()), samples.size, sample_rate)
-  if spans.size > 0 { spans[0].onset = first_onset(recording, note, spans[0]) }
-  spans.map(span => hear(recording, note, depth, span))
+  var spans = spans_of(find_events(samples, sample_rate, note), samples.size, sample_rate)
+
+  // A strike at the very start has too little before it to be placed well.
+  if spans.size == 1
+      or (spans.first() is some(first)
+        and first.onset < samples_in(max_disagreement, sample_rate)) {
+    spans[0].onset = first_onset(recording, note, spans[0])
+  }
+
+  var strikes = List<Heard>()
+  for span in spans {
+    lead = if strikes.last()?.refusal is some(:clipped(at)) {
+      after_clipping(samples[..span.onset], at)
+    } else {
+      0
+    }
+
+    strikes.push(hear(recording, note, depth, Span { ..span, lead: max(span.lead, lead) }))
+  }
+
+  strikes
+}
+
+// Returns where the samples stop coming near the level of this clipped one. The hundreds of tones
+// that clipping makes would slow the search for the next strike's hum, and mislead it.
+fn after_clipping(samples: [i32], clipped: Int) -> Size {
+  level = Int(samples[clipped])
+  last = samples.find_last_where(sample => 10 * (sample - level).abs() <= level.abs())
+  1 + (last else panic("the clipped sample is at its own level"))
 }
 
 // In seconds. A strike ends this long before what stops it, since that's noticed a little late, and
 // even a few samples of it would spoil the fit. A hand is the slower to show.
 const strike_margin = 0.01
-const hand_margin = 0.03
+const hand_margin = 0.05
 
 fn spans_of(events: [Event], length: Size, sample_rate: Int) -> List<Span> {
   var spans = List<Span>(), lead: Size = 0
@@ -58,7 +84,7 @@ fn spans_of(events: [Event], length: Size, sample_rate: Int) -> List<Span> {
 // In seconds. An onset that's further than this from where the strike was found is a knock's.
 const max_disagreement = 0.05
 
-// The first strike begins where it would in a recording that ended with it.
+// Returns the onset that `analyze` would give the first strike, if the recording ended with it.
 fn first_onset(recording: Recording, note: Note, span: Span) -> Size {
   alone = Recording { ..recording, samples: recording.samples[..span.end] }
   rise = accept(alone, note) catch _ { return span.onset }

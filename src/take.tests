@@ -21,7 +21,7 @@ test "each strike ends just before what stops it, and has its own table" {
   expect strikes.map(strike => strike.span.onset) == [4000, 9600, 17_600]
   expect strikes.map(strike => strike.span.ending) == [:struck_again, :damped, :take_ended]
   expect strikes[0].span.end == sample_at(1.19) and strikes[2].span.end == sample_at(3.0)
-  expect sample_at(1.76) < strikes[1].span.end < sample_at(1.8)
+  expect sample_at(1.74) < strikes[1].span.end < sample_at(1.78)
   expect strikes.all(strike => strike.has_just_partials())
 }
 

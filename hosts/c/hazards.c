@@ -2,14 +2,6 @@
 // The arguments are how many seeds to try, and the first of them.
 #include "takes.h"
 
-// Makes a mode rise from nothing to its amplitude before it fades, as one does that another drives.
-static void swell(Take *take, size_t index) {
-  Mode *mode = &take->modes[index];
-  double fast = mode->decay * between(1.02, 5), peak = log(fast / mode->decay) / (fast - mode->decay);
-  mode->amplitude /= exp(-mode->decay * peak) - exp(-fast * peak);
-  take->modes[take->count++] = (Mode){mode->hz, -mode->amplitude, fast, mode->phase};
-}
-
 // There's no other tone, and each partial's strength and decay are right to 10%.
 static bool has_just_the_partials(const Analysis *analysis, const Take *take) {
   bool is_right = analysis->summary.rows == PARTIALS && has_tuning(analysis, take);

@@ -27,6 +27,14 @@ static inline Take random_take(void) {
   return take;
 }
 
+// Makes a mode rise from nothing to its amplitude before it fades, as one does that another drives.
+static inline void swell(Take *take, size_t index) {
+  Mode *mode = &take->modes[index];
+  double fast = mode->decay * between(1.02, 5), peak = log(fast / mode->decay) / (fast - mode->decay);
+  mode->amplitude /= exp(-mode->decay * peak) - exp(-fast * peak);
+  take->modes[take->count++] = (Mode){mode->hz, -mode->amplitude, fast, mode->phase};
+}
+
 static inline size_t onset_of(const Take *take) { return (size_t)(take->lead * RATE); }
 static inline size_t size_of(const Take *take) { return onset_of(take) + (size_t)(take->seconds * RATE); }
 

@@ -1,0 +1,89 @@
+// Draws takes of a note with three partials, and checks what the library makes of them.
+#ifndef DRAWN_SESSION_H
+#define DRAWN_SESSION_H
+#include "session.h"
+#include "takes.h"
+
+enum { MAX_BLOWS = 5 };
+
+// Times are in seconds from the take's start. A blow with no hand has a `damping` of 0.
+typedef struct { double time, force, hand, damping; } Blow;
+
+// The `note` gives the tones and the hiss, and not the times.
+typedef struct { Take note; int rate, blow_count; double glide_cents, seconds; Blow blows[MAX_BLOWS]; } Plan;
+
+// Its strikes are 0.8 to 2 s apart, and have no hands.
+static inline Plan random_plan(int rate, int blows) {
+  Plan plan = {.note = random_take(), .rate = rate, .blow_count = blows};
+  plan.seconds = between(0.3, 1);
+  for (int i = 0; i < blows; i++) {
+    plan.blows[i] = (Blow){.time = plan.seconds, .force = between(0.7, 1.4)};
+    plan.seconds += between(0.8, 2);
+  }
+  return plan;
+}
+
+static inline double next_time(const Plan *plan, int index) {
+  return index + 1 < plan->blow_count ? plan->blows[index + 1].time : plan->seconds;
+}
+
+// The hand comes 0.4 to 1.2 s after the blow, and at least `gap` before the next.
+static inline void add_hand(Plan *plan, int index, double damping, double gap) {
+  Blow *blow = &plan->blows[index];
+  blow->hand = fmin(blow->time + between(0.4, 1.2), next_time(plan, index) - gap);
+  blow->damping = damping;
+}
+
+static inline Session play(const Plan *plan) {
+  Session session = new_session(plan->rate, plan->seconds);
+  for (int i = 0; i < plan->blow_count; i++) {
+    Blow blow = plan->blows[i];
+    strike_gliding(session, blow.time, plan->note.modes, plan->note.count, blow.force, plan->glide_cents);
+    if (blow.damping > 0) damp(session, blow.hand, blow.damping);
+  }
+  return session;
+}
+
+// Frees the samples.
+static inline Judgment judge_samples(const Plan *plan, int32_t *samples) {
+  size_t size = (size_t)lround(plan->seconds * plan->rate);
+  int32_t *leftover = zeroed(size, sizeof *leftover);
+  steelpan_Note note = {.pitch_hz = plan->note.pitch_hz, .targets = {HARMONICS, PARTIALS}};
+  Judgment take = judge(&(steelpan_Recording){{samples, size}, plan->rate, 24}, &note, MAX_STRIKES, leftover);
+  free(samples);
+  free(leftover);
+  return take;
+}
+
+static inline Judgment judge_played(const Plan *plan, Session session) {
+  return judge_samples(plan, record_session(session, plan->note.hiss));
+}
+
+// Each blow is a strike, with the right onset, end and reason for ending, and there's no other.
+static inline bool has_spans(const Judgment *take, const Plan *plan) {
+  if (take->summary.strikes != plan->blow_count) return false;
+  for (int i = 0; i < plan->blow_count; i++) {
+    Blow blow = plan->blows[i];
+    steelpan_Strike strike = take->strikes[i];
+    steelpan_Ending ending = i + 1 < plan->blow_count ? steelpan_Ending_struck_again : steelpan_Ending_take_ended;
+    if (strike.ending != (blow.damping > 0 ? steelpan_Ending_damped : ending)) return false;
+    if (fabs((double)strike.onset / plan->rate - blow.time) > 0.002) return false;
+
+    double lateness = (double)strike.end / plan->rate - (blow.damping > 0 ? blow.hand : next_time(plan, i));
+    if (lateness < -0.1 || lateness > 0.01) return false;
+  }
+  return true;
+}
+
+// This many strikes have each partial, to within 2 cents, and none of them beats.
+static inline bool has_verdict(const Judgment *take, const Plan *plan, int strikes) {
+  for (int i = 0; i < PARTIALS; i++) {
+    steelpan_Verdict verdict = take->verdicts[i];
+    double cents = 1200 * log2(plan->note.modes[i].hz / (plan->note.pitch_hz * (i + 1)));
+    if (verdict.heard != strikes || verdict.beating > 0) return false;
+    if (verdict.cents.value.lowest < cents - 2 || verdict.cents.value.highest > cents + 2) return false;
+  }
+  return take->summary.accepted == strikes;
+}
+
+#endif
