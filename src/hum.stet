@@ -118,7 +118,7 @@ fn Standing.jump_error(self) -> F64 {
 }
 
 // A tone that fades is a pan's, and not that of the mains.
-fn Standing.may_drift(self) -> Bool { @wave.pole.decay == 0.0 }
+pub fn Standing.may_drift(self) -> Bool { @wave.pole.decay == 0.0 }
 
 // Returns the share of the tone that a drift can make it jump by. A high one's phase slips furthest
 // from where it was heard. The upper limit keeps this clear of what a second tone would do.

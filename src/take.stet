@@ -11,9 +11,8 @@ import ./tone { fit_tones }
 // Why a strike stopped ringing freely.
 pub type Ending = struck_again | damped | take_ended
 
-// A strike rings freely from `onset` up to `end`. The sound before it has no other strike or hand
-// from `lead` on.
-pub data Span { lead: Size, onset: Size, end: Size, ending: Ending }
+// A strike rings freely from `onset` up to `end`.
+pub data Span { onset: Size, end: Size, ending: Ending }
 
 // A strike that's refused has no rows.
 pub data Heard { span: Span, refusal: Refusal? = none, rows: List<Row> = [] }
@@ -34,20 +33,38 @@ pub fn hear_take(recording: Recording, note: Note, depth: Bits) -> List<Heard> {
 
   var strikes = List<Heard>()
   for span in spans {
-    lead = if strikes.last()?.refusal is some(:clipped(at)) {
-      after_clipping(samples[..span.onset], at)
-    } else {
-      0
-    }
-
-    strikes.push(hear(recording, note, depth, Span { ..span, lead: max(span.lead, lead) }))
+    lead = find_lead(recording, span.onset, strikes.last())
+    strikes.push(hear(recording, note, depth, span, lead))
   }
 
   strikes
 }
 
-// Returns where the samples stop coming near the level of this clipped one. The hundreds of tones
-// that clipping makes would slow the search for the next strike's hum, and mislead it.
+// The samples that tell what was already sounding before a strike.
+data Lead { start: Size, end: Size }
+
+// In seconds. It takes this long to find a buzz.
+const good_lead = 0.3
+
+// In seconds. A hand takes about this long to stop a note, which until then hides faint hum.
+const hand_time = 0.1
+
+// A lead has no strike, hand or clipping in it, which its fit would take for many tones.
+fn find_lead(recording: Recording, onset: Size, previous: Heard?) -> Lead {
+  Recording { samples, sample_rate, .. } = recording
+  Heard { span, refusal, .. } = previous else return Lead { start: 0, end: onset }
+  var start = min(span.onset + samples_in(strike_margin, sample_rate), onset)
+  if refusal is some(:clipped(at)) { start = max(start, after_clipping(samples[..onset], at)) }
+  if span.ending is not :damped { return Lead { start, end: onset } }
+
+  // If the hand came just before this strike, there's more to hear before the hand.
+  hand = span.end + samples_in(hand_margin + hand_time, sample_rate)
+  since_hand = Lead { start: hand.clamp(start, onset), end: onset }
+  enough = min(samples_in(good_lead, sample_rate), span.end - start)
+  if onset - since_hand.start >= enough { since_hand } else { Lead { start, end: span.end } }
+}
+
+// Returns where the samples stop coming near the level of this clipped one.
 fn after_clipping(samples: [i32], clipped: Int) -> Size {
   level = Int(samples[clipped])
   last = samples.find_last_where(sample => 10 * (sample - level).abs() <= level.abs())
@@ -60,7 +77,7 @@ const strike_margin = 0.01
 const hand_margin = 0.05
 
 fn spans_of(events: [Event], length: Size, sample_rate: Int) -> List<Span> {
-  var spans = List<Span>(), lead: Size = 0
+  var spans = List<Span>()
   for index, event in events {
     if event.cause is :strike {
       (end, ending) = match events.get(index + 1) {
@@ -71,11 +88,8 @@ fn spans_of(events: [Event], length: Size, sample_rate: Int) -> List<Span> {
         none => (length, Ending.take_ended)
       }
 
-      spans.push(Span { lead, onset: event.at, end: max(end, event.at + 1), ending })
+      spans.push(Span { onset: event.at, end: max(end, event.at + 1), ending })
     }
-
-    // What comes before the first strike is all its lead, as it is for a lone one.
-    if not spans.is_empty() { lead = event.at + samples_in(strike_margin, sample_rate) }
   }
 
   spans
@@ -93,9 +107,9 @@ fn first_onset(recording: Recording, note: Note, span: Span) -> Size {
   if is_near { onset } else { span.onset }
 }
 
-fn hear(recording: Recording, note: Note, depth: Bits, span: Span) -> Heard {
+fn hear(recording: Recording, note: Note, depth: Bits, span: Span, lead: Lead) -> Heard {
   Recording { samples, sample_rate, .. } = recording
-  Span { lead, onset, end, .. } = span
+  Span { onset, end, .. } = span
 
   // The sample before the strike shows how steeply it rose, if it's cut from its very first.
   from = max(onset - 1, 0)
@@ -107,6 +121,7 @@ fn hear(recording: Recording, note: Note, depth: Bits, span: Span) -> Heard {
     return Heard { span, refusal: :too_short }
   }
 
-  tones = fit_tones(samples[onset..end], sample_rate, samples[min(lead, onset)..onset])
+  tones =
+    fit_tones(samples[onset..end], sample_rate, samples[lead.start..lead.end], onset - lead.end)
   Heard { span, rows: tabulate(tones, note, F64(end - onset) / F64(sample_rate)) }
 }

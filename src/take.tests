@@ -40,9 +40,10 @@ test "a strike is too short if it's soon struck again or damped, or the take soo
   expect strikes.map(strike => strike.refusal) == [:too_short, none, :too_short, :too_short]
 }
 
-test "hum is told by the sound before each strike, even after a hand" {
+test "hum is told by the sound before each strike, even just after a hand" {
   low = [Played { hz: 61.0, amplitude: 9000.0, decay: 3.0 }]
-  session = Session(2.9).hum(120.0, 200.0).strike(0.5, low).damp(1.0).strike(1.3, low)
+  hand = each(0.95, 1.15, 1.24)
+  session = Session(2.9).hum(120.0, 200.0).strike(0.5, low).damp(hand).strike(1.3, low)
   strikes = strikes_in(session.strike(2.1, low).samples(), 61.0)
   expect strikes.size == 3
   for strike in strikes {
@@ -53,4 +54,10 @@ test "hum is told by the sound before each strike, even after a hand" {
 test "a loud knock before the first strike isn't its onset" {
   session = Session(2.0).knock(0.3, 7000.0, 10.0).strike(1.0, the_d, 0.5)
   expect strikes_in(session.samples()).map(strike => strike.span.onset) == [sample_at(1.0)]
+}
+
+test "a soft strike just after a hand isn't taken for what the hand stopped" {
+  session = Session(2.0).strike(0.3, the_d).damp(0.8).strike(1.0, the_d, 0.1)
+  expect strikes_in(session.samples()) is [_, soft]
+    and soft.rows[..3].all(row => row.kind is :partial)
 }

@@ -47,15 +47,15 @@ pub const max_decay = 100.0
 pub const attacks_per_second = 100
 
 // Returns the tones of a strike that begins with the first sample, in order of rank. `lead` is the
-// sound before it.
-pub fn fit_tones(strike: [i32], sample_rate: Int, lead: [i32] = []) -> List<Tone> {
+// sound before it, apart from a last `gap` in which a hand stopped whatever was ringing.
+pub fn fit_tones(strike: [i32], sample_rate: Int, lead: [i32] = [], gap: Size = 0) -> List<Tone> {
   require sample_rate > 0, strike.size > sample_rate / attacks_per_second
   claim every rank, tone in result { tone.rank == rank and tone.snr_db >= min_snr_db }
   claim every tone in result { not (12 * lead.size < sample_rate and tone.predates_strike) }
 
   (rate, attack) = (F64(sample_rate), sample_rate / attacks_per_second)
   ringing = strike[attack..]
-  standing = standing_in(lead, sample_rate)
+  standing = standing_in(lead, sample_rate, gap)
   found = find_waves(ringing.map(sample => F64(sample)), max_decay / rate, standing)
   var tones = List<Tone>()
   for rank, each in found.sorted_by(each => -each.wave.energy(ringing.size)) {
@@ -82,7 +82,7 @@ pub fn fit_tones(strike: [i32], sample_rate: Int, lead: [i32] = []) -> List<Tone
 const max_leads_per_second = 12
 
 // Returns the tones that were sounding at the end of the lead, going by its last second.
-fn standing_in(lead: [i32], sample_rate: Int) -> List<Standing> {
+fn standing_in(lead: [i32], sample_rate: Int, gap: Size) -> List<Standing> {
   require sample_rate > 0
   claim if 12 * lead.size < sample_rate { result.is_empty() }
 
@@ -101,7 +101,8 @@ fn standing_in(lead: [i32], sample_rate: Int) -> List<Standing> {
   }
 
   found = find_waves(since.map(sample => F64(sample)), max_decay / rate)
-  standing_tones(found, since.size, 2 * attack, rate)
+  standing_tones(found, since.size, 2 * attack + gap, rate)
+    .filter(tone => gap == 0 or tone.may_drift())
 }
 
 // Returns how many of the last samples of `lead` the tones were already ringing in. Their time

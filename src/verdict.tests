@@ -5,7 +5,7 @@ import ./take { Span }
 fn strike(cents: [F64?], length: Size = 1000, beats: Bool = false) -> Heard {
   beat = if beats { some(Beat { with_hz: 590.0, rate_hz: 3.0, depth: 0.5 }) } else { none }
   Heard {
-    span: Span { lead: 0, onset: 50, end: 50 + length, ending: :damped },
+    span: Span { onset: 50, end: 50 + length, ending: :damped },
     rows: cents.map(each => {
       if each is none { Row { kind: :missing } } else { Row { kind: :partial, cents: each, beat } }
     }),

@@ -82,6 +82,17 @@ static bool hears_through_a_buzz(void) {
   return has_spans(&take, &plan);
 }
 
+// The note has no octave, and hum is where that would be. Each hand may come just before a strike.
+static bool takes_no_hum_for_a_partial(void) {
+  Plan plan = plan_with_hands();
+  plan.note.modes[1].amplitude = 0;
+  Session session = play(&plan);
+  int32_t *samples = record_session(session, plan.note.hiss);
+  add_hum(samples, session.size, plan.rate, (Mains){.hz = plan.note.modes[1].hz}, 1, 1, between(10, 100));
+  Judgment take = judge_samples(&plan, samples);
+  return has_spans(&take, &plan) && take.verdicts[0].heard == plan.blow_count && take.verdicts[1].heard == 0;
+}
+
 static bool finds_no_strike_in_hum(void) {
   Plan plan = random_plan(RATE, 0);
   Session session = play(&plan);
@@ -109,6 +120,7 @@ static const Hazard HAZARDS[] = {
     {"a hand on a lively note", finds_the_hands_on_a_lively_note},
     {"a knock", passes_over_a_knock},
     {"a buzz", hears_through_a_buzz},
+    {"hum for a partial", takes_no_hum_for_a_partial},
     {"hum alone", finds_no_strike_in_hum},
     {"a clipped strike", refuses_just_the_clipped_strike},
 };
