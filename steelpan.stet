@@ -6,14 +6,14 @@ import ./src/clashes {
 import ./src/envelope { as_heard, differ_only_in_strength }
 import ./src/fit { Fit, explained_share, fit, sound_of }
 import ./src/recording { Recording, find_onset, has_flat_top, reaches_full_scale }
-import ./src/request { Note, Refusal, accept, accept_note, has_fault }
+import ./src/request { Note, Refusal, accept, accept_note, has_fault, is_bad_request }
 import ./src/rows {
   Row, answers_targets, classes_tones, gives_cents, first_rows_answer_targets, has_no_tone_twice,
   lists_tones,
 }
-import ./src/strikes { Strike, list_strikes, sound_of_take }
-import ./src/take { hear_take }
-import ./src/verdict { Verdict, find_best, verdict_on }
+import ./src/strikes { Strike, is_listing_of, list_strikes, sound_of_take }
+import ./src/take { hear_take, is_judged }
+import ./src/verdict { Verdict, find_best, is_best, is_verdict_on, verdict_on }
 
 pub data Summary {
   // How many rows of the table were filled.
@@ -150,6 +150,58 @@ export fn analyze_take(
   edit verdicts: [Verdict],
   edit leftover: [i32],
 ) -> TakeSummary fails Refusal {
+  // Only a bad format, note or buffer refuses a take, and each of them does.
+  claim if fails reason {
+    match reason {
+      :table_too_small => strikes.size > 0 and table.size / strikes.size < note.targets.size
+      :too_few_verdicts => verdicts.size < note.targets.size
+      :wrong_leftover_size => leftover.size != recording.samples.size
+      else => is_bad_request(reason) and has_fault(recording, note, reason)
+    }
+  }
+
+  claim if succeeds {
+    every fault: Refusal {
+      not (is_bad_request(fault) and has_fault(recording, note, fault))
+    }
+  }
+
+  claim if fails {
+    identical(strikes, old strikes)
+      and identical(table, old table)
+      and identical(verdicts, old verdicts)
+      and leftover == old leftover
+  }
+
+  // What's heard doesn't depend on the room, and the verdict is of all of it.
+  claim if succeeds {
+    kept = recording.before_cutoff()
+    all = hear_take(kept, note, recording.bits)
+    (every strike in all { is_judged(strike, kept, note) })
+      and result.strikes == min(all.size, strikes.size)
+      and result.omitted == all.size - result.strikes
+      and result.accepted == all.count(strike => strike.refusal is none)
+      and is_best(result.best, all)
+      and (every target in 0..note.targets.size { is_verdict_on(verdicts[target], target, all) })
+      and every index in 0..result.strikes {
+        strikes[index].first_row == index * (table.size / strikes.size)
+          and is_listing_of(strikes[index], table, all[index], table.size / strikes.size)
+      }
+  }
+
+  claim if succeeds {
+    result.strikes <= strikes.size and every later in 0..result.strikes {
+      strikes[later].onset < strikes[later].end <= recording.samples.size
+        and every earlier in 0..later { strikes[earlier].end <= strikes[later].onset }
+    }
+  }
+
+  claim if succeeds {
+    sound = sound_of_take(strikes[..result.strikes], table, recording.sample_rate, leftover.size)
+    leftover.size == recording.samples.size
+      and every at, sample in recording.samples { sound[at] + leftover[at] == sample }
+  }
+
   samples = recording.samples
   room = if strikes.is_empty() { note.targets.size } else { table.size / strikes.size }
   if room < note.targets.size { fail :table_too_small }
@@ -160,14 +212,10 @@ export fn analyze_take(
   heard = hear_take(recording.before_cutoff(), note, depth)
   for target in 0..note.targets.size { verdicts[target] = verdict_on(target, heard) }
   listed = min(heard.size, strikes.size)
-  list_strikes(heard[..listed], room, edit strikes[..listed], edit table)
+  list_strikes(heard[..listed], recording, room, edit strikes[..listed], edit table)
 
   resynthesize_take(strikes[..listed], table, recording.sample_rate, edit leftover)
   for at, sample in samples { leftover[at] = sample - leftover[at] }
-  for edit strike in strikes[..listed] {
-    Strike { onset, end, .. } = strike
-    strike.explained = explained_share(samples[onset..end], leftover[onset..end])
-  }
 
   TakeSummary {
     strikes: listed,

@@ -144,5 +144,7 @@ pub fn power(sound: [F64]) -> F64 { math.dot(sound, sound) / F64(sound.size) }
 
 // At a very low sample rate, a time is stretched to hold enough samples to learn from.
 pub fn samples_in(seconds: F64, sample_rate: Int) -> Size {
+  claim result >= 1
+
   (seconds * F64(max(sample_rate, 4000))).to_int_clamped(1, 1 << 48)
 }

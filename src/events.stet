@@ -29,9 +29,16 @@ const slack = 0.005
 // Less than this tells nothing about a sound.
 const glimpse = 0.02
 
+pub spec fn are_in_sequence(events: [Event], length: Size) -> Bool {
+  every later, event in events {
+    event.at < length and every earlier in 0..later { events[earlier].at < event.at }
+  }
+}
+
 // Returns the strikes and the hands, in order. A knock is neither.
 pub fn find_events(samples: [i32], sample_rate: Int, note: Note) -> List<Event> {
   require sample_rate > 0
+  claim are_in_sequence(result, samples.size)
 
   windows = note.windows()
   listener = Listener { samples, sample_rate, windows }
@@ -39,6 +46,8 @@ pub fn find_events(samples: [i32], sample_rate: Int, note: Note) -> List<Event> 
   opening = listener.opening_strike(breaks)
   var events = [opening].filter_map(event => event)
   for index, this in breaks {
+    invariant are_in_sequence(events, samples.size)
+
     until = listener.horizon(this.at, this.surprise, breaks[index + 1..])
     if listener.judge(events.last(), this, until) is some(event) { events.push(event) }
   }
@@ -83,6 +92,8 @@ fn Listener.horizon(self, at: Int, surprise: F64, breaks: [Break]) -> Int {
 
 // Returns the strike that the take begins with, if it does.
 fn Listener.opening_strike(self, breaks: [Break]) -> Event? {
+  claim if result is some(event) { event.at < @samples.size }
+
   if @samples.size < @length(glimpse) { return none }
 
   onset = find_onset_in(@sound(0, min(2 * @length(glimpse), @samples.size))) else 0
@@ -96,6 +107,11 @@ const settling = 0.05
 
 // Judges a break, going by no more than the sound from the `last` event to `until`.
 fn Listener.judge(self, last: Event?, this: Break, until: Int) -> Event? {
+  require this.at < @samples.size, until <= @samples.size
+  claim if result is some(event) {
+    event.at < @samples.size and if last is some(earlier) { earlier.at < event.at }
+  }
+
   at = this.at
   if last is some(event) and event.cause is :strike and at < event.at + @length(settling) {
     return none
@@ -149,6 +165,8 @@ fn sound_of(waves: [Wave], length: Size) -> List<F64> {
 // Returns where the `new` sound begins. Few breaks are found just after another, so that may be a
 // little after the one at `at`. But then it has to be sudden, as the fit's own errors aren't.
 fn Listener.place(self, new: [F64], at: Size) -> Size {
+  claim result >= at - @length(slack) and (result == at or result < new.size)
+
   (now, moment) = (at - @length(slack), @length(glimpse) / 2)
   rise = now + (find_onset_in(new[now..].first_items(@length(settling))) else return at)
   is_sudden = power(new[rise..].first_items(moment)) > 16.0 * power(new[..rise].last_items(moment))

@@ -14,6 +14,8 @@ const max_refits = 3
 // `rise` is where the recording's power rises. With little before the strike, that may be where the
 // note swells or beats. So if its tones were ringing a millisecond earlier, it's fitted from there.
 pub fn fit(recording: Recording, note: Note, rise: Size) -> Fit {
+  claim result.onset <= rise
+
   Recording { samples, sample_rate, .. } = recording
   var onset = rise, tones = fit_tones(samples[rise..], sample_rate, samples[..rise])
   for _ in 0..max_refits {

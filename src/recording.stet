@@ -293,6 +293,8 @@ pub fn find_onset(samples: [i32], sample_rate: Int) -> Size {
 
 // Returns where a sound that has no offset gets louder, if it does.
 pub fn find_onset_in(sound: [F64]) -> Size? {
+  claim if result is some(at) { at < sound.size }
+
   var energies: List<F64> = [0.0]
   for at, value in sound { energies.push(energies[at] + value.powi(2)) }
   find_rise(energies, Run { start: 0, end: sound.size }, latest: sound.size)

@@ -1,11 +1,11 @@
 // Cuts a take into its strikes, and gives each its whole table. None of this depends on the
 // caller's buffers.
 import ./breaks { samples_in }
-import ./events { Event, find_events }
+import ./events { Event, are_in_sequence, find_events }
 import ./fit { fit }
-import ./recording { Bits, Recording, find_clipping }
-import ./request { Note, Refusal, accept, is_long_enough }
-import ./rows { Row, tabulate }
+import ./recording { Bits, Recording, find_clipping, has_flat_top, is_full_scale }
+import ./request { Note, Refusal, accept, is_long_enough, is_too_short }
+import ./rows { Row, answers_targets, gives_cents, has_no_tone_twice, tabulate }
 import ./tone { fit_tones }
 
 // Why a strike stopped ringing freely.
@@ -19,8 +19,45 @@ pub data Heard { span: Span, refusal: Refusal? = none, rows: List<Row> = [] }
 
 pub fn Heard.is_accepted(self) -> Bool { @refusal is none }
 
+// Each span is inside the take, and ends no later than any after it begins.
+pub spec fn never_overlap(spans: [Span], length: Size) -> Bool {
+  every later, span in spans {
+    span.onset < span.end <= length
+      and every earlier in 0..later { spans[earlier].end <= span.onset }
+  }
+}
+
+// A strike is refused for a fault of its own sound, and then has no rows. Otherwise it has no such
+// fault, and its table keeps the rules that a lone strike's does.
+pub spec fn is_judged(strike: Heard, recording: Recording, note: Note) -> Bool {
+  Heard { span, refusal, rows } = strike
+  if not (span.onset < span.end <= recording.samples.size) { return false }
+
+  is_short = is_too_short(span.end - span.onset, recording.sample_rate, note)
+  if refusal is some(reason) {
+    return rows.is_empty() and match reason {
+      :clipped(at) => span.onset - 1 <= at < span.end
+      :too_short => is_short
+      else => false
+    }
+  }
+
+  not is_short
+    and (every at in span.onset..span.end {
+      not is_full_scale(recording.samples[at], recording.bits)
+    })
+    and not has_flat_top(recording.samples[max(span.onset - 1, 0)..span.end])
+    and answers_targets(rows, note)
+    and has_no_tone_twice(rows)
+    and gives_cents(rows, note)
+}
+
 // Returns the strikes in order.
 pub fn hear_take(recording: Recording, note: Note, depth: Bits) -> List<Heard> {
+  proved require depth == recording.bits
+  claim never_overlap(result.map(strike => strike.span), recording.samples.size)
+  claim every strike in result { is_judged(strike, recording, note) }
+
   Recording { samples, sample_rate, .. } = recording
   var spans = spans_of(find_events(samples, sample_rate, note), samples.size, sample_rate)
 
@@ -32,7 +69,11 @@ pub fn hear_take(recording: Recording, note: Note, depth: Bits) -> List<Heard> {
   }
 
   var strikes = List<Heard>()
-  for span in spans {
+  for index, span in spans {
+    invariant strikes.size == index and every at, strike in strikes {
+      strike.span == spans[at] and is_judged(strike, recording, note)
+    }
+
     lead = find_lead(recording, span.onset, strikes.last())
     strikes.push(hear(recording, note, depth, span, lead))
   }
@@ -77,8 +118,14 @@ const strike_margin = 0.01
 const hand_margin = 0.05
 
 fn spans_of(events: [Event], length: Size, sample_rate: Int) -> List<Span> {
+  proved require are_in_sequence(events, length)
+  claim never_overlap(result, length)
+
   var spans = List<Span>()
   for index, event in events {
+    invariant never_overlap(spans, length)
+    invariant index == events.size or every span in spans { span.end <= events[index].at }
+
     if event.cause is :strike {
       (end, ending) = match events.get(index + 1) {
         some(Event { at, cause: :strike }) =>
@@ -100,6 +147,8 @@ const max_disagreement = 0.05
 
 // Returns the onset that `analyze` would give the first strike, if the recording ended with it.
 fn first_onset(recording: Recording, note: Note, span: Span) -> Size {
+  claim result == span.onset or result < span.end
+
   alone = Recording { ..recording, samples: recording.samples[..span.end] }
   rise = accept(alone, note) catch _ { return span.onset }
   onset = fit(alone, note, rise).onset
@@ -108,6 +157,9 @@ fn first_onset(recording: Recording, note: Note, span: Span) -> Size {
 }
 
 fn hear(recording: Recording, note: Note, depth: Bits, span: Span, lead: Lead) -> Heard {
+  proved require depth == recording.bits, span.onset < span.end
+  claim result.span == span and is_judged(result, recording, note)
+
   Recording { samples, sample_rate, .. } = recording
   Span { onset, end, .. } = span
 

@@ -19,7 +19,32 @@ fn cents_in(strike: Heard, target: Size) -> F64? {
   if strike.is_accepted() { strike.rows.get(target)?.cents } else { none }
 }
 
+// The verdict counts each accepted strike that has the target's partial once, and no other. Its
+// lowest and highest cents each come from one of them.
+pub spec fn is_verdict_on(verdict: Verdict, target: Size, strikes: [Heard]) -> Bool {
+  verdict.heard == strikes.count(strike => has_partial(strike, target))
+    and verdict.beating == strikes.count(
+      strike => has_partial(strike, target) and strike.rows[target].beat is not none
+    )
+    and (verdict.cents is none) == (verdict.heard == 0)
+    and if verdict.cents is some(spread) {
+      gives(strikes, target, spread.lowest) and gives(strikes, target, spread.highest)
+    }
+}
+
+spec fn has_partial(strike: Heard, target: Size) -> Bool {
+  strike.refusal is none and target < strike.rows.size and strike.rows[target].cents is not none
+}
+
+spec fn gives(strikes: [Heard], target: Size, cents: F64) -> Bool {
+  any strike in strikes {
+    has_partial(strike, target) and identical(strike.rows[target].cents, some(cents))
+  }
+}
+
 pub fn verdict_on(target: Size, strikes: [Heard]) -> Verdict {
+  claim is_verdict_on(result, target, strikes)
+
   cents = strikes.filter_map(strike => cents_in(strike, target))
   beating = strikes.count(
     strike => cents_in(strike, target) is not none and strike.rows[target].beat is not none
@@ -35,11 +60,31 @@ fn spread_of(values: [F64]) -> Spread? {
   Spread { median, lowest: sorted[0], highest: sorted[sorted.size - 1] }
 }
 
+// There's a best strike if any is accepted. No accepted one has fewer missing targets, none with as
+// few is longer, and none that ties is earlier.
+pub spec fn is_best(best: Size?, strikes: [Heard]) -> Bool {
+  chosen = best else return every strike in strikes { strike.refusal is not none }
+  chosen < strikes.size and strikes[chosen].refusal is none and every index, strike in strikes {
+    if strike.refusal is none { ranks_first(strikes[chosen], strike, chosen <= index) }
+  }
+}
+
+spec fn ranks_first(one: Heard, other: Heard, wins_a_tie: Bool) -> Bool {
+  fewer =
+    other.rows.count(row => row.kind is :missing) - one.rows.count(row => row.kind is :missing)
+  longer = (one.span.end - one.span.onset) - (other.span.end - other.span.onset)
+  fewer > 0 or (fewer == 0 and (longer > 0 or (longer == 0 and wins_a_tie)))
+}
+
 // Returns the index of the accepted strike with the fewest missing targets, then the longest, then
 // the earliest.
 pub fn find_best(strikes: [Heard]) -> Size? {
+  claim is_best(result, strikes)
+
   var best: Size? = none
   for index, strike in strikes {
+    invariant is_best(best, strikes[..index])
+
     if not strike.is_accepted() { continue }
     if best is some(earlier) and not is_better(strike, strikes[earlier]) { continue }
     best = index
