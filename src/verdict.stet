@@ -20,7 +20,7 @@ fn cents_in(strike: Heard, target: Size) -> F64? {
 }
 
 // The verdict counts each accepted strike that has the target's partial once, and no other. Its
-// lowest and highest cents each come from one of them.
+// lowest and highest cents are the lowest and highest of theirs.
 pub spec fn is_verdict_on(verdict: Verdict, target: Size, strikes: [Heard]) -> Bool {
   verdict.heard == strikes.count(strike => has_partial(strike, target))
     and verdict.beating == strikes.count(
@@ -28,7 +28,13 @@ pub spec fn is_verdict_on(verdict: Verdict, target: Size, strikes: [Heard]) -> B
     )
     and (verdict.cents is none) == (verdict.heard == 0)
     and if verdict.cents is some(spread) {
-      gives(strikes, target, spread.lowest) and gives(strikes, target, spread.highest)
+      gives(strikes, target, spread.lowest)
+        and gives(strikes, target, spread.highest)
+        and every strike in strikes {
+          if has_partial(strike, target) and strike.rows[target].cents is some(cents) {
+            not (cents < spread.lowest or cents > spread.highest)
+          }
+        }
     }
 }
 
