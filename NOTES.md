@@ -4,7 +4,10 @@
 - Should a small room for rows change a strike's `explained`? Room "works as today" but "never changes
   a strike". It's the share that the filled rows explain, as it is for one strike, so it does change.
 - A knock isn't a strike, and a lone strike gets the onset that `analyze` gives. Which wins if
-  `analyze` takes a loud knock for the onset? In a take, the onset is the strike's.
+  `analyze` takes a loud knock for the onset? In a take, the onset is the strike's, if the two are over
+  50 ms apart.
+- Should a note that's struck again count in the verdict, if a partial comes out no louder? By rule 9
+  that partial is hum, so the strike is accepted, and doesn't have that target.
 
 ## Rules that must always hold
 1. No tone is counted for two targets.
@@ -22,7 +25,8 @@
 10. A take's strikes never overlap, and their resynthesis plus the leftover is my take, sample for
     sample.
 11. The verdict counts each accepted strike once, and no refused one.
-12. A note that rings freely is one strike, even if it beats, swells or glides.
+12. A note that rings freely is one strike, even if it beats, swells or glides, within README.md's
+    limit.
 
 ## Other rules
 - A recording is one channel of integers, 8 to 24 bits deep. It holds one strike for `analyze`, and
@@ -70,9 +74,11 @@
   faded by 30 dB, and are at most 38 Hz plus 4.2% apart.
 - The size of the table never changes the fit. Rows past those that are filled are left alone.
 - Resynthesis rounds the sum of the tones once, and stops at plus or minus 2^30.
-- In a take, a strike ends when it's struck again, when it's damped or with the take. Its rows sound
-  from its onset to that end. A knock neither starts nor ends one.
-- A strike that's clipped or too short is listed with no rows. Only a bad format, note or buffer
-  refuses a whole take.
-- The best strike is the accepted one with the fewest missing targets, then the longest, then the
-  earliest. The verdict and the best cover the strikes that there's no room for.
+- A take's strike is checked for clipping from the sample before its onset to its end. A clipped knock
+  between strikes spoils none. A strike that's both clipped and too short is listed as clipped.
+- Zeros in the middle of a take, as a gate's, end a strike as damped. Hum that starts isn't a strike.
+- A hand has to stop tones that have a quarter of the power of all that fade.
+- In a take, hum is looked for since the last strike, its clipping, or 0.1 s after its hand. If a hand
+  leaves under 0.3 s for that, steady hum is looked for before the hand instead.
+- A take needs at least as many verdicts as targets, and as many rows for each strike. With no room
+  for strikes it needs no table. Spare strikes, rows and verdicts are left alone.

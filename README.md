@@ -2,7 +2,8 @@
 
 A library for C tuning programs. It fits decaying sine waves to a struck steelpan note, separates
 close pairs, and shows each partial's tuning, its beating, and the neighboring notes that are likely
-to be ringing too. It also finds why two notes sound rough together.
+to be ringing too. It also finds why two notes sound rough together, and judges a note from a take
+of several strikes.
 
 ## Build it and run the demo
 
@@ -27,12 +28,32 @@ The demo strikes the same D on two simulated pans:
       587.40 Hz against 593.10 Hz beats 5.7/s, with roughness 0.07
       587.40 Hz against 594.40 Hz beats 7.0/s, with roughness 0.05
 
+Then it strikes the second pan four times in one take:
+
+    A take of the second pan
+      0.50 to 1.65 s, damped: 100.00% explained
+      2.20 to 2.95 s, damped: clipped
+      3.50 to 4.99 s, struck again: 100.00% explained
+      5.00 to 7.00 s, the take ended: 100.00% explained
+    Verdict of 3 accepted strikes
+      1 x the pitch:  -0.6 cents (-0.6 to -0.6), heard in 3, beats in 0
+      2 x the pitch: +17.0 cents (+17.0 to +17.0), heard in 3, beats in 3
+      3 x the pitch: missing
+    The best is the one at 5.00 s
+      partial   293.55 Hz  strength  7941  decay  2.4/s   -0.6 cents
+      partial   593.10 Hz  strength  5982  decay  3.2/s  +17.0 cents  beats 1.3/s
+      missing
+      extra     594.40 Hz  strength  3494  decay  3.8/s  beats 1.3/s
+      extra     440.30 Hz  strength   317  decay  1.2/s  likely A4
+
 ## Call it
 
 | Function | What it does |
 |-|-|
 | `steelpan_analyze` | Fills your table and your leftover buffer from one strike, or says why it refuses |
 | `steelpan_resynthesize` | Fills your buffer with the sound of a table, or of some of its rows |
+| `steelpan_analyze_take` | Does the same for each strike of a take, and gives a verdict on each target |
+| `steelpan_resynthesize_take` | Fills your buffer with the sound of a take's strikes, or of some of them |
 | `steelpan_compare` | Lists the tones of two tables that beat against each other, roughest first |
 
 ```c
@@ -61,9 +82,9 @@ void show_tuning(const int32_t *samples, int32_t *leftover, size_t size) {
 ```
 
 dist/c/steelpan.h describes each field and each refusal. The library keeps no state, and returns
-nothing that has to be freed. A damaged row, overlapping buffers, a negative onset or a sample rate
-below 1 for `resynthesize`, or a lack of memory aborts the process, unless the call is inside
-`steelpan_TRY`. Three seconds at 48 kHz take about 0.1 s. Thirty seconds at 192 kHz take about 5 s
+nothing that has to be freed. A damaged row, strike or verdict, overlapping buffers, a negative onset,
+strikes out of order or a sample rate below 1 for resynthesis, or a lack of memory aborts the process,
+unless the call is inside `steelpan_TRY`. Three seconds at 48 kHz take about 0.1 s. Thirty seconds at 192 kHz take about 5 s
 and 800 MB. A glide takes two or three times as long. A buzz from the mains, with 40 harmonics that
 drift, takes about 3 s for a 10-second strike at 44.1 kHz, or 40 s if it can't be found before it.
 
@@ -77,8 +98,9 @@ whole recording.
 A tone has to ring for about 18 cycles before it has faded by 60 dB. A briefer one is a thump, and its
 target is `missing` however loud it was. At 55 Hz, that's a tone that dies within about 0.37 s.
 
-Record one strike at a time, with half a second before it, and let it ring for a second or more. These
-give a wrong table, with no refusal and little change in `explained`:
+Give `analyze` one strike, with half a second before it, and let it ring for a second or more. **If the
+recording has more strikes, or a hand stops the note, call `analyze_take`.** These give `analyze` a
+wrong table, with no refusal and little change in `explained`:
 
 - A second strike, a hand on the note, a gate that fades the sound out, or a pitch that wanders and
   doesn't settle. Each shows up as extra tones around a partial, which may seem to beat, and can skew
@@ -87,6 +109,61 @@ give a wrong table, with no refusal and little change in `explained`:
 - A noisy knock, which can hide a faint partial near it.
 
 A neighbor is recognized by its frequency alone, so one that's exactly on a partial isn't flagged.
+
+## Takes
+
+A take is a recording of one note, with any number of strikes. `examine_take` in hosts/c/demo.c is a
+whole caller. You pass `steelpan_analyze_take` four buffers, the first three of them zeroed if they're new:
+
+| Buffer | What it gets |
+|-|-|
+| `strikes` | The first strikes, each with its onset, end, ending and `explained`, or why it's refused |
+| `table` | Their rows. Each strike has an equal share, and its rows begin at its `first_row` |
+| `verdicts` | For each target, how many accepted strikes have it and beat, and its median, lowest and highest cents |
+| `leftover` | All that the filled rows don't account for |
+
+The result counts the strikes that were filled, omitted and accepted, and names the best. That may be an
+omitted one, so compare it with `strikes` before you look it up. A strike ends 10 ms before the next
+one's onset, or 50 ms before a hand is noticed, so that neither gets into its fit. Thirty seconds with
+20 strikes take about 2 s at 44.1 kHz, and 10 s at 192 kHz. A lone strike takes twice what `analyze` does.
+
+Free ringing follows from its own past, however it beats or swells. Where the sound suddenly doesn't,
+one of two rules may apply. If neither does, it's a knock.
+
+> It's a strike if it starts tones that ring, at a fifth or more of the level of the 0.1 s before it.
+
+> It's a hand if the note's tones start to fade faster by 5 or more per second, and none gets louder.
+
+Within a quarter of a second of the last strike, a new one needs three fifths, and within 50 ms nothing
+counts. This is how many of 100 drawn takes get a wrong strike, onset or end:
+
+| Take | Hardest | | | Easiest |
+|-|-:|-:|-:|-:|
+| A soft strike, beside what's ringing | 15%: 100 | 25%: 23 | 35%: 0 | 50%: 0 |
+| A strike after another | 40 ms: 100 | 60 ms: 7 | 100 ms: 0 | 200 ms: 0 |
+| A strike after a hand | 20 ms: 100 | 40 ms: 1 | 60 ms: 0 | 100 ms: 0 |
+| A strike after a knock | 20 ms: 97 | 40 ms: 11 | 60 ms: 0 | 100 ms: 0 |
+| A light hand | 4/s: 97 | 6/s: 12 | 10/s: 0 | 20/s: 0 |
+| A hand after its strike | 40 ms: 26 | 60 ms: 17 | 100 ms: 0 | 200 ms: 0 |
+| A hand on a faint note, beside the hiss | 1×: 100 | 2×: 75 | 4×: 0 | 8×: 0 |
+| A free note that beats and glides | 80 cents: 1 | 40 cents: 0 | 20 cents: 0 | 0 cents: 0 |
+
+Each note has three partials over a pitch from 65 to 1,100 Hz, at 8 kHz. Levels are RMS, and a hand adds
+40/s to the decay unless it's light. slow/take_limit.sh measures these again. **A strike or a hand that's
+missed spoils that table, as it would for `analyze`.** The median resists one such table, but the lowest
+and highest cents don't. These can also go wrong:
+
+- A partial that a strike leaves no louder than it was is hum (see below), and its target is missing
+  from that strike. That's common if a note fades slowly, so stop it or let it fade between strikes.
+- A note that glides and is struck again while it's loud has false extras, since what's left of the
+  earlier strike has already settled.
+- A hand of 7 to 20/s on a note that beats deeply is missed or misplaced in about 1 of 20. A hand can
+  also be missed, or taken for a strike, under rumble or hum that's about as loud as the note by then.
+- A strike whose partials all swell from nothing is often missed or late, if the note is still ringing.
+- A knock that has a clear pitch is a strike, if it's within a target's tolerance or decays by at most
+  20 per second. A loud knock within 60 ms of a low strike can hide it, or split it in two.
+- A tone that's fading as the take begins counts as a strike, unless it's under a fifth as loud as the
+  next. A leap in the last 40 ms counts as one that's too short.
 
 ## Glides
 
@@ -223,6 +300,26 @@ In the whole table, omitted rows included:
 **The leftover.** What `resynthesize` makes of the filled rows, plus the leftover, is the recording,
 sample for sample, trailing zeros included. That it's the sound of the tones' formula is only tested.
 
+**Takes.** Where the strikes and hands are, and so why each strike ended, is only tested. That includes
+that a free note is one strike, and that a lone one gets what `analyze` gives. Of the strikes that were
+found:
+
+- None overlaps another, and each is inside the take. What `resynthesize_take` makes of the filled ones,
+  plus the leftover, is the take, sample for sample. It's silent outside them. That it's the sound of
+  their rows inside them is only tested.
+- A strike is refused only as clipped, at one of its own samples or the one before, or as too short,
+  which it then is. It has no rows. An accepted one isn't too short, and has no sample at full scale
+  and no flat top. That a strike which is called clipped really is, is only tested.
+- In an accepted strike's whole table, no tone is in two rows, each target has a tone within its
+  tolerance or is missing by the rule above, and a partial's cents are its own.
+- A target's verdict counts each accepted strike that has its partial once, and no other, and likewise
+  for its beats. It has cents just if one does, and then the lowest and highest are theirs. The median
+  is only tested. The count of accepted strikes, and the best, are as the header describes.
+- You get the first strikes, and the first rows of each, that you have room for, and counts of the rest.
+  Room changes no onset, end, ending, refusal or row, and nothing in the verdict.
+- The call is refused only for a bad format, note or buffer, which it names, and then leaves every
+  buffer as it was. A bad format or note is always refused.
+
 **Comparing.** `compare` finds each pair of tones that beats, once, and no other pair. You get as many
 as you have room for, roughest first. It counts the rest, and leaves spare entries alone. Each clash
 names a partial or an extra in each table, and its rate is the difference of their frequencies.
@@ -234,7 +331,7 @@ Beyond what's named above: the fit's accuracy, finding a glide and where it sett
 neighbor, and `explained`. The tests use simulated strikes, with close pairs, hiss, rumble, knocks and
 hum. No recording of a real pan has been tried.
 
-The scripts in test/ run the library from C. Four of their programs draw their strikes, and take a
+The scripts in test/ run the library from C. Five of their programs draw their strikes, and take a
 count and a first seed for a longer run, as in `sh hosts/c/run.sh recorders 3000 0`:
 
 - hosts/c/trials.c draws notes of up to 16 tones, and noises that have none.
@@ -244,9 +341,11 @@ count and a first seed for a longer run, as in `sh hosts/c/run.sh recorders 3000
 - hosts/c/hazards.c draws notes with a swell, a glide, a close pair, a thump, a sound before the strike,
   or a trimmed start.
 - hosts/c/hum.c draws notes that are struck over hum, a buzz, or a note that's still ringing.
+- hosts/c/sessions.c draws takes with several strikes, and with hands, knocks, hum or clipping.
 
 Noise does now and then pass the mark of 15 dB, and is reported as a faint tone. So a long run can
 fail. On their first 3,000 seeds, which make 12,000 recordings, the first two report a tone that
 wasn't played in one recording each (trials at 1352, recorders at 687), and nothing else. On
 1,300 seeds, hazards.c fails one close pair (212). On 1,600, hum.c takes hum for a partial twice: one
-that wobbles widely (1407), and one that's under a step (1580).
+that wobbles widely (1407), and one that's under a step (1580). On 400, sessions.c takes a hand for a
+strike, or misses it, under a buzz (204, 379) and on a clipped strike (175).

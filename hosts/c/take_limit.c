@@ -1,0 +1,115 @@
+// Measures where strikes and hands can no longer be told from ringing, and prints the rows of the
+// table in README.md. An argument picks just one of them, counting from 0.
+#include "drawn_session.h"
+
+enum { NOTES = 100, LOW_RATE = 8000, STEPS = 4 };
+
+// Its one strike is at 0.3 s.
+static Plan short_plan(double seconds) {
+  Plan plan = random_plan(LOW_RATE, 1);
+  plan.blows[0] = (Blow){.time = 0.3, .force = 1};
+  plan.seconds = seconds;
+  return plan;
+}
+
+// Returns the note's RMS level, this long after it's struck.
+static double level_at(const Plan *plan, double time) {
+  double power = 0;
+  for (int i = 0; i < PARTIALS; i++) power += pow(plan->note.modes[i].amplitude * exp(-plan->note.modes[i].decay * time), 2);
+  return sqrt(power / 2);
+}
+
+static bool is_right(const Plan *plan, Session session) {
+  Judgment take = judge_played(plan, session);
+  return has_spans(&take, plan);
+}
+
+static bool finds_a_soft_strike(double percent) {
+  Plan plan = short_plan(1.2);
+  plan.blows[plan.blow_count++] = (Blow){.time = 0.8, .force = percent / 100 * level_at(&plan, 0.5) / level_at(&plan, 0)};
+  return is_right(&plan, play(&plan));
+}
+
+static bool finds_a_quick_strike(double ms) {
+  Plan plan = short_plan(0.8);
+  plan.blows[plan.blow_count++] = (Blow){.time = 0.3 + ms / 1000, .force = 1};
+  return is_right(&plan, play(&plan));
+}
+
+static Plan damped_plan(double after, double damping) {
+  Plan plan = short_plan(0.6 + after);
+  plan.blows[0].hand = 0.3 + after;
+  plan.blows[0].damping = damping;
+  return plan;
+}
+
+static bool finds_a_light_hand(double damping) {
+  Plan plan = damped_plan(0.5, damping);
+  return is_right(&plan, play(&plan));
+}
+
+static bool finds_a_quick_hand(double ms) {
+  Plan plan = damped_plan(ms / 1000, 40);
+  return is_right(&plan, play(&plan));
+}
+
+static bool finds_a_hand_in_hiss(double ratio) {
+  Plan plan = damped_plan(0.7, 40);
+  plan.note.hiss = level_at(&plan, 0.7) / ratio;
+  return is_right(&plan, play(&plan));
+}
+
+static bool finds_a_strike_after_a_hand(double ms) {
+  Plan plan = damped_plan(0.5, 40);
+  plan.blows[plan.blow_count++] = (Blow){.time = 0.8 + ms / 1000, .force = 1};
+  plan.seconds = 1.4;
+  return is_right(&plan, play(&plan));
+}
+
+static bool finds_a_strike_after_a_knock(double ms) {
+  Plan plan = short_plan(1.4);
+  plan.blows[plan.blow_count++] = (Blow){.time = 1, .force = 1};
+  Session session = play(&plan);
+  knock(session, 1 - ms / 1000, 3000, 150);
+  return is_right(&plan, session);
+}
+
+static bool keeps_a_beating_glide_whole(double cents) {
+  Plan plan = short_plan(1.1);
+  Mode twin = plan.note.modes[0];
+  twin.hz += between(0.5, 30);
+  twin.amplitude *= 0.95;
+  twin.phase = TAU * uniform();
+  plan.note.modes[plan.note.count++] = twin;
+  plan.glide_cents = cents;
+  return is_right(&plan, play(&plan));
+}
+
+typedef struct { const char *name, *unit; bool (*passes)(double); double steps[STEPS]; } Line;
+
+static const Line LINES[] = {
+    {"A soft strike, beside what's ringing", "%", finds_a_soft_strike, {15, 25, 35, 50}},
+    {"A strike after another", " ms", finds_a_quick_strike, {40, 60, 100, 200}},
+    {"A strike after a hand", " ms", finds_a_strike_after_a_hand, {20, 40, 60, 100}},
+    {"A strike after a knock", " ms", finds_a_strike_after_a_knock, {20, 40, 60, 100}},
+    {"A light hand", "/s", finds_a_light_hand, {4, 6, 10, 20}},
+    {"A hand after its strike", " ms", finds_a_quick_hand, {40, 60, 100, 200}},
+    {"A hand on a faint note, beside the hiss", "×", finds_a_hand_in_hiss, {1, 2, 4, 8}},
+    {"A free note that beats and glides", " cents", keeps_a_beating_glide_whole, {80, 40, 20, 0}},
+};
+
+int main(int argc, char **argv) {
+  for (size_t i = 0; i < COUNT(LINES); i++) {
+    if (argc > 1 && (size_t)atoi(argv[1]) != i) continue;
+    printf("| %s |", LINES[i].name);
+    for (int step = 0; step < STEPS; step++) {
+      int wrong = 0;
+      for (uint64_t seed = 0; seed < NOTES; seed++) {
+        reseed(seed);
+        wrong += !LINES[i].passes(LINES[i].steps[step]);
+      }
+      printf(" %g%s: %d |", LINES[i].steps[step], LINES[i].unit, wrong);
+    }
+    puts("");
+  }
+}
