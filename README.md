@@ -155,15 +155,16 @@ and highest cents don't. These can also go wrong:
 
 - A partial that a strike leaves no louder than it was is hum (see below), and its target is missing
   from that strike. That's common if a note fades slowly, so stop it or let it fade between strikes.
-- A note that glides and is struck again while it's loud has false extras, since what's left of the
-  earlier strike has already settled.
+- If a note glides and is struck again while it rings, what's left of the earlier strike has already
+  settled, and takes rows of its own. About 6 of 100 such takes had a false beat or a wrong partial.
 - A hand of 7 to 20/s on a note that beats deeply is missed or misplaced in about 1 of 20. A hand can
   also be missed, or taken for a strike, under rumble or hum that's about as loud as the note by then.
 - A strike whose partials all swell from nothing is often missed or late, if the note is still ringing.
 - A knock that has a clear pitch is a strike, if it's within a target's tolerance or decays by at most
   20 per second. A loud knock within 60 ms of a low strike can hide it, or split it in two.
 - A tone that's fading as the take begins counts as a strike, unless it's under a fifth as loud as the
-  next. A leap in the last 40 ms counts as one that's too short.
+  next. So can hum, if a knock comes in a take that's only a few tenths of a second long. A leap in
+  the last 40 ms counts as a strike that's too short.
 
 ## Glides
 

@@ -99,6 +99,12 @@ fn Listener.opening_strike(self, breaks: [Break]) -> Event? {
   onset = find_onset_in(@sound(0, min(2 * @length(glimpse), @samples.size))) else 0
   until = @horizon(onset, @level_after(onset).powi(2), breaks)
   _ = try @new_tones(onset, @sound(onset, until))
+
+  // A later strike at the pitch of hum makes that seem to change, so listen just up to it too.
+  if breaks.first_where(later => later.at >= onset + @length(hindsight)) is some(next) {
+    _ = try Listener { ..self, samples: @samples[..next.at] }.new_tones(onset, @sound(onset, until))
+  }
+
   Event { at: onset, cause: :strike }
 }
 

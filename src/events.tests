@@ -95,3 +95,14 @@ test "a note that beats into silence just after its onset is a strike" {
 
   expect events_in(Session(1.5).strike(0.5, pair)) == ["strike 0.5"]
 }
+
+test "hum before the first strike isn't one, even if a soft note then comes at its pitch" {
+  session = Session(2.5).hum(290.0, 400.0).strike(0.5, the_d, 0.1).strike(1.5, the_d, 0.1)
+  expect events_in(session) == ["strike 0.5", "strike 1.5"]
+}
+
+test "a gate that closes on a note is a hand" {
+  var samples = Session(2.0).strike(0.3, the_d).strike(1.5, the_d).samples()
+  for at in sample_at(1.0)..sample_at(1.5) { samples[at] = 0 }
+  expect find_events(samples, rate, note).map(event => event.cause) == [:strike, :hand, :strike]
+}
