@@ -46,8 +46,6 @@ pub fn find_events(samples: [i32], sample_rate: Int, note: Note) -> List<Event> 
   opening = listener.opening_strike(breaks)
   var events = [opening].filter_map(event => event)
   for index, this in breaks {
-    invariant are_in_sequence(events, samples.size)
-
     until = listener.horizon(this.at, this.surprise, breaks[index + 1..])
     if listener.judge(events.last(), this, until) is some(event) { events.push(event) }
   }

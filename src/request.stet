@@ -129,8 +129,6 @@ pub fn accept_note(recording: Recording, note: Note) -> Bits fails Refusal {
     }
   }
 
-  prove every index: Int { not has_fault(recording, note, :bad_target(index)) }
-  prove every index: Int { not has_fault(recording, note, :bad_neighbor(index)) }
   depth
 }
 

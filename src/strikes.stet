@@ -50,6 +50,7 @@ pub fn list_strikes(
 
   var first_row: Size = 0
   for index, each in heard {
+    // Each strike's rows come after those of the earlier ones, so they overwrite none.
     invariant first_row == index * room
     invariant every done in 0..index {
       strikes[done].first_row == done * room

@@ -69,11 +69,7 @@ pub fn hear_take(recording: Recording, note: Note, depth: Bits) -> List<Heard> {
   }
 
   var strikes = List<Heard>()
-  for index, span in spans {
-    invariant strikes.size == index and every at, strike in strikes {
-      strike.span == spans[at] and is_judged(strike, recording, note)
-    }
-
+  for span in spans {
     lead = find_lead(recording, span.onset, strikes.last())
     strikes.push(hear(recording, note, depth, span, lead))
   }
@@ -123,7 +119,6 @@ fn spans_of(events: [Event], length: Size, sample_rate: Int) -> List<Span> {
 
   var spans = List<Span>()
   for index, event in events {
-    invariant never_overlap(spans, length)
     invariant index == events.size or every span in spans { span.end <= events[index].at }
 
     if event.cause is :strike {

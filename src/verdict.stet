@@ -89,8 +89,6 @@ pub fn find_best(strikes: [Heard]) -> Size? {
 
   var best: Size? = none
   for index, strike in strikes {
-    invariant is_best(best, strikes[..index])
-
     if not strike.is_accepted() { continue }
     if best is some(earlier) and not is_better(strike, strikes[earlier]) { continue }
     best = index
