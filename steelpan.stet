@@ -182,7 +182,10 @@ export fn analyze_take(
       and result.omitted == all.size - result.strikes
       and result.accepted == all.count(strike => strike.refusal is none)
       and is_best(result.best, all)
-      and (every target in 0..note.targets.size { is_verdict_on(verdicts[target], target, all) })
+      and (every target in 0..note.targets.size {
+        identical(verdicts[target], verdict_on(target, all))
+          and is_verdict_on(verdicts[target], target, all)
+      })
       and every index in 0..result.strikes {
         strikes[index].first_row == index * (table.size / strikes.size)
           and is_listing_of(strikes[index], table, all[index], table.size / strikes.size)
