@@ -3,7 +3,6 @@
 // Each sample of a freely ringing note is a fixed mixture of earlier ones, however its tones beat
 // or swell. So the mixture is learned from the recent past and tried on the next few milliseconds.
 // A strike, a hand and a knock each make it miss.
-import arrays
 import math { tau }
 import ./equations { Equations }
 import ./recording { find_onset_in, level_spacing, rounding_power }
@@ -81,11 +80,8 @@ pub fn find_breaks(samples: [i32], sample_rate: Int, pitch_hz: F64) -> List<Brea
 
 // Turns down the rumble below the note and the hiss above it, which would hide a hand.
 fn without_noise(samples: [i32], sample_rate: Int, pitch_hz: F64) -> List<F64> {
-  [low, high] = arrays.map(
-    [min(pitch_hz / 2.0, 200.0), max(4.0 * pitch_hz, 2000.0)],
-    hz => (-tau * hz / F64(sample_rate)).exp(),
-  )
-
+  low = (-tau * min(pitch_hz / 2.0, 200.0) / F64(sample_rate)).exp()
+  high = (-tau * max(4.0 * pitch_hz, 2000.0) / F64(sample_rate)).exp()
   var sound = samples.map(sample => F64(sample - Int(samples[0])))
   for _ in 0..2 {
     var slow = 0.0, fast = 0.0
