@@ -112,12 +112,45 @@ pub simd fn Pole.moments(self, signal: [F64]) -> [Complex; 2] {
   span = @span(signal.size)
   for start in 0..span by block_size {
     piece = signal[start..min(start + block_size, span)]
-    (plain, turn) = (block.dot(piece), @at(start))
+    ((plain, sloped), turn) = (dots(block, ramped, piece), @at(start))
     sums[0] = sums[0].plus(plain.times(turn))
-    sums[1] = sums[1].plus(ramped.dot(piece).plus(plain.scaled(F64(start))).times(turn))
+    sums[1] = sums[1].plus(sloped.plus(plain.scaled(F64(start))).times(turn))
   }
 
   sums
+}
+
+const lanes = 32
+
+// Returns both blocks' dot products with the piece. A whole piece is read just once.
+inline fn dots(one: Block, other: Block, piece: [F64]) -> (Complex, Complex) {
+  if piece.size != block_size { return (one.dot(piece), other.dot(piece)) }
+
+  var sums = [[0.0; lanes]; 4]
+  for start in 0..block_size by lanes {
+    for lane in 0..lanes {
+      (at, value) = (start + lane, piece[start + lane])
+      sums[0][lane] += one.re[at] * value
+      sums[1][lane] += one.im[at] * value
+      sums[2][lane] += other.re[at] * value
+      sums[3][lane] += other.im[at] * value
+    }
+  }
+
+  (
+    Complex { re: total(sums[0]), im: total(sums[1]) },
+    Complex { re: total(sums[2]), im: total(sums[3]) },
+  )
+}
+
+// The order is that of `math.dot`, so a whole piece gives the same bits either way.
+inline fn total(row: [F64; lanes]) -> F64 {
+  var eight = [0.0; 8]
+  for k in 0..8 {
+    eight[k] = (row[k] + row[k + 16]) + (row[k + 8] + row[k + 24])
+  }
+
+  ((eight[0] + eight[4]) + (eight[2] + eight[6])) + ((eight[1] + eight[5]) + (eight[3] + eight[7]))
 }
 
 inline fn Block.dot(self, piece: [F64]) -> Complex {

@@ -59,3 +59,10 @@ test "the power sums are the plain sums" {
     expect agree(sum, plain_sum(pole, length, time => F64(time).powi(order)))
   }
 }
+
+test "reading a piece once gives exactly what two dot products do" {
+  one = Pole { frequency: 0.3, decay: 0.001 }.first_block()
+  other = Pole { frequency: 1.7, decay: 0.02 }.first_block()
+  piece = List.filled_by(each(100, block_size), at => 9000.0 * F64(at * at).sin())
+  expect dots(one, other, piece) == (one.dot(piece), other.dot(piece))
+}
