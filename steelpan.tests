@@ -93,7 +93,18 @@ test "any repeating sound adds back up to its recording" (cycle: List<i16>, fade
   // The loud click makes it a strike that begins at once, and has no flat peak.
   ringing =
     List.filled_by(900, at => F64(cycle[at % cycle.size]) * (-F64(at * fade) / 9000.0).exp())
-  _ = analysis_of(rounded([100_000.0, -100_000.0].list() + ringing), bits: 24)
+  samples = rounded([100_000.0, -100_000.0].list() + ringing)
+  if Recording { samples, sample_rate: rate, bits: 24 }.before_cutoff().samples.size < rate / 10 {
+    expect analysis_of(samples, bits: 24) fails :too_short
+  } else {
+    _ = analysis_of(samples, bits: 24)
+  }
+}
+
+test "clicks that stop above one step are cut off there, and so are too short" {
+  cycle = List.filled(61, 0.0) + [2.0, 362.0] + List.filled(15, 0.0)
+  clicks = List.filled_by(900, at => cycle[at % 78] * (-F64(at * 132) / 9000.0).exp())
+  expect analysis_of(rounded([100_000.0, -100_000.0].list() + clicks), bits: 24) fails :too_short
 }
 
 test "a swelling octave is one partial, and hum at the twelfth is none" {
