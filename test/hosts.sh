@@ -3,7 +3,6 @@
 set -eu
 
 sh hosts/c/run.sh tests
-sh hosts/c/run.sh take_tests
 sh hosts/c/run.sh recorders
 sh hosts/c/run.sh demo >dist/demo.txt
 diff hosts/c/demo.txt dist/demo.txt

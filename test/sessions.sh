@@ -1,5 +1,6 @@
 #!/bin/sh
-# Tries drawn takes of several strikes.
+# Tries takes of several strikes: the ticket's, and drawn ones.
 set -eu
 
+sh hosts/c/run.sh take_tests
 sh hosts/c/run.sh sessions 25
