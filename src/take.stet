@@ -101,10 +101,10 @@ fn find_lead(recording: Recording, onset: Size, previous: Heard?) -> Lead {
   if onset - since_hand.start >= enough { since_hand } else { Lead { start, end: span.end } }
 }
 
-// Returns where the samples stop coming near the level of this clipped one.
+// Returns where the samples stop coming near the level of this clipped one, on either side.
 fn after_clipping(samples: [i32], clipped: Int) -> Size {
   level = Int(samples[clipped])
-  last = samples.find_last_where(sample => 10 * (sample - level).abs() <= level.abs())
+  last = samples.find_last_where(sample => 10 * Int(sample).abs() >= 9 * level.abs())
   1 + (last else panic("the clipped sample is at its own level"))
 }
 

@@ -4,3 +4,6 @@ set -eu
 
 sh hosts/c/run.sh take_tests
 sh hosts/c/run.sh sessions 25
+
+# A long run found this one, whose clipping lasted longer on its other side.
+sh hosts/c/run.sh sessions 1 245
