@@ -14,6 +14,7 @@
 enum { RATE = 44100, MAX_SIZE = 31 * RATE, HISS = 3, HAND = 40 };
 
 static const Mode D[] = {{293.7, 9000, 2.5, 0}, {587.5, 5000, 3.5, 1}, {881, 1500, 6, 2}};
+static const Mode SLOW_D[] = {{293.7, 9000, 1, 0}, {587.5, 5000, 1.5, 1}, {881, 1500, 2.5, 2}};
 static const steelpan_Note D4 = {.pitch_hz = 293.66, .targets = {HARMONICS, 3}};
 
 // These are of the latest take.
@@ -49,15 +50,17 @@ static void expect_strength(steelpan_Row row, double amplitude) {
   EXPECT(fabs(row.tone.value.amplitude / amplitude - 1) <= 0.02);
 }
 
-static void expect_just_the_d(const Judgment *take, int index) {
+static void expect_just(const Mode *d, const Judgment *take, int index) {
   EXPECT(!take->strikes[index].refusal.is_some && take->strikes[index].rows == 3);
   EXPECT(take->strikes[index].explained > 0.999);
   for (int i = 0; i < 3; i++) {
     steelpan_Row row = take->tables[index][i];
     EXPECT(row.kind == steelpan_Kind_partial && !row.beat.is_some && fabs(row.cents.value - cents_of_d(i)) <= 0.1);
-    EXPECT(fabs(row.tone.value.decay / D[i].decay - 1) <= 0.02);
+    EXPECT(fabs(row.tone.value.decay / d[i].decay - 1) <= 0.02);
   }
 }
+
+static void expect_just_the_d(const Judgment *take, int index) { expect_just(D, take, index); }
 
 static void expect_verdict(steelpan_Verdict verdict, int heard, double median, double lowest, double highest) {
   steelpan_Spread cents = verdict.cents.value;
@@ -231,6 +234,120 @@ static void test_a_long_take(void) {
   expect_verdict_on_d(&take, 20);
 }
 
+static void expect_strengths(const steelpan_Row *table, double fundamental, double octave, double twelfth) {
+  expect_strength(table[0], fundamental), expect_strength(table[1], octave), expect_strength(table[2], twelfth);
+}
+
+static void expect_row(steelpan_Row row, steelpan_Kind kind, double hz) {
+  EXPECT(row.kind == kind && fabs(1200 * log2(row.tone.value.frequency_hz / hz)) <= 0.1);
+}
+
+static void test_a_partial_that_comes_out_softer(void) {
+  Session session = new_session(RATE, 3);
+  strike(session, 0.5, SLOW_D, 3, 1), strike(session, 1.05, SLOW_D, 3, 1);
+  Judgment take = judge_session(session, &D4);
+  expect_just(SLOW_D, &take, 0), expect_just(SLOW_D, &take, 1);
+  expect_strengths(take.tables[1], 4092, 6730, 1145);
+  expect_verdict_on_d(&take, 2);
+  EXPECT(is_best(&take, 1));
+
+  Judgment part = judge(&recording, &D4, 1, leftover);
+  expect_verdict_on_d(&part, 2);
+  EXPECT(part.summary.strikes == 1 && is_best(&part, 1));
+}
+
+static void test_a_pair_that_comes_out_softer(void) {
+  const Mode modes[] = {SLOW_D[0], SLOW_D[1], SLOW_D[2], {591, 1500, 2, 0}};
+  Session session = new_session(RATE, 3);
+  strike(session, 0.5, modes, 4, 1), strike(session, 1.02, modes, 4, 0.8);
+  Judgment take = judge_session(session, &D4);
+  for (int i = 0; i < 2; i++) {
+    steelpan_Row octave = take.tables[i][1];
+    expect_row(octave, steelpan_Kind_partial, 587.5), expect_row(take.tables[i][3], steelpan_Kind_extra, 591);
+    EXPECT(octave.beat.is_some && fabs(octave.beat.value.rate_hz - 3.5) < 0.05);
+  }
+
+  expect_strength(take.tables[1][1], 1708), expect_strength(take.tables[1][3], 1086);
+  steelpan_Verdict verdict = take.verdicts[1];
+  EXPECT(verdict.heard == 2 && verdict.beating == 2 && fabs(verdict.cents.value.median - 0.5) <= 0.1);
+  EXPECT(fabs(verdict.cents.value.lowest - 0.5) <= 0.1 && fabs(verdict.cents.value.highest - 0.5) <= 0.1);
+}
+
+static void test_a_soft_strike_after_a_clipped_one(void) {
+  Session session = new_session(RATE, 3);
+  strike(session, 0.5, SLOW_D, 3, 2), strike(session, 1.05, SLOW_D, 3, 0.7);
+  cut(session, 26000);
+  Judgment take = judge_session(session, &D4);
+  EXPECT(take.strikes[0].refusal.is_some && take.strikes[0].refusal.value.kind == steelpan_Refusal_clipped);
+  expect_just(SLOW_D, &take, 1);
+  expect_strengths(take.tables[1], 4454, 7290, 404);
+  expect_verdict_on_d(&take, 1);
+}
+
+static void test_ten_quick_strikes(void) {
+  Session session = new_session(RATE, 5);
+  for (int i = 0; i < 10; i++) strike(session, 0.5 + 0.35 * i, SLOW_D, 3, 1);
+  Judgment take = judge_session(session, &D4);
+  for (int i = 0; i < 10; i++) expect_just(SLOW_D, &take, i);
+  expect_strength(take.tables[3][0], 7903);
+  expect_verdict_on_d(&take, 10);
+}
+
+static void test_a_tone_from_before_the_first_strike(void) {
+  Session session = new_session(RATE, 3);
+  strike(session, 0, &(Mode){881, 400, 0.5, 0}, 1, 1);
+  strike(session, 0.5, SLOW_D, 2, 1), strike(session, 1.05, SLOW_D, 2, 1);
+  Judgment take = judge_session(session, &D4);
+  EXPECT(take.summary.strikes == 2 && take.verdicts[0].heard == 2 && take.verdicts[1].heard == 2);
+  for (int i = 0; i < 2; i++) expect_row(take.tables[i][3], steelpan_Kind_hum, 881);
+  expect_missing(take.verdicts[2]);
+}
+
+static void test_hum_that_comes_on(double time) {
+  const Mode low = {61, 9000, 1, 0};
+  const double strengths[] = {9000, 9000, 3541};
+  Session session = new_session(RATE, 4);
+  strike(session, 0.5, &low, 1, 1), damp(session, 1.1, HAND);
+  strike(session, 2, &low, 1, 1), strike(session, 2.5, &low, 1, 1);
+  for (size_t at = sample_at(session, time); at < session.size; at++) {
+    session.sound[at] += 200 * cos(TAU * 120 * ((double)at / RATE - time));
+  }
+
+  Judgment take = judge_session(session, &(steelpan_Note){.pitch_hz = 61, .targets = D4.targets});
+  EXPECT(take.summary.strikes == 3 && is_best(&take, 2));
+  expect_verdict(take.verdicts[0], 3, 0, 0, 0);
+  expect_missing(take.verdicts[1]), expect_missing(take.verdicts[2]);
+  for (int i = 0; i < 3; i++) expect_strength(take.tables[i][0], strengths[i]);
+  for (int i = time <= 2 ? 1 : 2; i < 3; i++) expect_row(take.tables[i][3], steelpan_Kind_hum, 120);
+}
+
+static void test_a_glide_that_is_struck_again(void) {
+  Session session = new_session(RATE, 4.5);
+  for (int i = 0; i < 3; i++) strike_gliding(session, 0.5 + i, D, 3, 1, 20);
+  Judgment take = judge_session(session, &D4);
+  expect_verdict_on_d(&take, 3);
+  for (int i = 0; i < 3; i++) {
+    for (int64_t row = 0; row < take.strikes[i].rows; row++) EXPECT(!take.tables[i][row].beat.is_some);
+  }
+}
+
+static void test_one_strike_over_a_ringing_note(void) {
+  const Mode modes[] = {{293.7, 3000, 1, 0}, {587.5, 9000, 6, 1}};
+  Session session = new_session(RATE, 3);
+  strike(session, 0.5, modes, 2, 1), strike(session, 1.05, modes, 2, 1);
+  size_t start = sample_at(session, 0.65), size = session.size - start;
+  record(session, HISS);
+
+  steelpan_Row table[ROWS_PER_STRIKE] = {0};
+  steelpan_SummaryOrRefusal alone =
+      steelpan_analyze(&(steelpan_Recording){{samples + start, size}, RATE, 16}, &D4,
+                       (steelpan_MutableRowSlice){table, COUNT(table)}, (steelpan_MutableI32Slice){leftover, size});
+  EXPECT(alone.kind == steelpan_SummaryOrRefusal_ok && alone.ok.rows == 4);
+  EXPECT(table[0].kind == steelpan_Kind_missing && table[2].kind == steelpan_Kind_missing);
+  expect_row(table[1], steelpan_Kind_partial, 587.5), expect_strength(table[1], 9238);
+  expect_row(table[3], steelpan_Kind_hum, 293.7), expect_strength(table[3], 1364);
+}
+
 int main(void) {
   test_three_strikes();
   test_a_hand(false);
@@ -247,5 +364,15 @@ int main(void) {
   test_a_low_note(0, 0, HISS);
   test_a_low_note(0, 0, 0);
   test_a_long_take();
+  test_a_partial_that_comes_out_softer();
+  test_a_pair_that_comes_out_softer();
+  test_a_soft_strike_after_a_clipped_one();
+  test_ten_quick_strikes();
+  test_a_tone_from_before_the_first_strike();
+  test_hum_that_comes_on(1.4);
+  test_hum_that_comes_on(0);
+  test_hum_that_comes_on(2.2);
+  test_a_glide_that_is_struck_again();
+  test_one_strike_over_a_ringing_note();
   puts("The C tests of takes passed.");
 }
