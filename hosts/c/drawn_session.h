@@ -23,6 +23,25 @@ static inline Plan random_plan(int rate, int blows) {
   return plan;
 }
 
+// It has five strikes, whose gaps are in this range, and rings on for 0.5 s more.
+static inline Plan plan_with_gaps(int rate, double shortest, double longest) {
+  Plan plan = random_plan(rate, MAX_BLOWS);
+  for (int i = 1; i < MAX_BLOWS; i++) plan.blows[i].time = plan.blows[i - 1].time + between(shortest, longest);
+  plan.seconds = plan.blows[MAX_BLOWS - 1].time + between(shortest, longest) + 0.5;
+  return plan;
+}
+
+static inline void fade_slowly(Plan *plan) {
+  for (int i = 0; i < PARTIALS; i++) plan->note.modes[i].decay = between(0.5, 1.2) * (1 + 0.5 * i);
+}
+
+// Takes the octave out of the note. Returns a faint tone in its place, which isn't the note's.
+static inline Mode stranger_for_octave(Plan *plan, bool fades) {
+  Mode octave = plan->note.modes[1];
+  plan->note.modes[1].amplitude = 0;
+  return (Mode){octave.hz, between(100, 300), fades ? between(0.3, 1.5) : 1e-9, octave.phase};
+}
+
 static inline double next_time(const Plan *plan, int index) {
   return index + 1 < plan->blow_count ? plan->blows[index + 1].time : plan->seconds;
 }
