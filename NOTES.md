@@ -1,13 +1,8 @@
 # Notes
 
 ## Open questions
-- Should a small room for rows change a strike's `explained`? Room "works as today" but "never changes
-  a strike". It's the share that the filled rows explain, as it is for one strike, so it does change.
-- A knock isn't a strike, and a lone strike gets the onset that `analyze` gives. Which wins if
-  `analyze` takes a loud knock for the onset? In a take, the onset is the strike's, if the two are over
-  50 ms apart.
-- Should a note that's struck again count in the verdict, if a partial comes out no louder? By rule 9
-  that partial is hum, so the strike is accepted, and doesn't have that target.
+- Should a take of one strike always get the table that `analyze` gives? It does, apart from tones that
+  rule 14 makes hum and `analyze` doesn't, such as mains that come on during the strike.
 
 ## Rules that must always hold
 1. No tone is counted for two targets.
@@ -21,11 +16,16 @@
 6. The frequencies, strengths and decays are those that were played, even for a close pair.
 7. A clean strike isn't refused as clipped.
 8. A partial's pitch is the one that it settles at, and a real close pair is still two tones.
-9. A tone that the strike didn't start or make louder is never a partial, within README.md's limit.
+9. For `analyze`, a tone that the strike didn't start or make louder is never a partial, within
+   README.md's limit.
 10. A take's strikes never overlap, and their resynthesis plus the leftover is my take, sample for
     sample.
 11. The verdict counts each accepted strike once, and no refused one.
 12. A note that rings freely is one strike, even if it beats, swells or glides, within README.md's
+    limit.
+13. In a take, a partial that's heard isn't missing just because the note was still ringing when it was
+    struck.
+14. A tone that no strike of the take started or made louder is never a partial, within README.md's
     limit.
 
 ## Other rules
@@ -63,7 +63,7 @@
   that predates the strike is `hum`. So is one that surely takes over 30 s to fade by 60 dB, in a
   strike of a second or more. Neither kind is assigned, beats or is flagged as a neighbor's.
 - Only the last second before the strike is searched for what was already sounding, or the part of it
-  since another sound began. A note that's struck again, but comes out no louder, is hum.
+  since another sound began. For `analyze`, a note that's struck again, but comes out no louder, is hum.
 - Hum that drifts is listed as about two rows for each harmonic, and the rest stays in the leftover.
 - An envelope term belongs to the nearest tone that's clearer than it. Targets, beats and clashes go by
   the energy that a tone and its terms have together. A row's `amplitude` and `rank` are its own.
@@ -78,7 +78,16 @@
   between strikes spoils none. A strike that's both clipped and too short is listed as clipped.
 - Zeros in the middle of a take, as a gate's, end a strike as damped. Hum that starts isn't a strike.
 - A hand has to stop tones that have a quarter of the power of all that fade.
+- In a take, a tone that an earlier strike started or made louder is the note's own while it rings, even
+  if that strike was refused or had no room. It doesn't have `predates_strike` set. A tone that no strike
+  started does, even if it comes on during the strike.
 - In a take, hum is looked for since the last strike, its clipping, or 0.1 s after its hand. If a hand
-  leaves under 0.3 s for that, steady hum is looked for before the hand instead.
+  leaves under 0.3 s for that, it's looked for before the hand instead. With under 0.1 s, it's whatever
+  was hum before the last strike. A hand isn't taken to stop it.
+- A take's strike keeps the settled pitch and the decay of an earlier strike's glide, if they fit it as
+  well to within a ten-thousandth of its energy.
+- A knock isn't a strike. If `analyze` would take one for a lone strike's onset, a take has the strike's
+  own, when the two are over 50 ms apart.
+- A strike's `explained` is the share that its filled rows explain, so room for rows changes it.
 - A take needs at least as many verdicts as targets, and as many rows for each strike. With no room
   for strikes it needs no table. Spare strikes, rows and verdicts are left alone.

@@ -51,7 +51,7 @@ pub fn Band.around(waves: [Wave], residual: [F64], noise: F64) -> Band {
 // Returns how many samples the band covers.
 pub fn Band.span(self) -> Size { @values.size * @stride }
 
-fn Band.time(self, index: Int) -> F64 { (F64(index) + 0.5) * F64(@stride) - 0.5 }
+pub fn Band.time(self, index: Int) -> F64 { (F64(index) + 0.5) * F64(@stride) - 0.5 }
 
 fn Band.sound_of(self, waves: [Wave]) -> List<Complex> {
   List.filled_by(@values.size, index => sum_at(waves, @time(index)))
@@ -76,6 +76,11 @@ pub fn Band.loudness_error(self, waves: [Wave]) -> F64 {
   errors * F64(@stride) / 2.0
 }
 
+// Returns the band's amplitudes, on a scale where the sum of their squares is its energy.
+pub fn Band.levels(self) -> List<F64> {
+  @values.map(value => (value.power() * F64(@stride) / 2.0).sqrt())
+}
+
 // A pan's pitch follows its energy, so a bend usually decays twice as fast as its wave.
 fn Band.usual_settling(self, decay: F64) -> F64 { max(2.0 * decay, 1.0 / F64(@span())) }
 
@@ -98,8 +103,9 @@ fn Band.holds(self, wave: Wave) -> Bool {
 const max_steps = 200
 
 // Returns the best waves near these, by Levenberg-Marquardt steps. A steady one stays steady.
-pub fn Band.fit(self, waves: [Wave]) -> Fit {
-  var best = @judge(waves), equations = @equations_for(waves), damping = 1e-4
+// With `keeps_poles`, each also keeps its pole, and the speed at which it settles.
+pub fn Band.fit(self, waves: [Wave], keeps_poles: Bool = false) -> Fit {
+  var best = @judge(waves), equations = @equations_for(waves, keeps_poles), damping = 1e-4
   for _ in 0..max_steps {
     if damping > most_damping { break }
 
@@ -109,7 +115,8 @@ pub fn Band.fit(self, waves: [Wave]) -> Fit {
       is_stalled = best.misfit - next.misfit < @noise / 100.0 and damping < 1e-6
       best = next
       if is_stalled { break }
-      (equations, damping) = (@equations_for(best.waves), max(damping / 10.0, least_damping))
+      (equations, damping) =
+        (@equations_for(best.waves, keeps_poles), max(damping / 10.0, least_damping))
     } else {
       damping *= 30.0
     }
@@ -139,6 +146,9 @@ fn slopes(wave: Wave, time: F64) -> List<Complex> {
   steady + [Complex { im: per_frequency }, Complex { im: per_decay }]
 }
 
+// Those of its decay, its frequency and its bend's decay.
+const pole_slopes = [2, 3, 5]
+
 fn moved(waves: [Wave], steps: [F64]) -> List<Wave> {
   var next = List<Wave>(), done = 0
   for wave in waves {
@@ -161,8 +171,8 @@ fn moved(waves: [Wave], steps: [F64]) -> List<Wave> {
   next
 }
 
-fn Band.equations_for(self, waves: [Wave]) -> Equations {
-  var basis = List<List<F64>>(), surprises = List<(Int, F64)>()
+fn Band.equations_for(self, waves: [Wave], keeps_poles: Bool) -> Equations {
+  var basis = List<List<F64>>(), surprises = List<(Int, F64)>(), kept = List<Int>()
   for wave in waves {
     first = basis.size
     basis.grow_by(slopes(wave, 0.0).size, [])
@@ -171,6 +181,10 @@ fn Band.equations_for(self, waves: [Wave]) -> Equations {
         change = value.times(slope)
         basis[first + offset].extend([change.re, change.im])
       }
+    }
+
+    if keeps_poles {
+      kept.extend(pole_slopes.map(offset => first + offset).filter(row => row < basis.size))
     }
 
     if wave.bend is not none { surprises.push((basis.size - 1, @surprise(wave))) }
@@ -185,6 +199,9 @@ fn Band.equations_for(self, waves: [Wave]) -> Equations {
     products[row][row] += weight
     matches[row] -= weight * surprise
   }
+
+  // Damping a parameter this much holds it still.
+  for row in kept { products[row][row] *= 1e12 }
 
   Equations { products, matches }
 }

@@ -21,7 +21,7 @@ pub fn clusters_of(waves: [Wave], length: Size) -> List<List<Wave>> {
   clusters.sorted_by(cluster => -cluster.sum(wave => wave.energy(length)))
 }
 
-fn overlap(a: Wave, b: Wave, length: Size) -> Bool {
+pub fn overlap(a: Wave, b: Wave, length: Size) -> Bool {
   gap_between(a, b) < 2.0 * cell_width((a.pole.decay + b.pole.decay) / 2.0, length)
 }
 
@@ -41,10 +41,11 @@ const clear_lead = 10.0
 const min_snr = 10.0.pow(min_snr_db / 10.0)
 
 // Returns the tones that a cluster stands for, if it has a glide or is imitating one. It's
-// imitating one if those tones fit as well as twice as many steady ones do.
-pub fn resolve(cluster: [Wave], band: Band, max_decay: F64) -> List<Wave>? {
+// imitating one if those tones fit as well as twice as many steady ones do. `slack` is energy in
+// the band that no tone needs to explain.
+pub fn resolve(cluster: [Wave], band: Band, max_decay: F64, slack: F64 = 0.0) -> List<Wave>? {
   most = if has_glide(cluster) { cluster.size } else { cluster.size / 2 }
-  fit = try fewest_tones(cluster, band, min(most, max_tones))
+  fit = try fewest_tones(cluster, band, min(most, max_tones), slack)
   if not has_glide(cluster) {
     rivals = cluster.sorted_by(wave => -wave.energy(band.span()))[..2 * fit.waves.size]
     steady = band.fit(rivals).misfit
@@ -65,9 +66,9 @@ const min_gain = 3.0
 
 // Tones are counted by the band's loudness. A second one makes that beat or swell, but a glide
 // doesn't, even if it has another shape than a Bend's and so leaves a large misfit.
-fn fewest_tones(cluster: [Wave], band: Band, most: Int) -> Fit? {
+fn fewest_tones(cluster: [Wave], band: Band, most: Int, slack: F64) -> Fit? {
   // Half of what the cluster leaves is in the loudness, and half is in the phase.
-  floor = band.left_by(cluster) / 2.0
+  floor = (band.left_by(cluster) + slack) / 2.0
   var waves = List<Wave>(), best: Fit? = none, least_error = band.left_by([])
   for _ in 0..most {
     fit = with_one_more(waves, cluster, band) else break

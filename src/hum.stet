@@ -20,11 +20,14 @@ pub type Standing {
   // The standard error of its frequency, and of its decay.
   pole_error: F64,
   sample_rate: F64,
+  // Whether it's known that no strike of a take started it or made it louder.
+  pub readonly is_foreign: Bool,
 }
 
 // `found` has the waves of `span` samples, which end `gap` samples before the strike's signal.
+// Those that predate an earlier strike too are foreign.
 pub fn standing_tones(found: [Found], span: Size, gap: Size, sample_rate: F64) -> List<Standing> {
-  (heard, now) = (F64(span), F64(span + gap))
+  now = F64(span + gap)
   waves = found.map(each => each.wave)
   found.filter_map(each => {
     Found { wave, snr_db, .. } = each
@@ -35,24 +38,34 @@ pub fn standing_tones(found: [Found], span: Size, gap: Size, sample_rate: F64) -
     own = waves.filter(other => is_one_tone(wave, other, span))
     terms =
       waves.filter(other => own.has(other) or gap_between(wave, other) < cell_width(0.0, span))
-    snr = 10.0.pow(snr_db / 10.0)
-    pole_error = (6.0 / snr).sqrt() / heard
-    fade = (sum_at(own, 0.0).size() / sum_at(own, heard).size()).ln()
-    least_decay = fade / heard - 3.0 * pole_error
-    decay = if least_decay * sample_rate > max_hum_decay { least_decay } else { 0.0 }
     some(Standing {
       terms: terms.map(term => term.from(now)),
       wave: Wave {
         ..wave.from(now),
         amplitude: sum_at(own, now),
-        pole: Pole { ..wave.pole, decay },
+        pole: Pole { ..wave.pole, decay: sure_decay(each, waves, span, sample_rate) },
       },
       span,
-      noise: wave.energy(span) / snr,
-      pole_error,
+      noise: wave.energy(span) / each.snr(),
+      pole_error: each.pole_error(span),
       sample_rate,
+      is_foreign: each.predates_strike,
     })
   })
+}
+
+// Returns the slowest decay that the tone of the found wave may have, or 0 if it may be steady.
+// That tone is made of some of the `waves`.
+pub fn sure_decay(found: Found, waves: [Wave], span: Size, sample_rate: F64) -> F64 {
+  own = waves.filter(other => is_one_tone(found.wave, other, span))
+  fade = (sum_at(own, 0.0).size() / sum_at(own, F64(span)).size()).ln()
+  least_decay = fade / F64(span) - 3.0 * found.pole_error(span)
+  if least_decay * sample_rate > max_hum_decay { least_decay } else { 0.0 }
+}
+
+// Returns the same tone, with its time counted from `time`.
+pub fn Standing.from(self, time: F64) -> Standing {
+  Standing { ..self, terms: @terms.map(term => term.from(time)), wave: @wave.from(time) }
 }
 
 // One of them dies, or the signal ends, before they've drifted a radian apart.
@@ -67,7 +80,7 @@ fn life_of(decay: F64, length: Size) -> F64 { min(2.0 / decay, F64(length)) }
 const max_drift = 0.002
 
 // Whether the wave is at this tone's pitch, or where that may have drifted to in the wave's life.
-fn Standing.is_near(self, wave: Wave, length: Size) -> Bool {
+pub fn Standing.is_near(self, wave: Wave, length: Size) -> Bool {
   time = F64(@span) / 2.0 + life_of(wave.pole.decay + @wave.pole.decay, length)
   drift = max_drift * @wave.pole.frequency * time / @sample_rate
 
@@ -118,7 +131,7 @@ fn Standing.jump_error(self) -> F64 {
 }
 
 // A tone that fades is a pan's, and not that of the mains.
-pub fn Standing.may_drift(self) -> Bool { @wave.pole.decay == 0.0 }
+fn Standing.may_drift(self) -> Bool { @wave.pole.decay == 0.0 }
 
 // Returns the share of the tone that a drift can make it jump by. A high one's phase slips furthest
 // from where it was heard. The upper limit keeps this clear of what a second tone would do.

@@ -9,12 +9,20 @@ import ./complex { Complex }
 import ./fourier { Fourier }
 import ./glide { clusters_of, has_glide, resolve }
 import ./group { Group }
-import ./hum { Standing, find_hum, is_just_hum }
+import ./hum { Standing, is_just_hum }
+import ./past { Past }
+import ./remnants { resolve_over }
 import ./survey { Peak, Survey, cell_width, fourier_for }
 import ./wave { Pole, Wave }
 
 // `snr_db` compares the energy that only this wave explains with what noise would give it.
+// `predates_strike` is as in a Tone.
 pub data Found { wave: Wave, snr_db: F64, predates_strike: Bool = false }
+
+pub fn Found.snr(self) -> F64 { 10.0.pow(@snr_db / 10.0) }
+
+// Returns the standard error of its frequency, and of its decay, if it was heard for this long.
+pub fn Found.pole_error(self, length: Size) -> F64 { (6.0 / @snr()).sqrt() / F64(length) }
 
 // Noise alone comes this high less than once in a thousand recordings.
 pub const min_snr_db = 15.0
@@ -37,7 +45,8 @@ const max_rounds = 5
 type Search {
   // The signal without the waves.
   residual: List<F64>,
-  // A Group only fits steady waves, so those that glide are kept apart.
+  // A Group only fits steady waves, so those that glide are kept apart, with any remnants of
+  // theirs.
   waves: List<Wave> = [],
   glides: List<Wave> = [],
   standing: [Standing],
@@ -48,43 +57,41 @@ type Search {
 }
 
 // Returns the waves that ring, and decay no faster than `max_decay`, in no particular order.
-// `standing` has the tones that were sounding before the signal began.
-pub fn find_waves(
-  take signal: List<F64>,
-  max_decay: F64,
-  standing: [Standing] = [],
-) -> List<Found> {
+pub fn find_waves(take signal: List<F64>, max_decay: F64, past: Past = Past {}) -> List<Found> {
   require signal.size > 0
   claim every found in result { found.snr_db >= min_snr_db }
-  claim every found in result { not (standing.is_empty() and found.predates_strike) }
+  claim every found in result { not (past.is_blank() and found.predates_strike) }
 
   length = signal.size
-  search_in(signal, max_decay, standing, 0.0)
+  search_in(signal, max_decay, past, 0.0)
     .filter(found => is_ringing(found.wave.pole, length, max_decay))
 }
 
 // Returns just the waves that make up most of the signal, including clear ones that have too few
 // cycles to ring. That's much quicker for a sound with no end of faint waves, as a clipped one is.
 pub fn find_main_waves(take signal: List<F64>, max_decay: F64) -> List<Wave> {
-  search_in(signal, max_decay, [], 1e-4).map(found => found.wave)
+  search_in(signal, max_decay, Past {}, 1e-4).map(found => found.wave)
 }
 
 // A peak is only tried if it has `peak_share` of the signal's energy.
-fn search_in(
-  take signal: List<F64>,
-  max_decay: F64,
-  standing: [Standing],
-  peak_share: F64,
-) -> List<Found> {
+fn search_in(take signal: List<F64>, max_decay: F64, past: Past, peak_share: F64) -> List<Found> {
   require signal.size > 0
   claim every found in result { found.snr_db >= min_snr_db }
-  claim every found in result { not (standing.is_empty() and found.predates_strike) }
+  claim every found in result { not (past.is_blank() and found.predates_strike) }
 
   center(edit signal)
   energy = math.dot(signal, signal)
   (least_noise, least_peak) = (energy / dynamic_range, peak_share * energy)
   fourier = fourier_for(signal.size)
-  var search = Search { residual: signal, standing, max_decay, least_noise, least_peak, fourier }
+  var search = Search {
+    residual: signal,
+    standing: past.standing,
+    max_decay,
+    least_noise,
+    least_peak,
+    fourier,
+  }
+
   var survey = search.survey()
   for _ in 0..max_rounds {
     (before, glides_before) = (search.waves.size, search.glides.size)
@@ -104,11 +111,24 @@ fn search_in(
 
   // What a dropped wave explained is noise again, which can take another wave below the mark.
   search.refit_all(survey)
+  if search.set_apart(past.remnants, survey) { survey = search.survey() }
   while search.prune(survey) { survey = search.survey() }
   steady = List.filled_by(search.waves.size, index => search.found(index, survey))
   gliding = search.glides.filter_map(wave => search.found_glide(wave, survey))
-  hum = find_hum(search.waves + search.glides, standing, search.residual)
+  hum = past.foreign_among(
+    search.waves + search.glides,
+    search.residual,
+    waves => search.band_of(waves, survey),
+  )
   (steady + gliding).map(found => Found { ..found, predates_strike: hum.has(found.wave) })
+}
+
+fn Search.band_of(self, waves: [Wave], survey: Survey) -> Band {
+  Band.around(waves, @residual, @noise_near(waves, survey))
+}
+
+fn Search.noise_near(self, cluster: [Wave], survey: Survey) -> F64 {
+  cluster.map(wave => @noise_at(wave.pole, survey)).min() else panic("a cluster has a wave")
 }
 
 fn Search.found(self, index: Int, survey: Survey) -> Found {
@@ -218,17 +238,44 @@ fn Search.resolve_glides(edit self, survey: Survey) -> Bool {
     if cluster.size == 1 and not has_glide(cluster) { continue }
     if not has_glide(cluster) and is_just_hum(cluster, @standing, @residual) { continue }
 
-    noise =
-      cluster.map(wave => @noise_at(wave.pole, survey)).min() else panic("a cluster has a wave")
-    tones = resolve(cluster, Band.around(cluster, @residual, noise), @max_decay) else continue
-    @waves.retain(wave => not cluster.has(wave))
-    @glides.retain(wave => not cluster.has(wave))
-    for wave in cluster { wave.add_to(edit @residual) }
+    tones = resolve(cluster, @band_of(cluster, survey), @max_decay) else continue
+    @lift_cluster(cluster)
     @put_back(tones)
     has_changed = true
   }
 
   has_changed
+}
+
+// Replaces each cluster that's better told as some of the `remnants`, and new tones on top of them.
+// Returns whether there were any.
+fn Search.set_apart(edit self, remnants: [Wave], survey: Survey) -> Bool {
+  var has_changed = false
+  for all in clusters_of(remnants + @glides + @waves, @residual.size) {
+    (left, cluster) =
+      (all.filter(wave => remnants.has(wave)), all.filter(wave => not remnants.has(wave)))
+    if cluster.is_empty() or not has_glide(left) { continue }
+
+    tones =
+      resolve_over(left, cluster, @residual, @noise_near(cluster, survey), @max_decay) else continue
+    @lift_cluster(cluster)
+
+    // Even those that are steady are too alike for a Group to fit.
+    for wave in left + tones {
+      wave.subtract_from(edit @residual)
+      @glides.push(wave)
+    }
+
+    has_changed = true
+  }
+
+  has_changed
+}
+
+fn Search.lift_cluster(edit self, cluster: [Wave]) {
+  @waves.retain(wave => not cluster.has(wave))
+  @glides.retain(wave => not cluster.has(wave))
+  for wave in cluster { wave.add_to(edit @residual) }
 }
 
 // Drops the waves that aren't needed, one at a time, since a wave can be hidden by its own double.

@@ -112,6 +112,12 @@ pub const the_d: List<Played> = [
   Played { hz: 881.0, amplitude: 1500.0, decay: 6.0, phase: 2.0 },
 ]
 
+pub const the_slow_d: List<Played> = [
+  Played { hz: 293.7, amplitude: 9000.0, decay: 1.0 },
+  Played { hz: 587.5, amplitude: 5000.0, decay: 1.5, phase: 1.0 },
+  Played { hz: 881.0, amplitude: 1500.0, decay: 2.5, phase: 2.0 },
+]
+
 // The D as it beats almost to silence, as its octave swells, and as it glides.
 pub fn lively_ds() -> List<List<Played>> {
   [

@@ -3,10 +3,11 @@
 import ./breaks { samples_in }
 import ./events { Event, are_in_sequence, find_events }
 import ./fit { fit }
+import ./past { Past, good_lead }
 import ./recording { Bits, Recording, find_clipping, has_flat_top, is_full_scale }
 import ./request { Note, Refusal, accept, is_long_enough, is_too_short }
 import ./rows { Row, answers_targets, gives_cents, has_no_tone_twice, tabulate }
-import ./tone { fit_tones }
+import ./tone { fit_tones_after }
 
 // Why a strike stopped ringing freely.
 pub type Ending = struck_again | damped | take_ended
@@ -68,28 +69,34 @@ pub fn hear_take(recording: Recording, note: Note, depth: Bits) -> List<Heard> {
     spans[0].onset = first_onset(recording, note, spans[0])
   }
 
-  var strikes = List<Heard>()
+  var strikes = List<Heard>(), past = Past {}
   for span in spans {
-    lead = find_lead(recording, span.onset, strikes.last())
-    strikes.push(hear(recording, note, depth, span, lead))
+    past = past_of(recording, span.onset, strikes.last(), past)
+    strikes.push(hear(recording, note, depth, span, past))
   }
 
   strikes
 }
 
+// Returns the past of the strike at this onset. `earlier` is that of the previous one.
+fn past_of(recording: Recording, onset: Size, previous: Heard?, earlier: Past) -> Past {
+  Recording { samples, sample_rate, .. } = recording
+  last = previous else return Past.of_take(samples[..onset], sample_rate)
+  Lead { start, end } = find_lead(recording, onset, last)
+  tones = last.rows.filter_map(row => row.tone)
+  earlier.next(tones, onset - last.span.onset, samples[start..end], onset - end, sample_rate)
+}
+
 // The samples that tell what was already sounding before a strike.
 data Lead { start: Size, end: Size }
-
-// In seconds. It takes this long to find a buzz.
-const good_lead = 0.3
 
 // In seconds. A hand takes about this long to stop a note, which until then hides faint hum.
 const hand_time = 0.1
 
 // A lead has no strike, hand or clipping in it, which its fit would take for many tones.
-fn find_lead(recording: Recording, onset: Size, previous: Heard?) -> Lead {
+fn find_lead(recording: Recording, onset: Size, previous: Heard) -> Lead {
   Recording { samples, sample_rate, .. } = recording
-  Heard { span, refusal, .. } = previous else return Lead { start: 0, end: onset }
+  Heard { span, refusal, .. } = previous
   var start = min(span.onset + samples_in(strike_margin, sample_rate), onset)
   if refusal is some(:clipped(at)) { start = max(start, after_clipping(samples[..onset], at)) }
   if span.ending is not :damped { return Lead { start, end: onset } }
@@ -151,7 +158,7 @@ fn first_onset(recording: Recording, note: Note, span: Span) -> Size {
   if is_near { onset } else { span.onset }
 }
 
-fn hear(recording: Recording, note: Note, depth: Bits, span: Span, lead: Lead) -> Heard {
+fn hear(recording: Recording, note: Note, depth: Bits, span: Span, past: Past) -> Heard {
   proved require depth == recording.bits, span.onset < span.end
   claim result.span == span and is_judged(result, recording, note)
 
@@ -168,7 +175,6 @@ fn hear(recording: Recording, note: Note, depth: Bits, span: Span, lead: Lead) -
     return Heard { span, refusal: :too_short }
   }
 
-  tones =
-    fit_tones(samples[onset..end], sample_rate, samples[lead.start..lead.end], onset - lead.end)
+  tones = fit_tones_after(past, samples[onset..end], sample_rate)
   Heard { span, rows: tabulate(tones, note, F64(end - onset) / F64(sample_rate)) }
 }

@@ -1,5 +1,7 @@
+import ./neighbors { Neighbor }
 import ./request { Target }
-import ./studio { Played, Session, rate, sample_at, the_d }
+import ./rows { Kind }
+import ./studio { Played, Session, rate, sample_at, the_d, the_slow_d }
 
 const targets = [
   Target { ratio: 1.0, tolerance_cents: 50.0 },
@@ -60,4 +62,94 @@ test "a soft strike just after a hand isn't taken for what the hand stopped" {
   session = Session(2.0).strike(0.3, the_d).damp(0.8).strike(1.0, the_d, 0.1)
   expect strikes_in(session.samples()) is [_, soft]
     and soft.rows[..3].all(row => row.kind is :partial)
+}
+
+fn Heard.kinds(self) -> List<Kind> { @rows.map(row => row.kind) }
+
+test "a partial is the note's own, however soft a later strike leaves it" {
+  // The second strike leaves a seventh of the fundamental that was ringing.
+  session = Session(2.0).strike(0.3, the_slow_d).strike(0.85, the_slow_d, 0.5)
+  expect strikes_in(session.strike(1.2, the_slow_d).samples()) is [first, second, third]
+    and [first, second, third].all(strike => strike.has_just_partials())
+}
+
+test "a tone that just an earlier strike started still takes a target, beats and is a neighbor's" {
+  (twin, a) = (
+    Played { hz: 296.7, amplitude: 3000.0, decay: 1.0 },
+    Played { hz: 440.0, amplitude: 300.0, decay: 1.0 },
+  )
+
+  session = Session(2.0).strike(0.3, the_slow_d + [twin, a]).strike(0.8, the_slow_d[..2])
+  note = Note {
+    pitch_hz: 293.66,
+    targets,
+    neighbors: [Neighbor { pitch_hz: 440.0, tolerance_cents: 30.0 }],
+  }
+
+  strikes =
+    hear_take(Recording { samples: session.samples(), sample_rate: rate, bits: 16 }, note, 16)
+  expect strikes is [_, second] and second.kinds() == [:partial, :partial, :partial, :extra, :extra]
+  expect strikes[1].rows[0].beat is not none and strikes[1].rows[4].neighbor is not none
+}
+
+test "a tone from before the first strike stays hum past a short strike or a hand" {
+  var session = Session(2.5).strike(0.5, the_slow_d[..2])
+  session = if each(true, false) {
+    session.damp(0.88)
+  } else {
+    session.strike(0.92, the_slow_d[..2])
+  }
+
+  session = session.strike(1.0, the_slow_d[..2]).strike(1.55, the_slow_d[..2])
+  samples = session.strike(0.0, [Played { hz: 881.0, amplitude: 400.0, decay: 0.5 }]).samples()
+  strikes = strikes_in(samples).filter(strike => strike.is_accepted())
+  expect strikes.size == 3
+  for strike in strikes {
+    // What a hand hasn't quite stopped is an envelope term.
+    expect strike.kinds().filter(kind => kind is not :envelope)
+      == [:partial, :partial, :missing, :hum]
+  }
+}
+
+test "such a tone is the note's own once a strike has made it louder" {
+  earlier = [Played { hz: 293.7, amplitude: 1000.0, decay: 1.0 }]
+  session = Session(2.0).strike(0.0, earlier).strike(0.5, the_slow_d).strike(1.05, the_slow_d, 0.55)
+  expect strikes_in(session.samples()) is [_, second] and second.has_just_partials()
+}
+
+test "the mains are hum whenever they come on" {
+  mains = [Played { hz: 880.0, amplitude: 200.0, decay: 0.0 }]
+  session = Session(1.8).strike(each(0.0, 0.28, 0.31, 0.55, 0.79, 0.81, 1.1), mains)
+  strikes = strikes_in(session.strike(0.3, the_d[..2]).strike(0.8, the_d[..2]).samples())
+  expect strikes.size == 2
+  for strike in strikes { expect strike.kinds()[..3] == [:partial, :partial, :missing] }
+}
+
+test "so is another pan that starts during a strike, even long before the next" {
+  other = [Played { hz: 880.0, amplitude: 100.0, decay: 0.5 }]
+  session = Session(3.0).strike(0.3, the_slow_d[..2]).strike(0.6, other)
+  strikes = strikes_in(session.strike(each(1.0, 2.2), the_slow_d[..2]).samples())
+  expect strikes.size == 2
+  for strike in strikes { expect strike.kinds()[..3] == [:partial, :partial, :missing] }
+}
+
+test "what's left of a glide is an envelope term, through six quick strikes" {
+  set_time_limit(120s)
+
+  gliding = [Played { ..the_slow_d[0], glide_cents: 20.0 }]
+  var session = Session(3.0)
+  for index in 0..6 { session = session.strike(0.5 + 0.35 * F64(index), gliding) }
+  strikes = strikes_in(session.samples())
+  expect strikes.size == 6
+  for strike in strikes {
+    expect strike.rows[0].cents is some(cents) and cents.is_near(0.24, 0.1)
+    expect strike.rows[3..].all(row => row.kind is :envelope)
+  }
+}
+
+test "nothing is left of a glide that each strike stops" {
+  gliding = [Played { ..the_slow_d[0], glide_cents: 20.0 }]
+  session = Session(2.0).strike(0.3, gliding).damp(0.8, 1e4).strike(0.8, gliding)
+  expect strikes_in(session.samples()) is [_, second]
+    and second.kinds() == [:partial, :missing, :missing]
 }

@@ -1,8 +1,7 @@
 // Tones in a tuner's units: fitting them to a strike, and playing them back as integers.
 import math { tau }
 import ./complex { Complex }
-import ./hum { Standing, standing_tones }
-import ./recording { find_onset }
+import ./past { Past }
 import ./search { find_waves, min_snr_db }
 import ./wave { Bend, Pole, Wave, sum_at }
 
@@ -24,7 +23,8 @@ pub data Tone {
   snr_db: F64,
   // None if its pitch is steady.
   glide: Glide? = none,
-  // Whether it was already sounding before the strike, which made it no louder.
+  // Whether it was already sounding before the strike, which made it no louder. In a take, it's
+  // whether no strike at all started it or made it louder.
   predates_strike: Bool = false,
 }
   where frequency_hz > 0.0
@@ -47,16 +47,24 @@ pub const max_decay = 100.0
 pub const attacks_per_second = 100
 
 // Returns the tones of a strike that begins with the first sample, in order of rank. `lead` is the
-// sound before it, apart from a last `gap` in which a hand stopped whatever was ringing.
-pub fn fit_tones(strike: [i32], sample_rate: Int, lead: [i32] = [], gap: Size = 0) -> List<Tone> {
+// sound before it.
+pub fn fit_tones(strike: [i32], sample_rate: Int, lead: [i32] = []) -> List<Tone> {
   require sample_rate > 0, strike.size > sample_rate / attacks_per_second
   claim every rank, tone in result { tone.rank == rank and tone.snr_db >= min_snr_db }
   claim every tone in result { not (12 * lead.size < sample_rate and tone.predates_strike) }
 
+  fit_tones_after(Past.of(lead, sample_rate), strike, sample_rate)
+}
+
+// Does the same for a strike whose past is known.
+pub fn fit_tones_after(past: Past, strike: [i32], sample_rate: Int) -> List<Tone> {
+  require sample_rate > 0, strike.size > sample_rate / attacks_per_second
+  claim every rank, tone in result { tone.rank == rank and tone.snr_db >= min_snr_db }
+  claim every tone in result { not (past.is_blank() and tone.predates_strike) }
+
   (rate, attack) = (F64(sample_rate), sample_rate / attacks_per_second)
   ringing = strike[attack..]
-  standing = standing_in(lead, sample_rate, gap)
-  found = find_waves(ringing.map(sample => F64(sample)), max_decay / rate, standing)
+  found = find_waves(ringing.map(sample => F64(sample)), max_decay / rate, past)
   var tones = List<Tone>()
   for rank, each in found.sorted_by(each => -each.wave.energy(ringing.size)) {
     Wave { pole, amplitude, bend } = each.wave.from(-F64(attack))
@@ -76,33 +84,6 @@ pub fn fit_tones(strike: [i32], sample_rate: Int, lead: [i32] = [], gap: Size = 
   }
 
   tones
-}
-
-// A shorter lead tells too little.
-const max_leads_per_second = 12
-
-// Returns the tones that were sounding at the end of the lead, going by its last second.
-fn standing_in(lead: [i32], sample_rate: Int, gap: Size) -> List<Standing> {
-  require sample_rate > 0
-  claim if 12 * lead.size < sample_rate { result.is_empty() }
-
-  // The onset may have been placed a little late.
-  (rate, attack) = (F64(sample_rate), sample_rate / attacks_per_second)
-  recent = lead[..max(lead.size - attack, 0)].last_items(sample_rate)
-  shortest = max(256, sample_rate.ceil_div(max_leads_per_second))
-  if recent.size < shortest { return [] }
-
-  // Another note may have been struck in that time.
-  start = find_onset(recent, sample_rate)
-  since = if start > 0 and recent.size - start - attack >= shortest {
-    recent[start + attack..]
-  } else {
-    recent
-  }
-
-  found = find_waves(since.map(sample => F64(sample)), max_decay / rate)
-  standing_tones(found, since.size, 2 * attack + gap, rate)
-    .filter(tone => gap == 0 or tone.may_drift())
 }
 
 // Returns how many of the last samples of `lead` the tones were already ringing in. Their time
@@ -142,7 +123,7 @@ pub fn play(tones: [Tone], sample_rate: Int, onset: Size, length: Size) -> List<
   sound.map(value => i32(value.round().to_int_clamped(-max_level, max_level)))
 }
 
-fn Tone.wave(self, rate: F64) -> Wave {
+pub fn Tone.wave(self, rate: F64) -> Wave {
   Wave {
     pole: Pole { frequency: tau * @frequency_hz / rate, decay: @decay / rate },
     amplitude: Complex { im: @phase }.exp().scaled(@amplitude),

@@ -88,9 +88,9 @@ pub simd fn Wave.add_to(self, edit signal: [F64]) {
   }
 }
 
-pub fn Wave.subtract_from(self, edit signal: [F64]) {
-  Wave { ..self, amplitude: @amplitude.scaled(-1.0) }.add_to(edit signal)
-}
+pub fn Wave.negated(self) -> Wave { Wave { ..self, amplitude: @amplitude.scaled(-1.0) } }
+
+pub fn Wave.subtract_from(self, edit signal: [F64]) { @negated().add_to(edit signal) }
 
 // A bend changes this too little to count.
 pub fn Wave.energy(self, length: Size) -> F64 {

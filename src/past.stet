@@ -1,0 +1,167 @@
+// What was already sounding when a note was struck. In a take, that's handed on from each strike to
+// the next, to tell the note's own tones from *foreign* ones, which no strike started or made
+// louder. Time is counted in samples, from the end of the strike's attack.
+import ./band { Band }
+import ./glide { clusters_of, overlap }
+import ./hum { Standing, find_hum, standing_tones, sure_decay }
+import ./level { is_steady, starts_late, would_show_fade }
+import ./recording { find_onset }
+import ./search { Found, find_waves }
+import ./tone { Tone, attacks_per_second, max_decay }
+import ./wave { Wave }
+
+pub data Past {
+  // The tones that are foreign, or may be.
+  standing: List<Standing> = [],
+  // What's left of the take's earlier strikes.
+  remnants: List<Wave> = [],
+  // The take's sample rate. None for a recording of one strike.
+  take_rate: F64? = none,
+}
+
+// With such a past, nothing is foreign.
+pub spec fn Past.is_blank(self) -> Bool { @standing.is_empty() and @take_rate is none }
+
+// Returns the past of a lone strike. All that's in its `lead` is foreign.
+pub fn Past.of(lead: [i32], sample_rate: Int) -> Past {
+  require sample_rate > 0
+  claim if 12 * lead.size < sample_rate { result.is_blank() }
+
+  (rate, attack) = (F64(sample_rate), sample_rate / attacks_per_second)
+  sound = telling_part(lead, sample_rate) else return Past {}
+  span = sound.size
+  found = find_waves(sound, max_decay / rate).map(each => Found { ..each, predates_strike: true })
+  Past { standing: standing_tones(found, span, 2 * attack, rate) }
+}
+
+// Returns the past of a take's first strike.
+pub fn Past.of_take(lead: [i32], sample_rate: Int) -> Past {
+  Past { ..Past.of(lead, sample_rate), take_rate: F64(sample_rate) }
+}
+
+// In seconds. It takes this long to find a buzz.
+pub const good_lead = 0.3
+
+// Returns the past of the next strike, which comes `elapsed` samples after this one. `lead` is the
+// sound before it, apart from a last `gap` in which a hand stopped the note. `tones` are this
+// strike's, and it has none if it was refused.
+pub fn Past.next(
+  self,
+  tones: [Tone],
+  elapsed: Size,
+  lead: [i32],
+  gap: Size,
+  sample_rate: Int,
+) -> Past {
+  (rate, attack) = (F64(sample_rate), sample_rate / attacks_per_second)
+  unchanged = @from(elapsed)
+
+  // A glide beats against its remnants, and can swell as if another note were struck.
+  is_one_sound = tones.any(tone => tone.glide is not none and not tone.predates_strike)
+  sound = telling_part(lead, sample_rate, is_one_sound) else return unchanged
+  (span, pause) = (sound.size, 2 * attack + gap)
+
+  // A tone that only seemed steady isn't handed on, or one poor fit would lose it for good.
+  var known = @from(elapsed - pause - span)
+  known.standing.retain(tone => tone.is_foreign)
+
+  // The lead is judged as this strike is. But it may begin too late to show a foreign tone's start.
+  found = find_waves(sound, max_decay / rate, known).map(each => Found {
+    ..each,
+    predates_strike: each.predates_strike or is_among_foreign(each.wave, span, tones, rate),
+  })
+
+  // The mains can be fitted as a steady wave among brief ones, or as fading ones that cancel.
+  own = found.filter(each => not each.predates_strike).map(each => each.wave)
+  suspects = found.filter(
+    each => each.predates_strike
+      or sure_decay(each, [each.wave], span, rate) == 0.0
+      or sure_decay(each, own, span, rate) == 0.0
+  )
+
+  // A short lead can miss a tone that's still there.
+  missed = unchanged.standing.filter(
+    tone => F64(span) < good_lead * rate and not found.any(each => tone.is_near(each.wave, span))
+  )
+
+  Past {
+    standing: standing_tones(suspects, span, pause, rate) + missed,
+    remnants: if gap > 0 { [] } else { own.map(wave => wave.from(F64(span + pause))) },
+    take_rate: rate,
+  }
+}
+
+fn Past.from(self, time: Int) -> Past {
+  Past {
+    ..self,
+    standing: @standing.map(tone => tone.from(F64(time))),
+    remnants: @remnants.map(wave => wave.from(F64(time))),
+  }
+}
+
+// Whether some of the tones are at the wave's pitch, and all of those are foreign.
+fn is_among_foreign(wave: Wave, span: Size, tones: [Tone], rate: F64) -> Bool {
+  near = tones.filter(tone => overlap(tone.wave(rate), wave, span))
+  not near.is_empty() and near.all(tone => tone.predates_strike)
+}
+
+// A shorter lead tells too little.
+const max_leads_per_second = 12
+
+// Returns the part of the lead's last second that tells what was sounding at its end.
+fn telling_part(lead: [i32], sample_rate: Int, is_one_sound: Bool = false) -> List<F64>? {
+  require sample_rate > 0
+  claim if 12 * lead.size < sample_rate { result is none }
+
+  // The onset may have been placed a little late.
+  attack = sample_rate / attacks_per_second
+  recent = lead[..max(lead.size - attack, 0)].last_items(sample_rate)
+  shortest = max(256, sample_rate.ceil_div(max_leads_per_second))
+  if recent.size < shortest { return none }
+
+  // Another note may have been struck in that time.
+  start = if is_one_sound { 0 } else { find_onset(recent, sample_rate) }
+  since = if start > 0 and recent.size - start - attack >= shortest {
+    recent[start + attack..]
+  } else {
+    recent
+  }
+
+  since.map(sample => F64(sample))
+}
+
+// Returns those of the strike's waves that are foreign. `band_of` gives the sound around some of
+// them.
+pub fn Past.foreign_among(
+  self,
+  waves: [Wave],
+  residual: [F64],
+  band_of: fn([Wave]) -> Band,
+) -> List<Wave> {
+  claim if @is_blank() { result.is_empty() }
+
+  rate = @take_rate else return find_hum(waves, @standing, residual)
+  var foreign = List<Wave>()
+  for tone in @standing {
+    no_louder = find_hum(waves, [tone], residual)
+    if no_louder.is_empty() { continue }
+    if tone.is_foreign or is_steady(no_louder, band_of(no_louder)) { foreign.extend(no_louder) }
+  }
+
+  // The mains may have come on too late to be heard well before the strike, or at all. In a strike
+  // of a second or more, their decay is enough to give them away.
+  (length, seconds) = (residual.size, F64(residual.size) / rate)
+  for cluster in clusters_of(waves, length) {
+    band = band_of(cluster)
+    may_be_mains = (seconds < 1.0 and would_show_fade(band, rate))
+      or @standing.any(tone => tone.is_foreign and tone.is_near(cluster[0], length))
+    if may_be_mains and is_steady(cluster, band) { foreign.extend(cluster) }
+  }
+
+  // The waves that imitate a sudden start may lie several cells apart, or beside another tone.
+  for cluster in clusters_of(waves, length) + clusters_of(waves, length.ceil_div(4)) {
+    if starts_late(cluster, band_of(cluster), rate) { foreign.extend(cluster) }
+  }
+
+  foreign
+}
