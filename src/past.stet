@@ -17,6 +17,8 @@ pub data Past {
   remnants: List<Wave> = [],
   // The take's sample rate. None for a recording of one strike.
   take_rate: F64? = none,
+  // Hum only gets a rough fit, unless this fit has to tell what it will do next.
+  is_for_lead: Bool = false,
 }
 
 // With such a past, nothing is foreign.
@@ -62,7 +64,7 @@ pub fn Past.next(
   (span, pause) = (sound.size, 2 * attack + gap)
 
   // A tone that only seemed steady isn't handed on, or one poor fit would lose it for good.
-  var known = @from(elapsed - pause - span)
+  var known = Past { ..@from(elapsed - pause - span), is_for_lead: true }
   known.standing.retain(tone => tone.is_foreign)
 
   // The lead is judged as this strike is. But it may begin too late to show a foreign tone's start.

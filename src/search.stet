@@ -85,7 +85,7 @@ fn search_in(take signal: List<F64>, max_decay: F64, past: Past, peak_share: F64
   fourier = fourier_for(signal.size)
   var search = Search {
     residual: signal,
-    standing: past.standing,
+    standing: if past.is_for_lead { past.standing[..0] } else { past.standing[..] },
     max_decay,
     least_noise,
     least_peak,

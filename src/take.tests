@@ -153,3 +153,11 @@ test "nothing is left of a glide that each strike stops" {
   expect strikes_in(session.samples()) is [_, second]
     and second.kinds() == [:partial, :missing, :missing]
 }
+
+test "a neighbor that was gliding before the first strike stays hum" {
+  neighbor = [Played { hz: 880.0, amplitude: 170.0, decay: 0.35, glide_cents: each(8.0, 16.0) }]
+  session = Session(3.2).strike(0.0, neighbor).strike(0.35, the_d[..2]).strike(1.2, the_d[..2])
+  strikes = strikes_in(session.samples())
+  expect strikes.size == 2
+  for strike in strikes { expect strike.kinds()[..3] == [:partial, :partial, :missing] }
+}
