@@ -125,7 +125,8 @@ whole caller. You pass `steelpan_analyze_take` four buffers, the first three of 
 The result counts the strikes that were filled, omitted and accepted, and names the best. That may be an
 omitted one, so compare it with `strikes` before you look it up. A strike ends 10 ms before the next
 one's onset, or 50 ms before a hand is noticed, so that neither gets into its fit. Thirty seconds with
-20 strikes take about 2 s at 44.1 kHz, and 10 s at 192 kHz. A lone strike takes twice what `analyze` does.
+20 strikes take about 2 s at 44.1 kHz, and 10 s at 192 kHz. A lone strike takes twice what `analyze` does,
+and a glide that's struck while it rings takes about five times what a steady note does.
 
 Free ringing follows from its own past, however it beats or swells. Where the sound suddenly doesn't,
 one of two rules may apply. If neither does, it's a knock.
@@ -153,10 +154,6 @@ Each note has three partials over a pitch from 65 to 1,100 Hz, at 8 kHz. Levels 
 missed spoils that table, as it would for `analyze`.** The median resists one such table, but the lowest
 and highest cents don't. These can also go wrong:
 
-- A partial that a strike leaves no louder than it was is hum (see below), and its target is missing
-  from that strike. That's common if a note fades slowly, so stop it or let it fade between strikes.
-- If a note glides and is struck again while it rings, what's left of the earlier strike has already
-  settled, and takes rows of its own. About 6 of 100 such takes had a false beat or a wrong partial.
 - A hand of 7 to 20/s on a note that beats deeply is missed or misplaced in about 1 of 20. A hand can
   also be missed, or taken for a strike, under rumble or hum that's about as loud as the note by then.
 - A strike whose partials all swell from nothing is often missed or late, if the note is still ringing.
@@ -165,6 +162,46 @@ and highest cents don't. These can also go wrong:
 - A tone that's fading as the take begins counts as a strike, unless it's under a fifth as loud as the
   next. So can hum, if a knock comes in a take that's only a few tenths of a second long. A leap in
   the last 40 ms counts as a strike that's too short.
+
+### Striking a note that still rings
+
+A tone that any strike of the take started or made louder is the note's own for as long as it rings,
+however soft a later strike leaves it. That goes even if that strike was refused, or you had no room for
+it. Any other tone is `hum`, and has `predates_strike` set. One rule tells them apart:
+
+> A tone is hum if it has sounded since before the first strike and no strike has made it louder, if it
+> starts all at once between strikes, or if it keeps one level. Any other is the note's own.
+
+So another pan is taken for the note, for as long as it rings, if it starts within about 0.1 s of a strike
+or fades in gradually. So is one that's ringing as the take begins, if the first strike comes within
+0.2 s. The mains can spoil the strike that they come on with, and a loud knock can let any faint tone into
+its strike. The other way, a partial can be hum if it's too faint to be seen to fade, or if it swells and
+happens to keep one level. This is how many of 100 drawn takes go wrong:
+
+| Take | Hardest | | | Easiest |
+|-|-:|-:|-:|-:|
+| A fading tone that's heard before the first strike | 100 ms: 99 | 150 ms: 100 | 200 ms: 3 | 300 ms: 3 |
+| A fading tone that starts before a later strike | 20 ms: 100 | 50 ms: 42 | 100 ms: 9 | 200 ms: 16 |
+| A fading tone that starts after a strike | 20 ms: 100 | 50 ms: 100 | 100 ms: 2 | 200 ms: 6 |
+| A steady tone that starts before a later strike | 20 ms: 2 | 50 ms: 35 | 100 ms: 5 | 200 ms: 2 |
+| A steady tone that starts after a strike | 20 ms: 100 | 50 ms: 32 | 100 ms: 2 | 200 ms: 2 |
+| A faint partial that fades slowly, beside the hiss | 1×: 25 | 2×: 3 | 4×: 1 | 8×: 1 |
+| A glide of 20 cents, between strikes | 200 ms: 44 | 300 ms: 7 | 500 ms: 0 | 1000 ms: 0 |
+
+Each take has five strikes, 0.3 to 0.5 s apart unless the row gives that. The other tone has a strength
+of 100 to 300, and is where the note's octave would be. A take is wrong if any strike is misplaced, beats,
+or has a partial that's missing, false or over 2 cents off. For the faint partial, it's wrong if a strike
+is misplaced or has hum. slow/take_limit.sh measures these again.
+
+If the note glides, what's left of each earlier strike is an `envelope` row beside the partial, so leave
+room: twenty quick strikes can take 40 rows each. These can still give false beats or wrong cents:
+
+- A glide that fades slowly and is struck every 0.3 to 0.5 s. That spoiled about a third of the takes of
+  five strikes that were tried, and more of the longer ones.
+- A glide whose ringing is partly stopped by the mallet, or that follows a strike that's too short. Each
+  spoiled about three takes in ten.
+- A partial that swells slowly, in a strike of under half a second.
+- Hum or another pan within a few Hz of a partial, above all as it starts.
 
 ## Glides
 
@@ -198,7 +235,8 @@ and 20 dB or more below it, may stay in the leftover.
 
 A tone that was already sounding, and that the strike made no louder, is `hum`, and has
 `predates_strike` set. That covers mains that drift by up to 0.2% in a second, and a neighbor that was
-still ringing. One rule says what was already sounding:
+still ringing. A take also goes by its earlier strikes (see above). One rule says what was already
+sounding:
 
 > It's a tone that's found in the last second before the strike, as any tone is: 15 dB above the noise.
 
@@ -206,7 +244,7 @@ With half a second at 44.1 kHz, that takes an amplitude of about an eighth of th
 of one step. Under hiss of 20, hum at 120 Hz was given as the octave of 61 Hz in 34 of 100 strikes at a
 strength of 1.7, in 9 at 2, and in none at 2.5. It also takes 0.1 s before the strike, 0.15 s for
 60 Hz, and about 0.3 s for a buzz. The strike has to double the recording's power, or nothing counts as
-before it. Any other tone is hum only if it surely doesn't fade, in a strike of a second or more.
+before it. For `analyze`, any other tone is hum only if it surely doesn't fade, in a strike of a second or more.
 
 "Louder" takes from 1 to 2 dB for a tone that fades, up to 4 dB for high hum, and 6 dB if the tone only
 swells slowly. A tone that the strike starts right beside steady hum is kept, even if it's the fainter.
@@ -302,8 +340,8 @@ In the whole table, omitted rows included:
 sample for sample, trailing zeros included. That it's the sound of the tones' formula is only tested.
 
 **Takes.** Where the strikes and hands are, and so why each strike ended, is only tested. That includes
-that a free note is one strike, and that a lone one gets what `analyze` gives. Of the strikes that were
-found:
+that a free note is one strike, and that a lone one gets what `analyze` gives, apart from hum that only a
+take finds. Telling the note's own tones from hum is only tested too. Of the strikes that were found:
 
 - None overlaps another, and each is inside the take. What `resynthesize_take` makes of the filled ones,
   plus the leftover, is the take, sample for sample. It's silent outside them. That it's the sound of
@@ -332,7 +370,7 @@ Beyond what's named above: the fit's accuracy, finding a glide and where it sett
 neighbor, and `explained`. The tests use simulated strikes, with close pairs, hiss, rumble, knocks and
 hum. No recording of a real pan has been tried.
 
-The scripts in test/ run the library from C. Five of their programs draw their strikes, and take a
+The scripts in test/ run the library from C. Six of their programs draw their strikes, and take a
 count and a first seed for a longer run, as in `sh hosts/c/run.sh recorders 3000 0`:
 
 - hosts/c/trials.c draws notes of up to 16 tones, and noises that have none.
@@ -343,10 +381,12 @@ count and a first seed for a longer run, as in `sh hosts/c/run.sh recorders 3000
   or a trimmed start.
 - hosts/c/hum.c draws notes that are struck over hum, a buzz, or a note that's still ringing.
 - hosts/c/sessions.c draws takes with several strikes, and with hands, knocks, hum or clipping.
+- hosts/c/restrikes.c draws takes whose note is struck while it rings, some with a tone that isn't its own.
 
 Noise does now and then pass the mark of 15 dB, and is reported as a faint tone. So a long run can
 fail. On their first 3,000 seeds, which make 12,000 recordings, the first two report a tone that
 wasn't played in one recording each (trials at 1352, recorders at 687), and nothing else. On
 1,300 seeds, hazards.c fails one close pair (212). On 1,600, hum.c takes hum for a partial twice: one
 that wobbles widely (1407), and one that's under a step (1580). On 400, sessions.c takes a hand for a
-strike, or misses it, under a buzz (204, 379) and on a clipped strike (175).
+strike, or misses it, under a buzz (204, 379) and on a clipped strike (175). On 200, restrikes.c fails
+three swells (53, 119, 138) and four tones that start during a strike (110, 181, 185, 199).

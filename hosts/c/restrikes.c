@@ -13,22 +13,6 @@ static bool is_set_aside(bool is_found) {
   return !is_found;
 }
 
-// Each partial that was played is there to within 2 cents, each other is missing, and nothing beats.
-static bool has_own_tones(const Judgment *take, const Plan *plan) {
-  for (int i = 0; i < plan->blow_count; i++) {
-    for (int row = 0; row < take->strikes[i].rows; row++) {
-      steelpan_Row found = take->tables[i][row];
-      if (found.beat.is_some) return false;
-      if (row >= PARTIALS) continue;
-
-      Mode played = plan->note.modes[row];
-      if (found.tone.is_some != (played.amplitude > 0)) return false;
-      if (found.tone.is_some && fabs(1200 * log2(found.tone.value.frequency_hz / played.hz)) > 2) return false;
-    }
-  }
-  return take->summary.accepted >= 3;
-}
-
 static bool hears_the_note(const Plan *plan, Session session) {
   Judgment take = judge_played(plan, session);
   return is_set_aside(has_spans(&take, plan)) || has_own_tones(&take, plan);

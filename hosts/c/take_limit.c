@@ -1,5 +1,6 @@
-// Measures where strikes and hands can no longer be told from ringing, and prints the rows of the
-// table in README.md. An argument picks just one of them, counting from 0.
+// Measures where strikes and hands can no longer be told from ringing, or the note's own tones from
+// others, and prints the rows of the tables in README.md. An argument picks just one of them,
+// counting from 0.
 #include "drawn_session.h"
 
 enum { NOTES = 100, LOW_RATE = 8000, STEPS = 4 };
@@ -85,6 +86,57 @@ static bool keeps_a_beating_glide_whole(double cents) {
   return is_right(&plan, play(&plan));
 }
 
+static bool has_right_tones(const Plan *plan, Session session) {
+  Judgment take = judge_played(plan, session);
+  return has_spans(&take, plan) && has_own_tones(&take, plan);
+}
+
+static bool passes_over_an_earlier_tone(double ms) {
+  Plan plan = plan_with_gaps(LOW_RATE, 0.3, 0.5);
+  plan.seconds += ms / 1000 - plan.blows[0].time;
+  for (int i = MAX_BLOWS - 1; i >= 0; i--) plan.blows[i].time += ms / 1000 - plan.blows[0].time;
+  Mode stranger = stranger_for_octave(&plan, true);
+  Session session = play(&plan);
+  strike(session, 0, &stranger, 1, 1);
+  return has_right_tones(&plan, session);
+}
+
+// It starts this long after the second strike.
+static bool passes_over_a_later_tone(double ms, bool fades) {
+  Plan plan = plan_with_gaps(LOW_RATE, 0.3, 0.5);
+  Mode stranger = stranger_for_octave(&plan, fades);
+  Session session = play(&plan);
+  strike(session, plan.blows[1].time + ms / 1000, &stranger, 1, 1);
+  return has_right_tones(&plan, session);
+}
+
+static bool passes_over_a_pan_before(double ms) { return passes_over_a_later_tone(-ms, true); }
+static bool passes_over_a_pan_after(double ms) { return passes_over_a_later_tone(ms, true); }
+static bool passes_over_mains_before(double ms) { return passes_over_a_later_tone(-ms, false); }
+static bool passes_over_mains_after(double ms) { return passes_over_a_later_tone(ms, false); }
+
+// A strike may leave it under the noise, so this only asks that it's never hum.
+static bool keeps_a_faint_partial(double ratio) {
+  Plan plan = plan_with_gaps(LOW_RATE, 0.3, 0.5);
+  fade_slowly(&plan);
+  plan.note.modes[2].amplitude = ratio * plan.note.hiss;
+  Judgment take = judge_played(&plan, play(&plan));
+  if (!has_spans(&take, &plan)) return false;
+
+  for (int i = 0; i < plan.blow_count; i++) {
+    for (int row = 0; row < take.strikes[i].rows; row++) {
+      if (take.tables[i][row].kind == steelpan_Kind_hum) return false;
+    }
+  }
+  return true;
+}
+
+static bool keeps_a_glide_in_tune(double ms) {
+  Plan plan = plan_with_gaps(LOW_RATE, ms / 1000, 1.1 * ms / 1000);
+  plan.glide_cents = 20;
+  return has_right_tones(&plan, play(&plan));
+}
+
 typedef struct { const char *name, *unit; bool (*passes)(double); double steps[STEPS]; } Line;
 
 static const Line LINES[] = {
@@ -96,6 +148,13 @@ static const Line LINES[] = {
     {"A hand after its strike", " ms", finds_a_quick_hand, {40, 60, 100, 200}},
     {"A hand on a faint note, beside the hiss", "×", finds_a_hand_in_hiss, {1, 2, 4, 8}},
     {"A free note that beats and glides", " cents", keeps_a_beating_glide_whole, {80, 40, 20, 0}},
+    {"A fading tone that's heard before the first strike", " ms", passes_over_an_earlier_tone, {100, 150, 200, 300}},
+    {"A fading tone that starts before a later strike", " ms", passes_over_a_pan_before, {20, 50, 100, 200}},
+    {"A fading tone that starts after a strike", " ms", passes_over_a_pan_after, {20, 50, 100, 200}},
+    {"A steady tone that starts before a later strike", " ms", passes_over_mains_before, {20, 50, 100, 200}},
+    {"A steady tone that starts after a strike", " ms", passes_over_mains_after, {20, 50, 100, 200}},
+    {"A faint partial that fades slowly, beside the hiss", "×", keeps_a_faint_partial, {1, 2, 4, 8}},
+    {"A glide of 20 cents, between strikes", " ms", keeps_a_glide_in_tune, {200, 300, 500, 1000}},
 };
 
 int main(int argc, char **argv) {
