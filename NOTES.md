@@ -1,8 +1,9 @@
 # Notes
 
 ## Open questions
-- Should a take of one strike always get the table that `analyze` gives? It does, apart from tones that
-  rule 14 makes hum and `analyze` doesn't, such as mains that come on during the strike.
+- Who should get a tone that two targets want, if either follows a frequency? Rule 1 lets just one have
+  it. A target that follows comes before one that doesn't. Of two that follow, it goes to the one whose
+  frequency is nearer to it, or in a tie to the first. The other chooses from the tones that are left.
 
 ## Rules that must always hold
 1. No tone is counted for two targets.
@@ -27,6 +28,8 @@
     struck.
 14. A tone that no strike of the take started or made louder is never a partial, within README.md's
     limit.
+15. Following never changes the tones that are fitted, or a strike's onset, end or refusal.
+16. If no target follows a frequency, every answer is as it was before targets could follow.
 
 ## Other rules
 - A recording is one channel of integers, 8 to 24 bits deep. It holds one strike for `analyze`, and
@@ -57,8 +60,11 @@
 - A pitch is a glide only if it settles at least an eighth as fast as its tone fades, by a quarter
   within the strike, and at no more than 200 per second. Up to three tones are told apart where a
   glide is. Targets, neighbors, beats and clashes all go by where a tone settles.
-- Tones, strongest first, each go to the nearest free target whose tolerance they're in, or in a tie
-  to the first. Two targets then trade tones if that puts them in order of frequency.
+- A target that follows a frequency takes the tone that's nearest to it in cents, of those within the
+  target's tolerance, or in a tie the lower. It never takes hum or an envelope term, however near.
+- The other tones, strongest first, each go to the nearest free target whose tolerance they're in, or in
+  a tie to the first. Two targets that follow nothing then trade tones if that puts them in order of
+  frequency.
 - A tone that dies before it has drifted a radian from a clearer one is an `envelope` term. A tone
   that predates the strike is `hum`. So is one that surely takes over 30 s to fade by 60 dB, in a
   strike of a second or more. Neither kind is assigned, beats or is flagged as a neighbor's.
@@ -81,6 +87,8 @@
 - In a take, a tone that an earlier strike started or made louder is the note's own while it rings, even
   if that strike was refused or had no room. It doesn't have `predates_strike` set. A tone that no strike
   started does, even if it comes on during the strike.
+- A take of one strike gets the table that `analyze` gives, but may call a tone hum where `analyze` can't
+  tell, such as mains that come on during the strike.
 - In a take, hum is looked for since the last strike, its clipping, or 0.1 s after its hand. If a hand
   leaves under 0.3 s for that, it's looked for before the hand instead. With under 0.1 s, it's whatever
   was hum before the last strike. A hand isn't taken to stop it.
