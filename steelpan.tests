@@ -265,6 +265,16 @@ test "a faint tone that swells doesn't take a target from a louder one" {
   expect analysis_of(rounded(sound(tones, seconds: 2.0, noise: 3.0))).rows[0].hz() == 440.0
 }
 
+test "a target follows a faint tone, whose cents are still from the target" {
+  faint = Played { hz: 870.0, amplitude: 20.0, decay: 3.0 }
+  samples = rounded(sound(played[..2] + [faint], noise: 3.0, lead: 800))
+  note = Note { pitch_hz: 440.0, targets: [Target { ..targets[1], follow_hz: 872.0 }] }
+  rows = analysis_of(samples, note: note).rows
+  expect rows.map(row => (row.kind, row.hz()))
+    == [(:partial, 870.0), (:extra, 885.0), (:extra, 440.0)]
+  expect rows[0].cents is some(cents) and cents.is_near(-19.8, 0.2)
+}
+
 const gliding = Played { hz: 880.0, amplitude: 6000.0, decay: 3.0, phase: 1.0, glide_cents: 40.0 }
 
 test "a glide is one tone, whose start takes no target, is no neighbor's and doesn't clash" {

@@ -9,6 +9,9 @@ pub data Target {
   ratio: F64,
   // How far off a tone may be, and still be this partial.
   tolerance_cents: F64,
+  // If it's given, the partial is the tone within that tolerance that's nearest to this frequency,
+  // however faint. Otherwise it's the strongest.
+  follow_hz: F64? = none,
 }
 
 // The note that was struck, as it's meant to sound.
@@ -20,7 +23,8 @@ pub type Refusal =
   // The pitch isn't a positive number.
   | bad_pitch
   // The ratio or the tolerance of the target at this index isn't a positive number, or the target
-  // is above 45% of the sample rate, where a recorder filters it out.
+  // is above 45% of the sample rate, where a recorder filters it out. Or it follows a frequency
+  // that isn't a positive number, or is outside its tolerance.
   | bad_target(Int)
   // The pitch or the tolerance of the neighbor at this index isn't a positive number.
   | bad_neighbor(Int)
@@ -36,7 +40,8 @@ pub type Refusal =
   | too_few_verdicts
 
 pub fn Note.window(self, target: Target) -> Window {
-  Window { center_hz: @pitch_hz * target.ratio, tolerance_cents: target.tolerance_cents }
+  Target { ratio, tolerance_cents, follow_hz } = target
+  Window { center_hz: @pitch_hz * ratio, tolerance_cents, follow_hz }
 }
 
 // The table's claims judge a tone by its target's window, so this says what a window holds.
@@ -56,7 +61,8 @@ pub spec fn has_fault(recording: Recording, note: Note, fault: Refusal) -> Bool 
     :bad_target(index) => note.targets.get(index) is some(target)
       and not (is_positive(target.ratio)
         and is_positive(target.tolerance_cents)
-        and note.pitch_hz * target.ratio <= 0.45 * F64(sample_rate))
+        and note.pitch_hz * target.ratio <= 0.45 * F64(sample_rate)
+        and if target.follow_hz is some(hz) { is_positive(hz) and note.window(target).holds(hz) })
     :bad_neighbor(index) => note.neighbors.get(index) is some(neighbor)
       and not (is_positive(neighbor.pitch_hz) and is_positive(neighbor.tolerance_cents))
     :clipped(at) => 8 <= bits <= 24 and find_clipping(samples, bits) == at
@@ -119,6 +125,10 @@ pub fn accept_note(recording: Recording, note: Note) -> Bits fails Refusal {
   for index, target in note.targets {
     is_recorded = note.pitch_hz * target.ratio <= 0.45 * F64(sample_rate)
     if not (is_positive(target.ratio) and is_positive(target.tolerance_cents) and is_recorded) {
+      fail :bad_target(index)
+    }
+
+    if target.follow_hz is some(hz) and not (is_positive(hz) and note.window(target).holds(hz)) {
       fail :bad_target(index)
     }
   }

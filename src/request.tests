@@ -40,6 +40,21 @@ test "an impossible target is refused" {
   ]) fails :bad_target(0)
 }
 
+fn octave_following(follow_hz: F64) -> List<Target> {
+  [octave[0], Target { ..octave[1], follow_hz }]
+}
+
+test "a target can't follow an impossible frequency" {
+  expect onset_of(strike(), targets: octave_following(not_positive())) fails :bad_target(1)
+}
+
+test "a target can only follow a frequency within its own tolerance" {
+  expect onset_of(strike(), targets: octave_following(each(855.0, 905.7))) succeeds
+  expect onset_of(strike(), targets: octave_following(each(854.9, 905.8, 440.0))) fails :bad_target(
+    1
+  )
+}
+
 test "a target that's too high for the sample rate is refused" {
   expect onset_of(strike(), 1800.0) succeeds
   expect onset_of(strike(), 1801.0) fails :bad_target(1)

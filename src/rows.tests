@@ -49,6 +49,14 @@ test "a tone isn't called hum if it fades slowly, or is too faint or too short t
   expect kinds([tone(0, 440.0, 0.0, 90.0)], seconds: 0.5) == [:partial, :missing]
 }
 
+test "a target that follows hum or an envelope term takes the nearest real tone" {
+  tones = [tone(0, 440.0, 2.0, 60.0), tone(1, 440.9, 6.0), tone(2, 437.0, 0.0), tone(3, 446.0, 2.0)]
+  targets = [Target { ..pair[0], follow_hz: each(440.9, 437.0) }]
+  rows = tabulate(tones, Note { pitch_hz: 440.0, targets }, 2.0)
+  expect rows.map(row => row.kind) == [:partial, :envelope, :hum, :extra]
+  expect rows[0].tone?.rank == 0
+}
+
 // Returns the neighbor of each row, for an A with one wide target, beside a low A and a B flat.
 fn neighbors_of(tones: [Tone]) -> List<Int?> {
   targets = [Target { ratio: 1.0, tolerance_cents: 150.0 }]

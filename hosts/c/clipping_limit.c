@@ -41,7 +41,7 @@ static bool is_refused(const double *sound, const double *hiss, Overload overloa
   }
 
   // With so low a target, a strike that passes as unclipped is too short, which saves fitting it.
-  steelpan_Note note = {.pitch_hz = 1, .targets = {&(steelpan_Target){1, 50}, 1}};
+  steelpan_Note note = {.pitch_hz = 1, .targets = {&(steelpan_Target){.ratio = 1, .tolerance_cents = 50}, 1}};
   steelpan_Row row = {0};
   steelpan_SummaryOrRefusal result =
       steelpan_analyze(&(steelpan_Recording){{samples, SIZE}, RATE, 16}, &note, (steelpan_MutableRowSlice){&row, 1},

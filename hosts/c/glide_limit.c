@@ -5,7 +5,11 @@
 
 enum { NOTES = 100, RATE = 8000, ONSET = RATE / 2, PARTIALS = 3, MAX_ROWS = 64 };
 
-static const steelpan_Target TARGETS[PARTIALS] = {{1, 50}, {2, 50}, {3, 50}};
+static const steelpan_Target TARGETS[PARTIALS] = {
+    {.ratio = 1, .tolerance_cents = 50},
+    {.ratio = 2, .tolerance_cents = 50},
+    {.ratio = 3, .tolerance_cents = 50},
+};
 static const int GLIDE_CENTS[] = {0, 10, 20, 40};
 
 typedef struct { double least_hiss, most_hiss; bool has_twin; } Column;

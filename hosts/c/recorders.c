@@ -7,7 +7,11 @@
 enum { PARTIALS = 3, MAX_ROWS = 32 };
 
 static const int RATES[] = {8000, 11025, 16000, 22050, 32000, 44100, 48000, 88200, 96000, 192000};
-static const steelpan_Target TARGETS[PARTIALS] = {{1, 50}, {2, 50}, {3, 50}};
+static const steelpan_Target TARGETS[PARTIALS] = {
+    {.ratio = 1, .tolerance_cents = 50},
+    {.ratio = 2, .tolerance_cents = 50},
+    {.ratio = 3, .tolerance_cents = 50},
+};
 
 // One recording of a note. `noise` is the RMS level of the hiss and the rounding together.
 typedef struct { int rate, bits; double full_scale, hiss, noise, seconds, pitch_hz; } Take;

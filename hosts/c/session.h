@@ -62,7 +62,12 @@ static inline int32_t *record_session(Session session, double hiss) {
 
 enum { MAX_STRIKES = 24, ROWS_PER_STRIKE = 32, MAX_TARGETS = 4 };
 
-static const steelpan_Target HARMONICS[MAX_TARGETS] = {{1, 50}, {2, 50}, {3, 50}, {4, 50}};
+static const steelpan_Target HARMONICS[MAX_TARGETS] = {
+    {.ratio = 1, .tolerance_cents = 50},
+    {.ratio = 2, .tolerance_cents = 50},
+    {.ratio = 3, .tolerance_cents = 50},
+    {.ratio = 4, .tolerance_cents = 50},
+};
 
 typedef struct {
   steelpan_TakeSummary summary;

@@ -7,7 +7,11 @@
 
 enum { RATE = 16000, PARTIALS = 3, MAX_MODES = 8, MAX_ROWS = 64 };
 
-static const steelpan_Target TARGETS[PARTIALS] = {{1, 50}, {2, 50}, {3, 50}};
+static const steelpan_Target TARGETS[PARTIALS] = {
+    {.ratio = 1, .tolerance_cents = 50},
+    {.ratio = 2, .tolerance_cents = 50},
+    {.ratio = 3, .tolerance_cents = 50},
+};
 
 // The first modes are the targets' partials. Times are in seconds, and `lead` comes before the strike.
 typedef struct { double pitch_hz, lead, seconds, hiss; Mode modes[MAX_MODES]; size_t count; } Take;

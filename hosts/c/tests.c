@@ -15,7 +15,11 @@
 
 enum { ROWS = 128 };
 
-static const steelpan_Target TARGETS[] = {{1, 50}, {2, 50}, {3, 50}};
+static const steelpan_Target TARGETS[] = {
+    {.ratio = 1, .tolerance_cents = 50},
+    {.ratio = 2, .tolerance_cents = 50},
+    {.ratio = 3, .tolerance_cents = 50},
+};
 static const steelpan_Note D4 = {.pitch_hz = 293.66, .targets = {TARGETS, COUNT(TARGETS)}};
 
 // A D with no twelfth, whose octave is a close pair. The order is that of the table.
