@@ -1,15 +1,8 @@
 // Tests takes of several strikes from C, at 44.1 kHz and 16 bits.
 #include <string.h>
 #include <time.h>
+#include "expect.h"
 #include "session.h"
-
-#define EXPECT(condition) \
-  do { \
-    if (!(condition)) { \
-      printf("FAILED at line %d: %s\n", __LINE__, #condition); \
-      exit(1); \
-    } \
-  } while (0)
 
 enum { RATE = 44100, MAX_SIZE = 31 * RATE, HISS = 3, HAND = 40 };
 

@@ -2,16 +2,9 @@
 #include <stdio.h>
 #include <string.h>
 #include <time.h>
+#include "expect.h"
 #include "simulated_pan.h"
 #include "steelpan.h"
-
-#define EXPECT(condition) \
-  do { \
-    if (!(condition)) { \
-      printf("FAILED at line %d: %s\n", __LINE__, #condition); \
-      exit(1); \
-    } \
-  } while (0)
 
 enum { ROWS = 128 };
 
