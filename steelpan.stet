@@ -8,8 +8,8 @@ import ./src/fit { Fit, explained_share, fit, sound_of }
 import ./src/recording { Recording, find_onset, has_flat_top, reaches_full_scale }
 import ./src/request { Note, Refusal, accept, accept_note, has_fault, is_bad_request }
 import ./src/rows {
-  Row, answers_targets, classes_tones, gives_cents, first_rows_answer_targets, has_no_tone_twice,
-  lists_tones,
+  Row, answers_targets, classes_tones, gives_cents, first_rows_answer_targets, follows_frequencies,
+  has_no_tone_twice, lists_tones,
 }
 import ./src/strikes { Strike, is_listing_of, list_strikes, sound_of_take }
 import ./src/take { hear_take, is_judged }
@@ -69,6 +69,7 @@ export fn analyze(
       and lists_tones(rows, tones, note)
       and has_no_tone_twice(rows)
       and answers_targets(rows, note)
+      and follows_frequencies(rows, note)
       and classes_tones(rows, tones, seconds)
       and gives_cents(rows, note)
   }

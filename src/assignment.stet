@@ -33,15 +33,72 @@ pub spec fn is_complete(chosen: [Int?], pitches: [F64?], windows: [Window]) -> B
   }
 }
 
+// The ratio of the higher frequency to the lower. The smaller it is, the fewer cents are between
+// them.
+spec fn interval_of(a: F64, b: F64) -> F64 { max(a, b) / min(a, b) }
+
+// Whether `hz` is nearer than `other_hz` to the frequency that's followed, or as near and lower.
+pub spec fn is_preferred(hz: F64, other_hz: F64, follow_hz: F64) -> Bool {
+  (interval_of(hz, follow_hz), hz) < (interval_of(other_hz, follow_hz), other_hz)
+}
+
+// A tuner who names a tone's own frequency means that tone, and no other.
+pub proof fn named_tone_is_preferred(hz: F64, other_hz: F64) {
+  require 1.0 <= hz <= 1e6, 1.0 <= other_hz <= 1e6, (hz - other_hz).abs() >= 0.001
+  claim is_preferred(hz, other_hz, hz)
+}
+
+// Whether a rival target comes first for this tone. It has to follow a frequency too, which is
+// nearer to the tone, or as near if the rival is the earlier target.
+pub spec fn yields_to(target: Int, follow_hz: F64, rival: Int, rival_hz: F64?, hz: F64) -> Bool {
+  rival != target
+    and rival_hz is some(followed)
+    and not ((interval_of(hz, follow_hz), target) < (interval_of(hz, followed), rival))
+}
+
+// A target that follows a frequency has the tone in its window that it prefers to all others, apart
+// from any that it had to yield.
+pub spec fn follows(chosen: [Int?], pitches: [F64?], windows: [Window]) -> Bool {
+  chosen.size == windows.size and every target in 0..chosen.size {
+    every tone in 0..pitches.size {
+      if fits(pitches, tone, windows[target]) { is_settled(chosen, pitches, windows, target, tone) }
+    }
+  }
+}
+
+spec fn is_settled(
+  chosen: [Int?],
+  pitches: [F64?],
+  windows: [Window],
+  target: Int,
+  tone: Int,
+) -> Bool {
+  if not (0 <= target < windows.size == chosen.size and 0 <= tone < pitches.size) { return false }
+  follow_hz = windows[target].follow_hz else return true
+  hz = pitches[tone] else return true
+  (chosen[target] is some(own)
+      and 0 <= own < pitches.size
+      and pitches[own] is some(own_hz)
+      and not is_preferred(hz, own_hz, follow_hz))
+    or any rival in 0..chosen.size {
+      chosen[rival] == tone and yields_to(target, follow_hz, rival, windows[rival].follow_hz, hz)
+    }
+}
+
 // Returns the index of each target's tone. `pitches` has the tones' frequencies, strongest first,
 // with none for a tone that mustn't be assigned. Targets that follow a frequency choose first. Each
 // other tone in turn goes to the nearest target that's still free.
 pub fn assign(pitches: [F64?], windows: [Window]) -> List<Int?> {
   claim is_sound(result, pitches, windows) and is_complete(result, pitches, windows)
+  claim follows(result, pitches, windows)
 
   var chosen = assign_followed(pitches, windows)
+  spec first = chosen
   for tone, pitch in pitches {
     invariant is_sound(chosen, pitches, windows) and is_complete(chosen, pitches[..tone], windows)
+    invariant every target, window in windows {
+      if window.follow_hz is not none { chosen[target] == first[target] }
+    }
 
     if chosen.has(tone) { continue }
     target = nearest_free(pitch else continue, windows, chosen) else continue
@@ -49,7 +106,14 @@ pub fn assign(pitches: [F64?], windows: [Window]) -> List<Int?> {
   }
 
   // Two targets that are set on a close pair should get its tones in their own order.
-  while find_crossing(chosen, pitches, windows) is some((low, high)) { chosen.swap(low, high) }
+  while find_crossing(chosen, pitches, windows) is some((low, high)) {
+    invariant is_sound(chosen, pitches, windows) and is_complete(chosen, pitches, windows)
+    invariant every target, window in windows {
+      if window.follow_hz is not none { chosen[target] == first[target] }
+    }
+
+    chosen.swap(low, high)
+  }
 
   chosen
 }
@@ -60,16 +124,77 @@ data Candidate { target: Int, tone: Int, hz: F64, interval: F64 }
 // Gives tones to just the targets that follow a frequency. The closest matches are made first, so
 // a tone that two of them want goes to the nearer.
 fn assign_followed(pitches: [F64?], windows: [Window]) -> List<Int?> {
-  candidates = find_candidates(pitches, windows)
+  claim is_sound(result, pitches, windows) and follows(result, pitches, windows)
+
+  candidates =
+    find_candidates(pitches, windows).sorted_by(each => (each.interval, each.hz, each.target))
+  prove every each in candidates { is_candidate(each, pitches, windows) }
+  prove has_all(candidates, pitches, windows)
+  prove every later in 0..candidates.size {
+    every earlier in 0..later { not comes_before(candidates[later], candidates[earlier]) }
+  }
+
   var chosen = List<Int?>.filled(windows.size, none)
-  for each in candidates.sorted_by(each => (each.interval, each.hz, each.target)) {
+  for index, each in candidates {
+    invariant is_sound(chosen, pitches, windows)
+    invariant every target, choice in chosen {
+      if choice is some(tone) {
+        any done in 0..index {
+          candidates[done].target == target and candidates[done].tone == tone
+        }
+      }
+    }
+
+    invariant every done in 0..index {
+      is_settled(chosen, pitches, windows, candidates[done].target, candidates[done].tone)
+    }
+
+    prove every earlier in candidates[..index] {
+      if earlier.tone == each.tone
+          and earlier.target != each.target
+          and windows[each.target].follow_hz is some(follow_hz) {
+        yields_to(
+          each.target,
+          follow_hz,
+          earlier.target,
+          windows[earlier.target].follow_hz,
+          each.hz,
+        )
+      }
+    }
+
     if chosen[each.target] is none and not chosen.has(each.tone) { chosen[each.target] = each.tone }
   }
 
   chosen
 }
 
+spec fn comes_before(a: Candidate, b: Candidate) -> Bool {
+  (a.interval, a.hz, a.target) < (b.interval, b.hz, b.target)
+}
+
+spec fn is_candidate(each: Candidate, pitches: [F64?], windows: [Window]) -> Bool {
+  0 <= each.target < windows.size
+    and fits(pitches, each.tone, windows[each.target])
+    and identical(pitches[each.tone], some(each.hz))
+    and windows[each.target].follow_hz is some(follow_hz)
+    and identical(each.interval, interval_of(each.hz, follow_hz))
+}
+
+spec fn has_all(candidates: [Candidate], pitches: [F64?], windows: [Window]) -> Bool {
+  every target, window in windows {
+    every tone in 0..pitches.size {
+      if window.follow_hz is not none and fits(pitches, tone, window) {
+        any each in candidates { each.target == target and each.tone == tone }
+      }
+    }
+  }
+}
+
 fn find_candidates(pitches: [F64?], windows: [Window]) -> List<Candidate> {
+  claim every each in result { is_candidate(each, pitches, windows) }
+  claim has_all(result, pitches, windows)
+
   var candidates = List<Candidate>()
   for target, window in windows {
     follow_hz = window.follow_hz else continue
@@ -111,6 +236,8 @@ fn find_crossing(chosen: [Int?], pitches: [F64?], windows: [Window]) -> (Int, In
   claim if result is some((low, high)) {
     0 <= low < windows.size
       and 0 <= high < windows.size
+      and windows[low].follow_hz is none
+      and windows[high].follow_hz is none
       and chosen[low] is some(higher)
       and fits(pitches, higher, windows[high])
       and chosen[high] is some(lower)

@@ -1,6 +1,6 @@
 // The table that describes a strike.
 import math { tau }
-import ./assignment { Window, assign }
+import ./assignment { Window, assign, is_preferred, yields_to }
 import ./beating { Beat, deepest_beat }
 import ./envelope { as_heard, loudest_first }
 import ./neighbors { Sympathy, find_sympathy }
@@ -89,6 +89,29 @@ pub proof fn first_rows_answer_targets(first: [Row], rows: [Row], note: Note) {
   claim answers_targets(first, note)
 }
 
+// A target that follows a frequency prefers its own tone to each other that's within its tolerance,
+// apart from any that it had to yield to another target.
+pub spec fn follows_frequencies(rows: [Row], note: Note) -> Bool {
+  rows.size >= note.targets.size and every index, target in note.targets {
+    every other, row in rows {
+      if target.follow_hz is some(follow_hz)
+          and could_be(row, note.window(target))
+          and row.tone is some(tone) {
+        (rows[index].tone is some(own)
+            and not is_preferred(tone.frequency_hz, own.frequency_hz, follow_hz))
+          or (other < note.targets.size
+            and yields_to(
+              index,
+              follow_hz,
+              other,
+              note.targets[other].follow_hz,
+              tone.frequency_hz,
+            ))
+      }
+    }
+  }
+}
+
 // A partial's cents are those of its own tone, from its own target. No other row has any.
 pub spec fn gives_cents(rows: [Row], note: Note) -> Bool {
   every index, row in rows {
@@ -152,6 +175,7 @@ pub fn tabulate(tones: [Tone], note: Note, seconds: F64) -> List<Row> {
   claim lists_tones(result, tones, note)
   claim classes_tones(result, tones, seconds)
   claim gives_cents(result, note)
+  claim follows_frequencies(result, note)
 
   heard = unassigned_rows(tones, note, seconds)
   chosen = choose(heard, note, seconds)
@@ -209,9 +233,35 @@ fn choose(heard: [Row], note: Note, seconds: F64) -> List<Int?> {
     }
   }
 
+  claim every index, target in note.targets {
+    every rank, row in heard {
+      if target.follow_hz is some(follow_hz)
+          and could_be(row, note.window(target))
+          and row.tone is some(tone) {
+        (result[index] is some(own)
+            and heard[own].tone is some(taken)
+            and not is_preferred(tone.frequency_hz, taken.frequency_hz, follow_hz))
+          or any rival in 0..result.size {
+            result[rival] == rank
+              and yields_to(
+                index,
+                follow_hz,
+                rival,
+                note.targets[rival].follow_hz,
+                tone.frequency_hz,
+              )
+          }
+      }
+    }
+  }
+
   order = loudest_first(heard, seconds)
   places = assign(order.map(rank => heard[rank].ringing_tone()?.frequency_hz), note.windows())
   chosen = places.map(place => place.map(at => order[at]))
+  prove every index, place in places {
+    if place is some(at) { chosen[index] == order[at] }
+  }
+
   prove every at, rank in order {
     if places.has(at) { chosen.has(rank) }
   }

@@ -6,7 +6,9 @@ import ./fit { fit }
 import ./past { Past, good_lead }
 import ./recording { Bits, Recording, find_clipping, has_flat_top, is_full_scale }
 import ./request { Note, Refusal, accept, is_long_enough, is_too_short }
-import ./rows { Row, answers_targets, gives_cents, has_no_tone_twice, tabulate }
+import ./rows {
+  Row, answers_targets, follows_frequencies, gives_cents, has_no_tone_twice, tabulate,
+}
 import ./tone { fit_tones_after }
 
 // Why a strike stopped ringing freely.
@@ -49,6 +51,7 @@ pub spec fn is_judged(strike: Heard, recording: Recording, note: Note) -> Bool {
     })
     and not has_flat_top(recording.samples[max(span.onset - 1, 0)..span.end])
     and answers_targets(rows, note)
+    and follows_frequencies(rows, note)
     and has_no_tone_twice(rows)
     and gives_cents(rows, note)
 }
