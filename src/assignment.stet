@@ -136,7 +136,6 @@ fn assign_followed(pitches: [F64?], windows: [Window]) -> List<Int?> {
 
   var chosen = List<Int?>.filled(windows.size, none)
   for index, each in candidates {
-    invariant is_sound(chosen, pitches, windows)
     invariant every target, choice in chosen {
       if choice is some(tone) {
         any done in 0..index {

@@ -259,7 +259,7 @@ fn choose(heard: [Row], note: Note, seconds: F64) -> List<Int?> {
   places = assign(order.map(rank => heard[rank].ringing_tone()?.frequency_hz), note.windows())
   chosen = places.map(place => place.map(at => order[at]))
   prove every index, place in places {
-    if place is some(at) { chosen[index] == order[at] }
+    every at, rank in order { (place == at) == (chosen[index] == rank) }
   }
 
   prove every at, rank in order {
