@@ -110,6 +110,39 @@ wrong table, with no refusal and little change in `explained`:
 
 A neighbor is recognized by its frequency alone, so one that's exactly on a partial isn't flagged.
 
+## Follow a tone
+
+A target takes the strongest tone within its tolerance. If a partial is split in two, that can change from
+strike to strike, and a neighbor's ringing can outweigh the partial too. To say which tone you mean, give
+the target a frequency to follow, such as a `frequency_hz` from an earlier table:
+
+```c
+// This D's octave has a loud tone at 587.5 Hz, and a fainter one at 591 Hz.
+steelpan_Target targets[] = {
+    {.ratio = 1, .tolerance_cents = 50},
+    {.ratio = 2, .tolerance_cents = 50, .follow_hz = {.is_some = true, .value = 591}},
+};
+steelpan_Note note = {.pitch_hz = 293.66, .targets = {targets, 2}};
+```
+
+The octave is now 591 Hz, at +10.8 cents, and 587.5 Hz is an `extra`. That goes for `analyze`, and for each
+strike of a take, and so for its verdict.
+
+> The partial is the tone that's nearest to `follow_hz` in cents, of those within the target's tolerance,
+> however faint it is. In a tie it's the lower.
+
+- The tolerance and the cents are still measured from the target. A frequency that's outside that
+  tolerance, or that isn't a positive number, is refused as `bad_target`.
+- A glide counts where it settles. Hum and `envelope` rows are never taken.
+- If a strike lacks the tone that you meant, the target takes the nearest one that it has. It's only
+  `missing` if none is left within its tolerance.
+- No tone goes to two targets. Those that follow choose first, and a tone that two of them want goes to the
+  one whose frequency is nearer, or in a tie to the first. The other chooses from what's left.
+
+A target follows nothing if `follow_hz` is zeroed, as it is by any initializer that leaves it out. So zero a
+target first if you set its fields one by one. With `-Wextra`, an initializer such as `{2, 50}` gets a
+warning unless it names its fields.
+
 ## Takes
 
 A take is a recording of one note, with any number of strikes. `examine_take` in hosts/c/demo.c is a
@@ -328,6 +361,10 @@ In the whole table, omitted rows included:
 - Each target has a tone within its tolerance, or else it's missing. It's missing only if each
   fitted tone within its tolerance went to another target, or is hum or an envelope term. That each
   tone measures at least 15 dB above the noise is checked on every call. Measuring it is only tested.
+- A target that follows a frequency has the nearest tone to it within its tolerance, or in a tie the lower.
+  It passes over a nearer one only if that's hum or an envelope term, or went to another target that
+  follows a frequency at least as near. Nearness is the ratio of the two frequencies. That following changes
+  no fitted tone, onset, end or refusal is only tested.
 - A tone is hum or an envelope term just when the rules in NOTES.md say so, going by what the fit
   measured. One that's measured to fade by 60 dB within 30 s is hum only if it's marked as predating
   the strike. One that decays by at most 100 per second is an envelope term only if there's a clearer
@@ -350,7 +387,8 @@ take finds. Telling the note's own tones from hum is only tested too. Of the str
   which it then is. It has no rows. An accepted one isn't too short, and has no sample at full scale
   and no flat top. That a strike which is called clipped really is, is only tested.
 - In an accepted strike's whole table, no tone is in two rows, each target has a tone within its
-  tolerance or is missing by the rule above, and a partial's cents are its own.
+  tolerance or is missing by the rule above, one that follows a frequency has the nearest tone by the rule
+  above, and a partial's cents are its own.
 - A target's verdict counts each accepted strike that has its partial once, and no other, and likewise
   for its beats. It has cents just if one does, and then the lowest and highest are theirs. The median
   is only tested. The count of accepted strikes, and the best, are as the header describes.
@@ -366,11 +404,11 @@ Judging how loud a tone is, and whether two beat, how deeply and how roughly, is
 
 ## What's only tested
 
-Beyond what's named above: the fit's accuracy, finding a glide and where it settles, which tone a target prefers, a row's beat and
-neighbor, and `explained`. The tests use simulated strikes, with close pairs, hiss, rumble, knocks and
-hum. No recording of a real pan has been tried.
+Beyond what's named above: the fit's accuracy, finding a glide and where it settles, which tone a target
+prefers if it follows nothing, a row's beat and neighbor, and `explained`. The tests use simulated
+strikes, with close pairs, hiss, rumble, knocks and hum. No recording of a real pan has been tried.
 
-The scripts in test/ run the library from C. Six of their programs draw their strikes, and take a
+The scripts in test/ run the library from C. Seven of their programs draw their strikes, and take a
 count and a first seed for a longer run, as in `sh hosts/c/run.sh recorders 3000 0`:
 
 - hosts/c/trials.c draws notes of up to 16 tones, and noises that have none.
@@ -382,6 +420,7 @@ count and a first seed for a longer run, as in `sh hosts/c/run.sh recorders 3000
 - hosts/c/hum.c draws notes that are struck over hum, a buzz, or a note that's still ringing.
 - hosts/c/sessions.c draws takes with several strikes, and with hands, knocks, hum or clipping.
 - hosts/c/restrikes.c draws takes whose note is struck while it rings, some with a tone that isn't its own.
+- hosts/c/splits.c draws takes whose octave is split in two, and follows one of its tones.
 
 Noise does now and then pass the mark of 15 dB, and is reported as a faint tone. So a long run can
 fail. On their first 3,000 seeds, which make 12,000 recordings, the first two report a tone that
@@ -389,4 +428,5 @@ wasn't played in one recording each (trials at 1352, recorders at 687), and noth
 1,300 seeds, hazards.c fails one close pair (212). On 1,600, hum.c takes hum for a partial twice: one
 that wobbles widely (1407), and one that's under a step (1580). On 400, sessions.c takes a hand for a
 strike, or misses it, under a buzz (204, 379) and on a clipped strike (175). On 200, restrikes.c fails
-three swells (53, 119, 138) and four tones that start during a strike (110, 181, 185, 199).
+three swells (53, 119, 138) and four tones that start during a strike (110, 181, 185, 199). On 200,
+splits.c fails none.
