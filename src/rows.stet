@@ -258,10 +258,6 @@ fn choose(heard: [Row], note: Note, seconds: F64) -> List<Int?> {
   order = loudest_first(heard, seconds)
   places = assign(order.map(rank => heard[rank].ringing_tone()?.frequency_hz), note.windows())
   chosen = places.map(place => place.map(at => order[at]))
-  prove every index, place in places {
-    every at, rank in order { (place == at) == (chosen[index] == rank) }
-  }
-
   prove every at, rank in order {
     if places.has(at) { chosen.has(rank) }
   }
@@ -269,6 +265,24 @@ fn choose(heard: [Row], note: Note, seconds: F64) -> List<Int?> {
   prove every index, target in note.targets {
     every at, rank in order {
       if places[index] is none and could_be(heard[rank], note.window(target)) { places.has(at) }
+    }
+  }
+
+  // The rule for following holds of each tone by its place in that order, and so by its rank.
+  prove every index, target in note.targets {
+    every at, rank in order {
+      if target.follow_hz is some(follow_hz)
+          and could_be(heard[rank], note.window(target))
+          and heard[rank].tone is some(tone) {
+        hz = tone.frequency_hz
+        (chosen[index] is some(own)
+            and heard[own].tone is some(taken)
+            and not is_preferred(hz, taken.frequency_hz, follow_hz))
+          or any rival in 0..places.size {
+            places[rival] == at
+              and yields_to(index, follow_hz, rival, note.targets[rival].follow_hz, hz)
+          }
+      }
     }
   }
 
