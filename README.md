@@ -338,39 +338,40 @@ a top that was flat by chance or that an octave had made very broad.
 These hold for every call that returns. That a call does return isn't proved: indexes and overflow
 are checked at run time.
 
-**Trailing zeros.** The refusals and the table below are those of the recording up to any cutoff. Only
-zeros at its end are dropped, and then all of them. Telling a cutoff from a fade is only tested.
+The rules are about the tones that were fitted. **That those are the tones that were played is only
+tested,** and REVIEWS.md has cases where they aren't.
+
+**Trailing zeros.** If zeros cut the ringing short, the rules below apply to the recording without them.
+Only zeros at its end are dropped, and then all of them. Telling a cutoff from a fade is only tested.
 
 **Refusals**
 
 - `analyze` refuses a call just when it has one of the faults that steelpan.h lists, and names a
-  fault that it has. Two of those rest on judgments that are only tested: where the strike begins,
-  and whether it's clipped, beyond what follows.
-- A recording is refused if it has a sample at full scale, or an exactly flat top with steep edges
-  that it doesn't linger near. A sample that's named as clipped is at full scale, or in the highest
-  or lowest twentieth of the recording's range. That it was really cut is only tested. So are finding
-  a cut under hiss, and not taking a clean strike for a clipped one.
+  fault that it has. `too_short` is counted from the onset, and finding that is only tested.
+- It refuses a recording that's *plainly clipped*: one with a sample at full scale, or an exactly flat top
+  with steep edges that it doesn't linger near. Finding any other cut, such as one under hiss, is only tested.
+- A sample that's named as clipped is at full scale, or in the highest or lowest twentieth of the
+  recording's range. That it was really cut is only tested, so a clean strike could be refused.
 - A refusal leaves the table and the leftover as they were.
 
-**The table.** You get as many of a whole table's first rows as you have room for, and `omitted`
+**The table of `analyze`.** You get as many of the first rows as you have room for, and `omitted`
 counts the rest. Your table's size changes nothing in those rows, and any past them are left alone.
 In the whole table, omitted rows included:
 
 - Each fitted tone is in exactly one row, so none is counted for two targets. After the targets'
-  rows, the tones are in order of rank. Finding the tones, and ranking them by energy, are only tested.
+  rows, the tones are in order of rank. That rank goes by energy is only tested.
 - Each target has a tone within its tolerance, or else it's missing. It's missing only if each
   fitted tone within its tolerance went to another target, or is hum or an envelope term. That each
   tone measures at least 15 dB above the noise is checked on every call. Measuring it is only tested.
-- A target that follows a frequency has the nearest tone to it within its tolerance, or in a tie the lower.
-  It passes over a nearer one only if that's hum or an envelope term, or went to another target that
-  follows a frequency at least as near. Nearness is the ratio of the two frequencies. That following changes
-  no fitted tone, onset, end or refusal is only tested.
+- A target that follows a frequency has the nearest tone to it, of those within its tolerance, or in a tie
+  the lower. It passes over hum, envelope terms, and a tone that went to another target which follows a
+  frequency at least as near to it. A real tone can be an envelope term, if it's close to a clearer one.
+  That following changes no fitted tone, onset, end or refusal is only tested.
 - A tone is hum or an envelope term just when the rules in NOTES.md say so, going by what the fit
-  measured. One that's measured to fade by 60 dB within 30 s is hum only if it's marked as predating
-  the strike. One that decays by at most 100 per second is an envelope term only if there's a clearer
-  tone within 16 Hz.
-- A tone that's marked as predating the strike is hum, with no beat and no neighbor. The fit marks none
-  if it's given less than a twelfth of a second before the strike. Which tones it marks is only tested.
+  measured. One that fades by 60 dB within 30 s is hum only if it has `predates_strike` set. One that
+  decays by at most 100 per second is an envelope term only if there's a clearer tone within 16 Hz.
+- A tone with `predates_strike` set is hum, with no beat and no neighbor. The fit sets that on none if it's
+  given less than a twelfth of a second before the strike. Which tones get it is otherwise only tested.
 - A partial's cents are those of its own tone from its own target, and no other row has any.
 
 **The leftover.** What `resynthesize` makes of the filled rows, plus the leftover, is the recording,
@@ -378,20 +379,22 @@ sample for sample, trailing zeros included. That it's the sound of the tones' fo
 
 **Takes.** Where the strikes and hands are, and so why each strike ended, is only tested. That includes
 that a free note is one strike, and that a lone one gets what `analyze` gives, apart from hum that only a
-take finds. Telling the note's own tones from hum is only tested too. Of the strikes that were found:
+take finds. Of the strikes that were found:
 
 - None overlaps another, and each is inside the take. What `resynthesize_take` makes of the filled ones,
   plus the leftover, is the take, sample for sample. It's silent outside them. That it's the sound of
   their rows inside them is only tested.
 - A strike is refused only as clipped, at one of its own samples or the one before, or as too short,
-  which it then is. It has no rows. An accepted one isn't too short, and has no sample at full scale
-  and no flat top. That a strike which is called clipped really is, is only tested.
-- In an accepted strike's whole table, no tone is in two rows, each target has a tone within its
-  tolerance or is missing by the rule above, one that follows a frequency has the nearest tone by the rule
-  above, and a partial's cents are its own.
+  which it then is. It has no rows. An accepted one isn't too short or plainly clipped. Any other judgment
+  of clipping is only tested.
+- In an accepted strike's whole table, no tone is in two rows. The rules above for a target's tolerance,
+  for a missing target, for following and for cents hold among the tones that it lists. That it lists
+  every fitted tone, in order, and marks the right ones as hum or envelope terms, is only tested.
 - A target's verdict counts each accepted strike that has its partial once, and no other, and likewise
-  for its beats. It has cents just if one does, and then the lowest and highest are theirs. The median
-  is only tested. The count of accepted strikes, and the best, are as the header describes.
+  for its beats. It has cents just if it counts a strike, and its lowest and highest cents are those
+  strikes' lowest and highest. The median is only tested.
+- The count of accepted strikes is right. The best is the accepted one with the fewest missing targets,
+  then the longest, then the earliest.
 - You get the first strikes, and the first rows of each, that you have room for, and counts of the rest.
   Room changes no onset, end, ending, refusal or row, and nothing in the verdict.
 - The call is refused only for a bad format, note or buffer, which it names, and then leaves every
