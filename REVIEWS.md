@@ -70,3 +70,71 @@ README.md or NOTES.md names each of these. None comes with a refusal or a flag.
 8. **Another sound can pass for a partial.** A pan at 595 Hz that starts 50 ms after the first strike is the verdict's
    octave, at +22.5 cents, for a note that has none. So is hum at 600 Hz for `analyze`, at +37, in a strike of 0.8 s with
    50 ms before it.
+
+## 2027-01-09, at 616e7bf
+
+A second look at the same code, where the review above didn't go. Four more bugs.
+
+**Tried,** from a C caller: about 4,200 drawn recordings as takes, from 16 to 48 kHz and at 16 and 24 bits. They had
+short, trimmed, quiet and rumbling strikes, very slow and very fast decays, firm hands, and notes of up to 30 tones.
+7,400 lone strikes, most of them quiet, at 8 and 16 bits. By hand: offsets, truncated samples, clicks, fades, reference
+tones, other notes, clipped strikes among clean ones, long takes with a buzz or crackle, and `compare` across rates and
+levels. Nothing panicked, and the resynthesis plus the leftover was always the recording.
+
+Inputs are written as above. "A steady tone (f, a)" is a × cos(2π f t), from the recording's start unless that's given.
+
+### Bug 3. A clean, quiet strike gets a pair of false tones, and one can take the target
+
+- **Input:** a pitch of 65.4, with (65.4, 31, 2.7, 4), (130.8, 37, 4.6, 5) and (196.2, 22, 2.4, 3), at 8 bits and
+  **with no hiss**. That's most of an 8-bit recording's range. Either call shows it, and so do the same samples as 16 bits.
+- **Right answer:** three partials at 0.0 cents, with no beat, by NOTES.md's rule 6. It gives that with hiss of 0.3.
+- **What it did:** **the fundamental is 64.65 Hz, at −19.9 cents,** with a strength of 35 and no decay. An extra has the
+  same frequency and strength. The real fundamental is another extra, which beats. `explained` is 0.9998.
+- At 16 bits with no hiss, (196, 660, 5, 2), (392, 571, 4.9, 2) and (588, 373, 3.7, 0) at a pitch of 196 get two such
+  extras at 589.3 Hz, and the twelfth beats 1.3 times a second.
+- Of 1,000 drawn 8-bit strikes with no hiss and strengths of up to 40, 6 had a partial over 4 cents off, and 17 more had
+  a false beat. At 16 bits it was 1 and 11 for strengths of up to 150, and 0 and 2 for up to 1,000. With hiss of 0.1, one
+  fundamental was 40 cents off. None went wrong with hiss of 0.3 or 3, so a noisy recorder is safe from it.
+
+### Bug 4. A tone that stopped before the strike makes a real partial missing
+
+- **Input:** a recording of 3.5 s has a steady tone (881, 2000), such as a tuner's reference, that's switched off at
+  1.2 s. The plain D is struck at 1.5 s, after 0.3 s of nothing but hiss. Either call shows it.
+- **Right answer:** the twelfth is 881 Hz at 0.0 cents, by NOTES.md's rule 2. The strike started it from silence.
+  README.md looks for hum in the last second, but calls a tone hum only if the strike made it no louder.
+- **What it did:** with 10 of 10 draws of the hiss, **the twelfth is `missing`.** Its tone is listed at a strength of
+  1,500 and a decay of 6, as `hum` with `predates_strike` set.
+- A reference of 1,000, fainter than the partial, does the same in 10 of 10 takes, and in 7 for `analyze`. A silence of
+  0.4 s still fools `analyze`, and one of 0.5 s fools neither call.
+- A pan does it too, for `analyze`: (883, 2000, 0.5, 0) from the start, stopped by a hand of 40/s at 1.2 s, hides a
+  twelfth of strength 500.
+
+### Bug 5. A take counts a tone that stops as a strike
+
+- **Input:** a take of 6 s has the plain D, struck once at 0.5 s, and a steady tone (440, 1000) that's switched off at 1.5 s.
+- **Right answer:** one strike. README.md says that a strike starts tones that ring, and nothing starts at 1.5 s.
+- **What it did:** with 10 of 10 draws, there are **two accepted strikes, and the false one is the best.** It begins at
+  1.5 s, with strengths of 739, 151 and 4. The real one ends as `struck_again`, and each partial is heard in 2.
+- Bug 4's take also has an accepted strike from 1.2 to 1.49 s, which is only hiss. Its `explained` is 0.
+- A beep counts twice. The plain D is struck at 0.5 and 3 in 6 s, with a hand of 40/s at 1.5. A steady tone
+  (587.32, 2000) starts at 2 s, and dies at 500/s from 2.6 s. That gives four accepted strikes, though NOTES.md says
+  that hum that starts isn't a strike. The verdict's cents stayed right in all of these.
+
+### Bug 6. A take of tilted cuts takes over a minute
+
+- **Input:** the plain D is struck 20 times, 1.5 s apart, in 30.5 s. It's cut at ±7,000, and then high-passed at 20 Hz by
+  one pole, before the hiss. README.md says that a recorder's input usually has such a filter.
+- **Right answer:** any, within seconds. README.md gives about 2 s for such a take, and without the cut it took 1 s here.
+- **What it did:** **it took 75 to 79 s,** and 137 s at 96 kHz and 24 bits, against 2 s uncut. Each strike is accepted,
+  with 200 rows or more at 44.1 kHz. Gap 6 above has the false rows, but neither it nor README.md has the wait.
+
+### More known gaps that could hurt a tuner, for the owner to decide
+
+9. **A strike of another note counts in the verdict.** The plain D is struck at 0.5 and 4 in 6 s, and (593, 9000, 2.5, 0)
+   at 2 s, as when the mallet hits the D above. That's accepted, and the octave's highest cents go from +0.5 to +16.7.
+10. **Hum on top of a flat cut hides it.** The plain D without its twelfth is cut at ±7,000, and a steady tone (60, 100)
+    is added afterward. It's accepted, with 261 rows and a twelfth of strength 2,300 that was never played. Under hum of
+    60 it's refused. README.md says just that a noisier cut is accepted more often.
+11. **A bump as the recording starts spoils `analyze`.** The plain D, at a fifth of its strength, comes after noise of RMS
+    5,000 that starts at 0 s and dies at 200/s. That's over the tenth of the strike's energy that NOTES.md allows. The
+    onset is 0, and all three partials beat. `explained` is 0.79, and a take of the same samples is right.
