@@ -106,4 +106,42 @@ static inline Judgment judge(const steelpan_Recording *recording, const steelpan
   return out;
 }
 
+// Does the same with the call for one strike, whose answer becomes a take's only strike, with no verdicts.
+static inline Judgment judge_alone(const steelpan_Recording *recording, const steelpan_Note *note, int32_t *leftover) {
+  Judgment out = {.summary = {.strikes = 1, .accepted = 1}};
+  size_t size = recording->samples.size;
+  steelpan_SummaryOrRefusal result = steelpan_analyze(
+      recording, note, (steelpan_MutableRowSlice){out.tables[0], ROWS_PER_STRIKE}, (steelpan_MutableI32Slice){leftover, size});
+  if (result.kind != steelpan_SummaryOrRefusal_ok) return (Judgment){0};
+  out.strikes[0] = (steelpan_Strike){.onset = result.ok.onset, .end = (int64_t)size, .ending = steelpan_Ending_take_ended,
+                                     .rows = result.ok.rows, .omitted = result.ok.omitted, .explained = result.ok.explained};
+
+  int32_t *rebuilt = zeroed(size, sizeof *rebuilt);
+  steelpan_resynthesize((steelpan_RowSlice){out.tables[0], (size_t)result.ok.rows}, recording->sample_rate,
+                        result.ok.onset, (steelpan_MutableI32Slice){rebuilt, size});
+  for (size_t at = 0; at < size; at++) {
+    if (rebuilt[at] + leftover[at] != recording->samples.data[at]) puts("FAILED: the strike doesn't add back up"), exit(1);
+  }
+  free(rebuilt);
+  return out;
+}
+
+typedef enum { ONE_STRIKE, TAKE } Call;
+
+// Ends the session with hiss of this RMS level, and makes either call on it.
+static inline Judgment hear(Call call, Session session, double hiss, int bits, const steelpan_Note *note) {
+  int32_t *samples = record_session(session, hiss), *leftover = zeroed(session.size, sizeof *leftover);
+  steelpan_Recording recording = {{samples, session.size}, session.rate, bits};
+  Judgment out = call == TAKE ? judge(&recording, note, MAX_STRIKES, leftover) : judge_alone(&recording, note, leftover);
+  free(samples);
+  free(leftover);
+  return out;
+}
+
+static inline int count_rows(const Judgment *take, int strike, steelpan_Kind kind) {
+  int count = 0;
+  for (int64_t row = 0; row < take->strikes[strike].rows; row++) count += take->tables[strike][row].kind == kind;
+  return count;
+}
+
 #endif

@@ -1,0 +1,47 @@
+// Checks cases that are given in full, at 44.1 kHz and 16 bits. Each has to hold for ten draws of the hiss.
+#ifndef CASES_H
+#define CASES_H
+#include "expect.h"
+#include "session.h"
+
+enum { RATE = 44100, DRAWS = 10, HAND = 40, OCTAVE = 1, TWELFTH = 2 };
+
+static inline Judgment hear_case(Call call, Session session, steelpan_Note note) { return hear(call, session, 3, 16, &note); }
+
+static inline bool is_in_tune(double cents, double wanted) { return fabs(cents - wanted) <= 0.5; }
+
+static inline bool is_partial(steelpan_Row row, double cents) {
+  return row.kind == steelpan_Kind_partial && is_in_tune(row.cents.value, cents);
+}
+
+static inline bool beats_at(steelpan_Row row, double rate_hz) {
+  return row.beat.is_some && fabs(row.beat.value.rate_hz - rate_hz) <= 0.1;
+}
+
+// Returns the first strike's row of this kind and frequency.
+static inline steelpan_Row row_at(const Judgment *take, steelpan_Kind kind, double hz) {
+  for (int64_t i = 0; i < take->strikes[0].rows; i++) {
+    steelpan_Row row = take->tables[0][i];
+    if (row.kind == kind && is_in_tune(1200 * log2(row.tone.value.frequency_hz / hz), 0)) return row;
+  }
+  printf("FAILED: no row of kind %d is at %g Hz\n", (int)kind, hz);
+  exit(1);
+}
+
+// It's accepted, and has all of its rows.
+static inline bool is_strike(steelpan_Strike strike, double onset, steelpan_Ending ending) {
+  return !strike.refusal.is_some && strike.omitted == 0 && strike.ending == ending &&
+         fabs((double)strike.onset / RATE - onset) <= 0.002;
+}
+
+static inline bool is_one_strike(const Judgment *take, double onset) {
+  return take->summary.strikes == 1 && is_strike(take->strikes[0], onset, steelpan_Ending_take_ended);
+}
+
+static inline bool is_verdict(steelpan_Verdict verdict, int heard, int beating, double cents) {
+  steelpan_Spread spread = verdict.cents.value;
+  return verdict.heard == heard && verdict.beating == beating && is_in_tune(spread.median, cents) &&
+         is_in_tune(spread.lowest, cents) && is_in_tune(spread.highest, cents);
+}
+
+#endif
