@@ -3,3 +3,4 @@
 set -eu
 
 sh hosts/c/run.sh split_glide_tests
+sh hosts/c/run.sh split_glides

@@ -121,4 +121,32 @@ static inline bool has_own_tones(const Judgment *take, const Plan *plan) {
   return take->summary.accepted >= 3;
 }
 
+static inline Judgment hear_plan(Call call, const Plan *plan, Session session) {
+  return hear(call, session, plan->note.hiss, 24, &(steelpan_Note){.pitch_hz = plan->note.pitch_hz, .targets = {HARMONICS, PARTIALS}});
+}
+
+static inline Call either_call(void) { return uniform() < 0.5 ? ONE_STRIKE : TAKE; }
+
+// In each strike, each tone that was played is one partial or extra, to within 2 cents, and there's no other.
+static inline bool has_just_what_was_played(const Judgment *take, const Plan *plan) {
+  for (int i = 0; i < take->summary.strikes; i++) {
+    int played = 0;
+    for (size_t mode = 0; mode < plan->note.count; mode++) {
+      // A swell's second term has a negative amplitude.
+      if (plan->note.modes[mode].amplitude <= 0) continue;
+
+      bool is_heard = false;
+      for (int64_t at = 0; at < take->strikes[i].rows; at++) {
+        steelpan_Row row = take->tables[i][at];
+        is_heard |= (row.kind == steelpan_Kind_partial || row.kind == steelpan_Kind_extra) &&
+                    fabs(1200 * log2(row.tone.value.frequency_hz / plan->note.modes[mode].hz)) <= 2;
+      }
+      if (!is_heard) return false;
+      played++;
+    }
+    if (count_rows(take, i, steelpan_Kind_partial) + count_rows(take, i, steelpan_Kind_extra) != played) return false;
+  }
+  return true;
+}
+
 #endif
