@@ -1,9 +1,7 @@
 # Notes
 
 ## Open questions
-- Who should get a tone that two targets want, if either follows a frequency? Rule 1 lets just one have
-  it. A target that follows comes before one that doesn't. Of two that follow, it goes to the one whose
-  frequency is nearer to it, or in a tie to the first. The other chooses from the tones that are left.
+None.
 
 ## Rules that must always hold
 1. No tone is counted for two targets.
@@ -30,6 +28,8 @@
     limit.
 15. Following never changes the tones that are fitted, or a strike's onset, end or refusal.
 16. If no target follows a frequency, every answer is as it was before targets could follow.
+17. A split partial that glides keeps both of its settled pitches, and is one strike while it rings freely,
+    within README.md's limit.
 
 ## Other rules
 - A recording is one channel of integers, 8 to 24 bits deep. It holds one strike for `analyze`, and

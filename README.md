@@ -252,9 +252,9 @@ this is how many have a partial that's over 2 cents off, and how many have too m
 | Glide | Hiss of 1 to 10 | Hiss of 30 to 300 | Hiss of 1 to 10, and a twin that glides too |
 |-|-:|-:|-:|
 | 0 cents | 0 and 0 | 0 and 0 | 0 and 0 |
-| 10 cents | 0 and 0 | 13 and 5 | 0 and 2 |
-| 20 cents | 0 and 0 | 6 and 3 | 2 and 9 |
-| 40 cents | 0 and 0 | 7 and 5 | 0 and 3 |
+| 10 cents | 0 and 0 | 13 and 5 | 0 and 1 |
+| 20 cents | 0 and 0 | 6 and 3 | 1 and 1 |
+| 40 cents | 0 and 0 | 7 and 5 | 0 and 1 |
 
 Each note has three partials, of strength 300 to 9,000, over a pitch from 65 to 1,100 Hz. It lasts 1
 to 3 s at 8 kHz, and each tone's glide fades as its energy does. The twin is the octave's.

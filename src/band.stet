@@ -104,9 +104,9 @@ const max_steps = 200
 
 // Returns the best waves near these, by Levenberg-Marquardt steps. A steady one stays steady.
 // With `keeps_poles`, each also keeps its pole, and the speed at which it settles.
-pub fn Band.fit(self, waves: [Wave], keeps_poles: Bool = false) -> Fit {
+pub fn Band.fit(self, waves: [Wave], keeps_poles: Bool = false, steps: Int = max_steps) -> Fit {
   var best = @judge(waves), equations = @equations_for(waves, keeps_poles), damping = 1e-4
-  for _ in 0..max_steps {
+  for _ in 0..steps {
     if damping > most_damping { break }
 
     if @stepped(best.waves, equations.damped(0, damping)) is some(next)
@@ -267,4 +267,10 @@ pub fn Band.steadied(self, wave: Wave) -> Wave {
   loud = 2.0 / @usual_settling(wave.pole.decay)
   frequency = wave.pole.frequency + bend.phase_at(loud) / loud
   Wave { pole: Pole { ..wave.pole, frequency }, amplitude: wave.amplitude }
+}
+
+// Returns the same sound, as a wave that a fit can make glide.
+pub fn Band.bendable(self, wave: Wave) -> Wave {
+  unbent = Bend { frequency: 0.0, decay: @usual_settling(wave.pole.decay) }
+  Wave { ..wave, bend: wave.bend else unbent }
 }

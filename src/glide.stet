@@ -37,19 +37,36 @@ const chance = 6.0
 // better.
 const clear_lead = 10.0
 
+// The tones of a split partial start about equally far off.
+fn glide_together(waves: [Wave]) -> Bool {
+  first = waves[0].bend?.frequency else 0.0
+  waves[1..].all(
+    wave => wave.bend is some(bend) and (bend.frequency - first).abs() < first.abs() / 3.0
+  )
+}
+
 // As a ratio of energies.
 const min_snr = 10.0.pow(min_snr_db / 10.0)
 
 // Returns the tones that a cluster stands for, if it has a glide or is imitating one. It's
 // imitating one if those tones fit as well as twice as many steady ones do. `slack` is energy in
-// the band that no tone needs to explain.
-pub fn resolve(cluster: [Wave], band: Band, max_decay: F64, slack: F64 = 0.0) -> List<Wave>? {
-  most = if has_glide(cluster) { cluster.size } else { cluster.size / 2 }
+// the band that no tone needs to explain. If the `note_glides` elsewhere, a split partial that
+// glides too is no surprise, and three steady waves may be imitating it.
+pub fn resolve(
+  cluster: [Wave],
+  band: Band,
+  max_decay: F64,
+  slack: F64 = 0.0,
+  note_glides: Bool = false,
+) -> List<Wave>? {
+  imitated = if note_glides and cluster.size == 3 { 2 } else { cluster.size / 2 }
+  most = if has_glide(cluster) { cluster.size } else { imitated }
   fit = try fewest_tones(cluster, band, min(most, max_tones), slack)
   if not has_glide(cluster) {
-    rivals = cluster.sorted_by(wave => -wave.energy(band.span()))[..2 * fit.waves.size]
+    rivals = cluster.sorted_by(wave => -wave.energy(band.span())).first_items(2 * fit.waves.size)
     steady = band.fit(rivals).misfit
-    allowed = if fit.waves.size == 1 { steady + chance * band.noise } else { steady / clear_lead }
+    is_likely = fit.waves.size == 1 or (note_glides and glide_together(fit.waves))
+    allowed = if is_likely { steady + chance * band.noise } else { steady / clear_lead }
     if fit.misfit > allowed { return none }
   }
 
@@ -71,7 +88,11 @@ fn fewest_tones(cluster: [Wave], band: Band, most: Int, slack: F64) -> Fit? {
   floor = (band.left_by(cluster) + slack) / 2.0
   var waves = List<Wave>(), best: Fit? = none, least_error = band.left_by([])
   for _ in 0..most {
-    fit = with_one_more(waves, cluster, band) else break
+    var fit = with_one_more(waves, cluster, band) else break
+    if fit.waves.size == 2 and fit.misfit > 2.0 * floor + min_snr * band.noise {
+      if as_split(cluster, band) is some(split) and split.misfit < fit.misfit { fit = split }
+    }
+
     waves = fit.waves
     error = band.loudness_error(waves)
     if min_gain * error < least_error { (best, least_error) = (fit, error) }
@@ -88,6 +109,27 @@ fn with_one_more(waves: [Wave], cluster: [Wave], band: Band) -> Fit? {
     .filter_map(guesses => band.likeliest(guesses, waves))
     .map(guess => band.fit(waves + [guess]))
     .min_by(fit => fit.misfit)
+}
+
+// A twin is tried in each stretch of this many places.
+const twins_per_try = 4
+
+// Each start gets this many steps, and only the best goes on.
+const trial_steps = 12
+
+// One tone fits a pair of like tones so badly that its glide is no start for theirs. So this starts
+// again with both: the cluster's two most lasting waves, or twins of a rough guess at their sum.
+fn as_split(cluster: [Wave], band: Band) -> Fit? {
+  late = F64(band.span()) / 3.0
+  lasting = cluster.sorted_by(wave => -wave.at(late).size())[..2].map(wave => band.bendable(wave))
+  one = try band.likeliest(band.guesses([]).flat_map(twins_of), [])
+  pairs = twins_of(one)
+    .chunks(twins_per_try)
+    .filter_map(twins => band.likeliest(twins, [one]).map(twin => [one, twin].list()))
+  best = try (pairs + [lasting])
+    .map(pair => band.fit(pair, steps: trial_steps))
+    .min_by(fit => fit.misfit)
+  band.fit(best.waves)
 }
 
 const twins_per_side = 12

@@ -238,7 +238,8 @@ fn Search.resolve_glides(edit self, survey: Survey) -> Bool {
     if cluster.size == 1 and not has_glide(cluster) { continue }
     if not has_glide(cluster) and is_just_hum(cluster, @standing, @residual) { continue }
 
-    tones = resolve(cluster, @band_of(cluster, survey), @max_decay) else continue
+    band = @band_of(cluster, survey)
+    tones = resolve(cluster, band, @max_decay, note_glides: has_glide(@glides)) else continue
     @lift_cluster(cluster)
     @put_back(tones)
     has_changed = true
