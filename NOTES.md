@@ -83,7 +83,8 @@ None.
 - A take's strike is checked for clipping from the sample before its onset to its end. A clipped knock
   between strikes spoils none. A strike that's both clipped and too short is listed as clipped.
 - Zeros in the middle of a take, as a gate's, end a strike as damped. Hum that starts isn't a strike.
-- A hand has to stop tones that have a quarter of the power of all that fade.
+- A hand has to stop tones that have a quarter of the power of all that fade. If it leaves a
+  target's tone as it was, it has to stop some tone that has no other close beside it.
 - In a take, a tone that an earlier strike started or made louder is the note's own while it rings, even
   if that strike was refused or had no room. It doesn't have `predates_strike` set. A tone that no strike
   started does, even if it comes on during the strike.

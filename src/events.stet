@@ -3,7 +3,7 @@
 import math { tau }
 import ./assignment { Window }
 import ./breaks { Break, find_breaks, power, samples_in }
-import ./glide { clusters_of }
+import ./glide { clusters_of, overlap }
 import ./hum { level_of }
 import ./recording { find_cut, find_onset_in }
 import ./request { Note }
@@ -189,6 +189,9 @@ const min_stopped_share = 0.25
 // A hand makes nothing louder. A strike that cancels one tone adds more than this to the others.
 const max_gained_share = 0.02
 
+// A tone that nothing has touched is within this share of its predicted strength.
+const max_spared_change = 0.1
+
 // The `waves` were fitted to the sound before `at`, and `new` is how it differs from `predicted`.
 fn Listener.is_hand(self, waves: [Wave], predicted: [F64], new: [F64], at: Size) -> Bool {
   heard = List.filled_by(new.size, index => predicted[index] + new[index])
@@ -197,7 +200,7 @@ fn Listener.is_hand(self, waves: [Wave], predicted: [F64], new: [F64], at: Size)
   damping = min_damping / F64(@sample_rate)
   kept = min((-damping * 1.5 * F64(half)).exp(), 0.75)
   kept_to_end = (-damping * F64(heard.size - at + half)).exp()
-  var fading = 0.0, stopped = 0.0, gained = 0.0
+  var fading = 0.0, stopped = 0.0, gained = 0.0, stops_lone_tone = false, spares_partial = false
   for wave in waves {
     if not has_cycles(wave.pole) { continue }
 
@@ -213,12 +216,22 @@ fn Listener.is_hand(self, waves: [Wave], predicted: [F64], new: [F64], at: Size)
     // A poor fit can expect too much, and a tone that beats comes back.
     before = strength_at(frequency, heard[..at].last_items(2 * half))
     is_gone = strength_at(frequency, heard.last_items(half)) < kept_to_end * before
-    if is_falling and is_gone { stopped += expected.powi(2) }
+    if is_falling and is_gone {
+      stopped += expected.powi(2)
+      if waves.count(other => overlap(wave, other, at)) == 1 { stops_lone_tone = true }
+    }
+
+    if @is_targeted(wave.pole) and (late - expected).abs() < max_spared_change * expected {
+      spares_partial = true
+    }
+
     fading += expected.powi(2)
     gained += max(late - expected, 0.0).powi(2)
   }
 
-  stopped > min_stopped_share * fading and gained < max_gained_share * fading
+  // Close tones that glide can beat away sooner than was predicted, but the other partials ring on.
+  may_be_beat = spares_partial and not stops_lone_tone
+  stopped > min_stopped_share * fading and gained < max_gained_share * fading and not may_be_beat
 }
 
 // A strike's tones start with at least this share of the level of the sound before them.
@@ -282,10 +295,14 @@ fn has_cycles(pole: Pole) -> Bool { pole.frequency > 2.0 * min_cells * pole.deca
 // Per second. A knock can have a pitch too, but it dies quickly, and isn't that of a target.
 const max_stray_decay = 20.0
 
+fn Listener.is_targeted(self, pole: Pole) -> Bool {
+  @windows.any(window => window.holds(pole.frequency * F64(@sample_rate) / tau))
+}
+
 // The wave was found in `span` samples. At a target's pitch, that needn't hold many of its cycles.
 fn Listener.rings(self, pole: Pole, span: Size) -> Bool {
   rate = F64(@sample_rate)
-  if @windows.any(window => window.holds(pole.frequency * rate / tau)) {
+  if @is_targeted(pole) {
     pole.decay <= max_decay / rate
   } else {
     is_ringing(pole, span, max_stray_decay / rate)

@@ -1,6 +1,5 @@
 #!/bin/sh
-# Tries a split partial that glides.
+# Tries drawn notes that glide, and have a split partial.
 set -eu
 
-sh hosts/c/run.sh split_glide_tests
-sh hosts/c/run.sh split_glides
+sh hosts/c/run.sh split_glides 60
