@@ -6,12 +6,20 @@
 
 enum { RATE = 44100, DRAWS = 10, HAND = 40, OCTAVE = 1, TWELFTH = 2 };
 
+static const Mode THE_D[] = {{293.7, 9000, 2.5, 0}, {587.5, 5000, 3.5, 1}, {881, 1500, 6, 2}};
+static const double D_CENTS[] = {0.2, 0.5, 0};
+static const steelpan_Note D4 = {.pitch_hz = 293.66, .targets = {HARMONICS, 3}};
+
 static inline Judgment hear_case(Call call, Session session, steelpan_Note note) { return hear(call, session, 3, 16, &note); }
 
 static inline bool is_in_tune(double cents, double wanted) { return fabs(cents - wanted) <= 0.5; }
 
 static inline bool is_partial(steelpan_Row row, double cents) {
   return row.kind == steelpan_Kind_partial && is_in_tune(row.cents.value, cents);
+}
+
+static inline bool has_partials_of_d(const steelpan_Row *table) {
+  return is_partial(table[0], D_CENTS[0]) && is_partial(table[1], D_CENTS[1]) && is_partial(table[2], D_CENTS[2]);
 }
 
 static inline bool beats_at(steelpan_Row row, double rate_hz) {
@@ -42,6 +50,13 @@ static inline bool is_verdict(steelpan_Verdict verdict, int heard, int beating, 
   steelpan_Spread spread = verdict.cents.value;
   return verdict.heard == heard && verdict.beating == beating && is_in_tune(spread.median, cents) &&
          is_in_tune(spread.lowest, cents) && is_in_tune(spread.highest, cents);
+}
+
+// This many strikes are accepted, and each has the D's partials, which don't beat.
+static inline bool has_verdicts_of_d(const Judgment *take, int strikes) {
+  bool is_right = take->summary.strikes == strikes && take->summary.accepted == strikes;
+  for (int i = 0; i < 3; i++) is_right &= is_verdict(take->verdicts[i], strikes, 0, D_CENTS[i]);
+  return is_right;
 }
 
 #endif

@@ -48,6 +48,13 @@ static inline void knock(Session session, double time, double level, double deca
   }
 }
 
+// A steady tone is switched on at `from`, and off at `to`.
+static inline void sound_steadily(Session session, double hz, double amplitude, double from, double to) {
+  for (size_t at = sample_at(session, from); at < sample_at(session, to) && at < session.size; at++) {
+    session.sound[at] += amplitude * cos(TAU * hz * (double)at / session.rate);
+  }
+}
+
 static inline void cut(Session session, double level) {
   for (size_t at = 0; at < session.size; at++) session.sound[at] = fmin(fmax(session.sound[at], -level), level);
 }

@@ -1,0 +1,47 @@
+// Tests a note that's struck around other tones that start and stop, such as a tuner's reference.
+#include "cases.h"
+
+static void expect_the_twelfth(const Judgment *take, double strength) {
+  EXPECT(has_partials_of_d(take->tables[0]) && count_rows(take, 0, steelpan_Kind_hum) == 0);
+  EXPECT(fabs(take->tables[0][TWELFTH].tone.value.amplitude / strength - 1) <= 0.02);
+}
+
+static void test_a_reference_that_was_switched_off(Call call, double strength) {
+  Session session = new_session(RATE, 3.5);
+  sound_steadily(session, 881, strength, 0, 1.2);
+  strike(session, 1.5, THE_D, COUNT(THE_D), 1);
+  Judgment take = hear_case(call, session, D4);
+  EXPECT(is_one_strike(&take, 1.5));
+  expect_the_twelfth(&take, 1500);
+}
+
+static void test_a_pan_that_was_damped(void) {
+  Session session = new_session(RATE, 3.5);
+  strike(session, 0, &(Mode){883, 2000, 0.5, 0}, 1, 1);
+  damp(session, 1.2, HAND);
+  strike(session, 1.5, (Mode[]){THE_D[0], THE_D[OCTAVE], {881, 500, 6, 2}}, 3, 1);
+  Judgment take = hear_case(ONE_STRIKE, session, D4);
+  EXPECT(is_one_strike(&take, 1.5));
+  expect_the_twelfth(&take, 500);
+}
+
+static void test_a_reference_is_no_twelfth(Call call, bool is_switched_off) {
+  Session session = new_session(RATE, 3.5);
+  sound_steadily(session, 881, 2000, 0, is_switched_off ? 1.2 : 3.5);
+  strike(session, 1.5, THE_D, 2, 1);
+  Judgment take = hear_case(call, session, D4);
+  EXPECT(is_one_strike(&take, 1.5) && take.tables[0][TWELFTH].kind == steelpan_Kind_missing);
+  EXPECT(count_rows(&take, 0, steelpan_Kind_hum) == !is_switched_off);
+  if (!is_switched_off) EXPECT(row_at(&take, steelpan_Kind_hum, 881).tone.value.predates_strike);
+}
+
+int main(void) {
+  for (int draw = 0; draw < DRAWS; draw++) {
+    test_a_reference_that_was_switched_off(ONE_STRIKE, 2000);
+    test_a_reference_that_was_switched_off(ONE_STRIKE, 1000);
+    test_a_pan_that_was_damped();
+    test_a_reference_is_no_twelfth(ONE_STRIKE, false);
+    test_a_reference_is_no_twelfth(ONE_STRIKE, true);
+  }
+  puts("The cases of a reference tone passed.");
+}
