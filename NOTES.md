@@ -30,6 +30,8 @@ None.
 16. If no target follows a frequency, every answer is as it was before targets could follow.
 17. A split partial that glides keeps both of its settled pitches, and is one strike while it rings freely,
     within README.md's limit.
+18. A sound that has stopped never hides a partial, and its stopping is never a strike, within README.md's
+    limit.
 
 ## Other rules
 - A recording is one channel of integers, 8 to 24 bits deep. It holds one strike for `analyze`, and
@@ -47,7 +49,8 @@ None.
 - The onset is where the power at least doubles. With no such place, it's the first sample. Rumble
   that surges at the very end looks like a late strike, and is refused as too short.
 - A sound before the strike is passed over if it has at most a tenth of the strike's energy, and the
-  strike is 15 dB louder than the 20 ms before it.
+  strike is 15 dB louder than the 20 ms before it. A tone that held its level for 0.1 s and then stopped may
+  have as much energy as the strike, or any amount if it was steady.
 - If the strike's tones were already ringing before the onset, as when a recording is trimmed and the
   note swells, the onset moves back to where they begin. `too_short` is judged before that.
 - The fit skips the first 10 ms, but tones are described and played from the onset.

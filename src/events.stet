@@ -9,6 +9,7 @@ import ./recording { find_cut, find_onset_in }
 import ./request { Note }
 import ./rows { max_hum_decay }
 import ./search { find_main_waves, is_ringing, min_cells }
+import ./strength { strength_at, strength_error }
 import ./tone { max_decay }
 import ./wave { Pole, Wave }
 
@@ -316,7 +317,7 @@ const hum_piece = 0.1
 // Hum keeps the level that it starts with, most of the time. `noise` is the power of the rest.
 fn Listener.is_hum(self, onset: Int, tone: Pole, noise: F64) -> Bool {
   (time, piece) = (min(@length(hum_time), @samples.size - onset), @length(hum_piece))
-  error = 3.0 * (6.0 * noise / F64(min(time, piece))).sqrt()
+  error = strength_error(noise, min(time, piece))
   if time < 2 * piece {
     // The take ends too soon for that, so a strike's tone has to be sure to fade.
     doubt = error / strength_at(tone.frequency, @sound(onset, onset + time)) / F64(time)
@@ -330,21 +331,4 @@ fn Listener.is_hum(self, onset: Int, tone: Pole, noise: F64) -> Bool {
 
   kept = levels[1..].count(level => (level - levels[0]).abs() < 0.03 * levels[0] + error)
   2 * kept > levels.size - 1
-}
-
-// A pitch is listened to for this many cycles at a time, so that a glide doesn't leave it.
-const cycles_per_window = 12.0
-
-// Returns the amplitude that the sound has near this frequency.
-fn strength_at(frequency: F64, sound: [F64]) -> F64 {
-  cycles = frequency * F64(sound.size) / tau
-  count = (cycles / cycles_per_window).to_int_clamped(1, sound.size)
-  size = sound.size / count
-  hann = List.filled_by(size, at => 1.0 - (tau * (F64(at) + 0.5) / F64(size)).cos())
-  powers = List.filled_by(count, index => {
-    windowed = List.filled_by(size, at => sound[index * size + at] * hann[at])
-    Pole { frequency, decay: 0.0 }.moments(windowed)[0].power()
-  })
-
-  2.0 * (powers.sum() / F64(count)).sqrt() / F64(size)
 }

@@ -1,4 +1,4 @@
-import ./studio { Played, rate, rounded, sound }
+import ./studio { Played, Session, rate, rounded, sample_at, sound }
 import ./tone { fit_tones }
 
 const note = Played { hz: 700.0, amplitude: 9000.0, decay: 3.0 }
@@ -51,4 +51,27 @@ test "so does a note that was struck shortly before, even if it glides" {
 test "it takes a tenth of a second to tell" {
   expect new_tones([earlier], [note], lead: 800) == [700.0]
   expect new_tones([earlier], [note], lead: each(0, 700)) == [700.0, 440.0]
+}
+
+// Returns the frequencies of the tones that predate a strike at 1 s.
+fn old_tones(session: Session) -> List<F64> {
+  samples = session.samples()
+  fit_tones(samples[sample_at(1.0)..], rate, samples[..sample_at(1.0)])
+    .filter(tone => tone.predates_strike)
+    .map(tone => tone.frequency_hz.round())
+}
+
+test "a tone that has stopped makes nothing predate the strike, but the mains still do" {
+  session = Session(2.0).hum(120.0, 50.0).beep(440.0, 2000.0, each(0.0, 0.4), each(0.6, 0.93))
+  expect old_tones(session.strike(1.0, [note, earlier])) == [120.0]
+}
+
+test "what a hand hasn't quite stopped does predate it" {
+  pan = Played { ..earlier, amplitude: 5000.0 }
+  expect old_tones(Session(2.0).strike(0.0, [pan]).damp(0.89).strike(1.0, [note])) == [440.0]
+}
+
+test "a pair that has beaten into silence just before the strike hasn't stopped" {
+  pair = [earlier, Played { ..earlier, hz: 442.0, phase: 3.6 }].list()
+  expect old_tones(Session(2.0).strike(0.0, pair).strike(1.0, [note])).sorted() == [440.0, 442.0]
 }

@@ -2,11 +2,13 @@
 // the next, to tell the note's own tones from *foreign* ones, which no strike started or made
 // louder. Time is counted in samples, from the end of the strike's attack.
 import ./band { Band }
+import ./breaks { power, samples_in }
 import ./glide { clusters_of, overlap }
 import ./hum { Standing, find_hum, standing_tones, sure_decay }
 import ./level { is_steady, starts_late, would_show_fade }
 import ./recording { find_onset }
 import ./search { Found, find_waves }
+import ./strength { strength_error, strength_just_at }
 import ./tone { Tone, attacks_per_second, max_decay }
 import ./wave { Wave }
 
@@ -29,11 +31,60 @@ pub fn Past.of(lead: [i32], sample_rate: Int) -> Past {
   require sample_rate > 0
   claim if 12 * lead.size < sample_rate { result.is_blank() }
 
-  (rate, attack) = (F64(sample_rate), sample_rate / attacks_per_second)
   sound = telling_part(lead, sample_rate) else return Past {}
-  span = sound.size
-  found = find_waves(sound, max_decay / rate).map(each => Found { ..each, predates_strike: true })
-  Past { standing: standing_tones(found, span, 2 * attack, rate) }
+  Sounding { found, stopped } = sounding_in(sound, sample_rate)
+  var standing = foreign_tones(found, sound.size, sample_rate)
+
+  // What a hand hasn't quite stopped is still there, and so may be a tone right beside it.
+  if not stopped.is_empty() {
+    ending = sound.last_items(shortest_lead(sample_rate))
+    left = sounding_in(ending, sample_rate).found
+      .filter(each => stopped.any(wave => overlap(wave, each.wave, ending.size)))
+    standing.append(foreign_tones(left, ending.size, sample_rate))
+  }
+
+  Past { standing }
+}
+
+// They were found in `span` samples, which end an attack's length before the strike.
+fn foreign_tones(found: [Found], span: Size, sample_rate: Int) -> List<Standing> {
+  foreign = found.map(each => Found { ..each, predates_strike: true })
+  standing_tones(foreign, span, 2 * (sample_rate / attacks_per_second), F64(sample_rate))
+}
+
+// The waves that were `found` in a lead and are still sounding at its end, and the rest.
+data Sounding { found: List<Found>, stopped: List<Wave> }
+
+// In seconds. That's judged by this much of the lead's end.
+const last_moment = 0.05
+
+// A tone that has stopped has at most this share of its loudest strength left.
+const max_stopped_share = 0.25
+
+// A stop is no decaying wave, so its fit is off by at least this share of what's left. A tone that
+// only fades, or beats, is fitted far better.
+const min_stopped_error = 0.1
+
+fn sounding_in(sound: [F64], sample_rate: Int, known: Past = Past {}) -> Sounding {
+  all = find_waves(sound, max_decay / F64(sample_rate), known)
+  moment = min(samples_in(last_moment, sample_rate), sound.size)
+  var error = copy sound.last_items(moment)
+  for each in all {
+    each.wave.from(F64(sound.size - moment)).subtract_from(edit error)
+  }
+
+  doubt = strength_error(power(error), moment)
+  stopped = all.map(each => each.wave).filter(wave => {
+    frequency = wave.pole.frequency
+    left = strength_just_at(frequency, sound.last_items(moment))
+    strength_just_at(frequency, error) > min_stopped_error * left + doubt
+      and sound.chunks(moment).any(
+        piece => piece.size == moment
+          and left < max_stopped_share * strength_just_at(frequency, piece)
+      )
+  })
+
+  Sounding { found: all.filter(each => not stopped.has(each.wave)), stopped }
 }
 
 // Returns the past of a take's first strike.
@@ -68,7 +119,7 @@ pub fn Past.next(
   known.standing.retain(tone => tone.is_foreign)
 
   // The lead is judged as this strike is. But it may begin too late to show a foreign tone's start.
-  found = find_waves(sound, max_decay / rate, known).map(each => Found {
+  found = sounding_in(sound, sample_rate, known).found.map(each => Found {
     ..each,
     predates_strike: each.predates_strike or is_among_foreign(each.wave, span, tones, rate),
   })
@@ -110,6 +161,8 @@ fn is_among_foreign(wave: Wave, span: Size, tones: [Tone], rate: F64) -> Bool {
 // A shorter lead tells too little.
 const max_leads_per_second = 12
 
+fn shortest_lead(sample_rate: Int) -> Int { max(256, sample_rate.ceil_div(max_leads_per_second)) }
+
 // Returns the part of the lead's last second that tells what was sounding at its end.
 fn telling_part(lead: [i32], sample_rate: Int, is_one_sound: Bool = false) -> List<F64>? {
   require sample_rate > 0
@@ -118,7 +171,7 @@ fn telling_part(lead: [i32], sample_rate: Int, is_one_sound: Bool = false) -> Li
   // The onset may have been placed a little late.
   attack = sample_rate / attacks_per_second
   recent = lead[..max(lead.size - attack, 0)].last_items(sample_rate)
-  shortest = max(256, sample_rate.ceil_div(max_leads_per_second))
+  shortest = shortest_lead(sample_rate)
   if recent.size < shortest { return none }
 
   // Another note may have been struck in that time.

@@ -284,9 +284,12 @@ pub fn find_onset(samples: [i32], sample_rate: Int) -> Size {
 
   // Only the 50 ms after the peak are looked at, or the fade would be the largest change.
   opening = Run { start: 0, end: min(peak + sample_rate / 20, samples.size) }
-  first = find_rise(energies, opening, latest: peak) else 0
+  var first = find_rise(energies, opening, latest: peak) else 0
 
-  // That may only be a tick, or the start of the recorder's hiss.
+  // That may be a tone that has since stopped, such as a tuner's reference.
+  while find_rise_after_stop(energies, first, sample_rate) is some(later) { first = later }
+
+  // Or it may only be a tick, or the start of the recorder's hiss.
   leap = find_last_leap(energies, first, sample_rate) else return first
   find_rise(energies, leap, latest: leap.end) else first
 }
@@ -338,14 +341,56 @@ fn find_last_leap(energies: [F64], first: Size, sample_rate: Int) -> Run? {
     prelude = Run { ..sound, end: at }.energy(energies)
     if prelude > max_prelude_share * Run { ..sound, start: at }.energy(energies) { break }
 
-    before = Run { start: max(at - window, 0), end: at }
-    after = Run { start: at, end: at + window }
-    if after.power(energies) > leap_power_ratio * before.power(energies) {
-      leap = Run { start: before.start, end: after.end }
+    if leaps_at(energies, at, window) {
+      leap = Run { start: max(at - window, 0), end: at + window }
     }
   }
 
   leap
+}
+
+fn leaps_at(energies: [F64], at: Int, window: Int) -> Bool {
+  before = Run { start: max(at - window, 0), end: at }
+  Run { start: at, end: at + window }.power(energies) > leap_power_ratio * before.power(energies)
+}
+
+// A tone lasts for this many windows or more, and a hand stops it within as many.
+const tone_windows = 5
+
+// Until it stops, it keeps this share of its greatest power.
+const min_held_power = 0.125
+
+// The two halves of a steady one differ in power by at most this share.
+const max_steady_change = 0.1
+
+// Returns where the next sound begins, if the one at `first` is a tone that stopped before then. It
+// has to be steady, or have less energy than the next, or else it's a strike that a hand stopped.
+fn find_rise_after_stop(energies: [F64], first: Size, sample_rate: Int) -> Size? {
+  (window, length) = (sample_rate.ceil_div(leap_windows_per_second), energies.size - 1)
+  var leap = first + tone_windows * window
+  while leap + 2 * window <= length and not leaps_at(energies, leap, window) { leap += 1 }
+  if leap + 2 * window > length { return none }
+
+  powers = List.filled_by(
+    (leap - first) / window,
+    index => Run { start: first + index * window, end: first + (index + 1) * window }.power(
+      energies
+    ),
+  )
+  held = try powers.max()
+  last = try powers.find_last_where(power => power >= min_held_power * held)
+  quiet = min(first + (last + 1 + tone_windows) * window, leap)
+  if last + 1 < tone_windows
+      or leap_power_ratio * Run { start: quiet - window, end: quiet }.power(energies)
+        > powers[last] {
+    return none
+  }
+
+  (early, late) = (powers[..last / 2].sum(), powers[last / 2..last / 2 * 2].sum())
+  is_fainter = Run { start: first, end: leap }.energy(energies)
+    < Run { start: leap, end: length }.energy(energies)
+  if not (is_fainter or (early - late).abs() < max_steady_change * early) { return none }
+  find_rise(energies, Run { start: leap - window, end: leap + 2 * window }, latest: length)
 }
 
 // The power of the noise that rounding to integers adds.

@@ -1,6 +1,6 @@
 import math { pi, tau }
 import random { Rng }
-import ./studio { Played, rate, rounded, sound }
+import ./studio { Played, Session, rate, rounded, sample_at, sound, the_d }
 
 test "a sample at full scale is clipping, at any depth" {
   (bits, highest) = each((8, i32(127)), (16, i32(32_767)), (24, i32(8_388_607)))
@@ -299,11 +299,24 @@ test "an onset takes twice the power" {
 test "a sound before the strike is passed over, unless it's long or the strike is hardly louder" {
   // The first two have 1/12 and 1/8 of the strike's energy. The others are 1/36 and 1/25 as loud.
   (level, length, gap, is_passed) =
-    each((500, 666, 400, true), (500, 1000, 400, false), (167, 800, 0, true), (200, 800, 0, false))
+    each((500, 666, 400, true), (707, 500, 400, false), (167, 800, 0, true), (200, 800, 0, false))
 
   square = [(0, 80_000), (level, length), (0, gap), (1000, 2000)].flat_map(
     ((height, size)) => List.filled_by(size, at => i32(height * (at % 2 * 2 - 1)))
   )
 
   expect find_onset(square, rate) == 80_000 + if is_passed { length + gap } else { 0 }
+}
+
+test "a steady tone that has stopped is passed over, however loud it was" {
+  (from, to) = each((0.0, 1.2), (0.3, 1.45), (1.0, 1.1))
+  session = Session(2.5).beep(each(65.0, 881.0), 12_000.0, from, to).strike(1.5, the_d, 0.3)
+  expect find_onset(session.samples(), rate) == sample_at(1.5)
+}
+
+test "a tone that a hand has stopped is passed over only if it had less energy than the strike" {
+  (strength, onset) = each((3000.0, 1.5), (9000.0, 0.2))
+  pan = [Played { hz: 883.0, amplitude: strength, decay: 0.5 }]
+  session = Session(2.5).strike(0.2, pan).damp(1.2).strike(1.5, the_d)
+  expect find_onset(session.samples(), rate) == sample_at(onset)
 }

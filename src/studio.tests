@@ -102,6 +102,15 @@ pub fn Session.hum(take self, hz: F64, amplitude: F64) -> Session {
   self
 }
 
+// A steady tone is switched on at `from`, and off at `to`.
+pub fn Session.beep(take self, hz: F64, amplitude: F64, from: F64, to: F64) -> Session {
+  for at in sample_at(from)..sample_at(to) {
+    @other[at] += amplitude * (tau * hz * F64(at) / F64(rate)).cos()
+  }
+
+  self
+}
+
 pub fn Session.samples(self) -> List<i32> {
   rounded(List.filled_by(@struck.size, at => @struck[at] + @other[at]))
 }
