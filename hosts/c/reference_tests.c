@@ -11,7 +11,7 @@ static void test_a_reference_that_was_switched_off(Call call, double strength) {
   sound_steadily(session, 881, strength, 0, 1.2);
   strike(session, 1.5, THE_D, COUNT(THE_D), 1);
   Judgment take = hear_case(call, session, D4);
-  EXPECT(is_one_strike(&take, 1.5));
+  EXPECT(is_one_strike(&take, 1.5) && (call == ONE_STRIKE || has_verdicts_of_d(&take, 1)));
   expect_the_twelfth(&take, 1500);
 }
 
@@ -35,13 +35,36 @@ static void test_a_reference_is_no_twelfth(Call call, bool is_switched_off) {
   if (!is_switched_off) EXPECT(row_at(&take, steelpan_Kind_hum, 881).tone.value.predates_strike);
 }
 
+static void test_a_tone_that_stops_as_the_note_rings(void) {
+  Session session = new_session(RATE, 6);
+  strike(session, 0.5, THE_D, COUNT(THE_D), 1);
+  sound_steadily(session, 440, 1000, 0, 1.5);
+  Judgment take = hear_case(TAKE, session, D4);
+  EXPECT(is_one_strike(&take, 0.5) && has_verdicts_of_d(&take, 1) && count_rows(&take, 0, steelpan_Kind_extra) == 0);
+}
+
+static void test_a_beep_between_strikes(void) {
+  Session session = new_session(RATE, 6);
+  strike(session, 0.5, THE_D, COUNT(THE_D), 1);
+  damp(session, 1.5, HAND);
+  sound_steadily(session, 587.32, 2000, 2, 2.6);
+  strike(session, 3, THE_D, COUNT(THE_D), 1);
+  Judgment take = hear_case(TAKE, session, D4);
+  EXPECT(has_verdicts_of_d(&take, 2) && take.summary.best.value == 1);
+  EXPECT(is_strike(take.strikes[0], 0.5, steelpan_Ending_damped) && is_strike(take.strikes[1], 3, steelpan_Ending_take_ended));
+}
+
 int main(void) {
   for (int draw = 0; draw < DRAWS; draw++) {
-    test_a_reference_that_was_switched_off(ONE_STRIKE, 2000);
-    test_a_reference_that_was_switched_off(ONE_STRIKE, 1000);
+    for (Call call = ONE_STRIKE; call <= TAKE; call++) {
+      test_a_reference_that_was_switched_off(call, 2000);
+      test_a_reference_that_was_switched_off(call, 1000);
+      test_a_reference_is_no_twelfth(call, false);
+      test_a_reference_is_no_twelfth(call, true);
+    }
     test_a_pan_that_was_damped();
-    test_a_reference_is_no_twelfth(ONE_STRIKE, false);
-    test_a_reference_is_no_twelfth(ONE_STRIKE, true);
+    test_a_tone_that_stops_as_the_note_rings();
+    test_a_beep_between_strikes();
   }
   puts("The cases of a reference tone passed.");
 }
