@@ -57,14 +57,77 @@ static bool still_knows_the_hum(Call call, double gap) {
   return hears_just_the_note(call, &plan, session);
 }
 
-static bool forgets_any_reference(void) { return forgets_a_reference(ONE_STRIKE, between(0.1, 0.5)); }
+// It's this many Hz from one of the partials.
+static double hz_beside(const Plan *plan, double distance) {
+  double hz = plan->note.modes[(int)(PARTIALS * uniform())].hz;
+  return hz + (uniform() < 0.5 ? distance : -distance);
+}
+
+// The reference is switched off this long after the strike.
+static bool rings_through_a_stop(double delay, double distance) {
+  Plan plan = late_plan();
+  plan.seconds += 0.5;
+  Session session = play(&plan);
+  double hz = hz_beside(&plan, distance);
+  sound_steadily(session, hz, between(1000, 5000), 0, plan.blows[0].time + delay);
+  return hears_just_the_note(TAKE, &plan, session);
+}
+
+// A beep of this length comes 0.3 to 0.6 s after the first of two strikes, which a hand may have stopped.
+static bool passes_over_a_beep(double seconds, double distance) {
+  Plan plan = random_plan(RATE, 2);
+  double start = plan.blows[0].time + between(0.3, 0.6);
+  if (uniform() < 0.5) add_hand(&plan, 0, 40, 0), start = plan.blows[0].hand + between(0.2, 0.5);
+  plan.blows[1].time = start + seconds + between(0.2, 0.6);
+  plan.seconds = plan.blows[1].time + 1;
+  Session session = play(&plan);
+  double hz = hz_beside(&plan, distance);
+  sound_steadily(session, hz, between(1000, 5000), start, start + seconds);
+  return hears_just_the_note(TAKE, &plan, session);
+}
+
+// A hand stops a tuning fork, or a reference fades out, between two strikes.
+static bool passes_over_a_fade_out(void) {
+  Plan plan = random_plan(RATE, 2);
+  plan.blows[1].time += 0.4, plan.seconds += 0.4;
+  Session session = play(&plan), fork = new_session(plan.rate, plan.seconds);
+  double hz = hz_beside(&plan, between(10, 30)), end = plan.blows[1].time - between(0.3, 0.6);
+  sound_steadily(fork, hz, between(1000, 3000), 0, plan.seconds);
+  damp(fork, end, between(40, 1000));
+  for (size_t at = 0; at < session.size; at++) session.sound[at] += fork.sound[at];
+  free(fork.sound);
+  return hears_just_the_note(TAKE, &plan, session);
+}
+
+static bool forgets_any_reference(void) {
+  Call call = either_call();
+  return forgets_a_reference(call, between(0.1, 0.5));
+}
+
 static bool forgets_any_damped_pan(void) { return forgets_a_damped_pan(between(0.1, 0.5)); }
-static bool still_knows_any_hum(void) { return still_knows_the_hum(ONE_STRIKE, between(0.1, 0.5)); }
+
+static bool still_knows_any_hum(void) {
+  Call call = either_call();
+  return still_knows_the_hum(call, between(0.1, 0.5));
+}
+
+static bool rings_through_any_stop(void) {
+  double delay = between(0.1, 1);
+  return rings_through_a_stop(delay, between(3, 30));
+}
+
+static bool passes_over_any_beep(void) {
+  double seconds = between(0.1, 1.5);
+  return passes_over_a_beep(seconds, between(0.1, 30));
+}
 
 static const Hazard HAZARDS[] = {
     {"a reference before the strike", forgets_any_reference},
     {"a damped pan before the strike", forgets_any_damped_pan},
     {"hum that outlasts a reference", still_knows_any_hum},
+    {"a reference that stops as the note rings", rings_through_any_stop},
+    {"a beep", passes_over_any_beep},
+    {"a reference that fades out", passes_over_a_fade_out},
 };
 
 int main(int argc, char **argv) { return try_hazards(HAZARDS, COUNT(HAZARDS), argc, argv); }
