@@ -85,7 +85,9 @@ None.
 - Resynthesis rounds the sum of the tones once, and stops at plus or minus 2^30.
 - A take's strike is checked for clipping from the sample before its onset to its end. A clipped knock
   between strikes spoils none. A strike that's both clipped and too short is listed as clipped.
-- Zeros in the middle of a take, as a gate's, end a strike as damped. Hum that starts isn't a strike.
+- Zeros in the middle of a take, as a gate's, end a strike as damped.
+- In a take, a tone that starts and stops within a strike, or that stops in it, has no row and stays in the
+  leftover, so it lowers `explained`. Hum that comes on and stays on is still a row.
 - A hand has to stop tones that have a quarter of the power of all that fade. If it leaves a
   target's tone as it was, it has to stop some tone that has no other close beside it.
 - In a take, a tone that an earlier strike started or made louder is the note's own while it rings, even
@@ -93,7 +95,7 @@ None.
   started does, even if it comes on during the strike.
 - A take of one strike gets the table that `analyze` gives, but may call a tone hum where `analyze` can't
   tell, such as mains that come on during the strike.
-- In a take, hum is looked for since the last strike, its clipping, or 0.1 s after its hand. If a hand
+- In a take, hum is looked for since the last strike, its clipping, a tone's stop, or 0.1 s after its hand. If a hand
   leaves under 0.3 s for that, it's looked for before the hand instead. With under 0.1 s, it's whatever
   was hum before the last strike. A hand isn't taken to stop it.
 - A take's strike keeps the settled pitch and the decay of an earlier strike's glide, if they fit it as

@@ -4,18 +4,34 @@ import math { tau }
 import ./assignment { Window }
 import ./breaks { Break, find_breaks, power, samples_in }
 import ./glide { clusters_of, overlap }
+import ./group { Group }
 import ./hum { level_of }
 import ./recording { find_cut, find_onset_in }
 import ./request { Note }
 import ./rows { max_hum_decay }
 import ./search { find_main_waves, is_ringing, min_cells }
-import ./strength { strength_at, strength_error }
+import ./strength { strength_at, strength_error, strength_just_at }
 import ./tone { max_decay }
 import ./wave { Pole, Wave }
 
 pub type Cause = strike | hand
 
 pub data Event { at: Size, cause: Cause }
+
+// Another tone than the note's starts or stops. `change` is what that adds to the sound from then
+// on. One that `stays_on` is just hum. One that `fades` is another pan's.
+pub data Switch { at: Size, change: Wave, stays_on: Bool = false, fades: Bool = false }
+
+// In Hz. A switch's frequency is known at least this well.
+const switch_width = 1.0
+
+pub fn Switch.is_at(self, frequency: F64, sample_rate: Int) -> Bool {
+  (frequency - @change.pole.frequency).abs() * F64(sample_rate) / tau < switch_width
+}
+
+pub data Timeline { events: List<Event>, switches: List<Switch> }
+
+type Finding = nothing | event(Event) | switch(Switch)
 
 // `windows` are those of the note's targets.
 data Listener { samples: [i32], sample_rate: Int, windows: [Window] }
@@ -36,19 +52,23 @@ pub spec fn are_in_sequence(events: [Event], length: Size) -> Bool {
   }
 }
 
-// Returns the strikes and the hands, in order. A knock is neither.
-pub fn find_events(samples: [i32], sample_rate: Int, note: Note) -> List<Event> {
+// Returns the strikes and the hands, and apart from them the switches, in order. A knock is none of
+// those.
+pub fn find_events(samples: [i32], sample_rate: Int, note: Note) -> Timeline {
   require sample_rate > 0
-  claim are_in_sequence(result, samples.size)
+  claim are_in_sequence(result.events, samples.size)
 
   windows = note.windows()
   listener = Listener { samples, sample_rate, windows }
   breaks = find_breaks(samples, sample_rate, note.pitch_hz)
   opening = listener.opening_strike(breaks)
-  var events = [opening].filter_map(event => event)
+  var events = [opening].filter_map(event => event), switches = List<Switch>()
   for index, this in breaks {
-    until = listener.horizon(this.at, this.surprise, breaks[index + 1..])
-    if listener.judge(events.last(), this, until) is some(event) { events.push(event) }
+    match listener.judge(events.last(), switches.last(), this, breaks[index + 1..]) {
+      :event(event) => events.push(event)
+      :switch(switch) => switches.push(switch)
+      :nothing => {}
+    }
   }
 
   // What's faint beside the first strike is the tail of some sound from before the take.
@@ -58,7 +78,7 @@ pub fn find_events(samples: [i32], sample_rate: Int, note: Note) -> List<Event> 
     _ = events.remove(0)
   }
 
-  events
+  Timeline { events, switches }
 }
 
 fn Listener.length(self, seconds: F64) -> Size { samples_in(seconds, @sample_rate) }
@@ -89,6 +109,11 @@ fn Listener.horizon(self, at: Int, surprise: F64, breaks: [Break]) -> Int {
   min(next?.at else @samples.size, at + @length(foresight))
 }
 
+// A beep's end makes about as much of a break as its start did, so this stops at that too.
+fn Listener.near_horizon(self, at: Int, surprise: F64, breaks: [Break]) -> Int {
+  @horizon(at, surprise / 16.0, breaks)
+}
+
 // Returns the strike that the take begins with, if it does.
 fn Listener.opening_strike(self, breaks: [Break]) -> Event? {
   claim if result is some(event) { event.at < @samples.size }
@@ -96,7 +121,12 @@ fn Listener.opening_strike(self, breaks: [Break]) -> Event? {
   if @samples.size < @length(glimpse) { return none }
 
   onset = find_onset_in(@sound(0, min(2 * @length(glimpse), @samples.size))) else 0
-  until = @horizon(onset, @level_after(onset).powi(2), breaks)
+  surprise = @level_after(onset).powi(2)
+  until = @horizon(onset, surprise, breaks)
+  if @steady_tone(onset, @sound(onset, @near_horizon(onset, surprise, breaks))) is not none {
+    return none
+  }
+
   _ = try @new_tones(onset, @sound(onset, until))
 
   // A later strike at the pitch of hum makes that seem to change, so listen just up to it too.
@@ -110,55 +140,138 @@ fn Listener.opening_strike(self, breaks: [Break]) -> Event? {
 // A strike has to ring for this long before its tones are known well enough to tell what changes.
 const settling = 0.05
 
-// Judges a break, going by no more than the sound from the `last` event to `until`.
-fn Listener.judge(self, last: Event?, this: Break, until: Int) -> Event? {
-  require this.at < @samples.size, until <= @samples.size
-  claim if result is some(event) {
+// Judges a break, going by no more than the sound from the `last` event or switch to one of the
+// `later` breaks.
+fn Listener.judge(self, last: Event?, switch: Switch?, this: Break, later: [Break]) -> Finding {
+  require this.at < @samples.size
+  claim if result is :event(event) {
     event.at < @samples.size and if last is some(earlier) { earlier.at < event.at }
   }
 
-  at = this.at
+  (at, until) = (this.at, @horizon(this.at, this.surprise, later))
   if last is some(event) and event.cause is :strike and at < event.at + @length(settling) {
-    return none
+    return :nothing
   }
 
   now = at - @length(slack)
-  from = max(last.map(event => event.at + @length(slack)) else 0, now - @length(hindsight))
-  if now - from < @length(slack) { return none }
+  since = max(last.map(event => event.at + @length(slack)) else 0, now - @length(hindsight))
+  from = max(since, switch.map(each => each.at + @length(slack)) else 0)
+  if now - from < @length(slack) { return :nothing }
 
   // A leap at the very end can't be told from a strike, which would spoil the last one's table.
   if this.is_leap() and last is not none and @samples.size - at < 2 * @length(glimpse) {
-    return Event { at, cause: :strike }
+    return :event(Event { at, cause: :strike })
   }
 
-  if until - at < @length(glimpse) { return none }
+  if until - at < @length(glimpse) { return :nothing }
 
   waves = @waves_in(@sound(from, now))
   (sound, predicted) = (@sound(from, until), sound_of(waves, until - from))
   offset = (sound[..now - from].sum() - predicted[..now - from].sum()) / F64(now - from)
   new = List.filled_by(sound.size, index => sound[index] - offset - predicted[index])
 
-  // A hand doesn't stop hum, which can hide what it does. But a swell's wave can look like hum.
-  fading = waves.filter(wave => wave.pole.decay * F64(@sample_rate) >= max_hum_decay)
-  if @is_hand(fading, predicted, new, at - from)
-      or @is_hand(fading, sound_of(fading, new.size), new, at - from) {
-    return Event { at, cause: :hand }
+  near = @near_horizon(at, this.surprise, later)
+  if @steady_tone(at, new[at - from..near - from]) is some(change) {
+    return :switch(Switch { at, change, stays_on: @stays_on(at, change) })
   }
 
+  // A short beep beside a partial is predicted too poorly for that, but its start tells what it is.
+  if switch is some(earlier) {
+    change = earlier.change.from(F64(at - earlier.at)).negated()
+    if is_all_of(change, new[at - from..].first_items(@length(glimpse))) {
+      return :switch(Switch { at, change })
+    }
+  }
+
+  // A hand doesn't stop hum, which can hide what it does. But a swell's wave can look like hum.
+  fading = waves.filter(wave => wave.pole.decay * F64(@sample_rate) >= max_hum_decay)
+  stop = lone_stop(waves, new[..now - from], new[..near - from], at - from).map(wave => Switch {
+    at,
+    change: wave.from(F64(at - from)).negated(),
+    fades: fading.has(wave),
+  })
+
+  if stop is some(found) and not found.fades { return :switch(found) }
+  if @is_hand(fading, predicted, new, at - from)
+      or @is_hand(fading, sound_of(fading, new.size), new, at - from) {
+    return :event(Event { at, cause: :hand })
+  }
+
+  if stop is some(found) { return :switch(found) }
+
   onset = @place(new, at - from)
-  is_quick = last is some(event) and event.cause is :strike and from > now - @length(hindsight)
+  is_quick = last is some(event) and event.cause is :strike and since > now - @length(hindsight)
   share = if is_quick { min_quick_share } else { min_strike_share }
 
   // A glide can fool either way of predicting the sound, but seldom both.
   if from + onset <= at + @length(slack) and this.surprise < share * share * this.before {
-    return none
+    return :nothing
   }
 
   if @is_strike(from + onset, new[..onset], new[onset..], share) {
-    Event { at: from + onset, cause: :strike }
+    :event(Event { at: from + onset, cause: :strike })
   } else {
-    none
+    :nothing
   }
+}
+
+// A switch accounts for all but this share of how the sound changes.
+const max_other_change = 0.03
+
+fn is_all_of(wave: Wave, sound: [F64], noise: F64 = 0.0) -> Bool {
+  var rest = copy sound
+  wave.subtract_from(edit rest)
+  power(rest) < max_other_change * power(sound) + noise
+}
+
+// The power of a steady tone varies by less than this share, even if it's low and brief.
+const max_unsteady_share = 0.1
+
+// Returns the one steady tone that the sound from `at` is, apart from its very start and end. A
+// tone that stops differs from what was predicted by just that too.
+fn Listener.steady_tone(self, at: Size, sound: [F64]) -> Wave? {
+  if sound.size < 2 * @length(glimpse) + @length(slack) { return none }
+
+  start = @length(glimpse) / 2
+  middle = sound[start..sound.size - @length(slack)]
+  (early, late) = (power(middle[..middle.size / 2]), power(middle[middle.size / 2..]))
+  if not ((early - late).abs() < max_unsteady_share * early) { return none }
+
+  loudest = try @waves_in(middle).max_by(wave => wave.energy(middle.size))
+  tone = (try Group.at([Pole { ..loudest.pole, decay: 0.0 }], middle)).waves[0]
+  var rest = copy middle
+  tone.subtract_from(edit rest)
+
+  // It strays from one level by less than it would if it faded as slowly as a pan can.
+  stray = tone.amplitude.size() * max_hum_decay * F64(middle.size) / F64(@sample_rate) / 2.0
+  is_level = rest.chunks(middle.size.ceil_div(4))
+    .all(piece => strength_just_at(tone.pole.frequency, piece) < stray)
+  if not (is_level and is_all_of(tone, middle)) { return none }
+
+  // A strike that's clipped can keep one level too.
+  if find_cut(@samples[at..at + sound.size]) is none { tone.from(-F64(start)) } else { none }
+}
+
+fn Listener.stays_on(self, at: Int, tone: Wave) -> Bool {
+  (start, strength) = (at + @length(slack), tone.amplitude.size())
+  heard = strength_at(tone.pole.frequency, @sound(start, start + @length(glimpse)))
+  heard > strength / 2.0 and @is_hum(start, tone.pole, 0.0)
+}
+
+// Returns the wave whose stopping, soon after `at`, is all that's `new`. It has no other close
+// beside it, or it might only be beating. `unexplained` is what the waves left of the sound before.
+fn lone_stop(waves: [Wave], unexplained: [F64], new: [F64], at: Size) -> Wave? {
+  start = (at + new.size) / 2
+  noise = 2.0 * power(unexplained)
+  if power(new[start..]) < 2.0 * noise { return none }
+  waves.first_where(
+    wave => is_lone(wave, waves, at)
+      and is_all_of(wave.from(F64(start)).negated(), new[start..], noise)
+  )
+}
+
+fn is_lone(wave: Wave, waves: [Wave], length: Size) -> Bool {
+  waves.count(other => overlap(wave, other, length)) == 1
 }
 
 fn sound_of(waves: [Wave], length: Size) -> List<F64> {
@@ -219,7 +332,7 @@ fn Listener.is_hand(self, waves: [Wave], predicted: [F64], new: [F64], at: Size)
     is_gone = strength_at(frequency, heard.last_items(half)) < kept_to_end * before
     if is_falling and is_gone {
       stopped += expected.powi(2)
-      if waves.count(other => overlap(wave, other, at)) == 1 { stops_lone_tone = true }
+      if is_lone(wave, waves, at) { stops_lone_tone = true }
     }
 
     if @is_targeted(wave.pole) and (late - expected).abs() < max_spared_change * expected {

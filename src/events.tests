@@ -6,7 +6,7 @@ const note = Note { pitch_hz: 293.66, targets }
 
 // Times are rounded to a hundredth of a second.
 fn events_in(session: Session) -> List<Text> {
-  find_events(session.samples(), rate, note)
+  find_events(session.samples(), rate, note).events
     .map(event => "{event.cause} {(F64(event.at) / F64(rate)).round_to(2)}")
 }
 
@@ -17,7 +17,7 @@ test "silence, hiss and hum have no strikes, however short they are" {
 
 test "hum that follows a recorder's first zeros isn't a strike" {
   samples = List.filled(3000, i32(0)) + Session(2.0).hum(120.0, each(3.0, 200.0)).samples()
-  expect find_events(samples, rate, note).is_empty()
+  expect find_events(samples, rate, note).events.is_empty()
 }
 
 test "a note that beats, swells or glides is one strike, even at the very start" {
@@ -57,7 +57,7 @@ test "a take's first sound isn't a strike if it's faint beside the next" {
 test "a hand is found, whether it's light or heavy, and whatever the note is doing" {
   session = Session(2.0).hum(120.0, 200.0).strike(0.5, ([the_d].list() + lively_ds())[each(0..4)])
   time = each(0.6, 1.1)
-  events = find_events(session.damp(time, each(15.0, 40.0, 1000.0)).samples(), rate, note)
+  events = find_events(session.damp(time, each(15.0, 40.0, 1000.0)).samples(), rate, note).events
 
   // A strike ends 50 ms before its hand is noticed.
   expect events is [_, Event { at, cause: :hand }] and 0 <= at - sample_at(time) < sample_at(0.04)
@@ -84,7 +84,7 @@ test "a note that fades by itself isn't damped, even if it fades fast or into ze
   scale = each(1, 256)
   samples =
     Session(2.5, each(0.0, 3.0)).strike(0.5, [tone]).samples().map(level => i32(level * scale))
-  expect find_events(samples, rate, note).map(event => event.cause) == [:strike]
+  expect find_events(samples, rate, note).events.map(event => event.cause) == [:strike]
 }
 
 test "a note that beats into silence just after its onset is a strike" {
@@ -104,5 +104,35 @@ test "hum before the first strike isn't one, even if a soft note then comes at i
 test "a gate that closes on a note is a hand" {
   var samples = Session(2.0).strike(0.3, the_d).strike(1.5, the_d).samples()
   for at in sample_at(1.0)..sample_at(1.5) { samples[at] = 0 }
-  expect find_events(samples, rate, note).map(event => event.cause) == [:strike, :hand, :strike]
+  expect find_events(samples, rate, note).events.map(event => event.cause)
+    == [:strike, :hand, :strike]
+}
+
+fn switches_in(session: Session) -> List<F64> {
+  find_events(session.samples(), rate, note).switches
+    .map(switch => (F64(switch.at) / F64(rate)).round_to(2))
+}
+
+test "a steady tone that starts or stops is neither a strike nor a hand" {
+  (from, to) = each((0.0, 0.2), (0.0, 1.2), (0.1, 0.3), (0.9, 1.0), (0.9, 1.7))
+  session = Session(2.0).strike(0.5, the_d).beep(each(300.0, 440.0, 881.0), 3000.0, from, to)
+  expect events_in(session) == ["strike 0.5"]
+  expect switches_in(session) == [from, to].filter(time => time > 0.0)
+}
+
+test "a strike or a hand is still found just after such a tone stops" {
+  ringing = Session(2.0).strike(0.5, the_d).beep(440.0, 3000.0, 0.0, 1.0)
+  expect events_in(ringing.strike(1.1, the_d)) == ["strike 0.5", "strike 1.1"]
+  expect events_in(ringing.damp(1.25)) == ["strike 0.5", "hand 1.25"]
+}
+
+test "another pan that's stopped dead isn't a strike" {
+  pan = [Played { hz: 440.0, amplitude: 1500.0, decay: 0.5 }]
+  session = Session(2.0).strike(0.0, pan).damp(1.0, 1000.0).strike(0.5, the_d)
+  expect events_in(session) == ["strike 0.5"]
+}
+
+test "a lone tone that fades as slowly as a pan can is a strike, and not a switch" {
+  slow = [Played { hz: 587.0, amplitude: 3000.0, decay: 0.5 }]
+  expect events_in(Session(2.0).strike(0.5, slow).strike(1.0, slow)) == ["strike 0.5", "strike 1"]
 }

@@ -63,6 +63,8 @@ pub fn sure_decay(found: Found, waves: [Wave], span: Size, sample_rate: F64) -> 
   if least_decay * sample_rate > max_hum_decay { least_decay } else { 0.0 }
 }
 
+pub fn Standing.frequency(self) -> F64 { @wave.pole.frequency }
+
 // Returns the same tone, with its time counted from `time`.
 pub fn Standing.from(self, time: F64) -> Standing {
   Standing { ..self, terms: @terms.map(term => term.from(time)), wave: @wave.from(time) }

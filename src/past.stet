@@ -3,6 +3,7 @@
 // louder. Time is counted in samples, from the end of the strike's attack.
 import ./band { Band }
 import ./breaks { power, samples_in }
+import ./events { Switch }
 import ./glide { clusters_of, overlap }
 import ./hum { Standing, find_hum, standing_tones, sure_decay }
 import ./level { is_steady, starts_late, would_show_fade }
@@ -144,7 +145,14 @@ pub fn Past.next(
   }
 }
 
-fn Past.from(self, time: Int) -> Past {
+// Returns the past without the tones that were switched off.
+pub fn Past.without(take self, switches: [Switch], sample_rate: Int) -> Past {
+  @standing.retain(tone => not switches.any(switch => switch.is_at(tone.frequency(), sample_rate)))
+  self
+}
+
+// Returns the same past, with its time counted from `time`.
+pub fn Past.from(self, time: Int) -> Past {
   Past {
     ..self,
     standing: @standing.map(tone => tone.from(F64(time))),

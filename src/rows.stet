@@ -356,8 +356,13 @@ pub const max_hum_decay = 0.23
 // Going by the decay alone: in under a second, a swelling tone can look steady. A faint tone's
 // decay is uncertain, so it gets the benefit of three standard errors.
 fn is_hum(tone: Tone, seconds: F64) -> Bool {
-  error = (6.0 / 10.0.pow(tone.snr_db / 10.0)).sqrt() / seconds
-  tone.predates_strike or (seconds >= 1.0 and tone.decay + 3.0 * error < max_hum_decay)
+  tone.predates_strike
+    or (seconds >= 1.0 and tone.decay + decay_doubt(tone, seconds) < max_hum_decay)
+}
+
+// Returns three standard errors of the tone's decay, if it was heard for this long.
+pub fn decay_doubt(tone: Tone, seconds: F64) -> F64 {
+  3.0 * ((6.0 / 10.0.pow(tone.snr_db / 10.0)).sqrt() / seconds)
 }
 
 // Returns the row's tone, if that's heard as a tone of the pan.

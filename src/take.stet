@@ -1,15 +1,16 @@
 // Cuts a take into its strikes, and gives each its whole table. None of this depends on the
 // caller's buffers.
 import ./breaks { samples_in }
-import ./events { Event, are_in_sequence, find_events }
+import ./events { Event, Switch, Timeline, are_in_sequence, find_events }
 import ./fit { fit }
 import ./past { Past, good_lead }
 import ./recording { Bits, Recording, find_clipping, has_flat_top, is_full_scale }
 import ./request { Note, Refusal, accept, is_long_enough, is_too_short }
 import ./rows {
-  Row, answers_targets, follows_frequencies, gives_cents, has_no_tone_twice, tabulate,
+  Row, answers_targets, decay_doubt, follows_frequencies, gives_cents, has_no_tone_twice,
+  max_hum_decay, tabulate,
 }
-import ./tone { fit_tones_after }
+import ./tone { Tone, fit_tones_after }
 
 // Why a strike stopped ringing freely.
 pub type Ending = struck_again | damped | take_ended
@@ -63,52 +64,69 @@ pub fn hear_take(recording: Recording, note: Note, depth: Bits) -> List<Heard> {
   claim every strike in result { is_judged(strike, recording, note) }
 
   Recording { samples, sample_rate, .. } = recording
-  var spans = spans_of(find_events(samples, sample_rate, note), samples.size, sample_rate)
+  Timeline { events, switches } = find_events(samples, sample_rate, note)
+  var spans = spans_of(events, samples.size, sample_rate)
 
   // A strike at the very start has too little before it to be placed well.
-  if spans.size == 1
-      or (spans.first() is some(first)
-        and first.onset < samples_in(max_disagreement, sample_rate)) {
+  if spans.first() is some(first)
+      and ((spans.size == 1 and passing_in(switches, first.onset, first.end).is_empty())
+        or first.onset < samples_in(max_disagreement, sample_rate)) {
     spans[0].onset = first_onset(recording, note, spans[0])
   }
 
   var strikes = List<Heard>(), past = Past {}
   for span in spans {
-    past = past_of(recording, span.onset, strikes.last(), past)
-    strikes.push(hear(recording, note, depth, span, past))
+    past = past_of(recording, span.onset, strikes.last(), past, switches)
+    strikes.push(hear(recording, note, depth, span, past, switches))
   }
 
   strikes
 }
 
 // Returns the past of the strike at this onset. `earlier` is that of the previous one.
-fn past_of(recording: Recording, onset: Size, previous: Heard?, earlier: Past) -> Past {
+fn past_of(
+  recording: Recording,
+  onset: Size,
+  previous: Heard?,
+  earlier: Past,
+  switches: [Switch],
+) -> Past {
   Recording { samples, sample_rate, .. } = recording
   last = previous else return Past.of_take(samples[..onset], sample_rate)
-  Lead { start, end } = find_lead(recording, onset, last)
+  passing = passing_in(switches, last.span.onset, onset)
+  Part { start, end } = find_lead(recording, onset, last, passing)
   tones = last.rows.filter_map(row => row.tone)
-  earlier.next(tones, onset - last.span.onset, samples[start..end], onset - end, sample_rate)
+  earlier.without(passing, sample_rate)
+    .next(tones, onset - last.span.onset, samples[start..end], onset - end, sample_rate)
 }
 
-// The samples that tell what was already sounding before a strike.
-data Lead { start: Size, end: Size }
+// Returns the switches between two samples, unless they only start hum, which a fit can allow for.
+fn passing_in(switches: [Switch], start: Size, end: Size) -> List<Switch> {
+  between = switches.filter(switch => start < switch.at < end)
+  if between.all(switch => switch.stays_on) { [] } else { between }
+}
+
+// Some of a take's samples.
+data Part { start: Size, end: Size }
 
 // In seconds. A hand takes about this long to stop a note, which until then hides faint hum.
 const hand_time = 0.1
 
-// A lead has no strike, hand or clipping in it, which its fit would take for many tones.
-fn find_lead(recording: Recording, onset: Size, previous: Heard) -> Lead {
+// Returns the lead, which tells what was already sounding before a strike. It has no strike, hand,
+// switch or clipping in it, which its fit would take for many tones.
+fn find_lead(recording: Recording, onset: Size, previous: Heard, passing: [Switch]) -> Part {
   Recording { samples, sample_rate, .. } = recording
   Heard { span, refusal, .. } = previous
-  var start = min(span.onset + samples_in(strike_margin, sample_rate), onset)
+  var start =
+    min((passing.last()?.at else span.onset) + samples_in(strike_margin, sample_rate), onset)
   if refusal is some(:clipped(at)) { start = max(start, after_clipping(samples[..onset], at)) }
-  if span.ending is not :damped { return Lead { start, end: onset } }
+  if span.ending is not :damped { return Part { start, end: onset } }
 
   // If the hand came just before this strike, there's more to hear before the hand.
   hand = span.end + samples_in(hand_margin + hand_time, sample_rate)
-  since_hand = Lead { start: hand.clamp(start, onset), end: onset }
+  since_hand = Part { start: hand.clamp(start, onset), end: onset }
   enough = min(samples_in(good_lead, sample_rate), span.end - start)
-  if onset - since_hand.start >= enough { since_hand } else { Lead { start, end: span.end } }
+  if onset - since_hand.start >= enough { since_hand } else { Part { start, end: span.end } }
 }
 
 // Returns where the samples stop coming near the level of this clipped one, on either side.
@@ -161,7 +179,14 @@ fn first_onset(recording: Recording, note: Note, span: Span) -> Size {
   if is_near { onset } else { span.onset }
 }
 
-fn hear(recording: Recording, note: Note, depth: Bits, span: Span, past: Past) -> Heard {
+fn hear(
+  recording: Recording,
+  note: Note,
+  depth: Bits,
+  span: Span,
+  past: Past,
+  switches: [Switch],
+) -> Heard {
   proved require depth == recording.bits, span.onset < span.end
   claim result.span == span and is_judged(result, recording, note)
 
@@ -178,6 +203,51 @@ fn hear(recording: Recording, note: Note, depth: Bits, span: Span, past: Past) -
     return Heard { span, refusal: :too_short }
   }
 
-  tones = fit_tones_after(past, samples[onset..end], sample_rate)
-  Heard { span, rows: tabulate(tones, note, F64(end - onset) / F64(sample_rate)) }
+  passing = passing_in(switches, onset, end)
+  clear = clear_part(span, passing, sample_rate, note)
+
+  // A steady tone is told by its switch, which is surer than the past if it's beside a partial.
+  known = past.without(
+    passing.filter(switch => switch.at <= clear.start or not switch.fades),
+    sample_rate,
+  )
+  seconds = F64(clear.end - clear.start) / F64(sample_rate)
+  fitted = fit_tones_after(known, samples[onset..clear.end], sample_rate, skip: clear.start - onset)
+  tones = without_passing(fitted, passing, seconds, sample_rate)
+  Heard { span, rows: tabulate(tones, note, seconds) }
+}
+
+// In seconds. This much of a strike is enough to fit it well.
+const good_part = 0.3
+
+// Returns the part of a strike to fit, which has no switch in it. That's the first that's long
+// enough, or else the longest.
+fn clear_part(span: Span, passing: [Switch], sample_rate: Int, note: Note) -> Part {
+  margin = samples_in(strike_margin, sample_rate)
+  parts = List
+    .filled_by(passing.size + 1, index => Part {
+      start: passing.get(index - 1)?.at else span.onset,
+      end: passing.get(index).map(switch => max(switch.at - margin, 0)) else span.end,
+    })
+    .filter(part => is_long_enough(part.end - part.start, sample_rate, note))
+  parts.first_where(part => part.end - part.start >= samples_in(good_part, sample_rate))
+    else parts.max_by(part => part.end - part.start)
+    else Part { start: span.onset, end: span.end }
+}
+
+// A row is played through the whole strike, so hum that doesn't last stays in the leftover.
+fn without_passing(tones: [Tone], passing: [Switch], seconds: F64, sample_rate: Int) -> List<Tone> {
+  proved require every tone in tones { tone.snr_db >= 15.0 }
+  claim every rank, tone in result { tone.rank == rank and tone.snr_db >= 15.0 }
+
+  var kept = List<Tone>()
+  for tone in tones {
+    is_passing = (tone.predates_strike or tone.decay - decay_doubt(tone, seconds) < max_hum_decay)
+      and passing.any(
+        switch => switch.is_at(tone.wave(F64(sample_rate)).pole.frequency, sample_rate)
+      )
+    if not is_passing { kept.push(Tone { ..tone, rank: kept.size }) }
+  }
+
+  kept
 }

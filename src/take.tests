@@ -161,3 +161,19 @@ test "a neighbor that was gliding before the first strike stays hum" {
   expect strikes.size == 2
   for strike in strikes { expect strike.kinds()[..3] == [:partial, :partial, :missing] }
 }
+
+test "a strike rings on through a tone that stops, which has no row and takes no target" {
+  (from, to) = each((0.0, 0.65), (0.0, 1.2), (0.9, 1.3))
+  session = Session(2.0).strike(0.5, the_d[..2]).beep(881.0, 2000.0, from, to)
+  expect strikes_in(session.samples()) is [only]
+    and only.span == Span { onset: sample_at(0.5), end: sample_at(2.0), ending: :take_ended }
+    and only.kinds() == [:partial, :partial, :missing]
+    and only.rows[0].tone is some(tone)
+    and tone.amplitude.is_near(9000.0, 10.0)
+}
+
+test "a reference that has stopped doesn't make a later, softer strike hum" {
+  session = Session(2.5).beep(293.66, 6000.0, 0.0, 0.9).strike(0.3, the_slow_d)
+  expect strikes_in(session.strike(1.45, the_slow_d, 0.15).samples()) is [_, second]
+    and second.has_just_partials()
+}

@@ -1,8 +1,9 @@
 // Tones in a tuner's units: fitting them to a strike, and playing them back as integers.
 import math { tau }
 import ./complex { Complex }
+import ./group { Group }
 import ./past { Past }
-import ./search { find_waves, min_snr_db }
+import ./search { Found, find_waves, min_snr_db }
 import ./wave { Bend, Pole, Wave, sum_at }
 
 // At t seconds after the onset, a tone's value is
@@ -56,15 +57,17 @@ pub fn fit_tones(strike: [i32], sample_rate: Int, lead: [i32] = []) -> List<Tone
   fit_tones_after(Past.of(lead, sample_rate), strike, sample_rate)
 }
 
-// Does the same for a strike whose past is known.
-pub fn fit_tones_after(past: Past, strike: [i32], sample_rate: Int) -> List<Tone> {
-  require sample_rate > 0, strike.size > sample_rate / attacks_per_second
+// Does the same for a strike whose past is known. The fit may `skip` its first samples, but the
+// tones are still described from the onset.
+pub fn fit_tones_after(past: Past, strike: [i32], sample_rate: Int, skip: Size = 0) -> List<Tone> {
+  require sample_rate > 0, strike.size - skip > sample_rate / attacks_per_second
   claim every rank, tone in result { tone.rank == rank and tone.snr_db >= min_snr_db }
   claim every tone in result { not (past.is_blank() and tone.predates_strike) }
 
   (rate, attack) = (F64(sample_rate), sample_rate / attacks_per_second)
   ringing = strike[attack..]
-  found = find_waves(ringing.map(sample => F64(sample)), max_decay / rate, past)
+  signal = ringing.map(sample => F64(sample))
+  found = carried_back(find_waves(signal[skip..], max_decay / rate, past.from(skip)), skip, signal)
   var tones = List<Tone>()
   for rank, each in found.sorted_by(each => -each.wave.energy(ringing.size)) {
     Wave { pole, amplitude, bend } = each.wave.from(-F64(attack))
@@ -84,6 +87,23 @@ pub fn fit_tones_after(past: Past, strike: [i32], sample_rate: Int) -> List<Tone
   }
 
   tones
+}
+
+// Returns the waves that were found after `skip` samples of the signal, as they were at its start.
+// A brief one would grow too much by then to be trusted, so its amplitude is measured there.
+fn carried_back(found: [Found], skip: Size, signal: [F64]) -> List<Found> {
+  var all = found.map(each => Found { ..each, wave: each.wave.from(-F64(skip)) })
+  is_brief = all.map(each => each.wave.pole.decay * F64(skip) > 1.0 and each.wave.bend is none)
+  if not is_brief.has(true) { return all }
+
+  var rest = copy signal, brief = List<Int>()
+  for index, each in all {
+    if is_brief[index] { brief.push(index) } else { each.wave.subtract_from(edit rest) }
+  }
+
+  group = Group.at(brief.map(index => all[index].wave.pole), rest) else return all
+  for at, index in brief { all[index].wave = group.waves[at] }
+  all
 }
 
 // Returns how many of the last samples of `lead` the tones were already ringing in. Their time
