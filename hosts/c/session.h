@@ -55,6 +55,12 @@ static inline void sound_steadily(Session session, double hz, double amplitude, 
   }
 }
 
+// Adds all that's in the take once more, this much later and at this share of its level.
+static inline void echo(Session session, double delay, double share) {
+  size_t lag = sample_at(session, delay);
+  for (size_t at = session.size; at-- > lag;) session.sound[at] += share * session.sound[at - lag];
+}
+
 static inline void cut(Session session, double level) {
   for (size_t at = 0; at < session.size; at++) session.sound[at] = fmin(fmax(session.sound[at], -level), level);
 }
