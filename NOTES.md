@@ -32,6 +32,7 @@ None.
     within README.md's limit.
 18. A sound that has stopped never hides a partial, and its stopping is never a strike, within README.md's
     limit.
+19. An echo gives no tone, beat or neighbor that wasn't played, within README.md's limit.
 
 ## Other rules
 - A recording is one channel of integers, 8 to 24 bits deep. It holds one strike for `analyze`, and
@@ -53,7 +54,9 @@ None.
   have as much energy as the strike, or any amount if it was steady.
 - If the strike's tones were already ringing before the onset, as when a recording is trimmed and the
   note swells, the onset moves back to where they begin. `too_short` is judged before that.
-- The fit skips the first 10 ms, but tones are described and played from the onset.
+- The fit skips the first 10 ms, and all that comes before an echo, but tones are described and played from
+  the onset. Such a tone's strength includes its echo. One that fades by over a neper in the skipped time gets
+  the strength that fits the whole strike best.
 - A tone has an amplitude of at least one step, decays by at most 100 per second, and rings for
   about 18 cycles or more before it has faded by 60 dB. Anything else stays in the leftover, as does
   the recorder's offset.

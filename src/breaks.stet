@@ -8,8 +8,8 @@ import ./equations { Equations }
 import ./recording { find_onset_in, level_spacing, rounding_power }
 
 // `surprise` is the power of the sound that wasn't predicted, and `before` that of all the sound
-// just before it.
-pub data Break { at: Size, surprise: F64, before: F64 }
+// just before it. The sound rang freely up to `calm_until`, which is earlier if it had a jolt.
+pub data Break { at: Size, surprise: F64, before: F64, calm_until: Size }
 
 // Whether the whole sound got far louder.
 pub fn Break.is_leap(self) -> Bool { @surprise > leap_ratio * @before }
@@ -37,6 +37,13 @@ const min_steps = 2.0
 
 const leap_ratio = 8.0
 
+// Just after a break, a miss can be too faint for another, and still have this many times the usual
+// power, as an echo's does. A mixture that's learned across such a jolt may predict wildly, so the
+// one from before it is kept as a check.
+const jolt_ratio = 30.0
+
+type Jolt { at: Size, mixture: Mixture }
+
 // Returns the breaks in a note of this pitch, in order. The first sample isn't one.
 pub fn find_breaks(samples: [i32], sample_rate: Int, pitch_hz: F64) -> List<Break> {
   require sample_rate > 0
@@ -47,12 +54,14 @@ pub fn find_breaks(samples: [i32], sample_rate: Int, pitch_hz: F64) -> List<Brea
   step = F64(level_spacing(samples) else return [])
   band = without_noise(samples, sample_rate, pitch_hz)
   var breaks = List<Break>(), since = 0, now = reaches_of_past * shortest
-  var last_miss = 0.0, noise = F64.infinity()
+  var last_miss = 0.0, noise = F64.infinity(), jolt: Jolt? = none
   while now < samples.size {
     reach = min((now - since) / reaches_of_past, longest)
     (past, learned) = (reaches_of_past * reach, reaches_of_past / 2 * reach)
     sound = band[now - past..].first_items(past + 2 * reach)
-    misses = misses_in(sound, reach)
+    mixture = Mixture.of(sound, reach)
+    misses = mixture.misses_in(sound, past - learned)
+    if jolt is some(earlier) and now - earlier.at > past { jolt = none }
     miss = power(misses[learned..].first_items(reach))
     usual = max(max(last_miss, power(misses[..learned])), rounding_power * step * step)
     if reach == longest { noise = min(noise, usual) }
@@ -66,11 +75,28 @@ pub fn find_breaks(samples: [i32], sample_rate: Int, pitch_hz: F64) -> List<Brea
     if is_surprising and (reach >= 2 * shortest or level > leap_ratio * before) {
       // It may have begun too late in the last reach to be noticed there.
       rise = find_onset_in(misses[learned - reach..].first_items(2 * reach)) else reach
-      surprise = power(misses[learned - reach + rise..].first_items(reach))
+      var surprise = power(misses[learned - reach + rise..].first_items(reach))
       since = now - reach + rise
-      breaks.push(Break { at: since, surprise, before })
-      (now, last_miss) = (since + reaches_of_past * shortest, 0.0)
+      if jolt is some(earlier) {
+        surprise = min(
+          surprise,
+          power(earlier.mixture.misses_in(sound, past - reach + rise).first_items(reach)),
+        )
+      }
+
+      breaks.push(Break {
+        at: since,
+        surprise,
+        before,
+        calm_until: min(jolt?.at else since, since),
+      })
+
+      (now, last_miss, jolt) = (since + reaches_of_past * shortest, 0.0, none)
     } else {
+      if jolt is none and reach < longest and miss > jolt_ratio * usual {
+        jolt = Jolt { at: now, mixture }
+      }
+
       (now, last_miss) = (now + reach, miss)
     }
   }
@@ -99,9 +125,11 @@ fn without_noise(samples: [i32], sample_rate: Int, pitch_hz: F64) -> List<F64> {
 const lag_count = 32
 const max_examples = 600
 
-// Returns what's left of the second half of the past, and of what comes after it, once each sample
-// is predicted from those that are 1 to 3 reaches before it.
-fn misses_in(sound: [F64], reach: Size) -> List<F64> {
+// Predicts a sample from those that are these `lags` before it.
+type Mixture { lags: List<Int>, weights: List<F64> }
+
+// Learns to predict the second half of the past, with lags of 1 to 3 reaches.
+fn Mixture.of(sound: [F64], reach: Size) -> Mixture {
   first = reaches_of_past / 2 * reach
   lags = scattered(lag_count, first - reach).map(offset => reach + offset)
   examples = scattered(max_examples, first).map(offset => first + offset)
@@ -116,11 +144,15 @@ fn misses_in(sound: [F64], reach: Size) -> List<F64> {
   }
 
   // Silence has no solution, and predicts silence.
+  Mixture { lags, weights: equations.damped(0, 1e-7).solve()?.weights else [] }
+}
+
+// Returns what's left of the sound from `first` on, once each sample is predicted.
+fn Mixture.misses_in(self, sound: [F64], first: Size) -> List<F64> {
   var misses = copy sound[first..]
-  solution = equations.damped(0, 1e-7).solve() else return misses
-  for index, lag in lags {
-    earlier = sound[first - lag..sound.size - lag]
-    for at in 0..misses.size { misses[at] -= solution.weights[index] * earlier[at] }
+  for index, weight in @weights {
+    earlier = sound[first - @lags[index]..sound.size - @lags[index]]
+    for at in 0..misses.size { misses[at] -= weight * earlier[at] }
   }
 
   misses

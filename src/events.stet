@@ -153,10 +153,14 @@ fn Listener.judge(self, last: Event?, switch: Switch?, this: Break, later: [Brea
     return :nothing
   }
 
-  now = at - @length(slack)
+  var now = at - @length(slack)
   since = max(last.map(event => event.at + @length(slack)) else 0, now - @length(hindsight))
   from = max(since, switch.map(each => each.at + @length(slack)) else 0)
+  is_quick = last is some(event) and event.cause is :strike and since > now - @length(hindsight)
   if now - from < @length(slack) { return :nothing }
+
+  // A fit across a jolt would predict badly.
+  if this.calm_until - from >= @length(glimpse) { now = min(now, this.calm_until) }
 
   // A leap at the very end can't be told from a strike, which would spoil the last one's table.
   if this.is_leap() and last is not none and @samples.size - at < 2 * @length(glimpse) {
@@ -200,7 +204,6 @@ fn Listener.judge(self, last: Event?, switch: Switch?, this: Break, later: [Brea
   if stop is some(found) { return :switch(found) }
 
   onset = @place(new, at - from)
-  is_quick = last is some(event) and event.cause is :strike and since > now - @length(hindsight)
   share = if is_quick { min_quick_share } else { min_strike_share }
 
   // A glide can fool either way of predicting the sound, but seldom both.

@@ -136,3 +136,9 @@ test "a lone tone that fades as slowly as a pan can is a strike, and not a switc
   slow = [Played { hz: 587.0, amplitude: 3000.0, decay: 0.5 }]
   expect events_in(Session(2.0).strike(0.5, slow).strike(1.0, slow)) == ["strike 0.5", "strike 1"]
 }
+
+test "an echo is neither a strike nor a hand, and doesn't hide its strike" {
+  (delay, share, hz) = each((0.0733, 0.1, 362.7), (0.0459, 0.24, 70.9), (0.0622, 0.17, 102.5))
+  tones = the_d.map(tone => Played { ..tone, hz: tone.hz * hz / 293.7 })
+  expect events_in(Session(1.5).strike(0.5, tones).echo(delay, share)) == ["strike 0.5"]
+}

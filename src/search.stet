@@ -67,6 +67,15 @@ pub fn find_waves(take signal: List<F64>, max_decay: F64, past: Past = Past {}) 
     .filter(found => is_ringing(found.wave.pole, length, max_decay))
 }
 
+// Does the same, but keeps the clear waves that don't ring, such as a thump's.
+pub fn find_all_waves(take signal: List<F64>, max_decay: F64, past: Past) -> List<Found> {
+  require signal.size > 0
+  claim every found in result { found.snr_db >= min_snr_db }
+  claim every found in result { not (past.is_blank() and found.predates_strike) }
+
+  search_in(signal, max_decay, past, 0.0)
+}
+
 // Returns just the waves that make up most of the signal, including clear ones that have too few
 // cycles to ring. That's much quicker for a sound with no end of faint waves, as a clipped one is.
 pub fn find_main_waves(take signal: List<F64>, max_decay: F64) -> List<Wave> {

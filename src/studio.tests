@@ -86,6 +86,15 @@ pub fn Session.damp(take self, time: F64, decay: F64 = 40.0) -> Session {
   self
 }
 
+// Adds all that was struck once more, this much later and at this share of its level.
+pub fn Session.echo(take self, delay: F64, share: F64) -> Session {
+  for at in reverse sample_at(delay)..@struck.size {
+    @struck[at] += share * @struck[at - sample_at(delay)]
+  }
+
+  self
+}
+
 pub fn Session.knock(take self, time: F64, level: F64 = 3000.0, decay: F64 = 150.0) -> Session {
   for at, value in sound([], F64(@other.size) / F64(rate) - time, level, seed: 2) {
     @other[sample_at(time) + at] += value * (-decay * F64(at) / F64(rate)).exp()

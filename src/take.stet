@@ -88,7 +88,7 @@ fn past_of(
   recording: Recording,
   onset: Size,
   previous: Heard?,
-  earlier: Past,
+  take earlier: Past,
   switches: [Switch],
 ) -> Past {
   Recording { samples, sample_rate, .. } = recording

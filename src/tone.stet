@@ -1,9 +1,10 @@
 // Tones in a tuner's units: fitting them to a strike, and playing them back as integers.
 import math { tau }
 import ./complex { Complex }
+import ./echo { find_waves_after_echo }
 import ./group { Group }
 import ./past { Past }
-import ./search { Found, find_waves, min_snr_db }
+import ./search { Found, min_snr_db }
 import ./wave { Bend, Pole, Wave, sum_at }
 
 // At t seconds after the onset, a tone's value is
@@ -67,7 +68,8 @@ pub fn fit_tones_after(past: Past, strike: [i32], sample_rate: Int, skip: Size =
   (rate, attack) = (F64(sample_rate), sample_rate / attacks_per_second)
   ringing = strike[attack..]
   signal = ringing.map(sample => F64(sample))
-  found = carried_back(find_waves(signal[skip..], max_decay / rate, past.from(skip)), skip, signal)
+  late = find_waves_after_echo(signal[skip..], sample_rate, past.from(skip))
+  found = carried_back(late.found, skip + late.skip, signal)
   var tones = List<Tone>()
   for rank, each in found.sorted_by(each => -each.wave.energy(ringing.size)) {
     Wave { pole, amplitude, bend } = each.wave.from(-F64(attack))

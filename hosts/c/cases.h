@@ -1,14 +1,17 @@
-// Checks cases that are given in full, at 44.1 kHz and 16 bits. Each has to hold for ten draws of the hiss.
+// Checks cases that are given in full, at 44.1 kHz and 16 bits. Each has to hold for every draw of the hiss.
 #ifndef CASES_H
 #define CASES_H
 #include "expect.h"
 #include "session.h"
 
-enum { RATE = 44100, DRAWS = 10, HAND = 40, OCTAVE = 1, TWELFTH = 2 };
+enum { RATE = 44100, HAND = 40, OCTAVE = 1, TWELFTH = 2 };
 
 static const Mode THE_D[] = {{293.7, 9000, 2.5, 0}, {587.5, 5000, 3.5, 1}, {881, 1500, 6, 2}};
 static const double D_CENTS[] = {0.2, 0.5, 0};
 static const steelpan_Note D4 = {.pitch_hz = 293.66, .targets = {HARMONICS, 3}};
+
+// A program's argument is how many draws to try.
+static inline int count_draws(int argc, char **argv) { return argc > 1 ? atoi(argv[1]) : 10; }
 
 static inline Judgment hear_case(Call call, Session session, steelpan_Note note) { return hear(call, session, 3, 16, &note); }
 

@@ -51,8 +51,8 @@ static void test_a_brief_twin_is_no_echo(Call call) {
   EXPECT(beats_at(take.tables[0][TWELFTH], 7) && beats_at(row_at(&take, steelpan_Kind_extra, 888), 7));
 }
 
-int main(void) {
-  for (int draw = 0; draw < DRAWS; draw++) {
+int main(int argc, char **argv) {
+  for (int draw = 0; draw < count_draws(argc, argv); draw++) {
     for (Call call = ONE_STRIKE; call <= TAKE; call++) {
       test_an_echo_adds_nothing(call, 0.03, 0.3);
       test_an_echo_adds_nothing(call, 0.03, 0.1);

@@ -54,8 +54,8 @@ static void test_a_beep_between_strikes(void) {
   EXPECT(is_strike(take.strikes[0], 0.5, steelpan_Ending_damped) && is_strike(take.strikes[1], 3, steelpan_Ending_take_ended));
 }
 
-int main(void) {
-  for (int draw = 0; draw < DRAWS; draw++) {
+int main(int argc, char **argv) {
+  for (int draw = 0; draw < count_draws(argc, argv); draw++) {
     for (Call call = ONE_STRIKE; call <= TAKE; call++) {
       test_a_reference_that_was_switched_off(call, 2000);
       test_a_reference_that_was_switched_off(call, 1000);

@@ -40,8 +40,8 @@ static void test_following_the_lower_tone(void) {
   }
 }
 
-int main(void) {
-  for (int draw = 0; draw < DRAWS; draw++) {
+int main(int argc, char **argv) {
+  for (int draw = 0; draw < count_draws(argc, argv); draw++) {
     test_only_a_hand_ends_it(false);
     test_only_a_hand_ends_it(true);
     test_following_the_lower_tone();

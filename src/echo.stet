@@ -1,0 +1,115 @@
+// Fits a strike after its echo has arrived. An echo makes each tone jump to another strength, which
+// decaying waves can only imitate, as false tones. From then on, the same tones ring freely again.
+import ./breaks { power, samples_in }
+import ./past { Past }
+import ./search { Found, find_all_waves, find_main_waves, is_ringing, min_snr_db }
+import ./strength { strength_error, strength_just_at }
+import ./tone { max_decay }
+import ./wave { Wave }
+
+// The waves that were found after `skip` samples of a signal. Their time starts there.
+pub data Late { skip: Size, found: List<Found> }
+
+// Returns the waves that ring, after the last echo if there's any.
+pub fn find_waves_after_echo(signal: [F64], sample_rate: Int, past: Past) -> Late {
+  require signal.size > 0
+  claim every found in result.found { found.snr_db >= min_snr_db }
+  claim every found in result.found { not (past.is_blank() and found.predates_strike) }
+
+  fastest = max_decay / F64(sample_rate)
+  var found = find_all_waves(signal, fastest, past)
+  skip = find_echo(found, signal.first_items(samples_in(excerpt, sample_rate)), sample_rate) else 0
+  if skip > 0 {
+    found = find_all_waves(signal[skip..], fastest, past.from(skip))
+  }
+
+  Late {
+    skip,
+    found: found.filter(each => is_ringing(each.wave.pole, signal.size - skip, fastest)),
+  }
+}
+
+// These are in seconds. An echo is looked for this far into the signal, a moment at a time.
+const latest_echo = 0.11
+const moment = 0.02
+
+// It's judged by this much of the signal, of which this much has to come after it.
+const excerpt = 0.4
+const min_rest = 0.1
+
+// The tones that are listened to have this share of the loudest one's strength in the first two
+// moments. One that starts any later isn't an echo.
+const min_opening_share = 0.3
+
+// An echo makes one of them jump by this share of the loudest. A fit across that misses it by at
+// least a fifth as much.
+const min_jump = 0.02
+const min_miss = min_jump / 5.0
+
+// A fit from after the last jump misses it by at most this share of that.
+const max_late_miss = 0.25
+
+// Each takes another fit to find.
+const max_echoes = 3
+
+// Returns how much of the sound to skip, if it has an echo. The waves were `found` in all of it.
+fn find_echo(found: [Found], sound: [F64], sample_rate: Int) -> Size? {
+  step = samples_in(moment, sample_rate)
+  opening = sound.first_items(2 * step)
+  own = found.filter(each => not each.predates_strike).map(each => each.wave.pole.frequency)
+  loudest = try own.map(pitch => strength_just_at(pitch, opening)).max()
+  pitches = own.filter(pitch => strength_just_at(pitch, opening) >= min_opening_share * loudest)
+
+  whole = left_by(found.map(each => each.wave), sound, 0)
+  first = try pitches
+    .filter_map(pitch => find_miss(whole, pitch, 0, sample_rate))
+    .max_by(miss => miss.strength)
+  if first.strength < min_miss * loudest { return none }
+
+  var skip = first.end
+  for _ in 0..max_echoes {
+    if sound.size - skip < samples_in(min_rest, sample_rate) { return none }
+
+    waves = find_main_waves(copy sound[skip..], max_decay / F64(sample_rate))
+    left = left_by(waves, sound, skip)
+    next = find_miss(left, first.pitch, skip, sample_rate)
+    before = strength_just_at(first.pitch, left[..max(first.end - 3 * step / 2, step / 2)])
+    if next is some(miss) and miss.strength > max_late_miss * first.strength {
+      skip = miss.end
+      continue
+    }
+
+    // Carried back, those waves are too strong or too weak before the jump.
+    return if before > max(first.strength / 2.0, min_jump * loudest) { skip } else { none }
+  }
+
+  none
+}
+
+// Returns what's left of the sound by waves that were fitted to it after `skip` samples.
+fn left_by(waves: [Wave], sound: [F64], skip: Size) -> List<F64> {
+  var left = copy sound
+  for wave in waves { wave.from(-F64(skip)).subtract_from(edit left) }
+  offset = left[skip..].sum() / F64(left.size - skip)
+  left.map(value => value - offset)
+}
+
+// A fit misses the tone at this pitch by this strength, in some moments that are over by `end`.
+data Miss { pitch: F64, strength: F64, end: Size }
+
+// Returns the worst miss from `start` on that may be an echo's. A knock's doesn't stand out at any
+// one pitch.
+fn find_miss(left: [F64], pitch: F64, start: Size, sample_rate: Int) -> Miss? {
+  step = samples_in(moment, sample_rate)
+  hop = step.ceil_div(4)
+  end = min(samples_in(latest_echo, sample_rate), left.size - step)
+  misses = List.filled_by(max((end - start).ceil_div(hop), 0), index => {
+    piece = left[start + index * hop..].first_items(step)
+    strength = strength_just_at(pitch, piece)
+    if strength > strength_error(power(piece), step) { strength } else { 0.0 }
+  })
+
+  strength = try misses.max()
+  last = try misses.find_last_where(miss => miss > strength / 2.0)
+  Miss { pitch, strength, end: start + last * hop + 5 * step / 4 }
+}
