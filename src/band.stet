@@ -102,21 +102,23 @@ fn Band.holds(self, wave: Wave) -> Bool {
 
 const max_steps = 200
 
+// What a fit may do to each wave's pole, and to the speed at which it settles. Gliding waves that
+// start with the same ones can share them.
+pub type Poles = free | kept | shared
+
 // Returns the best waves near these, by Levenberg-Marquardt steps. A steady one stays steady.
-// With `keeps_poles`, each also keeps its pole, and the speed at which it settles.
-pub fn Band.fit(self, waves: [Wave], keeps_poles: Bool = false, steps: Int = max_steps) -> Fit {
-  var best = @judge(waves), equations = @equations_for(waves, keeps_poles), damping = 1e-4
+pub fn Band.fit(self, waves: [Wave], poles: Poles = :free, steps: Int = max_steps) -> Fit {
+  var best = @judge(waves), equations = @equations_for(waves, poles), damping = 1e-4
   for _ in 0..steps {
     if damping > most_damping { break }
 
-    if @stepped(best.waves, equations.damped(0, damping)) is some(next)
+    if @stepped(best.waves, equations.damped(0, damping), poles) is some(next)
         and next.misfit < best.misfit {
       // A step that was held back says little about how much more there is to gain.
       is_stalled = best.misfit - next.misfit < @noise / 100.0 and damping < 1e-6
       best = next
       if is_stalled { break }
-      (equations, damping) =
-        (@equations_for(best.waves, keeps_poles), max(damping / 10.0, least_damping))
+      (equations, damping) = (@equations_for(best.waves, poles), max(damping / 10.0, least_damping))
     } else {
       damping *= 30.0
     }
@@ -125,10 +127,16 @@ pub fn Band.fit(self, waves: [Wave], keeps_poles: Bool = false, steps: Int = max
   best
 }
 
-fn Band.stepped(self, waves: [Wave], equations: Equations) -> Fit? {
-  next = moved(waves, (try equations.solve()).weights)
+fn Band.stepped(self, waves: [Wave], equations: Equations, poles: Poles) -> Fit? {
+  var next = moved(waves, (try equations.solve()).weights)
+  if poles is :shared { next = next.map(wave => with_pole_of(next[0], wave)) }
   cancels = next.sum(wave => wave.energy(@span())) > max_cancellation * @left_by([])
   if cancels or not next.all(wave => @holds(wave)) { none } else { @judge(next) }
+}
+
+fn with_pole_of(model: Wave, wave: Wave) -> Wave {
+  bend = wave.bend.map(own => Bend { ..own, decay: model.bend?.decay else own.decay })
+  Wave { ..wave, pole: model.pole, bend }
 }
 
 // Returns how the logarithm of the wave's value changes with each of its parameters, in the order
@@ -171,7 +179,7 @@ fn moved(waves: [Wave], steps: [F64]) -> List<Wave> {
   next
 }
 
-fn Band.equations_for(self, waves: [Wave], keeps_poles: Bool) -> Equations {
+fn Band.equations_for(self, waves: [Wave], poles: Poles) -> Equations {
   var basis = List<List<F64>>(), surprises = List<(Int, F64)>(), kept = List<Int>()
   for wave in waves {
     first = basis.size
@@ -183,8 +191,15 @@ fn Band.equations_for(self, waves: [Wave], keeps_poles: Bool) -> Equations {
       }
     }
 
-    if keeps_poles {
-      kept.extend(pole_slopes.map(offset => first + offset).filter(row => row < basis.size))
+    // A pole that's shared moves with the first wave's.
+    if poles is :kept or (poles is :shared and first > 0) {
+      for offset in pole_slopes.filter(offset => first + offset < basis.size) {
+        kept.push(first + offset)
+        if poles is :shared {
+          basis[offset] =
+            List.filled_by(basis[offset].size, at => basis[offset][at] + basis[first + offset][at])
+        }
+      }
     }
 
     if wave.bend is not none { surprises.push((basis.size - 1, @surprise(wave))) }

@@ -20,7 +20,7 @@ pub fn find_waves_after_echo(signal: [F64], sample_rate: Int, past: Past) -> Lat
   var found = find_all_waves(signal, fastest, past)
   skip = find_echo(found, signal.first_items(samples_in(excerpt, sample_rate)), sample_rate) else 0
   if skip > 0 {
-    found = find_all_waves(signal[skip..], fastest, past.from(skip))
+    found = find_all_waves(signal[skip..], fastest, Past { ..past.from(skip), has_echo: true })
   }
 
   Late {

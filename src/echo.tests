@@ -44,3 +44,9 @@ test "a brief tone keeps about its strength, though it's fitted from its echo" {
 test "a strike that's too short to fit after its echo is fitted whole" {
   expect skipped(Session(each(0.1, 0.15)).strike(0.0, the_d).echo(0.06, 0.3)) == 0.0
 }
+
+test "a glide's echo is a second term at the pitch that it settles at" {
+  gliding = the_d.map(tone => Played { ..tone, glide_cents: 15.0 })
+  tones = frequencies_in(Session(1.5).strike(0.0, gliding).echo(each(0.03, 0.08), 0.2))
+  expect tones == [293.7, 293.7, 587.5, 587.5, 881.0, 881.0]
+}

@@ -2,7 +2,7 @@
 import ./band { Band, Fit }
 import ./search { min_snr_db }
 import ./survey { cell_width }
-import ./wave { Pole, Wave, gap_between }
+import ./wave { Bend, Pole, Wave, gap_between }
 
 // Returns the waves in groups whose spectral lines overlap, with the most energy first.
 pub fn clusters_of(waves: [Wave], length: Size) -> List<List<Wave>> {
@@ -73,6 +73,30 @@ pub fn resolve(
   tones = without_needless_bends(fit, band)
   if not tones.all(tone => settles(tone, band.span(), max_decay)) { return none }
   if has_glide(cluster) or has_glide(tones) { tones } else { none }
+}
+
+// An echo was struck later, so it has this many times as far to glide.
+const echo_bends = [1.15, 1.5, 2.5]
+
+// Returns one gliding tone and its echo, if they fit as well as the cluster does, and better than
+// the tone alone. The two settle at one pitch, and fade alike.
+pub fn resolve_echoed(cluster: [Wave], band: Band, max_decay: F64) -> List<Wave>? {
+  known = cluster.filter(wave => wave.bend is not none)
+  alone = band.fit([try band.likeliest(band.guesses([]) + known, [])])
+  tone = alone.waves[0]
+  pairs = echo_bends.filter_map(ratio => {
+    later = Wave {
+      ..tone,
+      bend: tone.bend.map(bend => Bend { ..bend, frequency: ratio * bend.frequency }),
+    }
+
+    band.likeliest([later], [tone]).map(echo => [tone, echo].list())
+  })
+
+  fit = try pairs.map(pair => band.fit(pair, :shared)).min_by(fit => fit.misfit)
+  margin = min_snr * band.noise
+  is_best = fit.misfit < min(band.left_by(cluster) + margin, alone.misfit - margin)
+  if is_best and settles(fit.waves[0], band.span(), max_decay) { fit.waves } else { none }
 }
 
 // Tones may leave this share of the band's loudness unexplained, beyond what the cluster does.

@@ -22,6 +22,8 @@ pub data Past {
   take_rate: F64? = none,
   // Hum only gets a rough fit, unless this fit has to tell what it will do next.
   is_for_lead: Bool = false,
+  // Whether the strike's echo has arrived by the time that the fit starts.
+  has_echo: Bool = false,
 }
 
 // With such a past, nothing is foreign.

@@ -29,7 +29,7 @@ pub fn resolve_over(
   if not (is_simpler or after < before / clear_lead) { return none }
 
   // A tone that's free takes up the remnants' errors, which then grow from strike to strike.
-  alike = band.fit(tones.map(tone => like_nearest(tone, remnants)), keeps_poles: true).waves
+  alike = band.fit(tones.map(tone => like_nearest(tone, remnants)), poles: :kept).waves
   if band.left_by(alike) < after + error / 10.0 { alike } else { tones }
 }
 

@@ -7,7 +7,7 @@ import math { pi }
 import ./band { Band }
 import ./complex { Complex }
 import ./fourier { Fourier }
-import ./glide { clusters_of, has_glide, resolve }
+import ./glide { clusters_of, has_glide, resolve, resolve_echoed }
 import ./group { Group }
 import ./hum { Standing, is_just_hum }
 import ./past { Past }
@@ -50,6 +50,7 @@ type Search {
   waves: List<Wave> = [],
   glides: List<Wave> = [],
   standing: [Standing],
+  has_echo: Bool,
   max_decay: F64,
   least_noise: F64,
   least_peak: F64,
@@ -95,6 +96,7 @@ fn search_in(take signal: List<F64>, max_decay: F64, past: Past, peak_share: F64
   var search = Search {
     residual: signal,
     standing: if past.is_for_lead { past.standing[..0] } else { past.standing[..] },
+    has_echo: past.has_echo,
     max_decay,
     least_noise,
     least_peak,
@@ -248,7 +250,12 @@ fn Search.resolve_glides(edit self, survey: Survey) -> Bool {
     if not has_glide(cluster) and is_just_hum(cluster, @standing, @residual) { continue }
 
     band = @band_of(cluster, survey)
-    tones = resolve(cluster, band, @max_decay, note_glides: has_glide(@glides)) else continue
+    note_glides = has_glide(@glides)
+
+    // Two steady waves may be a real pair, or a swell.
+    may_be_echoed = @has_echo and (note_glides or cluster.size > 2)
+    echoed = if may_be_echoed { resolve_echoed(cluster, band, @max_decay) } else { none }
+    tones = echoed else resolve(cluster, band, @max_decay, note_glides: note_glides) else continue
     @lift_cluster(cluster)
     @put_back(tones)
     has_changed = true
