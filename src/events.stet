@@ -19,8 +19,8 @@ pub type Cause = strike | hand
 pub data Event { at: Size, cause: Cause }
 
 // Another tone than the note's starts or stops. `change` is what that adds to the sound from then
-// on. One that `stays_on` is just hum. One that `fades` is another pan's.
-pub data Switch { at: Size, change: Wave, stays_on: Bool = false, fades: Bool = false }
+// on. One that `is_new` has started where nothing was sounding. One that `fades` is another pan's.
+pub data Switch { at: Size, change: Wave, is_new: Bool = false, fades: Bool = false }
 
 // In Hz. A switch's frequency is known at least this well.
 const switch_width = 1.0
@@ -176,7 +176,8 @@ fn Listener.judge(self, last: Event?, switch: Switch?, this: Break, later: [Brea
 
   near = @near_horizon(at, this.surprise, later)
   if @steady_tone(at, new[at - from..near - from]) is some(change) {
-    return :switch(Switch { at, change, stays_on: @stays_on(at, change) })
+    before = strength_at(change.pole.frequency, sound[..now - from])
+    return :switch(Switch { at, change, is_new: before < max_old_share * change.amplitude.size() })
   }
 
   // A short beep beside a partial is predicted too poorly for that, but its start tells what it is.
@@ -227,6 +228,9 @@ fn is_all_of(wave: Wave, sound: [F64], noise: F64 = 0.0) -> Bool {
   power(rest) < max_other_change * power(sound) + noise
 }
 
+// Before a new tone, the sound near its pitch had at most this share of its strength.
+const max_old_share = 0.25
+
 // The power of a steady tone varies by less than this share, even if it's low and brief.
 const max_unsteady_share = 0.1
 
@@ -253,12 +257,6 @@ fn Listener.steady_tone(self, at: Size, sound: [F64]) -> Wave? {
 
   // A strike that's clipped can keep one level too.
   if find_cut(@samples[at..at + sound.size]) is none { tone.from(-F64(start)) } else { none }
-}
-
-fn Listener.stays_on(self, at: Int, tone: Wave) -> Bool {
-  (start, strength) = (at + @length(slack), tone.amplitude.size())
-  heard = strength_at(tone.pole.frequency, @sound(start, start + @length(glimpse)))
-  heard > strength / 2.0 and @is_hum(start, tone.pole, 0.0)
 }
 
 // Returns the wave whose stopping, soon after `at`, is all that's `new`. It has no other close

@@ -100,10 +100,11 @@ fn past_of(
     .next(tones, onset - last.span.onset, samples[start..end], onset - end, sample_rate)
 }
 
-// Returns the switches between two samples, unless they only start hum, which a fit can allow for.
+// Returns the switches between two samples, unless they only start new tones, which a fit takes for
+// hum.
 fn passing_in(switches: [Switch], start: Size, end: Size) -> List<Switch> {
   between = switches.filter(switch => start < switch.at < end)
-  if between.all(switch => switch.stays_on) { [] } else { between }
+  if between.all(switch => switch.is_new) { [] } else { between }
 }
 
 // Some of a take's samples.

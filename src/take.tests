@@ -177,3 +177,10 @@ test "a reference that has stopped doesn't make a later, softer strike hum" {
   expect strikes_in(session.strike(1.45, the_slow_d, 0.15).samples()) is [_, second]
     and second.has_just_partials()
 }
+
+test "another pan that fades so slowly that its start is a switch is still hum" {
+  other = [Played { hz: 880.0, amplitude: 600.0, decay: 0.28 }]
+  session = Session(2.0).strike(0.3, the_d[..2]).strike(0.7, other).strike(1.1, the_d[..2])
+  expect strikes_in(session.samples()) is [first, second]
+    and [first, second].all(strike => strike.kinds()[..3] == [:partial, :partial, :missing])
+}
