@@ -3,31 +3,20 @@
 import math { tau }
 import ./assignment { Window }
 import ./breaks { Break, find_breaks, power, samples_in }
-import ./glide { clusters_of, overlap }
-import ./group { Group }
+import ./glide { clusters_of, is_lone }
 import ./hum { level_of }
 import ./recording { find_cut, find_onset_in }
 import ./request { Note }
 import ./rows { max_hum_decay }
 import ./search { find_main_waves, is_ringing, min_cells }
-import ./strength { strength_at, strength_error, strength_just_at }
+import ./strength { strength_at, strength_error }
+import ./switches { Change, Switch, steady_tone }
 import ./tone { max_decay }
 import ./wave { Pole, Wave }
 
 pub type Cause = strike | hand
 
 pub data Event { at: Size, cause: Cause }
-
-// Another tone than the note's starts or stops. `change` is what that adds to the sound from then
-// on. One that `is_new` has started where nothing was sounding. One that `fades` is another pan's.
-pub data Switch { at: Size, change: Wave, is_new: Bool = false, fades: Bool = false }
-
-// In Hz. A switch's frequency is known at least this well.
-const switch_width = 1.0
-
-pub fn Switch.is_at(self, frequency: F64, sample_rate: Int) -> Bool {
-  (frequency - @change.pole.frequency).abs() * F64(sample_rate) / tau < switch_width
-}
 
 pub data Timeline { events: List<Event>, switches: List<Switch> }
 
@@ -122,8 +111,8 @@ fn Listener.opening_strike(self, breaks: [Break]) -> Event? {
 
   onset = find_onset_in(@sound(0, min(2 * @length(glimpse), @samples.size))) else 0
   surprise = @level_after(onset).powi(2)
-  until = @horizon(onset, surprise, breaks)
-  if @steady_tone(onset, @sound(onset, @near_horizon(onset, surprise, breaks))) is not none {
+  (until, near) = (@horizon(onset, surprise, breaks), @near_horizon(onset, surprise, breaks))
+  if steady_tone(@sound(onset, near), @samples[onset..near], @sample_rate) is not none {
     return none
   }
 
@@ -174,35 +163,26 @@ fn Listener.judge(self, last: Event?, switch: Switch?, this: Break, later: [Brea
   offset = (sound[..now - from].sum() - predicted[..now - from].sum()) / F64(now - from)
   new = List.filled_by(sound.size, index => sound[index] - offset - predicted[index])
 
-  near = @near_horizon(at, this.surprise, later)
-  if @steady_tone(at, new[at - from..near - from]) is some(change) {
-    before = strength_at(change.pole.frequency, sound[..now - from])
-    return :switch(Switch { at, change, is_new: before < max_old_share * change.amplitude.size() })
+  change = Change {
+    at,
+    waves: waves.map(wave => wave.from(F64(at - from))),
+    before: sound[..now - from],
+    unexplained: new[..now - from],
+    after: new[at - from..],
+    sample_rate: @sample_rate,
   }
 
-  // A short beep beside a partial is predicted too poorly for that, but its start tells what it is.
-  if switch is some(earlier) {
-    change = earlier.change.from(F64(at - earlier.at)).negated()
-    if is_all_of(change, new[at - from..].first_items(@length(glimpse))) {
-      return :switch(Switch { at, change })
-    }
-  }
+  found = change.as_switch(switch, @samples[at..@near_horizon(at, this.surprise, later)])
+  if found is some(steady) and not steady.fades { return :switch(steady) }
 
   // A hand doesn't stop hum, which can hide what it does. But a swell's wave can look like hum.
   fading = waves.filter(wave => wave.pole.decay * F64(@sample_rate) >= max_hum_decay)
-  stop = lone_stop(waves, new[..now - from], new[..near - from], at - from).map(wave => Switch {
-    at,
-    change: wave.from(F64(at - from)).negated(),
-    fades: fading.has(wave),
-  })
-
-  if stop is some(found) and not found.fades { return :switch(found) }
   if @is_hand(fading, predicted, new, at - from)
       or @is_hand(fading, sound_of(fading, new.size), new, at - from) {
     return :event(Event { at, cause: :hand })
   }
 
-  if stop is some(found) { return :switch(found) }
+  if found is some(other_pan) { return :switch(other_pan) }
 
   onset = @place(new, at - from)
   share = if is_quick { min_quick_share } else { min_strike_share }
@@ -217,62 +197,6 @@ fn Listener.judge(self, last: Event?, switch: Switch?, this: Break, later: [Brea
   } else {
     :nothing
   }
-}
-
-// A switch accounts for all but this share of how the sound changes.
-const max_other_change = 0.03
-
-fn is_all_of(wave: Wave, sound: [F64], noise: F64 = 0.0) -> Bool {
-  var rest = copy sound
-  wave.subtract_from(edit rest)
-  power(rest) < max_other_change * power(sound) + noise
-}
-
-// Before a new tone, the sound near its pitch had at most this share of its strength.
-const max_old_share = 0.25
-
-// The power of a steady tone varies by less than this share, even if it's low and brief.
-const max_unsteady_share = 0.1
-
-// Returns the one steady tone that the sound from `at` is, apart from its very start and end. A
-// tone that stops differs from what was predicted by just that too.
-fn Listener.steady_tone(self, at: Size, sound: [F64]) -> Wave? {
-  if sound.size < 2 * @length(glimpse) + @length(slack) { return none }
-
-  start = @length(glimpse) / 2
-  middle = sound[start..sound.size - @length(slack)]
-  (early, late) = (power(middle[..middle.size / 2]), power(middle[middle.size / 2..]))
-  if not ((early - late).abs() < max_unsteady_share * early) { return none }
-
-  loudest = try @waves_in(middle).max_by(wave => wave.energy(middle.size))
-  tone = (try Group.at([Pole { ..loudest.pole, decay: 0.0 }], middle)).waves[0]
-  var rest = copy middle
-  tone.subtract_from(edit rest)
-
-  // It strays from one level by less than it would if it faded as slowly as a pan can.
-  stray = tone.amplitude.size() * max_hum_decay * F64(middle.size) / F64(@sample_rate) / 2.0
-  is_level = rest.chunks(middle.size.ceil_div(4))
-    .all(piece => strength_just_at(tone.pole.frequency, piece) < stray)
-  if not (is_level and is_all_of(tone, middle)) { return none }
-
-  // A strike that's clipped can keep one level too.
-  if find_cut(@samples[at..at + sound.size]) is none { tone.from(-F64(start)) } else { none }
-}
-
-// Returns the wave whose stopping, soon after `at`, is all that's `new`. It has no other close
-// beside it, or it might only be beating. `unexplained` is what the waves left of the sound before.
-fn lone_stop(waves: [Wave], unexplained: [F64], new: [F64], at: Size) -> Wave? {
-  start = (at + new.size) / 2
-  noise = 2.0 * power(unexplained)
-  if power(new[start..]) < 2.0 * noise { return none }
-  waves.first_where(
-    wave => is_lone(wave, waves, at)
-      and is_all_of(wave.from(F64(start)).negated(), new[start..], noise)
-  )
-}
-
-fn is_lone(wave: Wave, waves: [Wave], length: Size) -> Bool {
-  waves.count(other => overlap(wave, other, length)) == 1
 }
 
 fn sound_of(waves: [Wave], length: Size) -> List<F64> {

@@ -25,6 +25,11 @@ pub fn overlap(a: Wave, b: Wave, length: Size) -> Bool {
   gap_between(a, b) < 2.0 * cell_width((a.pole.decay + b.pole.decay) / 2.0, length)
 }
 
+// Whether it overlaps none of the waves but itself.
+pub fn is_lone(wave: Wave, waves: [Wave], length: Size) -> Bool {
+  waves.count(other => overlap(wave, other, length)) == 1
+}
+
 pub fn has_glide(waves: [Wave]) -> Bool { waves.any(wave => wave.bend is not none) }
 
 // Each tone that's tried makes the fit much slower.

@@ -3,13 +3,13 @@
 // louder. Time is counted in samples, from the end of the strike's attack.
 import ./band { Band }
 import ./breaks { power, samples_in }
-import ./events { Switch }
 import ./glide { clusters_of, overlap }
 import ./hum { Standing, find_hum, standing_tones, sure_decay }
 import ./level { is_steady, starts_late, would_show_fade }
 import ./recording { find_onset }
 import ./search { Found, find_waves }
 import ./strength { strength_error, strength_just_at }
+import ./switches { Switch }
 import ./tone { Tone, attacks_per_second, max_decay }
 import ./wave { Wave }
 

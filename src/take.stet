@@ -1,7 +1,7 @@
 // Cuts a take into its strikes, and gives each its whole table. None of this depends on the
 // caller's buffers.
 import ./breaks { samples_in }
-import ./events { Event, Switch, Timeline, are_in_sequence, find_events }
+import ./events { Event, Timeline, are_in_sequence, find_events }
 import ./fit { fit }
 import ./past { Past, good_lead }
 import ./recording { Bits, Recording, find_clipping, has_flat_top, is_full_scale }
@@ -10,6 +10,7 @@ import ./rows {
   Row, answers_targets, decay_doubt, follows_frequencies, gives_cents, has_no_tone_twice,
   max_hum_decay, tabulate,
 }
+import ./switches { Switch }
 import ./tone { Tone, fit_tones_after }
 
 // Why a strike stopped ringing freely.
