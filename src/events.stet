@@ -144,7 +144,7 @@ fn Listener.judge(self, last: Event?, switch: Switch?, this: Break, later: [Brea
 
   var now = at - @length(slack)
   since = max(last.map(event => event.at + @length(slack)) else 0, now - @length(hindsight))
-  from = max(since, switch.map(each => each.at + @length(slack)) else 0)
+  from = max(since, switch.map(each => each.end + @length(slack)) else 0)
   is_quick = last is some(event) and event.cause is :strike and since > now - @length(hindsight)
   if now - from < @length(slack) { return :nothing }
 
@@ -172,7 +172,8 @@ fn Listener.judge(self, last: Event?, switch: Switch?, this: Break, later: [Brea
     sample_rate: @sample_rate,
   }
 
-  found = change.as_switch(switch, @samples[at..@near_horizon(at, this.surprise, later)])
+  found =
+    change.as_switch(switch, @samples[at..until], @near_horizon(at, this.surprise, later) - at)
   if found is some(steady) and not steady.fades { return :switch(steady) }
 
   // A hand doesn't stop hum, which can hide what it does. But a swell's wave can look like hum.
@@ -367,6 +368,14 @@ fn Listener.is_hum(self, onset: Int, tone: Pole, noise: F64) -> Bool {
     strength_at(tone.frequency, @sound(start, start + piece))
   })
 
+  // Its echo may come during the first piece.
+  may_be_echo = (levels[1] - levels[0]).abs() < max_echo_share * levels[0]
+  keeps_first(levels, error) or (may_be_echo and keeps_first(levels[1..], 0.0))
+}
+
+const max_echo_share = 0.4
+
+fn keeps_first(levels: [F64], error: F64) -> Bool {
   kept = levels[1..].count(level => (level - levels[0]).abs() < 0.03 * levels[0] + error)
   2 * kept > levels.size - 1
 }

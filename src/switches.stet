@@ -11,9 +11,10 @@ import ./strength { strength_at, strength_just_at }
 import ./tone { max_decay }
 import ./wave { Pole, Wave }
 
-// `added` is what it adds to the sound from then on. One that `is_new` has started a tone where
+// `added` is what it adds to the sound, with its time counted from `at`. With an echo or a fade,
+// that only holds from `end`. One that `is_new` has started a tone where
 // nothing was sounding. One that `fades` has stopped another pan's.
-pub data Switch { at: Size, added: Wave, is_new: Bool = false, fades: Bool = false }
+pub data Switch { at: Size, end: Size, added: Wave, is_new: Bool = false, fades: Bool = false }
 
 // In Hz. A switch's frequency is known at least this well.
 const width = 1.0
@@ -41,49 +42,66 @@ const max_old_share = 0.25
 // In seconds. It takes this long to know a tone again.
 const glimpse = 0.02
 
-// Returns the switch that the change is, if any. The `samples` run from it to the next change
-// that's about as large.
-pub fn Change.as_switch(self, last: Switch?, samples: [i32]) -> Switch? {
-  if steady_tone(@after[..samples.size], samples, @sample_rate) is some(added) {
-    old_strength = strength_at(added.pole.frequency, @before)
-    return Switch { at: @at, added, is_new: old_strength < max_old_share * added.amplitude.size() }
-  }
-
-  // A short beep beside a partial is predicted too poorly for that, but its start tells what it is.
+// Returns the switch that the change is, if any. The `samples` are those that it's heard in. The
+// next change that's about as large comes after `near` of them, and may be a beep's end.
+pub fn Change.as_switch(self, last: Switch?, samples: [i32], near: Size) -> Switch? {
+  // A beep beside a partial is predicted poorly, but its start tells what its end would do.
   if last is some(earlier) {
     added = earlier.added.from(F64(@at - earlier.at)).negated()
-    if is_all_of(added, @after.first_items(samples_in(glimpse, @sample_rate))) {
-      return Switch { at: @at, added }
-    }
+    if is_all_of(added, @opening()) { return Switch { at: @at, end: @at, added } }
   }
 
-  wave = try (@lone_stop(samples.size) else @lone_stop(@after.size))
-  Switch {
-    at: @at,
-    added: wave.negated(),
-    fades: wave.pole.decay * F64(@sample_rate) >= max_hum_decay,
-  }
+  if @within(samples) is some(switch) { return switch }
+  if near < samples.size { @within(samples[..near]) } else { none }
 }
 
-// Returns the wave that has stopped, if that's the whole change in the second half of this time. So
-// it may have faded out, or had an echo. It has no other close beside it, or it might only be
-// beating.
-fn Change.lone_stop(self, time: Size) -> Wave? {
-  (late, noise) = (@after[time / 2..time], 2.0 * power(@unexplained))
+fn Change.opening(self) -> [F64] { @after.first_items(samples_in(glimpse, @sample_rate)) }
+
+// A tone differs by at most this share of its power before its echo has come.
+const max_echo_change = 0.25
+
+fn Change.within(self, samples: [i32]) -> Switch? {
+  if steady_tone(@after[..samples.size], samples, @sample_rate) is some(added) {
+    return @steady_switch(added, 0)
+  }
+
+  // By the second half, any echo has come, and any fade is over.
+  half = samples.size / 2
+  late = @after[half..samples.size]
+  if steady_tone(late, samples[half..], @sample_rate)?.from(-F64(half)) is some(added)
+      and power_without(added, @opening()) < max_echo_change * power(@opening()) {
+    return @steady_switch(added, half)
+  }
+
+  // A tone that has another close beside it may only be beating.
+  noise = 2.0 * power(@unexplained)
   if power(late) < 2.0 * noise { return none }
-  @waves.first_where(
+  stopped = try @waves.first_where(
     wave => is_lone(wave, @waves, @before.size)
-      and is_all_of(wave.from(F64(time / 2)).negated(), late, noise)
+      and is_all_of(wave.from(F64(half)).negated(), late, noise)
   )
+  fades = stopped.pole.decay * F64(@sample_rate) >= max_hum_decay
+  Switch { at: @at, end: @at + half, added: stopped.negated(), fades }
+}
+
+fn Change.steady_switch(self, added: Wave, time: Size) -> Switch {
+  // A faint tone's start may be noticed late.
+  earlier = @before[..@before.size.ceil_div(2)]
+  is_new = strength_at(added.pole.frequency, earlier) < max_old_share * added.amplitude.size()
+  Switch { at: @at, end: @at + time, added, is_new }
 }
 
 // A switch accounts for all but this share of how the sound changes.
 const max_other_change = 0.03
 
 fn is_all_of(wave: Wave, sound: [F64], noise: F64 = 0.0) -> Bool {
+  power_without(wave, sound) < max_other_change * power(sound) + noise
+}
+
+fn power_without(wave: Wave, sound: [F64]) -> F64 {
   var rest = copy sound
   wave.subtract_from(edit rest)
-  power(rest) < max_other_change * power(sound) + noise
+  power(rest)
 }
 
 // The power of a steady tone varies by less than this share, even if it's low and brief.

@@ -120,7 +120,7 @@ fn find_lead(recording: Recording, onset: Size, previous: Heard, passing: [Switc
   Recording { samples, sample_rate, .. } = recording
   Heard { span, refusal, .. } = previous
   var start =
-    min((passing.last()?.at else span.onset) + samples_in(strike_margin, sample_rate), onset)
+    min((passing.last()?.end else span.onset) + samples_in(strike_margin, sample_rate), onset)
   if refusal is some(:clipped(at)) { start = max(start, after_clipping(samples[..onset], at)) }
   if span.ending is not :damped { return Part { start, end: onset } }
 
@@ -228,7 +228,7 @@ fn clear_part(span: Span, passing: [Switch], sample_rate: Int, note: Note) -> Pa
   margin = samples_in(strike_margin, sample_rate)
   parts = List
     .filled_by(passing.size + 1, index => Part {
-      start: passing.get(index - 1)?.at else span.onset,
+      start: passing.get(index - 1)?.end else span.onset,
       end: passing.get(index).map(switch => max(switch.at - margin, 0)) else span.end,
     })
     .filter(part => is_long_enough(part.end - part.start, sample_rate, note))

@@ -99,6 +99,19 @@ static bool passes_over_a_fade_out(void) {
   return hears_just_the_note(TAKE, &plan, session);
 }
 
+// The room echoes the reference too.
+static bool passes_over_an_echoing_beep(void) {
+  Plan plan = random_plan(RATE, 2);
+  double start = plan.blows[0].time + between(0.45, 0.7), end = start + between(0.4, 1);
+  plan.blows[1].time = end + between(0.3, 0.6);
+  plan.seconds = plan.blows[1].time + 1;
+  Session session = play(&plan);
+  double hz = hz_beside(&plan, between(3, 30)), strength = between(1000, 5000), delay = between(0.02, 0.1);
+  sound_steadily(session, hz, strength, uniform() < 0.5 ? 0 : start, end);
+  echo(session, delay, 0.2);
+  return hears_just_the_note(TAKE, &plan, session);
+}
+
 static bool forgets_any_reference(void) {
   Call call = either_call();
   return forgets_a_reference(call, between(0.1, 0.5));
@@ -128,6 +141,7 @@ static const Hazard HAZARDS[] = {
     {"a reference that stops as the note rings", rings_through_any_stop},
     {"a beep", passes_over_any_beep},
     {"a reference that fades out", passes_over_a_fade_out},
+    {"a reference with an echo", passes_over_an_echoing_beep},
 };
 
 int main(int argc, char **argv) { return try_hazards(HAZARDS, COUNT(HAZARDS), argc, argv); }
