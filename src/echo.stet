@@ -2,10 +2,9 @@
 // decaying waves can only imitate, as false tones. From then on, the same tones ring freely again.
 import ./breaks { power, samples_in }
 import ./past { Past }
-import ./search { Found, find_all_waves, find_main_waves, is_ringing, min_snr_db }
+import ./search { Found, find_all_waves, is_ringing, min_snr_db }
 import ./strength { strength_error, strength_just_at }
 import ./tone { max_decay }
-import ./wave { Wave }
 
 // The waves that were found after `skip` samples of a signal. Their time starts there.
 pub data Late { skip: Size, found: List<Found> }
@@ -18,9 +17,10 @@ pub fn find_waves_after_echo(signal: [F64], sample_rate: Int, past: Past) -> Lat
 
   fastest = max_decay / F64(sample_rate)
   var found = find_all_waves(signal, fastest, past)
-  skip = find_echo(found, signal.first_items(samples_in(excerpt, sample_rate)), sample_rate) else 0
+  sound = signal.first_items(samples_in(excerpt, sample_rate))
+  skip = find_echo(found, sound, sample_rate, past) else 0
   if skip > 0 {
-    found = find_all_waves(signal[skip..], fastest, Past { ..past.from(skip), has_echo: true })
+    found = find_all_waves(signal[skip..], fastest, past.after_echo(skip))
   }
 
   Late {
@@ -43,7 +43,7 @@ const min_opening_share = 0.3
 
 // An echo makes one of them jump by this share of the loudest. A fit across that misses it by at
 // least a fifth as much.
-const min_jump = 0.02
+const min_jump = 0.03
 const min_miss = min_jump / 5.0
 
 // A fit from after the last jump misses it by at most this share of that.
@@ -53,14 +53,14 @@ const max_late_miss = 0.25
 const max_echoes = 3
 
 // Returns how much of the sound to skip, if it has an echo. The waves were `found` in all of it.
-fn find_echo(found: [Found], sound: [F64], sample_rate: Int) -> Size? {
+fn find_echo(found: [Found], sound: [F64], sample_rate: Int, past: Past) -> Size? {
   step = samples_in(moment, sample_rate)
   opening = sound.first_items(2 * step)
   own = found.filter(each => not each.predates_strike).map(each => each.wave.pole.frequency)
   loudest = try own.map(pitch => strength_just_at(pitch, opening)).max()
   pitches = own.filter(pitch => strength_just_at(pitch, opening) >= min_opening_share * loudest)
 
-  whole = left_by(found.map(each => each.wave), sound, 0)
+  whole = left_by(found, sound, 0)
   first = try pitches
     .filter_map(pitch => find_miss(whole, pitch, 0, sample_rate))
     .max_by(miss => miss.strength)
@@ -70,26 +70,28 @@ fn find_echo(found: [Found], sound: [F64], sample_rate: Int) -> Size? {
   for _ in 0..max_echoes {
     if sound.size - skip < samples_in(min_rest, sample_rate) { return none }
 
-    waves = find_main_waves(copy sound[skip..], max_decay / F64(sample_rate))
-    left = left_by(waves, sound, skip)
-    next = find_miss(left, first.pitch, skip, sample_rate)
-    before = strength_just_at(first.pitch, left[..max(first.end - 3 * step / 2, step / 2)])
-    if next is some(miss) and miss.strength > max_late_miss * first.strength {
-      skip = miss.end
+    later = find_all_waves(copy sound[skip..], max_decay / F64(sample_rate), past.after_echo(skip))
+    left = left_by(later, sound, skip)
+    if find_miss(left, first.pitch, skip, sample_rate) is some(next)
+        and next.strength > max_late_miss * first.strength {
+      // Either another echo has come, or the sound is just fitted poorly.
+      if skip >= samples_in(latest_echo, sample_rate) { return none }
+      skip = next.end
       continue
     }
 
     // Carried back, those waves are too strong or too weak before the jump.
-    return if before > max(first.strength / 2.0, min_jump * loudest) { skip } else { none }
+    jump = strength_just_at(first.pitch, left[..max(first.end - 3 * step / 2, step / 2)])
+    return if jump > min_jump * loudest { skip } else { none }
   }
 
   none
 }
 
 // Returns what's left of the sound by waves that were fitted to it after `skip` samples.
-fn left_by(waves: [Wave], sound: [F64], skip: Size) -> List<F64> {
+fn left_by(found: [Found], sound: [F64], skip: Size) -> List<F64> {
   var left = copy sound
-  for wave in waves { wave.from(-F64(skip)).subtract_from(edit left) }
+  for each in found { each.wave.from(-F64(skip)).subtract_from(edit left) }
   offset = left[skip..].sum() / F64(left.size - skip)
   left.map(value => value - offset)
 }
@@ -102,7 +104,9 @@ data Miss { pitch: F64, strength: F64, end: Size }
 fn find_miss(left: [F64], pitch: F64, start: Size, sample_rate: Int) -> Miss? {
   step = samples_in(moment, sample_rate)
   hop = step.ceil_div(4)
-  end = min(samples_in(latest_echo, sample_rate), left.size - step)
+
+  // A fit that starts later than that is still checked for a moment.
+  end = min(max(samples_in(latest_echo, sample_rate), start + step), left.size - step)
   misses = List.filled_by(max((end - start).ceil_div(hop), 0), index => {
     piece = left[start + index * hop..].first_items(step)
     strength = strength_just_at(pitch, piece)

@@ -155,11 +155,20 @@ pub fn Past.without(take self, switches: [Switch], sample_rate: Int) -> Past {
 
 // Returns the same past, with its time counted from `time`.
 pub fn Past.from(self, time: Int) -> Past {
+  claim result.is_blank() == @is_blank()
+
   Past {
     ..self,
     standing: @standing.map(tone => tone.from(F64(time))),
     remnants: @remnants.map(wave => wave.from(F64(time))),
   }
+}
+
+// Does the same for a time by which the strike's echo has come.
+pub fn Past.after_echo(self, time: Int) -> Past {
+  claim result.is_blank() == @is_blank()
+
+  Past { ..@from(time), has_echo: true }
 }
 
 // Whether some of the tones are at the wave's pitch, and all of those are foreign.
