@@ -43,7 +43,7 @@ const min_opening_share = 0.3
 
 // An echo makes one of them jump by this share of the loudest. A fit across that misses it by at
 // least a fifth as much.
-const min_jump = 0.03
+const min_jump = 0.02
 const min_miss = min_jump / 5.0
 
 // A fit from after the last jump misses it by at most this share of that.
@@ -65,6 +65,10 @@ fn find_echo(found: [Found], sound: [F64], sample_rate: Int, past: Past) -> Size
     .filter_map(pitch => find_miss(whole, pitch, 0, sample_rate))
     .max_by(miss => miss.strength)
   if first.strength < min_miss * loudest { return none }
+
+  // A sound that's fitted poorly throughout is missed about as much long afterward.
+  afterward = whole[min(2 * samples_in(latest_echo, sample_rate), whole.size)..].chunks(step)
+  if afterward.any(piece => piece.size == step and 2.0 * strength_just_at(first.pitch, piece) > first.strength) { return none }
 
   var skip = first.end
   for _ in 0..max_echoes {

@@ -94,6 +94,10 @@ pub fn fit_tones_after(past: Past, strike: [i32], sample_rate: Int, skip: Size =
 // Returns the waves that were found after `skip` samples of the signal, as they were at its start.
 // A brief one would grow too much by then to be trusted, so its amplitude is measured there.
 fn carried_back(found: [Found], skip: Size, signal: [F64]) -> List<Found> {
+  claim result.size == found.size and every index, each in result {
+    identical(each.snr_db, found[index].snr_db) and each.predates_strike == found[index].predates_strike
+  }
+
   var all = found.map(each => Found { ..each, wave: each.wave.from(-F64(skip)) })
   is_brief = all.map(each => each.wave.pole.decay * F64(skip) > 1.0 and each.wave.bend is none)
   if not is_brief.has(true) { return all }
