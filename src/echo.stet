@@ -68,7 +68,11 @@ fn find_echo(found: [Found], sound: [F64], sample_rate: Int, past: Past) -> Size
 
   // A sound that's fitted poorly throughout is missed about as much long afterward.
   afterward = whole[min(2 * samples_in(latest_echo, sample_rate), whole.size)..].chunks(step)
-  if afterward.any(piece => piece.size == step and 2.0 * strength_just_at(first.pitch, piece) > first.strength) { return none }
+  if afterward.any(
+    piece => piece.size == step and 2.0 * strength_just_at(first.pitch, piece) > first.strength
+  ) {
+    return none
+  }
 
   var skip = first.end
   for _ in 0..max_echoes {

@@ -222,6 +222,9 @@ fn hear(
 // In seconds. This much of a strike is enough to fit it well.
 const good_part = 0.3
 
+// A part that starts any later may have lost a partial.
+const latest_part = 0.6
+
 // Returns the part of a strike to fit, which has no switch in it. That's the first that's long
 // enough, or else the longest.
 fn clear_part(span: Span, passing: [Switch], sample_rate: Int, note: Note) -> Part {
@@ -231,7 +234,10 @@ fn clear_part(span: Span, passing: [Switch], sample_rate: Int, note: Note) -> Pa
       start: passing.get(index - 1)?.end else span.onset,
       end: passing.get(index).map(switch => max(switch.at - margin, 0)) else span.end,
     })
-    .filter(part => is_long_enough(part.end - part.start, sample_rate, note))
+    .filter(
+      part => part.start - span.onset < samples_in(latest_part, sample_rate)
+        and is_long_enough(part.end - part.start, sample_rate, note)
+    )
   parts.first_where(part => part.end - part.start >= samples_in(good_part, sample_rate))
     else parts.max_by(part => part.end - part.start)
     else Part { start: span.onset, end: span.end }

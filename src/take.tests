@@ -184,3 +184,12 @@ test "another pan that fades so slowly that its start is a switch is still hum" 
   expect strikes_in(session.samples()) is [first, second]
     and [first, second].all(strike => strike.kinds()[..3] == [:partial, :partial, :missing])
 }
+
+test "a strike is fitted near its onset, however long a run of beeps goes on" {
+  var session = Session(4.0).strike(0.3, the_d)
+  for index in 0..8 {
+    session = session.beep(440.0, 3000.0, 0.55 + 0.3 * F64(index), 0.65 + 0.3 * F64(index))
+  }
+
+  expect strikes_in(session.samples()) is [only] and only.has_just_partials()
+}

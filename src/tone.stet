@@ -95,11 +95,12 @@ pub fn fit_tones_after(past: Past, strike: [i32], sample_rate: Int, skip: Size =
 // A brief one would grow too much by then to be trusted, so its amplitude is measured there.
 fn carried_back(found: [Found], skip: Size, signal: [F64]) -> List<Found> {
   claim result.size == found.size and every index, each in result {
-    identical(each.snr_db, found[index].snr_db) and each.predates_strike == found[index].predates_strike
+    identical(each.snr_db, found[index].snr_db)
+      and each.predates_strike == found[index].predates_strike
   }
 
   var all = found.map(each => Found { ..each, wave: each.wave.from(-F64(skip)) })
-  is_brief = all.map(each => each.wave.pole.decay * F64(skip) > 1.0 and each.wave.bend is none)
+  is_brief = all.map(each => is_too_brief(each.wave, F64(skip)))
   if not is_brief.has(true) { return all }
 
   var rest = copy signal, brief = List<Int>()
@@ -110,6 +111,12 @@ fn carried_back(found: [Found], skip: Size, signal: [F64]) -> List<Found> {
   group = Group.at(brief.map(index => all[index].wave.pole), rest) else return all
   for at, index in brief { all[index].wave = group.waves[at] }
   all
+}
+
+// A glide can only be measured as a steady wave, so it's trusted for many more nepers.
+fn is_too_brief(wave: Wave, time: F64) -> Bool {
+  bend = wave.bend else return wave.pole.decay * time > 1.0
+  max(wave.pole.decay, bend.decay) * time > 10.0
 }
 
 // Returns how many of the last samples of `lead` the tones were already ringing in. Their time
