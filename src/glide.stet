@@ -119,7 +119,9 @@ fn fewest_tones(cluster: [Wave], band: Band, most: Int, slack: F64) -> Fit? {
   for _ in 0..most {
     var fit = with_one_more(waves, cluster, band) else break
     if fit.waves.size == 2 and fit.misfit > 2.0 * floor + min_snr * band.noise {
-      if as_split(cluster, band) is some(split) and split.misfit < fit.misfit { fit = split }
+      if as_split(cluster, band) is some(split) and split.misfit < fit.misfit {
+        fit = band.fit(split.waves)
+      }
     }
 
     waves = fit.waves
@@ -143,7 +145,7 @@ fn with_one_more(waves: [Wave], cluster: [Wave], band: Band) -> Fit? {
 // A twin is tried in each stretch of this many places.
 const twins_per_try = 4
 
-// Each start gets this many steps, and only the best goes on.
+// Each start gets this many steps, and only one that has done better by then goes on.
 const trial_steps = 12
 
 // One tone fits a pair of like tones so badly that its glide is no start for theirs. So this starts
@@ -155,10 +157,7 @@ fn as_split(cluster: [Wave], band: Band) -> Fit? {
   pairs = twins_of(one)
     .chunks(twins_per_try)
     .filter_map(twins => band.likeliest(twins, [one]).map(twin => [one, twin].list()))
-  best = try (pairs + [lasting])
-    .map(pair => band.fit(pair, steps: trial_steps))
-    .min_by(fit => fit.misfit)
-  band.fit(best.waves)
+  (pairs + [lasting]).map(pair => band.fit(pair, steps: trial_steps)).min_by(fit => fit.misfit)
 }
 
 const twins_per_side = 12
