@@ -232,6 +232,9 @@ const max_gained_share = 0.02
 // A tone that nothing has touched is within this share of its predicted strength.
 const max_spared_change = 0.1
 
+// With less of the power than this, it may only be the noise.
+const min_spared_share = 0.002
+
 // The `waves` were fitted to the sound before `at`, and `new` is how it differs from `predicted`.
 fn Listener.is_hand(self, waves: [Wave], predicted: [F64], new: [F64], at: Size) -> Bool {
   heard = List.filled_by(new.size, index => predicted[index] + new[index])
@@ -240,7 +243,7 @@ fn Listener.is_hand(self, waves: [Wave], predicted: [F64], new: [F64], at: Size)
   damping = min_damping / F64(@sample_rate)
   kept = min((-damping * 1.5 * F64(half)).exp(), 0.75)
   kept_to_end = (-damping * F64(heard.size - at + half)).exp()
-  var fading = 0.0, stopped = 0.0, gained = 0.0, stops_lone_tone = false, spares_partial = false
+  var fading = 0.0, stopped = 0.0, gained = 0.0, spared = 0.0, stops_lone_tone = false
   for wave in waves {
     if not has_cycles(wave.pole) { continue }
 
@@ -262,7 +265,7 @@ fn Listener.is_hand(self, waves: [Wave], predicted: [F64], new: [F64], at: Size)
     }
 
     if @is_targeted(wave.pole) and (late - expected).abs() < max_spared_change * expected {
-      spares_partial = true
+      spared += expected.powi(2)
     }
 
     fading += expected.powi(2)
@@ -270,7 +273,7 @@ fn Listener.is_hand(self, waves: [Wave], predicted: [F64], new: [F64], at: Size)
   }
 
   // Close tones that glide can beat away sooner than was predicted, but the other partials ring on.
-  may_be_beat = spares_partial and not stops_lone_tone
+  may_be_beat = spared > min_spared_share * fading and not stops_lone_tone
   stopped > min_stopped_share * fading and gained < max_gained_share * fading and not may_be_beat
 }
 

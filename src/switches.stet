@@ -2,12 +2,12 @@
 // Time is counted in samples.
 import math { tau }
 import ./breaks { power, samples_in }
-import ./glide { is_lone }
+import ./glide { is_lone, overlap }
 import ./group { Group }
 import ./recording { find_cut }
 import ./rows { max_hum_decay }
 import ./search { find_main_waves }
-import ./strength { strength_at, strength_just_at }
+import ./strength { strength_at, strength_error, strength_just_at }
 import ./tone { max_decay }
 import ./wave { Pole, Wave }
 
@@ -57,10 +57,12 @@ pub fn Change.as_switch(self, last: Switch?, samples: [i32], near: Size) -> Swit
 
 fn Change.opening(self) -> [F64] { @after.first_items(samples_in(glimpse, @sample_rate)) }
 
-// A tone differs by at most this share of its power before its echo has come.
-const max_echo_change = 0.25
-
 fn Change.within(self, samples: [i32]) -> Switch? {
+  switch = try @one_tone_in(samples)
+  if @spares_others(switch.added, samples.size) { switch } else { none }
+}
+
+fn Change.one_tone_in(self, samples: [i32]) -> Switch? {
   if steady_tone(@after[..samples.size], samples, @sample_rate) is some(added) {
     return @steady_switch(added, 0)
   }
@@ -69,19 +71,54 @@ fn Change.within(self, samples: [i32]) -> Switch? {
   half = samples.size / 2
   late = @after[half..samples.size]
   if steady_tone(late, samples[half..], @sample_rate)?.from(-F64(half)) is some(added)
-      and power_without(added, @opening()) < max_echo_change * power(@opening()) {
+      and @opens_as(added) {
     return @steady_switch(added, half)
   }
 
   // A tone that has another close beside it may only be beating.
-  noise = 2.0 * power(@unexplained)
-  if power(late) < 2.0 * noise { return none }
+  if power(late) < 2.0 * @noise() { return none }
   stopped = try @waves.first_where(
     wave => is_lone(wave, @waves, @before.size)
-      and is_all_of(wave.from(F64(half)).negated(), late, noise)
+      and is_all_of(wave.from(F64(half)).negated(), late, @noise())
   )
   fades = stopped.pole.decay * F64(@sample_rate) >= max_hum_decay
   Switch { at: @at, end: @at + half, added: stopped.negated(), fades }
+}
+
+// Returns about the most power that the change would have if nothing had happened.
+fn Change.noise(self) -> F64 { 2.0 * power(@unexplained) }
+
+// Before its echo has come, a tone differs by at most this share of its power.
+const max_echo_change = 0.25
+
+// A strike whose loudest partial beats slowly can be like that too. But its other partials have
+// more than this share.
+const max_impurity = 0.001
+
+// Whether the change begins as this tone would without its echo.
+fn Change.opens_as(self, tone: Wave) -> Bool {
+  opening = @opening()
+  settled = opening[opening.size / 4..]
+  pure = Group.at([tone.pole], settled) else return false
+  power_without(tone, opening) < max_echo_change * power(opening)
+    and power_without(pure.waves[0], settled) < max_impurity * power(settled) + @noise()
+}
+
+// A hand changes little but the loudest tone, if that outweighs the rest. And it may have been
+// steady for a while, as it swelled, beat or was clipped. But the next loudest stops too.
+fn Change.spares_others(self, added: Wave, time: Size) -> Bool {
+  half = time / 2
+  other = @waves
+      .filter(wave => not overlap(wave, added, half))
+      .map(wave => wave.from(F64(half)))
+      .max_by(wave => wave.energy(half))
+    else return true
+  var rest = copy @after[half..time]
+  added.from(F64(half)).subtract_from(edit rest)
+  var alone = List.filled(rest.size, 0.0)
+  other.add_to(edit alone)
+  strength_just_at(other.pole.frequency, rest)
+    < strength_just_at(other.pole.frequency, alone) / 2.0 + strength_error(@noise(), rest.size)
 }
 
 fn Change.steady_switch(self, added: Wave, time: Size) -> Switch {
