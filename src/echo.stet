@@ -88,8 +88,11 @@ fn find_echo(found: [Found], sound: [F64], sample_rate: Int, past: Past) -> Size
       continue
     }
 
-    // Carried back, those waves are too strong or too weak before the jump.
-    jump = strength_just_at(first.pitch, left[..max(first.end - 3 * step / 2, step / 2)])
+    // Carried back, those waves are too strong or too weak until the jump.
+    powers = left[..skip].chunks(step / 2).map(piece => power(piece))
+    most = try powers.max()
+    last = try powers.find_last_where(each => each >= most / 4.0)
+    jump = strength_just_at(first.pitch, left[..(last + 1) * (step / 2)])
     return if jump > min_jump * loudest { skip } else { none }
   }
 
