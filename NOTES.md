@@ -65,7 +65,8 @@ None.
 - The noise counts as no more than 100 dB below the whole strike.
 - A pitch is a glide only if it settles at least an eighth as fast as its tone fades, by a quarter
   within the strike, and at no more than 200 per second. Up to three tones are told apart where a
-  glide is. Targets, neighbors, beats and clashes all go by where a tone settles.
+  glide is. If another of the note's tones glides, a pair that glides together only has to fit as well as
+  steady tones do. Targets, neighbors, beats and clashes all go by where a tone settles.
 - A target that follows a frequency takes the tone that's nearest to it in cents, of those within the
   target's tolerance, or in a tie the lower. It never takes hum or an envelope term, however near.
 - The other tones, strongest first, each go to the nearest free target whose tolerance they're in, or in
@@ -89,18 +90,19 @@ None.
 - A take's strike is checked for clipping from the sample before its onset to its end. A clipped knock
   between strikes spoils none. A strike that's both clipped and too short is listed as clipped.
 - Zeros in the middle of a take, as a gate's, end a strike as damped.
-- In a take, a tone that starts and stops within a strike, or that stops in it, has no row and stays in the
-  leftover, so it lowers `explained`. Hum that comes on and stays on is still a row.
+- In a take, a tone that comes on during a strike and outlasts it is a row of hum, unless it's near a tone
+  that's ringing. Then it's a switch, as one that stops is. The part of a strike that's fitted starts within
+  0.6 s of its onset.
 - A hand has to stop tones that have a quarter of the power of all that fade. If it leaves a
   target's tone as it was, it has to stop some tone that has no other close beside it.
 - In a take, a tone that an earlier strike started or made louder is the note's own while it rings, even
   if that strike was refused or had no room. It doesn't have `predates_strike` set. A tone that no strike
   started does, even if it comes on during the strike.
 - A take of one strike gets the table that `analyze` gives, but may call a tone hum where `analyze` can't
-  tell, such as mains that come on during the strike.
-- In a take, hum is looked for since the last strike, its clipping, a tone's stop, or 0.1 s after its hand. If a hand
-  leaves under 0.3 s for that, it's looked for before the hand instead. With under 0.1 s, it's whatever
-  was hum before the last strike. A hand isn't taken to stop it.
+  tell, such as mains that come on during the strike. It also allows for a switch, which `analyze` doesn't.
+- In a take, hum is looked for since the last strike, its clipping, a switch, or 0.1 s after its hand. If a
+  hand leaves under 0.3 s for that, it's looked for before the hand instead. With under 0.1 s, it's whatever
+  was hum before the last strike, unless that was switched off. A hand isn't taken to stop it.
 - A take's strike keeps the settled pitch and the decay of an earlier strike's glide, if they fit it as
   well to within a ten-thousandth of its energy.
 - A knock isn't a strike. If `analyze` would take one for a lone strike's onset, a take has the strike's

@@ -85,7 +85,7 @@ dist/c/steelpan.h describes each field and each refusal. The library keeps no st
 nothing that has to be freed. A damaged row, strike or verdict, overlapping buffers, a negative onset,
 strikes out of order or a sample rate below 1 for resynthesis, or a lack of memory aborts the process,
 unless the call is inside `steelpan_TRY`. Three seconds at 48 kHz take about 0.1 s. Thirty seconds at 192 kHz take about 5 s
-and 800 MB. A glide takes two or three times as long. A buzz from the mains, with 40 harmonics that
+and 800 MB. A glide takes two or three times as long, and an echo up to ten times. A buzz from the mains, with 40 harmonics that
 drift, takes about 3 s for a 10-second strike at 44.1 kHz, or 40 s if it can't be found before it.
 
 A tone that swells is its row plus the `envelope` rows beside it. They mostly cancel, so its own
@@ -105,7 +105,8 @@ wrong table, with no refusal and little change in `explained`:
 - A second strike, a hand on the note, a gate that fades the sound out, or a pitch that wanders and
   doesn't settle. Each shows up as extra tones around a partial, which may seem to beat, and can skew
   the partial itself.
-- Hum that can't be found before the strike (see below).
+- Hum that can't be found before the strike, or a tone that's switched on or off as the note rings.
+- An echo that comes over 0.1 s late (see below).
 - A noisy knock, which can hide a faint partial near it.
 
 A neighbor is recognized by its frequency alone, so one that's exactly on a partial isn't flagged.
@@ -162,7 +163,8 @@ one's onset, or 50 ms before a hand is noticed, so that neither gets into its fi
 and a glide that's struck while it rings takes about five times what a steady note does.
 
 Free ringing follows from its own past, however it beats or swells. Where the sound suddenly doesn't,
-one of two rules may apply. If neither does, it's a knock.
+it may be another tone starting or stopping (see below), or one of two rules may apply. If neither does,
+it's a knock.
 
 > It's a strike if it starts tones that ring, at a fifth or more of the level of the 0.1 s before it.
 
@@ -174,13 +176,13 @@ counts. This is how many of 100 drawn takes get a wrong strike, onset or end:
 | Take | Hardest | | | Easiest |
 |-|-:|-:|-:|-:|
 | A soft strike, beside what's ringing | 15%: 100 | 25%: 23 | 35%: 0 | 50%: 0 |
-| A strike after another | 40 ms: 100 | 60 ms: 7 | 100 ms: 0 | 200 ms: 0 |
+| A strike after another | 40 ms: 100 | 60 ms: 6 | 100 ms: 0 | 200 ms: 0 |
 | A strike after a hand | 20 ms: 100 | 40 ms: 1 | 60 ms: 0 | 100 ms: 0 |
-| A strike after a knock | 20 ms: 97 | 40 ms: 11 | 60 ms: 0 | 100 ms: 0 |
+| A strike after a knock | 20 ms: 97 | 40 ms: 9 | 60 ms: 0 | 100 ms: 0 |
 | A light hand | 4/s: 97 | 6/s: 12 | 10/s: 0 | 20/s: 0 |
-| A hand after its strike | 40 ms: 26 | 60 ms: 17 | 100 ms: 0 | 200 ms: 0 |
+| A hand after its strike | 40 ms: 17 | 60 ms: 10 | 100 ms: 0 | 200 ms: 0 |
 | A hand on a faint note, beside the hiss | 1×: 100 | 2×: 75 | 4×: 0 | 8×: 0 |
-| A free note that beats and glides | 80 cents: 1 | 40 cents: 0 | 20 cents: 0 | 0 cents: 0 |
+| A free note that beats and glides | 80 cents: 0 | 40 cents: 0 | 20 cents: 0 | 0 cents: 0 |
 
 Each note has three partials over a pitch from 65 to 1,100 Hz, at 8 kHz. Levels are RMS, and a hand adds
 40/s to the decay unless it's light. slow/take_limit.sh measures these again. **A strike or a hand that's
@@ -213,13 +215,13 @@ happens to keep one level. This is how many of 100 drawn takes go wrong:
 
 | Take | Hardest | | | Easiest |
 |-|-:|-:|-:|-:|
-| A fading tone that's heard before the first strike | 100 ms: 99 | 150 ms: 100 | 200 ms: 3 | 300 ms: 3 |
-| A fading tone that starts before a later strike | 20 ms: 100 | 50 ms: 42 | 100 ms: 9 | 200 ms: 16 |
+| A fading tone that's heard before the first strike | 100 ms: 96 | 150 ms: 98 | 200 ms: 3 | 300 ms: 3 |
+| A fading tone that starts before a later strike | 20 ms: 100 | 50 ms: 42 | 100 ms: 7 | 200 ms: 16 |
 | A fading tone that starts after a strike | 20 ms: 100 | 50 ms: 100 | 100 ms: 2 | 200 ms: 6 |
-| A steady tone that starts before a later strike | 20 ms: 2 | 50 ms: 35 | 100 ms: 5 | 200 ms: 2 |
-| A steady tone that starts after a strike | 20 ms: 100 | 50 ms: 32 | 100 ms: 2 | 200 ms: 2 |
+| A steady tone that starts before a later strike | 20 ms: 2 | 50 ms: 35 | 100 ms: 4 | 200 ms: 2 |
+| A steady tone that starts after a strike | 20 ms: 98 | 50 ms: 24 | 100 ms: 2 | 200 ms: 2 |
 | A faint partial that fades slowly, beside the hiss | 1×: 25 | 2×: 3 | 4×: 1 | 8×: 1 |
-| A glide of 20 cents, between strikes | 200 ms: 44 | 300 ms: 7 | 500 ms: 0 | 1000 ms: 0 |
+| A glide of 20 cents, between strikes | 200 ms: 43 | 300 ms: 7 | 500 ms: 0 | 1000 ms: 0 |
 
 Each take has five strikes, 0.3 to 0.5 s apart unless the row gives that. The other tone has a strength
 of 100 to 300, and is where the note's octave would be. A take is wrong if any strike is misplaced, beats,
@@ -260,6 +262,25 @@ Each note has three partials, of strength 300 to 9,000, over a pitch from 65 to 
 to 3 s at 8 kHz, and each tone's glide fades as its energy does. The twin is the octave's.
 test/glide_limit.sh measures these again.
 
+### A split partial that glides
+
+Such a partial is two tones, each at the pitch that it settles at, and they beat. As a take it's one strike
+until a hand stops it: a partial that dies away into a beat isn't a hand while another rings on. This is how
+many of 100 drawn notes go wrong, by the size of their glide:
+
+| Fault | Hardest | | | Easiest |
+|-|-:|-:|-:|-:|
+| Wrong tones | 80 cents: 1 | 40 cents: 0 | 20 cents: 0 | 10 cents: 0 |
+| A false hand or strike | 80 cents: 9 | 40 cents: 0 | 20 cents: 0 | 10 cents: 0 |
+| A real hand that's missed or misplaced | 80 cents: 10 | 40 cents: 1 | 20 cents: 0 | 10 cents: 0 |
+
+The twin is 2 to 10 Hz from its partial, and has half to twice its strength. The tones are wrong if one is
+missing, false or over 2 cents off. For the last two rows, a tenor's loud octave is split, and beats almost to
+silence. These notes are at 16 kHz, with hiss of 1 to 10. slow/sound_limits.sh measures them again. A note
+with no other partial beside its split one can still get a false hand.
+
+### What a glide isn't
+
 A glide is taken to fade exponentially, and its speed is fitted too. One that ends abruptly, as a straight ramp does,
 put a partial over 2 cents off in about half of the notes that were tried. A tone right beside a glide,
 and 20 dB or more below it, may stay in the leftover.
@@ -285,6 +306,74 @@ Within a few Hz of hum that drifts, they're harder to tell apart. There, about o
 partials that were at most twice as strong as the hum was lost or off, and one in three at higher
 pitches and faster drifts. A louder partial is nearly always kept, but about one in ten gets a false
 extra. Whatever is left of a drift counts as noise.
+
+## Tones that start and stop
+
+A tuner's reference, a beep or another pan may come and go around a strike. One that had stopped before the
+strike makes nothing hum, in either call, and isn't taken for the strike. One rule says what had stopped:
+
+> A tone has stopped if it's down to under a quarter of its level in the last 50 ms before the strike, and
+> didn't get there by fading or beating freely.
+
+What a hand has left of it by then is still `hum`. For `analyze`, a pan that was damped before the strike has to
+have had less energy than the strike, or it's taken for the strike itself.
+
+In a take, another rule keeps such a tone from being a strike or a hand:
+
+> It's a switch if all that changes is that one steady tone starts, or one lone tone stops.
+
+A switch ends nothing. The strike that's ringing is fitted on the part before it, or on a later part if that
+leaves under 0.3 s. Its rows still play to its end. The tone has no row, and stays in the leftover, so it
+lowers `explained`. This is how many of 100 drawn notes go wrong:
+
+| The other tone | Hardest | | | Easiest |
+|-|-:|-:|-:|-:|
+| Switched off before the strike | 10 ms: 65 | 30 ms: 64 | 50 ms: 1 | 100 ms: 0 |
+| Another pan, damped before the strike | 30 ms: 3 | 50 ms: 7 | 70 ms: 0 | 100 ms: 0 |
+| Switched off after the strike | 20 ms: 36 | 50 ms: 23 | 100 ms: 1 | 200 ms: 0 |
+| Switched off as the note rings, beside a partial | 0.1 Hz: 25 | 0.3 Hz: 19 | 1 Hz: 8 | 3 Hz: 0 |
+| A short beep | 30 ms: 71 | 50 ms: 56 | 100 ms: 0 | 200 ms: 0 |
+| A beep beside a partial | 0.1 Hz: 0 | 0.3 Hz: 0 | 1 Hz: 0 | 3 Hz: 0 |
+
+A note is wrong if a strike is false or misplaced, or a tone is missing, false or over 2 cents off. The first
+row is for either call, the second for `analyze`, and the rest for takes. In the first two, the tone is within
+10 cents of a partial, and the reference has a strength of 300 to 9,000. In the rest it has 1,000 to 5,000, and
+is 3 to 30 Hz from a partial unless the row gives that. slow/sound_limits.sh measures these again. These can
+also go wrong:
+
+- A beep that isn't a plain sine can count as a strike, and so can two tones that stop together.
+- A tone that's under about a twentieth of the note's level when it stops isn't noticed, and can leave extras
+  beside itself.
+- In a room with an echo, a beep of under 0.2 s, or a tone that stops within about 0.35 s after a strike.
+
+## Echoes
+
+An echo adds no frequency. It makes each tone jump to another strength, and then they ring freely again. One
+rule tells it from a brief tone:
+
+> It's an echo if one of the strike's loud tones jumps, by 2% or more of the loudest, within its first 0.1 s.
+
+The strike is then fitted from just after the jump, so real pairs and neighbors are found as ever. Strengths
+include the echo, and the leftover has the difference before it, so `explained` is a little lower. A glide's
+echo is an `envelope` row. This is how many of 100 drawn notes go wrong:
+
+| Echo | Hardest | | | Easiest |
+|-|-:|-:|-:|-:|
+| An early echo | 12 ms: 2 | 15 ms: 1 | 20 ms: 0 | 30 ms: 0 |
+| A late echo | 150 ms: 95 | 120 ms: 0 | 110 ms: 0 | 100 ms: 0 |
+| A faint echo | 2%: 33 | 3%: 17 | 5%: 6 | 10%: 3 |
+| A loud echo | 80%: 24 | 60%: 18 | 45%: 1 | 30%: 1 |
+| An echo of a note with a brief tone | 90/s: 10 | 60/s: 1 | 40/s: 0 | 20/s: 0 |
+| An echo of a glide | 40 cents: 0 | 20 cents: 1 | 10 cents: 0 | 5 cents: 0 |
+| An echo, and a hand after the strike | 100 ms: 20 | 200 ms: 2 | 300 ms: 1 | 400 ms: 1 |
+
+The echo comes after 20 to 100 ms, at 10 to 30% of the level, unless the row gives that. Wrong is as above, for
+either call, but the last row is for takes, and only asks where the strike ends. slow/sound_limits.sh measures
+these again. The brief tone's decay is given per second. These can also go wrong:
+
+- A strike that rings for under 0.13 s after its echo is fitted whole, and gets the false tones.
+- An echo of a split partial that glides, or of a glide that's struck while it rings.
+- More than three echoes, or a room's reverberation. No real room has been tried.
 
 ## Clipping
 
@@ -378,8 +467,8 @@ In the whole table, omitted rows included:
 sample for sample, trailing zeros included. That it's the sound of the tones' formula is only tested.
 
 **Takes.** Where the strikes and hands are, and so why each strike ended, is only tested. That includes
-that a free note is one strike, and that a lone one gets what `analyze` gives, apart from hum that only a
-take finds. Of the strikes that were found:
+that a free note is one strike, that a switch is none, and that a lone strike gets what `analyze` gives,
+apart from hum and switches that only a take finds. Of the strikes that were found:
 
 - None overlaps another, and each is inside the take. What `resynthesize_take` makes of the filled ones,
   plus the leftover, is the take, sample for sample. It's silent outside them. That it's the sound of
@@ -407,11 +496,11 @@ Judging how loud a tone is, and whether two beat, how deeply and how roughly, is
 
 ## What's only tested
 
-Beyond what's named above: the fit's accuracy, finding a glide and where it settles, which tone a target
-prefers if it follows nothing, a row's beat and neighbor, and `explained`. The tests use simulated
-strikes, with close pairs, hiss, rumble, knocks and hum. No recording of a real pan has been tried.
+Beyond what's named above: the fit's accuracy, finding a glide and where it settles, finding an echo or a
+tone that has stopped, which tone a target prefers if it follows nothing, a row's beat and neighbor, and
+`explained`. The tests use simulated strikes, with close pairs, hiss, rumble, knocks, echoes and hum. No recording of a real pan has been tried.
 
-The scripts in test/ run the library from C. Seven of their programs draw their strikes, and take a
+The scripts in test/ run the library from C. Ten of their programs draw their strikes, and take a
 count and a first seed for a longer run, as in `sh hosts/c/run.sh recorders 3000 0`:
 
 - hosts/c/trials.c draws notes of up to 16 tones, and noises that have none.
@@ -424,6 +513,9 @@ count and a first seed for a longer run, as in `sh hosts/c/run.sh recorders 3000
 - hosts/c/sessions.c draws takes with several strikes, and with hands, knocks, hum or clipping.
 - hosts/c/restrikes.c draws takes whose note is struck while it rings, some with a tone that isn't its own.
 - hosts/c/splits.c draws takes whose octave is split in two, and follows one of its tones.
+- hosts/c/split_glides.c draws notes with a split partial that glides, alone and as takes.
+- hosts/c/references.c draws notes that are struck around a tone that starts or stops.
+- hosts/c/echoes.c draws notes and takes with an echo.
 
 Noise does now and then pass the mark of 15 dB, and is reported as a faint tone. So a long run can
 fail. On their first 3,000 seeds, which make 12,000 recordings, the first two report a tone that

@@ -1,5 +1,7 @@
 # Reviews
 
+Bugs 1, 2, 4 and 5 below have since been fixed. Bugs 3 and 6 are still open.
+
 ## 2027-01-09, at b92d2e3
 
 Two bugs. Neither is in the choice that a following target makes among the table's tones.

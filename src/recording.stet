@@ -371,20 +371,16 @@ fn find_rise_after_stop(energies: [F64], first: Size, sample_rate: Int) -> Size?
   while leap + 2 * window <= length and not leaps_at(energies, leap, window) { leap += 1 }
   if leap + 2 * window > length { return none }
 
-  powers = List.filled_by(
-    (leap - first) / window,
-    index => Run { start: first + index * window, end: first + (index + 1) * window }.power(
-      energies
-    ),
-  )
+  powers = List.filled_by((leap - first) / window, index => {
+    start = first + index * window
+    Run { start, end: start + window }.power(energies)
+  })
+
   held = try powers.max()
   last = try powers.find_last_where(power => power >= min_held_power * held)
   quiet = min(first + (last + 1 + tone_windows) * window, leap)
-  if last + 1 < tone_windows
-      or leap_power_ratio * Run { start: quiet - window, end: quiet }.power(energies)
-        > powers[last] {
-    return none
-  }
+  left = Run { start: quiet - window, end: quiet }.power(energies)
+  if last + 1 < tone_windows or leap_power_ratio * left > powers[last] { return none }
 
   (early, late) = (powers[..last / 2].sum(), powers[last / 2..last / 2 * 2].sum())
   is_fainter = Run { start: first, end: leap }.energy(energies)

@@ -12,8 +12,8 @@ import ./tone { max_decay }
 import ./wave { Pole, Wave }
 
 // `added` is what it adds to the sound, with its time counted from `at`. With an echo or a fade,
-// that only holds from `end`. One that `is_new` has started a tone where
-// nothing was sounding. One that `fades` has stopped another pan's.
+// that only holds from `end`. One that `is_new` has started a tone where nothing was sounding. One
+// that `fades` has stopped another pan's.
 pub data Switch { at: Size, end: Size, added: Wave, is_new: Bool = false, fades: Bool = false }
 
 // In Hz. A switch's frequency is known at least this well.
@@ -26,8 +26,8 @@ pub fn Switch.is_at(self, frequency: F64, sample_rate: Int) -> Bool {
 // How the sound changes `at` a break.
 pub data Change {
   at: Size,
-  // The sound before it, the waves that were fitted to that, and what they left of it. Their time
-  // starts at the break.
+  // The sound before it, the waves that were fitted to that, and what they left of it. The waves'
+  // time starts at the break.
   before: [F64],
   waves: List<Wave>,
   unexplained: [F64],

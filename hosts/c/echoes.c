@@ -1,6 +1,9 @@
 // Draws notes that are heard with an echo, which mustn't change the tones that the tuner is told of.
-// The arguments are how many seeds to try, and the first of them.
+// The arguments are how many seeds to try, and the first of them. With `limits`, it
+// prints rows of a table in README.md instead.
+#include <string.h>
 #include "drawn_session.h"
+#include "lines.h"
 
 typedef struct { double delay, share; } Echo;
 
@@ -103,4 +106,31 @@ static const Hazard HAZARDS[] = {
     {"a take", judges_a_take},
 };
 
-int main(int argc, char **argv) { return try_hazards(HAZARDS, COUNT(HAZARDS), argc, argv); }
+static bool adds_no_tone_after(double ms) { return adds_no_tone((Echo){ms / 1000, between(0.1, 0.3)}); }
+static bool adds_no_tone_at(double percent) { return adds_no_tone((Echo){between(0.02, 0.1), percent / 100}); }
+
+static bool finds_a_hand_after(double ms) {
+  Plan plan = lone_plan();
+  plan.blows[0].hand = plan.blows[0].time + ms / 1000, plan.blows[0].damping = 40;
+  plan.seconds = plan.blows[0].hand + 0.4;
+  Session session = play(&plan);
+  Echo wall = random_echo();
+  echo(session, wall.delay, wall.share);
+  Judgment take = hear_plan(TAKE, &plan, session);
+  return has_spans(&take, &plan);
+}
+
+static const Line LINES[] = {
+    {"An early echo", " ms", adds_no_tone_after, {12, 15, 20, 30}},
+    {"A late echo", " ms", adds_no_tone_after, {150, 120, 110, 100}},
+    {"A faint echo", "%", adds_no_tone_at, {2, 3, 5, 10}},
+    {"A loud echo", "%", adds_no_tone_at, {80, 60, 45, 30}},
+    {"An echo of a note with a brief tone", "/s", keeps_a_brief_tone, {90, 60, 40, 20}},
+    {"An echo of a glide", " cents", keeps_a_glide, {40, 20, 10, 5}},
+    {"An echo, and a hand after the strike", " ms", finds_a_hand_after, {100, 200, 300, 400}},
+};
+
+int main(int argc, char **argv) {
+  if (argc > 1 && strcmp(argv[1], "limits") == 0) return print_limits(LINES, COUNT(LINES), argv[2]);
+  return try_hazards(HAZARDS, COUNT(HAZARDS), argc, argv);
+}

@@ -1,6 +1,9 @@
 // Draws notes that are struck around another tone that starts or stops, such as a tuner's reference.
-// The arguments are how many seeds to try, and the first of them.
+// The arguments are how many seeds to try, and the first of them. With `limits`, it
+// prints rows of a table in README.md instead.
+#include <string.h>
 #include "drawn_session.h"
+#include "lines.h"
 
 // Its one strike is late enough for another tone to come and go before it.
 static Plan late_plan(void) {
@@ -144,4 +147,23 @@ static const Hazard HAZARDS[] = {
     {"a reference with an echo", passes_over_an_echoing_beep},
 };
 
-int main(int argc, char **argv) { return try_hazards(HAZARDS, COUNT(HAZARDS), argc, argv); }
+static bool forgets_a_reference_before(double ms) { return forgets_a_reference(either_call(), ms / 1000); }
+static bool forgets_a_pan_before(double ms) { return forgets_a_damped_pan(ms / 1000); }
+static bool rings_through_a_stop_after(double ms) { return rings_through_a_stop(ms / 1000, between(3, 30)); }
+static bool rings_through_a_stop_beside(double hz) { return rings_through_a_stop(between(0.3, 1), hz); }
+static bool passes_over_a_beep_of(double ms) { return passes_over_a_beep(ms / 1000, between(3, 30)); }
+static bool passes_over_a_beep_beside(double hz) { return passes_over_a_beep(between(0.1, 1.5), hz); }
+
+static const Line LINES[] = {
+    {"Switched off before the strike", " ms", forgets_a_reference_before, {10, 30, 50, 100}},
+    {"Another pan, damped before the strike", " ms", forgets_a_pan_before, {30, 50, 70, 100}},
+    {"Switched off after the strike", " ms", rings_through_a_stop_after, {20, 50, 100, 200}},
+    {"Switched off as the note rings, beside a partial", " Hz", rings_through_a_stop_beside, {0.1, 0.3, 1, 3}},
+    {"A short beep", " ms", passes_over_a_beep_of, {30, 50, 100, 200}},
+    {"A beep beside a partial", " Hz", passes_over_a_beep_beside, {0.1, 0.3, 1, 3}},
+};
+
+int main(int argc, char **argv) {
+  if (argc > 1 && strcmp(argv[1], "limits") == 0) return print_limits(LINES, COUNT(LINES), argv[2]);
+  return try_hazards(HAZARDS, COUNT(HAZARDS), argc, argv);
+}

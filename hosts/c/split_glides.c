@@ -1,6 +1,9 @@
 // Draws notes that glide, and have a partial that's split into two tones of like strength. The
-// arguments are how many seeds to try, and the first of them.
+// arguments are how many seeds to try, and the first of them. With `limits`, it
+// prints rows of a table in README.md instead.
+#include <string.h>
 #include "drawn_session.h"
+#include "lines.h"
 
 // Its one strike rings freely. The twin is 2 to 10 Hz from its partial.
 static Plan split_plan(double glide_cents) {
@@ -69,4 +72,13 @@ static const Hazard HAZARDS[] = {
     {"a hand", is_ended_by_a_hand_with_any_glide},
 };
 
-int main(int argc, char **argv) { return try_hazards(HAZARDS, COUNT(HAZARDS), argc, argv); }
+static const Line LINES[] = {
+    {"Wrong tones", " cents", keeps_both_pitches, {80, 40, 20, 10}},
+    {"A false hand or strike", " cents", is_one_strike, {80, 40, 20, 10}},
+    {"A real hand that's missed or misplaced", " cents", is_ended_by_a_hand, {80, 40, 20, 10}},
+};
+
+int main(int argc, char **argv) {
+  if (argc > 1 && strcmp(argv[1], "limits") == 0) return print_limits(LINES, COUNT(LINES), argv[2]);
+  return try_hazards(HAZARDS, COUNT(HAZARDS), argc, argv);
+}

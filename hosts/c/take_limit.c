@@ -2,8 +2,9 @@
 // others, and prints the rows of the tables in README.md. An argument picks just one of them,
 // counting from 0.
 #include "drawn_session.h"
+#include "lines.h"
 
-enum { NOTES = 100, LOW_RATE = 8000, STEPS = 4 };
+enum { LOW_RATE = 8000 };
 
 // Its one strike is at 0.3 s.
 static Plan short_plan(double seconds) {
@@ -137,8 +138,6 @@ static bool keeps_a_glide_in_tune(double ms) {
   return has_right_tones(&plan, play(&plan));
 }
 
-typedef struct { const char *name, *unit; bool (*passes)(double); double steps[STEPS]; } Line;
-
 static const Line LINES[] = {
     {"A soft strike, beside what's ringing", "%", finds_a_soft_strike, {15, 25, 35, 50}},
     {"A strike after another", " ms", finds_a_quick_strike, {40, 60, 100, 200}},
@@ -157,18 +156,4 @@ static const Line LINES[] = {
     {"A glide of 20 cents, between strikes", " ms", keeps_a_glide_in_tune, {200, 300, 500, 1000}},
 };
 
-int main(int argc, char **argv) {
-  for (size_t i = 0; i < COUNT(LINES); i++) {
-    if (argc > 1 && (size_t)atoi(argv[1]) != i) continue;
-    printf("| %s |", LINES[i].name);
-    for (int step = 0; step < STEPS; step++) {
-      int wrong = 0;
-      for (uint64_t seed = 0; seed < NOTES; seed++) {
-        reseed(seed);
-        wrong += !LINES[i].passes(LINES[i].steps[step]);
-      }
-      printf(" %g%s: %d |", LINES[i].steps[step], LINES[i].unit, wrong);
-    }
-    puts("");
-  }
-}
+int main(int argc, char **argv) { return print_limits(LINES, COUNT(LINES), argc > 1 ? argv[1] : NULL); }
