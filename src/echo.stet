@@ -1,5 +1,6 @@
 // Fits a strike after its echo has arrived. An echo makes each tone jump to another strength, which
 // decaying waves can only imitate, as false tones. From then on, the same tones ring freely again.
+import math { tau }
 import ./breaks { power, samples_in }
 import ./past { Past }
 import ./search { Found, find_all_waves, is_ringing, min_snr_db }
@@ -74,6 +75,11 @@ fn find_echo(found: [Found], sound: [F64], sample_rate: Int, past: Past) -> Size
     return none
   }
 
+  // The worst miss may be at a false tone's pitch, beside the real one.
+  tone = try pitches
+    .filter(pitch => (pitch - first.pitch).abs() * F64(step) < tau)
+    .max_by(pitch => strength_just_at(pitch, opening))
+
   var skip = first.end
   for _ in 0..max_echoes {
     if sound.size - skip < samples_in(min_rest, sample_rate) { return none }
@@ -92,7 +98,7 @@ fn find_echo(found: [Found], sound: [F64], sample_rate: Int, past: Past) -> Size
     powers = left[..skip].chunks(step / 2).map(piece => power(piece))
     most = try powers.max()
     last = try powers.find_last_where(each => each >= most / 4.0)
-    jump = strength_just_at(first.pitch, left[..(last + 1) * (step / 2)])
+    jump = strength_just_at(tone, left[..(last + 1) * (step / 2)])
     return if jump > min_jump * loudest { skip } else { none }
   }
 

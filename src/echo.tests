@@ -50,3 +50,14 @@ test "a glide's echo is a second term at the pitch that it settles at" {
   tones = frequencies_in(Session(1.5).strike(0.0, gliding).echo(each(0.03, 0.08), 0.2))
   expect tones == [293.7, 293.7, 587.5, 587.5, 881.0, 881.0]
 }
+
+test "an echo is found even if false tones imitate it closely" {
+  tones = [
+    Played { hz: 473.6, amplitude: 6572.0, decay: 2.76 },
+    Played { hz: 949.0, amplitude: 516.0, decay: 6.35 },
+  ]
+
+  session =
+    Session(1.2).strike(0.0, tones).echo(each(0.0625, 0.0636, 0.0645, 0.073), each(0.1, 0.3))
+  expect frequencies_in(session) == [473.6, 949.0]
+}
