@@ -361,8 +361,8 @@ echo is an `envelope` row. This is how many of 100 drawn notes go wrong:
 |-|-:|-:|-:|-:|
 | An early echo | 12 ms: 2 | 15 ms: 1 | 20 ms: 0 | 30 ms: 0 |
 | A late echo | 150 ms: 95 | 120 ms: 0 | 110 ms: 0 | 100 ms: 0 |
-| A faint echo | 2%: 33 | 3%: 17 | 5%: 6 | 10%: 3 |
-| A loud echo | 80%: 24 | 60%: 18 | 45%: 1 | 30%: 1 |
+| A faint echo | 2%: 24 | 3%: 12 | 5%: 1 | 10%: 0 |
+| A loud echo | 80%: 23 | 60%: 18 | 45%: 0 | 30%: 0 |
 | An echo of a note with a brief tone | 90/s: 10 | 60/s: 1 | 40/s: 0 | 20/s: 0 |
 | An echo of a glide | 40 cents: 0 | 20 cents: 1 | 10 cents: 0 | 5 cents: 0 |
 | An echo, and a hand after the strike | 100 ms: 20 | 200 ms: 2 | 300 ms: 1 | 400 ms: 1 |
