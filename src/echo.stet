@@ -47,6 +47,9 @@ const min_opening_share = 0.3
 const min_jump = 0.02
 const min_miss = min_jump / 5.0
 
+// Rounding to integers can't make it miss by this much, on the scale of the samples.
+const max_rounding_miss = 1.0
+
 // A fit from after the last jump misses it by at most this share of that.
 const max_late_miss = 0.25
 
@@ -65,7 +68,7 @@ fn find_echo(found: [Found], sound: [F64], sample_rate: Int, past: Past) -> Size
   first = try pitches
     .filter_map(pitch => find_miss(whole, pitch, 0, sample_rate))
     .max_by(miss => miss.strength)
-  if first.strength < min_miss * loudest { return none }
+  if first.strength < max(min_miss * loudest, max_rounding_miss) { return none }
 
   // A sound that's fitted poorly throughout is missed about as much long afterward.
   afterward = whole[min(2 * samples_in(latest_echo, sample_rate), whole.size)..].chunks(step)
@@ -85,6 +88,10 @@ fn find_echo(found: [Found], sound: [F64], sample_rate: Int, past: Past) -> Size
     if sound.size - skip < samples_in(min_rest, sample_rate) { return none }
 
     later = find_all_waves(copy sound[skip..], max_decay / F64(sample_rate), past.after_echo(skip))
+
+    // An echo leaves something ringing.
+    if later.is_empty() { return none }
+
     left = left_by(later, sound, skip)
     if find_miss(left, first.pitch, skip, sample_rate) is some(next)
         and next.strength > max_late_miss * first.strength {

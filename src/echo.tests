@@ -61,3 +61,13 @@ test "an echo is found even if false tones imitate it closely" {
     Session(1.2).strike(0.0, tones).echo(each(0.0625, 0.0636, 0.0645, 0.073), each(0.1, 0.3))
   expect frequencies_in(session) == [473.6, 949.0]
 }
+
+test "a brief tone that's rounded away to nothing has no echo" {
+  (amplitude, decay) = (each(30.0, 135.0, 400.0), each(40.0, 80.0) / F64(rate))
+  signal = List.filled_by(rate, at => {
+    (amplitude * (-decay * F64(at)).exp() * (0.199 * F64(at)).sin()).round()
+  })
+
+  late = find_waves_after_echo(signal, rate, Past {})
+  expect late.skip == 0 and not late.found.is_empty()
+}
