@@ -1,10 +1,10 @@
 // Checks cases that are given in full, at 44.1 kHz and 16 bits. Each has to hold for every draw of the hiss.
 #ifndef CASES_H
 #define CASES_H
+#include "calls.h"
 #include "expect.h"
-#include "session.h"
 
-enum { RATE = 44100, HAND = 40, OCTAVE = 1, TWELFTH = 2 };
+enum { RATE = 44100, HAND = 40 };
 
 static const Mode THE_D[] = {{293.7, 9000, 2.5, 0}, {587.5, 5000, 3.5, 1}, {881, 1500, 6, 2}};
 static const double D_CENTS[] = {0.2, 0.5, 0};
@@ -13,7 +13,11 @@ static const steelpan_Note D4 = {.pitch_hz = 293.66, .targets = {HARMONICS, 3}};
 // A program's argument is how many draws to try.
 static inline int count_draws(int argc, char **argv) { return argc > 1 ? atoi(argv[1]) : 10; }
 
-static inline Judgment hear_case(Call call, Session session, steelpan_Note note) { return hear(call, session, 3, 16, &note); }
+static inline Recording record_case(Session session) { return record(session, 3, 16); }
+
+static inline TakeAnalysis hear_case(Call call, Session session, steelpan_Note note) {
+  return hear(call, record_case(session), note);
+}
 
 static inline bool is_in_tune(double cents, double wanted) { return fabs(cents - wanted) <= 0.5; }
 
@@ -30,7 +34,7 @@ static inline bool beats_at(steelpan_Row row, double rate_hz) {
 }
 
 // Returns the first strike's row of this kind and frequency.
-static inline steelpan_Row row_at(const Judgment *take, steelpan_Kind kind, double hz) {
+static inline steelpan_Row row_at(const TakeAnalysis *take, steelpan_Kind kind, double hz) {
   for (int64_t i = 0; i < take->strikes[0].rows; i++) {
     steelpan_Row row = take->tables[0][i];
     if (row.kind == kind && is_in_tune(1200 * log2(row.tone.value.frequency_hz / hz), 0)) return row;
@@ -45,7 +49,7 @@ static inline bool is_strike(steelpan_Strike strike, double onset, steelpan_Endi
          fabs((double)strike.onset / RATE - onset) <= 0.002;
 }
 
-static inline bool is_one_strike(const Judgment *take, double onset) {
+static inline bool is_one_strike(const TakeAnalysis *take, double onset) {
   return take->summary.strikes == 1 && is_strike(take->strikes[0], onset, steelpan_Ending_take_ended);
 }
 
@@ -56,7 +60,7 @@ static inline bool is_verdict(steelpan_Verdict verdict, int heard, int beating, 
 }
 
 // This many strikes are accepted, and each has the D's partials, which don't beat.
-static inline bool has_verdicts_of_d(const Judgment *take, int strikes) {
+static inline bool has_verdicts_of_d(const TakeAnalysis *take, int strikes) {
   bool is_right = take->summary.strikes == strikes && take->summary.accepted == strikes;
   for (int i = 0; i < 3; i++) is_right &= is_verdict(take->verdicts[i], strikes, 0, D_CENTS[i]);
   return is_right;

@@ -1,7 +1,7 @@
 // A small tuning program. It analyzes the same D on two simulated pans, and shows why they sound
 // rough together. Then it judges the second pan from a take of several strikes.
 #include <stdio.h>
-#include "session.h"
+#include "simulated_pan.h"
 #include "steelpan.h"
 
 enum { RATE = 48000, SIZE = 3 * RATE, MAX_ROWS = 16, MAX_CLASHES = 3 };

@@ -1,7 +1,6 @@
 // Draws takes of a note with three partials, and checks what the library makes of them.
 #ifndef DRAWN_SESSION_H
 #define DRAWN_SESSION_H
-#include "session.h"
 #include "takes.h"
 
 enum { MAX_BLOWS = 5 };
@@ -63,23 +62,14 @@ static inline Session play(const Plan *plan) {
   return session;
 }
 
-// Frees the samples.
-static inline Judgment judge_samples(const Plan *plan, int32_t *samples) {
-  size_t size = (size_t)lround(plan->seconds * plan->rate);
-  int32_t *leftover = zeroed(size, sizeof *leftover);
-  steelpan_Note note = {.pitch_hz = plan->note.pitch_hz, .targets = {HARMONICS, PARTIALS}};
-  Judgment take = judge(&(steelpan_Recording){{samples, size}, plan->rate, 24}, &note, MAX_STRIKES, leftover);
-  free(samples);
-  free(leftover);
-  return take;
-}
+static inline Recording record_plan(const Plan *plan, Session session) { return record(session, plan->note.hiss, 24); }
 
-static inline Judgment judge_played(const Plan *plan, Session session) {
-  return judge_samples(plan, record_session(session, plan->note.hiss));
+static inline TakeAnalysis hear_plan(Call call, const Plan *plan, Session session) {
+  return hear(call, record_plan(plan, session), note_at(plan->note.pitch_hz));
 }
 
 // Each blow is a strike, with the right onset, end and reason for ending, and there's no other.
-static inline bool has_spans(const Judgment *take, const Plan *plan) {
+static inline bool has_spans(const TakeAnalysis *take, const Plan *plan) {
   if (take->summary.strikes != plan->blow_count) return false;
   for (int i = 0; i < plan->blow_count; i++) {
     Blow blow = plan->blows[i];
@@ -95,7 +85,7 @@ static inline bool has_spans(const Judgment *take, const Plan *plan) {
 }
 
 // This many strikes have each partial, to within 2 cents, and none of them beats.
-static inline bool has_verdict(const Judgment *take, const Plan *plan, int strikes) {
+static inline bool has_verdict(const TakeAnalysis *take, const Plan *plan, int strikes) {
   for (int i = 0; i < PARTIALS; i++) {
     steelpan_Verdict verdict = take->verdicts[i];
     double cents = 1200 * log2(plan->note.modes[i].hz / (plan->note.pitch_hz * (i + 1)));
@@ -106,7 +96,7 @@ static inline bool has_verdict(const Judgment *take, const Plan *plan, int strik
 }
 
 // Each partial that was played is there to within 2 cents, each other is missing, and nothing beats.
-static inline bool has_own_tones(const Judgment *take, const Plan *plan) {
+static inline bool has_own_tones(const TakeAnalysis *take, const Plan *plan) {
   for (int i = 0; i < plan->blow_count; i++) {
     for (int row = 0; row < take->strikes[i].rows; row++) {
       steelpan_Row found = take->tables[i][row];
@@ -121,14 +111,10 @@ static inline bool has_own_tones(const Judgment *take, const Plan *plan) {
   return take->summary.accepted >= 3;
 }
 
-static inline Judgment hear_plan(Call call, const Plan *plan, Session session) {
-  return hear(call, session, plan->note.hiss, 24, &(steelpan_Note){.pitch_hz = plan->note.pitch_hz, .targets = {HARMONICS, PARTIALS}});
-}
-
 static inline Call either_call(void) { return uniform() < 0.5 ? ONE_STRIKE : TAKE; }
 
 // In each strike, each tone that was played is one partial or extra, to within 2 cents, and there's no other.
-static inline bool has_just_what_was_played(const Judgment *take, const Plan *plan) {
+static inline bool has_just_what_was_played(const TakeAnalysis *take, const Plan *plan) {
   for (int i = 0; i < take->summary.strikes; i++) {
     int played = 0;
     for (size_t mode = 0; mode < plan->note.count; mode++) {
@@ -144,7 +130,7 @@ static inline bool has_just_what_was_played(const Judgment *take, const Plan *pl
       if (!is_heard) return false;
       played++;
     }
-    if (count_rows(take, i, steelpan_Kind_partial) + count_rows(take, i, steelpan_Kind_extra) != played) return false;
+    if (count_rows(rows_of_strike(take, i), steelpan_Kind_partial) + count_rows(rows_of_strike(take, i), steelpan_Kind_extra) != played) return false;
   }
   return true;
 }

@@ -12,10 +12,10 @@ static Session d_with(const Mode *others, size_t count) {
   return session;
 }
 
-static Judgment hear_the_d(Call call, Session session, int extras) {
-  Judgment take = hear_case(call, session, D_AMONG_NEIGHBORS);
+static TakeAnalysis hear_the_d(Call call, Session session, int extras) {
+  TakeAnalysis take = hear_case(call, session, D_AMONG_NEIGHBORS);
   EXPECT(is_one_strike(&take, 0.5) && has_partials_of_d(take.tables[0]));
-  EXPECT(count_rows(&take, 0, steelpan_Kind_extra) == extras);
+  EXPECT(count_rows(rows_of_strike(&take, 0), steelpan_Kind_extra) == extras);
   for (int i = 0; i < 3; i++) EXPECT(!take.tables[0][i].neighbor.is_some);
   return take;
 }
@@ -23,7 +23,7 @@ static Judgment hear_the_d(Call call, Session session, int extras) {
 static void test_an_echo_adds_nothing(Call call, double delay, double share) {
   Session session = d_with(NULL, 0);
   echo(session, delay, share);
-  Judgment take = hear_the_d(call, session, 0);
+  TakeAnalysis take = hear_the_d(call, session, 0);
   for (int64_t i = 0; i < take.strikes[0].rows; i++) {
     EXPECT(!take.tables[0][i].beat.is_some && !take.tables[0][i].neighbor.is_some);
   }
@@ -33,21 +33,21 @@ static void test_three_strikes(void) {
   Session session = new_session(RATE, 5.5);
   for (int i = 0; i < 3; i++) strike(session, 0.5 + 1.5 * i, THE_D, COUNT(THE_D), 1);
   echo(session, 0.03, 0.3);
-  Judgment take = hear_case(TAKE, session, D_AMONG_NEIGHBORS);
+  TakeAnalysis take = hear_case(TAKE, session, D_AMONG_NEIGHBORS);
   EXPECT(has_verdicts_of_d(&take, 3));
 }
 
 static void test_a_real_pair_and_neighbor(Call call) {
   Session session = d_with((Mode[]){{591, 1500, 3, 0}, {311.13, 600, 1.2, 0}}, 2);
   echo(session, 0.03, 0.3);
-  Judgment take = hear_the_d(call, session, 2);
+  TakeAnalysis take = hear_the_d(call, session, 2);
   EXPECT(beats_at(take.tables[0][OCTAVE], 3.5) && !row_at(&take, steelpan_Kind_extra, 591).neighbor.is_some);
   steelpan_Row neighbor = row_at(&take, steelpan_Kind_extra, 311.13);
   EXPECT(neighbor.neighbor.is_some && neighbor.neighbor.value.index == 1 && neighbor.neighbor.value.harmonic == 1);
 }
 
 static void test_a_brief_twin_is_no_echo(Call call) {
-  Judgment take = hear_the_d(call, d_with(&(Mode){888, 1500, 12, 0}, 1), 1);
+  TakeAnalysis take = hear_the_d(call, d_with(&(Mode){888, 1500, 12, 0}, 1), 1);
   EXPECT(beats_at(take.tables[0][TWELFTH], 7) && beats_at(row_at(&take, steelpan_Kind_extra, 888), 7));
 }
 

@@ -20,7 +20,7 @@ static Plan lone_plan(void) {
 
 static bool hears_just_the_note(Call call, const Plan *plan, Session session, Echo wall) {
   echo(session, wall.delay, wall.share);
-  Judgment take = hear_plan(call, plan, session);
+  TakeAnalysis take = hear_plan(call, plan, session);
   return has_spans(&take, plan) && has_just_what_was_played(&take, plan);
 }
 
@@ -116,7 +116,7 @@ static bool finds_a_hand_after(double ms) {
   Session session = play(&plan);
   Echo wall = random_echo();
   echo(session, wall.delay, wall.share);
-  Judgment take = hear_plan(TAKE, &plan, session);
+  TakeAnalysis take = hear_plan(TAKE, &plan, session);
   return has_spans(&take, &plan);
 }
 

@@ -1,29 +1,19 @@
 // Tests targets that follow a frequency from C, at 44.1 kHz and 16 bits.
 #include <string.h>
+#include "calls.h"
 #include "expect.h"
-#include "session.h"
 
-enum { RATE = 44100, MAX_SIZE = 6 * RATE, HISS = 3, HAND = 40, OCTAVE = 1 };
+enum { RATE = 44100, HISS = 3, HAND = 40 };
 
 static const Mode SPLIT_D[] = {{293.7, 9000, 2.5, 0}, {587.5, 5000, 3.5, 1}, {591, 1500, 3, 0}, {881, 1500, 6, 2}};
 static const steelpan_Note D4 = {.pitch_hz = 293.66, .targets = {HARMONICS, 3}};
 
-// These are of the latest recording and the latest call.
-static int32_t samples[MAX_SIZE], leftover[MAX_SIZE];
-static steelpan_Recording recording = {{samples, 0}, RATE, 16};
-static steelpan_Row table[ROWS_PER_STRIKE];
+static Recording record_case(Session session) { return record(session, HISS, 16); }
 
-static void record(Session session) {
-  int32_t *recorded = record_session(session, HISS);
-  memcpy(samples, recorded, session.size * sizeof *samples);
-  recording.samples.size = session.size;
-  free(recorded);
-}
-
-static void record_one_strike(const Mode *modes, size_t count) {
+static Recording record_one_strike(const Mode *modes, size_t count) {
   Session session = new_session(RATE, 2.5);
   strike(session, 0.5, modes, count, 1);
-  record(session);
+  return record_case(session);
 }
 
 // Returns the D with its octave following this frequency. Its targets last until the next call.
@@ -32,22 +22,6 @@ static steelpan_Note d_following(double hz) {
   memcpy(targets, HARMONICS, sizeof targets);
   targets[OCTAVE].follow_hz = (steelpan_F64OrNone){.is_some = true, .value = hz};
   return (steelpan_Note){.pitch_hz = D4.pitch_hz, .targets = {targets, 3}};
-}
-
-static steelpan_SummaryOrRefusal call(steelpan_Note note, size_t room) {
-  return steelpan_analyze(&recording, &note, (steelpan_MutableRowSlice){table, room},
-                          (steelpan_MutableI32Slice){leftover, recording.samples.size});
-}
-
-// Fills the table, and checks that the results add back up to the recording.
-static steelpan_Summary analyze(steelpan_Note note, size_t room) {
-  static int32_t rebuilt[MAX_SIZE];
-  steelpan_SummaryOrRefusal result = call(note, room);
-  EXPECT(result.kind == steelpan_SummaryOrRefusal_ok);
-  steelpan_resynthesize((steelpan_RowSlice){table, (size_t)result.ok.rows}, RATE, result.ok.onset,
-                        (steelpan_MutableI32Slice){rebuilt, recording.samples.size});
-  for (size_t at = 0; at < recording.samples.size; at++) EXPECT(rebuilt[at] + leftover[at] == samples[at]);
-  return result.ok;
 }
 
 static bool is_tone(steelpan_Row row, steelpan_Kind kind, double hz) {
@@ -65,66 +39,73 @@ static bool beats_at(steelpan_Row row, double rate_hz) {
 }
 
 static void test_the_fainter_tone(void) {
-  record_one_strike(SPLIT_D, COUNT(SPLIT_D));
+  Recording recording = record_one_strike(SPLIT_D, COUNT(SPLIT_D));
   for (size_t room = 3; room <= 5; room++) {
-    steelpan_Summary summary = analyze(d_following(591), room);
-    EXPECT(summary.rows == (room == 3 ? 3 : 4) && summary.omitted == 4 - summary.rows);
+    Analysis following = analyze(recording, d_following(591), room);
+    const steelpan_Row *table = following.table;
+    EXPECT(following.summary.rows == (room == 3 ? 3 : 4) && following.summary.omitted == 4 - following.summary.rows);
     EXPECT(is_partial(table[0], 293.7, 0.2) && is_partial(table[2], 881, 0));
     EXPECT(is_partial(table[OCTAVE], 591, 10.8) && beats_at(table[OCTAVE], 3.5));
     EXPECT(fabs(table[OCTAVE].tone.value.amplitude / 1500 - 1) <= 0.02);
     if (room > 3) EXPECT(is_extra(table[3], 587.5) && beats_at(table[3], 3.5));
   }
 
-  analyze(D4, COUNT(table));
-  EXPECT(is_partial(table[OCTAVE], 587.5, 0.5));
+  EXPECT(is_partial(analyze(recording, D4, ROWS_PER_STRIKE).table[OCTAVE], 587.5, 0.5));
+  discard(recording);
 }
 
 static void test_the_nearer_tone(double follow_hz, double hz, double cents) {
-  record_one_strike(SPLIT_D, COUNT(SPLIT_D));
-  analyze(d_following(follow_hz), COUNT(table));
-  EXPECT(is_partial(table[OCTAVE], hz, cents));
+  Recording recording = record_one_strike(SPLIT_D, COUNT(SPLIT_D));
+  EXPECT(is_partial(analyze(recording, d_following(follow_hz), ROWS_PER_STRIKE).table[OCTAVE], hz, cents));
+  discard(recording);
 }
 
 static void test_the_tolerance(void) {
-  record_one_strike(SPLIT_D, COUNT(SPLIT_D));
+  Recording recording = record_one_strike(SPLIT_D, COUNT(SPLIT_D));
   steelpan_Note note = d_following(590.5);
   targets[OCTAVE].tolerance_cents = 10;
   targets[3].follow_hz = (steelpan_F64OrNone){.is_some = true, .value = 1175};
   note.targets.size = 4;
-  EXPECT(analyze(note, COUNT(table)).rows == 5);
+  Analysis following = analyze(recording, note, ROWS_PER_STRIKE);
+  const steelpan_Row *table = following.table;
+  EXPECT(following.summary.rows == 5);
   EXPECT(is_partial(table[OCTAVE], 587.5, 0.5) && table[3].kind == steelpan_Kind_missing && is_extra(table[4], 591));
+  discard(recording);
 }
 
 static void test_a_neighbor_that_outweighs_the_octave(void) {
   const Mode modes[] = {{293.7, 9000, 2.5, 0}, {593, 3000, 3.5, 1}, {587.33, 2500, 1.2, 0}};
-  record_one_strike(modes, COUNT(modes));
+  Recording recording = record_one_strike(modes, COUNT(modes));
   steelpan_Note note = d_following(593);
   note.neighbors = (steelpan_NeighborSlice){&(steelpan_Neighbor){.pitch_hz = 587.33, .tolerance_cents = 30}, 1};
-  EXPECT(analyze(note, COUNT(table)).rows == 4);
+  Analysis following = analyze(recording, note, ROWS_PER_STRIKE);
+  const steelpan_Row *table = following.table;
+  EXPECT(following.summary.rows == 4);
   EXPECT(is_partial(table[OCTAVE], 593, 16.7) && !table[OCTAVE].neighbor.is_some);
   EXPECT(table[2].kind == steelpan_Kind_missing && is_extra(table[3], 587.33));
   EXPECT(table[3].neighbor.is_some && table[3].neighbor.value.index == 0 && table[3].neighbor.value.harmonic == 1);
 
   note.targets = D4.targets;
-  analyze(note, COUNT(table));
-  EXPECT(is_partial(table[OCTAVE], 587.33, 0));
+  EXPECT(is_partial(analyze(recording, note, ROWS_PER_STRIKE).table[OCTAVE], 587.33, 0));
+  discard(recording);
 }
 
 static void test_a_glide_is_where_it_settles(void) {
   Session session = new_session(RATE, 2.5);
   for (size_t i = 0; i < COUNT(SPLIT_D); i++) strike_gliding(session, 0.5, &SPLIT_D[i], 1, 1, i == 1 ? 20 : 0);
-  record(session);
-  analyze(d_following(594), COUNT(table));
-  EXPECT(is_partial(table[OCTAVE], 591, 10.8) && !table[OCTAVE].tone.value.glide.is_some);
+  Recording recording = record_case(session);
+  steelpan_Row steady = analyze(recording, d_following(594), ROWS_PER_STRIKE).table[OCTAVE];
+  EXPECT(is_partial(steady, 591, 10.8) && !steady.tone.value.glide.is_some);
 
-  analyze(d_following(588), COUNT(table));
-  steelpan_Tone tone = table[OCTAVE].tone.value;
-  EXPECT(is_partial(table[OCTAVE], 587.5, 0.5));
+  steelpan_Row gliding = analyze(recording, d_following(588), ROWS_PER_STRIKE).table[OCTAVE];
+  steelpan_Tone tone = gliding.tone.value;
+  EXPECT(is_partial(gliding, 587.5, 0.5));
   EXPECT(tone.glide.is_some && fabs(tone.frequency_hz + tone.glide.value.hz - 594.3) <= 0.1);
+  discard(recording);
 }
 
-static void expect_verdict_on_octave(steelpan_Note note, double median, double lowest, double highest) {
-  Judgment take = judge(&recording, &note, MAX_STRIKES, leftover);
+static void expect_verdict_on_octave(Recording recording, steelpan_Note note, double median, double lowest, double highest) {
+  TakeAnalysis take = analyze_take(recording, note, MAX_STRIKES);
   steelpan_Verdict verdict = take.verdicts[OCTAVE];
   steelpan_Spread cents = verdict.cents.value;
   EXPECT(verdict.heard == 3 && verdict.beating == 3 && take.summary.best.is_some && take.summary.best.value == 2);
@@ -139,10 +120,11 @@ static void test_a_take_whose_stronger_tone_changes(void) {
   strike(session, 2, exchanged, COUNT(exchanged), 1);
   damp(session, 3, HAND);
   strike(session, 3.5, SPLIT_D, COUNT(SPLIT_D), 1);
-  record(session);
-  expect_verdict_on_octave(d_following(591), 10.8, 10.8, 10.8);
-  expect_verdict_on_octave(d_following(587.5), 0.5, 0.5, 0.5);
-  expect_verdict_on_octave(D4, 0.5, 0.5, 10.8);
+  Recording recording = record_case(session);
+  expect_verdict_on_octave(recording, d_following(591), 10.8, 10.8, 10.8);
+  expect_verdict_on_octave(recording, d_following(587.5), 0.5, 0.5, 0.5);
+  expect_verdict_on_octave(recording, D4, 0.5, 0.5, 10.8);
+  discard(recording);
 }
 
 static bool blames_the_octave(steelpan_Refusal refusal) {
@@ -150,21 +132,24 @@ static bool blames_the_octave(steelpan_Refusal refusal) {
 }
 
 static void test_a_bad_frequency(double hz) {
-  record_one_strike(SPLIT_D, COUNT(SPLIT_D));
+  Recording recording = record_one_strike(SPLIT_D, COUNT(SPLIT_D));
   steelpan_Note note = d_following(hz);
-  steelpan_SummaryOrRefusal alone = call(note, COUNT(table));
+  steelpan_SummaryOrRefusal alone = call_for_strike(recording, note, ROWS_PER_STRIKE, (steelpan_Row[ROWS_PER_STRIKE]){0});
   EXPECT(alone.kind == steelpan_SummaryOrRefusal_failed && blames_the_octave(alone.failed));
-  steelpan_TakeSummaryOrRefusal take = call_for_take(&recording, &note, MAX_STRIKES, &(Judgment){0}, leftover);
+  steelpan_TakeSummaryOrRefusal take = call_for_take(recording, note, MAX_STRIKES, &(TakeAnalysis){0});
   EXPECT(take.kind == steelpan_TakeSummaryOrRefusal_failed && blames_the_octave(take.failed));
+  discard(recording);
 }
 
 // A program may still give just a ratio and a tolerance, by position.
 #pragma GCC diagnostic ignored "-Wmissing-field-initializers"
 static void test_targets_without_field_names(void) {
-  record_one_strike(SPLIT_D, COUNT(SPLIT_D));
+  Recording recording = record_one_strike(SPLIT_D, COUNT(SPLIT_D));
   const steelpan_Target plain[] = {{1, 50}, {2, 50}};
-  analyze((steelpan_Note){.pitch_hz = D4.pitch_hz, .targets = {plain, COUNT(plain)}}, COUNT(table));
-  EXPECT(is_partial(table[0], 293.7, 0.2) && is_partial(table[OCTAVE], 587.5, 0.5));
+  steelpan_Note note = {.pitch_hz = D4.pitch_hz, .targets = {plain, COUNT(plain)}};
+  Analysis analysis = analyze(recording, note, ROWS_PER_STRIKE);
+  EXPECT(is_partial(analysis.table[0], 293.7, 0.2) && is_partial(analysis.table[OCTAVE], 587.5, 0.5));
+  discard(recording);
 }
 
 int main(void) {

@@ -16,7 +16,7 @@ static bool keeps_a_swelling_partial(void) {
   Take take = random_take();
   take.modes[1].decay = between(0.7, 8);
   swell(&take, 1);
-  Analysis analysis = analyze(&take, record(&take));
+  Analysis analysis = analyze_drawn(&take, samples_of(&take));
   return has_tuning(&analysis, &take) && analysis.summary.explained > 0.999;
 }
 
@@ -28,7 +28,7 @@ static bool hears_past_a_thump(void) {
   thump.decay = fmin(fmax(thump.hz * between(0.5, 2), 10), between(110, 300));
   thump.phase = TAU * uniform();
   take.modes[take.count++] = thump;
-  Analysis analysis = analyze(&take, record(&take));
+  Analysis analysis = analyze_drawn(&take, samples_of(&take));
   return has_just_the_partials(&analysis, &take);
 }
 
@@ -41,7 +41,7 @@ static bool has_onset(const Analysis *analysis, const Take *take) {
 static bool waits_for_the_strike(void) {
   Take take = random_take();
   take.lead = between(0.6, 3);
-  int32_t *samples = record(&take);
+  int32_t *samples = samples_of(&take);
   double gap = between(0.03, 0.5), kind = uniform();
   size_t start = onset_of(&take) - (size_t)(gap * RATE);
   if (kind < 0.25) {
@@ -55,7 +55,7 @@ static bool waits_for_the_strike(void) {
     }
   }
 
-  Analysis analysis = analyze(&take, samples);
+  Analysis analysis = analyze_drawn(&take, samples);
   return has_onset(&analysis, &take) && has_just_the_partials(&analysis, &take);
 }
 
@@ -73,7 +73,7 @@ static bool begins_with_a_trimmed_strike(void) {
     take.modes[take.count++] = (Mode){first.hz + gap, first.amplitude * between(0.6, 0.95), first.decay, phase};
   }
 
-  Analysis analysis = analyze(&take, record(&take));
+  Analysis analysis = analyze_drawn(&take, samples_of(&take));
   return has_onset(&analysis, &take) && has_tuning(&analysis, &take);
 }
 
@@ -99,7 +99,7 @@ static bool gives_a_target_the_louder_tone(void) {
   double ratio = energy_at(&take, octave.hz, take.seconds) / energy_at(&take, octave.hz * 1.02, take.seconds);
   if (ratio > 1.0 / 3 && ratio < 3) return true;
 
-  Analysis analysis = analyze(&take, record(&take));
+  Analysis analysis = analyze_drawn(&take, samples_of(&take));
   if (ratio < 1) take.modes[1].hz *= 1.02;
   return has_tuning(&analysis, &take);
 }
@@ -113,7 +113,7 @@ static bool weighs_a_clash_by_its_sound(void) {
   for (size_t i = 0; i < high.count; i++) high.modes[i].hz *= 1 + 2 / low.modes[0].hz;
   high.pitch_hz += 2;
 
-  Analysis first = analyze(&low, record(&low)), second = analyze(&high, record(&high));
+  Analysis first = analyze_drawn(&low, samples_of(&low)), second = analyze_drawn(&high, samples_of(&high));
   steelpan_Clash clashes[PARTIALS];
   steelpan_Comparison comparison = steelpan_compare((steelpan_RowSlice){first.table, (size_t)first.summary.rows},
                                                     (steelpan_RowSlice){second.table, (size_t)second.summary.rows},
@@ -137,7 +137,7 @@ static Glide random_glide(void) {
 
 static bool gives_the_pitch_that_a_glide_settles_at(void) {
   Take take = random_take();
-  Analysis analysis = analyze(
+  Analysis analysis = analyze_drawn(
       &take, record_glide(take.modes, take.count, random_glide(), RATE, size_of(&take), onset_of(&take), take.hiss));
   return has_tuning(&analysis, &take) && count_tones(&analysis) == PARTIALS && analysis.summary.explained > 0.999;
 }
@@ -147,7 +147,7 @@ static bool keeps_a_steady_pair(void) {
   Take take = random_take();
   Mode octave = take.modes[1], twin = random_twin(octave);
   take.modes[take.count++] = twin;
-  Analysis analysis = analyze(&take, record(&take));
+  Analysis analysis = analyze_drawn(&take, samples_of(&take));
   steelpan_Row extra = {0};
   for (int64_t i = 0; i < analysis.summary.rows; i++) {
     if (analysis.table[i].kind == steelpan_Kind_extra) extra = analysis.table[i];

@@ -33,9 +33,9 @@ static bool takes_no_hum_for_a_partial(void) {
   Take take = take_with_a_lead();
   Mode octave = drop_octave(&take);
   Mains mains = random_mains(octave.hz * between(0.985, 1.015), 2);
-  int32_t *samples = record(&take);
+  int32_t *samples = samples_of(&take);
   add_hum(samples, size_of(&take), RATE, mains, 2, 2, take.hiss * between(0.5, 50));
-  Analysis analysis = analyze(&take, samples);
+  Analysis analysis = analyze_drawn(&take, samples);
   return has_no_octave(&analysis, &take);
 }
 
@@ -44,18 +44,18 @@ static bool takes_no_ringing_neighbor_for_a_partial(void) {
   Mode neighbor = drop_octave(&take);
   neighbor.amplitude = between(100, 600);
   neighbor.decay = between(0.3, 1.5);
-  int32_t *samples = record(&take);
+  int32_t *samples = samples_of(&take);
   add_ringing(samples, size_of(&take), RATE, &neighbor, 1);
-  Analysis analysis = analyze(&take, samples);
+  Analysis analysis = analyze_drawn(&take, samples);
   return has_no_octave(&analysis, &take);
 }
 
 static bool hears_through_a_buzz(void) {
   Take take = take_with_a_lead();
   Mains mains = random_mains(uniform() < 0.5 ? 50 : 60, 1);
-  int32_t *samples = record(&take);
+  int32_t *samples = samples_of(&take);
   add_hum(samples, size_of(&take), RATE, mains, 1, 12, between(20, 200));
-  Analysis analysis = analyze(&take, samples);
+  Analysis analysis = analyze_drawn(&take, samples);
   return has_tuning(&analysis, &take) && count_tones(&analysis) == PARTIALS;
 }
 
@@ -65,9 +65,9 @@ static bool keeps_a_partial_beside_hum(void) {
   take.seconds = between(1.2, 3);
   double hum = between(50, 500), hz = take.modes[1].hz + between(0.3, 6) * (uniform() < 0.5 ? 1 : -1);
   take.modes[1].amplitude = hum * between(0.3, 10);
-  int32_t *samples = record(&take);
+  int32_t *samples = samples_of(&take);
   add_hum(samples, size_of(&take), RATE, (Mains){.hz = hz}, 1, 1, hum);
-  Analysis analysis = analyze(&take, samples);
+  Analysis analysis = analyze_drawn(&take, samples);
   return has_tuning(&analysis, &take) && analysis.summary.rows == 4 && analysis.table[3].kind == steelpan_Kind_hum;
 }
 
@@ -75,9 +75,9 @@ static bool keeps_a_note_that_is_struck_again(void) {
   Take take = take_with_a_lead(), earlier = take;
   double share = between(0.02, 0.25);
   for (int i = 0; i < PARTIALS; i++) earlier.modes[i].amplitude *= share;
-  int32_t *samples = record(&take);
+  int32_t *samples = samples_of(&take);
   add_ringing(samples, size_of(&take), RATE, earlier.modes, PARTIALS);
-  Analysis analysis = analyze(&take, samples);
+  Analysis analysis = analyze_drawn(&take, samples);
   return has_tuning(&analysis, &take) && count_tones(&analysis) == PARTIALS;
 }
 

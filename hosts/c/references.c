@@ -23,7 +23,7 @@ static Mode random_reference(const Plan *plan) {
 static double random_start(double end) { return uniform() < 0.5 ? 0 : end - between(0.3, 0.7); }
 
 static bool hears_just_the_note(Call call, const Plan *plan, Session session) {
-  Judgment take = hear_plan(call, plan, session);
+  TakeAnalysis take = hear_plan(call, plan, session);
   return has_spans(&take, plan) && has_just_what_was_played(&take, plan);
 }
 

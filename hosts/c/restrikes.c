@@ -14,7 +14,7 @@ static bool is_set_aside(bool is_found) {
 }
 
 static bool hears_the_note(const Plan *plan, Session session) {
-  Judgment take = judge_played(plan, session);
+  TakeAnalysis take = hear_plan(TAKE, plan, session);
   return is_set_aside(has_spans(&take, plan)) || has_own_tones(&take, plan);
 }
 
@@ -47,7 +47,7 @@ static bool keeps_them_after_a_clipped_strike(void) {
   size_t second = sample_at(session, plan.blows[1].time);
   for (size_t at = 0; at < second; at++) peak = fmax(peak, fabs(session.sound[at]));
   cut((Session){session.rate, second, session.sound}, peak / 2);
-  Judgment take = judge_played(&plan, session);
+  TakeAnalysis take = hear_plan(TAKE, &plan, session);
   return is_set_aside(has_spans(&take, &plan) && take.strikes[0].refusal.is_some) || has_own_tones(&take, &plan);
 }
 
@@ -61,7 +61,7 @@ static bool keeps_a_beat(void) {
   Plan plan = quick_plan();
   Mode twin = plan.note.modes[0];
   plan.note.modes[plan.note.count++] = (Mode){twin.hz + between(3, 6), twin.amplitude / 2, twin.decay, 0};
-  Judgment take = judge_played(&plan, play(&plan));
+  TakeAnalysis take = hear_plan(TAKE, &plan, play(&plan));
   if (is_set_aside(has_spans(&take, &plan))) return true;
 
   // A strike can leave one of the two too faint to beat, but neither is hum.

@@ -14,12 +14,12 @@ static Plan plan_with_hands(void) {
 }
 
 static bool finds_strikes(const Plan *plan, Session session) {
-  Judgment take = judge_played(plan, session);
+  TakeAnalysis take = hear_plan(TAKE, plan, session);
   return has_spans(&take, plan);
 }
 
 static bool judges_the_note(const Plan *plan) {
-  Judgment take = judge_played(plan, play(plan));
+  TakeAnalysis take = hear_plan(TAKE, plan, play(plan));
   return has_spans(&take, plan) && has_verdict(&take, plan, plan->blow_count);
 }
 
@@ -75,10 +75,9 @@ static bool passes_over_a_knock(void) {
 
 static bool hears_through_a_buzz(void) {
   Plan plan = plan_with_hands();
-  Session session = play(&plan);
-  int32_t *samples = record_session(session, plan.note.hiss);
-  add_hum(samples, session.size, plan.rate, (Mains){.hz = 50, .drift = 0.005}, 1, 6, between(10, 100));
-  Judgment take = judge_samples(&plan, samples);
+  Recording recording = record_plan(&plan, play(&plan));
+  add_hum(recording.samples, recording.size, plan.rate, (Mains){.hz = 50, .drift = 0.005}, 1, 6, between(10, 100));
+  TakeAnalysis take = hear(TAKE, recording, note_at(plan.note.pitch_hz));
   return has_spans(&take, &plan);
 }
 
@@ -86,20 +85,18 @@ static bool hears_through_a_buzz(void) {
 static bool takes_no_hum_for_a_partial(void) {
   Plan plan = plan_with_hands();
   plan.note.modes[1].amplitude = 0;
-  Session session = play(&plan);
-  int32_t *samples = record_session(session, plan.note.hiss);
-  add_hum(samples, session.size, plan.rate, (Mains){.hz = plan.note.modes[1].hz}, 1, 1, between(10, 100));
-  Judgment take = judge_samples(&plan, samples);
+  Recording recording = record_plan(&plan, play(&plan));
+  add_hum(recording.samples, recording.size, plan.rate, (Mains){.hz = plan.note.modes[1].hz}, 1, 1, between(10, 100));
+  TakeAnalysis take = hear(TAKE, recording, note_at(plan.note.pitch_hz));
   return has_spans(&take, &plan) && take.verdicts[0].heard == plan.blow_count && take.verdicts[1].heard == 0;
 }
 
 static bool finds_no_strike_in_hum(void) {
   Plan plan = random_plan(RATE, 0);
-  Session session = play(&plan);
-  int32_t *samples = record_session(session, plan.note.hiss);
+  Recording recording = record_plan(&plan, play(&plan));
   int harmonics = uniform() < 0.5 ? 1 : 6;
-  add_hum(samples, session.size, RATE, (Mains){.hz = 60, .drift = 0.01}, 1, harmonics, between(1, 300));
-  return judge_samples(&plan, samples).summary.strikes == 0;
+  add_hum(recording.samples, recording.size, RATE, (Mains){.hz = 60, .drift = 0.01}, 1, harmonics, between(1, 300));
+  return hear(TAKE, recording, note_at(plan.note.pitch_hz)).summary.strikes == 0;
 }
 
 // The cut is a little above all that the first and last strikes can reach.
@@ -108,7 +105,7 @@ static bool refuses_just_the_clipped_strike(void) {
   plan.blows[1].force = between(5, 15);
   Session session = play(&plan);
   cut(session, 1.5 * (plan.note.modes[0].amplitude + plan.note.modes[1].amplitude + plan.note.modes[2].amplitude));
-  Judgment take = judge_samples(&plan, record_session(session, 0));
+  TakeAnalysis take = hear(TAKE, record(session, 0, 24), note_at(plan.note.pitch_hz));
   return has_spans(&take, &plan) && has_verdict(&take, &plan, 2) &&
          take.strikes[1].refusal.value.kind == steelpan_Refusal_clipped;
 }

@@ -1,4 +1,5 @@
-// Stands in for a microphone, in the demo and the tests.
+// Stands in for a pan and a microphone, in the demo and the tests. It shares no code with the library.
+// The record_ functions make a lone strike in one step, and a Session makes any other sound.
 #ifndef SIMULATED_PAN_H
 #define SIMULATED_PAN_H
 #include <math.h>
@@ -116,6 +117,74 @@ static inline void add_hum(int32_t *samples, size_t size, int rate, Mains mains,
 // Adds tones that were struck at the recording's start.
 static inline void add_ringing(int32_t *samples, size_t size, int rate, const Mode *modes, size_t count) {
   for (size_t at = 0; at < size; at++) samples[at] += (int32_t)lround(sound_at(modes, count, (double)at / rate));
+}
+
+// A sound is built up one event at a time, in order. Times are in seconds.
+typedef struct { int rate; size_t size; double *sound; } Session;
+
+static inline size_t sample_at(Session session, double time) { return (size_t)lround(time * session.rate); }
+
+static inline Session new_session(int rate, double seconds) {
+  size_t size = (size_t)lround(seconds * rate);
+  return (Session){rate, size, zeroed(size, sizeof(double))};
+}
+
+// Each mode starts `glide_cents` sharp, and settles as its energy fades.
+static inline void strike_gliding(Session session, double time, const Mode *modes, size_t count, double force,
+                                  double glide_cents) {
+  size_t onset = sample_at(session, time);
+  double sharpness = exp2(glide_cents / 1200) - 1;
+  for (size_t i = 0; i < count; i++) {
+    Mode mode = modes[i];
+    for (size_t at = onset; at < session.size; at++) {
+      double t = (double)(at - onset) / session.rate;
+      if (mode.decay * t > 20) break;
+      double cycles = mode.hz * (t - sharpness * expm1(-2 * mode.decay * t) / (2 * mode.decay));
+      session.sound[at] += force * mode.amplitude * exp(-mode.decay * t) * cos(TAU * cycles + mode.phase);
+    }
+  }
+}
+
+static inline void strike(Session session, double time, const Mode *modes, size_t count, double force) {
+  strike_gliding(session, time, modes, count, force, 0);
+}
+
+// From then on, all that's in the session so far fades faster by `decay`.
+static inline void damp(Session session, double time, double decay) {
+  for (size_t at = sample_at(session, time); at < session.size; at++) {
+    session.sound[at] *= exp(-decay * ((double)at / session.rate - time));
+  }
+}
+
+static inline void knock(Session session, double time, double level, double decay) {
+  for (size_t at = sample_at(session, time); at < session.size; at++) {
+    session.sound[at] += level * gaussian() * exp(-decay * ((double)at / session.rate - time));
+  }
+}
+
+// A steady tone is switched on at `from`, and off at `to`.
+static inline void sound_steadily(Session session, double hz, double amplitude, double from, double to) {
+  for (size_t at = sample_at(session, from); at < sample_at(session, to) && at < session.size; at++) {
+    session.sound[at] += amplitude * cos(TAU * hz * (double)at / session.rate);
+  }
+}
+
+// Adds all that's in the session once more, this much later and at this share of its level.
+static inline void echo(Session session, double delay, double share) {
+  size_t lag = sample_at(session, delay);
+  for (size_t at = session.size; at-- > lag;) session.sound[at] += share * session.sound[at - lag];
+}
+
+static inline void cut(Session session, double level) {
+  for (size_t at = 0; at < session.size; at++) session.sound[at] = fmin(fmax(session.sound[at], -level), level);
+}
+
+// Ends the session, and returns its samples with hiss of this RMS level. The caller frees them.
+static inline int32_t *record_session(Session session, double hiss) {
+  int32_t *samples = zeroed(session.size, sizeof *samples);
+  for (size_t at = 0; at < session.size; at++) samples[at] = (int32_t)lround(session.sound[at] + hiss * gaussian());
+  free(session.sound);
+  return samples;
 }
 
 #endif

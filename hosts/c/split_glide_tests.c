@@ -11,18 +11,18 @@ static Session one_strike(double glide_cents) {
 }
 
 static void test_both_settled_pitches(Call call, double glide_cents) {
-  Judgment take = hear_case(call, one_strike(glide_cents), A5);
+  TakeAnalysis take = hear_case(call, one_strike(glide_cents), A5);
   steelpan_Row *table = take.tables[0];
   EXPECT(is_one_strike(&take, 0.5));
   EXPECT(is_partial(table[0], 0) && is_partial(table[OCTAVE], 4.9) && is_partial(table[TWELFTH], 0));
-  EXPECT(count_rows(&take, 0, steelpan_Kind_extra) == 1);
+  EXPECT(count_rows(rows_of_strike(&take, 0), steelpan_Kind_extra) == 1);
   EXPECT(beats_at(table[OCTAVE], 5) && beats_at(row_at(&take, steelpan_Kind_extra, 1760), 5));
 }
 
 static void test_only_a_hand_ends_it(bool has_hand) {
   Session session = one_strike(10);
   if (has_hand) damp(session, 1.1, HAND);
-  Judgment take = hear_case(TAKE, session, A5);
+  TakeAnalysis take = hear_case(TAKE, session, A5);
   EXPECT(take.summary.strikes == 1 && is_verdict(take.verdicts[OCTAVE], 1, 1, 4.9));
   EXPECT(is_strike(take.strikes[0], 0.5, has_hand ? steelpan_Ending_damped : steelpan_Ending_take_ended));
   EXPECT(!has_hand || (RATE <= take.strikes[0].end && take.strikes[0].end <= 1.11 * RATE));
@@ -33,7 +33,7 @@ static void test_following_the_lower_tone(void) {
   for (int i = 0; i < 3; i++) strike_gliding(session, 0.5 + 2 * i, SPLIT_A, COUNT(SPLIT_A), 1, 10);
   steelpan_Target targets[] = {HARMONICS[0], HARMONICS[OCTAVE], HARMONICS[TWELFTH]};
   targets[OCTAVE].follow_hz = (steelpan_F64OrNone){.is_some = true, .value = 1760};
-  Judgment take = hear_case(TAKE, session, (steelpan_Note){.pitch_hz = 880, .targets = {targets, 3}});
+  TakeAnalysis take = hear_case(TAKE, session, (steelpan_Note){.pitch_hz = 880, .targets = {targets, 3}});
   EXPECT(take.summary.strikes == 3 && is_verdict(take.verdicts[OCTAVE], 3, 3, 0));
   for (int i = 0; i < 3; i++) {
     EXPECT(is_strike(take.strikes[i], 0.5 + 2 * i, i < 2 ? steelpan_Ending_struck_again : steelpan_Ending_take_ended));

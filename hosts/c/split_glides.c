@@ -21,7 +21,7 @@ static Plan split_plan(double glide_cents) {
 
 static bool keeps_both_pitches(double glide_cents) {
   Plan plan = split_plan(glide_cents);
-  Judgment take = hear_plan(ONE_STRIKE, &plan, play(&plan));
+  TakeAnalysis take = hear_plan(ONE_STRIKE, &plan, play(&plan));
   return has_spans(&take, &plan) && has_just_what_was_played(&take, &plan);
 }
 
@@ -48,7 +48,7 @@ static Plan beating_plan(double glide_cents) {
 }
 
 static bool has_right_spans(const Plan *plan) {
-  Judgment take = hear_plan(TAKE, plan, play(plan));
+  TakeAnalysis take = hear_plan(TAKE, plan, play(plan));
   return has_spans(&take, plan);
 }
 

@@ -3,7 +3,7 @@
 #include <string.h>
 #include "drawn_session.h"
 
-enum { LOW_RATE = 8000, OCTAVE = 1, TWIN = PARTIALS };
+enum { LOW_RATE = 8000, TWIN = PARTIALS };
 
 // Both tones are within the octave's tolerance.
 static void split_the_octave(Plan *plan) {
@@ -24,15 +24,12 @@ static Session play_unevenly(Plan plan) {
   return session;
 }
 
-static Judgment judge_following(const Plan *plan, const int32_t *samples, size_t size, steelpan_F64OrNone follow_hz) {
+static TakeAnalysis analyze_following(const Plan *plan, Recording recording, steelpan_F64OrNone follow_hz) {
   steelpan_Target targets[PARTIALS];
   memcpy(targets, HARMONICS, sizeof targets);
   targets[OCTAVE].follow_hz = follow_hz;
-  int32_t *leftover = zeroed(size, sizeof *leftover);
   steelpan_Note note = {.pitch_hz = plan->note.pitch_hz, .targets = {targets, PARTIALS}};
-  Judgment take = judge(&(steelpan_Recording){{samples, size}, plan->rate, 24}, &note, MAX_STRIKES, leftover);
-  free(leftover);
-  return take;
+  return analyze_take(recording, note, MAX_STRIKES);
 }
 
 static steelpan_F64OrNone either_tone(const Plan *plan) {
@@ -43,11 +40,10 @@ static bool keeps_to_one_tone(void) {
   Plan plan = random_plan(LOW_RATE, 3);
   split_the_octave(&plan);
   for (int i = 0; i < plan.blow_count - 1; i++) add_hand(&plan, i, 40, 0.3);
-  Session session = play_unevenly(plan);
-  int32_t *samples = record_session(session, plan.note.hiss);
+  Recording recording = record_plan(&plan, play_unevenly(plan));
   steelpan_F64OrNone follow_hz = either_tone(&plan);
-  steelpan_Verdict verdict = judge_following(&plan, samples, session.size, follow_hz).verdicts[OCTAVE];
-  free(samples);
+  steelpan_Verdict verdict = analyze_following(&plan, recording, follow_hz).verdicts[OCTAVE];
+  discard(recording);
 
   double cents = 1200 * log2(follow_hz.value / (2 * plan.note.pitch_hz));
   return verdict.heard == 3 && verdict.cents.value.lowest > cents - 0.5 && verdict.cents.value.highest < cents + 0.5;
@@ -67,7 +63,7 @@ static bool has_tone(const steelpan_Row *table, int64_t rows, steelpan_Tone tone
   return false;
 }
 
-static bool is_same_strike(const Judgment *one, const Judgment *other, int index) {
+static bool is_same_strike(const TakeAnalysis *one, const TakeAnalysis *other, int index) {
   steelpan_Strike a = one->strikes[index], b = other->strikes[index];
   if (a.onset != b.onset || a.end != b.end || a.ending != b.ending || a.rows != b.rows) return false;
   if (a.refusal.is_some != b.refusal.is_some) return false;
@@ -87,13 +83,13 @@ static bool changes_no_fit(void) {
   if (uniform() < 0.3) plan.glide_cents = between(5, 30);
   if (uniform() < 0.3) plan.blows[1].time = plan.blows[2].time - 0.09;
   Session session = play_unevenly(plan);
-  int32_t *samples = record_session(session, plan.note.hiss);
-  add_hum(samples, session.size, plan.rate, (Mains){.hz = 60}, 1, 2, 50);
-  if (uniform() < 0.3) samples[sample_at(session, plan.blows[3].time + 0.005)] = (1 << 23) - 1;
+  Recording recording = record_plan(&plan, session);
+  add_hum(recording.samples, recording.size, plan.rate, (Mains){.hz = 60}, 1, 2, 50);
+  if (uniform() < 0.3) recording.samples[sample_at(session, plan.blows[3].time + 0.005)] = (1 << 23) - 1;
 
-  Judgment plain = judge_following(&plan, samples, session.size, (steelpan_F64OrNone){0});
-  Judgment following = judge_following(&plan, samples, session.size, either_tone(&plan));
-  free(samples);
+  TakeAnalysis plain = analyze_following(&plan, recording, (steelpan_F64OrNone){0});
+  TakeAnalysis following = analyze_following(&plan, recording, either_tone(&plan));
+  discard(recording);
   bool is_same = plain.summary.strikes == following.summary.strikes;
   for (int i = 0; is_same && i < plain.summary.strikes; i++) is_same = is_same_strike(&plain, &following, i);
   return is_same;

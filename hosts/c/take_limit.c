@@ -22,7 +22,7 @@ static double level_at(const Plan *plan, double time) {
 }
 
 static bool is_right(const Plan *plan, Session session) {
-  Judgment take = judge_played(plan, session);
+  TakeAnalysis take = hear_plan(TAKE, plan, session);
   return has_spans(&take, plan);
 }
 
@@ -88,7 +88,7 @@ static bool keeps_a_beating_glide_whole(double cents) {
 }
 
 static bool has_right_tones(const Plan *plan, Session session) {
-  Judgment take = judge_played(plan, session);
+  TakeAnalysis take = hear_plan(TAKE, plan, session);
   return has_spans(&take, plan) && has_own_tones(&take, plan);
 }
 
@@ -121,7 +121,7 @@ static bool keeps_a_faint_partial(double ratio) {
   Plan plan = plan_with_gaps(LOW_RATE, 0.3, 0.5);
   fade_slowly(&plan);
   plan.note.modes[2].amplitude = ratio * plan.note.hiss;
-  Judgment take = judge_played(&plan, play(&plan));
+  TakeAnalysis take = hear_plan(TAKE, &plan, play(&plan));
   if (!has_spans(&take, &plan)) return false;
 
   for (int i = 0; i < plan.blow_count; i++) {

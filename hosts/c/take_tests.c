@@ -1,34 +1,21 @@
 // Tests takes of several strikes from C, at 44.1 kHz and 16 bits.
 #include <string.h>
 #include <time.h>
+#include "calls.h"
 #include "expect.h"
-#include "session.h"
 
-enum { RATE = 44100, MAX_SIZE = 31 * RATE, HISS = 3, HAND = 40 };
+enum { RATE = 44100, HISS = 3, HAND = 40 };
 
 static const Mode D[] = {{293.7, 9000, 2.5, 0}, {587.5, 5000, 3.5, 1}, {881, 1500, 6, 2}};
 static const Mode SLOW_D[] = {{293.7, 9000, 1, 0}, {587.5, 5000, 1.5, 1}, {881, 1500, 2.5, 2}};
 static const steelpan_Note D4 = {.pitch_hz = 293.66, .targets = {HARMONICS, 3}};
 
-// These are of the latest take.
-static int32_t samples[MAX_SIZE], leftover[MAX_SIZE];
-static steelpan_Recording recording = {{samples, 0}, RATE, 16};
+static Recording record_case(Session session) { return record(session, HISS, 16); }
 
-static void record(Session session, double hiss) {
-  int32_t *recorded = record_session(session, hiss);
-  memset(samples, 0, sizeof samples);
-  memcpy(samples, recorded, session.size * sizeof *samples);
-  recording.samples.size = session.size;
-  free(recorded);
-}
+static TakeAnalysis hear_case(Call call, Session session, steelpan_Note note) { return hear(call, record_case(session), note); }
 
-static Judgment judge_session(Session session, const steelpan_Note *note) {
-  record(session, HISS);
-  return judge(&recording, note, MAX_STRIKES, leftover);
-}
-
-static bool is_left_over(int64_t from, int64_t to) {
-  return memcmp(samples + from, leftover + from, (size_t)(to - from) * sizeof *samples) == 0;
+static bool is_left_over(Recording recording, int64_t from, int64_t to) {
+  return memcmp(recording.samples + from, recording.leftover + from, (size_t)(to - from) * sizeof(int32_t)) == 0;
 }
 
 static double cents_of_d(int target) { return 1200 * log2(D[target].hz / (D4.pitch_hz * (target + 1))); }
@@ -43,7 +30,7 @@ static void expect_strength(steelpan_Row row, double amplitude) {
   EXPECT(fabs(row.tone.value.amplitude / amplitude - 1) <= 0.02);
 }
 
-static void expect_just(const Mode *d, const Judgment *take, int index) {
+static void expect_just(const Mode *d, const TakeAnalysis *take, int index) {
   EXPECT(!take->strikes[index].refusal.is_some && take->strikes[index].rows == 3);
   EXPECT(take->strikes[index].explained > 0.999);
   for (int i = 0; i < 3; i++) {
@@ -53,7 +40,7 @@ static void expect_just(const Mode *d, const Judgment *take, int index) {
   }
 }
 
-static void expect_just_the_d(const Judgment *take, int index) { expect_just(D, take, index); }
+static void expect_just_the_d(const TakeAnalysis *take, int index) { expect_just(D, take, index); }
 
 static void expect_verdict(steelpan_Verdict verdict, int heard, double median, double lowest, double highest) {
   steelpan_Spread cents = verdict.cents.value;
@@ -61,7 +48,7 @@ static void expect_verdict(steelpan_Verdict verdict, int heard, double median, d
   EXPECT(fabs(cents.median - median) <= 0.1 && fabs(cents.lowest - lowest) <= 0.1 && fabs(cents.highest - highest) <= 0.1);
 }
 
-static void expect_verdict_on_d(const Judgment *take, int heard) {
+static void expect_verdict_on_d(const TakeAnalysis *take, int heard) {
   EXPECT(take->summary.accepted == heard);
   for (int i = 0; i < 3; i++) expect_verdict(take->verdicts[i], heard, cents_of_d(i), cents_of_d(i), cents_of_d(i));
 }
@@ -70,20 +57,20 @@ static void expect_missing(steelpan_Verdict verdict) {
   EXPECT(verdict.heard == 0 && verdict.beating == 0 && !verdict.cents.is_some);
 }
 
-static bool is_best(const Judgment *take, int index) {
+static bool is_best(const TakeAnalysis *take, int index) {
   return take->summary.best.is_some && take->summary.best.value == index;
 }
 
-static Judgment judge_three_strikes(void) {
+static Session three_strikes(void) {
   const double forces[] = {1, 0.8, 1.3};
   Session session = new_session(RATE, 4.5);
   for (int i = 0; i < 3; i++) strike(session, 0.5 + i, D, 3, forces[i]);
-  return judge_session(session, &D4);
+  return session;
 }
 
 static void test_three_strikes(void) {
   const double strengths[] = {9000, 7007, 11480};
-  Judgment take = judge_three_strikes();
+  TakeAnalysis take = hear_case(TAKE, three_strikes(), D4);
   EXPECT(take.summary.strikes == 3 && take.summary.omitted == 0 && is_best(&take, 2));
   expect_span(take.strikes[0], 0.5, 1.5, steelpan_Ending_struck_again);
   expect_span(take.strikes[1], 1.5, 2.5, steelpan_Ending_struck_again);
@@ -97,7 +84,7 @@ static void test_a_hand(bool has_twin) {
   strike(session, 0.5, D, 3, 1);
   strike(session, 0.5, &(Mode){590.5, 4000, 5, 0}, has_twin, 1);
   damp(session, 1.1, HAND);
-  Judgment take = judge_session(session, &D4);
+  TakeAnalysis take = hear_case(TAKE, session, D4);
   EXPECT(take.summary.strikes == 1 && take.strikes[0].rows == 3 + has_twin);
   expect_span(take.strikes[0], 0.5, 1.1, steelpan_Ending_damped);
   for (int i = 0; i < 3; i++) expect_strength(take.tables[0][i], D[i].amplitude);
@@ -116,18 +103,18 @@ static void test_a_free_note(double onset, Mode other, double glide_cents) {
   Session session = new_session(RATE, 2.5);
   strike_gliding(session, onset, D, 3, 1, glide_cents);
   strike(session, onset, &other, other.amplitude != 0, 1);
-  Judgment take = judge_session(session, &D4);
+  Recording recording = record_case(session);
+  TakeAnalysis take = analyze_take(recording, D4, MAX_STRIKES);
   EXPECT(take.summary.strikes == 1);
   expect_span(take.strikes[0], onset, 2.5, steelpan_Ending_take_ended);
 
-  steelpan_Row table[ROWS_PER_STRIKE] = {0};
-  steelpan_SummaryOrRefusal alone = steelpan_analyze(&recording, &D4, (steelpan_MutableRowSlice){table, COUNT(table)},
-                                                     (steelpan_MutableI32Slice){leftover, session.size});
-  EXPECT(alone.kind == steelpan_SummaryOrRefusal_ok && alone.ok.onset == take.strikes[0].onset);
-  EXPECT(alone.ok.rows == take.strikes[0].rows && alone.ok.explained == take.strikes[0].explained);
-  for (int64_t i = 0; i < alone.ok.rows; i++) {
-    steelpan_Tone one = table[i].tone.value, same = take.tables[0][i].tone.value;
-    EXPECT(table[i].kind == take.tables[0][i].kind && one.frequency_hz == same.frequency_hz);
+  Analysis alone = analyze(recording, D4, ROWS_PER_STRIKE);
+  discard(recording);
+  EXPECT(alone.is_accepted && alone.summary.onset == take.strikes[0].onset);
+  EXPECT(alone.summary.rows == take.strikes[0].rows && alone.summary.explained == take.strikes[0].explained);
+  for (int64_t i = 0; i < alone.summary.rows; i++) {
+    steelpan_Tone one = alone.table[i].tone.value, same = take.tables[0][i].tone.value;
+    EXPECT(alone.table[i].kind == take.tables[0][i].kind && one.frequency_hz == same.frequency_hz);
     EXPECT(one.amplitude == same.amplitude && one.decay == same.decay);
   }
 }
@@ -142,7 +129,7 @@ static void test_strikes_that_differ(void) {
     damp(session, hands[i], HAND);
   }
 
-  Judgment take = judge_session(session, &(steelpan_Note){.pitch_hz = D4.pitch_hz, .targets = {HARMONICS, 4}});
+  TakeAnalysis take = hear_case(TAKE, session, (steelpan_Note){.pitch_hz = D4.pitch_hz, .targets = {HARMONICS, 4}});
   EXPECT(take.summary.strikes == 4 && take.summary.accepted == 4 && is_best(&take, 2));
   for (int i = 0; i < 4; i++) expect_span(take.strikes[i], 0.5 + 1.5 * i, hands[i], steelpan_Ending_damped);
   expect_verdict(take.verdicts[1], 4, 10, 4, 30);
@@ -154,7 +141,8 @@ static void test_bad_strikes(void) {
   Session session = new_session(RATE, 5.05);
   for (int i = 0; i < 4; i++) strike(session, 0.5 + 1.5 * i, D, 3, i == 1 ? 3 : 1);
   cut(session, 26000);
-  Judgment take = judge_session(session, &D4);
+  Recording recording = record_case(session);
+  TakeAnalysis take = analyze_take(recording, D4, MAX_STRIKES);
   EXPECT(take.summary.strikes == 4);
   for (int i = 0; i < 3; i++) expect_span(take.strikes[i], 0.5 + 1.5 * i, 2 + 1.5 * i, steelpan_Ending_struck_again);
   expect_span(take.strikes[3], 5, 5.05, steelpan_Ending_take_ended);
@@ -165,11 +153,13 @@ static void test_bad_strikes(void) {
   EXPECT(fourth.is_some && fourth.value.kind == steelpan_Refusal_too_short && take.strikes[3].rows == 0);
   expect_just_the_d(&take, 0), expect_just_the_d(&take, 2);
   expect_verdict_on_d(&take, 2);
-  EXPECT(is_left_over(take.strikes[1].onset, take.strikes[2].onset));
+  EXPECT(is_left_over(recording, take.strikes[1].onset, take.strikes[2].onset));
+  discard(recording);
 }
 
 static void test_little_room(void) {
-  Judgment whole = judge_three_strikes(), part = judge(&recording, &D4, 2, leftover);
+  Recording recording = record_case(three_strikes());
+  TakeAnalysis whole = analyze_take(recording, D4, MAX_STRIKES), part = analyze_take(recording, D4, 2);
   EXPECT(part.summary.strikes == 2 && part.summary.omitted == 1 && part.summary.accepted == 3 && is_best(&part, 2));
   for (int i = 0; i < 2; i++) {
     steelpan_Strike one = part.strikes[i], same = whole.strikes[i];
@@ -183,23 +173,25 @@ static void test_little_room(void) {
     EXPECT(memcmp(&one.cents.value, &same.cents.value, sizeof(steelpan_Spread)) == 0);
   }
 
-  EXPECT(is_left_over(whole.strikes[2].onset, (int64_t)recording.samples.size));
+  EXPECT(is_left_over(recording, whole.strikes[2].onset, (int64_t)recording.size));
 
-  static Judgment before;
-  static int32_t leftover_before[MAX_SIZE];
-  memcpy(&before, &part, sizeof part), memcpy(leftover_before, leftover, sizeof leftover);
-  steelpan_TakeSummaryOrRefusal result =
-      call_for_take(&recording, &(steelpan_Note){.pitch_hz = 0, .targets = D4.targets}, 2, &part, leftover);
+  TakeAnalysis before;
+  size_t bytes = recording.size * sizeof(int32_t);
+  int32_t *leftover_before = zeroed(1, bytes);
+  memcpy(&before, &part, sizeof part), memcpy(leftover_before, recording.leftover, bytes);
+  steelpan_TakeSummaryOrRefusal result = call_for_take(recording, note_at(0), 2, &part);
   EXPECT(result.kind == steelpan_TakeSummaryOrRefusal_failed && result.failed.kind == steelpan_Refusal_bad_pitch);
-  EXPECT(memcmp(&before, &part, sizeof part) == 0 && memcmp(leftover_before, leftover, sizeof leftover) == 0);
+  EXPECT(memcmp(&before, &part, sizeof part) == 0 && memcmp(leftover_before, recording.leftover, bytes) == 0);
+  free(leftover_before);
+  discard(recording);
 }
 
 static void test_a_low_note(int strikes, double hum, double hiss) {
   Session session = new_session(RATE, 2.9);
   for (int i = 0; i < strikes; i++) strike(session, 0.5 + 0.8 * i, &(Mode){61, 9000, 3, 0}, 1, 1);
   for (size_t at = 0; at < session.size; at++) session.sound[at] += hum * cos(TAU * 120 * (double)at / RATE);
-  record(session, hiss);
-  Judgment take = judge(&recording, &(steelpan_Note){.pitch_hz = 61, .targets = D4.targets}, MAX_STRIKES, leftover);
+  Recording recording = record(session, hiss, 16);
+  TakeAnalysis take = analyze_take(recording, note_at(61), MAX_STRIKES);
   EXPECT(take.summary.strikes == strikes && take.summary.accepted == strikes && take.verdicts[0].heard == strikes);
   expect_missing(take.verdicts[1]), expect_missing(take.verdicts[2]);
   for (int i = 0; i < strikes; i++) {
@@ -207,19 +199,20 @@ static void test_a_low_note(int strikes, double hum, double hiss) {
     EXPECT(take.tables[i][1].kind == steelpan_Kind_missing && take.tables[i][2].kind == steelpan_Kind_missing);
   }
 
-  if (strikes > 0) return;
-  expect_missing(take.verdicts[0]);
-  EXPECT(!take.summary.best.is_some && is_left_over(0, (int64_t)session.size));
+  if (strikes == 0) {
+    expect_missing(take.verdicts[0]);
+    EXPECT(!take.summary.best.is_some && is_left_over(recording, 0, (int64_t)recording.size));
+  }
+  discard(recording);
 }
 
 static void test_a_long_take(void) {
   Session session = new_session(RATE, 30);
   for (int i = 0; i < 20; i++) strike(session, 0.5 + 1.5 * i, D, 3, 1);
-  record(session, HISS);
-  recording.samples.size += RATE;
+  Recording recording = with_zeros_after(record_case(session), RATE);
 
   clock_t start = clock();
-  Judgment take = judge(&recording, &D4, MAX_STRIKES, leftover);
+  TakeAnalysis take = hear(TAKE, recording, D4);
   double seconds = (double)(clock() - start) / CLOCKS_PER_SEC;
   printf("20 strikes took %.1f s.\n", seconds);
   EXPECT(seconds < 10 && take.summary.strikes == 20);
@@ -238,13 +231,15 @@ static void expect_row(steelpan_Row row, steelpan_Kind kind, double hz) {
 static void test_a_partial_that_comes_out_softer(void) {
   Session session = new_session(RATE, 3);
   strike(session, 0.5, SLOW_D, 3, 1), strike(session, 1.05, SLOW_D, 3, 1);
-  Judgment take = judge_session(session, &D4);
+  Recording recording = record_case(session);
+  TakeAnalysis take = analyze_take(recording, D4, MAX_STRIKES);
   expect_just(SLOW_D, &take, 0), expect_just(SLOW_D, &take, 1);
   expect_strengths(take.tables[1], 4092, 6730, 1145);
   expect_verdict_on_d(&take, 2);
   EXPECT(is_best(&take, 1));
 
-  Judgment part = judge(&recording, &D4, 1, leftover);
+  TakeAnalysis part = analyze_take(recording, D4, 1);
+  discard(recording);
   expect_verdict_on_d(&part, 2);
   EXPECT(part.summary.strikes == 1 && is_best(&part, 1));
 }
@@ -253,7 +248,7 @@ static void test_a_pair_that_comes_out_softer(void) {
   const Mode modes[] = {SLOW_D[0], SLOW_D[1], SLOW_D[2], {591, 1500, 2, 0}};
   Session session = new_session(RATE, 3);
   strike(session, 0.5, modes, 4, 1), strike(session, 1.02, modes, 4, 0.8);
-  Judgment take = judge_session(session, &D4);
+  TakeAnalysis take = hear_case(TAKE, session, D4);
   for (int i = 0; i < 2; i++) {
     steelpan_Row octave = take.tables[i][1];
     expect_row(octave, steelpan_Kind_partial, 587.5), expect_row(take.tables[i][3], steelpan_Kind_extra, 591);
@@ -270,7 +265,7 @@ static void test_a_soft_strike_after_a_clipped_one(void) {
   Session session = new_session(RATE, 3);
   strike(session, 0.5, SLOW_D, 3, 2), strike(session, 1.05, SLOW_D, 3, 0.7);
   cut(session, 26000);
-  Judgment take = judge_session(session, &D4);
+  TakeAnalysis take = hear_case(TAKE, session, D4);
   EXPECT(take.strikes[0].refusal.is_some && take.strikes[0].refusal.value.kind == steelpan_Refusal_clipped);
   expect_just(SLOW_D, &take, 1);
   expect_strengths(take.tables[1], 4454, 7290, 404);
@@ -280,7 +275,7 @@ static void test_a_soft_strike_after_a_clipped_one(void) {
 static void test_ten_quick_strikes(void) {
   Session session = new_session(RATE, 5);
   for (int i = 0; i < 10; i++) strike(session, 0.5 + 0.35 * i, SLOW_D, 3, 1);
-  Judgment take = judge_session(session, &D4);
+  TakeAnalysis take = hear_case(TAKE, session, D4);
   for (int i = 0; i < 10; i++) expect_just(SLOW_D, &take, i);
   expect_strength(take.tables[3][0], 7903);
   expect_verdict_on_d(&take, 10);
@@ -290,7 +285,7 @@ static void test_a_tone_from_before_the_first_strike(void) {
   Session session = new_session(RATE, 3);
   strike(session, 0, &(Mode){881, 400, 0.5, 0}, 1, 1);
   strike(session, 0.5, SLOW_D, 2, 1), strike(session, 1.05, SLOW_D, 2, 1);
-  Judgment take = judge_session(session, &D4);
+  TakeAnalysis take = hear_case(TAKE, session, D4);
   EXPECT(take.summary.strikes == 2 && take.verdicts[0].heard == 2 && take.verdicts[1].heard == 2);
   for (int i = 0; i < 2; i++) expect_row(take.tables[i][3], steelpan_Kind_hum, 881);
   expect_missing(take.verdicts[2]);
@@ -306,7 +301,7 @@ static void test_hum_that_comes_on(double time) {
     session.sound[at] += 200 * cos(TAU * 120 * ((double)at / RATE - time));
   }
 
-  Judgment take = judge_session(session, &(steelpan_Note){.pitch_hz = 61, .targets = D4.targets});
+  TakeAnalysis take = hear_case(TAKE, session, note_at(61));
   EXPECT(take.summary.strikes == 3 && is_best(&take, 2));
   expect_verdict(take.verdicts[0], 3, 0, 0, 0);
   expect_missing(take.verdicts[1]), expect_missing(take.verdicts[2]);
@@ -317,7 +312,7 @@ static void test_hum_that_comes_on(double time) {
 static void test_a_glide_that_is_struck_again(void) {
   Session session = new_session(RATE, 4.5);
   for (int i = 0; i < 3; i++) strike_gliding(session, 0.5 + i, D, 3, 1, 20);
-  Judgment take = judge_session(session, &D4);
+  TakeAnalysis take = hear_case(TAKE, session, D4);
   expect_verdict_on_d(&take, 3);
   for (int i = 0; i < 3; i++) {
     for (int64_t row = 0; row < take.strikes[i].rows; row++) EXPECT(!take.tables[i][row].beat.is_some);
@@ -328,14 +323,14 @@ static void test_one_strike_over_a_ringing_note(void) {
   const Mode modes[] = {{293.7, 3000, 1, 0}, {587.5, 9000, 6, 1}};
   Session session = new_session(RATE, 3);
   strike(session, 0.5, modes, 2, 1), strike(session, 1.05, modes, 2, 1);
-  size_t start = sample_at(session, 0.65), size = session.size - start;
-  record(session, HISS);
+  Recording whole = record_case(session), trimmed = whole;
+  size_t start = sample_at(session, 0.65);
+  trimmed.samples += start, trimmed.size -= start;
 
-  steelpan_Row table[ROWS_PER_STRIKE] = {0};
-  steelpan_SummaryOrRefusal alone =
-      steelpan_analyze(&(steelpan_Recording){{samples + start, size}, RATE, 16}, &D4,
-                       (steelpan_MutableRowSlice){table, COUNT(table)}, (steelpan_MutableI32Slice){leftover, size});
-  EXPECT(alone.kind == steelpan_SummaryOrRefusal_ok && alone.ok.rows == 4);
+  Analysis alone = analyze(trimmed, D4, ROWS_PER_STRIKE);
+  discard(whole);
+  const steelpan_Row *table = alone.table;
+  EXPECT(alone.is_accepted && alone.summary.rows == 4);
   EXPECT(table[0].kind == steelpan_Kind_missing && table[2].kind == steelpan_Kind_missing);
   expect_row(table[1], steelpan_Kind_partial, 587.5), expect_strength(table[1], 9238);
   expect_row(table[3], steelpan_Kind_hum, 293.7), expect_strength(table[3], 1364);

@@ -1,17 +1,9 @@
 // Draws and analyzes notes of three partials, for the programs that try hazards on them.
 #ifndef TAKES_H
 #define TAKES_H
-#include <stdio.h>
-#include "simulated_pan.h"
-#include "steelpan.h"
+#include "calls.h"
 
-enum { RATE = 16000, PARTIALS = 3, MAX_MODES = 8, MAX_ROWS = 64 };
-
-static const steelpan_Target TARGETS[PARTIALS] = {
-    {.ratio = 1, .tolerance_cents = 50},
-    {.ratio = 2, .tolerance_cents = 50},
-    {.ratio = 3, .tolerance_cents = 50},
-};
+enum { RATE = 16000, MAX_MODES = 8, DRAWN_ROWS = 64 };
 
 // The first modes are the targets' partials. Times are in seconds, and `lead` comes before the strike.
 typedef struct { double pitch_hz, lead, seconds, hiss; Mode modes[MAX_MODES]; size_t count; } Take;
@@ -42,24 +34,15 @@ static inline void swell(Take *take, size_t index) {
 static inline size_t onset_of(const Take *take) { return (size_t)(take->lead * RATE); }
 static inline size_t size_of(const Take *take) { return onset_of(take) + (size_t)(take->seconds * RATE); }
 
-static inline int32_t *record(const Take *take) {
+static inline int32_t *samples_of(const Take *take) {
   return record_strike(take->modes, take->count, RATE, size_of(take), onset_of(take), take->hiss);
 }
 
-typedef struct { steelpan_Row table[MAX_ROWS]; steelpan_Summary summary; } Analysis;
-
-// Frees the samples. A refusal has no rows.
-static inline Analysis analyze(const Take *take, int32_t *samples) {
-  size_t size = size_of(take);
-  int32_t *leftover = zeroed(size, sizeof *leftover);
-  steelpan_Note note = {.pitch_hz = take->pitch_hz, .targets = {TARGETS, PARTIALS}};
-  Analysis analysis = {0};
-  steelpan_SummaryOrRefusal result =
-      steelpan_analyze(&(steelpan_Recording){{samples, size}, RATE, 24}, &note,
-                       (steelpan_MutableRowSlice){analysis.table, MAX_ROWS}, (steelpan_MutableI32Slice){leftover, size});
-  if (result.kind == steelpan_SummaryOrRefusal_ok) analysis.summary = result.ok;
-  free(samples);
-  free(leftover);
+// Frees the samples.
+static inline Analysis analyze_drawn(const Take *take, int32_t *samples) {
+  Recording recording = recording_of(samples, size_of(take), RATE, 24);
+  Analysis analysis = analyze(recording, note_at(take->pitch_hz), DRAWN_ROWS);
+  discard(recording);
   return analysis;
 }
 
