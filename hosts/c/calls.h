@@ -145,10 +145,4 @@ static inline TakeAnalysis hear(Call call, Recording recording, steelpan_Note no
   return out;
 }
 
-static inline int count_rows(steelpan_RowSlice rows, steelpan_Kind kind) {
-  int count = 0;
-  for (size_t i = 0; i < rows.size; i++) count += rows.data[i].kind == kind;
-  return count;
-}
-
 #endif

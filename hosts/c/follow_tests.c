@@ -1,14 +1,9 @@
 // Tests targets that follow a frequency from C, at 44.1 kHz and 16 bits.
-#include <string.h>
-#include "calls.h"
-#include "expect.h"
+#include "cases.h"
 
-enum { RATE = 44100, HISS = 3, HAND = 40 };
+static const double SLACK_CENTS = 0.1, SLACK_HZ = 0.05;
 
 static const Mode SPLIT_D[] = {{293.7, 9000, 2.5, 0}, {587.5, 5000, 3.5, 1}, {591, 1500, 3, 0}, {881, 1500, 6, 2}};
-static const steelpan_Note D4 = {.pitch_hz = 293.66, .targets = {HARMONICS, 3}};
-
-static Recording record_case(Session session) { return record(session, HISS, 16); }
 
 static Recording record_one_strike(const Mode *modes, size_t count) {
   Session session = new_session(RATE, 2.5);
@@ -24,18 +19,13 @@ static steelpan_Note d_following(double hz) {
   return (steelpan_Note){.pitch_hz = D4.pitch_hz, .targets = {targets, 3}};
 }
 
-static bool is_tone(steelpan_Row row, steelpan_Kind kind, double hz) {
-  return row.kind == kind && fabs(1200 * log2(row.tone.value.frequency_hz / hz)) <= 0.1;
+// The row's target has taken the tone at this frequency.
+static bool is_taken(steelpan_Row row, double hz, double cents) {
+  return is_at(row, hz, SLACK_CENTS) && is_partial(row, cents, SLACK_CENTS);
 }
 
-static bool is_partial(steelpan_Row row, double hz, double cents) {
-  return is_tone(row, steelpan_Kind_partial, hz) && row.cents.is_some && fabs(row.cents.value - cents) <= 0.1;
-}
-
-static bool is_extra(steelpan_Row row, double hz) { return is_tone(row, steelpan_Kind_extra, hz) && !row.cents.is_some; }
-
-static bool beats_at(steelpan_Row row, double rate_hz) {
-  return row.beat.is_some && fabs(row.beat.value.rate_hz - rate_hz) <= 0.05;
+static bool is_extra(steelpan_Row row, double hz) {
+  return is_tone(row, steelpan_Kind_extra, hz, SLACK_CENTS) && !row.cents.is_some;
 }
 
 static void test_the_fainter_tone(void) {
@@ -44,19 +34,19 @@ static void test_the_fainter_tone(void) {
     Analysis following = analyze(recording, d_following(591), room);
     const steelpan_Row *table = following.table;
     EXPECT(following.summary.rows == (room == 3 ? 3 : 4) && following.summary.omitted == 4 - following.summary.rows);
-    EXPECT(is_partial(table[0], 293.7, 0.2) && is_partial(table[2], 881, 0));
-    EXPECT(is_partial(table[OCTAVE], 591, 10.8) && beats_at(table[OCTAVE], 3.5));
-    EXPECT(fabs(table[OCTAVE].tone.value.amplitude / 1500 - 1) <= 0.02);
-    if (room > 3) EXPECT(is_extra(table[3], 587.5) && beats_at(table[3], 3.5));
+    EXPECT(is_taken(table[0], 293.7, 0.2) && is_taken(table[2], 881, 0));
+    EXPECT(is_taken(table[OCTAVE], 591, 10.8) && beats_at(table[OCTAVE], 3.5, SLACK_HZ));
+    EXPECT(has_strength(table[OCTAVE], 1500, 0.02));
+    if (room > 3) EXPECT(is_extra(table[3], 587.5) && beats_at(table[3], 3.5, SLACK_HZ));
   }
 
-  EXPECT(is_partial(analyze(recording, D4, ROWS_PER_STRIKE).table[OCTAVE], 587.5, 0.5));
+  EXPECT(is_taken(analyze(recording, D4, ROWS_PER_STRIKE).table[OCTAVE], 587.5, 0.5));
   discard(recording);
 }
 
 static void test_the_nearer_tone(double follow_hz, double hz, double cents) {
   Recording recording = record_one_strike(SPLIT_D, COUNT(SPLIT_D));
-  EXPECT(is_partial(analyze(recording, d_following(follow_hz), ROWS_PER_STRIKE).table[OCTAVE], hz, cents));
+  EXPECT(is_taken(analyze(recording, d_following(follow_hz), ROWS_PER_STRIKE).table[OCTAVE], hz, cents));
   discard(recording);
 }
 
@@ -69,7 +59,7 @@ static void test_the_tolerance(void) {
   Analysis following = analyze(recording, note, ROWS_PER_STRIKE);
   const steelpan_Row *table = following.table;
   EXPECT(following.summary.rows == 5);
-  EXPECT(is_partial(table[OCTAVE], 587.5, 0.5) && table[3].kind == steelpan_Kind_missing && is_extra(table[4], 591));
+  EXPECT(is_taken(table[OCTAVE], 587.5, 0.5) && table[3].kind == steelpan_Kind_missing && is_extra(table[4], 591));
   discard(recording);
 }
 
@@ -81,12 +71,12 @@ static void test_a_neighbor_that_outweighs_the_octave(void) {
   Analysis following = analyze(recording, note, ROWS_PER_STRIKE);
   const steelpan_Row *table = following.table;
   EXPECT(following.summary.rows == 4);
-  EXPECT(is_partial(table[OCTAVE], 593, 16.7) && !table[OCTAVE].neighbor.is_some);
+  EXPECT(is_taken(table[OCTAVE], 593, 16.7) && !table[OCTAVE].neighbor.is_some);
   EXPECT(table[2].kind == steelpan_Kind_missing && is_extra(table[3], 587.33));
   EXPECT(table[3].neighbor.is_some && table[3].neighbor.value.index == 0 && table[3].neighbor.value.harmonic == 1);
 
   note.targets = D4.targets;
-  EXPECT(is_partial(analyze(recording, note, ROWS_PER_STRIKE).table[OCTAVE], 587.33, 0));
+  EXPECT(is_taken(analyze(recording, note, ROWS_PER_STRIKE).table[OCTAVE], 587.33, 0));
   discard(recording);
 }
 
@@ -95,21 +85,18 @@ static void test_a_glide_is_where_it_settles(void) {
   for (size_t i = 0; i < COUNT(SPLIT_D); i++) strike_gliding(session, 0.5, &SPLIT_D[i], 1, 1, i == 1 ? 20 : 0);
   Recording recording = record_case(session);
   steelpan_Row steady = analyze(recording, d_following(594), ROWS_PER_STRIKE).table[OCTAVE];
-  EXPECT(is_partial(steady, 591, 10.8) && !steady.tone.value.glide.is_some);
+  EXPECT(is_taken(steady, 591, 10.8) && !steady.tone.value.glide.is_some);
 
   steelpan_Row gliding = analyze(recording, d_following(588), ROWS_PER_STRIKE).table[OCTAVE];
   steelpan_Tone tone = gliding.tone.value;
-  EXPECT(is_partial(gliding, 587.5, 0.5));
+  EXPECT(is_taken(gliding, 587.5, 0.5));
   EXPECT(tone.glide.is_some && fabs(tone.frequency_hz + tone.glide.value.hz - 594.3) <= 0.1);
   discard(recording);
 }
 
-static void expect_verdict_on_octave(Recording recording, steelpan_Note note, double median, double lowest, double highest) {
+static void expect_verdict_on_octave(Recording recording, steelpan_Note note, steelpan_Spread cents) {
   TakeAnalysis take = analyze_take(recording, note, MAX_STRIKES);
-  steelpan_Verdict verdict = take.verdicts[OCTAVE];
-  steelpan_Spread cents = verdict.cents.value;
-  EXPECT(verdict.heard == 3 && verdict.beating == 3 && take.summary.best.is_some && take.summary.best.value == 2);
-  EXPECT(fabs(cents.median - median) <= 0.1 && fabs(cents.lowest - lowest) <= 0.1 && fabs(cents.highest - highest) <= 0.1);
+  EXPECT(is_verdict(take.verdicts[OCTAVE], 3, 3, cents, SLACK_CENTS) && is_best(&take, 2));
 }
 
 static void test_a_take_whose_stronger_tone_changes(void) {
@@ -121,9 +108,9 @@ static void test_a_take_whose_stronger_tone_changes(void) {
   damp(session, 3, HAND);
   strike(session, 3.5, SPLIT_D, COUNT(SPLIT_D), 1);
   Recording recording = record_case(session);
-  expect_verdict_on_octave(recording, d_following(591), 10.8, 10.8, 10.8);
-  expect_verdict_on_octave(recording, d_following(587.5), 0.5, 0.5, 0.5);
-  expect_verdict_on_octave(recording, D4, 0.5, 0.5, 10.8);
+  expect_verdict_on_octave(recording, d_following(591), always(10.8));
+  expect_verdict_on_octave(recording, d_following(587.5), always(0.5));
+  expect_verdict_on_octave(recording, D4, (steelpan_Spread){.median = 0.5, .lowest = 0.5, .highest = 10.8});
   discard(recording);
 }
 
@@ -148,7 +135,7 @@ static void test_targets_without_field_names(void) {
   const steelpan_Target plain[] = {{1, 50}, {2, 50}};
   steelpan_Note note = {.pitch_hz = D4.pitch_hz, .targets = {plain, COUNT(plain)}};
   Analysis analysis = analyze(recording, note, ROWS_PER_STRIKE);
-  EXPECT(is_partial(analysis.table[0], 293.7, 0.2) && is_partial(analysis.table[OCTAVE], 587.5, 0.5));
+  EXPECT(is_taken(analysis.table[0], 293.7, 0.2) && is_taken(analysis.table[OCTAVE], 587.5, 0.5));
   discard(recording);
 }
 

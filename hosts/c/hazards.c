@@ -139,7 +139,7 @@ static bool gives_the_pitch_that_a_glide_settles_at(void) {
   Take take = random_take();
   Analysis analysis = analyze_drawn(
       &take, record_glide(take.modes, take.count, random_glide(), RATE, size_of(&take), onset_of(&take), take.hiss));
-  return has_tuning(&analysis, &take) && count_tones(&analysis) == PARTIALS && analysis.summary.explained > 0.999;
+  return has_tuning(&analysis, &take) && count_tones(rows_of(&analysis)) == PARTIALS && analysis.summary.explained > 0.999;
 }
 
 // The octave has a twin, and neither glides.
@@ -155,7 +155,7 @@ static bool keeps_a_steady_pair(void) {
 
   double one = analysis.table[1].tone.value.frequency_hz, other = extra.tone.value.frequency_hz;
   double slack = fabs(twin.hz - octave.hz) / 10;
-  return count_tones(&analysis) == PARTIALS + 1 && fabs(fmin(one, other) - fmin(octave.hz, twin.hz)) < slack &&
+  return count_tones(rows_of(&analysis)) == PARTIALS + 1 && fabs(fmin(one, other) - fmin(octave.hz, twin.hz)) < slack &&
          fabs(fmax(one, other) - fmax(octave.hz, twin.hz)) < slack;
 }
 

@@ -26,7 +26,7 @@ static Mode drop_octave(Take *take) {
 }
 
 static bool has_no_octave(const Analysis *analysis, const Take *take) {
-  return has_partial(analysis, take, 0) && has_partial(analysis, take, 2) && count_tones(analysis) == 2;
+  return has_partial(analysis, take, 0) && has_partial(analysis, take, 2) && count_tones(rows_of(analysis)) == 2;
 }
 
 static bool takes_no_hum_for_a_partial(void) {
@@ -56,7 +56,7 @@ static bool hears_through_a_buzz(void) {
   int32_t *samples = samples_of(&take);
   add_hum(samples, size_of(&take), RATE, mains, 1, 12, between(20, 200));
   Analysis analysis = analyze_drawn(&take, samples);
-  return has_tuning(&analysis, &take) && count_tones(&analysis) == PARTIALS;
+  return has_tuning(&analysis, &take) && count_tones(rows_of(&analysis)) == PARTIALS;
 }
 
 // The hum is steady, so it's still listed. It may be louder than the octave.
@@ -78,7 +78,7 @@ static bool keeps_a_note_that_is_struck_again(void) {
   int32_t *samples = samples_of(&take);
   add_ringing(samples, size_of(&take), RATE, earlier.modes, PARTIALS);
   Analysis analysis = analyze_drawn(&take, samples);
-  return has_tuning(&analysis, &take) && count_tones(&analysis) == PARTIALS;
+  return has_tuning(&analysis, &take) && count_tones(rows_of(&analysis)) == PARTIALS;
 }
 
 static const Hazard HAZARDS[] = {

@@ -1,70 +1,48 @@
 // Tests takes of several strikes from C, at 44.1 kHz and 16 bits.
-#include <string.h>
 #include <time.h>
-#include "calls.h"
-#include "expect.h"
+#include "cases.h"
 
-enum { RATE = 44100, HISS = 3, HAND = 40 };
+static const double SLACK_CENTS = 0.1;
 
-static const Mode D[] = {{293.7, 9000, 2.5, 0}, {587.5, 5000, 3.5, 1}, {881, 1500, 6, 2}};
 static const Mode SLOW_D[] = {{293.7, 9000, 1, 0}, {587.5, 5000, 1.5, 1}, {881, 1500, 2.5, 2}};
-static const steelpan_Note D4 = {.pitch_hz = 293.66, .targets = {HARMONICS, 3}};
-
-static Recording record_case(Session session) { return record(session, HISS, 16); }
-
-static TakeAnalysis hear_case(Call call, Session session, steelpan_Note note) { return hear(call, record_case(session), note); }
-
-static bool is_left_over(Recording recording, int64_t from, int64_t to) {
-  return memcmp(recording.samples + from, recording.leftover + from, (size_t)(to - from) * sizeof(int32_t)) == 0;
-}
-
-static double cents_of_d(int target) { return 1200 * log2(D[target].hz / (D4.pitch_hz * (target + 1))); }
 
 static void expect_span(steelpan_Strike strike, double onset, double stop, steelpan_Ending ending) {
-  EXPECT(fabs((double)strike.onset / RATE - onset) <= 0.002 && strike.ending == ending);
+  EXPECT(begins_at(strike, onset) && strike.ending == ending);
   double end = (double)strike.end / RATE;
   EXPECT(ending == steelpan_Ending_take_ended ? fabs(end - stop) < 0.0001 : stop - 0.1 <= end && end <= stop + 0.01);
 }
 
-static void expect_strength(steelpan_Row row, double amplitude) {
-  EXPECT(fabs(row.tone.value.amplitude / amplitude - 1) <= 0.02);
-}
+static void expect_strength(steelpan_Row row, double amplitude) { EXPECT(has_strength(row, amplitude, 0.02)); }
 
 static void expect_just(const Mode *d, const TakeAnalysis *take, int index) {
   EXPECT(!take->strikes[index].refusal.is_some && take->strikes[index].rows == 3);
   EXPECT(take->strikes[index].explained > 0.999);
   for (int i = 0; i < 3; i++) {
     steelpan_Row row = take->tables[index][i];
-    EXPECT(row.kind == steelpan_Kind_partial && !row.beat.is_some && fabs(row.cents.value - cents_of_d(i)) <= 0.1);
+    EXPECT(is_partial(row, exact_cents_of_d(i), SLACK_CENTS) && !row.beat.is_some);
     EXPECT(fabs(row.tone.value.decay / d[i].decay - 1) <= 0.02);
   }
 }
 
-static void expect_just_the_d(const TakeAnalysis *take, int index) { expect_just(D, take, index); }
+static void expect_just_the_d(const TakeAnalysis *take, int index) { expect_just(THE_D, take, index); }
 
-static void expect_verdict(steelpan_Verdict verdict, int heard, double median, double lowest, double highest) {
-  steelpan_Spread cents = verdict.cents.value;
-  EXPECT(verdict.heard == heard && verdict.beating == 0 && verdict.cents.is_some);
-  EXPECT(fabs(cents.median - median) <= 0.1 && fabs(cents.lowest - lowest) <= 0.1 && fabs(cents.highest - highest) <= 0.1);
+static void expect_verdict(steelpan_Verdict verdict, int heard, steelpan_Spread cents) {
+  EXPECT(is_verdict(verdict, heard, 0, cents, SLACK_CENTS));
 }
 
 static void expect_verdict_on_d(const TakeAnalysis *take, int heard) {
   EXPECT(take->summary.accepted == heard);
-  for (int i = 0; i < 3; i++) expect_verdict(take->verdicts[i], heard, cents_of_d(i), cents_of_d(i), cents_of_d(i));
+  for (int i = 0; i < 3; i++) expect_verdict(take->verdicts[i], heard, always(exact_cents_of_d(i)));
 }
 
 static void expect_missing(steelpan_Verdict verdict) {
   EXPECT(verdict.heard == 0 && verdict.beating == 0 && !verdict.cents.is_some);
 }
 
-static bool is_best(const TakeAnalysis *take, int index) {
-  return take->summary.best.is_some && take->summary.best.value == index;
-}
-
 static Session three_strikes(void) {
   const double forces[] = {1, 0.8, 1.3};
   Session session = new_session(RATE, 4.5);
-  for (int i = 0; i < 3; i++) strike(session, 0.5 + i, D, 3, forces[i]);
+  for (int i = 0; i < 3; i++) strike(session, 0.5 + i, THE_D, 3, forces[i]);
   return session;
 }
 
@@ -81,13 +59,13 @@ static void test_three_strikes(void) {
 
 static void test_a_hand(bool has_twin) {
   Session session = new_session(RATE, 2.5);
-  strike(session, 0.5, D, 3, 1);
+  strike(session, 0.5, THE_D, 3, 1);
   strike(session, 0.5, &(Mode){590.5, 4000, 5, 0}, has_twin, 1);
   damp(session, 1.1, HAND);
   TakeAnalysis take = hear_case(TAKE, session, D4);
   EXPECT(take.summary.strikes == 1 && take.strikes[0].rows == 3 + has_twin);
   expect_span(take.strikes[0], 0.5, 1.1, steelpan_Ending_damped);
-  for (int i = 0; i < 3; i++) expect_strength(take.tables[0][i], D[i].amplitude);
+  for (int i = 0; i < 3; i++) expect_strength(take.tables[0][i], THE_D[i].amplitude);
   EXPECT(take.verdicts[1].heard == 1 && take.verdicts[1].beating == has_twin);
   if (!has_twin) {
     expect_just_the_d(&take, 0);
@@ -101,7 +79,7 @@ static void test_a_hand(bool has_twin) {
 
 static void test_a_free_note(double onset, Mode other, double glide_cents) {
   Session session = new_session(RATE, 2.5);
-  strike_gliding(session, onset, D, 3, 1, glide_cents);
+  strike_gliding(session, onset, THE_D, 3, 1, glide_cents);
   strike(session, onset, &other, other.amplitude != 0, 1);
   Recording recording = record_case(session);
   TakeAnalysis take = analyze_take(recording, D4, MAX_STRIKES);
@@ -123,7 +101,7 @@ static void test_strikes_that_differ(void) {
   const double cents[] = {12, 4, 8, 30}, hands[] = {1.5, 2.7, 4.4, 6};
   Session session = new_session(RATE, 6.5);
   for (int i = 0; i < 4; i++) {
-    Mode modes[] = {D[0], D[1], D[2]};
+    Mode modes[] = {THE_D[0], THE_D[1], THE_D[2]};
     modes[1].hz = 587.32 * exp2(cents[i] / 1200);
     strike(session, 0.5 + 1.5 * i, modes, i == 0 || i == 3 ? 2 : 3, 1);
     damp(session, hands[i], HAND);
@@ -132,14 +110,14 @@ static void test_strikes_that_differ(void) {
   TakeAnalysis take = hear_case(TAKE, session, (steelpan_Note){.pitch_hz = D4.pitch_hz, .targets = {HARMONICS, 4}});
   EXPECT(take.summary.strikes == 4 && take.summary.accepted == 4 && is_best(&take, 2));
   for (int i = 0; i < 4; i++) expect_span(take.strikes[i], 0.5 + 1.5 * i, hands[i], steelpan_Ending_damped);
-  expect_verdict(take.verdicts[1], 4, 10, 4, 30);
-  expect_verdict(take.verdicts[2], 2, 0, 0, 0);
+  expect_verdict(take.verdicts[1], 4, (steelpan_Spread){.median = 10, .lowest = 4, .highest = 30});
+  expect_verdict(take.verdicts[2], 2, always(0));
   expect_missing(take.verdicts[3]);
 }
 
 static void test_bad_strikes(void) {
   Session session = new_session(RATE, 5.05);
-  for (int i = 0; i < 4; i++) strike(session, 0.5 + 1.5 * i, D, 3, i == 1 ? 3 : 1);
+  for (int i = 0; i < 4; i++) strike(session, 0.5 + 1.5 * i, THE_D, 3, i == 1 ? 3 : 1);
   cut(session, 26000);
   Recording recording = record_case(session);
   TakeAnalysis take = analyze_take(recording, D4, MAX_STRIKES);
@@ -195,7 +173,7 @@ static void test_a_low_note(int strikes, double hum, double hiss) {
   EXPECT(take.summary.strikes == strikes && take.summary.accepted == strikes && take.verdicts[0].heard == strikes);
   expect_missing(take.verdicts[1]), expect_missing(take.verdicts[2]);
   for (int i = 0; i < strikes; i++) {
-    EXPECT(fabs((double)take.strikes[i].onset / RATE - (0.5 + 0.8 * i)) <= 0.002);
+    EXPECT(begins_at(take.strikes[i], 0.5 + 0.8 * i));
     EXPECT(take.tables[i][1].kind == steelpan_Kind_missing && take.tables[i][2].kind == steelpan_Kind_missing);
   }
 
@@ -208,7 +186,7 @@ static void test_a_low_note(int strikes, double hum, double hiss) {
 
 static void test_a_long_take(void) {
   Session session = new_session(RATE, 30);
-  for (int i = 0; i < 20; i++) strike(session, 0.5 + 1.5 * i, D, 3, 1);
+  for (int i = 0; i < 20; i++) strike(session, 0.5 + 1.5 * i, THE_D, 3, 1);
   Recording recording = with_zeros_after(record_case(session), RATE);
 
   clock_t start = clock();
@@ -224,9 +202,7 @@ static void expect_strengths(const steelpan_Row *table, double fundamental, doub
   expect_strength(table[0], fundamental), expect_strength(table[1], octave), expect_strength(table[2], twelfth);
 }
 
-static void expect_row(steelpan_Row row, steelpan_Kind kind, double hz) {
-  EXPECT(row.kind == kind && fabs(1200 * log2(row.tone.value.frequency_hz / hz)) <= 0.1);
-}
+static void expect_row(steelpan_Row row, steelpan_Kind kind, double hz) { EXPECT(is_tone(row, kind, hz, SLACK_CENTS)); }
 
 static void test_a_partial_that_comes_out_softer(void) {
   Session session = new_session(RATE, 3);
@@ -256,9 +232,7 @@ static void test_a_pair_that_comes_out_softer(void) {
   }
 
   expect_strength(take.tables[1][1], 1708), expect_strength(take.tables[1][3], 1086);
-  steelpan_Verdict verdict = take.verdicts[1];
-  EXPECT(verdict.heard == 2 && verdict.beating == 2 && fabs(verdict.cents.value.median - 0.5) <= 0.1);
-  EXPECT(fabs(verdict.cents.value.lowest - 0.5) <= 0.1 && fabs(verdict.cents.value.highest - 0.5) <= 0.1);
+  EXPECT(is_verdict(take.verdicts[1], 2, 2, always(0.5), SLACK_CENTS));
 }
 
 static void test_a_soft_strike_after_a_clipped_one(void) {
@@ -303,7 +277,7 @@ static void test_hum_that_comes_on(double time) {
 
   TakeAnalysis take = hear_case(TAKE, session, note_at(61));
   EXPECT(take.summary.strikes == 3 && is_best(&take, 2));
-  expect_verdict(take.verdicts[0], 3, 0, 0, 0);
+  expect_verdict(take.verdicts[0], 3, always(0));
   expect_missing(take.verdicts[1]), expect_missing(take.verdicts[2]);
   for (int i = 0; i < 3; i++) expect_strength(take.tables[i][0], strengths[i]);
   for (int i = time <= 2 ? 1 : 2; i < 3; i++) expect_row(take.tables[i][3], steelpan_Kind_hum, 120);
@@ -311,7 +285,7 @@ static void test_hum_that_comes_on(double time) {
 
 static void test_a_glide_that_is_struck_again(void) {
   Session session = new_session(RATE, 4.5);
-  for (int i = 0; i < 3; i++) strike_gliding(session, 0.5 + i, D, 3, 1, 20);
+  for (int i = 0; i < 3; i++) strike_gliding(session, 0.5 + i, THE_D, 3, 1, 20);
   TakeAnalysis take = hear_case(TAKE, session, D4);
   expect_verdict_on_d(&take, 3);
   for (int i = 0; i < 3; i++) {

@@ -1,7 +1,7 @@
 // Draws and analyzes notes of three partials, for the programs that try hazards on them.
 #ifndef TAKES_H
 #define TAKES_H
-#include "calls.h"
+#include "checks.h"
 
 enum { RATE = 16000, MAX_MODES = 8, DRAWN_ROWS = 64 };
 
@@ -55,15 +55,6 @@ static inline bool has_partial(const Analysis *analysis, const Take *take, int t
 
 static inline bool has_tuning(const Analysis *analysis, const Take *take) {
   return has_partial(analysis, take, 0) && has_partial(analysis, take, 1) && has_partial(analysis, take, 2);
-}
-
-// Counts the rows that can take a target, beat, clash or be a neighbor's.
-static inline int count_tones(const Analysis *analysis) {
-  int tones = 0;
-  for (int64_t i = 0; i < analysis->summary.rows; i++) {
-    tones += analysis->table[i].kind == steelpan_Kind_partial || analysis->table[i].kind == steelpan_Kind_extra;
-  }
-  return tones;
 }
 
 typedef struct { const char *name; bool (*passes)(void); } Hazard;

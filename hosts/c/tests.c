@@ -1,37 +1,22 @@
 // Tests the built library from C, at the sample rates and lengths of real recordings.
-#include <stdio.h>
-#include <string.h>
 #include <time.h>
-#include "expect.h"
-#include "simulated_pan.h"
-#include "steelpan.h"
-
-enum { ROWS = 128 };
-
-static const steelpan_Target TARGETS[] = {
-    {.ratio = 1, .tolerance_cents = 50},
-    {.ratio = 2, .tolerance_cents = 50},
-    {.ratio = 3, .tolerance_cents = 50},
-};
-static const steelpan_Note D4 = {.pitch_hz = 293.66, .targets = {TARGETS, COUNT(TARGETS)}};
+#include "cases.h"
 
 // A D with no twelfth, whose octave is a close pair. The order is that of the table.
 static const Mode MODES[] = {{293.9, 9000, 2, 0}, {587.0, 7000, 3, 1}, {588.1, 2500, 4, 2}, {1530, 900, 25, 3}};
 
-// Analyzes a recording, and checks that the results add back up to it.
-static steelpan_Summary analyze(const steelpan_Recording *recording, const steelpan_Note *note, steelpan_Row *table) {
-  size_t size = recording->samples.size;
-  int32_t *leftover = zeroed(size, sizeof *leftover), *rebuilt = zeroed(size, sizeof *rebuilt);
-  steelpan_SummaryOrRefusal result = steelpan_analyze(recording, note, (steelpan_MutableRowSlice){table, ROWS},
-                                                      (steelpan_MutableI32Slice){leftover, size});
-  EXPECT(result.kind == steelpan_SummaryOrRefusal_ok);
+// Discards the recording.
+static Analysis analyze_accepted(Recording recording, steelpan_Note note) {
+  Analysis analysis = analyze(recording, note, MAX_ROWS);
+  discard(recording);
+  EXPECT(analysis.is_accepted);
+  return analysis;
+}
 
-  steelpan_resynthesize((steelpan_RowSlice){table, (size_t)result.ok.rows}, recording->sample_rate, result.ok.onset,
-                        (steelpan_MutableI32Slice){rebuilt, size});
-  for (size_t at = 0; at < size; at++) EXPECT(rebuilt[at] + leftover[at] == recording->samples.data[at]);
-  free(leftover);
-  free(rebuilt);
-  return result.ok;
+static steelpan_Refusal refusal_of(Recording recording, steelpan_Note note, steelpan_Row *table) {
+  steelpan_SummaryOrRefusal result = call_for_strike(recording, note, MAX_ROWS, table);
+  EXPECT(result.kind == steelpan_SummaryOrRefusal_failed);
+  return result.failed;
 }
 
 static void expect_mode(const steelpan_Row *row, steelpan_Kind kind, Mode mode) {
@@ -49,8 +34,9 @@ static void test_a_strike(int rate, int bits, size_t seconds) {
 
   size_t size = seconds * (size_t)rate;
   int32_t *samples = record_strike(modes, COUNT(modes), rate, size, 5000, 4 * gain);
-  steelpan_Row table[ROWS] = {0};
-  steelpan_Summary summary = analyze(&(steelpan_Recording){{samples, size}, rate, bits}, &D4, table);
+  Analysis analysis = analyze_accepted(recording_of(samples, size, rate, bits), D4);
+  steelpan_Summary summary = analysis.summary;
+  const steelpan_Row *table = analysis.table;
   EXPECT(summary.rows == 5 && summary.omitted == 0 && summary.onset == 5000 && summary.explained > 0.999);
   expect_mode(&table[0], steelpan_Kind_partial, modes[0]);
   expect_mode(&table[1], steelpan_Kind_partial, modes[1]);
@@ -58,63 +44,52 @@ static void test_a_strike(int rate, int bits, size_t seconds) {
   expect_mode(&table[3], steelpan_Kind_extra, modes[2]);
   expect_mode(&table[4], steelpan_Kind_extra, modes[3]);
   EXPECT(table[0].cents.is_some && fabs(table[0].cents.value - 1.414) < 0.01);
-  free(samples);
 }
 
 static void test_a_clipped_strike(void) {
   enum { SIZE = 24000 };
-  static int32_t leftover[SIZE];
-  int32_t *samples = record_strike(MODES, COUNT(MODES), 48000, SIZE, 0, 4);
-  samples[321] = 32767;
-  steelpan_Row table[ROWS] = {0};
-  steelpan_SummaryOrRefusal result =
-      steelpan_analyze(&(steelpan_Recording){{samples, SIZE}, 48000, 16}, &D4, (steelpan_MutableRowSlice){table, ROWS},
-                       (steelpan_MutableI32Slice){leftover, SIZE});
-  EXPECT(result.kind == steelpan_SummaryOrRefusal_failed);
-  EXPECT(result.failed.kind == steelpan_Refusal_clipped && result.failed.clipped == 321);
+  Recording recording = recording_of(record_strike(MODES, COUNT(MODES), 48000, SIZE, 0, 4), SIZE, 48000, 16);
+  recording.samples[321] = 32767;
+  steelpan_Row table[MAX_ROWS] = {0};
+  steelpan_Refusal refusal = refusal_of(recording, D4, table);
+  EXPECT(refusal.kind == steelpan_Refusal_clipped && refusal.clipped == 321);
   EXPECT(!table[0].tone.is_some);
-  for (size_t at = 0; at < SIZE; at++) EXPECT(leftover[at] == 0);
-  free(samples);
+  for (size_t at = 0; at < SIZE; at++) EXPECT(recording.leftover[at] == 0);
+  discard(recording);
 }
 
 // A note of up to two tones. An unused one has no amplitude.
 typedef struct { Mode modes[2]; } Strike;
 
-static Strike the_d(double gain) { return (Strike){{{293.66, 36000 * gain, 2.5, 0}, {587.9, 12000 * gain, 3.5, 1}}}; }
+static Strike loud_d(double gain) { return (Strike){{{293.66, 36000 * gain, 2.5, 0}, {587.9, 12000 * gain, 3.5, 1}}}; }
 
-static steelpan_Note note_of(Strike strike) {
-  return (steelpan_Note){.pitch_hz = strike.modes[0].hz, .targets = {TARGETS, COUNT(TARGETS)}};
-}
+static steelpan_Note note_of(Strike strike) { return note_at(strike.modes[0].hz); }
 
 // The refusal has to name a sample that was cut, and leave both buffers alone.
 static void expect_cut_refused(Strike strike, int rate, int bits, double noise, double low, double high) {
   size_t onset = (size_t)rate / 10, size = onset + 2 * (size_t)rate;
   int32_t *samples = record_cut_strike(strike.modes, COUNT(strike.modes), rate, size, onset, noise, low, high);
-  int32_t *leftover = zeroed(size, sizeof *leftover);
-  for (size_t at = 0; at < size; at++) leftover[at] = 7;
-  steelpan_Row table[ROWS] = {{.kind = steelpan_Kind_hum}}, before[ROWS];
+  Recording recording = recording_of(samples, size, rate, bits);
+  for (size_t at = 0; at < size; at++) recording.leftover[at] = 7;
+  steelpan_Row table[MAX_ROWS] = {{.kind = steelpan_Kind_hum}}, before[MAX_ROWS];
   memcpy(before, table, sizeof table);
 
-  steelpan_Note note = note_of(strike);
-  steelpan_SummaryOrRefusal result =
-      steelpan_analyze(&(steelpan_Recording){{samples, size}, rate, bits}, &note,
-                       (steelpan_MutableRowSlice){table, ROWS}, (steelpan_MutableI32Slice){leftover, size});
-  EXPECT(result.kind == steelpan_SummaryOrRefusal_failed && result.failed.kind == steelpan_Refusal_clipped);
-  double uncut = sound_at(strike.modes, COUNT(strike.modes), ((double)result.failed.clipped - (double)onset) / rate);
+  steelpan_Refusal refusal = refusal_of(recording, note_of(strike), table);
+  EXPECT(refusal.kind == steelpan_Refusal_clipped);
+  double uncut = sound_at(strike.modes, COUNT(strike.modes), ((double)refusal.clipped - (double)onset) / rate);
   EXPECT(uncut < low || uncut > high);
   EXPECT(memcmp(table, before, sizeof table) == 0);
-  for (size_t at = 0; at < size; at++) EXPECT(leftover[at] == 7);
-  free(samples);
-  free(leftover);
+  for (size_t at = 0; at < size; at++) EXPECT(recording.leftover[at] == 7);
+  discard(recording);
 }
 
 static void test_cuts_under_hiss(void) {
-  expect_cut_refused(the_d(1), 44100, 16, 3, -26000, 26000);
-  expect_cut_refused(the_d(1), 44100, 16, 0.5, -26000, 26000);
-  expect_cut_refused(the_d(1), 44100, 16, 20, -26000, 26000);
-  expect_cut_refused(the_d(0.5), 44100, 16, 3, -INFINITY, 13000);
-  expect_cut_refused(the_d(0.5), 44100, 16, 3, -13000, INFINITY);
-  expect_cut_refused(the_d(200), 96000, 24, 600, -5200000, 5200000);
+  expect_cut_refused(loud_d(1), 44100, 16, 3, -26000, 26000);
+  expect_cut_refused(loud_d(1), 44100, 16, 0.5, -26000, 26000);
+  expect_cut_refused(loud_d(1), 44100, 16, 20, -26000, 26000);
+  expect_cut_refused(loud_d(0.5), 44100, 16, 3, -INFINITY, 13000);
+  expect_cut_refused(loud_d(0.5), 44100, 16, 3, -13000, INFINITY);
+  expect_cut_refused(loud_d(200), 96000, 24, 600, -5200000, 5200000);
   expect_cut_refused((Strike){{{65.41, 30000, 3, 0}}}, 44100, 16, 3, -20000, 20000);
   expect_cut_refused((Strike){{{1396.9, 30000, 10, 0}}}, 44100, 16, 3, -20000, 20000);
 }
@@ -123,9 +98,9 @@ static void test_cuts_under_hiss(void) {
 static void expect_uncut_accepted(Strike strike, int rate) {
   size_t onset = (size_t)rate / 10, size = onset + 2 * (size_t)rate;
   int32_t *samples = record_strike(strike.modes, COUNT(strike.modes), rate, size, onset, 3);
-  steelpan_Row table[ROWS] = {0};
-  steelpan_Note note = note_of(strike);
-  EXPECT(analyze(&(steelpan_Recording){{samples, size}, rate, 16}, &note, table).rows == 3);
+  Analysis analysis = analyze_accepted(recording_of(samples, size, rate, 16), note_of(strike));
+  const steelpan_Row *table = analysis.table;
+  EXPECT(analysis.summary.rows == 3);
   for (size_t i = 0; i < 3; i++) {
     if (i < COUNT(strike.modes) && strike.modes[i].amplitude > 0) {
       EXPECT(table[i].kind == steelpan_Kind_partial);
@@ -134,30 +109,24 @@ static void expect_uncut_accepted(Strike strike, int rate) {
       EXPECT(table[i].kind == steelpan_Kind_missing);
     }
   }
-  free(samples);
 }
 
 static void test_uncut_strikes(void) {
-  expect_uncut_accepted(the_d(0.5), 44100);
+  expect_uncut_accepted(loud_d(0.5), 44100);
   expect_uncut_accepted((Strike){{{55, 300, 1, 0}}}, 192000);
   expect_uncut_accepted((Strike){{{55, 30000, 1, 0}}}, 192000);
   expect_uncut_accepted((Strike){{{220, 20000, 2, 0}, {440, 5000, 2, TAU / 2}}}, 44100);  // Its tops are broad.
-  expect_uncut_accepted(the_d(0), 44100);                                                 // This is just hiss.
+  expect_uncut_accepted(loud_d(0), 44100);                                                 // This is just hiss.
 }
 
-// The takes below have 16 bits at this rate, and half a second before the strike.
-enum { RATE = 44100, LEAD = RATE / 2 };
+// The recordings below have half a second before the strike.
+enum { LEAD = RATE / 2 };
 
 static size_t size_with(double seconds) { return LEAD + (size_t)lround(seconds * RATE); }
 
-typedef struct { steelpan_Row table[ROWS]; steelpan_Summary summary; } Analysis;
-
 // Frees the samples.
-static Analysis analyze_take(int32_t *samples, size_t size, steelpan_Note note) {
-  Analysis analysis = {0};
-  analysis.summary = analyze(&(steelpan_Recording){{samples, size}, RATE, 16}, &note, analysis.table);
-  free(samples);
-  return analysis;
+static Analysis analyze_case(int32_t *samples, size_t size, steelpan_Note note) {
+  return analyze_accepted(recording_of(samples, size, RATE, 16), note);
 }
 
 static void expect_just_a_fundamental(const Analysis *analysis, double hz) {
@@ -169,61 +138,54 @@ static void expect_just_a_fundamental(const Analysis *analysis, double hz) {
 static void test_a_note_that_starts_on_its_peak(double hiss) {
   Strike strike = {{{55, 300, 1, 0}}};
   size_t size = size_with(2);
-  Analysis analysis = analyze_take(record_strike(strike.modes, 1, RATE, size, LEAD, hiss), size, note_of(strike));
+  Analysis analysis = analyze_case(record_strike(strike.modes, 1, RATE, size, LEAD, hiss), size, note_of(strike));
   expect_just_a_fundamental(&analysis, 55);
   EXPECT(analysis.summary.rows == 3);
   expect_cut_refused(strike, RATE, 16, 0, -200, 200);
 }
 
-static const Mode PLAIN_D[] = {{293.7, 9000, 2.5, 0}, {587.5, 5000, 3.5, 1}, {881, 1500, 6, 2}};
-
 // The D rings for `seconds`, and then the recording has a second of zeros.
 static int32_t *record_gated_d(double seconds) {
-  int32_t *samples = record_strike(PLAIN_D, COUNT(PLAIN_D), RATE, size_with(seconds + 1), LEAD, 3);
+  int32_t *samples = record_strike(THE_D, COUNT(THE_D), RATE, size_with(seconds + 1), LEAD, HISS);
   memset(samples + size_with(seconds), 0, RATE * sizeof *samples);
   return samples;
 }
 
 static void test_zeros_that_cut_the_ringing(void) {
-  Analysis analysis = analyze_take(record_gated_d(0.5), size_with(1.5), D4);
+  Analysis analysis = analyze_case(record_gated_d(0.5), size_with(1.5), D4);
   EXPECT(analysis.summary.rows == 3 && analysis.summary.explained > 0.9999);
   for (size_t i = 0; i < 3; i++) {
-    expect_mode(&analysis.table[i], steelpan_Kind_partial, PLAIN_D[i]);
+    expect_mode(&analysis.table[i], steelpan_Kind_partial, THE_D[i]);
     EXPECT(!analysis.table[i].beat.is_some);
   }
 
-  size_t size = size_with(1.05);
-  int32_t *samples = record_gated_d(0.05), *leftover = zeroed(size, sizeof *leftover);
-  steelpan_SummaryOrRefusal result =
-      steelpan_analyze(&(steelpan_Recording){{samples, size}, RATE, 16}, &D4,
-                       (steelpan_MutableRowSlice){analysis.table, ROWS}, (steelpan_MutableI32Slice){leftover, size});
-  EXPECT(result.kind == steelpan_SummaryOrRefusal_failed && result.failed.kind == steelpan_Refusal_too_short);
-  free(samples);
-  free(leftover);
+  Recording brief = recording_of(record_gated_d(0.05), size_with(1.05), RATE, 16);
+  EXPECT(refusal_of(brief, D4, analysis.table).kind == steelpan_Refusal_too_short);
+  discard(brief);
 }
 
 static void test_zeros_that_cut_nothing(void) {
   Strike brief = {{{1396.9, 300, 80, 0}}};
   size_t size = size_with(2);
-  Analysis faded = analyze_take(record_strike(brief.modes, 1, RATE, size, LEAD, 0), size, note_of(brief));
+  Analysis faded = analyze_case(record_strike(brief.modes, 1, RATE, size, LEAD, 0), size, note_of(brief));
   EXPECT(faded.summary.rows == 3 && faded.table[1].kind == steelpan_Kind_missing && faded.table[2].kind == steelpan_Kind_missing);
   EXPECT(faded.table[0].kind == steelpan_Kind_partial && fabs(faded.table[0].tone.value.frequency_hz - 1396.9) < 0.05);
 
-  Analysis silent = analyze_take(zeroed(2 * RATE, sizeof(int32_t)), 2 * RATE, D4);
+  Analysis silent = analyze_case(zeroed(2 * RATE, sizeof(int32_t)), 2 * RATE, D4);
   EXPECT(silent.summary.rows == 3);
   for (size_t i = 0; i < 3; i++) EXPECT(silent.table[i].kind == steelpan_Kind_missing);
 }
 
 static void expect_no_extra(const Analysis *analysis) {
   EXPECT(analysis->summary.omitted == 0);
-  for (int64_t i = 0; i < analysis->summary.rows; i++) EXPECT(analysis->table[i].kind != steelpan_Kind_extra);
+  EXPECT(count_rows(rows_of(analysis), steelpan_Kind_extra) == 0);
 }
 
-// The partials are those of the plain D, to within `cents`, and nothing beats.
+// The partials are those of the D, to within `cents`, and nothing beats.
 static void expect_plain_d(const Analysis *analysis, double cents) {
   for (size_t i = 0; i < 3; i++) {
     EXPECT(analysis->table[i].kind == steelpan_Kind_partial);
-    EXPECT(fabs(analysis->table[i].cents.value - 1200 * log2(PLAIN_D[i].hz / D4.pitch_hz / TARGETS[i].ratio)) < cents);
+    EXPECT(fabs(analysis->table[i].cents.value - exact_cents_of_d((int)i)) < cents);
   }
   for (int64_t i = 0; i < analysis->summary.rows; i++) EXPECT(!analysis->table[i].beat.is_some);
   expect_no_extra(analysis);
@@ -231,22 +193,22 @@ static void expect_plain_d(const Analysis *analysis, double cents) {
 
 static void test_a_glide(double cents) {
   size_t size = size_with(2);
-  Analysis analysis = analyze_take(record_glide(PLAIN_D, 3, (Glide){cents, 2}, RATE, size, LEAD, 3), size, D4);
+  Analysis analysis = analyze_case(record_glide(THE_D, 3, (Glide){cents, 2}, RATE, size, LEAD, HISS), size, D4);
   expect_plain_d(&analysis, 2);
   EXPECT(analysis.summary.explained > 0.9999);
 }
 
 static Analysis analyze_d_with(Mode other, steelpan_Note note) {
-  Mode modes[] = {PLAIN_D[0], PLAIN_D[1], PLAIN_D[2], other};
-  return analyze_take(record_strike(modes, COUNT(modes), RATE, size_with(2), LEAD, 3), size_with(2), note);
+  Mode modes[] = {THE_D[0], THE_D[1], THE_D[2], other};
+  return analyze_case(record_strike(modes, COUNT(modes), RATE, size_with(2), LEAD, HISS), size_with(2), note);
 }
 
 static void test_a_pair_that_is_no_glide(size_t row, Mode twin) {
   Analysis analysis = analyze_d_with(twin, D4);
   EXPECT(analysis.summary.rows == 4);
-  expect_mode(&analysis.table[row], steelpan_Kind_partial, PLAIN_D[row]);
+  expect_mode(&analysis.table[row], steelpan_Kind_partial, THE_D[row]);
   expect_mode(&analysis.table[3], steelpan_Kind_extra, twin);
-  EXPECT(fabs(analysis.table[row].beat.value.rate_hz - (twin.hz - PLAIN_D[row].hz)) < 0.05);
+  EXPECT(fabs(analysis.table[row].beat.value.rate_hz - (twin.hz - THE_D[row].hz)) < 0.05);
 }
 
 static void test_hum_near_an_octave(double seconds, double strength, double drift, double hiss) {
@@ -254,29 +216,29 @@ static void test_hum_near_an_octave(double seconds, double strength, double drif
   size_t size = size_with(seconds);
   int32_t *samples = record_strike(strike.modes, 1, RATE, size, LEAD, hiss);
   add_hum(samples, size, RATE, (Mains){60, drift, 0}, 2, 2, strength);
-  Analysis analysis = analyze_take(samples, size, note_of(strike));
+  Analysis analysis = analyze_case(samples, size, note_of(strike));
   expect_just_a_fundamental(&analysis, 61);
   expect_no_extra(&analysis);
 }
 
 static void test_a_drifting_buzz(double seconds) {
   size_t size = size_with(seconds);
-  int32_t *samples = record_strike(PLAIN_D, 3, RATE, size, LEAD, 3);
+  int32_t *samples = record_strike(THE_D, 3, RATE, size, LEAD, HISS);
   add_hum(samples, size, RATE, (Mains){60, 0.02, 0}, 1, 40, 100);
   clock_t start = clock();
-  Analysis analysis = analyze_take(samples, size, D4);
+  Analysis analysis = analyze_case(samples, size, D4);
   EXPECT(clock() - start < 10 * CLOCKS_PER_SEC);
   expect_plain_d(&analysis, 0.1);
 }
 
 static Analysis analyze_d_over(const Mode *ringing, size_t count, steelpan_Note note) {
-  int32_t *samples = record_strike(PLAIN_D, 3, RATE, size_with(2), LEAD, 3);
+  int32_t *samples = record_strike(THE_D, 3, RATE, size_with(2), LEAD, HISS);
   add_ringing(samples, size_with(2), RATE, ringing, count);
-  return analyze_take(samples, size_with(2), note);
+  return analyze_case(samples, size_with(2), note);
 }
 
 static void test_a_note_struck_again(void) {
-  Mode softer[] = {PLAIN_D[0], PLAIN_D[1], PLAIN_D[2]};
+  Mode softer[] = {THE_D[0], THE_D[1], THE_D[2]};
   for (size_t i = 0; i < 3; i++) softer[i].amplitude /= 10;
   Analysis analysis = analyze_d_over(softer, 3, D4);
   expect_plain_d(&analysis, 0.1);
