@@ -1,9 +1,7 @@
 // Draws notes that are heard with an echo, which mustn't change the tones that the tuner is told of.
 // The arguments are how many seeds to try, and the first of them. With `limits`, it
 // prints rows of a table in README.md instead.
-#include <string.h>
-#include "drawn_session.h"
-#include "lines.h"
+#include "drawn.h"
 
 typedef struct { double delay, share; } Echo;
 
@@ -18,15 +16,14 @@ static Plan lone_plan(void) {
   return plan;
 }
 
-static bool hears_just_the_note(Call call, const Plan *plan, Session session, Echo wall) {
+static bool hears_past_an_echo(Call call, const Plan *plan, Session session, Echo wall) {
   echo(session, wall.delay, wall.share);
-  TakeAnalysis take = hear_plan(call, plan, session);
-  return has_spans(&take, plan) && has_just_what_was_played(&take, plan);
+  return hears_just_the_note(call, plan, session);
 }
 
 static bool hears_through(const Plan *plan, Echo wall) {
   Call call = either_call();
-  return hears_just_the_note(call, plan, play(plan), wall);
+  return hears_past_an_echo(call, plan, play(plan), wall);
 }
 
 static bool adds_no_tone(Echo wall) {
@@ -67,7 +64,7 @@ static bool hears_past_a_knock(void) {
   Plan plan = lone_plan();
   Session session = play(&plan);
   knock(session, plan.blows[0].time, between(300, 3000), 200);
-  return hears_just_the_note(ONE_STRIKE, &plan, session, random_echo());
+  return hears_past_an_echo(ONE_STRIKE, &plan, session, random_echo());
 }
 
 // A real wall gives each partial its own share and phase.
@@ -80,15 +77,15 @@ static bool hears_past_an_uneven_wall(void) {
     mode.phase = TAU * uniform();
     strike(session, time, &mode, 1, plan.blows[0].force * between(0.1, 0.3));
   }
-  return hears_just_the_note(ONE_STRIKE, &plan, session, (Echo){0});
+  return hears_just_the_note(ONE_STRIKE, &plan, session);
 }
 
 // Each strike comes while the last still rings, or after a hand.
 static bool judges_a_take(void) {
-  Plan plan = plan_with_gaps(8000, 0.6, 1.2);
+  Plan plan = plan_with_gaps(LOW_RATE, 0.6, 1.2);
   plan.blow_count = 3, plan.seconds = plan.blows[3].time;
   if (uniform() < 0.5) add_hand(&plan, 1, 40, 0.3);
-  return hears_just_the_note(TAKE, &plan, play(&plan), random_echo());
+  return hears_past_an_echo(TAKE, &plan, play(&plan), random_echo());
 }
 
 static bool adds_no_tone_at_any_delay(void) { return adds_no_tone(random_echo()); }
@@ -116,8 +113,7 @@ static bool finds_a_hand_after(double ms) {
   Session session = play(&plan);
   Echo wall = random_echo();
   echo(session, wall.delay, wall.share);
-  TakeAnalysis take = hear_plan(TAKE, &plan, session);
-  return has_spans(&take, &plan);
+  return finds_strikes(&plan, session);
 }
 
 static const Line LINES[] = {

@@ -1,9 +1,7 @@
 // Draws notes that are struck around another tone that starts or stops, such as a tuner's reference.
 // The arguments are how many seeds to try, and the first of them. With `limits`, it
 // prints rows of a table in README.md instead.
-#include <string.h>
-#include "drawn_session.h"
-#include "lines.h"
+#include "drawn.h"
 
 // Its one strike is late enough for another tone to come and go before it.
 static Plan late_plan(void) {
@@ -21,11 +19,6 @@ static Mode random_reference(const Plan *plan) {
 
 // It sounds from the recording's start, or for 0.3 to 0.7 s.
 static double random_start(double end) { return uniform() < 0.5 ? 0 : end - between(0.3, 0.7); }
-
-static bool hears_just_the_note(Call call, const Plan *plan, Session session) {
-  TakeAnalysis take = hear_plan(call, plan, session);
-  return has_spans(&take, plan) && has_just_what_was_played(&take, plan);
-}
 
 static bool forgets_a_reference(Call call, double gap) {
   Plan plan = late_plan();

@@ -1,8 +1,6 @@
 // Draws takes whose note is struck while it still rings. Each accepted strike has to have all of the
 // note's partials, and no other. The arguments are how many seeds to try, and the first of them.
-#include "drawn_session.h"
-
-enum { LOW_RATE = 8000 };
+#include "drawn.h"
 
 // Finding strikes, hands and clipping has its own limits and tests. A take where that goes wrong is
 // only counted, and the run fails if a fifth of them are.

@@ -1,9 +1,9 @@
 // Draws takes that each have one hazard, which mustn't change where their strikes are found. The
 // arguments are how many seeds to try, and the first of them.
-#include "drawn_session.h"
+#include "drawn.h"
 
 static int random_rate(void) {
-  const int rates[] = {8000, 16000, 44100};
+  const int rates[] = {LOW_RATE, RATE, HIGH_RATE};
   return rates[(int)(3 * uniform())];
 }
 
@@ -11,11 +11,6 @@ static Plan plan_with_hands(void) {
   Plan plan = random_plan(random_rate(), 3);
   for (int i = 0; i < plan.blow_count; i++) add_hand(&plan, i, between(20, 200), 0.15);
   return plan;
-}
-
-static bool finds_strikes(const Plan *plan, Session session) {
-  TakeAnalysis take = hear_plan(TAKE, plan, session);
-  return has_spans(&take, plan);
 }
 
 static bool judges_the_note(const Plan *plan) {

@@ -1,9 +1,7 @@
 // Draws notes that glide, and have a partial that's split into two tones of like strength. The
 // arguments are how many seeds to try, and the first of them. With `limits`, it
 // prints rows of a table in README.md instead.
-#include <string.h>
-#include "drawn_session.h"
-#include "lines.h"
+#include "drawn.h"
 
 // Its one strike rings freely. The twin is 2 to 10 Hz from its partial.
 static Plan split_plan(double glide_cents) {
@@ -21,8 +19,7 @@ static Plan split_plan(double glide_cents) {
 
 static bool keeps_both_pitches(double glide_cents) {
   Plan plan = split_plan(glide_cents);
-  TakeAnalysis take = hear_plan(ONE_STRIKE, &plan, play(&plan));
-  return has_spans(&take, &plan) && has_just_what_was_played(&take, &plan);
+  return hears_just_the_note(ONE_STRIKE, &plan, play(&plan));
 }
 
 static bool keeps_both_pitches_of_any_glide(void) { return keeps_both_pitches(between(10, 40)); }
@@ -47,20 +44,15 @@ static Plan beating_plan(double glide_cents) {
   return plan;
 }
 
-static bool has_right_spans(const Plan *plan) {
-  TakeAnalysis take = hear_plan(TAKE, plan, play(plan));
-  return has_spans(&take, plan);
-}
-
 static bool is_one_strike(double glide_cents) {
   Plan plan = beating_plan(glide_cents);
-  return has_right_spans(&plan);
+  return finds_strikes(&plan, play(&plan));
 }
 
 static bool is_ended_by_a_hand(double glide_cents) {
   Plan plan = beating_plan(glide_cents);
   add_hand(&plan, 0, 40, 0.4);
-  return has_right_spans(&plan);
+  return finds_strikes(&plan, play(&plan));
 }
 
 static bool is_one_strike_with_any_glide(void) { return is_one_strike(between(5, 40)); }

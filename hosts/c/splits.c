@@ -1,9 +1,8 @@
 // Draws takes whose octave is split into two tones of like strength, and follows one of them. The
 // arguments are how many seeds to try, and the first of them.
-#include <string.h>
-#include "drawn_session.h"
+#include "drawn.h"
 
-enum { LOW_RATE = 8000, TWIN = PARTIALS };
+enum { TWIN = PARTIALS };
 
 // Both tones are within the octave's tolerance.
 static void split_the_octave(Plan *plan) {
@@ -45,7 +44,7 @@ static bool keeps_to_one_tone(void) {
   steelpan_Verdict verdict = analyze_following(&plan, recording, follow_hz).verdicts[OCTAVE];
   discard(recording);
 
-  double cents = 1200 * log2(follow_hz.value / (2 * plan.note.pitch_hz));
+  double cents = cents_from(2 * plan.note.pitch_hz, follow_hz.value);
   return verdict.heard == 3 && verdict.cents.value.lowest > cents - 0.5 && verdict.cents.value.highest < cents + 0.5;
 }
 

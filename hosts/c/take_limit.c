@@ -1,10 +1,7 @@
 // Measures where strikes and hands can no longer be told from ringing, or the note's own tones from
 // others, and prints the rows of the tables in README.md. An argument picks just one of them,
 // counting from 0.
-#include "drawn_session.h"
-#include "lines.h"
-
-enum { LOW_RATE = 8000 };
+#include "drawn.h"
 
 // Its one strike is at 0.3 s.
 static Plan short_plan(double seconds) {
@@ -21,21 +18,16 @@ static double level_at(const Plan *plan, double time) {
   return sqrt(power / 2);
 }
 
-static bool is_right(const Plan *plan, Session session) {
-  TakeAnalysis take = hear_plan(TAKE, plan, session);
-  return has_spans(&take, plan);
-}
-
 static bool finds_a_soft_strike(double percent) {
   Plan plan = short_plan(1.2);
   plan.blows[plan.blow_count++] = (Blow){.time = 0.8, .force = percent / 100 * level_at(&plan, 0.5) / level_at(&plan, 0)};
-  return is_right(&plan, play(&plan));
+  return finds_strikes(&plan, play(&plan));
 }
 
 static bool finds_a_quick_strike(double ms) {
   Plan plan = short_plan(0.8);
   plan.blows[plan.blow_count++] = (Blow){.time = 0.3 + ms / 1000, .force = 1};
-  return is_right(&plan, play(&plan));
+  return finds_strikes(&plan, play(&plan));
 }
 
 static Plan damped_plan(double after, double damping) {
@@ -47,25 +39,25 @@ static Plan damped_plan(double after, double damping) {
 
 static bool finds_a_light_hand(double damping) {
   Plan plan = damped_plan(0.5, damping);
-  return is_right(&plan, play(&plan));
+  return finds_strikes(&plan, play(&plan));
 }
 
 static bool finds_a_quick_hand(double ms) {
   Plan plan = damped_plan(ms / 1000, 40);
-  return is_right(&plan, play(&plan));
+  return finds_strikes(&plan, play(&plan));
 }
 
 static bool finds_a_hand_in_hiss(double ratio) {
   Plan plan = damped_plan(0.7, 40);
   plan.note.hiss = level_at(&plan, 0.7) / ratio;
-  return is_right(&plan, play(&plan));
+  return finds_strikes(&plan, play(&plan));
 }
 
 static bool finds_a_strike_after_a_hand(double ms) {
   Plan plan = damped_plan(0.5, 40);
   plan.blows[plan.blow_count++] = (Blow){.time = 0.8 + ms / 1000, .force = 1};
   plan.seconds = 1.4;
-  return is_right(&plan, play(&plan));
+  return finds_strikes(&plan, play(&plan));
 }
 
 static bool finds_a_strike_after_a_knock(double ms) {
@@ -73,7 +65,7 @@ static bool finds_a_strike_after_a_knock(double ms) {
   plan.blows[plan.blow_count++] = (Blow){.time = 1, .force = 1};
   Session session = play(&plan);
   knock(session, 1 - ms / 1000, 3000, 150);
-  return is_right(&plan, session);
+  return finds_strikes(&plan, session);
 }
 
 static bool keeps_a_beating_glide_whole(double cents) {
@@ -84,7 +76,7 @@ static bool keeps_a_beating_glide_whole(double cents) {
   twin.phase = TAU * uniform();
   plan.note.modes[plan.note.count++] = twin;
   plan.glide_cents = cents;
-  return is_right(&plan, play(&plan));
+  return finds_strikes(&plan, play(&plan));
 }
 
 static bool has_right_tones(const Plan *plan, Session session) {
@@ -125,9 +117,7 @@ static bool keeps_a_faint_partial(double ratio) {
   if (!has_spans(&take, &plan)) return false;
 
   for (int i = 0; i < plan.blow_count; i++) {
-    for (int row = 0; row < take.strikes[i].rows; row++) {
-      if (take.tables[i][row].kind == steelpan_Kind_hum) return false;
-    }
+    if (count_rows(rows_of_strike(&take, i), steelpan_Kind_hum) > 0) return false;
   }
   return true;
 }
