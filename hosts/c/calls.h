@@ -82,6 +82,13 @@ static inline Analysis analyze(Recording recording, steelpan_Note note, size_t r
   return out;
 }
 
+// Does the same, and discards the recording.
+static inline Analysis analyze_once(Recording recording, steelpan_Note note, size_t room) {
+  Analysis out = analyze(recording, note, room);
+  discard(recording);
+  return out;
+}
+
 // The answer for a take.
 typedef struct {
   steelpan_TakeSummary summary;

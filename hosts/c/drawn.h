@@ -14,18 +14,22 @@ static const double SLACK_CENTS = 2;
 // The first modes are the targets' partials. Times are in seconds, and `lead` comes before the strike.
 typedef struct { double pitch_hz, lead, seconds, hiss; Mode modes[MAX_MODES]; size_t count; } DrawnNote;
 
-static inline DrawnNote random_note(void) {
-  DrawnNote note = {.lead = 0.1, .count = PARTIALS};
-  note.pitch_hz = between(65, 1100);
-  note.seconds = between(1, 4);
-  note.hiss = between(1, 10);
+static inline void draw_partials(DrawnNote *note) {
   for (int i = 0; i < PARTIALS; i++) {
-    Mode *mode = &note.modes[i];
-    mode->hz = note.pitch_hz * (i + 1) * between(0.997, 1.003);
+    Mode *mode = &note->modes[note->count++];
+    mode->hz = note->pitch_hz * (i + 1) * between(0.997, 1.003);
     mode->amplitude = between(i == 0 ? 3000 : 300, 9000);
     mode->decay = between(1, 4) * (i + 1);
     mode->phase = TAU * uniform();
   }
+}
+
+static inline DrawnNote random_note(void) {
+  DrawnNote note = {.lead = 0.1};
+  note.pitch_hz = between(65, 1100);
+  note.seconds = between(1, 4);
+  note.hiss = between(1, 10);
+  draw_partials(&note);
   return note;
 }
 
@@ -46,10 +50,7 @@ static inline int32_t *samples_of(const DrawnNote *note) {
 
 // Frees the samples.
 static inline Analysis analyze_drawn(const DrawnNote *note, int32_t *samples) {
-  Recording recording = recording_of(samples, size_of(note), RATE, 24);
-  Analysis analysis = analyze(recording, note_at(note->pitch_hz), DRAWN_ROWS);
-  discard(recording);
-  return analysis;
+  return analyze_once(recording_of(samples, size_of(note), RATE, 24), note_at(note->pitch_hz), DRAWN_ROWS);
 }
 
 // The target has its partial.
@@ -220,7 +221,7 @@ static inline int try_hazards(const Hazard *hazards, size_t count, int argc, cha
     }
   }
 
-  printf("%d of %d takes failed.\n", failures, (int)count * seeds);
+  printf("%d of %d draws failed.\n", failures, (int)count * seeds);
   return failures > 0;
 }
 

@@ -7,8 +7,7 @@ static const Mode MODES[] = {{293.9, 9000, 2, 0}, {587.0, 7000, 3, 1}, {588.1, 2
 
 // Discards the recording.
 static Analysis analyze_accepted(Recording recording, steelpan_Note note) {
-  Analysis analysis = analyze(recording, note, MAX_ROWS);
-  discard(recording);
+  Analysis analysis = analyze_once(recording, note, MAX_ROWS);
   EXPECT(analysis.is_accepted);
   return analysis;
 }

@@ -1,25 +1,19 @@
 // Tries the fit on many random strikes and noises. The arguments are how many of each to try, and
 // the first seed. With no seed, it draws the sequence that the fit was tuned on.
-#include <stdio.h>
-#include "simulated_pan.h"
-#include "steelpan.h"
+#include "drawn.h"
 
-enum { RATE = 22050, MAX_SIZE = 3 * RATE, MAX_ROWS = 64, MAX_MODES = 16 };
+enum { TRIAL_RATE = 22050, MAX_TONES = 16 };
 
-// Returns how many tones were found, or -1 for a refusal. With no targets, each has a row.
-static int64_t find_tones(const int32_t *samples, size_t size, steelpan_Row *table) {
-  static int32_t leftover[MAX_SIZE];
-  steelpan_SummaryOrRefusal result =
-      steelpan_analyze(&(steelpan_Recording){{samples, size}, RATE, 24}, &(steelpan_Note){.pitch_hz = 440},
-                       (steelpan_MutableRowSlice){table, MAX_ROWS}, (steelpan_MutableI32Slice){leftover, size});
-  return result.kind == steelpan_SummaryOrRefusal_ok ? result.ok.rows : -1;
+// With no targets, each tone has a row. Frees the samples.
+static Analysis find_tones(int32_t *samples, size_t size) {
+  return analyze_once(recording_of(samples, size, TRIAL_RATE, 24), (steelpan_Note){.pitch_hz = 440}, DRAWN_ROWS);
 }
 
 // Makes up a note from bass to tenor. Higher modes fade faster, and some are split in two.
 static size_t random_modes(Mode *modes) {
   size_t count = 0;
   double pitch = between(65, 1100);
-  for (int order = 1; order <= MAX_MODES / 2; order++) {
+  for (int order = 1; order <= MAX_TONES / 2; order++) {
     double hz = pitch * (order + (order <= 3 ? 0.02 : 0.6) * (uniform() - 0.5));
     Mode mode = {hz, between(200, 3000), fmin(between(1, 5) * pow(order, 0.8), hz / 50), TAU * uniform()};
     modes[count++] = mode;
@@ -29,9 +23,9 @@ static size_t random_modes(Mode *modes) {
 }
 
 // The frequency has to be right to a tenth of the width of the tone's spectral line.
-static bool has_mode(const steelpan_Row *table, int64_t rows, Mode mode) {
-  for (int64_t i = 0; i < rows; i++) {
-    steelpan_Tone tone = table[i].tone.value;
+static bool has_mode(steelpan_RowSlice rows, Mode mode) {
+  for (size_t i = 0; i < rows.size; i++) {
+    steelpan_Tone tone = rows.data[i].tone.value;
     if (fabs(tone.frequency_hz - mode.hz) < 0.2 * mode.decay / TAU && fabs(tone.amplitude / mode.amplitude - 1) < 0.2 &&
         fabs(tone.decay / mode.decay - 1) < 0.2)
       return true;
@@ -40,19 +34,15 @@ static bool has_mode(const steelpan_Row *table, int64_t rows, Mode mode) {
 }
 
 static bool finds_just(const Mode *modes, size_t count, size_t size, size_t onset, double noise) {
-  int32_t *samples = record_strike(modes, count, RATE, size, onset, noise);
-  steelpan_Row table[MAX_ROWS] = {0};
-  int64_t rows = find_tones(samples, size, table);
-  free(samples);
-
-  bool is_right = rows == (int64_t)count;
-  for (size_t i = 0; i < count; i++) is_right = is_right && has_mode(table, rows, modes[i]);
+  Analysis analysis = find_tones(record_strike(modes, count, TRIAL_RATE, size, onset, noise), size);
+  bool is_right = analysis.is_accepted && analysis.summary.rows == (int64_t)count;
+  for (size_t i = 0; i < count; i++) is_right = is_right && has_mode(rows_of(&analysis), modes[i]);
   return is_right;
 }
 
 static bool finds_just_what_was_played(void) {
-  Mode modes[MAX_MODES];
-  size_t count = random_modes(modes), size = (size_t)(between(1, 3) * RATE), onset = (size_t)(3000 * uniform());
+  Mode modes[MAX_TONES];
+  size_t count = random_modes(modes), size = (size_t)(between(1, 3) * TRIAL_RATE), onset = (size_t)(3000 * uniform());
   return finds_just(modes, count, size, onset, between(0.3, 3));
 }
 
@@ -68,16 +58,16 @@ static const Mode EVEN_PAIR[] = {
 
 // The noise is anything from hiss to rumble, and from a knock to nearly steady.
 static bool finds_nothing_in_noise(void) {
-  static int32_t samples[MAX_SIZE];
-  size_t size = (size_t)(between(0.2, 3) * RATE);
+  size_t size = (size_t)(between(0.2, 3) * TRIAL_RATE);
+  int32_t *samples = zeroed(size, sizeof *samples);
   double memory = 1 - between(0.005, 1), fade = between(0.1, 300), noise = 0;
   for (size_t at = 0; at < size; at++) {
     noise = memory * noise + gaussian();
-    samples[at] = (int32_t)lround(3 * gaussian() + (at < 500 ? 0 : 1000 * noise * exp(-fade * (at - 500) / RATE)));
+    samples[at] = (int32_t)lround(3 * gaussian() + (at < 500 ? 0 : 1000 * noise * exp(-fade * (at - 500) / TRIAL_RATE)));
   }
 
-  steelpan_Row table[MAX_ROWS] = {0};
-  return find_tones(samples, size, table) == 0;
+  Analysis analysis = find_tones(samples, size);
+  return analysis.is_accepted && analysis.summary.rows == 0;
 }
 
 int main(int argc, char **argv) {
