@@ -27,6 +27,13 @@ static inline bool beats_at(steelpan_Row row, double rate_hz, double slack_hz) {
   return row.beat.is_some && fabs(row.beat.value.rate_hz - rate_hz) <= slack_hz;
 }
 
+static inline bool is_same_tone(steelpan_Tone a, steelpan_Tone b) {
+  bool is_same_glide = a.glide.is_some == b.glide.is_some &&
+                       (!a.glide.is_some || (a.glide.value.hz == b.glide.value.hz && a.glide.value.decay == b.glide.value.decay));
+  return a.rank == b.rank && a.frequency_hz == b.frequency_hz && a.amplitude == b.amplitude && a.decay == b.decay &&
+         a.phase == b.phase && a.snr_db == b.snr_db && a.predates_strike == b.predates_strike && is_same_glide;
+}
+
 static inline int count_rows(steelpan_RowSlice rows, steelpan_Kind kind) {
   int count = 0;
   for (size_t i = 0; i < rows.size; i++) count += rows.data[i].kind == kind;

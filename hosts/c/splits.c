@@ -48,13 +48,6 @@ static bool keeps_to_one_tone(void) {
   return verdict.heard == 3 && verdict.cents.value.lowest > cents - 0.5 && verdict.cents.value.highest < cents + 0.5;
 }
 
-static bool is_same_tone(steelpan_Tone a, steelpan_Tone b) {
-  bool is_same_glide = a.glide.is_some == b.glide.is_some &&
-                       (!a.glide.is_some || (a.glide.value.hz == b.glide.value.hz && a.glide.value.decay == b.glide.value.decay));
-  return a.rank == b.rank && a.frequency_hz == b.frequency_hz && a.amplitude == b.amplitude && a.decay == b.decay &&
-         a.phase == b.phase && a.snr_db == b.snr_db && a.predates_strike == b.predates_strike && is_same_glide;
-}
-
 static bool has_tone(const steelpan_Row *table, int64_t rows, steelpan_Tone tone) {
   for (int64_t row = 0; row < rows; row++) {
     if (table[row].tone.is_some && is_same_tone(table[row].tone.value, tone)) return true;
