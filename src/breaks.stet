@@ -6,6 +6,7 @@
 import math { tau }
 import ./equations { Equations }
 import ./recording { find_onset_in, level_spacing, rounding_power }
+import ./timing { samples_in }
 
 // `surprise` is the power of the sound that wasn't predicted, and `before` that of all the sound
 // just before it. The sound rang freely up to `calm_until`, which is earlier if it had a jolt.
@@ -169,10 +170,3 @@ fn scattered(count: Int, size: Size) -> List<Int> {
 }
 
 pub fn power(sound: [F64]) -> F64 { math.dot(sound, sound) / F64(sound.size) }
-
-// At a very low sample rate, a time is stretched to hold enough samples to learn from.
-pub fn samples_in(seconds: F64, sample_rate: Int) -> Size {
-  claim result >= 1
-
-  (seconds * F64(max(sample_rate, 4000))).to_int_clamped(1, 1 << 48)
-}

@@ -1,10 +1,11 @@
 // Fits a strike after its echo has arrived. An echo makes each tone jump to another strength, which
 // decaying waves can only imitate, as false tones. From then on, the same tones ring freely again.
 import math { tau }
-import ./breaks { power, samples_in }
+import ./breaks { power }
 import ./past { Past }
 import ./search { Found, find_all_waves, is_ringing, min_snr_db }
 import ./strength { strength_error, strength_just_at }
+import ./timing { samples_in }
 import ./tone { max_decay }
 
 // The waves that were found after `skip` samples of a signal. Their time starts there.

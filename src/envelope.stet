@@ -3,7 +3,8 @@
 import math { tau }
 import ./complex { Complex }
 import ./rows { Row }
-import ./tone { Tone, attacks_per_second }
+import ./timing { attack_time }
+import ./tone { Tone }
 
 // Returns the rows, with each partial and extra scaled to the energy that it and its envelope terms
 // have in their first second.
@@ -43,8 +44,7 @@ pub fn loudest_first(rows: [Row], seconds: F64) -> List<Int> {
   claim every index in 0..rows.size { result.has(index) }
 
   // As in a tone's rank, the attack doesn't count.
-  attack = 1.0 / F64(attacks_per_second)
-  energies = voices_of(rows).map(voice => energy_of(voice, attack, seconds))
+  energies = voices_of(rows).map(voice => energy_of(voice, attack_time, seconds))
   List.filled_by(rows.size, index => index).sorted_by(index => -energies[index])
 }
 

@@ -2,7 +2,7 @@
 // before it would have done. Time is counted in samples.
 import math { tau }
 import ./assignment { Window }
-import ./breaks { Break, find_breaks, power, samples_in }
+import ./breaks { Break, find_breaks, power }
 import ./glide { clusters_of, is_lone }
 import ./hum { level_of }
 import ./recording { find_cut, find_onset_in }
@@ -11,6 +11,7 @@ import ./rows { max_hum_decay }
 import ./search { find_main_waves, is_ringing, min_cells }
 import ./strength { strength_at, strength_error }
 import ./switches { Change, Switch, steady_tone }
+import ./timing { glimpse, samples_in }
 import ./tone { max_decay }
 import ./wave { Pole, Wave }
 
@@ -31,9 +32,6 @@ const foresight = 0.2
 
 // A break can be placed this far from where it began.
 const slack = 0.005
-
-// Less than this tells nothing about a sound.
-const glimpse = 0.02
 
 pub spec fn are_in_sequence(events: [Event], length: Size) -> Bool {
   every later, event in events {

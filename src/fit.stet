@@ -2,6 +2,7 @@
 import ./recording { Recording }
 import ./request { Note }
 import ./rows { Row, max_hum_decay, tabulate }
+import ./timing { samples_within }
 import ./tone { Tone, fit_tones, play, ringing_before }
 
 // A strike's onset and length, its tones and their whole table. None of them depends on the
@@ -11,8 +12,11 @@ pub data Fit { onset: Size, seconds: F64, tones: List<Tone>, rows: List<Row> }
 // A sound that grows without end would move its onset back each time.
 const max_refits = 3
 
+// In seconds. An onset that's no later than this isn't worth another fit.
+const max_onset_error = 0.001
+
 // `rise` is where the recording's power rises. With little before the strike, that may be where the
-// note swells or beats. So if its tones were ringing a millisecond earlier, it's fitted from there.
+// note swells or beats. So if its tones were ringing earlier, it's fitted from there.
 pub fn fit(recording: Recording, note: Note, rise: Size) -> Fit {
   claim result.onset <= rise
 
@@ -23,7 +27,7 @@ pub fn fit(recording: Recording, note: Note, rise: Size) -> Fit {
     // that this onset is late.
     fading = tones.filter(tone => tone.decay >= max_hum_decay)
     earlier = ringing_before(fading, samples[..onset], mean(samples), sample_rate)
-    if earlier <= sample_rate / 1000 { break }
+    if earlier <= samples_within(max_onset_error, sample_rate) { break }
     onset -= earlier
     tones = fit_tones(samples[onset..], sample_rate, samples[..onset])
   }

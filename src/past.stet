@@ -2,7 +2,7 @@
 // the next, to tell the note's own tones from *foreign* ones, which no strike started or made
 // louder. Time is counted in samples, from the end of the strike's attack.
 import ./band { Band }
-import ./breaks { power, samples_in }
+import ./breaks { power }
 import ./glide { clusters_of, overlap }
 import ./hum { Standing, find_hum, standing_tones, sure_decay }
 import ./level { is_steady, starts_late, would_show_fade }
@@ -10,7 +10,8 @@ import ./recording { find_onset }
 import ./search { Found, find_waves }
 import ./strength { strength_error, strength_just_at }
 import ./switches { Switch }
-import ./tone { Tone, attacks_per_second, max_decay }
+import ./timing { attack_time, samples_in, samples_within }
+import ./tone { Tone, max_decay }
 import ./wave { Wave }
 
 pub data Past {
@@ -52,7 +53,7 @@ pub fn Past.of(lead: [i32], sample_rate: Int) -> Past {
 // They were found in `span` samples, which end an attack's length before the strike.
 fn foreign_tones(found: [Found], span: Size, sample_rate: Int) -> List<Standing> {
   foreign = found.map(each => Found { ..each, predates_strike: true })
-  standing_tones(foreign, span, 2 * (sample_rate / attacks_per_second), F64(sample_rate))
+  standing_tones(foreign, span, 2 * samples_within(attack_time, sample_rate), F64(sample_rate))
 }
 
 // The waves that were `found` in a lead and are still sounding at its end, and the rest.
@@ -109,7 +110,7 @@ pub fn Past.next(
   gap: Size,
   sample_rate: Int,
 ) -> Past {
-  (rate, attack) = (F64(sample_rate), sample_rate / attacks_per_second)
+  (rate, attack) = (F64(sample_rate), samples_within(attack_time, sample_rate))
   unchanged = @from(elapsed)
 
   // A glide beats against its remnants, and can swell as if another note were struck.
@@ -177,10 +178,9 @@ fn is_among_foreign(wave: Wave, span: Size, tones: [Tone], rate: F64) -> Bool {
   not near.is_empty() and near.all(tone => tone.predates_strike)
 }
 
-// A shorter lead tells too little.
-const max_leads_per_second = 12
-
-fn shortest_lead(sample_rate: Int) -> Int { max(256, sample_rate.ceil_div(max_leads_per_second)) }
+// A lead of under a twelfth of a second tells too little. A claim depends on that exact length, so
+// it isn't rounded to a number of seconds.
+fn shortest_lead(sample_rate: Int) -> Int { max(256, sample_rate.ceil_div(12)) }
 
 // Returns the part of the lead's last second that tells what was sounding at its end.
 fn telling_part(lead: [i32], sample_rate: Int, is_one_sound: Bool = false) -> List<F64>? {
@@ -188,7 +188,7 @@ fn telling_part(lead: [i32], sample_rate: Int, is_one_sound: Bool = false) -> Li
   claim if 12 * lead.size < sample_rate { result is none }
 
   // The onset may have been placed a little late.
-  attack = sample_rate / attacks_per_second
+  attack = samples_within(attack_time, sample_rate)
   recent = lead[..max(lead.size - attack, 0)].last_items(sample_rate)
   shortest = shortest_lead(sample_rate)
   if recent.size < shortest { return none }

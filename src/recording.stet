@@ -1,5 +1,6 @@
 // What can be told from a recording's samples alone: where its sound ends, whether it's clipped,
 // and when it was struck.
+import ./timing { Run, samples_covering, samples_within }
 
 // One channel of sound: a strike, or a take of them. Samples are signed and keep their own scale,
 // so at 16 bits they run from -32,768 to 32,767.
@@ -27,13 +28,13 @@ pub fn Recording.before_cutoff(self) -> Recording {
   Recording { ..self, samples: sound }
 }
 
-// A sound that fades to zeros by itself spends its last 2 ms within one step of them. One that's
-// only crossing zero doesn't, even at 55 Hz, if its amplitude is 5 steps or more.
-const fades_per_second = 500
+// A sound that fades to zeros by itself spends this many seconds within one step of them. One
+// that's only crossing zero doesn't, even at 55 Hz, if its amplitude is 5 steps or more.
+const fade_time = 0.002
 
 fn has_faded(sound: [i32], sample_rate: Int) -> Bool {
   spacing = level_spacing(sound) else return false
-  ending = sound.last_items(max(sample_rate / fades_per_second, 1))
+  ending = sound.last_items(max(samples_within(fade_time, sample_rate), 1))
   ending.all(sample => step(sample, 0) <= spacing)
 }
 
@@ -204,11 +205,6 @@ fn find_pile_up(extreme: i32, samples: [i32], mean: Int, spacing: Int) -> Int? {
   none
 }
 
-// The samples from `start` up to `end`.
-data Run { start: Int, end: Int }
-
-fn Run.length(self) -> Int { @end - @start }
-
 fn total_length(runs: [Run]) -> Int { runs.sum(run => run.length()) }
 
 spec fn is_near(samples: [i32], run: Run, level: i32, distance: Int) -> Bool {
@@ -273,17 +269,22 @@ const onset_power_ratio = 2.0
 // The loudest sample of steady noise can lower the cost of a split by about half of this.
 const onset_evidence = 50.0
 
+// In seconds. No more is looked at after the peak, or the fade would be the largest change.
+const time_after_peak = 0.05
+
 // Returns the sample at which the strike begins, or 0 if nothing quieter comes before it.
 pub fn find_onset(samples: [i32], sample_rate: Int) -> Size {
   require sample_rate > 0
 
   mean = F64(samples.sum(sample => Int(sample))) / F64(samples.size)
   peak = samples.find_max_by(sample => (F64(sample) - mean).abs()) else return 0
-  var energies: List<F64> = [0.0]
-  for at, sample in samples { energies.push(energies[at] + (F64(sample) - mean).powi(2)) }
+  energies = Energies.of(samples.size, at => F64(samples[at]) - mean)
 
-  // Only the 50 ms after the peak are looked at, or the fade would be the largest change.
-  opening = Run { start: 0, end: min(peak + sample_rate / 20, samples.size) }
+  opening = Run {
+    start: 0,
+    end: min(peak + samples_within(time_after_peak, sample_rate), samples.size),
+  }
+
   var first = find_rise(energies, opening, latest: peak) else 0
 
   // That may be a tone that has since stopped, such as a tuner's reference.
@@ -298,22 +299,31 @@ pub fn find_onset(samples: [i32], sample_rate: Int) -> Size {
 pub fn find_onset_in(sound: [F64]) -> Size? {
   claim if result is some(at) { at < sound.size }
 
-  var energies: List<F64> = [0.0]
-  for at, value in sound { energies.push(energies[at] + value.powi(2)) }
+  energies = Energies.of(sound.size, at => sound[at])
   find_rise(energies, Run { start: 0, end: sound.size }, latest: sound.size)
 }
 
-// `energies[n]` is the energy of the first n samples.
-fn Run.energy(self, energies: [F64]) -> F64 { energies[@end] - energies[@start] }
+// `sums[n]` is the energy of a sound's first n samples.
+type Energies { sums: List<F64> }
 
-fn Run.power(self, energies: [F64]) -> F64 { @energy(energies) / F64(@length()) + rounding_power }
+fn Energies.of(length: Size, value_at: fn(Int) -> F64) -> Energies {
+  var sums: List<F64> = [0.0]
+  for at in 0..length { sums.push(sums[at] + value_at(at).powi(2)) }
+  Energies { sums }
+}
+
+fn Energies.length(self) -> Int { @sums.size - 1 }
+
+fn Energies.total(self, run: Run) -> F64 { @sums[run.end] - @sums[run.start] }
+
+fn Energies.power(self, run: Run) -> F64 { @total(run) / F64(run.length()) + rounding_power }
 
 // Returns the split that best explains the run as a stretch of steady power and a louder one.
-fn find_rise(energies: [F64], run: Run, latest: Int) -> Size? {
-  var rise: Size? = none, least_cost = F64(run.length()) * run.power(energies).ln() - onset_evidence
+fn find_rise(energies: Energies, run: Run, latest: Int) -> Size? {
+  var rise: Size? = none, least_cost = F64(run.length()) * energies.power(run).ln() - onset_evidence
   for split in run.start + 1..min(latest + 1, run.end) {
-    before = Run { ..run, end: split }.power(energies)
-    after = Run { ..run, start: split }.power(energies)
+    before = energies.power(Run { ..run, end: split })
+    after = energies.power(Run { ..run, start: split })
     cost = F64(split - run.start) * before.ln() + F64(run.end - split) * after.ln()
     if cost < least_cost and after > onset_power_ratio * before {
       (rise, least_cost) = (split, cost)
@@ -323,9 +333,10 @@ fn find_rise(energies: [F64], run: Run, latest: Int) -> Size? {
   rise
 }
 
-// A leap is measured from one 20 ms to the next, which is a cycle of the lowest note. The power of
-// a tone that swells, or comes out of a beat's silence, grows by at most 14 times in that time.
-const leap_windows_per_second = 50
+// A leap is measured from one window to the next. Each has this many seconds, which is a cycle of
+// the lowest note. The power of a tone that swells, or comes out of a beat's silence, grows by at
+// most 14 times in that time.
+const leap_window = 0.02
 const leap_power_ratio = 30.0
 
 // A sound that comes before the strike has at most this share of the strike's energy.
@@ -333,13 +344,13 @@ const max_prelude_share = 0.1
 
 // Returns the two windows around the last leap in power that only a faint sound leads up to. That
 // sound begins at `first`.
-fn find_last_leap(energies: [F64], first: Size, sample_rate: Int) -> Run? {
-  window = sample_rate.ceil_div(leap_windows_per_second)
-  sound = Run { start: first, end: energies.size - 1 }
+fn find_last_leap(energies: Energies, first: Size, sample_rate: Int) -> Run? {
+  window = samples_covering(leap_window, sample_rate)
+  sound = Run { start: first, end: energies.length() }
   var leap: Run? = none
   for at in first + 1..sound.end - window {
-    prelude = Run { ..sound, end: at }.energy(energies)
-    if prelude > max_prelude_share * Run { ..sound, start: at }.energy(energies) { break }
+    prelude = energies.total(Run { ..sound, end: at })
+    if prelude > max_prelude_share * energies.total(Run { ..sound, start: at }) { break }
 
     if leaps_at(energies, at, window) {
       leap = Run { start: max(at - window, 0), end: at + window }
@@ -349,9 +360,9 @@ fn find_last_leap(energies: [F64], first: Size, sample_rate: Int) -> Run? {
   leap
 }
 
-fn leaps_at(energies: [F64], at: Int, window: Int) -> Bool {
+fn leaps_at(energies: Energies, at: Int, window: Int) -> Bool {
   before = Run { start: max(at - window, 0), end: at }
-  Run { start: at, end: at + window }.power(energies) > leap_power_ratio * before.power(energies)
+  energies.power(Run { start: at, end: at + window }) > leap_power_ratio * energies.power(before)
 }
 
 // A tone lasts for this many windows or more, and a hand stops it within as many.
@@ -365,26 +376,26 @@ const max_steady_change = 0.1
 
 // Returns where the next sound begins, if the one at `first` is a tone that stopped before then. It
 // has to be steady, or have less energy than the next, or else it's a strike that a hand stopped.
-fn find_rise_after_stop(energies: [F64], first: Size, sample_rate: Int) -> Size? {
-  (window, length) = (sample_rate.ceil_div(leap_windows_per_second), energies.size - 1)
+fn find_rise_after_stop(energies: Energies, first: Size, sample_rate: Int) -> Size? {
+  (window, length) = (samples_covering(leap_window, sample_rate), energies.length())
   var leap = first + tone_windows * window
   while leap + 2 * window <= length and not leaps_at(energies, leap, window) { leap += 1 }
   if leap + 2 * window > length { return none }
 
   powers = List.filled_by((leap - first) / window, index => {
     start = first + index * window
-    Run { start, end: start + window }.power(energies)
+    energies.power(Run { start, end: start + window })
   })
 
   held = try powers.max()
   last = try powers.find_last_where(power => power >= min_held_power * held)
   quiet = min(first + (last + 1 + tone_windows) * window, leap)
-  left = Run { start: quiet - window, end: quiet }.power(energies)
+  left = energies.power(Run { start: quiet - window, end: quiet })
   if last + 1 < tone_windows or leap_power_ratio * left > powers[last] { return none }
 
   (early, late) = (powers[..last / 2].sum(), powers[last / 2..last / 2 * 2].sum())
-  is_fainter = Run { start: first, end: leap }.energy(energies)
-    < Run { start: leap, end: length }.energy(energies)
+  is_fainter = energies.total(Run { start: first, end: leap })
+    < energies.total(Run { start: leap, end: length })
   if not (is_fainter or (early - late).abs() < max_steady_change * early) { return none }
   find_rise(energies, Run { start: leap - window, end: leap + 2 * window }, latest: length)
 }

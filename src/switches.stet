@@ -1,13 +1,14 @@
 // Tells when a break in a take is another tone starting or stopping, such as a tuner's reference.
 // Time is counted in samples.
 import math { tau }
-import ./breaks { power, samples_in }
+import ./breaks { power }
 import ./glide { is_lone, overlap }
 import ./group { Group }
 import ./recording { find_cut }
 import ./rows { max_hum_decay }
 import ./search { find_main_waves }
 import ./strength { strength_at, strength_error, strength_just_at }
+import ./timing { glimpse, samples_in }
 import ./tone { max_decay }
 import ./wave { Pole, Wave }
 
@@ -38,9 +39,6 @@ pub data Change {
 
 // Before a new tone, the sound near its pitch had at most this share of its strength.
 const max_old_share = 0.25
-
-// In seconds. It takes this long to know a tone again.
-const glimpse = 0.02
 
 // Returns the switch that the change is, if any. The `samples` are those that it's heard in. The
 // next change that's about as large comes after `near` of them, and may be a beep's end.

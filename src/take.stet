@@ -1,6 +1,5 @@
 // Cuts a take into its strikes, and gives each its whole table. None of this depends on the
 // caller's buffers.
-import ./breaks { samples_in }
 import ./events { Event, Timeline, are_in_sequence, find_events }
 import ./fit { fit }
 import ./past { Past, good_lead }
@@ -11,6 +10,7 @@ import ./rows {
   max_hum_decay, tabulate,
 }
 import ./switches { Switch }
+import ./timing { Run, samples_in }
 import ./tone { Tone, fit_tones_after }
 
 // Why a strike stopped ringing freely.
@@ -95,7 +95,7 @@ fn past_of(
   Recording { samples, sample_rate, .. } = recording
   last = previous else return Past.of_take(samples[..onset], sample_rate)
   passing = passing_in(switches, last.span.onset, onset)
-  Part { start, end } = find_lead(recording, onset, last, passing)
+  Run { start, end } = find_lead(recording, onset, last, passing)
   tones = last.rows.filter_map(row => row.tone)
   earlier.without(passing, sample_rate)
     .next(tones, onset - last.span.onset, samples[start..end], onset - end, sample_rate)
@@ -108,27 +108,24 @@ fn passing_in(switches: [Switch], start: Size, end: Size) -> List<Switch> {
   if between.all(switch => switch.is_new) { [] } else { between }
 }
 
-// Some of a take's samples.
-data Part { start: Size, end: Size }
-
 // In seconds. A hand takes about this long to stop a note, which until then hides faint hum.
 const hand_time = 0.1
 
 // Returns the lead, which tells what was already sounding before a strike. It has no strike, hand,
 // switch or clipping in it, which its fit would take for many tones.
-fn find_lead(recording: Recording, onset: Size, previous: Heard, passing: [Switch]) -> Part {
+fn find_lead(recording: Recording, onset: Size, previous: Heard, passing: [Switch]) -> Run {
   Recording { samples, sample_rate, .. } = recording
   Heard { span, refusal, .. } = previous
   var start =
     min((passing.last()?.end else span.onset) + samples_in(strike_margin, sample_rate), onset)
   if refusal is some(:clipped(at)) { start = max(start, after_clipping(samples[..onset], at)) }
-  if span.ending is not :damped { return Part { start, end: onset } }
+  if span.ending is not :damped { return Run { start, end: onset } }
 
   // If the hand came just before this strike, there's more to hear before the hand.
   hand = span.end + samples_in(hand_margin + hand_time, sample_rate)
-  since_hand = Part { start: hand.clamp(start, onset), end: onset }
+  since_hand = Run { start: hand.clamp(start, onset), end: onset }
   enough = min(samples_in(good_lead, sample_rate), span.end - start)
-  if onset - since_hand.start >= enough { since_hand } else { Part { start, end: span.end } }
+  if onset - since_hand.start >= enough { since_hand } else { Run { start, end: span.end } }
 }
 
 // Returns where the samples stop coming near the level of this clipped one, on either side.
@@ -227,10 +224,10 @@ const latest_part = 0.6
 
 // Returns the part of a strike to fit, which has no switch in it. That's the first that's long
 // enough, or else the longest.
-fn clear_part(span: Span, passing: [Switch], sample_rate: Int, note: Note) -> Part {
+fn clear_part(span: Span, passing: [Switch], sample_rate: Int, note: Note) -> Run {
   margin = samples_in(strike_margin, sample_rate)
   parts = List
-    .filled_by(passing.size + 1, index => Part {
+    .filled_by(passing.size + 1, index => Run {
       start: passing.get(index - 1)?.end else span.onset,
       end: passing.get(index).map(switch => max(switch.at - margin, 0)) else span.end,
     })
@@ -240,7 +237,7 @@ fn clear_part(span: Span, passing: [Switch], sample_rate: Int, note: Note) -> Pa
     )
   parts.first_where(part => part.end - part.start >= samples_in(good_part, sample_rate))
     else parts.max_by(part => part.end - part.start)
-    else Part { start: span.onset, end: span.end }
+    else Run { start: span.onset, end: span.end }
 }
 
 // A row is played through the whole strike, so hum that doesn't last stays in the leftover.

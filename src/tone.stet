@@ -5,6 +5,7 @@ import ./echo { find_waves_after_echo }
 import ./group { Group }
 import ./past { Past }
 import ./search { Found, min_snr_db }
+import ./timing { attack_time, samples_within }
 import ./wave { Bend, Pole, Wave, sum_at }
 
 // At t seconds after the onset, a tone's value is
@@ -45,13 +46,10 @@ pub data Glide {
 // Per second. Anything that dies faster is heard as part of the knock.
 pub const max_decay = 100.0
 
-// The mallet is on the steel for the first few milliseconds, and the note isn't yet ringing freely.
-pub const attacks_per_second = 100
-
 // Returns the tones of a strike that begins with the first sample, in order of rank. `lead` is the
 // sound before it.
 pub fn fit_tones(strike: [i32], sample_rate: Int, lead: [i32] = []) -> List<Tone> {
-  require sample_rate > 0, strike.size > sample_rate / attacks_per_second
+  require sample_rate > 0, strike.size > samples_within(attack_time, sample_rate)
   claim every rank, tone in result { tone.rank == rank and tone.snr_db >= min_snr_db }
   claim every tone in result { not (12 * lead.size < sample_rate and tone.predates_strike) }
 
@@ -61,11 +59,11 @@ pub fn fit_tones(strike: [i32], sample_rate: Int, lead: [i32] = []) -> List<Tone
 // Does the same for a strike whose past is known. The fit may `skip` its first samples, but the
 // tones are still described from the onset.
 pub fn fit_tones_after(past: Past, strike: [i32], sample_rate: Int, skip: Size = 0) -> List<Tone> {
-  require sample_rate > 0, strike.size - skip > sample_rate / attacks_per_second
+  require sample_rate > 0, strike.size - skip > samples_within(attack_time, sample_rate)
   claim every rank, tone in result { tone.rank == rank and tone.snr_db >= min_snr_db }
   claim every tone in result { not (past.is_blank() and tone.predates_strike) }
 
-  (rate, attack) = (F64(sample_rate), sample_rate / attacks_per_second)
+  (rate, attack) = (F64(sample_rate), samples_within(attack_time, sample_rate))
   ringing = strike[attack..]
   signal = ringing.map(sample => F64(sample))
   late = find_waves_after_echo(signal[skip..], sample_rate, past.from(skip))
@@ -119,20 +117,23 @@ fn is_too_brief(wave: Wave, time: F64) -> Bool {
   max(wave.pole.decay, bend.decay) * time > 10.0
 }
 
+// In seconds. A beat's silence doesn't last this long.
+const max_beat_silence = 0.05
+
 // Returns how many of the last samples of `lead` the tones were already ringing in. Their time
 // starts where it ends. `offset` is the recorder's.
 pub fn ringing_before(tones: [Tone], lead: [i32], offset: F64, sample_rate: Int) -> Size {
   claim result <= lead.size
 
   waves = tones.map(tone => tone.wave(F64(sample_rate)))
+  silence = samples_within(max_beat_silence, sample_rate)
   var longest: Size = 0, explained = 0.0, most_explained = 0.0
   for back in 1..=lead.size {
     heard = F64(lead[lead.size - back]) - offset
     explained += heard.powi(2) - (heard - sum_at(waves, -F64(back)).re).powi(2)
     if explained > most_explained { (longest, most_explained) = (back, explained) }
 
-    // A beat's silence doesn't last for 50 ms.
-    if back - longest > sample_rate / 20 { break }
+    if back - longest > silence { break }
   }
 
   longest
