@@ -3,9 +3,11 @@
 import ./src/clashes {
   Clash, find_clashes, has_no_pair_twice, is_clash_of, is_roughest_first, lists_clashes,
 }
+import ./src/clipping { has_flat_top, reaches_full_scale }
 import ./src/envelope { as_heard, differ_only_in_strength }
 import ./src/fit { Fit, explained_share, fit, sound_of }
-import ./src/recording { Recording, find_onset, has_flat_top, reaches_full_scale }
+import ./src/onset { find_onset }
+import ./src/recording { Recording }
 import ./src/request { Note, Refusal, accept, accept_note, has_fault, is_bad_request }
 import ./src/rows {
   Row, answers_targets, classes_tones, gives_cents, first_rows_answer_targets, follows_frequencies,

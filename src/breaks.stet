@@ -5,7 +5,8 @@
 // A strike, a hand and a knock each make it miss.
 import math { tau }
 import ./equations { Equations }
-import ./recording { find_onset_in, level_spacing, rounding_power }
+import ./measures { level_spacing, power, rounding_power }
+import ./onset { find_onset_in }
 import ./timing { samples_in }
 
 // `surprise` is the power of the sound that wasn't predicted, and `before` that of all the sound
@@ -168,5 +169,3 @@ fn scattered(count: Int, size: Size) -> List<Int> {
     low + (part * part * 7919 % 1009) * (high - low) / 1009
   })
 }
-
-pub fn power(sound: [F64]) -> F64 { math.dot(sound, sound) / F64(sound.size) }

@@ -1,7 +1,7 @@
 // Fits a strike after its echo has arrived. An echo makes each tone jump to another strength, which
 // decaying waves can only imitate, as false tones. From then on, the same tones ring freely again.
 import math { tau }
-import ./breaks { power }
+import ./measures { power }
 import ./past { Past }
 import ./search { Found, find_all_waves, is_ringing, min_snr_db }
 import ./strength { strength_error, strength_just_at }

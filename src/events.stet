@@ -2,10 +2,12 @@
 // before it would have done. Time is counted in samples.
 import math { tau }
 import ./assignment { Window }
-import ./breaks { Break, find_breaks, power }
+import ./breaks { Break, find_breaks }
+import ./clipping { find_cut }
 import ./glide { clusters_of, is_lone }
 import ./hum { level_of }
-import ./recording { find_cut, find_onset_in }
+import ./measures { power }
+import ./onset { find_onset_in }
 import ./request { Note }
 import ./rows { max_hum_decay }
 import ./search { find_main_waves, is_ringing, min_cells }

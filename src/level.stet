@@ -2,7 +2,7 @@
 // to them, that isn't thrown by a drift in pitch.
 import math
 import ./band { Band }
-import ./breaks { power }
+import ./measures { power }
 import ./rows { max_hum_decay }
 import ./wave { Wave }
 

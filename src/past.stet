@@ -2,11 +2,11 @@
 // the next, to tell the note's own tones from *foreign* ones, which no strike started or made
 // louder. Time is counted in samples, from the end of the strike's attack.
 import ./band { Band }
-import ./breaks { power }
 import ./glide { clusters_of, overlap }
 import ./hum { Standing, find_hum, standing_tones, sure_decay }
 import ./level { is_steady, starts_late, would_show_fade }
-import ./recording { find_onset }
+import ./measures { power }
+import ./onset { find_onset }
 import ./search { Found, find_waves }
 import ./strength { strength_error, strength_just_at }
 import ./switches { Switch }

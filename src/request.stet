@@ -1,7 +1,9 @@
 // What the tuning program says about a strike, and the reasons for refusing to analyze it.
 import ./assignment { Window }
+import ./clipping { find_clipping, has_flat_top, reaches_full_scale }
 import ./neighbors { Neighbor }
-import ./recording { Bits, Recording, find_clipping, find_onset, has_flat_top, reaches_full_scale }
+import ./onset { find_onset }
+import ./recording { Bits, Recording }
 
 // A partial that the tuner wants.
 pub data Target {

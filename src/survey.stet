@@ -5,7 +5,7 @@
 // louder to a brief tone than its average over the recording would suggest.
 import math { pi, tau }
 import ./fourier { Fourier, size_for }
-import ./recording { rounding_power }
+import ./measures { rounding_power }
 import ./wave { Pole }
 
 // Each bin has the energy that a wave of its frequency and this decay would explain.

@@ -1,10 +1,10 @@
 // Tells when a break in a take is another tone starting or stopping, such as a tuner's reference.
 // Time is counted in samples.
 import math { tau }
-import ./breaks { power }
+import ./clipping { find_cut }
 import ./glide { is_lone, overlap }
 import ./group { Group }
-import ./recording { find_cut }
+import ./measures { power }
 import ./rows { max_hum_decay }
 import ./search { find_main_waves }
 import ./strength { strength_at, strength_error, strength_just_at }

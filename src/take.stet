@@ -1,9 +1,10 @@
 // Cuts a take into its strikes, and gives each its whole table. None of this depends on the
 // caller's buffers.
+import ./clipping { find_clipping, has_flat_top, is_full_scale }
 import ./events { Event, Timeline, are_in_sequence, find_events }
 import ./fit { fit }
 import ./past { Past, good_lead }
-import ./recording { Bits, Recording, find_clipping, has_flat_top, is_full_scale }
+import ./recording { Bits, Recording }
 import ./request { Note, Refusal, accept, is_long_enough, is_too_short }
 import ./rows {
   Row, answers_targets, decay_doubt, follows_frequencies, gives_cents, has_no_tone_twice,
