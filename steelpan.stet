@@ -5,7 +5,7 @@ import ./src/clashes {
 }
 import ./src/clipping { has_flat_top, reaches_full_scale }
 import ./src/envelope { as_heard, differ_only_in_strength }
-import ./src/fit { Fit, explained_share, fit, sound_of }
+import ./src/fit { FittedStrike, explained_share, fit, sound_of }
 import ./src/onset { find_onset }
 import ./src/recording { Recording }
 import ./src/request { Note, Refusal, accept, accept_note, has_fault, is_bad_request }
@@ -61,7 +61,7 @@ export fn analyze(
   // The rules are about the whole table, so they cover the tones that there's no room for.
   claim if succeeds {
     rise = find_onset(kept.samples, kept.sample_rate)
-    Fit { onset, seconds, tones, rows } = fit(kept, note, rise)
+    FittedStrike { onset, seconds, tones, rows } = fit(kept, note, rise)
     result.onset == onset
       and onset <= rise
       and result.rows == min(rows.size, table.size)
@@ -103,7 +103,7 @@ export fn analyze(
   heard = recording.before_cutoff()
   rise = accept(heard, note)
 
-  Fit { onset, rows, .. } = fit(heard, note, rise)
+  FittedStrike { onset, rows, .. } = fit(heard, note, rise)
   filled = min(rows.size, table.size)
   table[..filled].copy_from(rows[..filled])
   proof first_rows_answer_targets(table[..filled], rows, note)

@@ -14,6 +14,10 @@ pub type Band { center: F64, stride: Size, values: List<Complex>, pub readonly n
 // `misfit` is the energy that the waves leave in the band, and a little more for an unusual bend.
 pub data Fit { waves: List<Wave>, misfit: F64 }
 
+// A fit with a few more numbers than another can explain this many times the band's noise by
+// chance.
+pub const chance = 6.0
+
 // A band lasts until its slowest wave has faded by this many nepers.
 const band_fade = 8.0
 const min_values = 64

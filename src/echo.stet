@@ -3,10 +3,10 @@
 import math { tau }
 import ./measures { power }
 import ./past { Past }
-import ./search { Found, find_all_waves, is_ringing, min_snr_db }
+import ./ringing { Found, is_ringing, max_decay, min_snr_db }
+import ./search { find_all_waves }
 import ./strength { strength_error, strength_just_at }
 import ./timing { samples_in }
-import ./tone { max_decay }
 
 // The waves that were found after `skip` samples of a signal. Their time starts there.
 pub data Late { skip: Size, found: List<Found> }

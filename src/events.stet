@@ -4,17 +4,16 @@ import math { tau }
 import ./assignment { Window }
 import ./breaks { Break, find_breaks }
 import ./clipping { find_cut }
-import ./glide { clusters_of, is_lone }
+import ./clusters { clusters_of, is_lone }
 import ./hum { level_of }
 import ./measures { power }
 import ./onset { find_onset_in }
 import ./request { Note }
-import ./rows { max_hum_decay }
-import ./search { find_main_waves, is_ringing, min_cells }
+import ./ringing { is_ringing, max_decay, max_hum_decay, min_cells }
+import ./search { find_main_waves }
 import ./strength { strength_at, strength_error }
 import ./switches { Change, Switch, steady_tone }
 import ./timing { glimpse, samples_in }
-import ./tone { max_decay }
 import ./wave { Pole, Wave }
 
 pub type Cause = strike | hand

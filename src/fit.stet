@@ -1,13 +1,14 @@
 // Fits one strike, plays its table, and says how much of the strike that explains.
 import ./recording { Recording }
 import ./request { Note }
-import ./rows { Row, max_hum_decay, tabulate }
+import ./ringing { max_hum_decay }
+import ./rows { Row, tabulate }
 import ./timing { samples_within }
 import ./tone { Tone, fit_tones, play, ringing_before }
 
 // A strike's onset and length, its tones and their whole table. None of them depends on the
 // caller's buffers.
-pub data Fit { onset: Size, seconds: F64, tones: List<Tone>, rows: List<Row> }
+pub data FittedStrike { onset: Size, seconds: F64, tones: List<Tone>, rows: List<Row> }
 
 // A sound that grows without end would move its onset back each time.
 const max_refits = 3
@@ -17,7 +18,7 @@ const max_onset_error = 0.001
 
 // `rise` is where the recording's power rises. With little before the strike, that may be where the
 // note swells or beats. So if its tones were ringing earlier, it's fitted from there.
-pub fn fit(recording: Recording, note: Note, rise: Size) -> Fit {
+pub fn fit(recording: Recording, note: Note, rise: Size) -> FittedStrike {
   claim result.onset <= rise
 
   Recording { samples, sample_rate, .. } = recording
@@ -34,7 +35,7 @@ pub fn fit(recording: Recording, note: Note, rise: Size) -> Fit {
 
   seconds = F64(samples.size - onset) / F64(sample_rate)
   rows = tabulate(tones, note, seconds)
-  Fit { onset, seconds, tones, rows }
+  FittedStrike { onset, seconds, tones, rows }
 }
 
 pub fn sound_of(rows: [Row], sample_rate: Int, onset: Size, length: Size) -> List<i32> {

@@ -1,42 +1,12 @@
 // Recognizes a glide, which steady waves can only imitate, as a cluster of brief ones.
-import ./band { Band, Fit }
-import ./search { min_snr_db }
-import ./survey { cell_width }
-import ./wave { Bend, Pole, Wave, gap_between }
-
-// Returns the waves in groups whose spectral lines overlap, with the most energy first.
-pub fn clusters_of(waves: [Wave], length: Size) -> List<List<Wave>> {
-  var clusters = List<List<Wave>>()
-  for wave in waves {
-    var joined: List<Wave> = [wave]
-    for index in reverse 0..clusters.size {
-      if clusters[index].any(other => overlap(wave, other, length)) {
-        joined.append(clusters.remove(index))
-      }
-    }
-
-    clusters.push(joined)
-  }
-
-  clusters.sorted_by(cluster => -cluster.sum(wave => wave.energy(length)))
-}
-
-pub fn overlap(a: Wave, b: Wave, length: Size) -> Bool {
-  gap_between(a, b) < 2.0 * cell_width((a.pole.decay + b.pole.decay) / 2.0, length)
-}
-
-// Whether it overlaps none of the waves but itself.
-pub fn is_lone(wave: Wave, waves: [Wave], length: Size) -> Bool {
-  waves.count(other => overlap(wave, other, length)) == 1
-}
+import ./band { Band, Fit, chance }
+import ./ringing { min_snr_db, snr_of }
+import ./wave { Bend, Pole, Wave }
 
 pub fn has_glide(waves: [Wave]) -> Bool { waves.any(wave => wave.bend is not none) }
 
 // Each tone that's tried makes the fit much slower.
 const max_tones = 3
-
-// A second steady wave has two more numbers than a bend, so it can fit this much more of the noise.
-const chance = 6.0
 
 // Several gliding tones can imitate much, such as a pair that swells, so they have to do far
 // better.
@@ -51,7 +21,7 @@ fn glide_together(waves: [Wave]) -> Bool {
 }
 
 // As a ratio of energies.
-const min_snr = 10.0.pow(min_snr_db / 10.0)
+const min_snr = snr_of(min_snr_db)
 
 // Returns the tones that a cluster stands for, if it has a glide or is imitating one. It's
 // imitating one if those tones fit as well as twice as many steady ones do. `slack` is energy in
@@ -71,6 +41,8 @@ pub fn resolve(
     rivals = cluster.sorted_by(wave => -wave.energy(band.span())).first_items(2 * fit.waves.size)
     steady = band.fit(rivals).misfit
     is_likely = fit.waves.size == 1 or (note_glides and glide_together(fit.waves))
+
+    // A second steady wave has two more numbers than a bend.
     allowed = if is_likely { steady + chance * band.noise } else { steady / clear_lead }
     if fit.misfit > allowed { return none }
   }

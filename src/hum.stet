@@ -2,8 +2,7 @@
 // in samples, from the start of the signal that the strike's waves are fitted to.
 import ./complex { Complex }
 import ./group { Group }
-import ./rows { max_hum_decay }
-import ./search { Found }
+import ./ringing { Found, decay_doubt, max_hum_decay, pole_error, snr_of }
 import ./survey { cell_width }
 import ./wave { Pole, Wave, gap_between, sum_at }
 
@@ -46,8 +45,8 @@ pub fn standing_tones(found: [Found], span: Size, gap: Size, sample_rate: F64) -
         pole: Pole { ..wave.pole, decay: sure_decay(each, waves, span, sample_rate) },
       },
       span,
-      noise: wave.energy(span) / each.snr(),
-      pole_error: each.pole_error(span),
+      noise: wave.energy(span) / snr_of(snr_db),
+      pole_error: pole_error(snr_db, F64(span)),
       sample_rate,
       is_foreign: each.predates_strike,
     })
@@ -59,7 +58,7 @@ pub fn standing_tones(found: [Found], span: Size, gap: Size, sample_rate: F64) -
 pub fn sure_decay(found: Found, waves: [Wave], span: Size, sample_rate: F64) -> F64 {
   own = waves.filter(other => is_one_tone(found.wave, other, span))
   fade = (sum_at(own, 0.0).size() / sum_at(own, F64(span)).size()).ln()
-  least_decay = fade / F64(span) - 3.0 * found.pole_error(span)
+  least_decay = fade / F64(span) - decay_doubt(found.snr_db, F64(span))
   if least_decay * sample_rate > max_hum_decay { least_decay } else { 0.0 }
 }
 

@@ -1,13 +1,10 @@
 // Tells tones that aren't a strike's by how their level changes. Unlike the waves that are fitted
 // to them, that isn't thrown by a drift in pitch.
 import math
-import ./band { Band }
+import ./band { Band, chance }
 import ./measures { power }
-import ./rows { max_hum_decay }
+import ./ringing { max_hum_decay }
 import ./wave { Wave }
-
-// The waves may fit this much more of the noise than a plain shape does.
-const chance = 6.0
 
 // The level of the mains may vary by this share of itself.
 const max_flutter = 0.005

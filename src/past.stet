@@ -2,16 +2,17 @@
 // the next, to tell the note's own tones from *foreign* ones, which no strike started or made
 // louder. Time is counted in samples, from the end of the strike's attack.
 import ./band { Band }
-import ./glide { clusters_of, overlap }
+import ./clusters { clusters_of, overlap }
 import ./hum { Standing, find_hum, standing_tones, sure_decay }
 import ./level { is_steady, starts_late, would_show_fade }
 import ./measures { power }
 import ./onset { find_onset }
-import ./search { Found, find_waves }
+import ./ringing { Found, max_decay }
+import ./search { find_waves }
 import ./strength { strength_error, strength_just_at }
 import ./switches { Switch }
 import ./timing { attack_time, samples_in, samples_within }
-import ./tone { Tone, max_decay }
+import ./tone { Tone }
 import ./wave { Wave }
 
 pub data Past {

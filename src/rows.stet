@@ -5,6 +5,7 @@ import ./beating { Beat, deepest_beat }
 import ./envelope { as_heard, loudest_first }
 import ./neighbors { Sympathy, find_sympathy }
 import ./request { Note }
+import ./ringing { decay_doubt, max_hum_decay }
 import ./tone { Tone, cents_from }
 
 pub type Kind =
@@ -350,19 +351,11 @@ fn shapes(tone: Tone, other: Tone) -> Bool {
   other.snr_db > tone.snr_db and tau * (tone.frequency_hz - other.frequency_hz).abs() < tone.decay
 }
 
-// This is 60 dB in 30 s, which is far longer than any pan rings.
-pub const max_hum_decay = 0.23
-
 // Going by the decay alone: in under a second, a swelling tone can look steady. A faint tone's
 // decay is uncertain, so it gets the benefit of three standard errors.
 fn is_hum(tone: Tone, seconds: F64) -> Bool {
   tone.predates_strike
-    or (seconds >= 1.0 and tone.decay + decay_doubt(tone, seconds) < max_hum_decay)
-}
-
-// Returns three standard errors of the tone's decay, if it was heard for this long.
-pub fn decay_doubt(tone: Tone, seconds: F64) -> F64 {
-  3.0 * ((6.0 / 10.0.pow(tone.snr_db / 10.0)).sqrt() / seconds)
+    or (seconds >= 1.0 and tone.decay + decay_doubt(tone.snr_db, seconds) < max_hum_decay)
 }
 
 // Returns the row's tone, if that's heard as a tone of the pan.

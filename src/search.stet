@@ -5,27 +5,17 @@
 // together with their neighbors.
 import math { pi }
 import ./band { Band }
+import ./clusters { clusters_of }
 import ./complex { Complex }
 import ./fourier { Fourier }
-import ./glide { clusters_of, has_glide, resolve, resolve_echoed }
+import ./glide { has_glide, resolve, resolve_echoed }
 import ./group { Group }
 import ./hum { Standing, is_just_hum }
 import ./past { Past }
 import ./remnants { resolve_over }
+import ./ringing { Found, is_ringing, min_snr_db }
 import ./survey { Peak, Survey, cell_width, fourier_for }
 import ./wave { Pole, Wave }
-
-// `snr_db` compares the energy that only this wave explains with what noise would give it.
-// `predates_strike` is as in a Tone.
-pub data Found { wave: Wave, snr_db: F64, predates_strike: Bool = false }
-
-pub fn Found.snr(self) -> F64 { 10.0.pow(@snr_db / 10.0) }
-
-// Returns the standard error of its frequency, and of its decay, if it was heard for this long.
-pub fn Found.pole_error(self, length: Size) -> F64 { (6.0 / @snr()).sqrt() / F64(length) }
-
-// Noise alone comes this high less than once in a thousand recordings.
-pub const min_snr_db = 15.0
 
 // Tones that haven't been found yet raise the measured noise, so a peak with just this many times
 // its energy is worth a try.
@@ -329,15 +319,6 @@ fn Search.is_needed(self, index: Int, survey: Survey) -> Bool {
   }
 
   wave.amplitude.power() >= 1.0 and @snr_db(index, survey) >= mark
-}
-
-// A wave needs this many cells below it, to measure the noise in. That also rules out a thump,
-// which dies within a few cycles.
-pub const min_cells = 8.0
-
-pub fn is_ringing(pole: Pole, length: Size, max_decay: F64) -> Bool {
-  cell = cell_width(pole.decay, length)
-  pole.decay <= max_decay and min_cells * cell <= pole.frequency <= pi - cell
 }
 
 fn Search.snr_db(self, index: Int, survey: Survey) -> F64 {

@@ -2,14 +2,13 @@
 // Time is counted in samples.
 import math { tau }
 import ./clipping { find_cut }
-import ./glide { is_lone, overlap }
+import ./clusters { is_lone, overlap }
 import ./group { Group }
 import ./measures { power }
-import ./rows { max_hum_decay }
+import ./ringing { max_decay, max_hum_decay }
 import ./search { find_main_waves }
 import ./strength { strength_at, strength_error, strength_just_at }
 import ./timing { glimpse, samples_in }
-import ./tone { max_decay }
 import ./wave { Pole, Wave }
 
 // `added` is what it adds to the sound, with its time counted from `at`. With an echo or a fade,

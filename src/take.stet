@@ -6,9 +6,9 @@ import ./fit { fit }
 import ./past { Past, good_lead }
 import ./recording { Bits, Recording }
 import ./request { Note, Refusal, accept, is_long_enough, is_too_short }
+import ./ringing { decay_doubt, max_hum_decay }
 import ./rows {
-  Row, answers_targets, decay_doubt, follows_frequencies, gives_cents, has_no_tone_twice,
-  max_hum_decay, tabulate,
+  Row, answers_targets, follows_frequencies, gives_cents, has_no_tone_twice, tabulate,
 }
 import ./switches { Switch }
 import ./timing { Run, samples_in }
@@ -248,7 +248,8 @@ fn without_passing(tones: [Tone], passing: [Switch], seconds: F64, sample_rate: 
 
   var kept = List<Tone>()
   for tone in tones {
-    is_passing = (tone.predates_strike or tone.decay - decay_doubt(tone, seconds) < max_hum_decay)
+    is_passing = (tone.predates_strike
+        or tone.decay - decay_doubt(tone.snr_db, seconds) < max_hum_decay)
       and passing.any(
         switch => switch.is_at(tone.wave(F64(sample_rate)).pole.frequency, sample_rate)
       )

@@ -4,7 +4,7 @@ import ./complex { Complex }
 import ./echo { find_waves_after_echo }
 import ./group { Group }
 import ./past { Past }
-import ./search { Found, min_snr_db }
+import ./ringing { Found, min_snr_db }
 import ./timing { attack_time, samples_within }
 import ./wave { Bend, Pole, Wave, sum_at }
 
@@ -42,9 +42,6 @@ pub data Glide {
   // Per second.
   decay: F64,
 } where decay > 0.0 and (hz + decay).is_finite()
-
-// Per second. Anything that dies faster is heard as part of the knock.
-pub const max_decay = 100.0
 
 // Returns the tones of a strike that begins with the first sample, in order of rank. `lead` is the
 // sound before it.
