@@ -1,12 +1,13 @@
 // Fits a strike after its echo has arrived. An echo makes each tone jump to another strength, which
 // decaying waves can only imitate, as false tones. From then on, the same tones ring freely again.
 import math { tau }
-import ./measures { power }
+import ./measures { difference, power }
 import ./past { Past }
 import ./ringing { Found, is_ringing, max_decay, min_snr_db }
 import ./search { find_all_waves }
 import ./strength { strength_error, strength_just_at }
-import ./timing { samples_in }
+import ./timing { Run, samples_in }
+import ./wave { sum_of }
 
 // The waves that were found after `skip` samples of a signal. Their time starts there.
 pub data Late { skip: Size, found: List<Found> }
@@ -115,10 +116,8 @@ fn find_echo(found: [Found], sound: [F64], sample_rate: Int, past: Past) -> Size
 
 // Returns what's left of the sound by waves that were fitted to it after `skip` samples.
 fn left_by(found: [Found], sound: [F64], skip: Size) -> List<F64> {
-  var left = copy sound
-  for each in found { each.wave.from(-F64(skip)).subtract_from(edit left) }
-  offset = left[skip..].sum() / F64(left.size - skip)
-  left.map(value => value - offset)
+  predicted = sum_of(found.map(each => each.wave.from(-F64(skip))), sound.size)
+  difference(sound, predicted, fitted: Run { start: skip, end: sound.size })
 }
 
 // A fit misses the tone at this pitch by this strength, in some moments that are over by `end`.

@@ -6,15 +6,15 @@ import ./breaks { Break, find_breaks }
 import ./clipping { find_cut }
 import ./clusters { clusters_of, is_lone }
 import ./hum { level_of }
-import ./measures { power }
+import ./measures { difference, power, without_offset }
 import ./onset { find_onset_in }
 import ./request { Note }
 import ./ringing { is_ringing, max_decay, max_hum_decay, min_cells }
 import ./search { find_main_waves }
 import ./strength { strength_at, strength_error }
 import ./switches { Change, Switch, steady_tone }
-import ./timing { glimpse, samples_in }
-import ./wave { Pole, Wave }
+import ./timing { Run, glimpse, samples_in }
+import ./wave { Pole, Wave, sum_of }
 
 pub type Cause = strike | hand
 
@@ -71,11 +71,7 @@ pub fn find_events(samples: [i32], sample_rate: Int, note: Note) -> Timeline {
 
 fn Listener.length(self, seconds: F64) -> Size { samples_in(seconds, @sample_rate) }
 
-// Returns the samples, without their offset.
-fn Listener.sound(self, from: Int, to: Int) -> List<F64> {
-  offset = @samples[from..to].sum(sample => F64(sample)) / F64(to - from)
-  @samples[from..to].map(sample => F64(sample) - offset)
-}
+fn Listener.sound(self, from: Int, to: Int) -> List<F64> { without_offset(@samples[from..to]) }
 
 fn Listener.level(self, from: Int, to: Int) -> F64 { power(@sound(from, to)).sqrt() }
 
@@ -158,9 +154,8 @@ fn Listener.judge(self, last: Event?, switch: Switch?, this: Break, later: [Brea
   if until - at < @length(glimpse) { return :nothing }
 
   waves = @waves_in(@sound(from, now))
-  (sound, predicted) = (@sound(from, until), sound_of(waves, until - from))
-  offset = (sound[..now - from].sum() - predicted[..now - from].sum()) / F64(now - from)
-  new = List.filled_by(sound.size, index => sound[index] - offset - predicted[index])
+  (sound, predicted) = (@sound(from, until), sum_of(waves, until - from))
+  new = difference(sound, predicted, fitted: Run { start: 0, end: now - from })
 
   change = Change {
     at,
@@ -178,7 +173,7 @@ fn Listener.judge(self, last: Event?, switch: Switch?, this: Break, later: [Brea
   // A hand doesn't stop hum, which can hide what it does. But a swell's wave can look like hum.
   fading = waves.filter(wave => wave.pole.decay * F64(@sample_rate) >= max_hum_decay)
   if @is_hand(fading, predicted, new, at - from)
-      or @is_hand(fading, sound_of(fading, new.size), new, at - from) {
+      or @is_hand(fading, sum_of(fading, new.size), new, at - from) {
     return :event(Event { at, cause: :hand })
   }
 
@@ -197,12 +192,6 @@ fn Listener.judge(self, last: Event?, switch: Switch?, this: Break, later: [Brea
   } else {
     :nothing
   }
-}
-
-fn sound_of(waves: [Wave], length: Size) -> List<F64> {
-  var sound = List.filled(length, 0.0)
-  for wave in waves { wave.add_to(edit sound) }
-  sound
 }
 
 // Returns where the `new` sound begins. Few breaks are found just after another, so that may be a

@@ -1,4 +1,5 @@
 // Fits one strike, plays its table, and says how much of the strike that explains.
+import ./measures { offset_of }
 import ./recording { Recording }
 import ./request { Note }
 import ./ringing { max_hum_decay }
@@ -27,7 +28,7 @@ pub fn fit(recording: Recording, note: Note, rise: Size) -> FittedStrike {
     // Steady hum was there all along. A fading tone that seems to predate the strike may just show
     // that this onset is late.
     fading = tones.filter(tone => tone.decay >= max_hum_decay)
-    earlier = ringing_before(fading, samples[..onset], mean(samples), sample_rate)
+    earlier = ringing_before(fading, samples[..onset], offset_of(samples), sample_rate)
     if earlier <= samples_within(max_onset_error, sample_rate) { break }
     onset -= earlier
     tones = fit_tones(samples[onset..], sample_rate, samples[..onset])
@@ -49,8 +50,6 @@ pub fn explained_share(strike: [i32], leftover: [i32]) -> F64 {
 
 // A recorder's offset doesn't count.
 fn energy(samples: [i32]) -> F64 {
-  offset = mean(samples)
+  offset = offset_of(samples)
   samples.sum(sample => (F64(sample) - offset).powi(2))
 }
-
-fn mean(samples: [i32]) -> F64 { samples.sum(sample => F64(sample)) / F64(samples.size) }

@@ -1,5 +1,5 @@
 // Finds where a sound begins, from how its power rises.
-import ./measures { rounding_power }
+import ./measures { offset_of, rounding_power }
 import ./timing { Run, samples_covering, samples_within }
 
 // A strike has at least this many times the power of what came before it.
@@ -15,9 +15,9 @@ const time_after_peak = 0.05
 pub fn find_onset(samples: [i32], sample_rate: Int) -> Size {
   require sample_rate > 0
 
-  mean = F64(samples.sum(sample => Int(sample))) / F64(samples.size)
-  peak = samples.find_max_by(sample => (F64(sample) - mean).abs()) else return 0
-  energies = Energies.of(samples.size, at => F64(samples[at]) - mean)
+  offset = offset_of(samples)
+  peak = samples.find_max_by(sample => (F64(sample) - offset).abs()) else return 0
+  energies = Energies.of(samples.size, at => F64(samples[at]) - offset)
 
   opening = Run {
     start: 0,

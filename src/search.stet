@@ -11,6 +11,7 @@ import ./fourier { Fourier }
 import ./glide { has_glide, resolve, resolve_echoed }
 import ./group { Group }
 import ./hum { Standing, is_just_hum }
+import ./measures { remove_offset }
 import ./past { Past }
 import ./remnants { resolve_over }
 import ./ringing { Found, is_ringing, min_snr_db }
@@ -79,7 +80,7 @@ fn search_in(take signal: List<F64>, max_decay: F64, past: Past, peak_share: F64
   claim every found in result { found.snr_db >= min_snr_db }
   claim every found in result { not (past.is_blank() and found.predates_strike) }
 
-  center(edit signal)
+  remove_offset(edit signal)
   energy = math.dot(signal, signal)
   (least_noise, least_peak) = (energy / dynamic_range, peak_share * energy)
   fourier = fourier_for(signal.size)
@@ -148,14 +149,8 @@ fn Search.found_glide(self, wave: Wave, survey: Survey) -> Found? {
   if snr_db >= min_snr_db and wave.amplitude.power() >= 1.0 { Found { wave, snr_db } } else { none }
 }
 
-// Takes out the recorder's offset.
-fn center(edit signal: [F64]) {
-  mean = math.sum(signal) / F64(signal.size)
-  for edit value in signal { value -= mean }
-}
-
 fn Search.survey(edit self) -> Survey {
-  center(edit @residual)
+  remove_offset(edit @residual)
   Survey.of(@residual, @max_decay, @fourier)
 }
 

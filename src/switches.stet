@@ -9,7 +9,7 @@ import ./ringing { max_decay, max_hum_decay }
 import ./search { find_main_waves }
 import ./strength { strength_at, strength_error, strength_just_at }
 import ./timing { glimpse, samples_in }
-import ./wave { Pole, Wave }
+import ./wave { Pole, Wave, sum_of }
 
 // `added` is what it adds to the sound, with its time counted from `at`. With an echo or a fade,
 // that only holds from `end`. One that `is_new` has started a tone where nothing was sounding. One
@@ -112,8 +112,7 @@ fn Change.spares_others(self, added: Wave, time: Size) -> Bool {
     else return true
   var rest = copy @after[half..time]
   added.from(F64(half)).subtract_from(edit rest)
-  var alone = List.filled(rest.size, 0.0)
-  other.add_to(edit alone)
+  alone = sum_of([other], rest.size)
   strength_just_at(other.pole.frequency, rest)
     < strength_just_at(other.pole.frequency, alone) / 2.0 + strength_error(@noise(), rest.size)
 }

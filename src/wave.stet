@@ -88,6 +88,12 @@ pub simd fn Wave.add_to(self, edit signal: [F64]) {
   }
 }
 
+pub fn sum_of(waves: [Wave], length: Size) -> List<F64> {
+  var sound = List.filled(length, 0.0)
+  for wave in waves { wave.add_to(edit sound) }
+  sound
+}
+
 pub fn Wave.negated(self) -> Wave { Wave { ..self, amplitude: @amplitude.scaled(-1.0) } }
 
 pub fn Wave.subtract_from(self, edit signal: [F64]) { @negated().add_to(edit signal) }
