@@ -4,17 +4,19 @@ import math { tau }
 import ./assignment { Window }
 import ./breaks { Break, find_breaks }
 import ./clipping { find_cut }
-import ./clusters { clusters_of, is_lone }
+import ./clusters { clusters_of }
+import ./forecast { Forecast }
+import ./hands { is_hand }
 import ./hum { level_of }
-import ./measures { difference, power, without_offset }
+import ./measures { power, without_offset }
 import ./onset { find_onset_in }
 import ./request { Note }
-import ./ringing { is_ringing, max_decay, max_hum_decay, min_cells }
+import ./ringing { has_cycles, is_ringing, max_decay, max_hum_decay }
 import ./search { find_main_waves }
 import ./strength { strength_at, strength_error }
-import ./switches { Change, Switch, steady_tone }
+import ./switches { Switch, steady_tone }
 import ./timing { Run, glimpse, samples_in }
-import ./wave { Pole, Wave, sum_of }
+import ./wave { Pole, Wave }
 
 pub type Cause = strike | hand
 
@@ -79,23 +81,21 @@ fn Listener.level_after(self, at: Int) -> F64 {
   @level(at, min(at + @length(foresight), @samples.size))
 }
 
-fn Listener.waves_in(self, take sound: List<F64>) -> List<Wave> {
-  find_main_waves(sound, max_decay / F64(@sample_rate))
-}
+// To listen past a much larger break would take its sound for that of this one.
+const much_larger = 4.0
 
-// Returns how far to listen after a break. Much more sound than it made would be taken for its own.
-fn Listener.horizon(self, at: Int, surprise: F64, breaks: [Break]) -> Int {
+// A beep's end makes about as much of a break as its start did, and at least this share.
+const about_as_large = 0.25
+
+// Returns how far to listen from `at`: up to the next break that's a leap, or has more surprise
+// than this.
+fn Listener.horizon(self, at: Int, max_surprise: F64, breaks: [Break]) -> Int {
   next = breaks.first_where(
     later => later.at > at + @length(glimpse + 2.0 * slack)
-      and (later.is_leap() or later.surprise > 4.0 * surprise)
+      and (later.is_leap() or later.surprise > max_surprise)
   )
 
   min(next?.at else @samples.size, at + @length(foresight))
-}
-
-// A beep's end makes about as much of a break as its start did, so this stops at that too.
-fn Listener.near_horizon(self, at: Int, surprise: F64, breaks: [Break]) -> Int {
-  @horizon(at, surprise / 16.0, breaks)
 }
 
 // Returns the strike that the take begins with, if it does.
@@ -106,7 +106,8 @@ fn Listener.opening_strike(self, breaks: [Break]) -> Event? {
 
   onset = find_onset_in(@sound(0, min(2 * @length(glimpse), @samples.size))) else 0
   surprise = @level_after(onset).powi(2)
-  (until, near) = (@horizon(onset, surprise, breaks), @near_horizon(onset, surprise, breaks))
+  until = @horizon(onset, much_larger * surprise, breaks)
+  near = @horizon(onset, about_as_large * surprise, breaks)
   if steady_tone(@sound(onset, near), @samples[onset..near], @sample_rate) is not none {
     return none
   }
@@ -121,78 +122,86 @@ fn Listener.opening_strike(self, breaks: [Break]) -> Event? {
   Event { at: onset, cause: :strike }
 }
 
-// A strike has to ring for this long before its tones are known well enough to tell what changes.
-const settling = 0.05
-
 // Judges a break, going by no more than the sound from the `last` event or switch to one of the
 // `later` breaks.
-fn Listener.judge(self, last: Event?, switch: Switch?, this: Break, later: [Break]) -> Finding {
+fn Listener.judge(
+  self,
+  last: Event?,
+  last_switch: Switch?,
+  this: Break,
+  later: [Break],
+) -> Finding {
   require this.at < @samples.size
   claim if result is :event(event) {
     event.at < @samples.size and if last is some(earlier) { earlier.at < event.at }
   }
 
-  (at, until) = (this.at, @horizon(this.at, this.surprise, later))
-  if last is some(event) and event.cause is :strike and at < event.at + @length(settling) {
-    return :nothing
+  calm = @calm_before(this, last, last_switch) else return :nothing
+  if last is not none and @is_final_leap(this) {
+    return :event(Event { at: this.at, cause: :strike })
   }
 
-  var now = at - @length(slack)
-  since = max(last.map(event => event.at + @length(slack)) else 0, now - @length(hindsight))
-  from = max(since, switch.map(each => each.end + @length(slack)) else 0)
-  is_quick = last is some(event) and event.cause is :strike and since > now - @length(hindsight)
-  if now - from < @length(slack) { return :nothing }
+  end = @horizon(this.at, much_larger * this.surprise, later)
+  if end - this.at < @length(glimpse) { return :nothing }
 
-  // A fit across a jolt would predict badly.
-  if this.calm_until - from >= @length(glimpse) { now = min(now, this.calm_until) }
+  forecast = Forecast.of(@samples, @sample_rate, calm, this.at, end)
+  near = @horizon(this.at, about_as_large * this.surprise, later)
+  switch = forecast.change().as_switch(last_switch, @samples[this.at..end], near - this.at)
 
-  // A leap at the very end can't be told from a strike, which would spoil the last one's table.
-  if this.is_leap() and last is not none and @samples.size - at < 2 * @length(glimpse) {
-    return :event(Event { at, cause: :strike })
-  }
-
-  if until - at < @length(glimpse) { return :nothing }
-
-  waves = @waves_in(@sound(from, now))
-  (sound, predicted) = (@sound(from, until), sum_of(waves, until - from))
-  new = difference(sound, predicted, fitted: Run { start: 0, end: now - from })
-
-  change = Change {
-    at,
-    waves: waves.map(wave => wave.from(F64(at - from))),
-    before: sound[..now - from],
-    unexplained: new[..now - from],
-    after: new[at - from..],
-    sample_rate: @sample_rate,
-  }
-
-  found =
-    change.as_switch(switch, @samples[at..until], @near_horizon(at, this.surprise, later) - at)
-  if found is some(steady) and not steady.fades { return :switch(steady) }
-
-  // A hand doesn't stop hum, which can hide what it does. But a swell's wave can look like hum.
-  fading = waves.filter(wave => wave.pole.decay * F64(@sample_rate) >= max_hum_decay)
-  if @is_hand(fading, predicted, new, at - from)
-      or @is_hand(fading, sum_of(fading, new.size), new, at - from) {
-    return :event(Event { at, cause: :hand })
-  }
-
-  if found is some(other_pan) { return :switch(other_pan) }
-
-  onset = @place(new, at - from)
-  share = if is_quick { min_quick_share } else { min_strike_share }
-
-  // A glide can fool either way of predicting the sound, but seldom both.
-  if from + onset <= at + @length(slack) and this.surprise < share * share * this.before {
-    return :nothing
-  }
-
-  if @is_strike(from + onset, new[..onset], new[onset..], share) {
-    :event(Event { at: from + onset, cause: :strike })
+  // A steady tone can't be the note's, so its switch settles the matter. A fading tone that stops
+  // may be another pan's, or the note's loudest partial under a hand. So then the hand is tried
+  // first.
+  may_be_hand = switch?.fades else true
+  if may_be_hand and is_hand(forecast, pole => @is_targeted(pole)) {
+    :event(Event { at: this.at, cause: :hand })
+  } else if switch is some(found) {
+    :switch(found)
+  } else if @find_strike(forecast, this, @least_share(this, last)) is some(at) {
+    :event(Event { at, cause: :strike })
   } else {
     :nothing
   }
 }
+
+// A strike has to ring for this long before its tones are known well enough to tell what changes.
+const settling = 0.05
+
+// Returns the free ringing that leads up to a break. Returns none if there's too little to go by.
+fn Listener.calm_before(self, this: Break, last: Event?, last_switch: Switch?) -> Run? {
+  if last is some(event) and event.cause is :strike and this.at < event.at + @length(settling) {
+    return none
+  }
+
+  end = this.at - @length(slack)
+  since_event = last.map(event => event.at + @length(slack)) else 0
+  since_switch = last_switch.map(switch => switch.end + @length(slack)) else 0
+  start = max(end - @length(hindsight), max(since_event, since_switch))
+  if end - start < @length(slack) { return none }
+
+  // A fit across a jolt would predict badly.
+  can_avoid_jolt = this.calm_until - start >= @length(glimpse)
+  Run { start, end: if can_avoid_jolt { min(end, this.calm_until) } else { end } }
+}
+
+// A leap at the very end can't be told from a strike, which would spoil the last one's table.
+fn Listener.is_final_leap(self, this: Break) -> Bool {
+  this.is_leap() and @samples.size - this.at < 2 * @length(glimpse)
+}
+
+// Returns the onset of the strike that made this break, if one did. Its tones need this `share` of
+// the level before them.
+fn Listener.find_strike(self, forecast: Forecast, this: Break, share: F64) -> Size? {
+  Forecast { start, at, new, .. } = forecast
+  onset = @place(new, at)
+
+  // A glide can fool either way of predicting the sound, but seldom both.
+  if onset <= at + @length(slack) and this.surprise < share * share * this.before { return none }
+
+  if @is_strike(start + onset, new[..onset], new[onset..], share) { start + onset } else { none }
+}
+
+// A sudden sound has this many times the power of the moment before it.
+const sudden_ratio = 16.0
 
 // Returns where the `new` sound begins. Few breaks are found just after another, so that may be a
 // little after the one at `at`. But then it has to be sudden, as the fit's own errors aren't.
@@ -201,77 +210,27 @@ fn Listener.place(self, new: [F64], at: Size) -> Size {
 
   (now, moment) = (at - @length(slack), @length(glimpse) / 2)
   rise = now + (find_onset_in(new[now..].first_items(@length(settling))) else return at)
-  is_sudden = power(new[rise..].first_items(moment)) > 16.0 * power(new[..rise].last_items(moment))
+  is_sudden =
+    power(new[rise..].first_items(moment)) > sudden_ratio * power(new[..rise].last_items(moment))
   if rise <= at + @length(slack) or is_sudden { rise } else { at }
 }
 
-// Per second. A hand makes a tone fade at least this much faster than it was.
-const min_damping = 5.0
-
-// In seconds. A hand is judged by how much it has done within this time.
-const damping_time = 0.12
-
-// A hand stops tones that have at least this share of the power of all that fade.
-const min_stopped_share = 0.25
-
-// A hand makes nothing louder. A strike that cancels one tone adds more than this to the others.
-const max_gained_share = 0.02
-
-// A tone that nothing has touched is within this share of its predicted strength.
-const max_spared_change = 0.1
-
-// With less of the power than this, it may only be the noise.
-const min_spared_share = 0.002
-
-// The `waves` were fitted to the sound before `at`, and `new` is how it differs from `predicted`.
-fn Listener.is_hand(self, waves: [Wave], predicted: [F64], new: [F64], at: Size) -> Bool {
-  heard = List.filled_by(new.size, index => predicted[index] + new[index])
-  half = min(@length(damping_time), heard.size - at) / 2
-  (middle, end) = (at + half, at + 2 * half)
-  damping = min_damping / F64(@sample_rate)
-  kept = min((-damping * 1.5 * F64(half)).exp(), 0.75)
-  kept_to_end = (-damping * F64(heard.size - at + half)).exp()
-  var fading = 0.0, stopped = 0.0, gained = 0.0, spared = 0.0, stops_lone_tone = false
-  for wave in waves {
-    if not has_cycles(wave.pole) { continue }
-
-    frequency = wave.pole.frequency
-    (late, expected) =
-      (strength_at(frequency, heard[middle..end]), strength_at(frequency, predicted[middle..end]))
-    early_share =
-      strength_at(frequency, heard[at..middle]) / strength_at(frequency, predicted[at..middle])
-
-    // A strike against the ringing can make a tone softer too, but then it falls no further.
-    is_falling = late < min(max(0.2, 0.8 * early_share), kept) * expected
-
-    // A poor fit can expect too much, and a tone that beats comes back.
-    before = strength_at(frequency, heard[..at].last_items(2 * half))
-    is_gone = strength_at(frequency, heard.last_items(half)) < kept_to_end * before
-    if is_falling and is_gone {
-      stopped += expected.powi(2)
-      if is_lone(wave, waves, at) { stops_lone_tone = true }
-    }
-
-    if @is_targeted(wave.pole) and (late - expected).abs() < max_spared_change * expected {
-      spared += expected.powi(2)
-    }
-
-    fading += expected.powi(2)
-    gained += max(late - expected, 0.0).powi(2)
-  }
-
-  // Close tones that glide can beat away sooner than was predicted, but the other partials ring on.
-  may_be_beat = spared > min_spared_share * fading and not stops_lone_tone
-  stopped > min_stopped_share * fading and gained < max_gained_share * fading and not may_be_beat
-}
-
-// A strike's tones start with at least this share of the level of the sound before them.
+// A strike's tones start with at least this share of the level in this many seconds before them.
 const min_strike_share = 0.2
+const level_time = 0.1
 
 // They need more just after another strike, whose glide may still be too fast to predict well.
 const min_quick_share = 0.6
 
-// The loudest of them is this many times as strong as what was unexplained at its pitch.
+fn Listener.least_share(self, this: Break, last: Event?) -> F64 {
+  is_quick = last is some(event)
+    and event.cause is :strike
+    and this.at - event.at < @length(hindsight) + 2 * @length(slack)
+  if is_quick { min_quick_share } else { min_strike_share }
+}
+
+// The loudest of a strike's tones is this many times as strong as what was unexplained at its
+// pitch.
 const min_tone_leap = 4.0
 
 // It starts with this share of its average strength, or else it's that of a later strike.
@@ -286,7 +245,7 @@ fn Listener.is_strike(self, onset: Int, unexplained: [F64], new: [F64], share: F
   opening = @length(glimpse) / 2
   fitted = level_of(tones, F64(opening)) / 2.0.sqrt()
   level = min(fitted, power(ringing[..opening]).sqrt())
-  if level < share * @level(max(onset - @length(0.1), 0), onset) { return false }
+  if level < share * @level(max(onset - @length(level_time), 0), onset) { return false }
 
   // A beat's silence can't fill both of these moments.
   (frequency, span) = (tones[0].pole.frequency, @length(settling))
@@ -305,7 +264,7 @@ fn Listener.new_tones(self, onset: Int, new: [F64]) -> List<Wave>? {
   if new.size < @length(glimpse) { return none }
 
   (start, span) = (onset + @length(slack), new.size - @length(slack))
-  waves = @waves_in(new.last_items(span))
+  waves = find_main_waves(new.last_items(span), max_decay / F64(@sample_rate))
 
   // A swell or a glide takes several waves, and only their sum means much.
   tones = clusters_of(waves.filter(wave => has_cycles(wave.pole)), span)
@@ -319,9 +278,6 @@ fn Listener.new_tones(self, onset: Int, new: [F64]) -> List<Wave>? {
   is_hum = @is_hum(start, loudest, power(rest))
   if is_hum and find_cut(@samples[start..start + span]) is none { none } else { tones }
 }
-
-// A thump dies within a few cycles.
-fn has_cycles(pole: Pole) -> Bool { pole.frequency > 2.0 * min_cells * pole.decay }
 
 // Per second. A knock can have a pitch too, but it dies quickly, and isn't that of a target.
 const max_stray_decay = 20.0
@@ -366,7 +322,11 @@ fn Listener.is_hum(self, onset: Int, tone: Pole, noise: F64) -> Bool {
 
 const max_echo_share = 0.4
 
+// A level is kept if it's within this share of the first.
+const max_level_change = 0.03
+
 fn keeps_first(levels: [F64], error: F64) -> Bool {
-  kept = levels[1..].count(level => (level - levels[0]).abs() < 0.03 * levels[0] + error)
+  kept =
+    levels[1..].count(level => (level - levels[0]).abs() < max_level_change * levels[0] + error)
   2 * kept > levels.size - 1
 }

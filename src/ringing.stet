@@ -29,10 +29,13 @@ pub const max_hum_decay = 0.23
 
 // A wave needs this many cells below it, to measure the noise in. That also rules out a thump,
 // which dies within a few cycles.
-pub const min_cells = 8.0
+const min_cells = 8.0
 
 // The wave was heard for `length` samples, and may decay by `fastest` in each.
 pub fn is_ringing(pole: Pole, length: Size, fastest: F64) -> Bool {
   cell = cell_width(pole.decay, length)
   pole.decay <= fastest and min_cells * cell <= pole.frequency <= pi - cell
 }
+
+// A thump dies within a few cycles.
+pub fn has_cycles(pole: Pole) -> Bool { pole.frequency > 2.0 * min_cells * pole.decay }
