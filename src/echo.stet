@@ -3,8 +3,8 @@
 import math { tau }
 import ./measures { difference, power }
 import ./past { Past }
-import ./ringing { Found, is_ringing, max_decay, min_snr_db }
-import ./search { find_all_waves }
+import ./ringing { Found, min_snr_db, only_ringing }
+import ./search { find_waves }
 import ./strength { strength_error, strength_just_at }
 import ./timing { Run, samples_in }
 import ./wave { sum_of }
@@ -18,18 +18,14 @@ pub fn find_waves_after_echo(signal: [F64], sample_rate: Int, past: Past) -> Lat
   claim every found in result.found { found.snr_db >= min_snr_db }
   claim every found in result.found { not (past.is_blank() and found.predates_strike) }
 
-  fastest = max_decay / F64(sample_rate)
-  var found = find_all_waves(signal, fastest, past)
+  var found = find_waves(signal, sample_rate, :strike, past)
   sound = signal.first_items(samples_in(excerpt, sample_rate))
   skip = find_echo(found, sound, sample_rate, past) else 0
   if skip > 0 {
-    found = find_all_waves(signal[skip..], fastest, past.after_echo(skip))
+    found = find_waves(signal[skip..], sample_rate, :strike_after_echo, past.from(skip))
   }
 
-  Late {
-    skip,
-    found: found.filter(each => is_ringing(each.wave.pole, signal.size - skip, fastest)),
-  }
+  Late { skip, found: only_ringing(found, signal.size - skip, sample_rate) }
 }
 
 // These are in seconds. An echo is looked for this far into the signal, a moment at a time.
@@ -89,7 +85,7 @@ fn find_echo(found: [Found], sound: [F64], sample_rate: Int, past: Past) -> Size
   for _ in 0..max_echoes {
     if sound.size - skip < samples_in(min_rest, sample_rate) { return none }
 
-    later = find_all_waves(copy sound[skip..], max_decay / F64(sample_rate), past.after_echo(skip))
+    later = find_waves(copy sound[skip..], sample_rate, :strike_after_echo, past.from(skip))
 
     // An echo leaves something ringing.
     if later.is_empty() { return none }

@@ -12,7 +12,7 @@ import ./measures { power, without_offset }
 import ./onset { find_onset_in }
 import ./request { Note }
 import ./ringing { has_cycles, is_ringing, max_decay, max_hum_decay }
-import ./search { find_main_waves }
+import ./search { outline_of }
 import ./strength { strength_at, strength_error }
 import ./switches { Switch, steady_tone }
 import ./timing { Run, glimpse, samples_in }
@@ -264,7 +264,7 @@ fn Listener.new_tones(self, onset: Int, new: [F64]) -> List<Wave>? {
   if new.size < @length(glimpse) { return none }
 
   (start, span) = (onset + @length(slack), new.size - @length(slack))
-  waves = find_main_waves(new.last_items(span), max_decay / F64(@sample_rate))
+  waves = outline_of(new.last_items(span), @sample_rate)
 
   // A swell or a glide takes several waves, and only their sum means much.
   tones = clusters_of(waves.filter(wave => has_cycles(wave.pole)), span)

@@ -1,8 +1,7 @@
 // Carries the tones from before a break on past it, to show what's new there. Time is counted in
 // samples, from the forecast's `start`.
 import ./measures { difference, without_offset }
-import ./ringing { max_decay }
-import ./search { find_main_waves }
+import ./search { outline_of }
 import ./switches { Change }
 import ./timing { Run }
 import ./wave { Wave, sum_of }
@@ -25,7 +24,7 @@ pub data Forecast {
 // Fits the `calm` part of a take, and carries it past the break `at` a later sample, up to `end`.
 pub fn Forecast.of(samples: [i32], sample_rate: Int, calm: Run, at: Size, end: Int) -> Forecast {
   Run { start, .. } = calm
-  waves = find_main_waves(without_offset(samples[start..calm.end]), max_decay / F64(sample_rate))
+  waves = outline_of(without_offset(samples[start..calm.end]), sample_rate)
   (sound, predicted) = (without_offset(samples[start..end]), sum_of(waves, end - start))
   new = difference(sound, predicted, fitted: Run { start: 0, end: calm.length() })
   Forecast {

@@ -7,7 +7,7 @@ import ./hum { Standing, find_hum, standing_tones, sure_decay }
 import ./level { is_steady, starts_late, would_show_fade }
 import ./measures { power }
 import ./onset { find_onset }
-import ./ringing { Found, max_decay }
+import ./ringing { Found, only_ringing }
 import ./search { find_waves }
 import ./strength { strength_error, strength_just_at }
 import ./switches { Switch }
@@ -15,21 +15,20 @@ import ./timing { attack_time, samples_in, samples_within }
 import ./tone { Tone }
 import ./wave { Wave }
 
+// A strike is either a recording's only one, or one of a take's, where more can be told of its
+// tones.
+pub type Setting = alone | in_take
+
 pub data Past {
   // The tones that are foreign, or may be.
   standing: List<Standing> = [],
   // What's left of the take's earlier strikes.
   remnants: List<Wave> = [],
-  // The take's sample rate. None for a recording of one strike.
-  take_rate: F64? = none,
-  // Hum only gets a rough fit, unless this fit has to tell what it will do next.
-  is_for_lead: Bool = false,
-  // Whether the strike's echo has arrived by the time that the fit starts.
-  has_echo: Bool = false,
+  setting: Setting = :alone,
 }
 
 // With such a past, nothing is foreign.
-pub spec fn Past.is_blank(self) -> Bool { @standing.is_empty() and @take_rate is none }
+pub spec fn Past.is_blank(self) -> Bool { @standing.is_empty() and @setting is :alone }
 
 // Returns the past of a lone strike. All that's in its `lead` is foreign.
 pub fn Past.of(lead: [i32], sample_rate: Int) -> Past {
@@ -71,7 +70,7 @@ const max_stopped_share = 0.25
 const min_stopped_error = 0.1
 
 fn sounding_in(sound: [F64], sample_rate: Int, known: Past = Past {}) -> Sounding {
-  all = find_waves(sound, max_decay / F64(sample_rate), known)
+  all = only_ringing(find_waves(sound, sample_rate, :lead, known), sound.size, sample_rate)
   moment = min(samples_in(last_moment, sample_rate), sound.size)
   var error = copy sound.last_items(moment)
   for each in all {
@@ -94,7 +93,7 @@ fn sounding_in(sound: [F64], sample_rate: Int, known: Past = Past {}) -> Soundin
 
 // Returns the past of a take's first strike.
 pub fn Past.of_take(lead: [i32], sample_rate: Int) -> Past {
-  Past { ..Past.of(lead, sample_rate), take_rate: F64(sample_rate) }
+  Past { ..Past.of(lead, sample_rate), setting: :in_take }
 }
 
 // In seconds. It takes this long to find a buzz.
@@ -120,7 +119,7 @@ pub fn Past.next(
   (span, pause) = (sound.size, 2 * attack + gap)
 
   // A tone that only seemed steady isn't handed on, or one poor fit would lose it for good.
-  var known = Past { ..@from(elapsed - pause - span), is_for_lead: true }
+  var known = @from(elapsed - pause - span)
   known.standing.retain(tone => tone.is_foreign)
 
   // The lead is judged as this strike is. But it may begin too late to show a foreign tone's start.
@@ -145,7 +144,7 @@ pub fn Past.next(
   Past {
     standing: standing_tones(suspects, span, pause, rate) + missed,
     remnants: if gap > 0 { [] } else { own.map(wave => wave.from(F64(span + pause))) },
-    take_rate: rate,
+    setting: :in_take,
   }
 }
 
@@ -164,13 +163,6 @@ pub fn Past.from(self, time: Int) -> Past {
     standing: @standing.map(tone => tone.from(F64(time))),
     remnants: @remnants.map(wave => wave.from(F64(time))),
   }
-}
-
-// Does the same for a time by which the strike's echo has come.
-pub fn Past.after_echo(self, time: Int) -> Past {
-  claim result.is_blank() == @is_blank()
-
-  Past { ..@from(time), has_echo: true }
 }
 
 // Whether some of the tones are at the wave's pitch, and all of those are foreign.
@@ -211,11 +203,14 @@ pub fn Past.foreign_among(
   self,
   waves: [Wave],
   residual: [F64],
+  sample_rate: Int,
   band_of: fn([Wave]) -> Band,
 ) -> List<Wave> {
   claim if @is_blank() { result.is_empty() }
 
-  rate = @take_rate else return find_hum(waves, @standing, residual)
+  if @setting is :alone { return find_hum(waves, @standing, residual) }
+
+  rate = F64(sample_rate)
   var foreign = List<Wave>()
   for tone in @standing {
     no_louder = find_hum(waves, [tone], residual)

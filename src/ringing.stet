@@ -37,5 +37,14 @@ pub fn is_ringing(pole: Pole, length: Size, fastest: F64) -> Bool {
   pole.decay <= fastest and min_cells * cell <= pole.frequency <= pi - cell
 }
 
+// Returns those that ring, of the waves that were found in `length` samples.
+pub fn only_ringing(found: [Found], length: Size, sample_rate: Int) -> List<Found> {
+  claim every kept in result {
+    any each in found { identical(kept, each) }
+  }
+
+  found.filter(each => is_ringing(each.wave.pole, length, max_decay / F64(sample_rate)))
+}
+
 // A thump dies within a few cycles.
 pub fn has_cycles(pole: Pole) -> Bool { pole.frequency > 2.0 * min_cells * pole.decay }

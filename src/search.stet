@@ -14,7 +14,7 @@ import ./hum { Standing, is_just_hum }
 import ./measures { remove_offset }
 import ./past { Past }
 import ./remnants { resolve_over }
-import ./ringing { Found, is_ringing, min_snr_db }
+import ./ringing { Found, is_ringing, max_decay, min_snr_db }
 import ./survey { Peak, Survey, cell_width, fourier_for }
 import ./wave { Pole, Wave }
 
@@ -33,7 +33,23 @@ const dynamic_range = 1e10
 // made of decaying sine waves, and would take any number of them.
 const max_rounds = 5
 
+// What a search is for. A peak is only tried if it has `min_peak_share` of the signal's energy. Hum
+// that's known gets just a rough fit, unless the search `traces_hum`. One that `expects_echo` tries
+// each glide as a glide and its echo.
+pub table Goal      | min_peak_share: F64 | traces_hum: Bool | expects_echo: Bool {
+  // All of a strike's tones.
+  strike            | 0.0                 | false            | false
+  // The same, in a signal that starts after the strike's echo has come.
+  strike_after_echo | 0.0                 | false            | true
+  // All that's sounding before a strike, and what it will do next.
+  lead              | 0.0                 | true             | false
+  // Just the loud waves. That's much quicker for a sound with no end of faint ones, as a clipped
+  // one is.
+  outline           | 1e-4                | false            | false
+}
+
 type Search {
+  goal: Goal,
   // The signal without the waves.
   residual: List<F64>,
   // A Group only fits steady waves, so those that glide are kept apart, with any remnants of
@@ -41,54 +57,38 @@ type Search {
   waves: List<Wave> = [],
   glides: List<Wave> = [],
   standing: [Standing],
-  has_echo: Bool,
   max_decay: F64,
   least_noise: F64,
   least_peak: F64,
   fourier: Fourier,
 }
 
-// Returns the waves that ring, and decay no faster than `max_decay`, in no particular order.
-pub fn find_waves(take signal: List<F64>, max_decay: F64, past: Past = Past {}) -> List<Found> {
-  require signal.size > 0
-  claim every found in result { found.snr_db >= min_snr_db }
-  claim every found in result { not (past.is_blank() and found.predates_strike) }
-
-  length = signal.size
-  search_in(signal, max_decay, past, 0.0)
-    .filter(found => is_ringing(found.wave.pole, length, max_decay))
+// Returns just the waves that make up most of the signal.
+pub fn outline_of(take signal: List<F64>, sample_rate: Int) -> List<Wave> {
+  find_waves(signal, sample_rate, :outline).map(found => found.wave)
 }
 
-// Does the same, but keeps the clear waves that don't ring, such as a thump's.
-pub fn find_all_waves(take signal: List<F64>, max_decay: F64, past: Past) -> List<Found> {
-  require signal.size > 0
-  claim every found in result { found.snr_db >= min_snr_db }
-  claim every found in result { not (past.is_blank() and found.predates_strike) }
-
-  search_in(signal, max_decay, past, 0.0)
-}
-
-// Returns just the waves that make up most of the signal, including clear ones that have too few
-// cycles to ring. That's much quicker for a sound with no end of faint waves, as a clipped one is.
-pub fn find_main_waves(take signal: List<F64>, max_decay: F64) -> List<Wave> {
-  search_in(signal, max_decay, Past {}, 1e-4).map(found => found.wave)
-}
-
-// A peak is only tried if it has `peak_share` of the signal's energy.
-fn search_in(take signal: List<F64>, max_decay: F64, past: Past, peak_share: F64) -> List<Found> {
+// Returns the waves in no particular order. They include clear ones that don't ring, such as a
+// thump's, which `only_ringing` leaves out.
+pub fn find_waves(
+  take signal: List<F64>,
+  sample_rate: Int,
+  goal: Goal,
+  past: Past = Past {},
+) -> List<Found> {
   require signal.size > 0
   claim every found in result { found.snr_db >= min_snr_db }
   claim every found in result { not (past.is_blank() and found.predates_strike) }
 
   remove_offset(edit signal)
   energy = math.dot(signal, signal)
-  (least_noise, least_peak) = (energy / dynamic_range, peak_share * energy)
+  (least_noise, least_peak) = (energy / dynamic_range, goal.min_peak_share * energy)
   fourier = fourier_for(signal.size)
   var search = Search {
+    goal,
     residual: signal,
-    standing: if past.is_for_lead { past.standing[..0] } else { past.standing[..] },
-    has_echo: past.has_echo,
-    max_decay,
+    standing: past.standing,
+    max_decay: max_decay / F64(sample_rate),
     least_noise,
     least_peak,
     fourier,
@@ -120,6 +120,7 @@ fn search_in(take signal: List<F64>, max_decay: F64, past: Past, peak_share: F64
   hum = past.foreign_among(
     search.waves + search.glides,
     search.residual,
+    sample_rate,
     waves => search.band_of(waves, survey),
   )
   (steady + gliding).map(found => Found { ..found, predates_strike: hum.has(found.wave) })
@@ -195,7 +196,11 @@ fn Search.is_more_drift(self, pole: Pole, members: [Int]) -> Bool {
   // The new wave has no amplitude yet, so only its pole counts.
   waves = members.map(member => @waves[member])
   waves.size >= max_hum_waves
-    and is_just_hum(waves + [Wave { pole, amplitude: Complex {} }], @standing, @residual)
+    and @needs_only_rough_fit(waves + [Wave { pole, amplitude: Complex {} }])
+}
+
+fn Search.needs_only_rough_fit(self, waves: [Wave]) -> Bool {
+  not @goal.traces_hum and is_just_hum(waves, @standing, @residual)
 }
 
 // A pair of like tones has one peak between them. Two waves that both start there can get stuck
@@ -232,13 +237,13 @@ fn Search.resolve_glides(edit self, survey: Survey) -> Bool {
   var has_changed = false
   for cluster in clusters_of(@glides + @waves, @residual.size) {
     if cluster.size == 1 and not has_glide(cluster) { continue }
-    if not has_glide(cluster) and is_just_hum(cluster, @standing, @residual) { continue }
+    if not has_glide(cluster) and @needs_only_rough_fit(cluster) { continue }
 
     band = @band_of(cluster, survey)
     note_glides = has_glide(@glides)
 
     // Two steady waves may be a real pair, or a swell.
-    may_be_echoed = @has_echo and (note_glides or cluster.size > 2)
+    may_be_echoed = @goal.expects_echo and (note_glides or cluster.size > 2)
     echoed = if may_be_echoed { resolve_echoed(cluster, band, @max_decay) } else { none }
     tones = echoed else resolve(cluster, band, @max_decay, note_glides: note_glides) else continue
     @lift_cluster(cluster)

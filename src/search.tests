@@ -1,9 +1,10 @@
 import math { tau }
+import ./ringing { only_ringing }
 import ./studio { Played, rate, rounded, sound }
 
 fn tones_in(signal: [F64]) -> List<Played> {
-  found = find_waves(rounded(signal).map(sample => F64(sample)), 100.0 / F64(rate))
-  found
+  found = find_waves(rounded(signal).map(sample => F64(sample)), rate, :strike)
+  only_ringing(found, signal.size, rate)
     .map(each => Played {
       hz: each.wave.pole.frequency * F64(rate) / tau,
       amplitude: each.wave.amplitude.power().sqrt(),

@@ -5,8 +5,8 @@ import ./clipping { find_cut }
 import ./clusters { is_lone, overlap }
 import ./group { Group }
 import ./measures { power }
-import ./ringing { max_decay, max_hum_decay }
-import ./search { find_main_waves }
+import ./ringing { max_hum_decay }
+import ./search { outline_of }
 import ./strength { strength_at, strength_error, strength_just_at }
 import ./timing { glimpse, samples_in }
 import ./wave { Pole, Wave, sum_of }
@@ -151,7 +151,7 @@ pub fn steady_tone(sound: [F64], samples: [i32], sample_rate: Int) -> Wave? {
   (early, late) = (power(middle[..middle.size / 2]), power(middle[middle.size / 2..]))
   if not ((early - late).abs() < max_unsteady_share * early) { return none }
 
-  loudest = try find_main_waves(middle, max_decay / rate).max_by(wave => wave.energy(middle.size))
+  loudest = try outline_of(middle, sample_rate).max_by(wave => wave.energy(middle.size))
   tone = (try Group.at([Pole { ..loudest.pole, decay: 0.0 }], middle)).waves[0]
   var rest = copy middle
   tone.subtract_from(edit rest)
