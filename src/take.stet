@@ -3,7 +3,8 @@
 import ./clipping { find_clipping, has_flat_top, is_full_scale }
 import ./events { Event, Timeline, are_in_sequence, find_events }
 import ./fit { fit }
-import ./past { Past, good_lead }
+import ./lead { good_lead }
+import ./past { Past }
 import ./recording { Bits, Recording }
 import ./request { Note, Refusal, accept, is_long_enough, is_too_short }
 import ./ringing { decay_doubt, max_hum_decay }
