@@ -6,7 +6,6 @@ import ./clusters { clusters_of, overlap }
 import ./hum { Standing, find_hum }
 import ./lead { Lead, pause_for, shortest_lead, telling_part }
 import ./level { is_steady, starts_late, would_show_fade }
-import ./switches { Switch }
 import ./tone { Tone }
 import ./wave { Wave }
 
@@ -91,12 +90,6 @@ fn Past.surely_foreign(take self) -> Past {
 fn is_among_foreign(wave: Wave, span: Size, tones: [Tone], rate: F64) -> Bool {
   near = tones.filter(tone => overlap(tone.wave(rate), wave, span))
   not near.is_empty() and near.all(tone => tone.predates_strike)
-}
-
-// Returns the past without the tones that were switched off.
-pub fn Past.without(take self, switches: [Switch], sample_rate: Int) -> Past {
-  @standing.retain(tone => not switches.any(switch => switch.is_at(tone.frequency(), sample_rate)))
-  self
 }
 
 // Returns the same past, with its time counted from `time`.

@@ -4,22 +4,22 @@ import ./clipping { find_clipping, has_flat_top, is_full_scale }
 import ./events { Event, Timeline, are_in_sequence, find_events }
 import ./fit { fit }
 import ./lead { good_lead }
+import ./passing { Passing, Tones, Undisturbed }
 import ./past { Past }
 import ./recording { Bits, Recording }
 import ./request { Note, Refusal, accept, is_long_enough, is_too_short }
-import ./ringing { decay_doubt, max_hum_decay }
 import ./rows {
   Row, answers_targets, follows_frequencies, gives_cents, has_no_tone_twice, tabulate,
 }
-import ./switches { Switch }
 import ./timing { Run, samples_in }
-import ./tone { Tone, fit_tones_after }
 
 // Why a strike stopped ringing freely.
 pub type Ending = struck_again | damped | take_ended
 
 // A strike rings freely from `onset` up to `end`.
 pub data Span { onset: Size, end: Size, ending: Ending }
+
+fn Span.run(self) -> Run { Run { start: @onset, end: @end } }
 
 // A strike that's refused has no rows.
 pub data Heard { span: Span, refusal: Refusal? = none, rows: List<Row> = [] }
@@ -68,19 +68,16 @@ pub fn hear_take(recording: Recording, note: Note, depth: Bits) -> List<Heard> {
 
   Recording { samples, sample_rate, .. } = recording
   Timeline { events, switches } = find_events(samples, sample_rate, note)
+  passing = Passing { switches, sample_rate }
   var spans = spans_of(events, samples.size, sample_rate)
-
-  // A strike at the very start has too little before it to be placed well.
-  if spans.first() is some(first)
-      and ((spans.size == 1 and passing_in(switches, first.onset, first.end).is_empty())
-        or first.onset < samples_in(max_disagreement, sample_rate)) {
+  if takes_onset_from_analyze(spans, passing) {
     spans[0].onset = first_onset(recording, note, spans[0])
   }
 
   var strikes = List<Heard>(), past = Past {}
   for span in spans {
-    past = past_of(recording, span.onset, strikes.last(), past, switches)
-    strikes.push(hear(recording, note, depth, span, past, switches))
+    past = past_of(recording, span.onset, strikes.last(), past, passing)
+    strikes.push(hear(recording, note, depth, span, past, passing))
   }
 
   strikes
@@ -92,34 +89,34 @@ fn past_of(
   onset: Size,
   previous: Heard?,
   take earlier: Past,
-  switches: [Switch],
+  passing: Passing,
 ) -> Past {
   Recording { samples, sample_rate, .. } = recording
   last = previous else return Past.of_take(samples[..onset], sample_rate)
-  passing = passing_in(switches, last.span.onset, onset)
-  Run { start, end } = find_lead(recording, onset, last, passing)
+  since_last = Run { start: last.span.onset, end: onset }
+  Undisturbed { start, past } = passing.undisturbed_end(since_last, earlier)
+  lead = find_lead(recording, Run { start, end: onset }, last)
   tones = last.rows.filter_map(row => row.tone)
-  earlier.without(passing, sample_rate)
-    .next(tones, onset - last.span.onset, samples[start..end], onset - end, sample_rate)
-}
-
-// Returns the switches between two samples, unless they only start new tones, which a fit takes for
-// hum.
-fn passing_in(switches: [Switch], start: Size, end: Size) -> List<Switch> {
-  between = switches.filter(switch => start < switch.at < end)
-  if between.all(switch => switch.is_new) { [] } else { between }
+  past.next(
+    tones,
+    since_last.length(),
+    samples[lead.start..lead.end],
+    onset - lead.end,
+    sample_rate,
+  )
 }
 
 // In seconds. A hand takes about this long to stop a note, which until then hides faint hum.
 const hand_time = 0.1
 
-// Returns the lead, which tells what was already sounding before a strike. It has no strike, hand,
-// switch or clipping in it, which its fit would take for many tones.
-fn find_lead(recording: Recording, onset: Size, previous: Heard, passing: [Switch]) -> Run {
+// Returns the lead, which tells what was already sounding before a strike. It's in the run
+// `between` the last strike or switch and this one. It has none of their attack, and no hand or
+// clipping, which its fit would take for many tones.
+fn find_lead(recording: Recording, between: Run, previous: Heard) -> Run {
   Recording { samples, sample_rate, .. } = recording
   Heard { span, refusal, .. } = previous
-  var start =
-    min((passing.last()?.end else span.onset) + samples_in(strike_margin, sample_rate), onset)
+  onset = between.end
+  var start = min(between.start + samples_in(strike_margin, sample_rate), onset)
   if refusal is some(:clipped(at)) { start = max(start, after_clipping(samples[..onset], at)) }
   if span.ending is not :damped { return Run { start, end: onset } }
 
@@ -169,6 +166,18 @@ fn spans_of(events: [Event], length: Size, sample_rate: Int) -> List<Span> {
 // In seconds. An onset that's further than this from where the strike was found is a knock's.
 const max_disagreement = 0.05
 
+// Whether the first strike's onset is found again, as `analyze` would find it.
+fn takes_onset_from_analyze(spans: [Span], passing: Passing) -> Bool {
+  first = spans.first() else return false
+
+  // A lone strike has to get the table that `analyze` gives, so it needs the same onset. But
+  // `analyze` doesn't allow for a switch.
+  is_plain_lone_strike = spans.size == 1 and not passing.disturbs(first.run())
+
+  // A strike at the very start has too little before it for a break to be placed well.
+  is_plain_lone_strike or first.onset < samples_in(max_disagreement, passing.sample_rate)
+}
+
 // Returns the onset that `analyze` would give the first strike, if the recording ended with it.
 fn first_onset(recording: Recording, note: Note, span: Span) -> Size {
   claim result == span.onset or result < span.end
@@ -186,7 +195,7 @@ fn hear(
   depth: Bits,
   span: Span,
   past: Past,
-  switches: [Switch],
+  passing: Passing,
 ) -> Heard {
   proved require depth == recording.bits, span.onset < span.end
   claim result.span == span and is_judged(result, recording, note)
@@ -204,58 +213,6 @@ fn hear(
     return Heard { span, refusal: :too_short }
   }
 
-  passing = passing_in(switches, onset, end)
-  clear = clear_part(span, passing, sample_rate, note)
-
-  // A steady tone is told by its switch, which is surer than the past if it's beside a partial.
-  known = past.without(
-    passing.filter(switch => switch.at <= clear.start or not switch.fades),
-    sample_rate,
-  )
-  seconds = F64(clear.end - clear.start) / F64(sample_rate)
-  fitted = fit_tones_after(known, samples[onset..clear.end], sample_rate, skip: clear.start - onset)
-  tones = without_passing(fitted, passing, seconds, sample_rate)
+  Tones { tones, seconds } = passing.fit_around(samples, span.run(), note, past)
   Heard { span, rows: tabulate(tones, note, seconds) }
-}
-
-// In seconds. This much of a strike is enough to fit it well.
-const good_part = 0.3
-
-// A part that starts any later may have lost a partial.
-const latest_part = 0.6
-
-// Returns the part of a strike to fit, which has no switch in it. That's the first that's long
-// enough, or else the longest.
-fn clear_part(span: Span, passing: [Switch], sample_rate: Int, note: Note) -> Run {
-  margin = samples_in(strike_margin, sample_rate)
-  parts = List
-    .filled_by(passing.size + 1, index => Run {
-      start: passing.get(index - 1)?.end else span.onset,
-      end: passing.get(index).map(switch => max(switch.at - margin, 0)) else span.end,
-    })
-    .filter(
-      part => part.start - span.onset < samples_in(latest_part, sample_rate)
-        and is_long_enough(part.end - part.start, sample_rate, note)
-    )
-  parts.first_where(part => part.end - part.start >= samples_in(good_part, sample_rate))
-    else parts.max_by(part => part.end - part.start)
-    else Run { start: span.onset, end: span.end }
-}
-
-// A row is played through the whole strike, so hum that doesn't last stays in the leftover.
-fn without_passing(tones: [Tone], passing: [Switch], seconds: F64, sample_rate: Int) -> List<Tone> {
-  proved require every tone in tones { tone.snr_db >= 15.0 }
-  claim every rank, tone in result { tone.rank == rank and tone.snr_db >= 15.0 }
-
-  var kept = List<Tone>()
-  for tone in tones {
-    is_passing = (tone.predates_strike
-        or tone.decay - decay_doubt(tone.snr_db, seconds) < max_hum_decay)
-      and passing.any(
-        switch => switch.is_at(tone.wave(F64(sample_rate)).pole.frequency, sample_rate)
-      )
-    if not is_passing { kept.push(Tone { ..tone, rank: kept.size }) }
-  }
-
-  kept
 }
