@@ -354,6 +354,8 @@ fn shapes(tone: Tone, other: Tone) -> Bool {
 // Going by the decay alone: in under a second, a swelling tone can look steady. A faint tone's
 // decay is uncertain, so it gets the benefit of three standard errors.
 fn is_hum(tone: Tone, seconds: F64) -> Bool {
+  claim result == (tone.predates_strike or is_surely_steady(tone, seconds))
+
   tone.predates_strike
     or (seconds >= 1.0 and tone.decay + decay_doubt(tone.snr_db, seconds) < max_hum_decay)
 }
