@@ -87,13 +87,14 @@ test "a refusal leaves the buffers as they were" {
   expect rows.all(row => row.kind is :extra) and leftover.all(sample => sample == 7)
 }
 
-test "any repeating sound adds back up to its recording" (cycle: List<i16>, fade: u8) {
-  if cycle.is_empty() { return }
-
-  // The loud click makes it a strike that begins at once, and has no flat peak.
+// The loud click makes it a strike that begins at once, and has no flat peak.
+fn repeating_sound(cycle: [i16], fade: u8) -> List<i32> {
   ringing =
     List.filled_by(900, at => F64(cycle[at % cycle.size]) * (-F64(at * fade) / 9000.0).exp())
-  samples = rounded([100_000.0, -100_000.0].list() + ringing)
+  rounded([100_000.0, -100_000.0].list() + ringing)
+}
+
+fn expect_to_add_up_unless_cut_short(samples: [i32]) {
   if Recording { samples, sample_rate: rate, bits: 24 }.before_cutoff().samples.size < rate / 10 {
     expect analysis_of(samples, bits: 24) fails :too_short
   } else {
@@ -101,10 +102,18 @@ test "any repeating sound adds back up to its recording" (cycle: List<i16>, fade
   }
 }
 
+test "any repeating sound adds back up to its recording" (cycle: List<i16>, fade: u8) {
+  if cycle.is_empty() { return }
+
+  expect_to_add_up_unless_cut_short(repeating_sound(cycle, fade))
+}
+
+// Few drawn sounds are cut short, so this gives that check one that is.
 test "clicks that stop above one step are cut off there, and so are too short" {
-  cycle = List.filled(61, 0.0) + [2.0, 362.0] + List.filled(15, 0.0)
-  clicks = List.filled_by(900, at => cycle[at % 78] * (-F64(at * 132) / 9000.0).exp())
-  expect analysis_of(rounded([100_000.0, -100_000.0].list() + clicks), bits: 24) fails :too_short
+  cycle = List.filled(61, i16(0)) + [i16(2), 362] + List.filled(15, i16(0))
+  samples = repeating_sound(cycle, 132)
+  expect analysis_of(samples, bits: 24) fails :too_short
+  expect_to_add_up_unless_cut_short(samples)
 }
 
 test "a swelling octave is one partial, and hum at the twelfth is none" {

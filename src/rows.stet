@@ -15,8 +15,9 @@ pub type Kind =
   | partial
   // A tone that isn't any target's.
   | extra
-  // A term that shapes a clearer tone at nearly its frequency, as when that one swells, or
-  // glides over what's left of an earlier strike. It isn't heard by itself, so it's never assigned.
+  // A term that shapes a clearer tone at nearly its frequency, as when that one swells, or glides
+  // over its own echo or what's left of an earlier strike. It isn't heard by itself, so it's never
+  // assigned.
   | envelope
   // A tone that isn't the note's, such as that of the mains. No strike started it or made it
   // louder, or else it doesn't fade. It's never assigned.

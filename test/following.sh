@@ -1,5 +1,5 @@
 #!/bin/sh
-# Tries targets that follow a frequency: the ticket's cases, and drawn takes.
+# Tries targets that follow a frequency: cases that are given in full, and drawn takes.
 set -eu
 
 sh hosts/c/run.sh follow_tests

@@ -1,5 +1,5 @@
 #!/bin/sh
-# Tries takes of several strikes: the ticket's, and drawn ones.
+# Tries takes of several strikes: cases that are given in full, and drawn ones.
 set -eu
 
 sh hosts/c/run.sh take_tests
