@@ -2,6 +2,6 @@
 # Checks README.md's tables of split glides, of tones that stop and of echoes. It takes minutes.
 set -eu
 
-sh slow/rows.sh 3 split_glides limits
-sh slow/rows.sh 6 references limits
-sh slow/rows.sh 7 echoes limits
+sh hosts/c/check_table.sh Fault split_glides limits
+sh hosts/c/check_table.sh 'The other tone' references limits
+sh hosts/c/check_table.sh Echo echoes limits

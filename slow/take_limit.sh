@@ -2,4 +2,4 @@
 # Checks that the tables of takes in README.md are what the library does today. It takes minutes.
 set -eu
 
-sh slow/rows.sh 15 take_limit
+sh hosts/c/check_table.sh Take take_limit

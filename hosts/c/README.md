@@ -1,7 +1,8 @@
 # The programs in C
 
 Run any of them from the project's top, as in `sh hosts/c/run.sh demo`. The scripts in test/ and slow/ do
-that. demo.c is a whole caller, which takes only its sound from the tests. The rest are tests.
+that, and check_table.sh compares what a program measures with a table in the project's README.md.
+demo.c is a whole caller, which takes only its sound from the tests. The rest are tests.
 
 A new test includes one header:
 

@@ -2,6 +2,7 @@
 // run a test on many seeds. README.md lists seeds and counts, so keep the order in which numbers are drawn.
 #ifndef DRAWN_H
 #define DRAWN_H
+#include <pthread.h>
 #include "checks.h"
 
 // ---- A note of three partials, struck once ----
@@ -230,21 +231,40 @@ enum { NOTES_PER_STEP = 100, STEPS = 4 };
 // A line is a row of a table in README.md. It counts the notes that go wrong as a task gets easier.
 typedef struct { const char *name, *unit; bool (*passes)(double); double steps[STEPS]; } Line;
 
-// Prints a row for each line, or for just the one whose index is given. Returns the exit code.
-static inline int print_limits(const Line *lines, size_t count, const char *only) {
-  for (size_t i = 0; i < count; i++) {
-    if (only && (size_t)atoi(only) != i) continue;
-    printf("| %s |", lines[i].name);
-    for (int step = 0; step < STEPS; step++) {
-      int wrong = 0;
-      for (uint64_t seed = 0; seed < NOTES_PER_STEP; seed++) {
-        reseed(seed);
-        wrong += !lines[i].passes(lines[i].steps[step]);
-      }
-      printf(" %g%s: %d |", lines[i].steps[step], lines[i].unit, wrong);
+typedef struct { const Line *line; pthread_t thread; int wrong[STEPS]; } Tally;
+
+static inline void *count_wrong_notes(void *argument) {
+  Tally *tally = argument;
+  for (int step = 0; step < STEPS; step++) {
+    for (uint64_t seed = 0; seed < NOTES_PER_STEP; seed++) {
+      reseed(seed);
+      tally->wrong[step] += !tally->line->passes(tally->line->steps[step]);
     }
+  }
+  return NULL;
+}
+
+// Measures the lines side by side, and prints their rows. If an index is given, it does just that one.
+// Returns the exit code.
+static inline int print_limits(const Line *lines, size_t count, const char *only) {
+  if (only) {
+    if ((size_t)atoi(only) >= count) fail("the table has no such row");
+    lines += atoi(only), count = 1;
+  }
+
+  Tally *tallies = zeroed(count, sizeof *tallies);
+  for (size_t i = 0; i < count; i++) {
+    tallies[i].line = &lines[i];
+    if (pthread_create(&tallies[i].thread, NULL, count_wrong_notes, &tallies[i]) != 0) fail("no thread could be started");
+  }
+
+  for (size_t i = 0; i < count; i++) {
+    pthread_join(tallies[i].thread, NULL);
+    printf("| %s |", lines[i].name);
+    for (int step = 0; step < STEPS; step++) printf(" %g%s: %d |", lines[i].steps[step], lines[i].unit, tallies[i].wrong[step]);
     puts("");
   }
+  free(tallies);
   return 0;
 }
 

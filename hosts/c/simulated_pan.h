@@ -12,7 +12,8 @@ static const double TAU = 6.283185307179586;
 
 typedef struct { double hz, amplitude, decay, phase; } Mode;
 
-static uint64_t random_state = 1;
+// Each thread has a sequence of its own.
+static _Thread_local uint64_t random_state = 1;
 
 // Starts another sequence. The seed is scrambled, or nearby seeds would draw related numbers.
 static inline void reseed(uint64_t seed) {
