@@ -1,17 +1,179 @@
 # steelpan
 
-A library for C tuning programs. It fits decaying sine waves to a struck steelpan note, separates
-close pairs, and shows each partial's tuning, its beating, and the neighboring notes that are likely
-to be ringing too. It also finds why two notes sound rough together, and judges a note from a take
-of several strikes.
+This library tells a steelpan tuner what's in a struck note. Your C program records the note, and says how it's
+meant to sound. The library finds the separate tones in it, even two that are very close. It tells you how far each
+is out of tune, which of them beat, and which are likely to come from a neighboring note. It can also find why two
+notes sound rough together, and judge a note from several strikes. Recording and display stay with your program.
 
-## Build it and run the demo
+These pages use a few words in a set way:
 
-    stet build --lib c steelpan.stet -o dist/c
-    cc -O2 -iquote dist/c hosts/c/demo.c dist/c/steelpan_rt.c dist/c/libsteelpan.a -pthread -lm -o dist/demo
-    dist/demo
+- A **tone** is one sine wave that fades. It has a frequency, a **strength**, which is its amplitude at the start,
+  and a **decay**. With a decay of 2 per second, it keeps about a third of its strength after half a second.
+- A **partial** is one of the tones that a note is tuned to have. The **fundamental** is at the note's pitch, the
+  **octave** is at twice that frequency, and the **twelfth** is at three times it.
+- A **target** is a partial that you ask for. Its **tolerance** is how far off a tone may be and still count.
+- **Cents** measure tuning. There are 100 in a semitone, and a positive number is sharp.
+- Two close tones **beat**, which means that their sum swells and dips. A partial that's two such tones is **split**.
+  One that starts sharp or flat, and then settles, **glides**.
+- A **strike** is one blow of the mallet and its ringing, and begins at its **onset**. A **take** is a recording of
+  one note with any number of strikes, which the tuner's **hand** may stop. A **verdict** sums up what a take's
+  strikes say about one target.
+- A strike is **clipped** if it was too loud for the microphone or the recorder, which **cut** its peaks off.
+  **Full scale** is the largest value that a sample can have.
+- **Hiss** is a recorder's steady noise, and its level is given as an average (RMS).
 
-The demo strikes the same D on two simulated pans:
+The answer is a **table**, with a row for each target and then one for each other tone. A row is of one of five kinds:
+
+| Kind | What it means |
+|-|-|
+| `partial` | This is the target's tone. |
+| `missing` | The target has no tone. |
+| `extra` | This tone belongs to no target. |
+| `envelope` | This isn't heard by itself. It shapes the loudness of a tone beside it, such as one that swells. |
+| `hum` | This tone isn't the note's. It may be the electric mains, or another pan that was already ringing. |
+
+The table's tones can be played back, which is called **resynthesis**. The **leftover** is the rest of the recording,
+and `explained` is the share of the strike's energy that the table accounts for.
+
+## Analyze a strike
+
+This is a whole program, which is also in hosts/c/example.c:
+
+```c
+// Analyzes one strike of a D, and prints how its partials are tuned.
+#include <math.h>
+#include <stdio.h>
+#include "steelpan.h"
+
+enum { RATE = 48000, SIZE = 2 * RATE, ONSET = RATE / 2, TARGETS = 3, ROWS = 32 };
+
+static double tone(double hz, double strength, double decay, double time) {
+  return strength * exp(-decay * time) * sin(6.283185307179586 * hz * time);
+}
+
+int main(void) {
+  // This stands in for a microphone. The octave is sharp and split in two, and there's no twelfth.
+  static int32_t samples[SIZE], leftover[SIZE];
+  for (int at = ONSET; at < SIZE; at++) {
+    double time = (double)(at - ONSET) / RATE;
+    samples[at] = lround(tone(293.7, 9000, 2.5, time) + tone(590, 5000, 3.5, time) + tone(593, 2000, 3, time));
+  }
+
+  steelpan_Recording recording = {.samples = {samples, SIZE}, .sample_rate = RATE, .bits = 16};
+  steelpan_Target targets[TARGETS] = {
+      {.ratio = 1, .tolerance_cents = 50},
+      {.ratio = 2, .tolerance_cents = 50},
+      {.ratio = 3, .tolerance_cents = 50},
+  };
+  steelpan_Note note = {.pitch_hz = 293.66, .targets = {targets, TARGETS}};
+  steelpan_Row table[ROWS] = {0};  // A new table has to be zeroed.
+
+  steelpan_SummaryOrRefusal result = steelpan_analyze(
+      &recording, &note, (steelpan_MutableRowSlice){table, ROWS}, (steelpan_MutableI32Slice){leftover, SIZE});
+  if (result.kind == steelpan_SummaryOrRefusal_failed) {
+    puts(result.failed.kind == steelpan_Refusal_clipped ? "Clipped: strike more softly" : "Refused");
+    return 1;
+  }
+
+  for (int i = 0; i < TARGETS; i++) {  // The first rows are the targets'.
+    steelpan_Row row = table[i];
+    printf("%g x the pitch: ", targets[i].ratio);
+    if (row.kind == steelpan_Kind_missing) printf("missing");
+    else printf("%.1f Hz, %+.1f cents", row.tone.value.frequency_hz, row.cents.value);
+    if (row.beat.is_some) printf(", beats %.1f times a second", row.beat.value.rate_hz);
+    printf("\n");
+  }
+}
+```
+
+Build the library and run the program from the project's top:
+
+```sh
+stet build --lib c steelpan.stet -o dist/c
+cc -O2 -iquote dist/c hosts/c/example.c dist/c/steelpan_rt.c dist/c/libsteelpan.a -pthread -lm -o dist/example
+dist/example
+```
+
+The program prints this:
+
+```text
+1 x the pitch: 293.7 Hz, +0.2 cents
+2 x the pitch: 590.0 Hz, +7.9 cents, beats 3.0 times a second
+3 x the pitch: missing
+```
+
+For a real pan, record half a second before the strike, and let the note ring for a second or more. **If the
+recording has more strikes, or a hand stops the note, call `steelpan_analyze_take`,** as [Takes](#takes) describes.
+
+## What's proved, and what's only tested
+
+The library is written in Stet, whose compiler proves these things of every call that returns:
+
+- No tone is counted for two targets.
+- A target's tone is within its tolerance, and its cents are worked out from that tone. A target is missing only if
+  each listed tone within its tolerance went to another target, or is `hum` or an `envelope` row.
+- A strike is refused if a sample is at full scale, or if its highest or lowest peak is exactly flat, has steep edges
+  and doesn't linger near that level.
+- A call that's refused leaves your buffers as they were.
+- The resynthesis plus the leftover is your recording, sample for sample.
+- A take's strikes never overlap. Its verdict on a target counts each accepted strike that has that partial once,
+  and no refused one.
+- Comparing two tables lists each pair that's judged to beat once, roughest first, as far as you have room.
+
+Those rules are about the tones and strikes that the library found. **That it finds the ones that were played is
+only tested,** and [Known faults](#known-faults) has cases where it doesn't. So these are tested, and not proved:
+
+- The frequencies, strengths and decays are right, even for a close pair or a glide.
+- Hum, echoes and tones that start or stop aren't taken for the note's own.
+- A take's strikes and hands are found where they happened.
+- A cut under hiss is refused, and a clean strike isn't.
+- The beats, the neighbors and `explained` are right.
+
+The tests use simulated strikes. **No recording of a real pan has been tried.** It isn't proved that a call returns
+either, since indexes and overflow are checked as it runs. [The proofs in detail](#the-proofs-in-detail) has the
+exact rules, and [The tests](#the-tests) says how to run it all.
+
+## Known faults
+
+The library doesn't refuse any of these recordings. The later sections give each feature's other limits.
+
+- **A quiet strike with next to no hiss can get a false pair of tones, and wrong cents.** Of 1,000 such strikes at 8
+  bits, 6 had a partial over 4 cents off, and 17 more had a false beat. None did with hiss of 0.3 or more.
+- **A take of 20 tilted cuts takes over a minute,** where a clean one takes a second or two. A cut is tilted if the
+  recorder filtered it afterward, as [Clipping](#clipping) explains.
+- **The second tone of a split partial can be an `envelope` row, although it's real.** A target can't
+  [follow](#follow-a-tone) it then, and a target with a tight tolerance around it is `missing`.
+- **A strike of another note counts in a take's verdict,** as when the mallet slips. If it has a tone within a
+  target's tolerance, that tone's cents are counted with the note's.
+- **Hum on top of a flat cut can hide the cut.** The strike is then accepted, with false partials and many extras.
+- **A loud bump as the recording starts can spoil `analyze`.** The bump is taken for the onset, and the partials seem
+  to beat.
+- **A hand in a strike's first 0.12 s gives `analyze` strengths that are far too high,** and a low `explained`, which
+  can even be negative.
+
+## The calls
+
+Each call's name begins with `steelpan_`, which this page mostly leaves out.
+
+| Function | What it does |
+|-|-|
+| `steelpan_analyze` | Fills your table and your leftover buffer from one strike, or says why it refuses |
+| `steelpan_resynthesize` | Fills your buffer with the sound of a table, or of some of its rows |
+| `steelpan_analyze_take` | Fills a table for each strike of a take, and gives a verdict on each target |
+| `steelpan_resynthesize_take` | Fills your buffer with the sound of a take's strikes, or of some of them |
+| `steelpan_compare` | Lists the tones of two tables that beat against each other, roughest first |
+
+dist/c/steelpan.h describes each field and each refusal. The library keeps no state, and returns
+nothing that has to be freed. A damaged row, strike or verdict, overlapping buffers, a negative onset,
+strikes out of order or a sample rate below 1 for resynthesis, or a lack of memory aborts the process,
+unless the call is inside `steelpan_TRY`.
+
+Three seconds at 48 kHz take about 0.1 s to analyze. Thirty seconds at 192 kHz take about 5 s and 800 MB. A glide
+takes two or three times as long, and an echo up to ten times. A buzz from the mains, with 40 harmonics that drift,
+takes about 3 s for a 10-second strike at 44.1 kHz, or 40 s if it can't be found before it.
+
+hosts/c/demo.c is a longer caller, which `sh hosts/c/run.sh demo` runs. It strikes the same D on two simulated
+pans, and compares them:
 
     First pan (100.00% explained)
       partial   293.70 Hz  strength  9000  decay  2.1/s   +0.2 cents
@@ -46,47 +208,7 @@ Then it strikes the second pan four times in one take:
       extra     594.40 Hz  strength  3494  decay  3.8/s  beats 1.3/s
       extra     440.30 Hz  strength   317  decay  1.2/s  likely A4
 
-## Call it
-
-| Function | What it does |
-|-|-|
-| `steelpan_analyze` | Fills your table and your leftover buffer from one strike, or says why it refuses |
-| `steelpan_resynthesize` | Fills your buffer with the sound of a table, or of some of its rows |
-| `steelpan_analyze_take` | Does the same for each strike of a take, and gives a verdict on each target |
-| `steelpan_resynthesize_take` | Fills your buffer with the sound of a take's strikes, or of some of them |
-| `steelpan_compare` | Lists the tones of two tables that beat against each other, roughest first |
-
-```c
-#include <stdio.h>
-#include "steelpan.h"
-
-// `samples` holds one strike of an A, at 48 kHz and 16 bits. `leftover` has the same size.
-void show_tuning(const int32_t *samples, int32_t *leftover, size_t size) {
-  steelpan_Recording recording = {.samples = {samples, size}, .sample_rate = 48000, .bits = 16};
-  steelpan_Target targets[] = {{.ratio = 1, .tolerance_cents = 50}, {.ratio = 2, .tolerance_cents = 50}};
-  steelpan_Note note = {.pitch_hz = 440, .targets = {targets, 2}};
-  steelpan_Row table[32] = {0};  // A new table has to be zeroed.
-
-  steelpan_SummaryOrRefusal result = steelpan_analyze(
-      &recording, &note, (steelpan_MutableRowSlice){table, 32}, (steelpan_MutableI32Slice){leftover, size});
-  if (result.kind == steelpan_SummaryOrRefusal_failed) {
-    puts(result.failed.kind == steelpan_Refusal_clipped ? "Clipped: strike more softly" : "Refused");
-    return;
-  }
-
-  for (int i = 0; i < 2; i++) {  // The first rows are the targets'.
-    if (table[i].kind == steelpan_Kind_missing) puts("missing");
-    else printf("%+.1f cents\n", table[i].cents.value);
-  }
-}
-```
-
-dist/c/steelpan.h describes each field and each refusal. The library keeps no state, and returns
-nothing that has to be freed. A damaged row, strike or verdict, overlapping buffers, a negative onset,
-strikes out of order or a sample rate below 1 for resynthesis, or a lack of memory aborts the process,
-unless the call is inside `steelpan_TRY`. Three seconds at 48 kHz take about 0.1 s. Thirty seconds at 192 kHz take about 5 s
-and 800 MB. A glide takes two or three times as long, and an echo up to ten times. A buzz from the mains, with 40 harmonics that
-drift, takes about 3 s for a 10-second strike at 44.1 kHz, or 40 s if it can't be found before it.
+## One strike
 
 A tone that swells is its row plus the `envelope` rows beside it. They mostly cancel, so its own
 `amplitude` can be several times what's heard. Leave room for those rows, and pass them to `compare`.
@@ -98,9 +220,8 @@ whole recording.
 A tone has to ring for about 18 cycles before it has faded by 60 dB. A briefer one is a thump, and its
 target is `missing` however loud it was. At 55 Hz, that's a tone that dies within about 0.37 s.
 
-Give `analyze` one strike, with half a second before it, and let it ring for a second or more. **If the
-recording has more strikes, or a hand stops the note, call `analyze_take`.** These give `analyze` a
-wrong table, with no refusal and little change in `explained`:
+`analyze` expects one strike that rings freely. These give it a wrong table with no refusal, and usually with
+little change in `explained`:
 
 - A second strike, a hand on the note, a gate that fades the sound out, or a pitch that wanders and
   doesn't settle. Each shows up as extra tones around a partial, which may seem to beat, and can skew
@@ -135,6 +256,7 @@ strike of a take, and so for its verdict.
 - The tolerance and the cents are still measured from the target. A frequency that's outside that
   tolerance, or that isn't a positive number, is refused as `bad_target`.
 - A glide counts where it settles. Hum and `envelope` rows are never taken.
+- A faint false tone, such as one that a missed hand leaves, is taken if it's the nearest.
 - If a strike lacks the tone that you meant, the target takes the nearest one that it has. It's only
   `missing` if none is left within its tolerance.
 - No tone goes to two targets. Those that follow choose first, and a tone that two of them want goes to the
@@ -161,6 +283,9 @@ omitted one, so compare it with `strikes` before you look it up. A strike ends 1
 one's onset, or 50 ms before a hand is noticed, so that neither gets into its fit. Thirty seconds with
 20 strikes take about 2 s at 44.1 kHz, and 10 s at 192 kHz. A lone strike takes twice what `analyze` does,
 and a glide that's struck while it rings takes about five times what a steady note does.
+
+A take of one strike gets the table that `analyze` gives. But it may call a tone hum where `analyze` can't tell, such
+as mains that come on during the strike, and it allows for a tone that's switched on or off.
 
 Free ringing follows from its own past, however it beats or swells. Where the sound suddenly doesn't,
 it may be another tone starting or stopping (see below), or one of two rules may apply. If neither does,
@@ -410,7 +535,8 @@ such notes, and not a promise about any one strike. test/clipping_limit.sh measu
 
 Even with no tilt, a cut that's slighter, rounder or noisier is accepted more often. So is one
 that flattens fewer than two peaks for 3 samples, which is common at 1 dB if a note has many strong
-partials, and still happens at 3 dB. A click that's louder than the cut hides it on that side.
+partials, and still happens at 3 dB. A click that's louder than the cut hides it on that side, and
+hum that's added after the cut can hide it on both.
 Rounding counts as hiss, so little can be found at 8 bits if there's hiss too, or in a recording
 that has only a few levels.
 
@@ -422,13 +548,9 @@ a cut if the sound then stays within 8 steps of it for half as long again. That 
 lone peak that was cut by 10 steps or less. Of 100,000 drawn clean strikes, 3 were still refused, for
 a top that was flat by chance or that an octave had made very broad.
 
-## What's proved
+## The proofs in detail
 
-These hold for every call that returns. That a call does return isn't proved: indexes and overflow
-are checked at run time.
-
-The rules are about the tones that were fitted. **That those are the tones that were played is only
-tested,** and REVIEWS.md has cases where they aren't.
+These hold for every call that returns, and are about the tones that were fitted.
 
 **Trailing zeros.** If zeros cut the ringing short, the rules below apply to the recording without them.
 Only zeros at its end are dropped, and then all of them. Telling a cutoff from a fade is only tested.
@@ -494,14 +616,19 @@ as you have room for, roughest first. It counts the rest, and leaves spare entri
 names a partial or an extra in each table, and its rate is the difference of their frequencies.
 Judging how loud a tone is, and whether two beat, how deeply and how roughly, is only tested.
 
-## What's only tested
+## The tests
 
-Beyond what's named above: the fit's accuracy, finding a glide and where it settles, finding an echo or a
-tone that has stopped, which tone a target prefers if it follows nothing, a row's beat and neighbor, and
-`explained`. The tests use simulated strikes, with close pairs, hiss, rumble, knocks, echoes and hum. No recording of a real pan has been tried.
+`stet prove --thorough` proves the rules above, and `stet test --thorough --scripts` runs the tests in about seven
+minutes. The scripts in slow/ take longer, so run those by hand. test/readme.sh checks the program and the outputs
+that this page shows.
 
-The scripts in test/ run the library from C. Ten of their programs draw their strikes, and take a
-count and a first seed for a longer run, as in `sh hosts/c/run.sh recorders 3000 0`:
+Beyond what's named above, the fit's accuracy is only tested. So are finding a glide and where it settles, finding
+an echo or a tone that has stopped, which tone a target prefers if it follows nothing, a row's beat and neighbor, and
+`explained`. The simulated strikes have close pairs, hiss, rumble, knocks, echoes and hum.
+
+The scripts in test/ run the library from C, and hosts/c/README.md says how to add to them. Ten of their programs
+draw their strikes at random, and take a count and a first seed for a longer run, as in
+`sh hosts/c/run.sh recorders 3000 0`:
 
 - hosts/c/trials.c draws notes of up to 16 tones, and noises that have none.
 - hosts/c/recorders.c draws faint partials and close pairs, from 8 to 192 kHz and 8 to 24 bits, with
@@ -525,3 +652,18 @@ that wobbles widely (1407), and one that's under a step (1580). On 400, sessions
 strike, or misses it, under a buzz (204, 379) and on a clipped strike (175). On 200, restrikes.c fails
 three swells (53, 119, 138) and four tones that start during a strike (110, 181, 185, 199). On 200,
 splits.c fails none.
+
+## The code
+
+steelpan.stet has the calls and what's claimed of them, and NOTES.md has the rules that must always hold. Each module
+in src/ begins by saying what it's for. These are the ones to start with:
+
+| To see how | Read |
+|-|-|
+| A call is refused | request.stet and clipping.stet |
+| A strike's tones are found | fit.stet, then tone.stet and search.stet |
+| They're told from what was already sounding | past.stet, lead.stet and hum.stet |
+| They become a table | rows.stet and assignment.stet |
+| A take is cut into strikes | take.stet, then events.stet and passing.stet |
+
+Many modules share ringing.stet, which says what counts as a tone, and timing.stet and measures.stet.

@@ -2,7 +2,7 @@
 
 Run any of them from the project's top, as in `sh hosts/c/run.sh demo`. The scripts in test/ and slow/ do
 that, and check_table.sh compares what a program measures with a table in the project's README.md.
-demo.c is a whole caller, which takes only its sound from the tests. The rest are tests.
+example.c and demo.c are whole callers, and the demo takes only its sound from the tests. The rest are tests.
 
 A new test includes one header:
 
