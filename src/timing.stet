@@ -1,5 +1,6 @@
-// Times and stretches of a recording. Every fixed time in the library is written in seconds, and is
-// turned into samples here.
+// Times and stretches of a recording. A fixed time is written in seconds, and is turned into
+// samples here. The two exceptions are the shortest strike and the shortest lead, whose claims need
+// an exact fraction of the sample rate.
 
 // The mallet is on the steel for this long, and the note isn't yet ringing freely.
 pub const attack_time = 0.01
